@@ -1,0 +1,30 @@
+# Notes
+
+## Open questions
+The brief is silent on these. Each says what the app does today.
+
+- **Which stack wins when two have as few rings and are as close?** The one that leaves the most of its scarcest thickness, so that a low bin isn't emptied needlessly. After that, the one whose thickest rings are thicker. A total that's over counts the same as one that's under.
+- **Is a returned ring fit to use again?** Only a keeper can tell, so it isn't offered to anyone until a keeper has checked it in. They can scrap any ring of the stack.
+- **What if no stack fits?** The order is refused, and doesn't wait for a delivery. The assembler is shown the nearest total that the stock can make.
+- **Who may join?** Only people who are invited, since anyone with an account can reserve rings.
+
+## Rules that must always hold
+### Stacks
+1. A stack has one to four rings, and its total is within the tolerance that was ordered. Both ends of the tolerance count as within it.
+2. No stack of free rings that's within tolerance has fewer rings. Of those with as few, none is closer.
+3. An order is never refused for lack of rings while the free rings can make a stack that fits.
+
+### Rings
+4. A stack is reserved whole or not at all.
+5. No ring is promised twice: the rings that are reserved are exactly those of the orders that are waiting, and they're all on the shelf.
+6. No ring comes or goes unrecorded: each count is the sum of its history, and that history is never rewritten.
+
+### Orders
+7. Once an order is placed, its owner, lens, spacing, tolerance and rings never change, and it's never deleted.
+8. An order is filled at most once, and its rings come back at most once. One that's canceled is never filled.
+
+### People
+9. An **assembler** orders stacks in their own name, cancels their own waiting orders and returns their own stacks. They see their own orders, and nobody else's.
+10. A **keeper** can do that too. Only a keeper lists thicknesses, changes counts, fills orders, checks returns in and cancels someone else's order. They see every order and the stock, and can invite and disable assemblers.
+11. An **admin** is a keeper who also gives out roles.
+12. Someone who isn't signed in sees nothing and changes nothing.
