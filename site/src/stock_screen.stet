@@ -1,0 +1,65 @@
+// Every thickness that the parts room stocks, and a form to list another.
+import extra/data_table { column }
+import ../../share/stacks { microns }
+import ../../src/bins { Level }
+import ../../src/stock { StockLine }
+import ./layout { NumberField, Shell }
+
+view StockScreen() at "/" in Shell {
+  live lines = await Server.stock.list()
+  live columns = [
+    column("thickness", "Thickness"),
+    column("level", "Level", options: level_options()),
+    column("free", "Free"),
+    column("reserved", "Reserved"),
+    column("on_shelf", "On the shelf"),
+    column("warn_at", "Warn at"),
+  ]
+  live table =
+    data_table.table(@lines, line => "{line.thickness}", @columns, default_sort: "thickness")
+
+  <title>"Stock"</title>
+  <h1>"Stock"</h1>
+  <NewThicknessForm/>
+  <data_table.DataTable table={@table} label="Stock" empty="No thicknesses are listed yet.">
+    view cell(line, field) {
+      match field {
+        "thickness" => "{microns(line.thickness)}"
+        "level" => <LevelBadge level={line.level}/>
+        else => "{@table.cell_text(line, field)}"
+      }
+    }
+  </data_table.DataTable>
+}
+
+fn level_options() -> List<data_table.FilterOption> {
+  Level.all.map(level => data_table.FilterOption { value: level.name, label: level.label })
+}
+
+pub view LevelBadge(level: Level) {
+  <span
+    class="status"
+    class.danger={level is :out}
+    class.warning={level is :low}
+    class.success={level is :enough}
+  >
+    {level.label}
+  </span>
+}
+
+view NewThicknessForm() {
+  <form
+    class="card inline-form"
+    aria-label="List a thickness"
+    on.submit={
+      await Server.stock.add(form)
+      form.reset()
+      Window.focus("new-thickness")
+    }
+  >
+    <NumberField label="New thickness" unit="µm" name="thickness" id="new-thickness"/>
+    <NumberField label="Rings on the shelf" unit="rings" name="rings"/>
+    <NumberField label="Warn when down to" unit="rings" name="warn_at" value="10"/>
+    <button class="primary">"Add to stock"</button>
+  </form>
+}
