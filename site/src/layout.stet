@@ -32,7 +32,7 @@ pub view Lobby(children: view()) in Layout {
 // Goes around the screens that need an account.
 pub view Shell(children: view()) in Layout {
   live name = await Server.account.my_name()
-  live is_keeper = await Server.account.is_staff()
+  live is_keeper = await Server.account.is_keeper()
 
   // The bench and the parts room each see what the other does as it happens.
   task live { await Server.follow_changes() }
