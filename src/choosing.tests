@@ -1,0 +1,110 @@
+// Each pair is a thickness and how many of it are free.
+fn supply_of(bins: [(Thickness, Size)]) -> Supply { Map.of(bins, bin => bin) }
+
+fn chosen(bins: [(Thickness, Size)], spacing: Spacing, tolerance: Tolerance) -> List<Thickness> {
+  best_stack(supply_of(bins), Target { spacing, tolerance }) else []
+}
+
+test "fewer rings win over a closer total" {
+  expect chosen([(50, 9), (103, 9)], 100, 3) == [103]
+  expect chosen([(50, 9), (103, 9)], 100, 2) == [50, 50]
+}
+
+test "of stacks with as few rings, the closest wins, whether it's over or under" {
+  expect chosen([(97, 9), (102, 9)], 100, 5) == [102]
+  expect chosen([(98, 9), (103, 9)], 100, 5) == [98]
+}
+
+test "the thickest ring isn't always the one to start with" {
+  expect chosen([(10, 9), (30, 9), (40, 9)], 60, 0) == [30, 30]
+}
+
+test "a ring is used no more often than it's free" {
+  expect chosen([(10, 9), (30, 1), (40, 9)], 60, 0) == [40, 10, 10]
+  expect chosen([(100, 0), (25, 3)], 100, 0).is_empty()
+}
+
+test "a stack has from one to four rings" {
+  expect chosen([(25, 9)], 100, 0) == [25, 25, 25, 25]
+  expect chosen([(25, 9)], 125, 0).is_empty()
+  expect chosen([(25, 9)], 5, 10).is_empty()
+  expect chosen([], 100, 100).is_empty()
+}
+
+test "a tie spares the scarcest thickness, and then goes to the thicker rings" {
+  expect chosen([(10, 9), (20, 9), (30, 9), (40, 1)], 50, 0) == [30, 20]
+  expect chosen([(10, 9), (20, 1), (30, 9), (40, 9)], 50, 0) == [40, 10]
+  expect chosen([(10, 9), (20, 9), (30, 9), (40, 9)], 50, 0) == [40, 10]
+  expect chosen([(99, 9), (101, 2)], 100, 1) == [99]
+  expect chosen([(99, 9), (101, 9)], 100, 1) == [101]
+}
+
+test "the least tolerance may take more rings than a loose one would" {
+  expect least_tolerance(supply_of([(33, 9), (110, 9)]), 100) == 1
+  expect least_tolerance(supply_of([]), 100) is none
+  expect least_tolerance(supply_of([(1, 9)]), 40_000) is none
+}
+
+// ## Against a plain model
+
+type Thin = Int where 1 <= it <= 20
+type Few = Int where 0 <= it <= 5
+type SmallShelf = List<(Thin, Few)> where it.size <= 7
+
+// Every stack that the supply can make, with no shortcuts.
+fn all_stacks(supply: Supply) -> List<List<Int>> {
+  var stacks = List<List<Int>>(), shorter: List<List<Int>> = [[]]
+  for _ in 0..4 {
+    var longer = List<List<Int>>()
+    for stack in shorter {
+      for ring, free in supply {
+        if stack.count(it => it == ring) < free { longer.push(stack + [Int(ring)]) }
+      }
+    }
+
+    stacks.extend(longer)
+    shorter = longer
+  }
+
+  stacks
+}
+
+fn scarcest_left(supply: Supply, stack: [Int]) -> Int {
+  used = supply.keys().filter(ring => stack.has(ring))
+  used.map(ring => (supply.get(ring) else 0) - stack.count(it => it == ring)).min() else never
+}
+
+test "the search agrees with trying every stack" (
+  shelf: SmallShelf,
+  a: Thin,
+  b: Thin,
+  tolerance: Few,
+) {
+  var supply = Supply()
+  for (ring, free) in shelf { supply[ring] = free }
+  spacing = a + 2 * b - 2
+  stacks = all_stacks(supply)
+
+  fitting = stacks.filter(stack => (stack.sum() - spacing).abs() <= tolerance)
+  expected = fitting.min_by(
+    stack => (
+      stack.size,
+      (stack.sum() - spacing).abs(),
+      -scarcest_left(supply, stack),
+      stack.map(ring => -ring),
+    )
+  )
+  found = best_stack(supply, Target { spacing, tolerance })
+  expect found.map(stack => stack.map(ring => Int(ring))) == expected
+
+  least = stacks.map(stack => (stack.sum() - spacing).abs()).min()
+  expect least_tolerance(supply, spacing).map(it => Int(it)) == least
+}
+
+// These are the slowest searches: every stack of four is near the spacing, and none is on it.
+test "a full list of thicknesses is searched to the end" {
+  set_time_limit(2m)
+  supply = supply_of(List.filled_by(200, i => (Thickness(10_000 - 2 * i), Size(9))))
+  expect best_stack(supply, Target { spacing: 39_201, tolerance: 0 }) is none
+  expect least_tolerance(supply, 39_201) == 1
+}
