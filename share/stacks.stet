@@ -8,6 +8,7 @@ pub type Thickness = Int
   where 1 <= it <= 10_000, "Enter a whole number of microns, from 1 to 10,000."
 
 pub type Spacing = Int where 1 <= it <= 40_000, "Enter a whole number of microns, from 1 to 40,000."
+
 pub type Tolerance = Int
   where 0 <= it <= max_tolerance, "Enter a whole number of microns, from 0 to 10,000."
 
@@ -41,3 +42,10 @@ pub fn Target.accepts(self, stack: Stack) -> Bool {
 }
 
 pub fn microns(length: Int) -> Text { "{length.with_commas()} µm" }
+
+pub fn signed(number: Int) -> Text {
+  sign = if number > 0 { "+" } else if number < 0 { "−" } else { "" }
+  "{sign}{number.abs().with_commas()}"
+}
+
+expect [signed(1200), signed(0), signed(-3)] == ["+1,200", "0", "−3"]

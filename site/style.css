@@ -23,3 +23,6 @@
 .sign-in-again > .row { order: -1 }
 .sign-in-again::backdrop { background: var(--background) }
 fieldset[name=code] { display: contents }
+
+/* The stock */
+.history .number { min-width: 5rem; text-align: end }

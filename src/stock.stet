@@ -1,9 +1,10 @@
-// The keeper's list of thicknesses.
-import calls
+// What a keeper sees of the stock, and does to it.
+import calls { Edit, Seen }
 import fields
-import server/backend { Staff }
+import server/backend { Staff, Tx }
 import ../share/stacks { Thickness, microns }
-import ./bins { Bin, Count, Level, max_bins }
+import ./account
+import ./bins { Bin, Cause, Count, Delivery, Level, Movement }
 import ./state { State }
 
 pub data StockLine {
@@ -12,7 +13,7 @@ pub data StockLine {
   free: Int,
   reserved: Int,
   on_shelf: Int,
-  warn_at: Int,
+  warn_at: Count,
 }
 
 pub StockLine is fields.Fields
@@ -26,14 +27,96 @@ export query list(_: Staff, db: State) -> List<StockLine> {
   db.bins.all().map(row => StockLine(row.key(), row.value()))
 }
 
-export mutation add(_: Staff, edit db: State, thickness: Thickness, rings: Count, warn_at: Count) {
+export query one(_: Staff, db: State, thickness: Int) -> StockLine {
+  StockLine(thickness, db.listed_bin(thickness))
+}
+
+pub data HistoryLine {
+  key id: Text,
+  change: Int,
+  balance: Int,
+  cause: Cause,
+  keeper: Text,
+  at: Moment,
+}
+
+// `older` is what to pass as `before` for the following page, if there is one.
+pub data History { lines: List<HistoryLine>, older: Text? }
+
+const history_page_size = 15
+
+export query history(_: Staff, db: State, thickness: Int, before: Text?) -> History {
+  newest_first = db.movements.all_with_key(it => it.thickness, thickness).reversed()
+  page = newest_first.page(before else "", history_page_size, (id, movement) => {
+    Movement { change, balance, cause, at, .. } = movement
+    HistoryLine { id, change, balance, cause, keeper: account.name_of(db, movement.keeper_id), at }
+  })
+
+  History { lines: page.items, older: page.next }
+}
+
+export mutation add(
+  _: Staff,
+  edit db: State,
+  edit tx: Tx,
+  thickness: Thickness,
+  rings: Count,
+  warn_at: Count,
+) {
   if db.bins.has(thickness) {
     fail calls.invalid("{microns(thickness)} is already listed.", field: "thickness")
   }
 
-  if db.bins.size() >= max_bins {
-    fail calls.invalid("The list is full, at {max_bins} thicknesses. Remove one first.")
-  }
+  db.add_bin(thickness, warn_at)
+  db.move_rings(edit tx, thickness, rings, :listed)
+}
 
-  db.bins.insert(thickness, Bin { on_shelf: rings, warn_at })
+export mutation receive(
+  _: Staff,
+  edit db: State,
+  edit tx: Tx,
+  thickness: Thickness,
+  rings: Delivery,
+) {
+  db.move_rings(edit tx, thickness, rings, :delivered)
+}
+
+// If rings have come or gone since the keeper began counting, their count may be out of date.
+export mutation recount(
+  _: Staff,
+  edit db: State,
+  edit tx: Tx,
+  thickness: Thickness,
+  on_shelf: Seen<Int>,
+  counted: Count,
+) {
+  bin = db.listed_bin(thickness)
+  on_shelf.check_unchanged(bin.on_shelf)
+  db.move_rings(edit tx, thickness, counted - bin.on_shelf, :counted)
+}
+
+export mutation set_warning(
+  _: Staff,
+  edit db: State,
+  thickness: Thickness,
+  warn_at: Edit<Count>,
+) -> Count {
+  var bin = db.listed_bin(thickness)
+  bin.warn_at = warn_at.over(bin.warn_at)
+  db.bins.put(thickness, bin)
+  bin.warn_at
+}
+
+// Whatever is on the shelf is written off. The history stays, in case it's listed again.
+export mutation remove(
+  _: Staff,
+  edit db: State,
+  edit tx: Tx,
+  thickness: Thickness,
+  on_shelf: Seen<Int>,
+) {
+  bin = db.listed_bin(thickness)
+  on_shelf.check_unchanged(bin.on_shelf)
+  db.move_rings(edit tx, thickness, -bin.on_shelf, :unlisted)
+  db.bins.remove(thickness)
 }

@@ -1,9 +1,18 @@
 import test_tabs { BrowserTab, css }
-import server/scenarios
+import server/scenarios { TestClient, wait }
 import ./account { joined, signed_in }
 import ./main { play }
+import ./people { invited }
 
 with scenarios
+
+// Returns a keeper called Kim, who has listed these thicknesses with this many rings of each. They
+// run low at 2.
+pub fn stocked(bins: [(Thickness, Count)]) -> TestClient {
+  (kim, _) = invited("Kim", :keeper)
+  for (thickness, rings) in bins { kim.send(Server.stock.add(thickness, rings, 2)) }
+  kim
+}
 
 fn add_by_form(tab: BrowserTab, thickness: Str, rings: Str) {
   tab.type("New thickness", thickness)
@@ -13,7 +22,7 @@ fn add_by_form(tab: BrowserTab, thickness: Str, rings: Str) {
 
 test "a keeper lists thicknesses, and sees them thinnest first" with test_tabs {
   play(() => {
-    tab = signed_in("admin").open_tab("/")
+    tab = signed_in("admin").open_tab("/stock")
     expect tab.is_visible("No thicknesses are listed yet.")
     add_by_form(tab, "1000", "11")
     add_by_form(tab, "25", "10")
@@ -25,7 +34,7 @@ test "a keeper lists thicknesses, and sees them thinnest first" with test_tabs {
 
 test "a thickness is a whole number of microns, and is listed once" with test_tabs {
   play(() => {
-    tab = signed_in("admin").open_tab("/")
+    tab = signed_in("admin").open_tab("/stock")
     add_by_form(tab, "0", "5")
     expect tab.is_visible("Enter a whole number of microns, from 1 to 10,000.")
     add_by_form(tab, "12.5", "5")
@@ -47,8 +56,100 @@ test "the list takes 200 thicknesses, and no more" {
 
 test "an assembler can't see or change the stock" {
   play(() => {
-    ann = joined("ann")
+    (_, ann) = (stocked([(50, 5)]), joined("ann"))
     expect ann.send(Server.stock.list()) fails e and e.kind is :forbidden
-    expect ann.send(Server.stock.add(50, 5, 0)) fails e and e.kind is :forbidden
+    expect ann.send(Server.stock.add(25, 5, 0)) fails e and e.kind is :forbidden
+    expect ann.send(Server.stock.one(50)) fails e and e.kind is :forbidden
+    expect ann.send(Server.stock.history(50, none)) fails e and e.kind is :forbidden
+    expect ann.send(Server.stock.receive(50, 1)) fails e and e.kind is :forbidden
+    expect ann.send(Server.stock.recount(50, Seen.of(5), 1)) fails e and e.kind is :forbidden
+    expect ann.send(Server.stock.set_warning(50, Edit.of(0, 1))) fails e and e.kind is :forbidden
+    expect ann.send(Server.stock.remove(50, Seen.of(5))) fails e and e.kind is :forbidden
+  })
+}
+
+// ## One thickness
+
+pub fn figures(tab: BrowserTab) -> List<Text> { tab.texts(css(".stats > div")) }
+
+// Each line's cause, its change and what it left.
+pub fn history_of(tab: BrowserTab) -> List<Text> {
+  tab.texts(css(".history li > div > span, .history .number")).chunks(3).map(line => line.join(" "))
+}
+
+test "a delivery and a recount each change the count, and go in the history" with test_tabs {
+  play(() => {
+    tab = stocked([(50, 2), (75, 7)]).open_tab("/stock")
+    tab.click("50 µm")
+    expect tab.is_visible("Low")
+    tab.type("Rings that arrived", "40")
+    tab.click("Add to the shelf")
+    tab.type("Rings in the bin, reserved or not", "39")
+    tab.click("Save the count")
+    expect figures(tab) == ["Free 39", "Reserved 0", "On the shelf 39"]
+    expect history_of(tab) == ["Counted −3 39 left", "Delivered +40 42 left", "Listed +2 2 left"]
+    expect tab.has_text(css(".history"), "Kim, ") and tab.is_visible("In stock")
+
+    tab.type("Warn when down to", "39")
+    tab.click("Save the warning")
+    expect tab.is_visible("Low")
+  })
+}
+
+test "a delivery is added once, even if its reply is lost" with test_tabs {
+  play(() => {
+    kim = stocked([(50, 2)])
+    tab = kim.open_tab("/stock/50")
+    tab.type("Rings that arrived", "40")
+    tab.set_network(each(:lost_request(1), :lost_reply(1), :repeat(5s)))
+    tab.click("Add to the shelf")
+    wait(45s)
+    expect kim.send(Server.stock.one(50)).on_shelf == 42
+  })
+}
+
+test "a recount or a removal doesn't undo a delivery that the keeper hadn't seen" {
+  play(() => {
+    kim = stocked([(50, 2)])
+    signed_in("admin").send(Server.stock.receive(50, 40))
+    expect kim.send(Server.stock.recount(50, Seen.of(2), 3)) fails e
+      and e.code == "changed_elsewhere"
+    expect kim.send(Server.stock.remove(50, Seen.of(2))) fails e and e.code == "changed_elsewhere"
+    expect kim.send(Server.stock.one(50)).on_shelf == 42
+  })
+}
+
+test "a bin can't overflow, and an unlisted thickness takes no delivery" {
+  play(() => {
+    kim = stocked([(50, 999_999)])
+    kim.send(Server.stock.receive(50, 1))
+    expect kim.send(Server.stock.receive(50, 1)) fails e and e.message.contains("can't hold over")
+    expect kim.send(Server.stock.receive(51, 1)) fails e
+      and e.message == "51 µm isn't on the stock list."
+  })
+}
+
+test "a removed thickness is written off, and has its history if it's listed again" with test_tabs {
+  play(() => {
+    tab = stocked([(50, 6)]).open_tab("/stock/50")
+    tab.click("Remove from the list")
+    expect tab.is_visible("This writes off the 6 rings on the shelf.")
+    tab.click("Remove")
+    expect tab.is_visible("No thicknesses are listed yet.")
+    add_by_form(tab, "50", "1")
+    tab.click("50 µm")
+    expect history_of(tab)
+      == ["Listed +1 1 left", "Removed from the list −6 0 left", "Listed +6 6 left"]
+  })
+}
+
+test "a long history is in pages" with test_tabs {
+  play(() => {
+    kim = stocked([(50, 0)])
+    for _ in 1..=16 { kim.send(Server.stock.receive(50, 1)) }
+    tab = kim.open_tab("/stock/50")
+    expect history_of(tab).last() == "Delivered +1 2 left"
+    tab.click("Older")
+    expect history_of(tab) == ["Delivered +1 1 left", "Listed 0 0 left"]
   })
 }

@@ -42,7 +42,7 @@ pub view Shell(children: view()) in Layout {
       <a class="brand" href="/"><Icon name={icons.aperture}/>"Shim Stacks"</a>
       <nav>
         if @is_keeper {
-          <a href="/" aria-current={current_if("")}><Icon name={icons.boxes}/>"Stock"</a>
+          <a href="/stock" aria-current={current_if("stock")}><Icon name={icons.boxes}/>"Stock"</a>
           <a href="/people" aria-current={current_if("people")}>
             <Icon name={icons.users}/>"People"
           </a>

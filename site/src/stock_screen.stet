@@ -5,7 +5,7 @@ import ../../src/bins { Level }
 import ../../src/stock { StockLine }
 import ./layout { NumberField, Shell }
 
-view StockScreen() at "/" in Shell {
+view StockScreen() at "/stock" in Shell {
   live lines = await Server.stock.list()
   live columns = [
     column("thickness", "Thickness"),
@@ -24,13 +24,17 @@ view StockScreen() at "/" in Shell {
   <data_table.DataTable table={@table} label="Stock" empty="No thicknesses are listed yet.">
     view cell(line, field) {
       match field {
-        "thickness" => "{microns(line.thickness)}"
+        "thickness" => <a class="row-link" href="/stock/{line.thickness}">
+          {microns(line.thickness)}
+        </a>
         "level" => <LevelBadge level={line.level}/>
         else => "{@table.cell_text(line, field)}"
       }
     }
   </data_table.DataTable>
 }
+
+view Home() at "/" in Shell { <h1>"Shim Stacks"</h1> }
 
 fn level_options() -> List<data_table.FilterOption> {
   Level.all.map(level => data_table.FilterOption { value: level.name, label: level.label })
