@@ -4,6 +4,8 @@ import server/two_worlds
 import ./account { joined, signed_in }
 import ./main { play }
 import ./people { invited }
+import ./stock { stocked }
+import ./bench
 
 // This fails if a user can see or change what's another's, or use what's only for staff. It finds
 // each export by itself, so keep it when you replace the example. If the app is meant to share
@@ -13,6 +15,7 @@ test "each route keeps users apart" with scenarios {
   access_test.run(play, set_up_users, [
     :shared("/_calls/account/join"),
     :shared("/_calls/reset/*"),
+    :shared("/_calls/bench/preview"),  // Everyone orders from the same rings.
   ])
 }
 
@@ -32,6 +35,20 @@ test "only a keeper can tell what someone's email address is" with scenarios {
   })
 }
 
+// Order numbers and the free rings do show that someone has ordered, but not who or what for.
+test "an assembler can't tell which lens another has ordered for" with scenarios {
+  set_time_limit(5m)
+  two_worlds.run(play, worlds => {
+    (_, ann, bo) = (stocked([(50, 9)]), joined("ann"), joined("bo"))
+    _ = worlds.secretly_either(
+      owner: ann,
+      outsiders: [bo, anonymous()],
+      () => ann.post_call(Server.bench.order("Prototype 7", 100, 0)),
+      () => ann.post_call(Server.bench.order("Prototype 8", 101, 1)),
+    )
+  })
+}
+
 // List what a lower role may use after `except`, so that a route that's added later is refused too.
 const only_for_admins = """
   /_calls/people/* except /_calls/people/list /_calls/people/invite /_calls/people/withdraw
@@ -45,6 +62,8 @@ fn set_up_users(name: Str) -> Customer {
   expect signed_out.post("/_calls/sign_out", "").status() == 204
   ((keeper, _), (leaver, leaver_id)) =
     (invited("keeper-{name}", :keeper), invited("left-{name}", :keeper))
+  admin.send(Server.stock.add(if name == access_test.names[0] { 50 } else { 75 }, 900, 2))
+  _ = user.send(Server.bench.order("{name}'s lens", 150, 0))
   Customer {
     people: [user],
     staff: [copy admin, copy keeper],  // They may see every user's data.

@@ -89,6 +89,8 @@ fn Search.complete(self, edit chosen: List<Thickness>, edit best: Stack?) {
 
     if @left_after(chosen, ring) <= 0 { continue }
     chosen.push(ring)
+
+    // allow(deep-input): Each call adds a ring, and a stack has at most four.
     @complete(edit chosen, edit best)
     _ = chosen.pop()
   }

@@ -1,7 +1,7 @@
 // How rings come onto the shelf and leave it.
 part of state
 
-pub fn State.listed_bin(self, thickness: Int) -> Bin {
+pub fn State.listed_bin(self, thickness: Thickness) -> Bin {
   @bins.get(thickness) else fail calls.not_found("{microns(thickness)} isn't on the stock list.")
 }
 

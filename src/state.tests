@@ -1,6 +1,8 @@
 // These tests break each rule on purpose. The mutations never do, so nothing else would notice if a
 // rule were weakened or removed.
 
+import ../share/stacks { Stack }
+
 // Kim is a keeper, and everyone else is an assembler.
 fn tx_for(user_id: Str) -> saved_state.Tx {
   role: Role = if user_id == "kim" { :keeper } else { :assembler }
@@ -11,48 +13,103 @@ fn movement(change: Int, keeper_id: Str = "kim") -> Movement {
   Movement { thickness: 50, change, balance: 0, cause: :counted, keeper_id, at: Moment.epoch() }
 }
 
-// The shelf has nine rings of 50 µm.
+fn order_for(assembler_id: Str, rings: Stack = [50, 50]) -> Order {
+  target = Target { spacing: 100, tolerance: 50 }
+  Order { request: Request { assembler_id, lens: "L-1", target, rings, at: Moment.epoch() } }
+}
+
+// Saves an order, and adds `reserved` to the rings of 50 µm, with none of the mutations' checks.
+fn force(edit db: State, number: Int, order: Order, reserved: Int) {
+  db.orders.put(number, order)
+  _ = db.bins.update(50, bin => { bin.reserved += reserved })
+}
+
+// The shelf has nine rings of 50 µm. Ann's order 1 is waiting for two, and her order 2 is canceled.
 fn sample_state() -> State {
   var sample = State {}
   sample.bins.put(50, Bin { on_shelf: 9 })
   sample.movements.put("first", movement(9))
+  force(edit sample, 1, order_for("ann"), 2)
+  force(edit sample, 2, Order { ..order_for("ann"), status: :canceled }, 0)
   sample
 }
 
-// Returns the name of the rule that stops `user_id` from making this edit, or "" if none does.
-fn broken_by(user_id: Str, make_edit: fn(edit State)) -> Text {
+// Returns the rule that stops `user_id` from making this edit, if one does.
+fn broken_rule(user_id: Str, make_edit: fn(edit State)) -> Text? {
   before = sample_state()
   var after = copy before, tx = tx_for(user_id)
   make_edit(edit after)
   saved_state.run_rules(before, after, edit tx)
-  tx.broken_rule.map(error => "{error.text()}") else ""
+  tx.broken_rule.map(error => "{error.text()}")
+}
+
+fn is_allowed(user_id: Str, make_edit: fn(edit State)) -> Bool {
+  broken_rule(user_id, make_edit) is none
+}
+
+fn breaks(rule: Str, user_id: Str, make_edit: fn(edit State)) -> Bool {
+  broken_rule(user_id, make_edit) is some(name) and name.contains(rule)
 }
 
 test "only a keeper can set someone else's name" {
-  expect broken_by(each("ann", "kim"), db => db.names.put("ann", "Ann")) == ""
-  expect broken_by("bo", db => db.names.put("ann", "Ann")).contains("someone else's name")
+  expect is_allowed(each("ann", "kim"), db => db.names.put("ann", "Ann"))
+  expect breaks("someone else's name", "bo", db => db.names.put("ann", "Ann"))
 }
 
 test "only a keeper changes the stock" {
-  expect broken_by("kim", db => db.bins.put(75, Bin {})) == ""
-  expect broken_by("ann", db => db.bins.put(75, Bin {})).contains("changes the stock")
-  expect broken_by("ann", db => db.bins.put(50, Bin { on_shelf: 9, warn_at: 1 }))
-    .contains("changes the stock")
+  expect is_allowed("kim", db => db.bins.put(75, Bin {}))
+  expect breaks("the stock", "ann", db => db.bins.put(75, Bin {}))
+  expect breaks("the stock", "ann", db => db.bins.put(50, Bin {
+    on_shelf: 9,
+    reserved: 2,
+    warn_at: 1,
+  }))
 }
 
 test "a keeper signs each line of history, and it's never rewritten" {
-  expect broken_by("kim", db => db.movements.put("next", movement(0))) == ""
-  expect broken_by(each("ann", "kim"), db => db.movements.put("next", movement(0, "ann")))
-    .contains("signs")
-  expect broken_by("kim", db => db.movements.put("first", Movement {
-    ..movement(9),
-    cause: :listed,
-  })).contains("rewritten")
+  expect is_allowed("kim", db => db.movements.put("next", movement(0)))
+  expect breaks("signs", each("ann", "kim"), db => db.movements.put("next", movement(0, "ann")))
+  rewritten = Movement { ..movement(9), cause: :listed }
+  expect breaks("rewritten", "kim", db => db.movements.put("first", rewritten))
 }
 
 test "each count is the sum of its history" {
-  expect broken_by("kim", db => db.bins.put(50, Bin { on_shelf: 8 })).contains("sum of its history")
-  expect broken_by("kim", db => db.bins.remove(50)).contains("sum of its history")
-  expect broken_by("kim", db => db.movements.put("next", movement(1)))
-    .contains("sum of its history")
+  expect breaks("the sum", "kim", db => db.bins.put(50, Bin { on_shelf: 8, reserved: 2 }))
+  expect breaks("the sum", "kim", db => db.bins.remove(50))
+  expect breaks("the sum", "kim", db => db.movements.put("next", movement(1)))
+}
+
+test "an order starts out waiting, in the name of whoever placed it" {
+  expect is_allowed("bo", db => force(edit db, 9, order_for("bo", [50]), 1))
+  expect breaks("starts out", each("ann", "kim"), db => force(edit db, 9, order_for("bo", [50]), 1))
+  canceled = Order { ..order_for("bo", [50]), status: :canceled }
+  expect breaks("starts out", "bo", db => force(edit db, 9, canceled, 0))
+}
+
+test "an order gets the best stack of the rings that were free" {
+  expect breaks("best stack", "bo", db => force(edit db, 9, order_for("bo", [50, 50]), 2))
+  expect breaks("best stack", "bo", db => force(edit db, 9, order_for("bo", [100]), 0))
+}
+
+test "what was ordered is never changed or deleted" {
+  expect breaks("never changed", "kim", db => force(edit db, 1, order_for("bo"), 0))
+  expect breaks("never changed", "kim", db => force(edit db, 1, order_for("ann", [50]), -1))
+  expect breaks("never changed", "kim", db => db.orders.remove(2))
+}
+
+test "an order moves one step at a time" {
+  expect breaks("one step", "kim", db => force(edit db, 2, order_for("ann"), 2))
+}
+
+test "only a keeper can touch someone else's order" {
+  canceled = Order { ..order_for("ann"), status: :canceled }
+  expect is_allowed(each("ann", "kim"), db => force(edit db, 1, canceled, -2))
+  expect breaks("someone else's order", "bo", db => force(edit db, 1, canceled, -2))
+}
+
+test "the reserved rings are those of the waiting orders" {
+  canceled = Order { ..order_for("ann"), status: :canceled }
+  expect breaks("reserved rings", "ann", db => force(edit db, 1, canceled, each(0, -1)))
+  expect breaks("reserved rings", "bo", db => force(edit db, 9, order_for("bo", [50]), each(0, 2)))
+  expect breaks("reserved rings", "ann", db => force(edit db, 1, order_for("ann"), each(-1, 1)))
 }

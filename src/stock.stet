@@ -8,7 +8,7 @@ import ./bins { Bin, Cause, Count, Delivery, Level, Movement }
 import ./state { State }
 
 pub data StockLine {
-  key thickness: Int,
+  key thickness: Thickness,
   level: Level,
   free: Int,
   reserved: Int,
@@ -18,7 +18,7 @@ pub data StockLine {
 
 pub StockLine is fields.Fields
 
-fn StockLine.new(thickness: Int, bin: Bin) -> StockLine {
+fn StockLine.new(thickness: Thickness, bin: Bin) -> StockLine {
   Bin { on_shelf, reserved, warn_at } = bin
   StockLine { thickness, level: bin.level(), free: bin.free(), reserved, on_shelf, warn_at }
 }
@@ -27,7 +27,7 @@ export query list(_: Staff, db: State) -> List<StockLine> {
   db.bins.all().map(row => StockLine(row.key(), row.value()))
 }
 
-export query one(_: Staff, db: State, thickness: Int) -> StockLine {
+export query one(_: Staff, db: State, thickness: Thickness) -> StockLine {
   StockLine(thickness, db.listed_bin(thickness))
 }
 
@@ -45,7 +45,7 @@ pub data History { lines: List<HistoryLine>, older: Text? }
 
 const history_page_size = 15
 
-export query history(_: Staff, db: State, thickness: Int, before: Text?) -> History {
+export query history(_: Staff, db: State, thickness: Thickness, before: Text?) -> History {
   newest_first = db.movements.all_with_key(it => it.thickness, thickness).reversed()
   page = newest_first.page(before else "", history_page_size, (id, movement) => {
     Movement { change, balance, cause, at, .. } = movement

@@ -106,7 +106,7 @@ view RemoveButton(line: StockLine) {
   </button>
 }
 
-view HistoryList(thickness: Int, history: History, is_newest: Bool) {
+view HistoryList(thickness: Thickness, history: History, is_newest: Bool) {
   <section>
     <h2>"History"</h2>
     <ul class="list history">

@@ -1,0 +1,29 @@
+// Who may see an order, and what they may do to it. The table of orders is private to State, so
+// every query and mutation has to get its rows from here.
+part of state
+
+pub fn is_keeper(user: User) -> Bool { user.role >= Role.keeper.rank() }
+
+// Someone else's order looks to an assembler like one that doesn't exist.
+pub fn State.order(self, user: User, number: Int) -> Order {
+  claim if succeeds { is_keeper(user) or result.request.assembler_id == user.id }
+
+  if @orders.get(number) is some(order)
+      and (is_keeper(user) or order.request.assembler_id == user.id) {
+    return order
+  }
+
+  fail calls.not_found("You have no order with that number.")
+}
+
+// The user's own orders, newest first.
+pub fn State.own_orders(self, user: User, limit: Size) -> List<(Int, Order)> {
+  @orders.all_with_key(it => it.assembler, user.id).reversed().limit(limit).to_list()
+}
+
+// Returns why the user may not move an order that they can see to `status`, or none if they may.
+// The page is sent these answers too, so it offers only what the server would allow.
+pub fn step_refusal(_user: User, order: Order, status: Status) -> Text? {
+  if not can_move(order.status, status) { return "This order is already {order.status.name}." }
+  none
+}

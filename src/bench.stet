@@ -1,0 +1,43 @@
+// What an assembler does at their bench: try a spacing, order it, and follow the order.
+import server/backend { Tx, User }
+import ../share/stacks { Spacing, Stack, Target, Tolerance }
+import ./choosing
+import ./orders { Lens, Note }
+import ./state { State }
+import ./tickets { Ticket }
+
+// If nothing fits, `nearest` is the order that would come closest, with the stack that it would
+// get.
+pub type Preview = fits(Stack) | nearest(target: Target, rings: Stack) | nothing
+
+// This reserves nothing, so the order may get another stack if the stock changes first.
+export query preview(_: User, db: State, target: Target) -> Preview {
+  supply = db.supply()
+  if choosing.best_stack(supply, target) is some(rings) { return :fits(rings) }
+
+  tolerance = choosing.least_tolerance(supply, target.spacing) else return :nothing
+  looser = Target { ..target, tolerance }
+  :nearest(looser, choosing.best_stack(supply, looser) else panic("that tolerance has a stack"))
+}
+
+export mutation order(
+  user: User,
+  edit db: State,
+  edit tx: Tx,
+  lens: Lens,
+  spacing: Spacing,
+  tolerance: Tolerance,
+) -> Ticket {
+  number = db.place_order(tx, lens, Target { spacing, tolerance })
+  Ticket(db, user, number, db.order(user, number))
+}
+
+// An order's request never changes, and a step is refused once the order has moved on. So its
+// number says all that the person saw.
+export mutation cancel(user: User, edit db: State, edit tx: Tx, number: Int, note: Note) {
+  db.cancel_order(user, tx, number, note)
+}
+
+export query recent(user: User, db: State) -> List<Ticket> {
+  db.own_orders(user, 6).map(((number, saved)) => Ticket(db, user, number, saved))
+}

@@ -1,0 +1,78 @@
+// How an order takes its rings, and gives them up.
+part of state
+
+pub spec fn State.free(self, thickness: Thickness) -> Int {
+  if @bins.row(thickness) is some(bin) { bin.on_shelf - bin.reserved } else { 0 }
+}
+
+pub fn State.supply(self) -> Supply {
+  claim every thickness: Thickness { (result.get(thickness) else 0) == @free(thickness) }
+
+  Map.of(@bins.all().to_list(), ((thickness, bin)) => (thickness, Size(bin.free())))
+}
+
+// Chooses the stack and reserves it in one change, so nobody can take a ring in between. Returns
+// the order's number.
+pub fn State.place_order(edit self, tx: saved_state.Tx, lens: Lens, target: Target) -> Int {
+  rings = choosing.best_stack(@supply(), target) else fail calls.invalid(
+    "The free rings can't make a stack within that tolerance, so nothing was reserved."
+  )
+
+  number = @orders.size() + 1
+  request = Request { assembler_id: tx.user_id, lens, target, rings, at: tx.now }
+  @orders.insert(number, Order { request })
+  change_reserved(edit @bins, rings, 1)
+  number
+}
+
+pub fn State.cancel_order(edit self, user: User, tx: saved_state.Tx, number: Int, note: Note) {
+  order = @take_step(user, tx, number, :canceled, note)
+  change_reserved(edit @bins, order.request.rings, -1)
+}
+
+fn State.take_step(
+  edit self,
+  user: User,
+  tx: saved_state.Tx,
+  number: Int,
+  status: Status,
+  note: Note,
+) -> Order {
+  var order = @order(user, number)
+  if step_refusal(user, order, status) is some(reason) { fail calls.forbidden(reason) }
+  order.status = status
+  order.steps.push(Step { status, person_id: tx.user_id, at: tx.now, note })
+  @orders.put(number, order)
+  order
+}
+
+// Adds `change` to the number that's reserved, once for each ring.
+fn change_reserved(edit bins: store.Table<Thickness, Bin>, rings: [Thickness], change: Int) {
+  claim every thickness: Thickness {
+    has_changed_by(old bins, bins, thickness, change * rings.count(ring => ring == thickness))
+  }
+
+  for done, ring in rings {
+    invariant every thickness: Thickness {
+      has_changed_by(old bins, bins, thickness, change * rings[..done].count(it => it == thickness))
+    }
+
+    bin = bins.get(ring) else panic("a bin isn't removed while its rings are reserved")
+    bins.put(ring, Bin { ..bin, reserved: bin.reserved + change })
+  }
+}
+
+spec fn has_changed_by(
+  before: store.Table<Thickness, Bin>,
+  after: store.Table<Thickness, Bin>,
+  thickness: Thickness,
+  change: Int,
+) -> Bool {
+  match (before.row(thickness), after.row(thickness)) {
+    (some(was), some(bin)) => bin.reserved == was.reserved + change
+      and bin.on_shelf == was.on_shelf
+      and bin.warn_at == was.warn_at
+    (none, none) => change == 0
+    else => false
+  }
+}

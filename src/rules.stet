@@ -1,0 +1,108 @@
+// The rules that every change has to follow, whichever mutation makes it. If one is broken, nothing
+// is saved. `stet prove` shows that no mutation can break one that has a `proved require`.
+part of state
+
+pub State is saved_state.Stored {
+  keeps_members = true
+  keeps_jobs = true
+  staff_role = Role.keeper.rank()  // The lowest rank for an export that takes `Staff`.
+
+  fn rules(before: State, after: State, edit tx: saved_state.Tx) {
+    State { names, bins, movements, orders } = after
+    by_keeper = tx.role >= Role.keeper.rank()
+
+    only_own_name = names.all_changes(before.names, (member_id, _, _) => member_id == tx.user_id)
+    tx.guard_rule("only a keeper can set someone else's name", only_own_name or by_keeper)
+
+    only_reserves = bins.all_changes(before.bins, (_, old_bin, new_bin) => {
+      old_bin?.on_shelf == new_bin?.on_shelf and old_bin?.warn_at == new_bin?.warn_at
+    })
+
+    kept_stock = tx.keeps_rule("only a keeper changes the stock", by_keeper or only_reserves)
+    proved require kept_stock
+
+    only_added_to = movements.all_changes(before.movements, (_, old_line, new_line) => {
+      old_line is none and new_line?.keeper_id == tx.user_id and by_keeper
+    })
+
+    kept_history =
+      tx.keeps_rule("a keeper signs each line of history, and it's never rewritten", only_added_to)
+    proved require kept_history
+
+    begins_well = orders.all_changes(before.orders, (_, old_order, new_order) => {
+      (none, some(order)) = (old_order, new_order) else return true
+      order.request.assembler_id == tx.user_id and order.status is :waiting
+    })
+
+    kept_beginning =
+      tx.keeps_rule("an order starts out waiting, in the name of whoever placed it", begins_well)
+    proved require kept_beginning
+
+    is_best = orders.all_changes(before.orders, (_, old_order, new_order) => {
+      (none, some(order)) = (old_order, new_order) else return true
+      choosing.best_stack(before.supply(), order.request.target) == order.request.rings
+    })
+
+    kept_best = tx.keeps_rule("an order gets the best stack of the rings that were free", is_best)
+    proved require kept_best
+
+    is_fixed = orders.all_changes(before.orders, (_, old_order, new_order) => {
+      old_order is none or new_order?.request == old_order?.request
+    })
+
+    kept_fixed = tx.keeps_rule("what was ordered is never changed or deleted", is_fixed)
+    proved require kept_fixed
+
+    moves_on = orders.all_changes(before.orders, (_, old_order, new_order) => {
+      (some(earlier), some(order)) = (old_order, new_order) else return true
+      can_move(earlier.status, order.status)
+    })
+
+    kept_steps = tx.keeps_rule("an order moves one step at a time", moves_on)
+    proved require kept_steps
+
+    only_own_orders =
+      orders.all_old_rows(before.orders, order => order.request.assembler_id == tx.user_id)
+    kept_owners =
+      tx.keeps_rule("only a keeper can touch someone else's order", by_keeper or only_own_orders)
+    proved require kept_owners
+  }
+
+  // A new release also tests these on the rows that it starts with.
+  fn invariants(before: State, after: State, edit checks: saved_state.Checks) {
+    counts_add_up = after.movements.totals_match(
+      before.movements,
+      key: movement => movement.thickness,
+      amount: movement => movement.change,
+      totals: after.bins,
+      totals_before: before.bins,
+      total: bin => bin.on_shelf,
+    )
+    kept_counts = checks.keeps_rule("each count is the sum of its history", counts_add_up)
+    proved require kept_counts
+
+    // A bin never has more reserved than it has on the shelf, so no ring is promised twice.
+    kept_reserved = checks.keeps_rule(
+      "the reserved rings are those of the waiting orders",
+      reservations_add_up(before, after),
+    )
+    proved require kept_reserved
+  }
+}
+
+// Tests each thickness whose bin has changed, and each other that a changed order has.
+fn reservations_add_up(before: State, after: State) -> Bool {
+  after.bins.all_changes(before.bins, (thickness, _, _) => follows_orders(before, after, thickness))
+    and after.orders.all_changes(before.orders, (_, old_order, new_order) => {
+      order = new_order else (old_order else return true)
+      order.request.rings.all(ring => {
+        after.bins.get(ring) != before.bins.get(ring) or follows_orders(before, after, ring)
+      })
+    })
+}
+
+fn follows_orders(before: State, after: State, thickness: Thickness) -> Bool {
+  change =
+    (after.bins.get(thickness)?.reserved else 0) - (before.bins.get(thickness)?.reserved else 0)
+  after.orders.total_change(before.orders, order => order.holds(thickness)) == i128(change)
+}
