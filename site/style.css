@@ -11,7 +11,8 @@
 
 /* Forms */
 .small-form { max-width: 28rem }
-.inline-form { display: flex; flex-flow: row wrap; align-items: start; gap: 1rem }
+.unit { padding-inline-end: .4rem; color: var(--muted-foreground); white-space: nowrap }
+.inline-form { max-width: none; display: flex; flex-flow: row wrap; align-items: start; gap: 1rem }
 .inline-form > div { flex: 1 1 9rem }
 .inline-form > button { margin-top: 1.6rem }
 
@@ -26,3 +27,57 @@ fieldset[name=code] { display: contents }
 
 /* The stock */
 .history .number { min-width: 5rem; text-align: end }
+
+/* The bench */
+.bench { display: grid; grid-template-columns: minmax(0, 26rem) minmax(0, 1fr); gap: 2.5rem; align-items: start }
+.bench h1, .bench h2 { font-size: 1.4rem; line-height: 2rem }
+.pair { display: grid; grid-template-columns: 1fr 1fr; gap: 1rem }
+.order-form > button { width: 100%; min-height: 2.75rem }
+.preview { display: grid; place-items: center; min-height: 21rem; padding: 1rem; border-radius: var(--radius); background: var(--muted) }
+.hint, .no-fit { display: grid; justify-items: center; gap: .75rem; max-width: 18rem; text-align: center }
+.hint { color: var(--muted-foreground) }
+.hint svg { width: 2rem; height: 2rem }
+
+@media (width < 56rem) {
+  .bench { grid-template-columns: minmax(0, 1fr) }
+  .preview { min-height: 8rem }
+}
+
+/* An order's card */
+.tickets { display: grid; gap: .75rem; margin: 0; padding: 0; list-style: none }
+.ticket { display: grid; gap: .5rem; padding: .875rem 1rem }
+.ticket h3 { overflow-wrap: anywhere }
+.ticket .byline { margin-top: -.5rem; font-size: .85rem }
+.ticket .chips { min-width: 12.5rem }
+.ticket .fit { display: grid; line-height: 1.25 }
+.note { padding-inline-start: .625rem; border-inline-start: 3px solid var(--border); overflow-wrap: anywhere }
+
+/* Rings */
+:root {
+  --steel-face: light-dark(#e4e9f0, #8793a5);
+  --steel-wall: light-dark(#9ba7b8, #566172);
+  --steel-edge: light-dark(#5d6a7d, #b9c3d1);
+}
+
+.chips { display: inline-flex; align-items: center; gap: .25rem }
+.ring-chip {
+  display: grid; place-items: center; min-width: 2.875rem; height: 2.875rem; padding-inline: .25rem;
+  border: 4px double var(--steel-wall); border-radius: 2rem; font-weight: 650; font-variant-numeric: tabular-nums;
+}
+.stack-figure { display: grid; justify-items: center; gap: .5rem; width: 100%; margin: 0 }
+.stack-figure figcaption { display: flex; align-items: baseline; gap: .5rem; font-size: 1rem; color: var(--muted-foreground) }
+.stack-figure strong { font-size: 1.5rem; color: var(--foreground) }
+.exploded { width: 100%; max-width: 21rem; height: auto; max-height: 14rem; stroke: var(--steel-edge) }
+.exploded .axis { stroke-dasharray: 8 3 2 3; opacity: .5 }
+.exploded .face { fill: var(--steel-face) }
+.exploded .wall { fill: var(--steel-wall) }
+.exploded .inner-wall { fill: var(--steel-edge) }
+.exploded .glass { fill: color-mix(in srgb, var(--primary-text) 22%, transparent); stroke: var(--primary-text) }
+.exploded .glint { fill: none; stroke: white; stroke-width: 3; stroke-linecap: round; opacity: .8 }
+.exploded text { fill: var(--foreground); stroke: none; font-size: 17px; font-weight: 600 }
+.gauge { width: min(100% - 2rem, 18rem); padding-top: 1.25rem; font-size: .8rem }
+.gauge .band { position: relative; height: .5rem; border-radius: .25rem; background: color-mix(in srgb, var(--success) 35%, transparent) }
+.gauge .needle { position: absolute; bottom: .625rem; translate: -50%; font-weight: 650 }
+.gauge .needle::after { content: ""; position: absolute; top: 100%; left: calc(50% - 2px); width: 4px; height: .75rem; border-radius: 2px; background: var(--foreground) }
+.gauge .scale { display: grid; grid-template-columns: 1fr auto 1fr; margin-top: .25rem; color: var(--muted-foreground) }
+.gauge .scale :last-child { text-align: end }

@@ -1,6 +1,7 @@
 import calls { ExportCall, Seen }
 import tasks
-import server/scenarios { TestClient, anonymous, kill, start }
+import test_tabs { BrowserTab, css }
+import server/scenarios { TestClient, anonymous, becomes_true, kill, start, wait }
 import ./account { joined }
 import ./main { play }
 import ./stock { stocked }
@@ -99,5 +100,114 @@ test "an assembler can't see or cancel another's order, and a visitor can't orde
     expect bo.send(Server.bench.cancel(number, "")) fails e and e.kind is :not_found
     expect bo.send(Server.bench.recent()).is_empty()
     expect anonymous().send(exactly(50)) fails e and e.kind is :signed_out
+  })
+}
+
+// ## Through the page
+
+fn fill_in(tab: BrowserTab, lens: Str, spacing: Str, tolerance: Str) {
+  tab.type("Lens", lens)
+  tab.type("Spacing", spacing)
+  tab.type("Tolerance", tolerance)
+}
+
+// Each card's lens, status, rings and total.
+pub fn cards(tab: BrowserTab) -> List<Text> {
+  parts = tab.texts(css(".ticket :is(h3, .badge, .chips, .fit strong)"))
+  parts.chunks(4).map(card => card.join(" | "))
+}
+
+test "the preview draws the stack, its total and its place in the tolerance" with test_tabs {
+  play(() => {
+    _ = stocked([(25, 9), (100, 9)])
+    tab = joined("Ann").open_tab("/")
+    expect tab.is_visible("The stacks that you order will be listed here.")
+    fill_in(tab, "L-1", "152", "4")
+    expect tab.texts(css(".ring text")) == ["25 µm", "25 µm", "100 µm"]
+    expect tab.attribute(css(".ring:first-of-type .wall"), "d")?.contains(" v 6 ") == true
+    expect tab.attribute(css(".ring:last-of-type .wall"), "d")?.contains(" v 24 ") == true
+    expect tab.texts(css("figcaption > *")) == ["150 µm", "3 rings, 2 µm under"]
+    expect tab.texts(css(".gauge span")) == ["−2", "148", "152", "156"]
+    expect tab.attribute(css(".needle"), "style")?.contains("25%") == true
+
+    fill_in(tab, "L-1", "100", "0")
+    expect tab.texts(css("figcaption > *")) == ["100 µm", "1 ring, exact"]
+  })
+}
+
+test "an assembler orders two stacks, and cancels one" with test_tabs {
+  play(() => {
+    kim = stocked([(25, 9), (100, 9)])
+    tab = joined("Ann").open_tab("/")
+    fill_in(tab, "L-1", "122", "3")
+    tab.click("Reserve the stack")
+    expect tab.is_visible("Order 1 has 100 + 25 µm reserved.") and tab.is_visible("for 122 ± 3 µm")
+    expect ["Lens", "Spacing", "Tolerance"].map(field => tab.value(field)) == ["", "", "3"]
+    fill_in(tab, "L-2", "50", "0")
+    tab.click("Reserve the stack")
+    tab.click("Cancel order 1")
+    tab.click("Cancel the order")
+    expect cards(tab)
+      == ["L-2 | Waiting | 25 25 | 50 µm, exact", "L-1 | Canceled | 100 25 | 125 µm, 3 µm over"]
+    expect counts(kim) == [(25, 9, 2), (100, 9, 0)] and not tab.is_visible("Cancel order 1")
+  })
+}
+
+test "if nothing fits, the form offers the nearest stack but doesn't order it" with test_tabs {
+  play(() => {
+    kim = stocked([])
+    tab = joined("Ann").open_tab("/")
+    fill_in(tab, "L-1", "107", "2")
+    expect tab.is_visible("No free rings come near that spacing.")
+    kim.send(Server.stock.add(50, 9, 2))
+    expect becomes_true(15s, () => tab.is_visible("The nearest is 100 µm, from 50 + 50 µm."))
+    tab.click("Reserve the stack")
+    expect tab.has_text(css("form"), "nothing was reserved")
+    tab.click("Allow ± 7 µm")
+    expect tab.value("Tolerance") == "7" and counts(kim) == [(50, 9, 0)]
+    tab.click("Reserve the stack")
+    expect cards(tab) == ["L-1 | Waiting | 50 50 | 100 µm, 7 µm under"]
+  })
+}
+
+test "a mistake in the form is explained, and what was typed stays" with test_tabs {
+  play(() => {
+    kim = stocked([(50, 9)])
+    tab = joined("Ann").open_tab("/")
+    fill_in(tab, " ", "50", "1")
+    tab.click("Reserve the stack")
+    expect tab.is_visible("Name the lens, in up to 60 characters.")
+    fill_in(tab, "L-1", "50", "-1")
+    tab.click("Reserve the stack")
+    expect tab.is_visible("Enter a whole number of microns, from 0 to 10,000.")
+    expect tab.value("Lens") == "L-1" and counts(kim) == [(50, 9, 0)]
+  })
+}
+
+test "of two assemblers who both see the last ring, the slower gets the next best stack"
+    with test_tabs {
+  play(() => {
+    _ = stocked([(50, 9), (100, 1)])
+    (ann, bo) = (joined("Ann").open_tab("/"), joined("Bo").open_tab("/"))
+    fill_in(ann, "L-1", "100", "0")
+    fill_in(bo, "L-2", "100", "0")
+    expect bo.texts(css(".ring text")) == ["100 µm"]
+    bo.set_network(:late_request(2s))
+    bo.click("Reserve the stack")
+    ann.click("Reserve the stack")
+    expect becomes_true(10s, () => cards(bo) == ["L-2 | Waiting | 50 50 | 100 µm, exact"])
+    expect cards(ann) == ["L-1 | Waiting | 100 | 100 µm, exact"]
+  })
+}
+
+test "a stack is reserved once, whatever the network does" with test_tabs {
+  play(() => {
+    kim = stocked([(50, 9)])
+    tab = joined("Ann").open_tab("/")
+    fill_in(tab, "L-1", "50", "0")
+    tab.set_network(each(:lost_request(1), :lost_reply(1), :repeat(5s)))
+    tab.click("Reserve the stack")
+    wait(45s)
+    expect counts(kim) == [(50, 9, 1)] and tab.value("Lens") == ""
   })
 }

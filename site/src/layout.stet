@@ -41,6 +41,7 @@ pub view Shell(children: view()) in Layout {
     <header>
       <a class="brand" href="/"><Icon name={icons.aperture}/>"Shim Stacks"</a>
       <nav>
+        <a href="/" aria-current={current_if("")}><Icon name={icons.layers}/>"Bench"</a>
         if @is_keeper {
           <a href="/stock" aria-current={current_if("stock")}><Icon name={icons.boxes}/>"Stock"</a>
           <a href="/people" aria-current={current_if("people")}>
@@ -76,7 +77,7 @@ pub view NumberField(label: Str, unit: Str, ...input) {
       {label}
       <span class="input">
         <input inputmode="numeric" autocomplete="off" aria-label={label} required .../>
-        {unit}
+        <span class="unit">{unit}</span>
       </span>
     </label>
   </div>

@@ -34,8 +34,6 @@ view StockScreen() at "/stock" in Shell {
   </data_table.DataTable>
 }
 
-view Home() at "/" in Shell { <h1>"Shim Stacks"</h1> }
-
 fn level_options() -> List<data_table.FilterOption> {
   Level.all.map(level => data_table.FilterOption { value: level.name, label: level.label })
 }

@@ -1,0 +1,32 @@
+// An assembler's bench: the order form, beside the orders that they've placed.
+import ../../share/stacks { Spacing, Tolerance }
+import ./layout { Shell }
+import ./order_form { OrderForm }
+import ./ticket_views { TicketCard }
+import ../../src/bench
+
+// The address can fill in the form, which is how a stack is ordered again.
+view BenchScreen(
+  lens: Text = "",
+  spacing: Spacing? = none,
+  tolerance: Tolerance = 5,
+) at "/" in Shell {
+  live tickets = await Server.bench.recent()
+
+  <title>"Bench"</title>
+  <div class="bench">
+    <div class="stack">
+      <h1>"Order a stack"</h1>
+      <OrderForm first_lens={lens} first_spacing={spacing} first_tolerance={tolerance}/>
+    </div>
+    <div class="stack">
+      <h2>"Your latest orders"</h2>
+      if @tickets.is_empty() {
+        <p class="empty">"The stacks that you order will be listed here."</p>
+      }
+      <ul class="tickets">
+        for ticket in @tickets { <TicketCard ticket={ticket}/> }
+      </ul>
+    </div>
+  </div>
+}

@@ -1,0 +1,75 @@
+// The form that orders a stack, which shows the rings that it would get as the numbers are typed.
+import icons { Icon }
+import router
+import widgets/toasts
+import ../../share/stacks { Spacing, Target, Tolerance, microns }
+import ../../src/bench
+import ../../src/orders { Lens }
+import ./layout { Field, NumberField }
+import ./stack_views { StackFigure, rings_text, target_text }
+
+pub view OrderForm(first_lens: Str, first_spacing: Spacing?, first_tolerance: Tolerance) {
+  var lens = Text(first_lens)
+  var spacing = first_spacing
+  var tolerance: Tolerance? = first_tolerance
+
+  // The tolerance stays, since the next lens is usually of the same kind.
+  fn place(lens: Lens, spacing: Spacing, tolerance: Tolerance) {
+    ticket = await Server.bench.order(lens, spacing, tolerance)
+    toasts.show("Order {ticket.number} has {rings_text(ticket.rings)} reserved.", kind: :success)
+    @lens = ""
+    @spacing = none
+    router.replace("/")
+    Window.focus("lens")
+  }
+
+  <form class="card order-form" aria-label="Order a stack" on.submit={await place(form)}>
+    <Field
+      label="Lens"
+      name="lens"
+      id="lens"
+      value={edit @lens}
+      placeholder="Serial or job number"
+      autocomplete="off"
+      required
+    />
+    <div class="pair">
+      <NumberField label="Spacing" unit="µm" name="spacing" value={edit @spacing}/>
+      <NumberField label="Tolerance" unit="µm either way" name="tolerance" value={edit @tolerance}/>
+    </div>
+    <div class="preview" role="status">
+      if @spacing is some(spacing) and @tolerance is some(tolerance) {
+        <Preview target={Target { spacing, tolerance }} on.loosen={@tolerance = value}/>
+      } else {
+        <p class="hint">
+          <Icon name={icons.ruler}/>"Enter a spacing and a tolerance to see the stack."
+        </p>
+      }
+    </div>
+    <button class="primary">"Reserve the stack"</button>
+  </form>
+}
+
+view Preview(target: Target, on.loosen: Tolerance) {
+  live preview = Server.bench.preview(target)
+
+  match @preview {
+    none => <span class="spinner" aria-label="Looking for a stack"></span>
+    some(:fits(rings)) => <StackFigure target={target} rings={rings}/>
+    some(:nearest(looser, rings)) => {
+      <div class="no-fit">
+        <strong>"No stack of free rings makes {target_text(target)}."</strong>
+        <p>"The nearest is {microns(rings.sum())}, from {rings_text(rings)}."</p>
+        <button type="button" on.click={on.loosen(looser.tolerance)}>
+          "Allow ± {microns(looser.tolerance)}"
+        </button>
+      </div>
+    }
+    some(:nothing) => {
+      <div class="no-fit">
+        <strong>"No free rings come near that spacing."</strong>
+        <p>"Ask the parts room to restock."</p>
+      </div>
+    }
+  }
+}
