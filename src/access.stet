@@ -21,9 +21,19 @@ pub fn State.own_orders(self, user: User, limit: Size) -> List<(Int, Order)> {
   @orders.all_with_key(it => it.assembler, user.id).reversed().limit(limit).to_list()
 }
 
+// Everyone's orders that have this status, oldest first.
+pub fn State.queue(self, _keeper: Staff, status: Status, limit: Size) -> List<(Int, Order)> {
+  @orders.all_with_key(it => it.status, status.name).limit(limit).to_list()
+}
+
+pub fn State.queue_size(self, _keeper: Staff, status: Status) -> Int {
+  @orders.count_by(it => it.status, status.name)
+}
+
 // Returns why the user may not move an order that they can see to `status`, or none if they may.
 // The page is sent these answers too, so it offers only what the server would allow.
-pub fn step_refusal(_user: User, order: Order, status: Status) -> Text? {
+pub fn step_refusal(user: User, order: Order, status: Status) -> Text? {
+  if status is :filled and not is_keeper(user) { return "Only a keeper can do that." }
   if not can_move(order.status, status) { return "This order is already {order.status.name}." }
   none
 }

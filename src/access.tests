@@ -67,7 +67,7 @@ fn set_up_users(name: Str) -> Customer {
   Customer {
     people: [user],
     staff: [copy admin, copy keeper],  // They may see every user's data.
-    staff_only: ["/_calls/people/*", "/_calls/stock/*"],
+    staff_only: ["/_calls/people/*", "/_calls/stock/*", "/_calls/parts_room/*"],
     refused: [(signed_out, "/_calls/account/my_name"), (keeper, only_for_admins)],
     leavers: [(leaver, admin.new_call(Server.people.set_disabled(leaver_id, true)))],
   }

@@ -30,6 +30,12 @@ pub fn State.cancel_order(edit self, user: User, tx: saved_state.Tx, number: Int
   change_reserved(edit @bins, order.request.rings, -1)
 }
 
+pub fn State.fill_order(edit self, keeper: User, edit tx: saved_state.Tx, number: Int) {
+  order = @take_step(keeper, tx, number, :filled, "")
+  change_reserved(edit @bins, order.request.rings, -1)
+  for ring in order.request.rings { @move_rings(edit tx, ring, -1, :filled(number)) }
+}
+
 fn State.take_step(
   edit self,
   user: User,

@@ -9,6 +9,7 @@ pub type Note = Text where it.char_count() <= 300, "Keep the note to 300 charact
 
 pub table Status | label: Str {
   waiting        | "Waiting"
+  filled         | "Filled"
   canceled       | "Canceled"
 }
 
@@ -22,8 +23,8 @@ pub data Request { assembler_id: Text, lens: Lens, target: Target, rings: Stack,
 pub data Order { request: Request, status: Status = :waiting, steps: List<Step> = [] }
 
 pub table can_move(from: Status, to: Status) -> Bool {
-  :waiting | :canceled => true
-  _        | _         => false
+  :waiting | :filled or :canceled => true
+  _        | _                    => false
 }
 
 // How many rings of this thickness are reserved for the order.
@@ -35,8 +36,11 @@ pub fn Order.holds(self, thickness: Int) -> Int {
   @request.rings.count(ring => ring == thickness)
 }
 
-pub data OrderIndexes { assembler: store.Index<Text> }
+pub data OrderIndexes { assembler: store.Index<Text>, status: store.Index<Text> }
 
 pub OrderIndexes is store.Indexes<Int, Order> {
-  fn add_keys(edit self, _number: Int, order: Order) { @assembler.add(order.request.assembler_id) }
+  fn add_keys(edit self, _number: Int, order: Order) {
+    @assembler.add(order.request.assembler_id)
+    @status.add(order.status.name)
+  }
 }

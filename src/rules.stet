@@ -66,6 +66,11 @@ pub State is saved_state.Stored {
     kept_owners =
       tx.keeps_rule("only a keeper can touch someone else's order", by_keeper or only_own_orders)
     proved require kept_owners
+
+    fills_nothing =
+      orders.all_new_values(before.orders, order => order.status, status => status is not :filled)
+    kept_filling = tx.keeps_rule("only a keeper fills an order", by_keeper or fills_nothing)
+    proved require kept_filling
   }
 
   // A new release also tests these on the rows that it starts with.

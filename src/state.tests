@@ -107,6 +107,11 @@ test "only a keeper can touch someone else's order" {
   expect breaks("someone else's order", "bo", db => force(edit db, 1, canceled, -2))
 }
 
+test "only a keeper fills an order" {
+  filled = Order { ..order_for("ann"), status: :filled }
+  expect breaks("fills", "ann", db => force(edit db, 1, filled, -2))
+}
+
 test "the reserved rings are those of the waiting orders" {
   canceled = Order { ..order_for("ann"), status: :canceled }
   expect breaks("reserved rings", "ann", db => force(edit db, 1, canceled, each(0, -1)))

@@ -1,11 +1,14 @@
 // The page. Each screen is a view with an address. To add one, write it in a file of its own and
 // import that file here.
 import calls { CallError }
+import router
 import site
-import ./layout { Lobby }
+import ../../src/account
+import ./layout { Lobby, Shell }
 import ./account_screen
 import ./bench_screen
 import ./bin_screen
+import ./parts_room_screen
 import ./people_screen
 import ./reset_screens
 import ./sign_in { SignInForm }
@@ -13,6 +16,15 @@ import ./stock_screen
 
 // The page's settings, which an ordinary app leaves as they are.
 const config = site.Config {}
+
+// Each person starts where they work.
+view Home() at "/" in Shell {
+  live is_keeper = await Server.account.is_keeper()
+
+  task leave {
+    router.replace(if @is_keeper { "/parts-room" } else { "/bench" })
+  }
+}
 
 // This takes a screen's place if there's no such address, or if a query that the screen awaits is
 // refused.

@@ -10,7 +10,7 @@ view BenchScreen(
   lens: Text = "",
   spacing: Spacing? = none,
   tolerance: Tolerance = 5,
-) at "/" in Shell {
+) at "/bench" in Shell {
   live tickets = await Server.bench.recent()
 
   <title>"Bench"</title>

@@ -137,6 +137,7 @@ view CauseText(cause: Cause) {
       :delivered => "Delivered"
       :counted => "Counted"
       :unlisted => "Removed from the list"
+      :filled(number) => "Handed out for order {number}"
     }
   </span>
 }

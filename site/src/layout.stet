@@ -5,6 +5,7 @@ import router
 import widgets/dialog
 import widgets/toasts
 import ../../src/account
+import ../../src/parts_room
 import ./sign_in { SignInAgain }
 
 // Goes around every screen, including the sign-in form.
@@ -41,7 +42,8 @@ pub view Shell(children: view()) in Layout {
     <header>
       <a class="brand" href="/"><Icon name={icons.aperture}/>"Shim Stacks"</a>
       <nav>
-        <a href="/" aria-current={current_if("")}><Icon name={icons.layers}/>"Bench"</a>
+        if @is_keeper { <PartsRoomLink/> }
+        <a href="/bench" aria-current={current_if("bench")}><Icon name={icons.layers}/>"Bench"</a>
         if @is_keeper {
           <a href="/stock" aria-current={current_if("stock")}><Icon name={icons.boxes}/>"Stock"</a>
           <a href="/people" aria-current={current_if("people")}>
@@ -60,6 +62,16 @@ pub view Shell(children: view()) in Layout {
     </header>
     <main class="flow">children()</main>
   </div>
+}
+
+view PartsRoomLink() {
+  live backlog = Server.parts_room.backlog()
+
+  <a href="/parts-room" aria-current={current_if("parts-room")}>
+    <Icon name={icons.inbox}/>
+    "Parts room"
+    if @backlog is some(count) and count > 0 { <span class="badge primary backlog">{count}</span> }
+  </a>
 }
 
 fn current_if(section: Str) -> Literal? {

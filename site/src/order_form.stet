@@ -19,10 +19,11 @@ pub view OrderForm(first_lens: Str, first_spacing: Spacing?, first_tolerance: To
     toasts.show("Order {ticket.number} has {rings_text(ticket.rings)} reserved.", kind: :success)
     @lens = ""
     @spacing = none
-    router.replace("/")
+    router.replace("/bench")
     Window.focus("lens")
   }
 
+  // allow(unchecked-edit): The form only adds an order, even if it starts from an earlier one's numbers.
   <form class="card order-form" aria-label="Order a stack" on.submit={await place(form)}>
     <Field
       label="Lens"

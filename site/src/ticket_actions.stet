@@ -1,5 +1,6 @@
 // The buttons that move an order on, and the questions that they ask first.
 import widgets/dialog
+import ../../src/parts_room
 import ../../src/tickets { Ticket }
 import ./layout { Field }
 import ../../src/bench
@@ -15,6 +16,15 @@ pub view TicketActions(ticket: Ticket) {
         on.click={@is_canceling = true}
       >
         "Cancel"
+      </button>
+    }
+    if ticket.next.has(:filled) {
+      <button
+        class="primary"
+        aria-label="Fill order {ticket.number}"
+        on.click={await Server.parts_room.fill(ticket.number)}
+      >
+        "Fill"
       </button>
     }
     if @is_canceling {

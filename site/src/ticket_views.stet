@@ -10,6 +10,7 @@ pub view StatusBadge(status: Status) { <span class="badge {tone(status)}">{statu
 
 table tone(status: Status) -> Literal {
   :waiting  => "warning"
+  :filled   => "success"
   :canceled => "muted"
 }
 
