@@ -50,6 +50,7 @@ fieldset[name=code] { display: contents }
 .ticket .byline { margin-top: -.5rem; font-size: .85rem }
 .ticket .chips { min-width: 12.5rem }
 .ticket .fit { display: grid; line-height: 1.25 }
+.choices { display: flex; flex-flow: row wrap; gap: .5rem 1.25rem }
 .note { padding-inline-start: .625rem; border-inline-start: 3px solid var(--border); overflow-wrap: anywhere }
 
 /* Rings */

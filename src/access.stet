@@ -30,10 +30,10 @@ pub fn State.queue_size(self, _keeper: Staff, status: Status) -> Int {
   @orders.count_by(it => it.status, status.name)
 }
 
-// Returns why the user may not move an order that they can see to `status`, or none if they may.
-// The page is sent these answers too, so it offers only what the server would allow.
-pub fn step_refusal(user: User, order: Order, status: Status) -> Text? {
-  if status is :filled and not is_keeper(user) { return "Only a keeper can do that." }
-  if not can_move(order.status, status) { return "This order is already {order.status.name}." }
+// Returns why the user may not do this to an order that they can see, or none if they may. The page
+// is sent these answers too, so it offers only what the server would allow.
+pub fn refusal(user: User, order: Order, action: Action) -> Str? {
+  if action.needs_keeper and not is_keeper(user) { return "Only a keeper can do that." }
+  if order.status != action.from { return order.status.explanation }
   none
 }

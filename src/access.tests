@@ -1,11 +1,12 @@
 import server/access_test { Customer }
-import server/scenarios { anonymous }
+import server/scenarios { TestClient, anonymous }
 import server/two_worlds
 import ./account { joined, signed_in }
 import ./main { play }
 import ./people { invited }
 import ./stock { stocked }
 import ./bench
+import ./parts_room
 
 // This fails if a user can see or change what's another's, or use what's only for staff. It finds
 // each export by itself, so keep it when you replace the example. If the app is meant to share
@@ -63,7 +64,7 @@ fn set_up_users(name: Str) -> Customer {
   ((keeper, _), (leaver, leaver_id)) =
     (invited("keeper-{name}", :keeper), invited("left-{name}", :keeper))
   admin.send(Server.stock.add(if name == access_test.names[0] { 50 } else { 75 }, 900, 2))
-  _ = user.send(Server.bench.order("{name}'s lens", 150, 0))
+  place_orders(user, admin, name)
   Customer {
     people: [user],
     staff: [copy admin, copy keeper],  // They may see every user's data.
@@ -71,4 +72,13 @@ fn set_up_users(name: Str) -> Customer {
     refused: [(signed_out, "/_calls/account/my_name"), (keeper, only_for_admins)],
     leavers: [(leaver, admin.new_call(Server.people.set_disabled(leaver_id, true)))],
   }
+}
+
+// Leaves the user with an order that's waiting, one that's filled and one that's coming back.
+fn place_orders(user: TestClient, keeper: TestClient, name: Str) {
+  numbers = List.filled_by(3, _ => user.send(Server.bench.order("{name}'s lens", 150, 0)).number)
+  for number in numbers[1..] { keeper.send(Server.parts_room.fill(number)) }
+  user.send(Server.bench.send_back(numbers[1], :damaged, "{name}'s note"))
+  user.send(Server.bench.undo_return(numbers[1]))
+  user.send(Server.bench.send_back(numbers[2], :damaged, "{name}'s note"))
 }

@@ -2,7 +2,7 @@
 import server/backend { Tx, User }
 import ../share/stacks { Spacing, Stack, Target, Tolerance }
 import ./choosing
-import ./orders { Lens, Note }
+import ./orders { Complaint, Lens, Note }
 import ./state { State }
 import ./tickets { Ticket }
 
@@ -36,6 +36,21 @@ export mutation order(
 // number says all that the person saw.
 export mutation cancel(user: User, edit db: State, edit tx: Tx, number: Int, note: Note) {
   db.cancel_order(user, tx, number, note)
+}
+
+export mutation send_back(
+  user: User,
+  edit db: State,
+  edit tx: Tx,
+  number: Int,
+  complaint: Complaint,
+  note: Note,
+) {
+  db.send_back(user, tx, number, complaint, note)
+}
+
+export mutation undo_return(user: User, edit db: State, edit tx: Tx, number: Int) {
+  db.undo_return(user, tx, number)
 }
 
 export query recent(user: User, db: State) -> List<Ticket> {

@@ -29,7 +29,7 @@ expect Bin { on_shelf: 9, reserved: 9, warn_at: 0 }.level() is :out
 expect Bin { on_shelf: 9, reserved: 4, warn_at: 5 }.level() is :low
 expect Bin { on_shelf: 9, reserved: 3, warn_at: 5 }.level() is :enough
 
-pub type Cause = listed | delivered | counted | unlisted | filled(order: Int)
+pub type Cause = listed | delivered | counted | unlisted | filled(order: Int) | returned(order: Int)
 
 // A line in a bin's history. `change` is negative if rings left the shelf, and `balance` is how
 // many were on it afterward.

@@ -26,34 +26,68 @@ pub fn State.place_order(edit self, tx: saved_state.Tx, lens: Lens, target: Targ
 }
 
 pub fn State.cancel_order(edit self, user: User, tx: saved_state.Tx, number: Int, note: Note) {
-  order = @take_step(user, tx, number, :canceled, note)
-  change_reserved(edit @bins, order.request.rings, -1)
+  rings = @take_step(user, tx, number, :cancel, Remarks { note })
+  change_reserved(edit @bins, rings, -1)
 }
 
 pub fn State.fill_order(edit self, keeper: User, edit tx: saved_state.Tx, number: Int) {
-  order = @take_step(keeper, tx, number, :filled, "")
-  change_reserved(edit @bins, order.request.rings, -1)
-  for ring in order.request.rings { @move_rings(edit tx, ring, -1, :filled(number)) }
+  rings = @take_step(keeper, tx, number, :fill, Remarks {})
+  change_reserved(edit @bins, rings, -1)
+  for ring in rings { @move_rings(edit tx, ring, -1, :filled(number)) }
 }
 
+// The rings may be bent or still at the bench, so nobody can order them until they're checked in.
+pub fn State.send_back(
+  edit self,
+  user: User,
+  tx: saved_state.Tx,
+  number: Int,
+  complaint: Complaint,
+  note: Note,
+) {
+  _ = @take_step(user, tx, number, :send_back, Remarks { note, complaint })
+}
+
+pub fn State.undo_return(edit self, user: User, tx: saved_state.Tx, number: Int) {
+  _ = @take_step(user, tx, number, :undo_return, Remarks {})
+}
+
+// Puts a stack's rings back on the shelf, apart from those that the keeper has scrapped.
+pub fn State.check_in(
+  edit self,
+  keeper: User,
+  edit tx: saved_state.Tx,
+  number: Int,
+  scrapped: [Thickness],
+) {
+  var sound: List<Thickness> = @take_step(keeper, tx, number, :check_in, Remarks { scrapped })
+  for ring in scrapped {
+    _ = sound.remove(sound.find(ring) else fail calls.invalid("That stack has no such ring."))
+  }
+
+  list_again(edit @bins, sound)
+  for ring in sound { @move_rings(edit tx, ring, 1, :returned(number)) }
+}
+
+// Moves an order on, if the user may do that, and returns its rings.
 fn State.take_step(
   edit self,
   user: User,
   tx: saved_state.Tx,
   number: Int,
-  status: Status,
-  note: Note,
-) -> Order {
+  action: Action,
+  remarks: Remarks,
+) -> Stack {
   var order = @order(user, number)
-  if step_refusal(user, order, status) is some(reason) { fail calls.forbidden(reason) }
-  order.status = status
-  order.steps.push(Step { status, person_id: tx.user_id, at: tx.now, note })
+  if refusal(user, order, action) is some(reason) { fail calls.forbidden(reason) }
+  order.status = action.to
+  order.steps.push(Step { action, person_id: tx.user_id, at: tx.now, remarks })
   @orders.put(number, order)
-  order
+  order.request.rings
 }
 
 // Adds `change` to the number that's reserved, once for each ring.
-fn change_reserved(edit bins: store.Table<Thickness, Bin>, rings: [Thickness], change: Int) {
+fn change_reserved(edit bins: Bins, rings: [Thickness], change: Int) {
   claim every thickness: Thickness {
     has_changed_by(old bins, bins, thickness, change * rings.count(ring => ring == thickness))
   }
@@ -68,12 +102,7 @@ fn change_reserved(edit bins: store.Table<Thickness, Bin>, rings: [Thickness], c
   }
 }
 
-spec fn has_changed_by(
-  before: store.Table<Thickness, Bin>,
-  after: store.Table<Thickness, Bin>,
-  thickness: Thickness,
-  change: Int,
-) -> Bool {
+spec fn has_changed_by(before: Bins, after: Bins, thickness: Thickness, change: Int) -> Bool {
   match (before.row(thickness), after.row(thickness)) {
     (some(was), some(bin)) => bin.reserved == was.reserved + change
       and bin.on_shelf == was.on_shelf

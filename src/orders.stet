@@ -1,20 +1,41 @@
 // An order for one lens's stack, and the steps that it goes through.
 import server/store
-import ../share/stacks { Stack, Target }
+import ../share/stacks { Stack, Target, Thickness }
 
 pub type Lens = Text
   where not it.is_blank() and it.char_count() <= 60, "Name the lens, in up to 60 characters."
 
 pub type Note = Text where it.char_count() <= 300, "Keep the note to 300 characters."
 
-pub table Status | label: Str {
-  waiting        | "Waiting"
-  filled         | "Filled"
-  canceled       | "Canceled"
+// `explanation` is for someone whose screen was out of date.
+pub table Status | label: Str    | explanation: Str {
+  waiting        | "Waiting"     | "This order hasn't been filled yet."
+  filled         | "Filled"      | "This order has been filled, and its assembler has the rings."
+  returning      | "Coming back" | "This stack is already on its way back."
+  returned       | "Returned"    | "This stack has already been checked in."
+  canceled       | "Canceled"    | "This order is already canceled."
 }
 
-// Someone moved the order on to `status`.
-pub data Step { status: Status, person_id: Text, at: Moment, note: Note }
+pub table Action | from: Status | to: Status | needs_keeper: Bool | label: Str {
+  fill           | :waiting     | :filled    | true               | "Filled"
+  cancel         | :waiting     | :canceled  | false              | "Canceled"
+  send_back      | :filled      | :returning | false              | "Sent back"
+  undo_return    | :returning   | :filled    | false              | "Return called off"
+  check_in       | :returning   | :returned  | true               | "Checked in"
+}
+
+// Why a stack didn't suit.
+pub table Complaint | label: Str {
+  too_thick         | "Too thick"
+  too_thin          | "Too thin"
+  damaged           | "Damaged"
+  not_needed        | "Not needed"
+}
+
+// Only sending a stack back has a `complaint`, and only checking it in has `scrapped` rings.
+pub data Remarks { note: Note = "", complaint: Complaint? = none, scrapped: List<Thickness> = [] }
+
+pub data Step { action: Action, person_id: Text, at: Moment, remarks: Remarks }
 
 // What was ordered, which never changes.
 pub data Request { assembler_id: Text, lens: Lens, target: Target, rings: Stack, at: Moment }
@@ -22,15 +43,9 @@ pub data Request { assembler_id: Text, lens: Lens, target: Target, rings: Stack,
 
 pub data Order { request: Request, status: Status = :waiting, steps: List<Step> = [] }
 
-pub table can_move(from: Status, to: Status) -> Bool {
-  :waiting | :filled or :canceled => true
-  _        | _                    => false
-}
-
 // How many rings of this thickness are reserved for the order.
-pub fn Order.holds(self, thickness: Int) -> Int {
-  claim result
-    == if @status is :waiting { @request.rings.count(ring => ring == thickness) } else { 0 }
+pub fn Order.holds(self, thickness: Thickness) -> Int {
+  claim result == if @status is :waiting { @request.rings.count_of(thickness) } else { 0 }
 
   if @status is not :waiting { return 0 }
   @request.rings.count(ring => ring == thickness)

@@ -1,6 +1,7 @@
+import calls { Seen }
 import tasks
 import test_tabs { css }
-import server/scenarios { becomes_true, wait }
+import server/scenarios { TestClient, becomes_true, wait }
 import ./account { joined, signed_in }
 import ./bench { cards, counts, exactly }
 import ./main { play }
@@ -89,5 +90,109 @@ test "an assembler can't see the queue, or fill even their own order" {
     expect ann.send(Server.parts_room.queue(:waiting)) fails e and e.kind is :forbidden
     expect ann.send(Server.parts_room.backlog()) fails e and e.kind is :forbidden
     expect ann.send(Server.parts_room.fill(1)) fails e and e.kind is :forbidden
+  })
+}
+
+// ## Returns
+
+// Ann has a stack of 100 + 25 + 25 as her order 1, which leaves 8 and 7 on Kim's shelf.
+pub fn with_filled_order() -> (TestClient, TestClient) {
+  (kim, ann) = (stocked([(25, 9), (100, 9)]), joined("Ann"))
+  _ = ann.send(exactly(150))
+  kim.send(Server.parts_room.fill(1))
+  (kim, ann)
+}
+
+test "a returned stack goes back on the shelf once it's checked in, but not what's scrapped"
+    with test_tabs {
+  play(() => {
+    (kim, ann) = with_filled_order()
+    bench = ann.open_tab("/")
+    bench.click("Return order 1")
+    bench.click("Too thick")
+    bench.type("Note (optional)", "Focus is short")
+    bench.click("Return the stack")
+    expect cards(bench) == ["L-1 | Coming back | 100 25 25 | 150 µm, exact"]
+    expect counts(kim) == [(25, 7, 0), (100, 8, 0)]
+
+    room = kim.open_tab("/")
+    expect room.is_visible("Ann: Too thick. “Focus is short”")
+      and room.texts(css(".backlog")) == ["1"]
+    room.click("Check in order 1")
+    room.click("Scrap ring 3, 25 µm")
+    room.click("Check in the stack")
+    expect counts(kim) == [(25, 8, 0), (100, 9, 0)]
+      and room.is_visible("No stacks are coming back.")
+    expect becomes_true(15s, () => bench.is_visible("Kim: Scrapped 25 µm."))
+    room.visit("/stock/25")
+    expect history_of(room).first() == "Returned from order 1 +1 8 left"
+  })
+}
+
+test "a keeper can scrap no ring, or both rings of one thickness" with test_tabs {
+  play(() => {
+    (kim, ann) = with_filled_order()
+    ann.send(Server.bench.send_back(1, :damaged, ""))
+    room = kim.open_tab("/")
+    room.click("Check in order 1")
+    scraps_both = each(true, false)
+    if scraps_both {
+      room.click("Scrap ring 2, 25 µm")
+      room.click("Scrap ring 3, 25 µm")
+    }
+
+    room.click("Check in the stack")
+    expect counts(kim) == [(25, if scraps_both { 7 } else { 9 }, 0), (100, 9, 0)]
+  })
+}
+
+test "a return can be called off, and then can't be checked in" with test_tabs {
+  play(() => {
+    (kim, ann) = with_filled_order()
+    ann.send(Server.bench.send_back(1, :too_thin, ""))
+    expect kim.send(Server.parts_room.fill(1)) fails e and e.message.contains("on its way back")
+    ann.open_tab("/").click("Undo return order 1")
+    expect kim.send(Server.parts_room.check_in(1, [])) fails e
+      and e.message.contains("its assembler has the rings")
+    expect counts(kim) == [(25, 7, 0), (100, 8, 0)]
+  })
+}
+
+test "rings come back just once, and only those that went out" {
+  play(() => {
+    (kim, ann) = with_filled_order()
+    _ = ann.send(exactly(100))
+    expect ann.send(Server.bench.send_back(2, :too_thin, "")) fails e
+      and e.message == "This order hasn't been filled yet."
+    ann.send(Server.bench.send_back(1, :too_thin, ""))
+    expect kim.send(Server.parts_room.check_in(1, [100, 100])) fails e
+      and e.message == "That stack has no such ring."
+    kim.send(Server.parts_room.check_in(1, []))
+    expect kim.send(Server.parts_room.check_in(1, [])) fails e
+      and e.message.contains("already been checked in")
+    expect ann.send(Server.bench.send_back(1, :too_thin, "")) fails e and e.kind is :forbidden
+    expect counts(kim) == [(25, 9, 0), (100, 9, 1)]
+  })
+}
+
+test "a sound ring puts its thickness back on the list" {
+  play(() => {
+    (kim, ann) = with_filled_order()
+    kim.send(Server.stock.remove(25, Seen.of(7)))
+    kim.send(Server.stock.remove(100, Seen.of(8)))
+    ann.send(Server.bench.send_back(1, :not_needed, ""))
+    kim.send(Server.parts_room.check_in(1, [100]))
+    expect counts(kim) == [(25, 2, 0)]
+  })
+}
+
+test "an assembler can't return another's stack, or check in their own" {
+  play(() => {
+    ((_, ann), bo) = (with_filled_order(), joined("Bo"))
+    expect bo.send(Server.bench.send_back(1, :damaged, "")) fails e and e.kind is :not_found
+    ann.send(Server.bench.send_back(1, :damaged, ""))
+    expect bo.send(Server.bench.undo_return(1)) fails e and e.kind is :not_found
+    expect ann.send(Server.parts_room.check_in(1, [])) fails e and e.kind is :forbidden
+    expect ann.send(Server.tickets.one(1)).actions == [:undo_return]
   })
 }

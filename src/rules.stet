@@ -67,9 +67,13 @@ pub State is saved_state.Stored {
       tx.keeps_rule("only a keeper can touch someone else's order", by_keeper or only_own_orders)
     proved require kept_owners
 
-    fills_nothing =
-      orders.all_new_values(before.orders, order => order.status, status => status is not :filled)
-    kept_filling = tx.keeps_rule("only a keeper fills an order", by_keeper or fills_nothing)
+    is_bench_work = orders.all_changes(before.orders, (_, old_order, new_order) => {
+      (old_order?.status, new_order?.status) is not (some(:waiting), some(:filled))
+        | (_, some(:returned))
+    })
+
+    kept_filling =
+      tx.keeps_rule("only a keeper fills an order or checks it in", by_keeper or is_bench_work)
     proved require kept_filling
   }
 
@@ -93,6 +97,15 @@ pub State is saved_state.Stored {
     )
     proved require kept_reserved
   }
+}
+
+// Nothing leads back to waiting, or on from canceled or returned. So rings leave the shelf at most
+// once for an order, and come back at most once.
+table can_move(from: Status, to: Status) -> Bool {
+  :waiting   | :filled or :canceled => true
+  :filled    | :returning           => true
+  :returning | :filled or :returned => true
+  _          | _                    => false
 }
 
 // Tests each thickness whose bin has changed, and each other that a changed order has.

@@ -10,20 +10,24 @@ import server/backend { Staff, User }
 import server/members
 import server/saved_state
 import server/store
-import ../share/stacks { Target, Thickness, microns }
+import ../share/stacks { Stack, Target, Thickness, microns }
 import ./bins { Bin, Cause, Count, Movement, MovementIndexes, max_bins }
 import ./choosing { Supply }
-import ./orders { Lens, Note, Order, OrderIndexes, Request, Status, Step, can_move }
+import ./orders {
+  Action, Complaint, Lens, Note, Order, OrderIndexes, Remarks, Request, Status, Step,
+}
 import ./roles { Role }
 
 // A form shows the message that follows each `where`.
 pub type UserName = Text
   where not it.is_blank() and it.char_count() <= 100, "Enter a name of up to 100 characters."
 
+pub type Bins = store.Table<Thickness, Bin>
+
 pub type State {
   // By user id. Show these to others, and not email addresses.
   pub names: store.Table<Text, UserName> = store.Table(),
-  pub bins: store.Table<Thickness, Bin> = store.Table(),
+  pub bins: Bins = store.Table(),
   pub movements: store.Table<Text, Movement, store.InMemory, MovementIndexes> = store.Table(),
   orders: store.Table<Int, Order, store.InMemory, OrderIndexes> = store.Table(),  // by number
 }

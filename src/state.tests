@@ -1,8 +1,6 @@
 // These tests break each rule on purpose. The mutations never do, so nothing else would notice if a
 // rule were weakened or removed.
 
-import ../share/stacks { Stack }
-
 // Kim is a keeper, and everyone else is an assembler.
 fn tx_for(user_id: Str) -> saved_state.Tx {
   role: Role = if user_id == "kim" { :keeper } else { :assembler }
@@ -24,13 +22,21 @@ fn force(edit db: State, number: Int, order: Order, reserved: Int) {
   _ = db.bins.update(50, bin => { bin.reserved += reserved })
 }
 
-// The shelf has nine rings of 50 µm. Ann's order 1 is waiting for two, and her order 2 is canceled.
+fn set_status(edit db: State, number: Int, status: Status) {
+  db.orders.put(number, Order { ..order_for("ann"), status })
+}
+
+// The shelf has nine rings of 50 µm. Ann's order 1 is waiting for two. Her order 2 is canceled, 3
+// is coming back, 4 is returned and 5 is filled.
 fn sample_state() -> State {
   var sample = State {}
   sample.bins.put(50, Bin { on_shelf: 9 })
   sample.movements.put("first", movement(9))
   force(edit sample, 1, order_for("ann"), 2)
-  force(edit sample, 2, Order { ..order_for("ann"), status: :canceled }, 0)
+  for i, status in [Status.canceled, :returning, :returned, :filled] {
+    set_status(edit sample, i + 2, status)
+  }
+
   sample
 }
 
@@ -98,7 +104,9 @@ test "what was ordered is never changed or deleted" {
 }
 
 test "an order moves one step at a time" {
-  expect breaks("one step", "kim", db => force(edit db, 2, order_for("ann"), 2))
+  expect breaks("one step", "kim", db => force(edit db, each(2, 3, 4, 5), order_for("ann"), 2))
+  expect breaks("one step", "kim", db => set_status(edit db, each(2, 4), each(:filled, :returning)))
+  expect breaks("one step", "kim", db => set_status(edit db, 5, each(:canceled, :returned)))
 }
 
 test "only a keeper can touch someone else's order" {
@@ -107,9 +115,12 @@ test "only a keeper can touch someone else's order" {
   expect breaks("someone else's order", "bo", db => force(edit db, 1, canceled, -2))
 }
 
-test "only a keeper fills an order" {
+test "only a keeper fills an order or checks it in" {
   filled = Order { ..order_for("ann"), status: :filled }
   expect breaks("fills", "ann", db => force(edit db, 1, filled, -2))
+  expect breaks("checks it in", "ann", db => set_status(edit db, 3, :returned))
+  expect is_allowed("kim", db => set_status(edit db, 3, :returned))
+  expect is_allowed("ann", db => set_status(edit db, 3, :filled))
 }
 
 test "the reserved rings are those of the waiting orders" {

@@ -5,7 +5,7 @@ import server/backend { Staff, Tx }
 import ../share/stacks { Thickness, microns }
 import ./account
 import ./bins { Bin, Cause, Count, Delivery, Level, Movement }
-import ./state { State }
+import ./state { State, add_bin }
 
 pub data StockLine {
   key thickness: Thickness,
@@ -67,7 +67,7 @@ export mutation add(
     fail calls.invalid("{microns(thickness)} is already listed.", field: "thickness")
   }
 
-  db.add_bin(thickness, warn_at)
+  add_bin(edit db.bins, thickness, warn_at)
   db.move_rings(edit tx, thickness, rings, :listed)
 }
 

@@ -2,10 +2,10 @@
 import server/backend { User }
 import ../share/stacks { Stack, Target }
 import ./account
-import ./orders { Order, Status }
-import ./state { State, step_refusal }
+import ./orders { Action, Order, Remarks, Status }
+import ./state { State, refusal }
 
-// `next` has the statuses that this user may move the order to.
+// `actions` has what this user may do to the order now.
 pub data Ticket {
   key number: Int,
   lens: Text,
@@ -16,10 +16,10 @@ pub data Ticket {
   placed_at: Moment,
   status: Status,
   steps: List<TicketStep>,
-  next: List<Status>,
+  actions: List<Action>,
 }
 
-pub data TicketStep { status: Status, person: Text, at: Moment, note: Text }
+pub data TicketStep { action: Action, person: Text, at: Moment, remarks: Remarks }
 
 pub fn Ticket.new(db: State, user: User, number: Int, order: Order) -> Ticket {
   request = order.request
@@ -33,12 +33,12 @@ pub fn Ticket.new(db: State, user: User, number: Int, order: Order) -> Ticket {
     placed_at: request.at,
     status: order.status,
     steps: order.steps.map(step => TicketStep {
-      status: step.status,
+      action: step.action,
       person: account.name_of(db, step.person_id),
       at: step.at,
-      note: step.note,
+      remarks: step.remarks,
     }),
-    next: Status.all.filter(status => step_refusal(user, order, status) is none),
+    actions: Action.all.filter(action => refusal(user, order, action) is none),
   }
 }
 

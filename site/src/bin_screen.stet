@@ -138,6 +138,7 @@ view CauseText(cause: Cause) {
       :counted => "Counted"
       :unlisted => "Removed from the list"
       :filled(number) => "Handed out for order {number}"
+      :returned(number) => "Returned from order {number}"
     }
   </span>
 }

@@ -5,10 +5,12 @@ import ./ticket_views { TicketCard }
 
 view PartsRoomScreen() at "/parts-room" in Shell {
   live waiting = await Server.parts_room.queue(:waiting)
+  live returning = await Server.parts_room.queue(:returning)
 
   <title>"Parts room"</title>
   <h1>"Parts room"</h1>
   <QueueList title="To fill" queue={@waiting} empty="No orders are waiting."/>
+  <QueueList title="To check in" queue={@returning} empty="No stacks are coming back."/>
 }
 
 view QueueList(title: Str, queue: Queue, empty: Str) {

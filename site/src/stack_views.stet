@@ -1,11 +1,13 @@
 // The ways that a stack is drawn.
-import ../../share/stacks { Stack, Target, microns, signed }
+import ../../share/stacks { Stack, Target, Thickness, microns, signed }
 
 pub fn target_text(target: Target) -> Text {
   "{target.spacing.with_commas()} ± {microns(target.tolerance)}"
 }
 
-pub fn rings_text(rings: Stack) -> Text { "{rings.map(ring => ring.with_commas()).join(" + ")} µm" }
+pub fn rings_text(rings: [Thickness]) -> Text {
+  "{rings.map(ring => ring.with_commas()).join(" + ")} µm"
+}
 
 pub fn miss_text(target: Target, rings: Stack) -> Text {
   miss = microns(target.miss(rings))

@@ -1,53 +1,117 @@
 // The buttons that move an order on, and the questions that they ask first.
 import widgets/dialog
+import ../../share/stacks { microns }
+import ../../src/bench
+import ../../src/orders { Action, Complaint }
 import ../../src/parts_room
 import ../../src/tickets { Ticket }
 import ./layout { Field }
-import ../../src/bench
 
 pub view TicketActions(ticket: Ticket) {
-  var is_canceling = false
+  var asking: Action? = none
+
+  fn press(action: Action) {
+    match action {
+      :fill => await Server.parts_room.fill(ticket.number)
+      :undo_return => await Server.bench.undo_return(ticket.number)
+      :cancel | :send_back | :check_in => @asking = action
+    }
+  }
 
   <div class="row end actions">
-    if ticket.next.has(:canceled) {
+    for action in ticket.actions.sorted_by(it => it.needs_keeper) key action {
       <button
-        class="ghost"
-        aria-label="Cancel order {ticket.number}"
-        on.click={@is_canceling = true}
+        class={if action.needs_keeper { "primary" } else { "ghost" }}
+        aria-label="{verb(action)} order {ticket.number}"
+        on.click={await press(action)}
       >
-        "Cancel"
+        {verb(action)}
       </button>
     }
-    if ticket.next.has(:filled) {
-      <button
-        class="primary"
-        aria-label="Fill order {ticket.number}"
-        on.click={await Server.parts_room.fill(ticket.number)}
-      >
-        "Fill"
-      </button>
-    }
-    if @is_canceling {
-      <CancelDialog ticket={ticket} on.close={@is_canceling = false}/>
+    if @asking is some(action) {
+      <dialog.Dialog aria-label="{verb(action)} order {ticket.number}?" on.close={@asking = none}>
+        match action {
+          :send_back => <ReturnForm ticket={ticket} on.close={@asking = none}/>
+          :check_in => <CheckInForm ticket={ticket} on.close={@asking = none}/>
+          else => <CancelForm ticket={ticket} on.close={@asking = none}/>
+        }
+      </dialog.Dialog>
     }
   </div>
 }
 
-view CancelDialog(ticket: Ticket, on.close) {
-  <dialog.Dialog aria-label="Cancel this order?" on.close={on.close()}>
-    <form
-      on.submit={
-        await Server.bench.cancel(ticket.number, form)
-        on.close()
+table verb(action: Action) -> Str {
+  :fill        => "Fill"
+  :cancel      => "Cancel"
+  :send_back   => "Return"
+  :undo_return => "Undo return"
+  :check_in    => "Check in"
+}
+
+view CancelForm(ticket: Ticket, on.close) {
+  <form
+    on.submit={
+      await Server.bench.cancel(ticket.number, form)
+      on.close()
+    }
+  >
+    <h2>"Cancel the order for {ticket.lens}?"</h2>
+    <p>"Its rings will be free for anyone to order."</p>
+    <Field label="Reason (optional)" name="note" autocomplete="off"/>
+    <footer>
+      <button type="button" on.click={on.close()}>"Keep the order"</button>
+      <button class="danger">"Cancel the order"</button>
+    </footer>
+  </form>
+}
+
+view ReturnForm(ticket: Ticket, on.close) {
+  <form
+    on.submit={
+      await Server.bench.send_back(ticket.number, form)
+      on.close()
+    }
+  >
+    <h2>"Return the stack for {ticket.lens}"</h2>
+    <p>"Take the whole stack to the parts room, where a keeper will check it in."</p>
+    <fieldset class="choices">
+      <legend>"Why didn't it suit?"</legend>
+      for complaint in Complaint.all {
+        <label>
+          <input type="radio" name="complaint" value={complaint.name} required/>{complaint.label}
+        </label>
       }
-    >
-      <h2>"Cancel the order for {ticket.lens}?"</h2>
-      <p>"Its rings will be free for anyone to order."</p>
-      <Field label="Reason (optional)" name="note" autocomplete="off"/>
-      <footer>
-        <button type="button" on.click={on.close()}>"Keep the order"</button>
-        <button class="danger">"Cancel the order"</button>
-      </footer>
-    </form>
-  </dialog.Dialog>
+    </fieldset>
+    <Field label="Note (optional)" name="note" autocomplete="off"/>
+    <footer>
+      <button type="button" on.click={on.close()}>"Keep the stack"</button>
+      <button class="primary">"Return the stack"</button>
+    </footer>
+  </form>
+}
+
+view CheckInForm(ticket: Ticket, on.close) {
+  <form
+    on.submit={
+      await Server.parts_room.check_in(ticket.number, form)
+      on.close()
+    }
+  >
+    <h2>"Check in the stack for {ticket.lens}"</h2>
+    <fieldset>
+      <legend>
+        "Tick any ring that's bent, scratched or missing. The rest go back on the shelf."
+      </legend>
+      for i, ring in ticket.rings key i {
+        <label>
+          <input type="checkbox" name="scrapped" value="{ring}"/>
+          "Scrap ring {i + 1}, {microns(ring)}"
+        </label>
+      }
+    </fieldset>
+    <footer>
+      <button type="button" on.click={on.close()}>"Not yet"</button>
+      <button class="primary">"Check in the stack"</button>
+    </footer>
+  </form>
 }

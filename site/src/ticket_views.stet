@@ -1,17 +1,18 @@
 // An order as a card in a list.
 import widgets/relative_time { RelativeTime }
 import ../../share/stacks { microns }
-import ../../src/orders { Status }
+import ../../src/orders { Remarks, Status }
 import ../../src/tickets { Ticket }
-import ./stack_views { RingChips, miss_text, target_text }
+import ./stack_views { RingChips, miss_text, rings_text, target_text }
 import ./ticket_actions { TicketActions }
 
 pub view StatusBadge(status: Status) { <span class="badge {tone(status)}">{status.label}</span> }
 
 table tone(status: Status) -> Literal {
-  :waiting  => "warning"
-  :filled   => "success"
-  :canceled => "muted"
+  :waiting               => "warning"
+  :filled                => "success"
+  :returning             => "primary"
+  :returned or :canceled => "muted"
 }
 
 pub view TicketCard(ticket: Ticket) {
@@ -33,8 +34,16 @@ pub view TicketCard(ticket: Ticket) {
       </p>
       <TicketActions ticket={ticket}/>
     </div>
-    if ticket.steps.last() is some(step) and not step.note.is_blank() {
-      <p class="note">"{step.person}: “{step.note}”"</p>
+    if ticket.steps.last() is some(step) and remarks_text(step.remarks) is some(remarks) {
+      <p class="note">"{step.person}: {remarks}"</p>
     }
   </li>
+}
+
+pub fn remarks_text(remarks: Remarks) -> Text? {
+  var parts = List<Text>()
+  if remarks.complaint is some(complaint) { parts.push("{complaint.label}.") }
+  if not remarks.scrapped.is_empty() { parts.push("Scrapped {rings_text(remarks.scrapped)}.") }
+  if not remarks.note.is_blank() { parts.push("“{remarks.note}”") }
+  if parts.is_empty() { none } else { parts.join(" ") }
 }
