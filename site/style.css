@@ -26,6 +26,12 @@
 fieldset[name=code] { display: contents }
 
 /* The stock */
+.meter { position: relative; display: flex; width: 100%; min-width: 8rem; height: .5rem; border-radius: .25rem; background: var(--muted); color: var(--success) }
+.meter.level-out { color: var(--destructive) }
+.meter:is(.level-low, .level-going_fast) { color: var(--warning) }
+.meter .free { border-radius: .25rem; background: currentColor }
+.meter .reserved { background: repeating-linear-gradient(135deg, currentColor 0 2px, transparent 2px 4px) }
+.meter .warn-at { position: absolute; inset-block: -3px; width: 2px; background: var(--muted-foreground) }
 .history .number { min-width: 5rem; text-align: end }
 
 /* The bench */
@@ -41,6 +47,18 @@ fieldset[name=code] { display: contents }
 @media (width < 56rem) {
   .bench { grid-template-columns: minmax(0, 1fr) }
   .preview { min-height: 8rem }
+}
+
+/* The parts room */
+.room { display: grid; grid-template-columns: minmax(0, 1fr) 20rem; gap: 2.5rem; align-items: start }
+.room > .stack { --gap: 2rem }
+.queue .empty { padding-block: 1.5rem }
+.running-out ul { display: grid; gap: 1.125rem; margin: 0; padding: 0; list-style: none }
+.running-out li { display: grid; gap: .375rem }
+.running-out a { font-weight: 650 }
+
+@media (width < 56rem) {
+  .room { grid-template-columns: minmax(0, 1fr) }
 }
 
 /* An order's card */

@@ -22,8 +22,8 @@ pub fn State.own_orders(self, user: User, limit: Size) -> List<(Int, Order)> {
 }
 
 // Everyone's orders that have this status, oldest first.
-pub fn State.queue(self, _keeper: Staff, status: Status, limit: Size) -> List<(Int, Order)> {
-  @orders.all_with_key(it => it.status, status.name).limit(limit).to_list()
+pub fn State.queue(self, _keeper: Staff, status: Status) -> List<(Int, Order)> {
+  @orders.all_with_key(it => it.status, status.name).to_list()
 }
 
 pub fn State.queue_size(self, _keeper: Staff, status: Status) -> Int {

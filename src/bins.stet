@@ -15,19 +15,25 @@ pub data Bin { on_shelf: Count = 0, reserved: Count = 0, warn_at: Count = 0 }
 
 pub fn Bin.free(self) -> Count { @on_shelf - @reserved }
 
+// The most urgent comes first.
 pub table Level | label: Str {
   out           | "Out"
   low           | "Low"
+  going_fast    | "Going fast"
   enough        | "In stock"
 }
 
-pub fn Bin.level(self) -> Level {
-  if @free() == 0 { :out } else if @free() <= @warn_at { :low } else { :enough }
+// A bin is going fast if it wouldn't last through another week like the last.
+pub fn Bin.level(self, used_in_a_week: Int) -> Level {
+  if @free() == 0 { return :out }
+  if @free() <= @warn_at { return :low }
+  if @free() < used_in_a_week { :going_fast } else { :enough }
 }
 
-expect Bin { on_shelf: 9, reserved: 9, warn_at: 0 }.level() is :out
-expect Bin { on_shelf: 9, reserved: 4, warn_at: 5 }.level() is :low
-expect Bin { on_shelf: 9, reserved: 3, warn_at: 5 }.level() is :enough
+expect Bin { on_shelf: 9, reserved: 9, warn_at: 0 }.level(0) is :out
+expect Bin { on_shelf: 9, reserved: 4, warn_at: 5 }.level(9) is :low
+expect Bin { on_shelf: 9, reserved: 3, warn_at: 5 }.level(7) is :going_fast
+expect Bin { on_shelf: 9, reserved: 3, warn_at: 5 }.level(6) is :enough
 
 pub type Cause = listed | delivered | counted | unlisted | filled(order: Int) | returned(order: Int)
 
@@ -42,8 +48,11 @@ pub data Movement {
   at: Moment,
 }
 
-pub data MovementIndexes { thickness: store.Index<Int> }
+pub data MovementIndexes { thickness: store.Index<Int>, handed_out: store.Index<(Int, Moment)> }
 
 pub MovementIndexes is store.Indexes<Text, Movement> {
-  fn add_keys(edit self, _id: Text, movement: Movement) { @thickness.add(movement.thickness) }
+  fn add_keys(edit self, _id: Text, movement: Movement) {
+    @thickness.add(movement.thickness)
+    if movement.cause is :filled(_) { @handed_out.add((Int(movement.thickness), movement.at)) }
+  }
 }

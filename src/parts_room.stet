@@ -1,21 +1,33 @@
 // What a keeper does with everyone's orders.
 import server/backend { Staff, Tx, User }
 import ../share/stacks { Thickness }
-import ./orders { Status }
+import ./orders { Order }
 import ./state { State }
 import ./tickets { Ticket }
 
-// The oldest orders that have one status, and how many have it in all.
+// The oldest orders in a queue, and how many it has in all.
 pub data Queue { oldest: List<Ticket>, size: Int }
 
 const longest_queue_shown = 30
 
-export query queue(keeper: Staff, db: State, status: Status) -> Queue {
-  oldest = db.queue(keeper, status, longest_queue_shown)
-  Queue {
-    oldest: oldest.map(((number, order)) => Ticket(db, User.of_staff(keeper), number, order)),
-    size: db.queue_size(keeper, status),
-  }
+fn Queue.new(db: State, keeper: Staff, all: [(Int, Order)]) -> Queue {
+  shown = all[..min(all.size, longest_queue_shown)]
+  oldest = shown.map(((number, order)) => Ticket(db, User.of_staff(keeper), number, order))
+  Queue { oldest, size: all.size }
+}
+
+export query to_fill(keeper: Staff, db: State) -> Queue {
+  Queue(db, keeper, db.queue(keeper, :waiting))
+}
+
+export query to_check_in(keeper: Staff, db: State) -> Queue {
+  Queue(db, keeper, db.queue(keeper, :returning))
+}
+
+// The waiting orders that have rings of one thickness reserved.
+export query holding(keeper: Staff, db: State, thickness: Thickness) -> Queue {
+  waiting = db.queue(keeper, :waiting).filter(((_, order)) => order.holds(thickness) > 0)
+  Queue(db, keeper, waiting)
 }
 
 // How many orders are waiting for a keeper to do something.

@@ -87,7 +87,7 @@ test "an assembler can't see the queue, or fill even their own order" {
   play(() => {
     (_, ann) = (stocked([(50, 9)]), joined("Ann"))
     _ = ann.send(exactly(50))
-    expect ann.send(Server.parts_room.queue(:waiting)) fails e and e.kind is :forbidden
+    expect ann.send(Server.parts_room.to_fill()) fails e and e.kind is :forbidden
     expect ann.send(Server.parts_room.backlog()) fails e and e.kind is :forbidden
     expect ann.send(Server.parts_room.fill(1)) fails e and e.kind is :forbidden
   })

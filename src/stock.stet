@@ -1,7 +1,7 @@
 // What a keeper sees of the stock, and does to it.
 import calls { Edit, Seen }
 import fields
-import server/backend { Staff, Tx }
+import server/backend { Now, Staff, Tx }
 import ../share/stacks { Thickness, microns }
 import ./account
 import ./bins { Bin, Cause, Count, Delivery, Level, Movement }
@@ -14,21 +14,43 @@ pub data StockLine {
   reserved: Int,
   on_shelf: Int,
   warn_at: Count,
+  used: Int,  // Rings handed out in the last week.
 }
 
 pub StockLine is fields.Fields
 
-fn StockLine.new(thickness: Thickness, bin: Bin) -> StockLine {
+const week = 168h
+
+fn StockLine.new(db: State, thickness: Thickness, now: Moment) -> StockLine {
+  bin = db.listed_bin(thickness)
+  handed_out = db.movements.all_by(it => it.handed_out).under(Int(thickness))
+  used = handed_out.from((Int(thickness), now - week)).count()  // Each line is for one ring.
   Bin { on_shelf, reserved, warn_at } = bin
-  StockLine { thickness, level: bin.level(), free: bin.free(), reserved, on_shelf, warn_at }
+  StockLine {
+    thickness,
+    level: bin.level(used),
+    free: bin.free(),
+    reserved,
+    on_shelf,
+    warn_at,
+    used,
+  }
 }
 
-export query list(_: Staff, db: State) -> List<StockLine> {
-  db.bins.all().map(row => StockLine(row.key(), row.value()))
+fn all_lines(db: State, now: Moment) -> List<StockLine> {
+  db.bins.all().keys().map(thickness => StockLine(db, thickness, now))
 }
 
-export query one(_: Staff, db: State, thickness: Thickness) -> StockLine {
-  StockLine(thickness, db.listed_bin(thickness))
+export query list(_: Staff, db: State, now: Now) -> List<StockLine> { all_lines(db, now) }
+
+// The most urgent come first.
+export query running_out(_: Staff, db: State, now: Now) -> List<StockLine> {
+  short = all_lines(db, now).filter(line => line.level is not :enough)
+  short.sorted_by(line => (Int(line.level), line.free))
+}
+
+export query one(_: Staff, db: State, now: Now, thickness: Thickness) -> StockLine {
+  StockLine(db, thickness, now)
 }
 
 pub data HistoryLine {

@@ -1,8 +1,10 @@
 import test_tabs { BrowserTab, css }
 import server/scenarios { TestClient, wait }
 import ./account { joined, signed_in }
+import ./bench { cards, exactly }
 import ./main { play }
 import ./people { invited }
+import ./parts_room
 
 with scenarios
 
@@ -28,7 +30,7 @@ test "a keeper lists thicknesses, and sees them thinnest first" with test_tabs {
     add_by_form(tab, "25", "10")
     add_by_form(tab, "200", "0")
     expect tab.texts(css("tbody tr"))
-      == ["25 µm Low 10 0 10 10", "200 µm Out 0 0 0 10", "1,000 µm In stock 11 0 11 10"]
+      == ["25 µm Low 10 0 10 10 0", "200 µm Out 0 0 0 10 0", "1,000 µm In stock 11 0 11 10 0"]
   })
 }
 
@@ -42,7 +44,7 @@ test "a thickness is a whole number of microns, and is listed once" with test_ta
     add_by_form(tab, "25", "5")
     add_by_form(tab, "25", "7")
     expect tab.is_visible("25 µm is already listed.")
-    expect tab.texts(css("tbody tr")) == ["25 µm Low 5 0 5 10"]
+    expect tab.texts(css("tbody tr")) == ["25 µm Low 5 0 5 10 0"]
   })
 }
 
@@ -59,6 +61,7 @@ test "an assembler can't see or change the stock" {
     (_, ann) = (stocked([(50, 5)]), joined("ann"))
     expect ann.send(Server.stock.list()) fails e and e.kind is :forbidden
     expect ann.send(Server.stock.add(25, 5, 0)) fails e and e.kind is :forbidden
+    expect ann.send(Server.stock.running_out()) fails e and e.kind is :forbidden
     expect ann.send(Server.stock.one(50)) fails e and e.kind is :forbidden
     expect ann.send(Server.stock.history(50, none)) fails e and e.kind is :forbidden
     expect ann.send(Server.stock.receive(50, 1)) fails e and e.kind is :forbidden
@@ -86,7 +89,7 @@ test "a delivery and a recount each change the count, and go in the history" wit
     tab.click("Add to the shelf")
     tab.type("Rings in the bin, reserved or not", "39")
     tab.click("Save the count")
-    expect figures(tab) == ["Free 39", "Reserved 0", "On the shelf 39"]
+    expect figures(tab) == ["Free 39", "Reserved 0", "On the shelf 39", "Used in 7 days 0"]
     expect history_of(tab) == ["Counted −3 39 left", "Delivered +40 42 left", "Listed +2 2 left"]
     expect tab.has_text(css(".history"), "Kim, ") and tab.is_visible("In stock")
 
@@ -151,5 +154,51 @@ test "a long history is in pages" with test_tabs {
     expect history_of(tab).last() == "Delivered +1 2 left"
     tab.click("Older")
     expect history_of(tab) == ["Delivered +1 1 left", "Listed 0 0 left"]
+  })
+}
+
+// ## Running out
+
+test "the parts room lists what's running out, most urgent first" with test_tabs {
+  play(() => {
+    kim = stocked([(10, 2), (30, 1), (100, 7), (1_000, 3), (5_000, 2)])
+    ann = joined("Ann")
+    kim.send(Server.parts_room.fill(ann.send(exactly(400)).number))
+    _ = ann.send(exactly(10_000))
+    expect kim.open_tab("/").texts(css(".running-out li")) == [
+      "5,000 µm Out 0 free, 2 reserved, 0 used in 7 days",
+      "30 µm Low 1 free, 0 reserved, 0 used in 7 days",
+      "10 µm Low 2 free, 0 reserved, 0 used in 7 days",
+      "100 µm Going fast 3 free, 0 reserved, 4 used in 7 days",
+    ]
+  })
+}
+
+test "a ring counts as used for seven days after it's handed out" with test_tabs {
+  set_time_limit(2m)
+  play(() => {
+    (kim, ann) = (stocked([(100, 7)]), joined("Ann"))
+    kim.send(Server.parts_room.fill(ann.send(exactly(400)).number))
+    wait(167h)
+    expect signed_in("Kim").send(Server.stock.one(100)).used == 4
+    wait(2h)
+    expect signed_in("Kim").open_tab("/").is_visible("No thickness is running out.")
+  })
+}
+
+test "a thickness shows its free, reserved and used rings, and who holds them" with test_tabs {
+  play(() => {
+    (kim, ann) = (stocked([(7, 9), (100, 11)]), joined("Ann"))
+    kim.send(Server.parts_room.fill(ann.send(exactly(100)).number))
+    _ = (ann.send(exactly(300, "L-2")), ann.send(exactly(7, "L-3")))
+    tab = kim.open_tab("/stock")
+    expect tab.texts(css("tbody tr")).last() == "100 µm In stock 7 3 10 2 1"
+    for (part, percent) in [("free", 70), ("reserved", 30), ("warn-at", 20)] {
+      expect tab.attribute(css("tr:last-of-type .{part}"), "style")?.contains(" {percent}%") == true
+    }
+
+    tab.click("100 µm")
+    expect figures(tab) == ["Free 7", "Reserved 3", "On the shelf 10", "Used in 7 days 1"]
+    expect cards(tab) == ["L-2 | Waiting | 100 100 100 | 300 µm, exact"]
   })
 }

@@ -8,13 +8,16 @@ import widgets/dialog
 import widgets/toasts
 import ../../share/stacks { Thickness, microns, signed }
 import ../../src/bins { Cause }
+import ../../src/parts_room
 import ../../src/stock { History, StockLine }
 import ./layout { NumberField, Shell }
-import ./stock_screen { LevelBadge }
+import ./level_views { LevelBadge }
+import ./ticket_views { QueueList }
 
 view BinScreen(thickness: Thickness, before: Text? = none) at "/stock/{thickness}" in Shell {
   live line = await Server.stock.one(thickness)
   live history = await Server.stock.history(thickness, before)
+  live holding = await Server.parts_room.holding(thickness)
 
   <title>"{microns(thickness)} rings"</title>
   <header>
@@ -28,12 +31,16 @@ view BinScreen(thickness: Thickness, before: Text? = none) at "/stock/{thickness
     <div><dt>"Free"</dt><dd>{@line.free.with_commas()}</dd></div>
     <div><dt>"Reserved"</dt><dd>{@line.reserved.with_commas()}</dd></div>
     <div><dt>"On the shelf"</dt><dd>{@line.on_shelf.with_commas()}</dd></div>
+    <div><dt>"Used in 7 days"</dt><dd>{@line.used.with_commas()}</dd></div>
   </dl>
   <div class="columns">
     <DeliveryForm thickness={thickness}/>
     <RecountForm line={@line}/>
     <WarningForm line={@line}/>
   </div>
+  if @holding.size > 0 {
+    <QueueList title="Orders holding these rings" queue={@holding}/>
+  }
   <HistoryList thickness={thickness} history={@history} is_newest={before is none}/>
 }
 

@@ -1,27 +1,47 @@
-// The keeper's work for today.
-import ../../src/parts_room { Queue }
+// The keeper's work: orders to fill, returns to check in, and thicknesses to restock.
+import ../../share/stacks { microns }
+import ../../src/parts_room
+import ../../src/stock { StockLine }
 import ./layout { Shell }
-import ./ticket_views { TicketCard }
+import ./level_views { LevelBadge, LevelMeter }
+import ./ticket_views { QueueList }
 
 view PartsRoomScreen() at "/parts-room" in Shell {
-  live waiting = await Server.parts_room.queue(:waiting)
-  live returning = await Server.parts_room.queue(:returning)
+  live to_fill = await Server.parts_room.to_fill()
+  live to_check_in = await Server.parts_room.to_check_in()
+  live running_out = await Server.stock.running_out()
 
   <title>"Parts room"</title>
   <h1>"Parts room"</h1>
-  <QueueList title="To fill" queue={@waiting} empty="No orders are waiting."/>
-  <QueueList title="To check in" queue={@returning} empty="No stacks are coming back."/>
+  <div class="room">
+    <div class="stack">
+      <QueueList title="To fill" queue={@to_fill} empty="No orders are waiting."/>
+      <QueueList title="To check in" queue={@to_check_in} empty="No stacks are coming back."/>
+    </div>
+    <RunningOut lines={@running_out}/>
+  </div>
 }
 
-view QueueList(title: Str, queue: Queue, empty: Str) {
-  live unshown = queue.size - queue.oldest.size
-
-  <div class="stack queue">
-    <h2>"{title} " <span class="muted">{queue.size}</span></h2>
-    if queue.size == 0 { <p class="empty">{empty}</p> }
-    <ul class="tickets" aria-label={title} tabindex="-1">
-      for ticket in queue.oldest { <TicketCard ticket={ticket}/> }
-    </ul>
-    if @unshown > 0 { <p class="muted">"And {@unshown} more after these."</p> }
-  </div>
+view RunningOut(lines: List<StockLine>) {
+  <aside class="stack running-out">
+    <h2>"Running out " <span class="muted">{lines.size}</span></h2>
+    <div class="card stack">
+      if lines.is_empty() { <p class="muted">"No thickness is running out."</p> }
+      <ul>
+        for line in lines {
+          <li>
+            <div class="row">
+              <a href="/stock/{line.thickness}">{microns(line.thickness)}</a>
+              <span class="end"><LevelBadge level={line.level}/></span>
+            </div>
+            <LevelMeter line={line}/>
+            <small class="muted">
+              "{line.free.with_commas()} free, {line.reserved.with_commas()} reserved, {line.used.with_commas()} used in 7 days"
+            </small>
+          </li>
+        }
+      </ul>
+      <a class="button" href="/stock">"See or add stock"</a>
+    </div>
+  </aside>
 }

@@ -2,24 +2,31 @@
 import extra/data_table { column }
 import ../../share/stacks { microns }
 import ../../src/bins { Level }
-import ../../src/stock { StockLine }
+import ../../src/stock
 import ./layout { NumberField, Shell }
+import ./level_views { LevelBadge, LevelMeter }
 
 view StockScreen() at "/stock" in Shell {
   live lines = await Server.stock.list()
   live columns = [
     column("thickness", "Thickness"),
     column("level", "Level", options: level_options()),
+    column("meter", "Bin", cell_class: "wide-only", has_data: false),
     column("free", "Free"),
     column("reserved", "Reserved"),
     column("on_shelf", "On the shelf"),
     column("warn_at", "Warn at"),
+    column("used", "Used in 7 days"),
   ]
   live table =
     data_table.table(@lines, line => "{line.thickness}", @columns, default_sort: "thickness")
 
   <title>"Stock"</title>
-  <h1>"Stock"</h1>
+  <header>
+    <hgroup>
+      <h1>"Stock"</h1><p>"Open a thickness to take a delivery or correct its count."</p>
+    </hgroup>
+  </header>
   <NewThicknessForm/>
   <data_table.DataTable table={@table} label="Stock" empty="No thicknesses are listed yet.">
     view cell(line, field) {
@@ -28,6 +35,7 @@ view StockScreen() at "/stock" in Shell {
           {microns(line.thickness)}
         </a>
         "level" => <LevelBadge level={line.level}/>
+        "meter" => <LevelMeter line={line}/>
         else => "{@table.cell_text(line, field)}"
       }
     }
@@ -36,17 +44,6 @@ view StockScreen() at "/stock" in Shell {
 
 fn level_options() -> List<data_table.FilterOption> {
   Level.all.map(level => data_table.FilterOption { value: level.name, label: level.label })
-}
-
-pub view LevelBadge(level: Level) {
-  <span
-    class="status"
-    class.danger={level is :out}
-    class.warning={level is :low}
-    class.success={level is :enough}
-  >
-    {level.label}
-  </span>
 }
 
 view NewThicknessForm() {

@@ -1,7 +1,8 @@
-// An order as a card in a list.
+// Orders as cards in a list.
 import widgets/relative_time { RelativeTime }
 import ../../share/stacks { microns }
 import ../../src/orders { Remarks, Status }
+import ../../src/parts_room { Queue }
 import ../../src/tickets { Ticket }
 import ./stack_views { RingChips, miss_text, rings_text, target_text }
 import ./ticket_actions { TicketActions }
@@ -13,6 +14,19 @@ table tone(status: Status) -> Literal {
   :filled                => "success"
   :returning             => "primary"
   :returned or :canceled => "muted"
+}
+
+pub view QueueList(title: Str, queue: Queue, empty: Str = "") {
+  live unshown = queue.size - queue.oldest.size
+
+  <div class="stack queue">
+    <h2>"{title} " <span class="muted">{queue.size}</span></h2>
+    if queue.size == 0 { <p class="empty">{empty}</p> }
+    <ul class="tickets" aria-label={title} tabindex="-1">
+      for ticket in queue.oldest { <TicketCard ticket={ticket}/> }
+    </ul>
+    if @unshown > 0 { <p class="muted">"And {@unshown} more after these."</p> }
+  </div>
 }
 
 pub view TicketCard(ticket: Ticket) {
