@@ -65,11 +65,21 @@ fieldset[name=code] { display: contents }
 .tickets { display: grid; gap: .75rem; margin: 0; padding: 0; list-style: none }
 .ticket { display: grid; gap: .5rem; padding: .875rem 1rem }
 .ticket h3 { overflow-wrap: anywhere }
+.ticket h3 a { color: inherit; font-size: 1rem; text-decoration: none }
+.ticket h3 a:hover { text-decoration: underline }
 .ticket .byline { margin-top: -.5rem; font-size: .85rem }
 .ticket .chips { min-width: 12.5rem }
 .ticket .fit { display: grid; line-height: 1.25 }
 .choices { display: flex; flex-flow: row wrap; gap: .5rem 1.25rem }
 .note { padding-inline-start: .625rem; border-inline-start: 3px solid var(--border); overflow-wrap: anywhere }
+
+/* An order's page */
+hgroup h1 { overflow-wrap: anywhere }
+.timeline { margin: 0; padding: 0; list-style: none }
+.timeline li { position: relative; display: grid; gap: .25rem; padding-block-end: 1.25rem; padding-inline-start: 1.5rem }
+.timeline li::before { content: ""; position: absolute; inset-block: .5rem -.5rem; inset-inline-start: 5px; width: 2px; background: var(--border) }
+.timeline li:last-child::before { content: none }
+.timeline li::after { content: ""; position: absolute; top: .3rem; inset-inline-start: 0; width: 12px; height: 12px; border: 3px solid var(--primary-text); border-radius: 50%; background: var(--background) }
 
 /* Rings */
 :root {

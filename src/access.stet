@@ -2,23 +2,36 @@
 // every query and mutation has to get its rows from here.
 part of state
 
-pub fn is_keeper(user: User) -> Bool { user.role >= Role.keeper.rank() }
+fn is_keeper(user: User) -> Bool { user.role >= Role.keeper.rank() }
+
+fn may_see(user: User, order: Order) -> Bool {
+  claim result == (user.role >= Role.keeper.rank() or order.request.assembler_id == user.id)
+
+  is_keeper(user) or order.request.assembler_id == user.id
+}
 
 // Someone else's order looks to an assembler like one that doesn't exist.
 pub fn State.order(self, user: User, number: Int) -> Order {
-  claim if succeeds { is_keeper(user) or result.request.assembler_id == user.id }
+  claim if succeeds { may_see(user, result) }
 
-  if @orders.get(number) is some(order)
-      and (is_keeper(user) or order.request.assembler_id == user.id) {
-    return order
-  }
-
+  if @orders.get(number) is some(order) and may_see(user, order) { return order }
   fail calls.not_found("You have no order with that number.")
 }
 
-// The user's own orders, newest first.
-pub fn State.own_orders(self, user: User, limit: Size) -> List<(Int, Order)> {
-  @orders.all_with_key(it => it.assembler, user.id).reversed().limit(limit).to_list()
+// Every order that the user may see, oldest first.
+pub fn State.visible_orders(self, user: User) -> List<(Int, Order)> {
+  claim every (_, order) in result { may_see(user, order) }
+
+  if is_keeper(user) { return @orders.all().to_list() }
+  @orders.all_with_key(it => it.assembler, user.id).to_list()
+}
+
+// The user's own latest orders, and any older ones that are still open. The newest comes first.
+pub fn State.recent_orders(self, user: User, latest: Size) -> List<(Int, Order)> {
+  var numbers =
+    Set.of(@orders.all_with_key(it => it.assembler, user.id).reversed().limit(latest).keys())
+  for number in @orders.all_with_key(it => it.open, user.id).keys() { numbers.add(number) }
+  numbers.keys().sorted().reversed().map(number => (number, @order(user, number)))
 }
 
 // Everyone's orders that have this status, oldest first.

@@ -54,5 +54,5 @@ export mutation undo_return(user: User, edit db: State, edit tx: Tx, number: Int
 }
 
 export query recent(user: User, db: State) -> List<Ticket> {
-  db.own_orders(user, 6).map(((number, saved)) => Ticket(db, user, number, saved))
+  db.recent_orders(user, 5).map(((number, saved)) => Ticket(db, user, number, saved))
 }

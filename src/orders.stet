@@ -51,11 +51,17 @@ pub fn Order.holds(self, thickness: Thickness) -> Int {
   @request.rings.count(ring => ring == thickness)
 }
 
-pub data OrderIndexes { assembler: store.Index<Text>, status: store.Index<Text> }
+// `open` finds an assembler's orders that the parts room has yet to deal with.
+pub data OrderIndexes {
+  assembler: store.Index<Text>,
+  open: store.Index<Text>,
+  status: store.Index<Text>,
+}
 
 pub OrderIndexes is store.Indexes<Int, Order> {
   fn add_keys(edit self, _number: Int, order: Order) {
     @assembler.add(order.request.assembler_id)
+    if order.status is :waiting | :returning { @open.add(order.request.assembler_id) }
     @status.add(order.status.name)
   }
 }

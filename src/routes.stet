@@ -4,6 +4,7 @@ import server/http
 import ./account
 import ./account_mail
 import ./bench
+import ./order_list
 import ./parts_room
 import ./people
 import ./reset
@@ -22,6 +23,7 @@ pub fn config() -> http.Config {
 pub fn add(edit router: backend.Router) {
   account.add_routes(edit router)
   bench.add_routes(edit router)
+  order_list.add_routes(edit router)
   parts_room.add_routes(edit router)
   people.add_routes(edit router)
   reset.add_routes(edit router)

@@ -8,6 +8,8 @@ import ./layout { Lobby, Shell }
 import ./account_screen
 import ./bench_screen
 import ./bin_screen
+import ./order_screen
+import ./orders_screen
 import ./parts_room_screen
 import ./people_screen
 import ./reset_screens

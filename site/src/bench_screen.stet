@@ -17,7 +17,12 @@ view BenchScreen(
   <div class="bench">
     <div class="stack">
       <h1>"Order a stack"</h1>
-      <OrderForm first_lens={lens} first_spacing={spacing} first_tolerance={tolerance}/>
+      <OrderForm
+        key="{lens} {spacing else 0} {tolerance}"
+        first_lens={lens}
+        first_spacing={spacing}
+        first_tolerance={tolerance}
+      />
     </div>
     <div class="stack">
       <h2>"Your latest orders"</h2>

@@ -144,8 +144,8 @@ view CauseText(cause: Cause) {
       :delivered => "Delivered"
       :counted => "Counted"
       :unlisted => "Removed from the list"
-      :filled(number) => "Handed out for order {number}"
-      :returned(number) => "Returned from order {number}"
+      :filled(number) => <a href="/orders/{number}">"Handed out for order {number}"</a>
+      :returned(number) => <a href="/orders/{number}">"Returned from order {number}"</a>
     }
   </span>
 }

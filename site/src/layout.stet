@@ -44,6 +44,9 @@ pub view Shell(children: view()) in Layout {
       <nav>
         if @is_keeper { <PartsRoomLink/> }
         <a href="/bench" aria-current={current_if("bench")}><Icon name={icons.layers}/>"Bench"</a>
+        <a href="/orders" aria-current={current_if("orders")}>
+          <Icon name={icons.clipboard_list}/>"Orders"
+        </a>
         if @is_keeper {
           <a href="/stock" aria-current={current_if("stock")}><Icon name={icons.boxes}/>"Stock"</a>
           <a href="/people" aria-current={current_if("people")}>

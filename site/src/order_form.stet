@@ -19,7 +19,7 @@ pub view OrderForm(first_lens: Str, first_spacing: Spacing?, first_tolerance: To
     toasts.show("Order {ticket.number} has {rings_text(ticket.rings)} reserved.", kind: :success)
     @lens = ""
     @spacing = none
-    router.replace("/bench")
+    if first_spacing is not none { router.replace("/bench?tolerance={tolerance}") }
     Window.focus("lens")
   }
 

@@ -18,7 +18,7 @@ pub view TicketActions(ticket: Ticket) {
     }
   }
 
-  <div class="row end actions">
+  <div class="row">
     for action in ticket.actions.sorted_by(it => it.needs_keeper) key action {
       <button
         class={if action.needs_keeper { "primary" } else { "ghost" }}

@@ -32,7 +32,7 @@ pub view QueueList(title: Str, queue: Queue, empty: Str = "") {
 pub view TicketCard(ticket: Ticket) {
   <li class="card ticket" tabindex="-1">
     <div class="row">
-      <h3>{ticket.lens}</h3>
+      <h3><a href="/orders/{ticket.number}">{ticket.lens}</a></h3>
       <span class="end"><StatusBadge status={ticket.status}/></span>
     </div>
     <p class="byline muted">
@@ -46,12 +46,29 @@ pub view TicketCard(ticket: Ticket) {
         <strong>"{microns(ticket.rings.sum())}, {miss_text(ticket.target, ticket.rings)}"</strong>
         <small class="muted">"for {target_text(ticket.target)}"</small>
       </p>
-      <TicketActions ticket={ticket}/>
+      <div class="row end">
+        if ticket.is_mine and ticket.status is not :waiting | :filled {
+          <ReorderLink ticket={ticket}/>
+        }
+        <TicketActions ticket={ticket}/>
+      </div>
     </div>
     if ticket.steps.last() is some(step) and remarks_text(step.remarks) is some(remarks) {
       <p class="note">"{step.person}: {remarks}"</p>
     }
   </li>
+}
+
+pub view ReorderLink(ticket: Ticket) {
+  live target = ticket.target
+
+  <a
+    class="button"
+    aria-label="Order again for {ticket.lens}"
+    href="/bench?lens={ticket.lens}&spacing={@target.spacing}&tolerance={@target.tolerance}"
+  >
+    "Order again"
+  </a>
 }
 
 pub fn remarks_text(remarks: Remarks) -> Text? {

@@ -1,0 +1,89 @@
+import test_tabs { BrowserTab, css }
+import server/scenarios { wait }
+import ./account { joined }
+import ./bench { cards, exactly }
+import ./main { play }
+import ./parts_room { with_filled_order }
+import ./stock { stocked }
+
+with scenarios
+
+fn lenses(tab: BrowserTab) -> List<Text> { tab.texts(css("tbody .row-link")) }
+
+test "a keeper finds anyone's orders, and an assembler only their own" with test_tabs {
+  play(() => {
+    (kim, ann, bo) = (stocked([(50, 99)]), joined("Ann"), joined("Bo"))
+    room = kim.open_tab("/orders")
+    expect room.is_visible("Nothing has been ordered yet.")
+    _ = ann.send(Server.bench.order("Tele", 148, 2))
+    _ = (bo.send(exactly(50, "Wide")), ann.send(exactly(100, "Wide zoom")))
+    kim.send(Server.parts_room.fill(1))
+    room.reload()
+    expect lenses(room) == ["Wide zoom", "Wide", "Tele"]
+    expect room.texts(css("tbody tr"))[2]
+      .starts_with("Tele 1 Ann 148 ± 2 µm 50 + 50 + 50 µm Filled Mar 1, 2027")
+    expect lenses(bo.open_tab("/orders?search=wide")) == ["Wide"]
+
+    for (address, expected) in [
+      ("search=wide+ann", "Wide zoom"),
+      ("search=2", "Wide"),
+      ("filter=status:filled", "Tele"),
+      ("sort=target.spacing", "Wide, Wide zoom, Tele"),
+      ("sort=number", "Tele, Wide, Wide zoom"),
+      ("page_size=2&page=2", "Tele"),
+    ] {
+      room.visit("/orders?{address}")
+      expect lenses(room).join(", ") == expected
+    }
+  })
+}
+
+test "an order's page has its stack and each of its steps" with test_tabs {
+  play(() => {
+    (kim, ann) = with_filled_order()
+    wait(1h)
+    ann.send(Server.bench.send_back(1, :too_thin, "Soft at infinity"))
+    kim.send(Server.parts_room.check_in(1, [100, 25]))
+    tab = ann.open_tab("/")
+    tab.click("L-1")
+    expect tab.texts(css(".ring text")) == ["25 µm", "25 µm", "100 µm"]
+    expect tab.texts(css(".timeline :is(strong, .note)")) == [
+      "Ordered by Ann",
+      "Filled by Kim",
+      "Sent back by Ann",
+      "Too thin. “Soft at infinity”",
+      "Checked in by Kim",
+      "Scrapped 100 + 25 µm.",
+    ]
+    times = tab.texts(css(".timeline small"))
+    expect times[1].contains("9:00") and times[2].contains("10:00")
+    expect joined("Bo").open_tab("/orders/1").is_visible("You have no order with that number.")
+  })
+}
+
+test "a stack that didn't suit is ordered again from its own numbers" with test_tabs {
+  play(() => {
+    (kim, ann) = (stocked([(25, 9), (100, 9)]), joined("Ann"))
+    kim.send(Server.parts_room.fill(ann.send(Server.bench.order("A&B #7", 151, 2)).number))
+    ann.send(Server.bench.send_back(1, :too_thick, ""))
+    tab = ann.open_tab("/")
+    tab.click("Order again for A&B #7")
+    expect ["Lens", "Spacing", "Tolerance"].map(field => tab.value(field)) == ["A&B #7", "151", "2"]
+    tab.type("Spacing", "125")
+    tab.click("Reserve the stack")
+    expect cards(tab).first() == "A&B #7 | Waiting | 100 25 | 125 µm, exact"
+    expect ["Lens", "Spacing", "Tolerance"].map(field => tab.value(field)) == ["", "", "2"]
+  })
+}
+
+test "the bench keeps an open order in sight, however many have come since" with test_tabs {
+  play(() => {
+    (kim, ann) = (stocked([(50, 99)]), joined("Ann"))
+    for number in 1..=8 { _ = ann.send(exactly(50, "L-{number}")) }
+    for number in 2..=8 { kim.send(Server.parts_room.fill(number)) }
+    ann.send(Server.bench.send_back(2, :damaged, ""))
+    _ = joined("Bo").send(exactly(50, "Bo's"))
+    shown = ann.open_tab("/").texts(css(".ticket h3"))
+    expect shown == ["L-8", "L-7", "L-6", "L-5", "L-4", "L-2", "L-1"]
+  })
+}
