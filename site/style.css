@@ -4,14 +4,24 @@
 @palette { color: #2450b8; gray: cool }
 
 /* The frame */
-.lobby { padding-top: 10vh }
+.lobby { max-width: 28rem; padding-top: 5vh }
+.lobby .exploded { display: block; max-height: 11rem; margin-inline: auto }
 .lobby .brand { display: flex; justify-content: center; align-items: center; gap: .5rem; font-size: 1.4rem; font-weight: 650 }
 .lobby .brand svg { width: 2rem; height: 2rem; color: var(--primary-text) }
 .me { display: flex; align-items: center; gap: .5rem; color: inherit; text-decoration: none }
+.with-aside { display: grid; grid-template-columns: minmax(0, 1fr) 20rem; gap: 2.5rem; align-items: start }
+
+@media (width < 56rem) {
+  .with-aside { grid-template-columns: minmax(0, 1fr) }
+}
+
+@media (width >= 48rem) {
+  .backlog { background: var(--primary); color: var(--primary-foreground) }
+}
 
 /* Forms */
 .small-form { max-width: 28rem }
-.unit { padding-inline-end: .4rem; color: var(--muted-foreground); white-space: nowrap }
+.unit { color: var(--muted-foreground); white-space: nowrap }
 .inline-form { max-width: none; display: flex; flex-flow: row wrap; align-items: start; gap: 1rem }
 .inline-form > div { flex: 1 1 9rem }
 .inline-form > button { margin-top: 1.6rem }
@@ -36,11 +46,12 @@ fieldset[name=code] { display: contents }
 
 /* The bench */
 .bench { display: grid; grid-template-columns: minmax(0, 26rem) minmax(0, 1fr); gap: 2.5rem; align-items: start }
-.bench h1, .bench h2 { font-size: 1.4rem; line-height: 2rem }
+.bench > div > :is(h1, h2) { font-size: 1.4rem; line-height: 2rem }
 .pair { display: grid; grid-template-columns: 1fr 1fr; gap: 1rem }
 .order-form > button { width: 100%; min-height: 2.75rem }
-.preview { display: grid; place-items: center; min-height: 21rem; padding: 1rem; border-radius: var(--radius); background: var(--muted) }
+.preview { display: grid; place-items: center; min-height: 22.5rem; padding: 1rem; border-radius: var(--radius); background: var(--muted) }
 .hint, .no-fit { display: grid; justify-items: center; gap: .75rem; max-width: 18rem; text-align: center }
+.no-fit button { border: 1px solid var(--input); background: var(--card) }
 .hint { color: var(--muted-foreground) }
 .hint svg { width: 2rem; height: 2rem }
 
@@ -50,16 +61,11 @@ fieldset[name=code] { display: contents }
 }
 
 /* The parts room */
-.room { display: grid; grid-template-columns: minmax(0, 1fr) 20rem; gap: 2.5rem; align-items: start }
-.room > .stack { --gap: 2rem }
+.queues { gap: 2rem }
 .queue .empty { padding-block: 1.5rem }
 .running-out ul { display: grid; gap: 1.125rem; margin: 0; padding: 0; list-style: none }
 .running-out li { display: grid; gap: .375rem }
 .running-out a { font-weight: 650 }
-
-@media (width < 56rem) {
-  .room { grid-template-columns: minmax(0, 1fr) }
-}
 
 /* An order's card */
 .tickets { display: grid; gap: .75rem; margin: 0; padding: 0; list-style: none }
@@ -68,9 +74,10 @@ fieldset[name=code] { display: contents }
 .ticket h3 a { color: inherit; font-size: 1rem; text-decoration: none }
 .ticket h3 a:hover { text-decoration: underline }
 .ticket .byline { margin-top: -.5rem; font-size: .85rem }
-.ticket .chips { min-width: 12.5rem }
+.ticket .chips { min-width: 13rem }
 .ticket .fit { display: grid; line-height: 1.25 }
-.choices { display: flex; flex-flow: row wrap; gap: .5rem 1.25rem }
+.choices { display: grid; grid-template-columns: 1fr 1fr }
+.ticket .row:empty { display: none }
 .note { padding-inline-start: .625rem; border-inline-start: 3px solid var(--border); overflow-wrap: anywhere }
 
 /* An order's page */
@@ -96,7 +103,7 @@ hgroup h1 { overflow-wrap: anywhere }
 .stack-figure { display: grid; justify-items: center; gap: .5rem; width: 100%; margin: 0 }
 .stack-figure figcaption { display: flex; align-items: baseline; gap: .5rem; font-size: 1rem; color: var(--muted-foreground) }
 .stack-figure strong { font-size: 1.5rem; color: var(--foreground) }
-.exploded { width: 100%; max-width: 21rem; height: auto; max-height: 14rem; stroke: var(--steel-edge) }
+.exploded { width: 100%; max-width: 21rem; height: auto; max-height: 14rem; overflow: visible; stroke: var(--steel-edge) }
 .exploded .axis { stroke-dasharray: 8 3 2 3; opacity: .5 }
 .exploded .face { fill: var(--steel-face) }
 .exploded .wall { fill: var(--steel-wall) }

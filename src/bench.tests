@@ -160,7 +160,7 @@ test "if nothing fits, the form offers the nearest stack but doesn't order it" w
     fill_in(tab, "L-1", "107", "2")
     expect tab.is_visible("No free rings come near that spacing.")
     kim.send(Server.stock.add(50, 9, 2))
-    expect becomes_true(15s, () => tab.is_visible("The nearest is 100 µm, from 50 + 50 µm."))
+    expect becomes_true(15s, () => tab.is_visible("The nearest is 100 µm, which is 7 µm under."))
     tab.click("Reserve the stack")
     expect tab.has_text(css("form"), "nothing was reserved")
     tab.click("Allow ± 7 µm")

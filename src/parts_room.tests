@@ -18,7 +18,8 @@ test "a keeper fills the oldest order, which takes its rings off the shelf" with
     expect becomes_true(15s, () => room.texts(css(".ticket h3")) == ["L-1", "L-2"])
     expect room.texts(css(".backlog")) == ["2"] and room.has_text(css(".queue"), "Order 1 · Ann")
 
-    room.click("Fill order 1")
+    room.double_click("Fill order 1")
+    expect room.is_visible("Order 1 is filled, for Ann.")
     expect cards(room) == ["L-2 | Waiting | 25 | 25 µm, exact"] and room.is_visible("To fill 1")
     expect counts(kim) == [(25, 7, 1), (100, 8, 0)]
     expect becomes_true(

@@ -4,7 +4,7 @@ import calls { CallError }
 import router
 import site
 import ../../src/account
-import ./layout { Lobby, Shell }
+import ./layout { Layout, Lobby, Shell }
 import ./account_screen
 import ./bench_screen
 import ./bin_screen
@@ -14,6 +14,7 @@ import ./parts_room_screen
 import ./people_screen
 import ./reset_screens
 import ./sign_in { SignInForm }
+import ./stack_views { ExplodedStack }
 import ./stock_screen
 
 // The page's settings, which an ordinary app leaves as they are.
@@ -30,12 +31,15 @@ view Home() at "/" in Shell {
 
 // This takes a screen's place if there's no such address, or if a query that the screen awaits is
 // refused.
-view ErrorPage(error: CallError) at else in Lobby {
-  // If a session has just ended, the layout is already offering a sign-in.
-  if error.kind is :signed_out and not Server.session_ended {
-    <SignInForm/>
-  } else {
-    <h1>{error.message}</h1>
-    <a href="/">"Go to the first page"</a>
-  }
+view ErrorPage(error: CallError) at else in Layout {
+  <Lobby>
+    // If a session has just ended, the layout is already offering a sign-in.
+    if error.kind is :signed_out and not Server.session_ended {
+      <ExplodedStack rings={[250, 100, 25]}/>
+      <SignInForm/>
+    } else {
+      <h1>{error.message}</h1>
+      <a href="/">"Go to the first page"</a>
+    }
+  </Lobby>
 }

@@ -22,8 +22,8 @@ pub view Layout(children: view()) {
   if Server.session_ended { <title>"Sign in again"</title> }
 }
 
-// Goes around the screens that need no account.
-pub view Lobby(children: view()) in Layout {
+// Goes around what's shown in place of the shell, such as the sign-in form.
+pub view Lobby(children: view()) {
   <main class="flow narrow lobby">
     <p class="brand"><Icon name={icons.aperture}/>"Shim Stacks"</p>
     children()
@@ -73,7 +73,7 @@ view PartsRoomLink() {
   <a href="/parts-room" aria-current={current_if("parts-room")}>
     <Icon name={icons.inbox}/>
     "Parts room"
-    if @backlog is some(count) and count > 0 { <span class="badge primary backlog">{count}</span> }
+    if @backlog is some(count) and count > 0 { <span class="badge backlog">{count}</span> }
   </a>
 }
 

@@ -6,7 +6,7 @@ import ../../share/stacks { Spacing, Target, Tolerance, microns }
 import ../../src/bench
 import ../../src/orders { Lens }
 import ./layout { Field, NumberField }
-import ./stack_views { StackFigure, rings_text, target_text }
+import ./stack_views { StackFigure, miss_text, rings_text, target_text }
 
 pub view OrderForm(first_lens: Str, first_spacing: Spacing?, first_tolerance: Tolerance) {
   var lens = Text(first_lens)
@@ -60,7 +60,7 @@ view Preview(target: Target, on.loosen: Tolerance) {
     some(:nearest(looser, rings)) => {
       <div class="no-fit">
         <strong>"No stack of free rings makes {target_text(target)}."</strong>
-        <p>"The nearest is {microns(rings.sum())}, from {rings_text(rings)}."</p>
+        <p>"The nearest is {microns(rings.sum())}, which is {miss_text(target, rings)}."</p>
         <button type="button" on.click={on.loosen(looser.tolerance)}>
           "Allow ± {microns(looser.tolerance)}"
         </button>

@@ -64,7 +64,7 @@ fn all_columns() -> List<data_table.Column> {
     column("assembler", "Assembler", sortable: false),
     column("target.spacing", "Spacing"),
     column("stack", "Rings", has_data: false),
-    column("status", "Status", sortable: false, options: statuses),
+    column("status", "Status", sortable: false, options: statuses, cell_class: "card-top"),
     column("placed_at", "Placed", sortable: false),
   ]
 }

@@ -13,8 +13,8 @@ view PartsRoomScreen() at "/parts-room" in Shell {
 
   <title>"Parts room"</title>
   <h1>"Parts room"</h1>
-  <div class="room">
-    <div class="stack">
+  <div class="with-aside">
+    <div class="stack queues">
       <QueueList title="To fill" queue={@to_fill} empty="No orders are waiting."/>
       <QueueList title="To check in" queue={@to_check_in} empty="No stacks are coming back."/>
     </div>

@@ -34,7 +34,7 @@ pub view StackFigure(target: Target, rings: Stack) {
 }
 
 // Each ring's wall is to scale with the others in its stack, though never too thin to see.
-view ExplodedStack(rings: Stack) {
+pub view ExplodedStack(rings: Stack) {
   live walls = rings.map(ring => max(2, 24 * ring / rings[0]))
   live height = ring_top(@walls, rings.size) - 4
 

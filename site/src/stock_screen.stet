@@ -10,12 +10,12 @@ view StockScreen() at "/stock" in Shell {
   live lines = await Server.stock.list()
   live columns = [
     column("thickness", "Thickness"),
-    column("level", "Level", options: level_options()),
+    column("level", "Level", options: level_options(), cell_class: "card-top"),
     column("meter", "Bin", cell_class: "wide-only", has_data: false),
     column("free", "Free"),
     column("reserved", "Reserved"),
-    column("on_shelf", "On the shelf"),
-    column("warn_at", "Warn at"),
+    column("on_shelf", "On the shelf", cell_class: "wide-only"),
+    column("warn_at", "Warn at", cell_class: "wide-only"),
     column("used", "Used in 7 days"),
   ]
   live table =

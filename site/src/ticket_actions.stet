@@ -1,5 +1,6 @@
 // The buttons that move an order on, and the questions that they ask first.
 import widgets/dialog
+import widgets/toasts
 import ../../share/stacks { microns }
 import ../../src/bench
 import ../../src/orders { Action, Complaint }
@@ -12,7 +13,11 @@ pub view TicketActions(ticket: Ticket) {
 
   fn press(action: Action) {
     match action {
-      :fill => await Server.parts_room.fill(ticket.number)
+      :fill => {
+        done = "Order {ticket.number} is filled, for {ticket.assembler}."
+        await Server.parts_room.fill(ticket.number)
+        toasts.show(done, kind: :success)
+      }
       :undo_return => await Server.bench.undo_return(ticket.number)
       :cancel | :send_back | :check_in => @asking = action
     }
