@@ -5,6 +5,10 @@ pub spec fn State.free(self, thickness: Thickness) -> Int {
   if @bins.row(thickness) is some(bin) { bin.on_shelf - bin.reserved } else { 0 }
 }
 
+pub spec fn State.has_free(self, rings: [Thickness]) -> Bool {
+  every ring in rings { rings.count_of(ring) <= @free(ring) }
+}
+
 pub fn State.supply(self) -> Supply {
   claim every thickness: Thickness { (result.get(thickness) else 0) == @free(thickness) }
 
@@ -14,6 +18,17 @@ pub fn State.supply(self) -> Supply {
 // Chooses the stack and reserves it in one change, so nobody can take a ring in between. Returns
 // the order's number.
 pub fn State.place_order(edit self, tx: saved_state.Tx, lens: Lens, target: Target) -> Int {
+  claim if fails {
+    every stack: Stack { not (target.accepts(stack) and (old self).has_free(stack)) }
+  }
+
+  claim if succeeds {
+    @orders.row(result) is some(order)
+      and order.request.target == target
+      and order.request.lens == lens
+      and (old self).has_free(order.request.rings)
+  }
+
   rings = choosing.best_stack(@supply(), target) else fail calls.invalid(
     "The free rings can't make a stack within that tolerance, so nothing was reserved."
   )

@@ -51,6 +51,15 @@ pub fn Order.holds(self, thickness: Thickness) -> Int {
   @request.rings.count(ring => ring == thickness)
 }
 
+// How many rings of this thickness the order has taken from the shelf, and not given back.
+pub fn Order.has_taken(self, thickness: Thickness) -> Int {
+  match @status {
+    :waiting | :canceled => 0
+    :filled | :returning => @request.rings.count(ring => ring == thickness)
+    :returned => @steps.sum(step => step.remarks.scrapped.count(ring => ring == thickness))
+  }
+}
+
 // `open` finds an assembler's orders that the parts room has yet to deal with.
 pub data OrderIndexes {
   assembler: store.Index<Text>,

@@ -75,6 +75,15 @@ pub State is saved_state.Stored {
     kept_filling =
       tx.keeps_rule("only a keeper fills an order or checks it in", by_keeper or is_bench_work)
     proved require kept_filling
+
+    moves_its_rings = orders.all_old_rows(before.orders, order => {
+      order.request.rings.all(ring => shelf_follows_orders(before, after, ring))
+    })
+
+    tx.guard_rule(
+      "an order takes just its rings, and gives back all but the scrapped",
+      moves_its_rings,
+    )
   }
 
   // A new release also tests these on the rows that it starts with.
@@ -108,18 +117,35 @@ table can_move(from: Status, to: Status) -> Bool {
   _          | _                    => false
 }
 
+fn shelf_follows_orders(before: State, after: State, thickness: Thickness) -> Bool {
+  taken = after.orders.total_change(before.orders, order => order.has_taken(thickness))
+  moved = after.movements.total_change(before.movements, line => {
+    if line.thickness == thickness and line.cause is :filled(_) | :returned(_) {
+      line.change
+    } else {
+      0
+    }
+  })
+
+  moved == -taken
+}
+
 // Tests each thickness whose bin has changed, and each other that a changed order has.
 fn reservations_add_up(before: State, after: State) -> Bool {
-  after.bins.all_changes(before.bins, (thickness, _, _) => follows_orders(before, after, thickness))
+  after.bins.all_changes(
+    before.bins,
+    (thickness, _, _) => reserved_follows_orders(before, after, thickness),
+  )
     and after.orders.all_changes(before.orders, (_, old_order, new_order) => {
       order = new_order else (old_order else return true)
       order.request.rings.all(ring => {
-        after.bins.get(ring) != before.bins.get(ring) or follows_orders(before, after, ring)
+        after.bins.get(ring) != before.bins.get(ring)
+          or reserved_follows_orders(before, after, ring)
       })
     })
 }
 
-fn follows_orders(before: State, after: State, thickness: Thickness) -> Bool {
+fn reserved_follows_orders(before: State, after: State, thickness: Thickness) -> Bool {
   change =
     (after.bins.get(thickness)?.reserved else 0) - (before.bins.get(thickness)?.reserved else 0)
   after.orders.total_change(before.orders, order => order.holds(thickness)) == i128(change)

@@ -26,6 +26,13 @@ fn set_status(edit db: State, number: Int, status: Status) {
   db.orders.put(number, Order { ..order_for("ann"), status })
 }
 
+// Checks in order 3 with nothing scrapped, and puts this many rings on the shelf.
+fn check_in_with(edit db: State, rings: Int) {
+  set_status(edit db, 3, :returned)
+  db.movements.put("next", Movement { ..movement(rings), cause: :returned(3) })
+  _ = db.bins.update(50, bin => { bin.on_shelf += rings })
+}
+
 // The shelf has nine rings of 50 µm. Ann's order 1 is waiting for two. Her order 2 is canceled, 3
 // is coming back, 4 is returned and 5 is filled.
 fn sample_state() -> State {
@@ -119,8 +126,14 @@ test "only a keeper fills an order or checks it in" {
   filled = Order { ..order_for("ann"), status: :filled }
   expect breaks("fills", "ann", db => force(edit db, 1, filled, -2))
   expect breaks("checks it in", "ann", db => set_status(edit db, 3, :returned))
-  expect is_allowed("kim", db => set_status(edit db, 3, :returned))
+  expect is_allowed("kim", db => check_in_with(edit db, 2))
   expect is_allowed("ann", db => set_status(edit db, 3, :filled))
+}
+
+test "an order takes just its rings, and gives back all but the scrapped" {
+  filled = Order { ..order_for("ann"), status: :filled }
+  expect breaks("just its rings", "kim", db => force(edit db, 1, filled, -2))
+  expect breaks("just its rings", "kim", db => check_in_with(edit db, each(0, 1, 3)))
 }
 
 test "the reserved rings are those of the waiting orders" {
