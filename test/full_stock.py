@@ -1,0 +1,73 @@
+#!/usr/bin/env python3
+"""Gives the built server the longest stock list, the slowest search, and a rush for the last rings."""
+import http.cookiejar
+import json
+import os
+import subprocess
+import time
+import urllib.error
+import urllib.request
+from concurrent.futures import ThreadPoolExecutor
+
+URL = os.environ["URL"]
+ADMIN = {"email": "admin@example.com", "password": "a-long-password"}
+browser = urllib.request.build_opener(
+    urllib.request.ProxyHandler({}), urllib.request.HTTPCookieProcessor(http.cookiejar.CookieJar())
+)
+
+
+def call(export, **arguments):
+    headers = {"Content-Type": "application/json", "Origin": URL}
+    request = urllib.request.Request(f"{URL}/_calls/{export}", json.dumps(arguments).encode(), headers)
+    with browser.open(request, timeout=30) as reply:
+        return json.loads(reply.read() or "null")
+
+
+def wait_until_serving():
+    for _ in range(300):
+        try:
+            return browser.open(f"{URL}/healthz").close()
+        except OSError:
+            time.sleep(0.1)
+    raise SystemExit("The server didn't start.")
+
+
+def order(spacing, tolerance):
+    """Returns the rings, or None if no stack fits."""
+    try:
+        return call("bench/order", lens="L-1", spacing=spacing, tolerance=tolerance)["rings"]
+    except urllib.error.HTTPError as refusal:
+        assert "nothing was reserved" in refusal.read().decode(), refusal
+        return None
+
+
+def check_slowest_search():
+    # Every stack of four is near this spacing, but the thicknesses are even, so none is on it.
+    started = time.monotonic()
+    preview = call("bench/preview", target={"spacing": 39_201, "tolerance": 0})
+    assert preview["nearest"][0]["tolerance"] == 1, preview
+    assert order(39_201, 0) is None
+    assert abs(sum(order(39_201, 5_000)) - 39_201) == 1
+    print(f"The slowest preview and two orders took {time.monotonic() - started:.2f} s.")
+
+
+def check_rush():
+    # Only four of the thinnest rings make this spacing, and there are enough for ten such stacks.
+    with ThreadPoolExecutor(8) as pool:
+        stacks = list(pool.map(lambda _: order(4 * 9_602, 0), range(24)))
+    assert [stack for stack in stacks if stack] == [[9_602] * 4] * 10, stacks
+    assert call("stock/one", thickness=9_602)["free"] == 3
+
+
+settings = {"ADMIN_EMAIL": ADMIN["email"], "ADMIN_PASSWORD": ADMIN["password"]}
+server = subprocess.Popen([os.environ["PROGRAM"]], env=os.environ | settings, stderr=subprocess.DEVNULL)
+try:
+    wait_until_serving()
+    call("account/sign_in", **ADMIN)
+    for thickness in range(9_602, 10_001, 2):
+        call("stock/add", thickness=thickness, rings=43, warn_at=5)
+    check_rush()
+    check_slowest_search()
+finally:
+    server.terminate()
+    server.wait()
