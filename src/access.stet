@@ -26,10 +26,11 @@ pub fn State.visible_orders(self, user: User) -> List<(Int, Order)> {
   @orders.all_with_key(it => it.assembler, user.id).to_list()
 }
 
-// The user's own latest orders, and any older ones that are still open. The newest comes first.
+// The user's own orders that moved last, and any others that are still open. So an old order stays
+// in sight when a keeper fills or cancels it. The newest comes first.
 pub fn State.recent_orders(self, user: User, latest: Size) -> List<(Int, Order)> {
   var numbers =
-    Set.of(@orders.all_with_key(it => it.assembler, user.id).reversed().limit(latest).keys())
+    Set.of(@orders.all_by(it => it.last_moved).under(user.id).reversed().limit(latest).keys())
   for number in @orders.all_with_key(it => it.open, user.id).keys() { numbers.add(number) }
   numbers.keys().sorted().reversed().map(number => (number, @order(user, number)))
 }

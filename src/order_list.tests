@@ -76,14 +76,20 @@ test "a stack that didn't suit is ordered again from its own numbers" with test_
   })
 }
 
-test "the bench keeps an open order in sight, however many have come since" with test_tabs {
+test "the bench keeps an old order in sight while it's open, and when it has just moved"
+    with test_tabs {
   play(() => {
     (kim, ann) = (stocked([(50, 99)]), joined("Ann"))
     for number in 1..=8 { _ = ann.send(exactly(50, "L-{number}")) }
-    for number in 2..=8 { kim.send(Server.parts_room.fill(number)) }
+    kim.send(Server.parts_room.fill(2))
     ann.send(Server.bench.send_back(2, :damaged, ""))
+    for number in 3..=8 { kim.send(Server.parts_room.fill(number)) }
     _ = joined("Bo").send(exactly(50, "Bo's"))
-    shown = ann.open_tab("/").texts(css(".ticket h3"))
-    expect shown == ["L-8", "L-7", "L-6", "L-5", "L-4", "L-2", "L-1"]
+    tab = ann.open_tab("/")
+    expect tab.texts(css(".ticket h3")) == ["L-8", "L-7", "L-6", "L-5", "L-4", "L-2", "L-1"]
+
+    kim.send(Server.bench.cancel(1, ""))
+    tab.reload()
+    expect tab.texts(css(".ticket h3")) == ["L-8", "L-7", "L-6", "L-5", "L-2", "L-1"]
   })
 }

@@ -60,9 +60,11 @@ pub fn Order.has_taken(self, thickness: Thickness) -> Int {
   }
 }
 
-// `open` finds an assembler's orders that the parts room has yet to deal with.
+// `last_moved` has each person's orders by when they last moved, and `open` has those of theirs
+// that the parts room has yet to deal with.
 pub data OrderIndexes {
   assembler: store.Index<Text>,
+  last_moved: store.Index<(Text, Moment)>,
   open: store.Index<Text>,
   status: store.Index<Text>,
 }
@@ -70,6 +72,7 @@ pub data OrderIndexes {
 pub OrderIndexes is store.Indexes<Int, Order> {
   fn add_keys(edit self, _number: Int, order: Order) {
     @assembler.add(order.request.assembler_id)
+    @last_moved.add((copy order.request.assembler_id, order.steps.last()?.at else order.request.at))
     if order.status is :waiting | :returning { @open.add(order.request.assembler_id) }
     @status.add(order.status.name)
   }
