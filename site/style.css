@@ -8,6 +8,7 @@
 .lobby .exploded { display: block; max-height: 11rem; margin-inline: auto }
 .lobby .brand { display: flex; justify-content: center; align-items: center; gap: .5rem; font-size: 1.4rem; font-weight: 650 }
 .lobby .brand svg { width: 2rem; height: 2rem; color: var(--primary-text) }
+.error-page { display: grid; justify-items: center; gap: 1rem; padding: 12vh 1rem; text-align: center }
 .me { display: flex; align-items: center; gap: .5rem; color: inherit; text-decoration: none }
 .with-aside { display: grid; grid-template-columns: minmax(0, 1fr) 20rem; gap: 2.5rem; align-items: start }
 

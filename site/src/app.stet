@@ -32,14 +32,16 @@ view Home() at "/" in Shell {
 // This takes a screen's place if there's no such address, or if a query that the screen awaits is
 // refused.
 view ErrorPage(error: CallError) at else in Layout {
-  <Lobby>
-    // If a session has just ended, the layout is already offering a sign-in.
-    if error.kind is :signed_out and not Server.session_ended {
+  // If a session has just ended, the layout is already offering a sign-in.
+  if error.kind is :signed_out and not Server.session_ended {
+    <Lobby>
       <ExplodedStack rings={[250, 100, 25]}/>
       <SignInForm/>
-    } else {
+    </Lobby>
+  } else {
+    <div class="error-page">
       <h1>{error.message}</h1>
-      <a href="/">"Go to the first page"</a>
-    }
-  </Lobby>
+      <a href="/">"Back to Shim Stacks"</a>
+    </div>
+  }
 }
