@@ -8,17 +8,14 @@ pub State is saved_state.Stored {
   staff_role = Role.keeper.rank()  // The lowest rank for an export that takes `Staff`.
 
   fn rules(before: State, after: State, edit tx: saved_state.Tx) {
-    State { names, bins, movements, orders } = after
+    State { names, bins: _, movements, orders } = after
     by_keeper = tx.role >= Role.keeper.rank()
 
     only_own_name = names.all_changes(before.names, (member_id, _, _) => member_id == tx.user_id)
     tx.guard_rule("only a keeper can set someone else's name", only_own_name or by_keeper)
 
-    only_reserves = bins.all_changes(before.bins, (_, old_bin, new_bin) => {
-      old_bin?.on_shelf == new_bin?.on_shelf and old_bin?.warn_at == new_bin?.warn_at
-    })
-
-    kept_stock = tx.keeps_rule("only a keeper changes the stock", by_keeper or only_reserves)
+    kept_stock =
+      tx.keeps_rule("only a keeper changes the stock", by_keeper or only_reserves(before, after))
     proved require kept_stock
 
     only_added_to = movements.all_changes(before.movements, (_, old_line, new_line) => {
@@ -29,61 +26,36 @@ pub State is saved_state.Stored {
       tx.keeps_rule("a keeper signs each line of history, and it's never rewritten", only_added_to)
     proved require kept_history
 
-    begins_well = orders.all_changes(before.orders, (_, old_order, new_order) => {
-      (none, some(order)) = (old_order, new_order) else return true
-      order.request.assembler_id == tx.user_id and order.status is :waiting
-    })
-
+    begins_well = begins_waiting_for(tx.user_id, before, after)
     kept_beginning =
       tx.keeps_rule("an order starts out waiting, in the name of whoever placed it", begins_well)
     proved require kept_beginning
 
-    is_best = orders.all_changes(before.orders, (_, old_order, new_order) => {
-      (none, some(order)) = (old_order, new_order) else return true
-      choosing.best_stack(before.supply(), order.request.target) == order.request.rings
-    })
-
+    is_best = has_best_stacks(before, after)
     kept_best = tx.keeps_rule("an order gets the best stack of the rings that were free", is_best)
     proved require kept_best
 
-    is_fixed = orders.all_changes(before.orders, (_, old_order, new_order) => {
-      old_order is none or new_order?.request == old_order?.request
-    })
-
-    kept_fixed = tx.keeps_rule("what was ordered is never changed or deleted", is_fixed)
+    kept_fixed =
+      tx.keeps_rule("what was ordered is never changed or deleted", keeps_requests(before, after))
     proved require kept_fixed
 
-    moves_on = orders.all_changes(before.orders, (_, old_order, new_order) => {
-      (some(earlier), some(order)) = (old_order, new_order) else return true
-      can_move(earlier.status, order.status)
-    })
-
-    kept_steps = tx.keeps_rule("an order moves one step at a time", moves_on)
+    kept_steps = tx.keeps_rule("an order moves one step at a time", moves_in_order(before, after))
     proved require kept_steps
 
-    only_own_orders =
-      orders.all_old_rows(before.orders, order => order.request.assembler_id == tx.user_id)
+    only_own = orders.all_old_rows(before.orders, order => order.request.assembler_id == tx.user_id)
     kept_owners =
-      tx.keeps_rule("only a keeper can touch someone else's order", by_keeper or only_own_orders)
+      tx.keeps_rule("only a keeper can touch someone else's order", by_keeper or only_own)
     proved require kept_owners
 
-    is_bench_work = orders.all_changes(before.orders, (_, old_order, new_order) => {
-      (old_order?.status, new_order?.status) is not (some(:waiting), some(:filled))
-        | (_, some(:returned))
-    })
-
-    kept_filling =
-      tx.keeps_rule("only a keeper fills an order or checks it in", by_keeper or is_bench_work)
+    may_do_it = by_keeper or is_bench_work(before, after)
+    kept_filling = tx.keeps_rule("only a keeper fills an order or checks it in", may_do_it)
     proved require kept_filling
 
-    moves_its_rings = orders.all_old_rows(before.orders, order => {
+    is_exact = orders.all_old_rows(before.orders, order => {
       order.request.rings.all(ring => shelf_follows_orders(before, after, ring))
     })
 
-    tx.guard_rule(
-      "an order takes just its rings, and gives back all but the scrapped",
-      moves_its_rings,
-    )
+    tx.guard_rule("an order takes just its rings, and gives back all but the scrapped", is_exact)
   }
 
   // A new release also tests these on the rows that it starts with.
@@ -106,6 +78,46 @@ pub State is saved_state.Stored {
     )
     proved require kept_reserved
   }
+}
+
+fn only_reserves(before: State, after: State) -> Bool {
+  after.bins.all_changes(before.bins, (_, old_bin, new_bin) => {
+    old_bin?.on_shelf == new_bin?.on_shelf and old_bin?.warn_at == new_bin?.warn_at
+  })
+}
+
+fn begins_waiting_for(user_id: Str, before: State, after: State) -> Bool {
+  after.orders.all_changes(before.orders, (_, old_order, new_order) => {
+    (none, some(order)) = (old_order, new_order) else return true
+    order.request.assembler_id == user_id and order.status is :waiting
+  })
+}
+
+fn has_best_stacks(before: State, after: State) -> Bool {
+  after.orders.all_changes(before.orders, (_, old_order, new_order) => {
+    (none, some(order)) = (old_order, new_order) else return true
+    choosing.best_stack(before.supply(), order.request.target) == order.request.rings
+  })
+}
+
+fn keeps_requests(before: State, after: State) -> Bool {
+  after.orders.all_changes(before.orders, (_, old_order, new_order) => {
+    old_order is none or new_order?.request == old_order?.request
+  })
+}
+
+fn is_bench_work(before: State, after: State) -> Bool {
+  after.orders.all_changes(before.orders, (_, old_order, new_order) => {
+    is_filled = old_order?.status == :waiting and new_order?.status == :filled
+    not is_filled and new_order?.status != :returned
+  })
+}
+
+fn moves_in_order(before: State, after: State) -> Bool {
+  after.orders.all_changes(before.orders, (_, old_order, new_order) => {
+    (some(earlier), some(order)) = (old_order, new_order) else return true
+    can_move(earlier.status, order.status)
+  })
 }
 
 // Nothing leads back to waiting, or on from canceled or returned. So rings leave the shelf at most
