@@ -28,3 +28,16 @@ The brief is silent on these. Each says what the app does today.
 10. A **keeper** can do that too. Only a keeper lists thicknesses, changes counts, fills orders, checks returns in and cancels someone else's order. They see every order and the stock, and can invite and disable assemblers.
 11. An **admin** is a keeper who also gives out roles.
 12. Someone who isn't signed in sees nothing and changes nothing.
+
+## Other rules that a user would notice
+- A thickness is from 1 to 10,000 µm, a spacing from 1 to 40,000 and a tolerance from 0 to 10,000. The list takes 200 thicknesses, which keeps the search quick, and a bin takes 1,000,000 rings.
+- The tolerance applies both ways, and the form starts it at 5 µm. A spacing that's smaller than its tolerance still gets a ring.
+- The preview reserves nothing. If the stock changes first, the order gets the best stack of what's free then.
+- An order keeps its rings until it's filled or canceled. It doesn't expire, and isn't chosen again after a delivery.
+- A lens's name is free text, and may be on several orders.
+- A stack is returned whole, with a reason, at any time after it's filled. Until it's checked in, the return can be undone. A keeper can do either for an assembler.
+- A thickness is *out* with no free rings, *low* once its free rings are down to its warning, and *going fast* if fewer are free than were handed out in the last seven days. A ring that came back still counts as handed out.
+- A count can't go below what's reserved, and a thickness can't be removed while any is. The keeper cancels those orders first, and the thickness's page lists them.
+- Removing a thickness writes off its rings. If a sound ring of it is checked in later, it's listed again, with its warning at 0.
+- The parts room shows the oldest 30 orders of each queue, which can be filled in any order. The bench shows a person's open orders, and their five that moved last.
+- Orders are numbered in one sequence and share one stock, so an assembler can tell that others have ordered, though not who, or for which lens.
