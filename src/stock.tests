@@ -165,10 +165,12 @@ test "the parts room lists what's running out, most urgent first" with test_tabs
     ann = joined("Ann")
     kim.send(Server.parts_room.fill(ann.send(exactly(400)).number))
     _ = ann.send(exactly(10_000))
+    kim.send(Server.stock.add(5, 20, 50))
     expect kim.open_tab("/").texts(css(".running-out li")) == [
       "5,000 µm Out 0 free, 2 reserved, 0 used in 7 days",
       "30 µm Low 1 free, 0 reserved, 0 used in 7 days",
       "10 µm Low 2 free, 0 reserved, 0 used in 7 days",
+      "5 µm Low 20 free, 0 reserved, 0 used in 7 days",
       "100 µm Going fast 3 free, 0 reserved, 4 used in 7 days",
     ]
   })
