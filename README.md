@@ -14,7 +14,7 @@ Open http://127.0.0.1:8081 and sign in. List your thicknesses under Stock, and i
     stet accept            # records the saved types, after they change
 
 ## What's proved
-These hold for every stock and every order, and for any mutation that's added later. The proofs take Stet's store and its sign-in on trust.
+These hold for every stock and every order. The proofs take Stet's store and its sign-in on trust.
 
 - An order's stack has one to four rings, is within tolerance, and is made of rings that were free.
 - No stack of free rings that fits has fewer rings, and none with as few is closer.
@@ -29,7 +29,7 @@ Two rules are checked on every change, which is refused if it breaks one: a bin 
 ## What's only tested
 - Which of two equally good stacks is chosen, and the nearest total that's offered when none fits. Both are compared with a model that tries every stack.
 - That an assembler sees nobody else's orders. It's proved of the two functions that fetch orders for them. That each route uses those, for the right person, is tested.
-- That what's allowed does succeed, and that a delivery or a recount saves the number that was typed.
+- That what's allowed does succeed, and that an order, a delivery or a recount is for the numbers that were typed.
 - Races, lost replies, crashes and restarts, in simulation. test/full_stock.py also gives the built server 200 thicknesses, the slowest search and a rush for the last rings.
 - Which thicknesses are running out, accounts, and all that the page shows.
 
