@@ -1,7 +1,7 @@
 // What an assembler does at their bench: try a spacing, order it, and follow the order.
 import server/backend { Tx, User }
-import ../share/stacks { Spacing, Stack, Target, Tolerance }
-import ./choosing
+import ../share/stacks { Spacing, Stack, Target, Tolerance, max_tolerance }
+import ./choosing { Supply, can_make }
 import ./orders { Complaint, Lens, Note }
 import ./state { State }
 import ./tickets { Ticket }
@@ -11,8 +11,30 @@ import ./tickets { Ticket }
 pub type Preview = fits(Stack) | nearest(target: Target, rings: Stack) | nothing
 
 // This reserves nothing, so the order may get another stack if the stock changes first.
-export query preview(_: User, db: State, target: Target) -> Preview {
-  supply = db.supply()
+export query preview(_: User, db: State, target: Target) -> Preview { Preview(db.supply(), target) }
+
+fn Preview.new(supply: Supply, target: Target) -> Preview {
+  claim never panics except ["deep recursion"]  // The search goes at most five calls deep.
+
+  // The stack that's shown is the one that an order would get.
+  claim match result {
+    :fits(rings) => choosing.best_stack(supply, target) == rings
+    :nearest(looser, rings) =>
+      looser.spacing == target.spacing and choosing.best_stack(supply, looser) == rings
+    :nothing => true
+  }
+
+  // Nobody is asked to allow more than they have to, or sent away while a tolerance would do.
+  claim every rival: Stack {
+    if can_make(supply, rival) {
+      match result {
+        :fits(_) => true
+        :nearest(looser, _) => target.tolerance < looser.tolerance <= target.miss(rival)
+        :nothing => target.miss(rival) > max_tolerance
+      }
+    }
+  }
+
   if choosing.best_stack(supply, target) is some(rings) { return :fits(rings) }
 
   tolerance = choosing.least_tolerance(supply, target.spacing) else return :nothing

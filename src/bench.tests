@@ -103,6 +103,14 @@ test "an assembler can't see or cancel another's order, and a visitor can't orde
   })
 }
 
+test "the preview offers a tolerance up to the widest that can be ordered, and no wider" {
+  var supply = Supply()
+  supply[50] = 1
+  expect Preview(supply, Target { spacing: 10_050, tolerance: 0 })
+    == :nearest(Target { spacing: 10_050, tolerance: 10_000 }, [50])
+  expect Preview(supply, Target { spacing: 10_051, tolerance: 0 }) is :nothing
+}
+
 // ## Through the page
 
 fn fill_in(tab: BrowserTab, lens: Str, spacing: Str, tolerance: Str) {

@@ -31,6 +31,17 @@ pub fn best_stack(supply: Supply, target: Target) -> Stack? {
 
 // Returns the least tolerance with which this spacing can be ordered, if any will do.
 pub fn least_tolerance(supply: Supply, spacing: Spacing) -> Tolerance? {
+  claim if result is some(tolerance) {
+    any stack: Stack {
+      can_make(supply, stack) and Target { spacing, tolerance }.accepts(stack)
+    }
+  }
+
+  claim every rival: Stack {
+    miss = (rival.sum() - spacing).abs()
+    if can_make(supply, rival) and miss <= max_tolerance { result is some(least) and least <= miss }
+  }
+
   var least: Tolerance? = none
   for size in 1..=max_rings {
     target = Target { spacing, tolerance: least else max_tolerance }
