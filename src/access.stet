@@ -12,15 +12,30 @@ fn may_see(user: User, order: Order) -> Bool {
 
 // Someone else's order looks to an assembler like one that doesn't exist.
 pub fn State.order(self, user: User, number: Int) -> Order {
-  claim if succeeds { may_see(user, result) }
+  claim succeeds == (@orders.row(number) is some(saved) and may_see(user, saved))
+  claim if succeeds { identical(@orders.row(number), some(result)) }
 
   if @orders.get(number) is some(order) and may_see(user, order) { return order }
   fail calls.not_found("You have no order with that number.")
 }
 
+// Each is the order that's saved under its number, and they go from the oldest, with no repeats.
+spec fn State.lists_saved_orders(self, listed: [(Int, Order)]) -> Bool {
+  (every (number, order) in listed { identical(@orders.row(number), some(order)) })
+    and every i in 1..listed.size { listed[i - 1].0 < listed[i].0 }
+}
+
+spec fn has_number(listed: [(Int, Order)], number: Int) -> Bool {
+  listed.map(row => row.0).has(number)
+}
+
 // Every order that the user may see, oldest first.
 pub fn State.visible_orders(self, user: User) -> List<(Int, Order)> {
   claim every (_, order) in result { may_see(user, order) }
+  claim @lists_saved_orders(result)
+  claim every number: Int {
+    if @orders.row(number) is some(order) and may_see(user, order) { has_number(result, number) }
+  }
 
   if is_keeper(user) { return @orders.all().to_list() }
   @orders.all_with_key(it => it.assembler, user.id).to_list()
@@ -29,14 +44,40 @@ pub fn State.visible_orders(self, user: User) -> List<(Int, Order)> {
 // The user's own orders that moved last, and any others that are still open. So an old order stays
 // in sight when a keeper fills or cancels it. The newest comes first.
 pub fn State.recent_orders(self, user: User, latest: Size) -> List<(Int, Order)> {
-  var numbers =
-    Set.of(@orders.all_by(it => it.last_moved).under(user.id).reversed().limit(latest).keys())
-  for number in @orders.all_with_key(it => it.open, user.id).keys() { numbers.add(number) }
-  numbers.keys().sorted().reversed().map(number => (number, @order(user, number)))
+  claim if succeeds {
+    every (number, order) in result {
+      identical(@orders.row(number), some(order)) and may_see(user, order)
+    }
+  }
+
+  claim every number: Int {
+    if succeeds and @orders.row(number) is some(order) and order.request.assembler_id == user.id {
+      if order.status is :waiting | :returning { has_number(result, number) }
+    }
+  }
+
+  moved = @orders.all_by(it => it.last_moved).under(user.id).reversed().limit(latest).keys()
+  open = @orders.all_with_key(it => it.open, user.id).keys()
+  numbers = Set.of(moved + open).keys().sorted().reversed()
+  prove every number: Int {
+    if @orders.row(number) is some(order) and order.request.assembler_id == user.id {
+      if order.status is :waiting | :returning { numbers.has(number) }
+    }
+  }
+
+  recent = numbers.map(number => (number, @order(user, number)))
+  prove recent.map(row => row.0) == numbers
+  recent
 }
 
 // Everyone's orders that have this status, oldest first.
 pub fn State.queue(self, _keeper: Staff, status: Status) -> List<(Int, Order)> {
+  claim every (_, order) in result { order.status == status }
+  claim @lists_saved_orders(result)
+  claim every number: Int {
+    if @orders.row(number)?.status == status { has_number(result, number) }
+  }
+
   @orders.all_with_key(it => it.status, status.name).to_list()
 }
 
@@ -44,9 +85,22 @@ pub fn State.queue_size(self, _keeper: Staff, status: Status) -> Int {
   @orders.count_by(it => it.status, status.name)
 }
 
+spec fn may_do(user: User, order: Order, action: Action) -> Bool {
+  is_staff = user.role >= Role.keeper.rank()
+  match action {
+    :fill => order.status is :waiting and is_staff
+    :cancel => order.status is :waiting
+    :send_back => order.status is :filled
+    :undo_return => order.status is :returning
+    :check_in => order.status is :returning and is_staff
+  }
+}
+
 // Returns why the user may not do this to an order that they can see, or none if they may. The page
 // is sent these answers too, so it offers only what the server would allow.
 pub fn refusal(user: User, order: Order, action: Action) -> Str? {
+  claim (result is none) == may_do(user, order, action)
+
   if action.needs_keeper and not is_keeper(user) { return "Only a keeper can do that." }
   if order.status != action.from { return order.status.explanation }
   none
