@@ -48,7 +48,7 @@ pub fn State.cancel_order(edit self, user: User, tx: saved_state.Tx, number: Int
 pub fn State.fill_order(edit self, keeper: User, edit tx: saved_state.Tx, number: Int) {
   rings = @take_step(keeper, tx, number, :fill, Remarks {})
   change_reserved(edit @bins, rings, -1)
-  for ring in rings { @move_rings(edit tx, ring, -1, :filled(number)) }
+  @move_each(edit tx, rings, -1, :filled(number))
 }
 
 // The rings may be bent or still at the bench, so nobody can order them until they're checked in.
@@ -75,13 +75,30 @@ pub fn State.check_in(
   number: Int,
   scrapped: [Thickness],
 ) {
-  var sound: List<Thickness> = @take_step(keeper, tx, number, :check_in, Remarks { scrapped })
-  for ring in scrapped {
+  rings = @take_step(keeper, tx, number, :check_in, Remarks { scrapped })
+  sound = sound_rings(rings, scrapped)
+  list_again(edit @bins, sound)
+  @move_each(edit tx, sound, 1, :returned(number))
+}
+
+fn sound_rings(rings: [Thickness], scrapped: [Thickness]) -> List<Thickness> {
+  claim succeeds == every ring in scrapped { scrapped.count_of(ring) <= rings.count_of(ring) }
+  claim if succeeds {
+    every ring: Thickness {
+      result.count_of(ring) == rings.count_of(ring) - scrapped.count_of(ring)
+    }
+  }
+
+  var sound: List<Thickness> = rings
+  for done, ring in scrapped {
+    invariant every it: Thickness {
+      sound.count_of(it) == rings.count_of(it) - scrapped[..done].count_of(it)
+    }
+
     _ = sound.remove(sound.find(ring) else fail calls.invalid("That stack has no such ring."))
   }
 
-  list_again(edit @bins, sound)
-  for ring in sound { @move_rings(edit tx, ring, 1, :returned(number)) }
+  sound
 }
 
 // Moves an order on, if the user may do that, and returns its rings.

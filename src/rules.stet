@@ -26,7 +26,7 @@ pub State is saved_state.Stored {
       tx.keeps_rule("a keeper signs each line of history, and it's never rewritten", only_added_to)
     proved require kept_history
 
-    begins_well = begins_waiting_for(tx.user_id, before, after)
+    begins_well = begins_waiting(tx, before, after)
     kept_beginning =
       tx.keeps_rule("an order starts out waiting, in the name of whoever placed it", begins_well)
     proved require kept_beginning
@@ -50,6 +50,18 @@ pub State is saved_state.Stored {
     may_do_it = by_keeper or is_bench_work(before, after)
     kept_filling = tx.keeps_rule("only a keeper fills an order or checks it in", may_do_it)
     proved require kept_filling
+
+    kept_record = tx.keeps_rule(
+      "each move adds a step that says what was done, by whom and when, and keeps the earlier steps",
+      records_each_move(tx, before, after),
+    )
+    proved require kept_record
+
+    kept_remarks = tx.keeps_rule(
+      "only a return has a reason, and only a check-in scraps rings, which are the order's own",
+      has_fitting_remarks(before, after),
+    )
+    proved require kept_remarks
 
     is_exact = orders.all_old_rows(before.orders, order => {
       order.request.rings.all(ring => shelf_follows_orders(before, after, ring))
@@ -86,10 +98,11 @@ fn only_reserves(before: State, after: State) -> Bool {
   })
 }
 
-fn begins_waiting_for(user_id: Str, before: State, after: State) -> Bool {
+fn begins_waiting(tx: saved_state.Tx, before: State, after: State) -> Bool {
   after.orders.all_changes(before.orders, (_, old_order, new_order) => {
     (none, some(order)) = (old_order, new_order) else return true
-    order.request.assembler_id == user_id and order.status is :waiting
+    is_signed = order.request.assembler_id == tx.user_id and order.request.at == tx.now
+    is_signed and order.status is :waiting and order.steps.is_empty()
   })
 }
 
@@ -127,6 +140,30 @@ table can_move(from: Status, to: Status) -> Bool {
   :filled    | :returning           => true
   :returning | :filled or :returned => true
   _          | _                    => false
+}
+
+fn records_each_move(tx: saved_state.Tx, before: State, after: State) -> Bool {
+  after.orders.all_changes(before.orders, (_, old_order, new_order) => {
+    (some(earlier), some(order)) = (old_order, new_order) else return true
+    step = order.steps.last() else return false
+    order.steps[..order.steps.size - 1] == earlier.steps
+      and step.action.from == earlier.status
+      and step.action.to == order.status
+      and step.person_id == tx.user_id
+      and step.at == tx.now
+  })
+}
+
+// A changed order's last step is its only new one.
+fn has_fitting_remarks(before: State, after: State) -> Bool {
+  after.orders.all_changes(before.orders, (_, _, new_order) => {
+    order = new_order else return true
+    step = order.steps.last() else return true
+    (rings, scrapped) = (order.request.rings, step.remarks.scrapped)
+    (step.remarks.complaint is not none) == (step.action is :send_back)
+      and (scrapped.is_empty() or step.action is :check_in)
+      and scrapped.all(ring => scrapped.count(it => it == ring) <= rings.count(it => it == ring))
+  })
 }
 
 fn shelf_follows_orders(before: State, after: State, thickness: Thickness) -> Bool {

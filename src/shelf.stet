@@ -59,3 +59,65 @@ pub fn State.move_rings(
     at: tx.now,
   })
 }
+
+// Moves a stack's rings, with a line of history for each. The rules' proofs know only what this
+// claims, so it also says what stays the same.
+fn State.move_each(
+  edit self,
+  edit tx: saved_state.Tx,
+  rings: [Thickness],
+  change: Int,
+  cause: Cause,
+) {
+  claim is_same_change(tx, old tx)
+  claim if succeeds { @only_adds_lines(old self, tx, change, cause) }
+  claim if succeeds {
+    every thickness: Thickness {
+      @has_moved(old self, thickness, change * rings.count_of(thickness))
+    }
+  }
+
+  for done, ring in rings {
+    invariant is_same_change(tx, old tx)
+    invariant @only_adds_lines(old self, tx, change, cause)
+    invariant every thickness: Thickness {
+      @has_moved(old self, thickness, change * rings[..done].count_of(thickness))
+    }
+
+    @move_rings(edit tx, ring, change, cause)
+  }
+}
+
+// ## What the proofs say
+
+spec fn is_same_change(tx: saved_state.Tx, was: saved_state.Tx) -> Bool {
+  tx.user_id == was.user_id and tx.role == was.role and tx.now == was.now
+}
+
+spec fn State.only_adds_lines(
+  self,
+  before: State,
+  tx: saved_state.Tx,
+  change: Int,
+  cause: Cause,
+) -> Bool {
+  identical(@orders, before.orders) and identical(@names, before.names) and every id: Text {
+    match (before.movements.row(id), @movements.row(id)) {
+      (none, some(line)) => line.change == change
+        and line.cause == cause
+        and line.keeper_id == tx.user_id
+        and line.at == tx.now
+      (was, line) => identical(line, was)
+    }
+  }
+}
+
+// A thickness's count and its history have both moved by `change`.
+spec fn State.has_moved(self, before: State, thickness: Thickness, change: Int) -> Bool {
+  recorded = @movements.sum_change(before.movements, line => {
+    if line.thickness == thickness { line.change } else { 0 }
+  })
+
+  (bin, was) = (@bins.row(thickness) else Bin {}, before.bins.row(thickness) else Bin {})
+  recorded == change and bin.on_shelf == was.on_shelf + change and bin.reserved == was.reserved
+}

@@ -26,9 +26,34 @@ fn set_status(edit db: State, number: Int, status: Status) {
   db.orders.put(number, Order { ..order_for("ann"), status })
 }
 
-// Checks in order 3 with nothing scrapped, and puts this many rings on the shelf.
-fn check_in_with(edit db: State, rings: Int) {
-  set_status(edit db, 3, :returned)
+fn step(action: Action, person_id: Str, remarks: Remarks = Remarks {}) -> Step {
+  Step { action, person_id, at: Moment.epoch(), remarks }
+}
+
+const as_damaged = Remarks { complaint: :damaged }
+
+// Gives an order a new status and one more step, which needn't agree.
+fn move_to(edit db: State, number: Int, status: Status, last: Step) {
+  _ = db.orders.update(number, order => {
+    order.status = status
+    order.steps.push(last)
+  })
+}
+
+// Moves an order on, and leaves its rings alone.
+fn advance(edit db: State, number: Int, last: Step) {
+  move_to(edit db, number, last.action.to, last)
+}
+
+// Cancels order 1 with this step, and frees this many rings.
+fn cancel_with(edit db: State, last: Step, freed: Int = 2) {
+  move_to(edit db, 1, :canceled, last)
+  _ = db.bins.update(50, bin => { bin.reserved -= freed })
+}
+
+// Checks in order 3, and puts this many rings on the shelf.
+fn check_in_with(edit db: State, rings: Int, scrapped: [Thickness] = []) {
+  advance(edit db, 3, step(:check_in, "kim", Remarks { scrapped }))
   db.movements.put("next", Movement { ..movement(rings), cause: :returned(3) })
   _ = db.bins.update(50, bin => { bin.on_shelf += rings })
 }
@@ -40,9 +65,14 @@ fn sample_state() -> State {
   sample.bins.put(50, Bin { on_shelf: 9 })
   sample.movements.put("first", movement(9))
   force(edit sample, 1, order_for("ann"), 2)
-  for i, status in [Status.canceled, :returning, :returned, :filled] {
-    set_status(edit sample, i + 2, status)
+  for number in 2..=5 { force(edit sample, number, order_for("ann"), 0) }
+  advance(edit sample, 2, step(:cancel, "ann"))
+  for number in [3, 4, 5] { advance(edit sample, number, step(:fill, "kim")) }
+  for number in [3, 4] {
+    advance(edit sample, number, step(:send_back, "ann", as_damaged))
   }
+
+  advance(edit sample, 4, step(:check_in, "kim"))
 
   sample
 }
@@ -97,6 +127,11 @@ test "an order starts out waiting, in the name of whoever placed it" {
   expect breaks("starts out", each("ann", "kim"), db => force(edit db, 9, order_for("bo", [50]), 1))
   canceled = Order { ..order_for("bo", [50]), status: :canceled }
   expect breaks("starts out", "bo", db => force(edit db, 9, canceled, 0))
+  with_a_past = Order { ..order_for("bo", [50]), steps: [step(:fill, "kim")] }
+  expect breaks("starts out", "bo", db => force(edit db, 9, with_a_past, 1))
+  var postdated = order_for("bo", [50])
+  postdated.request.at = Moment.epoch() + 1h
+  expect breaks("starts out", "bo", db => force(edit db, 9, postdated, 1))
 }
 
 test "an order gets the best stack of the rings that were free" {
@@ -117,9 +152,9 @@ test "an order moves one step at a time" {
 }
 
 test "only a keeper can touch someone else's order" {
-  canceled = Order { ..order_for("ann"), status: :canceled }
-  expect is_allowed(each("ann", "kim"), db => force(edit db, 1, canceled, -2))
-  expect breaks("someone else's order", "bo", db => force(edit db, 1, canceled, -2))
+  canceler = each("ann", "kim")
+  expect is_allowed(canceler, db => cancel_with(edit db, step(:cancel, canceler)))
+  expect breaks("someone else's order", "bo", db => cancel_with(edit db, step(:cancel, "bo")))
 }
 
 test "only a keeper fills an order or checks it in" {
@@ -127,18 +162,65 @@ test "only a keeper fills an order or checks it in" {
   expect breaks("fills", "ann", db => force(edit db, 1, filled, -2))
   expect breaks("checks it in", "ann", db => set_status(edit db, 3, :returned))
   expect is_allowed("kim", db => check_in_with(edit db, 2))
-  expect is_allowed("ann", db => set_status(edit db, 3, :filled))
+  expect is_allowed("ann", db => advance(edit db, 3, step(:undo_return, "ann")))
+}
+
+test "a step says what was done, by whom and when" {
+  wrong = each(step(:fill, "kim"), step(:fill, "ann"), step(:cancel, "kim"), Step {
+    ..step(:cancel, "ann"),
+    at: Moment.epoch() + 1h,
+  })
+
+  expect breaks("adds a step", "ann", db => cancel_with(edit db, wrong))
+
+  // Filling also leads to this status, but not from coming back.
+  expect breaks("adds a step", "ann", db => advance(edit db, 3, step(:fill, "ann")))
+}
+
+test "each move adds one step, and keeps the earlier ones" {
+  undo = step(:undo_return, "ann")
+  (filled, sent) = (step(:fill, "kim"), step(:send_back, "ann", as_damaged))
+  order = Order { ..order_for("ann"), status: :filled }
+  expect is_allowed("ann", db => db.orders.put(3, Order { ..order, steps: [filled, sent, undo] }))
+
+  rewritten = step(:fill, "kim", Remarks { scrapped: [50] })
+  attempts: List<List<Step>> = [
+    [],
+    [filled, sent],
+    [filled, undo],
+    [rewritten, sent, undo],
+    [filled, sent, undo, undo],
+  ]
+  for steps in attempts {
+    expect breaks("adds a step", "ann", db => db.orders.put(3, Order { ..order, steps }))
+  }
+
+  // Nor can the steps of an order that stays where it is be changed.
+  expect breaks("one step", "kim", db => db.orders.put(5, Order { ..order, steps: [rewritten] }))
+}
+
+test "only a return has a reason, and only a check-in scraps rings, which are the order's own" {
+  expect is_allowed("ann", db => advance(edit db, 5, step(:send_back, "ann", as_damaged)))
+  expect breaks("a reason", "ann", db => advance(edit db, 5, step(:send_back, "ann")))
+  remarks = each(as_damaged, Remarks { scrapped: [50] })
+  expect breaks("only a check-in", "ann", db => cancel_with(edit db, step(:cancel, "ann", remarks)))
+  expect is_allowed("kim", db => check_in_with(edit db, 1, scrapped: [50]))
+  expect breaks("order's own", "kim", db => check_in_with(edit db, 2, scrapped: [75]))
+  expect breaks("order's own", "kim", db => check_in_with(edit db, -1, scrapped: [50, 50, 50]))
 }
 
 test "an order takes just its rings, and gives back all but the scrapped" {
-  filled = Order { ..order_for("ann"), status: :filled }
+  filled = Order { ..order_for("ann"), status: :filled, steps: [step(:fill, "kim")] }
   expect breaks("just its rings", "kim", db => force(edit db, 1, filled, -2))
   expect breaks("just its rings", "kim", db => check_in_with(edit db, each(0, 1, 3)))
 }
 
 test "the reserved rings are those of the waiting orders" {
-  canceled = Order { ..order_for("ann"), status: :canceled }
-  expect breaks("reserved rings", "ann", db => force(edit db, 1, canceled, each(0, -1)))
+  expect breaks(
+    "reserved rings",
+    "ann",
+    db => cancel_with(edit db, step(:cancel, "ann"), freed: each(0, 1)),
+  )
   expect breaks("reserved rings", "bo", db => force(edit db, 9, order_for("bo", [50]), each(0, 2)))
   expect breaks("reserved rings", "ann", db => force(edit db, 1, order_for("ann"), each(-1, 1)))
 }
