@@ -49,6 +49,8 @@ pub fn State.fill_order(edit self, keeper: User, edit tx: saved_state.Tx, number
   rings = @take_step(keeper, tx, number, :fill, Remarks {})
   change_reserved(edit @bins, rings, -1)
   @move_each(edit tx, rings, -1, :filled(number))
+  prove @counts_follow_lines(old self)
+  prove @lines_follow_orders(old self)
 }
 
 // The rings may be bent or still at the bench, so nobody can order them until they're checked in.
@@ -79,6 +81,8 @@ pub fn State.check_in(
   sound = sound_rings(rings, scrapped)
   list_again(edit @bins, sound)
   @move_each(edit tx, sound, 1, :returned(number))
+  prove @counts_follow_lines(old self)
+  prove @lines_follow_orders(old self)
 }
 
 fn sound_rings(rings: [Thickness], scrapped: [Thickness]) -> List<Thickness> {

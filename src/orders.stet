@@ -51,15 +51,6 @@ pub fn Order.holds(self, thickness: Thickness) -> Int {
   @request.rings.count(ring => ring == thickness)
 }
 
-// How many rings of this thickness the order has taken from the shelf, and not given back.
-pub fn Order.has_taken(self, thickness: Thickness) -> Int {
-  match @status {
-    :waiting | :canceled => 0
-    :filled | :returning => @request.rings.count(ring => ring == thickness)
-    :returned => @steps.sum(step => step.remarks.scrapped.count(ring => ring == thickness))
-  }
-}
-
 // `last_moved` has each person's orders by when they last moved, and `open` has those of theirs
 // that the parts room has yet to deal with.
 pub data OrderIndexes {

@@ -63,24 +63,17 @@ pub State is saved_state.Stored {
     )
     proved require kept_remarks
 
-    is_exact = orders.all_old_rows(before.orders, order => {
-      order.request.rings.all(ring => shelf_follows_orders(before, after, ring))
-    })
-
-    tx.guard_rule("an order takes just its rings, and gives back all but the scrapped", is_exact)
+    kept_rings = tx.keeps_rule(
+      "an order takes just its rings, and gives back all but the scrapped",
+      shelf_follows_orders(before, after),
+    )
+    proved require kept_rings
   }
 
   // A new release also tests these on the rows that it starts with.
   fn invariants(before: State, after: State, edit checks: saved_state.Checks) {
-    counts_add_up = after.movements.totals_match(
-      before.movements,
-      key: movement => movement.thickness,
-      amount: movement => movement.change,
-      totals: after.bins,
-      totals_before: before.bins,
-      total: bin => bin.on_shelf,
-    )
-    kept_counts = checks.keeps_rule("each count is the sum of its history", counts_add_up)
+    kept_counts =
+      checks.keeps_rule("each count is the sum of its history", counts_add_up(before, after))
     proved require kept_counts
 
     // A bin never has more reserved than it has on the shelf, so no ring is promised twice.
@@ -166,17 +159,68 @@ fn has_fitting_remarks(before: State, after: State) -> Bool {
   })
 }
 
-fn shelf_follows_orders(before: State, after: State, thickness: Thickness) -> Bool {
-  taken = after.orders.total_change(before.orders, order => order.has_taken(thickness))
-  moved = after.movements.total_change(before.movements, line => {
-    if line.thickness == thickness and line.cause is :filled(_) | :returned(_) {
-      line.change
-    } else {
-      0
-    }
-  })
+// Tests the rings of each order that has changed, and the order that each new line of history
+// names.
+fn shelf_follows_orders(before: State, after: State) -> Bool {
+  claim if after.lines_follow_orders(before) { result }
 
-  moved == -taken
+  after.orders.all_changes(before.orders, (number, _, new_order) => {
+    order = new_order else return true
+    order.request.rings.all(ring => lines_follow_order(before, after, number, ring))
+  })
+    and after.movements.all_changes(before.movements, (_, _, new_line) => {
+      line = new_line else return true
+      match line.cause {
+        :filled(number) | :returned(number) =>
+          lines_follow_order(before, after, number, line.thickness)
+        else => true
+      }
+    })
+}
+
+// What goes out and what comes back are added up apart, so that one can't hide the other.
+fn lines_follow_order(before: State, after: State, number: Int, thickness: Thickness) -> Bool {
+  (was, order) = (before.orders.get(number), after.orders.get(number))
+  went_out = handed_out(order, thickness) - handed_out(was, thickness)
+  came_back = given_back(order, thickness) - given_back(was, thickness)
+  recorded(before, after, thickness, :filled(number)) == i128(-went_out)
+    and recorded(before, after, thickness, :returned(number)) == i128(came_back)
+}
+
+fn recorded(before: State, after: State, thickness: Thickness, cause: Cause) -> i128 {
+  claim if after.moved_since(before, thickness, cause) is some(moved) { result == moved }
+
+  after.movements.total_change(before.movements, line => {
+    if line.thickness == thickness and line.cause == cause { line.change } else { 0 }
+  })
+}
+
+// How many rings of this thickness have left the shelf for an order.
+fn handed_out(saved: Order?, thickness: Thickness) -> Int {
+  order = saved else return 0
+  if order.status is :waiting | :canceled { return 0 }
+  order.request.rings.count(ring => ring == thickness)
+}
+
+// How many of those are back on it. A returned order's last step is its check-in.
+fn given_back(saved: Order?, thickness: Thickness) -> Int {
+  order = saved else return 0
+  if order.status is not :returned { return 0 }
+  step = order.steps.last() else return 0
+  handed_out(saved, thickness) - step.remarks.scrapped.count(ring => ring == thickness)
+}
+
+fn counts_add_up(before: State, after: State) -> Bool {
+  claim if after.counts_follow_lines(before) { result }
+
+  after.movements.totals_match(
+    before.movements,
+    key: movement => movement.thickness,
+    amount: movement => movement.change,
+    totals: after.bins,
+    totals_before: before.bins,
+    total: bin => bin.on_shelf,
+  )
 }
 
 // Tests each thickness whose bin has changed, and each other that a changed order has.

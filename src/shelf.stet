@@ -69,20 +69,19 @@ fn State.move_each(
   change: Int,
   cause: Cause,
 ) {
-  claim is_same_change(tx, old tx)
+  claim is_same_change(tx, old tx) and identical(@orders, old @orders)
   claim if succeeds { @only_adds_lines(old self, tx, change, cause) }
   claim if succeeds {
-    every thickness: Thickness {
-      @has_moved(old self, thickness, change * rings.count_of(thickness))
-    }
+    @counts_follow_lines(old self) and @reserves_the_same(old self)
   }
+
+  claim if succeeds { @has_lines_for(old self, rings, change, cause) }
 
   for done, ring in rings {
     invariant is_same_change(tx, old tx)
     invariant @only_adds_lines(old self, tx, change, cause)
-    invariant every thickness: Thickness {
-      @has_moved(old self, thickness, change * rings[..done].count_of(thickness))
-    }
+    invariant @counts_follow_lines(old self) and @reserves_the_same(old self)
+    invariant @has_lines_for(old self, rings[..done], change, cause)
 
     @move_rings(edit tx, ring, change, cause)
   }
@@ -101,7 +100,7 @@ spec fn State.only_adds_lines(
   change: Int,
   cause: Cause,
 ) -> Bool {
-  identical(@orders, before.orders) and identical(@names, before.names) and every id: Text {
+  identical(@names, before.names) and every id: Text {
     match (before.movements.row(id), @movements.row(id)) {
       (none, some(line)) => line.change == change
         and line.cause == cause
@@ -112,12 +111,55 @@ spec fn State.only_adds_lines(
   }
 }
 
-// A thickness's count and its history have both moved by `change`.
-spec fn State.has_moved(self, before: State, thickness: Thickness, change: Int) -> Bool {
-  recorded = @movements.sum_change(before.movements, line => {
-    if line.thickness == thickness { line.change } else { 0 }
-  })
+spec fn State.counts_follow_lines(self, before: State) -> Bool {
+  every thickness: Thickness {
+    (bin, was) = (@bins.row(thickness) else Bin {}, before.bins.row(thickness) else Bin {})
+    change = @movements.sum_change(before.movements, line => {
+      if line.thickness == thickness { line.change } else { 0 }
+    })
 
-  (bin, was) = (@bins.row(thickness) else Bin {}, before.bins.row(thickness) else Bin {})
-  recorded == change and bin.on_shelf == was.on_shelf + change and bin.reserved == was.reserved
+    change == bin.on_shelf - was.on_shelf
+  }
+}
+
+spec fn State.reserves_the_same(self, before: State) -> Bool {
+  every thickness: Thickness {
+    (@bins.row(thickness)?.reserved else 0) == (before.bins.row(thickness)?.reserved else 0)
+  }
+}
+
+spec fn State.lines_follow_orders(self, before: State) -> Bool {
+  every number: Int {
+    every thickness: Thickness {
+      (was, order) = (before.orders.row(number), @orders.row(number))
+      @moved_since(before, thickness, :filled(number))
+          == handed_out(was, thickness) - handed_out(order, thickness)
+        and @moved_since(before, thickness, :returned(number))
+          == given_back(order, thickness) - given_back(was, thickness)
+    }
+  }
+}
+
+// The new lines come to `change` for each of these rings, and to nothing for any other cause.
+spec fn State.has_lines_for(
+  self,
+  before: State,
+  rings: [Thickness],
+  change: Int,
+  cause: Cause,
+) -> Bool {
+  @movements.has_same_origin(before.movements) and every thickness: Thickness {
+    every other: Cause {
+      @moved_since(before, thickness, other)
+        == if other == cause { change * rings.count_of(thickness) } else { 0 }
+    }
+  }
+}
+
+spec fn State.moved_since(self, before: State, thickness: Thickness, cause: Cause) -> Int? {
+  opaque
+
+  @movements.sum_change(before.movements, line => {
+    if line.thickness == thickness and line.cause == cause { line.change } else { 0 }
+  })
 }

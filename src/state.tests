@@ -54,8 +54,25 @@ fn cancel_with(edit db: State, last: Step, freed: Int = 2) {
 // Checks in order 3, and puts this many rings on the shelf.
 fn check_in_with(edit db: State, rings: Int, scrapped: [Thickness] = []) {
   advance(edit db, 3, step(:check_in, "kim", Remarks { scrapped }))
-  db.movements.put("next", Movement { ..movement(rings), cause: :returned(3) })
-  _ = db.bins.update(50, bin => { bin.on_shelf += rings })
+  record(edit db, rings, :returned(3))
+}
+
+// Fills order 1, and takes this many rings off the shelf, as handed out for order `number`.
+fn fill_with(edit db: State, rings: Int, number: Int = 1) {
+  advance(edit db, 1, step(:fill, "kim"))
+  _ = db.bins.update(50, bin => { bin.reserved -= 2 })
+  record(edit db, -rings, :filled(number))
+}
+
+// Changes a count a ring at a time, with a line of history for each.
+fn record(edit db: State, change: Int, cause: Cause, thickness: Thickness = 50) {
+  for _ in 0..change.abs() {
+    var bin = db.bins.get(thickness) else Bin {}
+    line = Movement { ..movement(change.clamp(-1, 1)), thickness, cause }
+    bin.on_shelf += line.change
+    db.bins.put(thickness, bin)
+    db.movements.put("line {db.movements.size()}", Movement { ..line, balance: bin.on_shelf })
+  }
 }
 
 // The shelf has nine rings of 50 µm. Ann's order 1 is waiting for two. Her order 2 is canceled, 3
@@ -210,9 +227,28 @@ test "only a return has a reason, and only a check-in scraps rings, which are th
 }
 
 test "an order takes just its rings, and gives back all but the scrapped" {
-  filled = Order { ..order_for("ann"), status: :filled, steps: [step(:fill, "kim")] }
-  expect breaks("just its rings", "kim", db => force(edit db, 1, filled, -2))
+  expect is_allowed("kim", db => fill_with(edit db, 2))
+  expect breaks("just its rings", "kim", db => fill_with(edit db, each(0, 1, 3)))
   expect breaks("just its rings", "kim", db => check_in_with(edit db, each(0, 1, 3)))
+  expect breaks("just its rings", "kim", db => check_in_with(edit db, 2, scrapped: [50]))
+}
+
+test "no ring is handed out or returned for an order that hasn't moved, or doesn't exist" {
+  number = each(1, 2, 3, 4, 5, 9)
+  expect breaks("just its rings", "kim", db => record(edit db, -2, :filled(number)))
+  expect breaks("just its rings", "kim", db => record(edit db, 2, :returned(number)))
+  expect breaks("just its rings", "kim", db => {
+    record(edit db, -2, :filled(number))
+    record(edit db, 2, :returned(number))
+  })
+}
+
+test "an order's lines of history have its own number, and its own thicknesses" {
+  expect breaks("just its rings", "kim", db => fill_with(edit db, 2, number: 2))
+  expect breaks("just its rings", "kim", db => {
+    check_in_with(edit db, 2)
+    record(edit db, 1, :returned(3), thickness: 75)
+  })
 }
 
 test "the reserved rings are those of the waiting orders" {
