@@ -19,7 +19,8 @@ pub State is saved_state.Stored {
     proved require kept_stock
 
     only_added_to = movements.all_changes(before.movements, (_, old_line, new_line) => {
-      old_line is none and new_line?.keeper_id == tx.user_id and by_keeper
+      (none, some(line)) = (old_line, new_line) else return false
+      line.keeper_id == tx.user_id and line.at == tx.now and by_keeper
     })
 
     kept_history =
@@ -68,6 +69,12 @@ pub State is saved_state.Stored {
       shelf_follows_orders(before, after),
     )
     proved require kept_rings
+
+    kept_lines = tx.keeps_rule(
+      "a line of history fits its cause and its bin's count",
+      has_fitting_lines(before, after),
+    )
+    proved require kept_lines
   }
 
   // A new release also tests these on the rows that it starts with.
@@ -75,6 +82,13 @@ pub State is saved_state.Stored {
     kept_counts =
       checks.keeps_rule("each count is the sum of its history", counts_add_up(before, after))
     proved require kept_counts
+
+    // This puts the lines of one change in order. It rests on the store's ids sorting by age, which
+    // a proof doesn't know.
+    checks.guard_rule(
+      "each line of history carries on from the one before",
+      lines_carry_on(before, after),
+    )
 
     // A bin never has more reserved than it has on the shelf, so no ring is promised twice.
     kept_reserved = checks.keeps_rule(
@@ -85,11 +99,59 @@ pub State is saved_state.Stored {
   }
 }
 
+// ## The stock and its history
+
 fn only_reserves(before: State, after: State) -> Bool {
   after.bins.all_changes(before.bins, (_, old_bin, new_bin) => {
     old_bin?.on_shelf == new_bin?.on_shelf and old_bin?.warn_at == new_bin?.warn_at
   })
 }
+
+fn has_fitting_lines(before: State, after: State) -> Bool {
+  after.movements.all_changes(before.movements, (_, _, new_line) => {
+    line = new_line else return true
+    fits_its_cause(line)
+      and is_on_the_way(line, before.on_shelf(line.thickness), after.on_shelf(line.thickness))
+  })
+}
+
+// The stock list counts the lines for filled orders, so each has to be for one ring.
+fn fits_its_cause(line: Movement) -> Bool {
+  match line.cause {
+    :listed => line.change == line.balance
+    :delivered => line.change > 0
+    :counted => true
+    :unlisted => line.balance == 0
+    :filled(_) => line.change == -1
+    :returned(_) => line.change == 1
+  }
+}
+
+// Whether a line lies between its bin's counts at the start and the end of a change. If it's the
+// bin's only new line, it then leaves just what's on the shelf.
+fn is_on_the_way(line: Movement, start: Int, end: Int) -> Bool {
+  found = line.balance - line.change
+  start <= found <= line.balance <= end or start >= found >= line.balance >= end
+}
+
+// This tests the following line too, in case a new one was slipped in among the old.
+fn lines_carry_on(before: State, after: State) -> Bool {
+  after.movements.all_changes(before.movements, (id, _, new_line) => {
+    line = new_line else return true
+    earlier = after.movements
+      .all_with_key(it => it.thickness, line.thickness)
+      .before(id)
+      .reversed()
+      .limit(1)
+      .values()
+    later =
+      after.movements.all_with_key(it => it.thickness, line.thickness).after(id).limit(1).values()
+    line.balance == (earlier.first()?.balance else 0) + line.change
+      and later.all(next => next.balance == line.balance + next.change)
+  })
+}
+
+// ## Orders
 
 fn begins_waiting(tx: saved_state.Tx, before: State, after: State) -> Bool {
   after.orders.all_changes(before.orders, (_, old_order, new_order) => {
@@ -158,6 +220,8 @@ fn has_fitting_remarks(before: State, after: State) -> Bool {
       and scrapped.all(ring => scrapped.count(it => it == ring) <= rings.count(it => it == ring))
   })
 }
+
+// ## How the tables agree
 
 // Tests the rings of each order that has changed, and the order that each new line of history
 // names.

@@ -5,6 +5,8 @@ pub fn State.listed_bin(self, thickness: Thickness) -> Bin {
   @bins.get(thickness) else fail calls.not_found("{microns(thickness)} isn't on the stock list.")
 }
 
+fn State.on_shelf(self, thickness: Thickness) -> Count { @bins.get(thickness)?.on_shelf else 0 }
+
 // Adds an empty bin for a thickness that has none.
 pub fn add_bin(edit bins: Bins, thickness: Thickness, warn_at: Count) {
   if bins.size() >= max_bins {
@@ -79,6 +81,14 @@ fn State.move_each(
 
   for done, ring in rings {
     invariant is_same_change(tx, old tx)
+    invariant every thickness: Thickness {
+      if change > 0 {
+        @on_shelf(thickness) >= (old self).on_shelf(thickness)
+      } else {
+        @on_shelf(thickness) <= (old self).on_shelf(thickness)
+      }
+    }
+
     invariant @only_adds_lines(old self, tx, change, cause)
     invariant @counts_follow_lines(old self) and @reserves_the_same(old self)
     invariant @has_lines_for(old self, rings[..done], change, cause)
@@ -106,6 +116,7 @@ spec fn State.only_adds_lines(
         and line.cause == cause
         and line.keeper_id == tx.user_id
         and line.at == tx.now
+        and is_on_the_way(line, before.on_shelf(line.thickness), @on_shelf(line.thickness))
       (was, line) => identical(line, was)
     }
   }

@@ -7,8 +7,16 @@ fn tx_for(user_id: Str) -> saved_state.Tx {
   saved_state.fake_tx(user_id, Moment.epoch(), role.rank())
 }
 
+// A line that carries on from a bin of nine.
 fn movement(change: Int, keeper_id: Str = "kim") -> Movement {
-  Movement { thickness: 50, change, balance: 0, cause: :counted, keeper_id, at: Moment.epoch() }
+  Movement {
+    thickness: 50,
+    change,
+    balance: 9 + change,
+    cause: :counted,
+    keeper_id,
+    at: Moment.epoch(),
+  }
 }
 
 fn order_for(assembler_id: Str, rings: Stack = [50, 50]) -> Order {
@@ -80,7 +88,7 @@ fn record(edit db: State, change: Int, cause: Cause, thickness: Thickness = 50) 
 fn sample_state() -> State {
   var sample = State {}
   sample.bins.put(50, Bin { on_shelf: 9 })
-  sample.movements.put("first", movement(9))
+  sample.movements.put("first", Movement { ..movement(9), balance: 9 })
   force(edit sample, 1, order_for("ann"), 2)
   for number in 2..=5 { force(edit sample, number, order_for("ann"), 0) }
   advance(edit sample, 2, step(:cancel, "ann"))
@@ -129,14 +137,59 @@ test "only a keeper changes the stock" {
 test "a keeper signs each line of history, and it's never rewritten" {
   expect is_allowed("kim", db => db.movements.put("next", movement(0)))
   expect breaks("signs", each("ann", "kim"), db => db.movements.put("next", movement(0, "ann")))
-  rewritten = Movement { ..movement(9), cause: :listed }
+  postdated = Movement { ..movement(0), at: Moment.epoch() + 1h }
+  expect breaks("signs", "kim", db => db.movements.put("next", postdated))
+  expect breaks("rewritten", "kim", db => db.movements.remove("first"))
+  rewritten = Movement { ..movement(9), balance: 9, cause: :listed }
   expect breaks("rewritten", "kim", db => db.movements.put("first", rewritten))
 }
 
 test "each count is the sum of its history" {
   expect breaks("the sum", "kim", db => db.bins.put(50, Bin { on_shelf: 8, reserved: 2 }))
   expect breaks("the sum", "kim", db => db.bins.remove(50))
-  expect breaks("the sum", "kim", db => db.movements.put("next", movement(1)))
+  expect breaks("the sum", "kim", db => add_lines(edit db, 11, [("next", movement(1))]))
+  expect breaks("its bin's count", "kim", db => db.movements.put("next", movement(1)))
+}
+
+// Saves these lines under their ids, and sets the count of 50 µm.
+fn add_lines(edit db: State, on_shelf: Count, lines: [(Str, Movement)]) {
+  for (id, line) in lines { db.movements.put(id, line) }
+  _ = db.bins.update(50, bin => { bin.on_shelf = on_shelf })
+}
+
+test "a line of history says how many rings it left" {
+  expect is_allowed("kim", db => add_lines(edit db, 10, [("next", movement(1))]))
+  wrong = Movement { ..movement(1), balance: each(777, 0, 9, 11) }
+  expect breaks("its bin's count", "kim", db => add_lines(edit db, 10, [("next", wrong)]))
+}
+
+test "a line of history fits its cause" {
+  misfit = each(
+    Movement { ..movement(1), cause: :listed },
+    Movement { ..movement(-1), cause: :delivered },
+    Movement { ..movement(-1), cause: :unlisted },
+  )
+  expect breaks("its cause", "kim", db => add_lines(edit db, misfit.balance, [("next", misfit)]))
+}
+
+test "each of an order's rings has a line to itself" {
+  expect breaks("its cause", "kim", db => {
+    fill_with(edit db, 0)
+    add_lines(edit db, 7, [("next", Movement { ..movement(-2), cause: :filled(1) })])
+  })
+
+  expect breaks("its cause", "kim", db => {
+    check_in_with(edit db, 0)
+    add_lines(edit db, 11, [("next", Movement { ..movement(2), cause: :returned(3) })])
+  })
+}
+
+test "each line of history carries on from the one before" {
+  (tenth, eleventh) = (movement(1), Movement { ..movement(1), balance: 11 })
+  expect is_allowed("kim", db => add_lines(edit db, 11, [("x", tenth), ("y", eleventh)]))
+  expect breaks("carries on", "kim", db => add_lines(edit db, 11, [("x", eleventh), ("y", tenth)]))
+  expect breaks("carries on", "kim", db => add_lines(edit db, 11, [("x", tenth), ("y", tenth)]))
+  expect breaks("carries on", "kim", db => add_lines(edit db, 10, [("before the first", tenth)]))
 }
 
 test "an order starts out waiting, in the name of whoever placed it" {
