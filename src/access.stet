@@ -96,6 +96,10 @@ spec fn may_do(user: User, order: Order, action: Action) -> Bool {
   }
 }
 
+pub spec fn State.allows(self, user: User, number: Int, action: Action) -> Bool {
+  @orders.row(number) is some(order) and may_see(user, order) and may_do(user, order, action)
+}
+
 // Returns why the user may not do this to an order that they can see, or none if they may. The page
 // is sent these answers too, so it offers only what the server would allow.
 pub fn refusal(user: User, order: Order, action: Action) -> Str? {

@@ -2,7 +2,7 @@
 import server/backend { Tx, User }
 import ../share/stacks { Spacing, Stack, Target, Tolerance, max_tolerance }
 import ./choosing { Supply, can_make }
-import ./orders { Complaint, Lens, Note }
+import ./orders { Complaint, Lens, Note, Remarks }
 import ./state { State }
 import ./tickets { Ticket }
 
@@ -50,6 +50,10 @@ export mutation order(
   spacing: Spacing,
   tolerance: Tolerance,
 ) -> Ticket {
+  claim if succeeds {
+    result.lens == lens and result.target == Target { spacing, tolerance }
+  }
+
   number = db.place_order(tx, lens, Target { spacing, tolerance })
   Ticket(db, user, number, db.order(user, number))
 }
@@ -57,6 +61,9 @@ export mutation order(
 // An order's request never changes, and a step is refused once the order has moved on. So its
 // number says all that the person saw.
 export mutation cancel(user: User, edit db: State, edit tx: Tx, number: Int, note: Note) {
+  claim succeeds == (old db).allows(user, number, :cancel)
+  claim if succeeds { db.has_stepped(old db, number, :cancel, Remarks { note }) }
+
   db.cancel_order(user, tx, number, note)
 }
 
@@ -68,10 +75,18 @@ export mutation send_back(
   complaint: Complaint,
   note: Note,
 ) {
+  claim succeeds == (old db).allows(user, number, :send_back)
+  claim if succeeds {
+    db.has_stepped(old db, number, :send_back, Remarks { note, complaint })
+  }
+
   db.send_back(user, tx, number, complaint, note)
 }
 
 export mutation undo_return(user: User, edit db: State, edit tx: Tx, number: Int) {
+  claim succeeds == (old db).allows(user, number, :undo_return)
+  claim if succeeds { db.has_stepped(old db, number, :undo_return, Remarks {}) }
+
   db.undo_return(user, tx, number)
 }
 

@@ -46,11 +46,13 @@ pub fn State.cancel_order(edit self, user: User, tx: saved_state.Tx, number: Int
 }
 
 pub fn State.fill_order(edit self, keeper: User, edit tx: saved_state.Tx, number: Int) {
+  claim if succeeds {
+    @counts_follow_lines(old self) and @lines_follow_orders(old self)
+  }
+
   rings = @take_step(keeper, tx, number, :fill, Remarks {})
   change_reserved(edit @bins, rings, -1)
   @move_each(edit tx, rings, -1, :filled(number))
-  prove @counts_follow_lines(old self)
-  prove @lines_follow_orders(old self)
 }
 
 // The rings may be bent or still at the bench, so nobody can order them until they're checked in.
@@ -77,12 +79,20 @@ pub fn State.check_in(
   number: Int,
   scrapped: [Thickness],
 ) {
+  claim if succeeds {
+    @counts_follow_lines(old self) and @lines_follow_orders(old self)
+  }
+
+  claim if succeeds {
+    @orders.row(number) is some(order) and every ring in scrapped {
+      scrapped.count(it => it == ring) <= order.request.rings.count(it => it == ring)
+    }
+  }
+
   rings = @take_step(keeper, tx, number, :check_in, Remarks { scrapped })
   sound = sound_rings(rings, scrapped)
   list_again(edit @bins, sound)
   @move_each(edit tx, sound, 1, :returned(number))
-  prove @counts_follow_lines(old self)
-  prove @lines_follow_orders(old self)
 }
 
 fn sound_rings(rings: [Thickness], scrapped: [Thickness]) -> List<Thickness> {
@@ -146,4 +156,20 @@ spec fn has_changed_by(before: Bins, after: Bins, thickness: Thickness, change: 
     (none, none) => change == 0
     else => false
   }
+}
+
+// One order has taken this step, and no other has changed.
+pub spec fn State.has_stepped(
+  self,
+  before: State,
+  number: Int,
+  action: Action,
+  remarks: Remarks,
+) -> Bool {
+  order = @orders.row(number) else return false
+  step = order.steps.last() else return false
+  step.action == action
+    and step.remarks == remarks
+    and order.status == action.to
+    and @orders.differs_only_at(before.orders, number)
 }

@@ -1,7 +1,7 @@
 // What a keeper does with everyone's orders.
 import server/backend { Staff, Tx, User }
 import ../share/stacks { Thickness }
-import ./orders { Order }
+import ./orders { Order, Remarks }
 import ./state { State }
 import ./tickets { Ticket }
 
@@ -36,6 +36,9 @@ export query backlog(keeper: Staff, db: State) -> Int {
 }
 
 export mutation fill(keeper: Staff, edit db: State, edit tx: Tx, number: Int) {
+  claim succeeds == (old db).allows(User.of_staff(keeper), number, :fill)
+  claim if succeeds { db.has_stepped(old db, number, :fill, Remarks {}) }
+
   db.fill_order(User.of_staff(keeper), edit tx, number)
 }
 
@@ -46,5 +49,9 @@ export mutation check_in(
   number: Int,
   scrapped: List<Thickness>,
 ) {
+  claim if succeeds {
+    db.has_stepped(old db, number, :check_in, Remarks { scrapped })
+  }
+
   db.check_in(User.of_staff(keeper), edit tx, number, scrapped)
 }

@@ -12,7 +12,9 @@ pub State is saved_state.Stored {
     by_keeper = tx.role >= Role.keeper.rank()
 
     only_own_name = names.all_changes(before.names, (member_id, _, _) => member_id == tx.user_id)
-    tx.guard_rule("only a keeper can set someone else's name", only_own_name or by_keeper)
+    kept_names =
+      tx.keeps_rule("only a keeper can set someone else's name", only_own_name or by_keeper)
+    proved require kept_names
 
     kept_stock =
       tx.keeps_rule("only a keeper changes the stock", by_keeper or only_reserves(before, after))

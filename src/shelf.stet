@@ -72,6 +72,7 @@ fn State.move_each(
   cause: Cause,
 ) {
   claim is_same_change(tx, old tx) and identical(@orders, old @orders)
+  claim if change == -1 and (old self).has_free(rings) { succeeds }
   claim if succeeds { @only_adds_lines(old self, tx, change, cause) }
   claim if succeeds {
     @counts_follow_lines(old self) and @reserves_the_same(old self)
@@ -82,17 +83,15 @@ fn State.move_each(
   for done, ring in rings {
     invariant is_same_change(tx, old tx)
     invariant every thickness: Thickness {
-      if change > 0 {
-        @on_shelf(thickness) >= (old self).on_shelf(thickness)
-      } else {
-        @on_shelf(thickness) <= (old self).on_shelf(thickness)
-      }
+      @on_shelf(thickness)
+        == (old self).on_shelf(thickness) + change * rings[..done].count_of(thickness)
     }
 
     invariant @only_adds_lines(old self, tx, change, cause)
     invariant @counts_follow_lines(old self) and @reserves_the_same(old self)
     invariant @has_lines_for(old self, rings[..done], change, cause)
 
+    prove rings[..done].count_of(ring) < rings.count_of(ring)
     @move_rings(edit tx, ring, change, cause)
   }
 }
@@ -140,6 +139,8 @@ spec fn State.reserves_the_same(self, before: State) -> Bool {
 }
 
 spec fn State.lines_follow_orders(self, before: State) -> Bool {
+  opaque
+
   every number: Int {
     every thickness: Thickness {
       (was, order) = (before.orders.row(number), @orders.row(number))

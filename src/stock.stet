@@ -4,7 +4,7 @@ import fields
 import server/backend { Now, Staff, Tx }
 import ../share/stacks { Thickness, microns }
 import ./account
-import ./bins { Bin, Cause, Count, Delivery, Level, Movement }
+import ./bins { Bin, Cause, Count, Delivery, Level, Movement, max_bins }
 import ./state { State, add_bin }
 
 pub data StockLine {
@@ -85,6 +85,12 @@ export mutation add(
   rings: Count,
   warn_at: Count,
 ) {
+  claim succeeds == ((old db).bins.row(thickness) is none and (old db).bins.size() < max_bins)
+  claim if succeeds {
+    db.bins.row(thickness) == Bin { on_shelf: rings, warn_at }
+      and db.bins.differs_only_at(old db.bins, thickness)
+  }
+
   if db.bins.has(thickness) {
     fail calls.invalid("{microns(thickness)} is already listed.", field: "thickness")
   }
@@ -100,6 +106,13 @@ export mutation receive(
   thickness: Thickness,
   rings: Delivery,
 ) {
+  spec was = (old db).bins.row(thickness)
+  claim succeeds == (was is some(bin) and bin.on_shelf + rings <= 1_000_000)
+  claim if succeeds and was is some(bin) {
+    db.bins.row(thickness)?.on_shelf == bin.on_shelf + rings
+      and db.bins.differs_only_at(old db.bins, thickness)
+  }
+
   db.move_rings(edit tx, thickness, rings, :delivered)
 }
 
@@ -112,6 +125,10 @@ export mutation recount(
   on_shelf: Seen<Int>,
   counted: Count,
 ) {
+  claim if succeeds {
+    db.bins.row(thickness)?.on_shelf == counted and db.bins.differs_only_at(old db.bins, thickness)
+  }
+
   bin = db.listed_bin(thickness)
   on_shelf.check_unchanged(bin.on_shelf)
   db.move_rings(edit tx, thickness, counted - bin.on_shelf, :counted)
