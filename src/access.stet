@@ -109,3 +109,41 @@ pub fn refusal(user: User, order: Order, action: Action) -> Str? {
   if order.status != action.from { return order.status.explanation }
   none
 }
+
+// Whether the user is an assembler, and two States differ only in other people's orders and the
+// history of the bins. This doesn't call `may_see`, so that a mistake there can't change it.
+pub spec fn State.differs_in_secrets(self, other: State, user: User) -> Bool {
+  user.role == Role.assembler.rank()
+    and identical(@names, other.names)
+    and identical(@bins, other.bins)
+    and every number: Int {
+      identical(@own_order(user, number), other.own_order(user, number))
+    }
+}
+
+spec fn State.own_order(self, user: User, number: Int) -> Order? {
+  order = try @orders.row(number)
+  if order.request.assembler_id == user.id { order } else { none }
+}
+
+// Both lists are sorted, and have the same orders.
+pub proof fn State.sees_the_same(self, other: State, user: User) {
+  claim if @differs_in_secrets(other, user) {
+    identical(@visible_orders(user), other.visible_orders(user))
+  }
+
+  if @differs_in_secrets(other, user) {
+    (mine, theirs) = (@visible_orders(user), other.visible_orders(user))
+    prove every row in mine { has_number(theirs, row.0) }
+    prove every row in theirs { has_number(mine, row.0) }
+    prove every row in mine {
+      any twin in theirs { identical(twin, row) }
+    }
+
+    prove every row in theirs {
+      any twin in mine { identical(twin, row) }
+    }
+
+    same_members_sorted(mine, theirs, (a, b) => a.0 < b.0)
+  }
+}

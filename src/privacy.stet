@@ -1,0 +1,71 @@
+// Proves that what an assembler is told doesn't depend on anyone else's orders. Each function makes
+// one call on two States that differ only in those, and compares the outcomes. Nothing runs this.
+import extra/data_table { Query }
+import server/backend { Tx, User }
+import ../share/stacks { Target }
+import ./bench
+import ./order_list
+import ./orders { Complaint, Note }
+import ./state { State }
+import ./tickets
+
+type Outcome<T, E> = replied(T) | refused(E)
+
+// A refusal can give a secret away too.
+fn outcome<T, E>(call: fn() -> T fails E) -> Outcome<T, E> {
+  :replied(call() catch failure { return :refused(failure) })
+}
+
+pub fn ticket_keeps_secrets(user: User, db: State, other: State, number: Int) -> ProofOnly<Bool>
+    fails nothing {
+  claim result
+
+  first = outcome(() => tickets.one(user, db, number))
+  second = outcome(() => tickets.one(user, other, number))
+  proof_only(if db.differs_in_secrets(other, user) { identical(first, second) })
+}
+
+pub fn list_keeps_secrets(user: User, db: State, other: State, query: Query) -> ProofOnly<Bool>
+    fails nothing {
+  claim result
+
+  proof db.sees_the_same(other, user)
+  first = outcome(() => order_list.page(user, db, query))
+  second = outcome(() => order_list.page(user, other, query))
+  proof_only(if db.differs_in_secrets(other, user) { identical(first, second) })
+}
+
+pub fn preview_keeps_secrets(user: User, db: State, other: State, target: Target) -> ProofOnly<Bool>
+    fails nothing {
+  claim result
+
+  first = outcome(() => bench.preview(user, db, target))
+  second = outcome(() => bench.preview(user, other, target))
+  proof_only(if db.differs_in_secrets(other, user) { identical(first, second) })
+}
+
+pub type BenchStep = cancel(Note) | send_back(Complaint, Note) | undo_return
+
+fn try_step(user: User, take db: State, edit tx: Tx, number: Int, step: BenchStep) {
+  // allow(lost-edit): Only the outcome is compared.
+  match step {
+    :cancel(note) => bench.cancel(user, edit db, edit tx, number, note)
+    :send_back(complaint, note) => bench.send_back(user, edit db, edit tx, number, complaint, note)
+    :undo_return => bench.undo_return(user, edit db, edit tx, number)
+  }
+}
+
+pub fn step_keeps_secrets(
+  user: User,
+  db: State,
+  other: State,
+  edit tx: Tx,
+  number: Int,
+  step: BenchStep,
+) -> ProofOnly<Bool> fails nothing {
+  claim result
+
+  first = outcome(() => try_step(user, copy db, edit tx, number, step))
+  second = outcome(() => try_step(user, copy other, edit tx, number, step))
+  proof_only(if db.differs_in_secrets(other, user) { identical(first, second) })
+}
