@@ -1,3 +1,4 @@
+import calls { Seen }
 import server/access_test { Customer }
 import server/scenarios { TestClient, anonymous }
 import server/two_worlds
@@ -5,7 +6,7 @@ import ./account { joined, signed_in }
 import ./main { play }
 import ./people { invited }
 import ./stock { stocked }
-import ./bench
+import ./bench { exactly }
 import ./parts_room
 
 // This fails if a user can see or change what's another's, or use what's only for staff. It finds
@@ -48,6 +49,74 @@ test "an assembler can't tell which lens another has ordered for" with scenarios
       () => ann.post_call(Server.bench.order("Prototype 8", 101, 1)),
     )
   })
+}
+
+test "an assembler can't tell who has ordered" with scenarios {
+  set_time_limit(5m)
+  two_worlds.run(play, worlds => {
+    (kim, ann, bo) = with_two_filled_orders()
+    cy = joined("cy")
+    _ = worlds.secretly_either(
+      owner: kim,
+      outsiders: [bo, anonymous()],
+      () => ann.post_call(exactly(100)),
+      () => cy.post_call(exactly(100)),
+    )
+
+    // The test can't make up this call's arguments.
+    for outsider in [bo, anonymous()] {
+      _ = outsider.post_call(Server.stock.remove(50, Seen.of(7)))
+    }
+  })
+}
+
+test "an assembler can't tell why another has returned a stack, or what they wrote" with scenarios {
+  set_time_limit(5m)
+  two_worlds.run(play, worlds => {
+    (_, ann, bo) = with_two_filled_orders()
+    _ = worlds.secretly_either(
+      owner: ann,
+      outsiders: [bo, anonymous()],
+      () => ann.post_call(Server.bench.send_back(1, :damaged, "I dropped it")),
+      () => ann.post_call(Server.bench.send_back(1, :too_thin, "Soft at infinity")),
+    )
+  })
+}
+
+test "an assembler can't tell that another has returned a stack" with scenarios {
+  set_time_limit(5m)
+  two_worlds.run(play, worlds => {
+    (_, ann, bo) = with_two_filled_orders()
+    _ = worlds.secretly(
+      owner: ann,
+      outsiders: [bo, anonymous()],
+      () => ann.post_call(Server.bench.send_back(1, :damaged, "I dropped it")),
+    )
+  })
+}
+
+test "an assembler can't tell who has canceled another's order, or why" with scenarios {
+  set_time_limit(5m)
+  two_worlds.run(play, worlds => {
+    (kim, ann, bo) = with_two_filled_orders()
+    number = ann.send(exactly(100)).number
+    _ = worlds.secretly_either(
+      owner: ann,
+      outsiders: [bo, anonymous()],
+      () => ann.post_call(Server.bench.cancel(number, "Wrong lens")),
+      () => kim.post_call(Server.bench.cancel(number, "That batch is warped")),
+    )
+  })
+}
+
+// Kim has filled order 1 for Ann, and 2 for Bo, so that his own screens have something on them.
+fn with_two_filled_orders() -> (TestClient, TestClient, TestClient) {
+  (kim, ann, bo) = (stocked([(50, 9)]), joined("ann"), joined("bo"))
+  for assembler in [copy ann, copy bo] {
+    kim.send(Server.parts_room.fill(assembler.send(exactly(50)).number))
+  }
+
+  (kim, ann, bo)
 }
 
 // List what a lower role may use after `except`, so that a route that's added later is refused too.
