@@ -74,6 +74,18 @@ fn scarcest_left(supply: Supply, stack: [Int]) -> Int {
   used.map(ring => (supply.get(ring) else 0) - stack.count(it => it == ring)).min() else never
 }
 
+pub fn slowly_chosen(supply: Supply, spacing: Int, tolerance: Int) -> List<Int>? {
+  fitting = all_stacks(supply).filter(stack => (stack.sum() - spacing).abs() <= tolerance)
+  fitting.min_by(
+    stack => (
+      stack.size,
+      (stack.sum() - spacing).abs(),
+      -scarcest_left(supply, stack),
+      stack.map(ring => -ring),
+    )
+  )
+}
+
 test "the search agrees with trying every stack" (
   shelf: SmallShelf,
   a: Thin,
@@ -83,21 +95,11 @@ test "the search agrees with trying every stack" (
   var supply = Supply()
   for (ring, free) in shelf { supply[ring] = free }
   spacing = a + 2 * b - 2
-  stacks = all_stacks(supply)
-
-  fitting = stacks.filter(stack => (stack.sum() - spacing).abs() <= tolerance)
-  expected = fitting.min_by(
-    stack => (
-      stack.size,
-      (stack.sum() - spacing).abs(),
-      -scarcest_left(supply, stack),
-      stack.map(ring => -ring),
-    )
-  )
   found = best_stack(supply, Target { spacing, tolerance })
-  expect found.map(stack => stack.map(ring => Int(ring))) == expected
+  expect found.map(stack => stack.map(ring => Int(ring)))
+    == slowly_chosen(supply, spacing, tolerance)
 
-  least = stacks.map(stack => (stack.sum() - spacing).abs()).min()
+  least = all_stacks(supply).map(stack => (stack.sum() - spacing).abs()).min()
   expect least_tolerance(supply, spacing).map(it => Int(it)) == least
 }
 

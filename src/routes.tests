@@ -1,0 +1,208 @@
+// Plays generated steps on the whole server and on a plain model, which is written from NOTES.md.
+// The proofs leave out that a check-in or a recount succeeds, and what the keeper's queries show.
+import calls { Seen }
+import extra/data_table { Query }
+import server/scenarios { TestClient, kill, start }
+import ../share/stacks { Thickness }
+import ./account { joined }
+import ./choosing { Supply, slowly_chosen }
+import ./main { play }
+import ./orders { Status }
+import ./stock { stocked }
+
+// With so few values, steps often meet at one order or one bin.
+type Person = kim | ann | bo
+
+table Ring | thickness: Thickness {
+  thin     | 10
+  middle   | 20
+  thick    | 50
+}
+
+type Number = Int where 1 <= it <= 6
+type Few = Int where 0 <= it <= 4
+
+type Deed =
+  | order(Ring, Ring, tolerance: Few)
+  | cancel(Number)
+  | fill(Number)
+  | send_back(Number)
+  | undo_return(Number)
+  | check_in(Number, scrapped: Ring?)
+  | list(Ring, Few)
+  | receive(Ring, Few)
+  | recount(Ring, Few)
+  | remove(Ring)
+
+type Turn = by_keeper(Deed) | by(Person, Deed) | restart
+type Turns = List<Turn> where it.size <= 20
+
+data ModelOrder { owner: Person, rings: List<Thickness>, status: Status = :waiting }
+data Model { shelf: Map<Thickness, Int>, orders: List<ModelOrder> = [] }
+
+fn Model.rings_in(self, thickness: Thickness, statuses: [Status]) -> Int {
+  @orders
+    .filter(order => statuses.has(order.status))
+    .sum(order => order.rings.count(it => it == thickness))
+}
+
+fn Model.reserved(self, thickness: Thickness) -> Int { @rings_in(thickness, [:waiting]) }
+
+// Returns false, and changes nothing, if the deed should be refused.
+fn Model.apply(edit self, person: Person, deed: Deed) -> Bool {
+  is_keeper = person is :kim
+  match deed {
+    :order(a, b, tolerance) => @order(person, spacing_of(a, b), tolerance)
+    :cancel(number) => @move(person, number, :waiting, :canceled)
+    :send_back(number) => @move(person, number, :filled, :returning)
+    :undo_return(number) => @move(person, number, :returning, :filled)
+    :fill(number) => is_keeper and @fill(number)
+    :check_in(number, scrapped) => is_keeper and @check_in(number, scrapped?.thickness)
+    :list(ring, rings) => is_keeper and not @shelf.has(ring.thickness) and @count(ring, rings)
+    :receive(ring, rings) =>
+      is_keeper and @shelf.get(ring.thickness) is some(had) and @count(ring, had + rings + 1)
+    :recount(ring, rings) => is_keeper and @shelf.has(ring.thickness) and @count(ring, rings)
+    :remove(ring) => is_keeper
+      and @reserved(ring.thickness) == 0
+      and @shelf.swap_remove(ring.thickness) is not none
+  }
+}
+
+fn spacing_of(a: Ring, b: Ring) -> Int { a.thickness + b.thickness + 1 }
+
+fn Model.order(edit self, owner: Person, spacing: Int, tolerance: Int) -> Bool {
+  var free = Supply()
+  for thickness, rings in @shelf { free[thickness] = rings - @reserved(thickness) }
+  rings = slowly_chosen(free, spacing, tolerance) else return false
+  @orders.push(ModelOrder { owner, rings: rings.map(ring => Thickness(ring)) })
+  true
+}
+
+fn Model.move(edit self, person: Person, number: Number, from: Status, to: Status) -> Bool {
+  order = @orders.get(number - 1) else return false
+  if order.status != from or (person != :kim and person != order.owner) { return false }
+  @orders[number - 1].status = to
+  true
+}
+
+fn Model.fill(edit self, number: Number) -> Bool {
+  if not @move(:kim, number, :waiting, :filled) { return false }
+  for ring in @orders[number - 1].rings { @shelf.get_or_insert(ring, 0) -= 1 }
+  true
+}
+
+fn Model.check_in(edit self, number: Number, scrapped: Thickness?) -> Bool {
+  var sound = copy (@orders.get(number - 1) else return false).rings
+  if scrapped is some(ring) { _ = sound.remove(sound.find(ring) else return false) }
+  if not @move(:kim, number, :returning, :returned) { return false }
+  for ring in sound { @shelf.get_or_insert(ring, 0) += 1 }
+  true
+}
+
+fn Model.count(edit self, ring: Ring, rings: Int) -> Bool {
+  if rings < @reserved(ring.thickness) { return false }
+  @shelf[ring.thickness] = rings
+  true
+}
+
+// Returns the status of the server's reply.
+fn Model.send(self, client: TestClient, deed: Deed) -> Int {
+  reply = match deed {
+    :order(a, b, tolerance) =>
+      client.post_call(Server.bench.order("L-1", spacing_of(a, b), tolerance))
+    :cancel(number) => client.post_call(Server.bench.cancel(number, ""))
+    :fill(number) => client.post_call(Server.parts_room.fill(number))
+    :send_back(number) => client.post_call(Server.bench.send_back(number, :damaged, ""))
+    :undo_return(number) => client.post_call(Server.bench.undo_return(number))
+    :check_in(number, scrapped) => client.post_call(
+      Server.parts_room.check_in(number, [scrapped].filter_map(ring => ring?.thickness))
+    )
+    :list(ring, rings) => client.post_call(Server.stock.add(ring.thickness, rings, 0))
+    :receive(ring, rings) => client.post_call(Server.stock.receive(ring.thickness, rings + 1))
+    :recount(ring, rings) =>
+      client.post_call(Server.stock.recount(ring.thickness, @seen(ring), rings))
+    :remove(ring) => client.post_call(Server.stock.remove(ring.thickness, @seen(ring)))
+  }
+
+  reply.status()
+}
+
+fn Model.seen(self, ring: Ring) -> Seen<Int> { Seen.of(@shelf.get(ring.thickness) else 0) }
+
+fn Model.numbers(self, is_wanted: fn(ModelOrder) -> Bool) -> List<Int> {
+  List.filled_by(@orders.size, i => i + 1).filter(number => is_wanted(@orders[number - 1]))
+}
+
+fn Model.expect_same_stock(self, kim: TestClient) {
+  lines = kim.send(Server.stock.list())
+  expect lines.map(line => line.thickness) == @shelf.keys().sorted()
+  for line in lines {
+    expect line.on_shelf == @shelf.get(line.thickness)
+    expect line.reserved == @reserved(line.thickness)
+    expect line.free == line.on_shelf - line.reserved
+    expect line.used == @rings_in(line.thickness, [:filled, :returning, :returned])
+  }
+}
+
+fn Model.expect_same_screens(self, clients: [TestClient]) {
+  for person in Person.all {
+    rows = clients[Int(person)].send(Server.order_list.page(Query {})).rows
+    expect rows.map(row => row.number).reversed()
+      == @numbers(order => person is :kim or order.owner == person)
+    for row in rows {
+      expect row.rings == @orders[row.number - 1].rings
+        and row.status == @orders[row.number - 1].status
+    }
+  }
+
+  kim = clients[Int(Person.kim)]
+  (to_fill, to_check_in) =
+    (kim.send(Server.parts_room.to_fill()), kim.send(Server.parts_room.to_check_in()))
+  expect to_fill.oldest.map(ticket => ticket.number) == @numbers(order => order.status is :waiting)
+  expect to_check_in.oldest.map(ticket => ticket.number)
+    == @numbers(order => order.status is :returning)
+  expect kim.send(Server.parts_room.backlog()) == to_fill.size + to_check_in.size
+  for thickness, rings in @shelf {
+    holders = kim.send(Server.parts_room.holding(thickness)).oldest.map(ticket => ticket.number)
+    expect holders == @numbers(order => order.status is :waiting and order.rings.has(thickness))
+    expect kim.send(Server.stock.history(thickness, none)).lines[0].balance == rings
+  }
+}
+
+// This leaves orders 1 and 2 coming back, 3 filled and 4 waiting, so that any deed may succeed.
+const opening: List<Turn> = [
+  :by(:ann, :order(:thin, :thin, 1)),
+  :by(:bo, :order(:thin, :thick, 1)),
+  :by(:ann, :order(:thin, :thin, 1)),
+  :by(:bo, :order(:thick, :thick, 1)),
+  :by_keeper(:fill(1)),
+  :by_keeper(:fill(2)),
+  :by_keeper(:fill(3)),
+  :by(:ann, :send_back(1)),
+  :by(:bo, :send_back(2)),
+]
+
+test "the server agrees with a plain model" (turns: Turns) with scenarios {
+  set_time_limit(3m)
+  play(() => {
+    clients = [stocked([(10, 8), (50, 4)]), joined("Ann"), joined("Bo")]
+    var model = Model { shelf: Map.of([(Thickness(10), 8), (Thickness(50), 4)], bin => bin) }
+    for turn in opening + turns {
+      (person, deed) = match turn {
+        :by_keeper(deed) => (Person.kim, deed)
+        :by(person, deed) => (person, deed)
+        :restart => {
+          kill()
+          start([])
+          continue
+        }
+      }
+
+      status = model.send(clients[Int(person)], deed)
+      expect if model.apply(person, deed) { status == 200 } else { 400 <= status < 500 }
+      model.expect_same_stock(clients[Int(Person.kim)])
+    }
+
+    model.expect_same_screens(clients)
+  })
+}
