@@ -48,6 +48,21 @@ test "five assemblers order at once, and no ring goes to two of them" {
   })
 }
 
+test "the last ring is either ordered or counted away, if both come at once" {
+  play(() => {
+    (kim, ann) = (stocked([(50, 1)]), joined("Ann"))
+    simulate(only: [], () => {
+      statuses = tasks.map_index(2, i => match i {
+        0 => ann.post_call(exactly(50)).status()
+        else => kim.post_call(Server.stock.recount(50, Seen.of(1), 0)).status()
+      })
+
+      expect statuses.sorted() == [200, 400]
+      expect counts(kim) == [if statuses[0] == 200 { (50, 1, 1) } else { (50, 0, 0) }]
+    })
+  })
+}
+
 test "an order is placed once, even if the server crashes or its disk fails" {
   play(() => {
     (kim, ann) = (stocked([(50, 9)]), joined("Ann"))

@@ -187,6 +187,27 @@ test "a sound ring puts its thickness back on the list" {
   })
 }
 
+test "a check-in that has no room is refused whole, and works once there's room" {
+  play(() => {
+    (kim, ann) = with_filled_order()
+    ann.send(Server.bench.send_back(1, :not_needed, ""))
+    kim.send(Server.stock.recount(25, Seen.of(7), 999_999))
+    expect kim.send(Server.parts_room.check_in(1, [])) fails e
+      and e.message.contains("can't hold over")
+    expect counts(kim) == [(25, 999_999, 0), (100, 8, 0)]
+
+    kim.send(Server.stock.remove(25, Seen.of(999_999)))
+    for thickness in 101..300 { kim.send(Server.stock.add(thickness, 0, 0)) }
+    expect kim.send(Server.parts_room.check_in(1, [])) fails e
+      and e.message.contains("list is full")
+    expect counts(kim)[0] == (100, 8, 0) and ann.send(Server.tickets.one(1)).status is :returning
+
+    kim.send(Server.stock.remove(299, Seen.of(0)))
+    kim.send(Server.parts_room.check_in(1, []))
+    expect counts(kim)[..2] == [(25, 2, 0), (100, 9, 0)]
+  })
+}
+
 test "an assembler can't return another's stack, or check in their own" {
   play(() => {
     ((_, ann), bo) = (with_filled_order(), joined("Bo"))
@@ -195,5 +216,23 @@ test "an assembler can't return another's stack, or check in their own" {
     expect bo.send(Server.bench.undo_return(1)) fails e and e.kind is :not_found
     expect ann.send(Server.parts_room.check_in(1, [])) fails e and e.kind is :forbidden
     expect ann.send(Server.tickets.one(1)).actions == [:undo_return]
+  })
+}
+
+test "a return is either checked in or called off, if both come at once" {
+  play(() => {
+    (kim, ann) = with_filled_order()
+    ann.send(Server.bench.send_back(1, :too_thin, ""))
+    simulate(only: [], () => {
+      statuses = tasks.map_index(2, i => match i {
+        0 => kim.post_call(Server.parts_room.check_in(1, [])).status()
+        else => ann.post_call(Server.bench.undo_return(1)).status()
+      })
+
+      expect statuses.sorted() == [200, 403]
+      is_checked_in = statuses[0] == 200
+      expect counts(kim)
+        == if is_checked_in { [(25, 9, 0), (100, 9, 0)] } else { [(25, 7, 0), (100, 8, 0)] }
+    })
   })
 }
