@@ -289,7 +289,8 @@ fn counts_add_up(before: State, after: State) -> Bool {
   )
 }
 
-// Tests each thickness whose bin has changed, and each other that a changed order has.
+// Tests each thickness whose bin has changed, and each other of which an order now holds more or
+// fewer. Each test adds up all the changed orders, and at a start that's every order.
 fn reservations_add_up(before: State, after: State) -> Bool {
   after.bins.all_changes(
     before.bins,
@@ -298,7 +299,8 @@ fn reservations_add_up(before: State, after: State) -> Bool {
     and after.orders.all_changes(before.orders, (_, old_order, new_order) => {
       order = new_order else (old_order else return true)
       order.request.rings.all(ring => {
-        after.bins.get(ring) != before.bins.get(ring)
+        (old_order?.holds(ring) else 0) == (new_order?.holds(ring) else 0)
+          or after.bins.get(ring) != before.bins.get(ring)
           or reserved_follows_orders(before, after, ring)
       })
     })

@@ -313,3 +313,13 @@ test "the reserved rings are those of the waiting orders" {
   expect breaks("reserved rings", "bo", db => force(edit db, 9, order_for("bo", [50]), each(0, 2)))
   expect breaks("reserved rings", "ann", db => force(edit db, 1, order_for("ann"), each(-1, 1)))
 }
+
+// A new release tests every row as if it were new, and serves nobody meanwhile.
+test "a start doesn't add up all the orders again for each one whose thickness was removed" {
+  before = State {}
+  var after = copy before
+  for number in 1..=20_000 { set_status(edit after, number, :filled) }
+  expect reservations_add_up(before, after)
+  set_status(edit after, 20_001, :waiting)
+  expect not reservations_add_up(before, after)
+}
