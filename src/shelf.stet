@@ -21,8 +21,6 @@ fn list_again(edit bins: Bins, rings: [Thickness]) {
   claim has_same_rings(bins, old bins)
 
   for ring in rings {
-    invariant has_same_rings(bins, old bins)
-
     if not bins.has(ring) { add_bin(edit bins, ring, 0) }
   }
 }
@@ -81,7 +79,6 @@ fn State.move_each(
   claim if succeeds { @has_lines_for(old self, rings, change, cause) }
 
   for done, ring in rings {
-    invariant is_same_change(tx, old tx)
     invariant every thickness: Thickness {
       @on_shelf(thickness)
         == (old self).on_shelf(thickness) + change * rings[..done].count_of(thickness)
