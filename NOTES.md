@@ -17,11 +17,11 @@ The brief is silent on these. Each says what the app does today.
 ### Rings
 4. A stack is reserved whole or not at all.
 5. No ring is promised twice: the rings that are reserved are exactly those of the orders that are waiting, and they're all on the shelf.
-6. No ring comes or goes unrecorded: each count is the sum of its history, and that history is never rewritten.
+6. No ring comes or goes unrecorded: each count is the sum of its history, and that history is never rewritten. Each line says who moved the rings, when and why, and how many that left.
 
 ### Orders
-7. Once an order is placed, its owner, lens, spacing, tolerance and rings never change, and it's never deleted.
-8. An order is filled at most once, and its rings come back at most once. One that's canceled is never filled.
+7. Once an order is placed, its owner, lens, spacing, tolerance and rings never change, and it's never deleted. Each move adds a step that says what was done, by whom and when, and no step is ever rewritten.
+8. An order is filled at most once, and its rings come back at most once. One that's canceled is never filled. It takes just its own rings and gives back all but the scrapped ones, and no other ring is recorded under its number.
 
 ### People
 9. An **assembler** orders stacks in their own name, cancels their own waiting orders and returns their own stacks. They see their own orders, and nobody else's.
@@ -38,6 +38,6 @@ The brief is silent on these. Each says what the app does today.
 - A stack is returned whole, with a reason, at any time after it's filled. Until it's checked in, the return can be undone. A keeper can do either for an assembler.
 - A thickness is *out* with no free rings, *low* once its free rings are down to its warning, and *going fast* if fewer are free than were handed out in the last seven days. A ring that came back still counts as handed out.
 - A count can't go below what's reserved, and a thickness can't be removed while any is. The keeper cancels those orders first, and the thickness's page lists them.
-- Removing a thickness writes off its rings. If a sound ring of it is checked in later, it's listed again, with its warning at 0.
+- Removing a thickness writes off its rings. If a sound ring of it is checked in later, it's listed again, with its warning at 0. If the list or a bin is too full for that, the whole check-in is refused until the keeper makes room.
 - The parts room shows the oldest 30 orders of each queue, which can be filled in any order. The bench shows a person's open orders, and their five that moved last.
-- Orders are numbered in one sequence and share one stock, so an assembler can tell that others have ordered, though not who, or for which lens.
+- Orders are numbered in one sequence and share one stock, so an assembler can tell that others have ordered, though not who, or for which lens. Nor can they tell who returned or canceled another's order, or why.

@@ -14,29 +14,50 @@ Open http://127.0.0.1:8081 and sign in. List your thicknesses under Stock, and i
     stet accept            # records the saved types, after they change
 
 ## What's proved
-These hold for every stock and every order. The proofs take Stet's store and its sign-in on trust.
+The proofs take Stet's store and its sign-in on trust. Apart from the preview's, they say nothing about a call that panics, which saves nothing.
 
+**Choosing a stack,** for every stock and every order:
 - An order's stack has one to four rings, is within tolerance, and is made of rings that were free.
 - No stack of free rings that fits has fewer rings, and none with as few is closer.
 - An order is told that no stack fits only if none does.
-- The reserved rings are exactly those of the waiting orders. So a stack is reserved whole or not at all.
-- Each count is the sum of its history, and that history is never rewritten.
-- What was ordered is never changed or deleted. An order never goes back to waiting, and never moves on from canceled or returned.
-- Only a keeper changes what's on the shelf, fills an order, checks one in or touches someone else's.
+- From the free rings, the preview works out the stack that an order would get. If none fits, it offers the least tolerance that has a stack, and offers nothing only if no stack comes within 10,000 µm. That never panics, short of running out of memory. That the route hands it the right rings and numbers is only tested.
 
-Two rules are checked on every change, which is refused if it breaks one: a bin never has more rings reserved than on its shelf, and an order takes just its own rings and gives back all but the scrapped ones.
+**Every change,** by any mutation. Each of these is also checked as the change is saved.
+- The reserved rings are exactly those of the waiting orders. So a stack is reserved whole or not at all.
+- Filling an order takes just its rings, and checking it in gives back all but the scrapped ones. No ring is recorded as handed out or returned in any other way, or under another order's number.
+- Each count is the sum of its history, and that history is never rewritten. A new line has the keeper who made the change, and its time.
+- If a change adds one line to a bin's history, its "left" figure is the bin's new count. If it adds several, as for two like rings of one stack, each figure is between the old count and the new.
+- What was ordered is never changed or deleted. An order never goes back to waiting, and never moves on from canceled or returned.
+- An order starts with no steps. Each move adds one, which says what was done, by whom and when, and the earlier ones stay as they were. Only a check-in scraps rings, and only the order's own.
+- Only a keeper changes what's on the shelf, fills an order, checks one in, or touches someone else's order or name.
+
+Those are about this program's changes. On rows that were saved earlier, a new release checks just the reserved rings, the counts and the "left" figures.
+
+**Doing what was asked:**
+- Canceling, filling, sending back and undoing a return are refused exactly when the person may not do that, or the order isn't at that stage. Listing a thickness is refused only if it's listed or the list is full, and a delivery only if its bin is missing or would overflow.
+- An order is for the lens and the numbers that were sent. A step is saved on the order that was named, with the note, reason or scrapped rings that were sent. A new bin, a delivery or a recount leaves the count that it should, and changes no other bin.
+
+**Who sees what:**
+- Of the functions in src/access.stet that fetch orders: a lookup gives the order with that number, and is refused exactly when there's none or the person may not see it. A person's list has all that they may see and no others, a queue has just the orders with its status, and the bench's list has all their open orders and none that they may not see. That each route calls the right one, and how it searches, sorts and pages the result, is only tested.
+- Given the same stock and names, other people's orders make no difference to what an assembler gets from an order's page, the list of orders or the preview, or to whether and how a cancel, a return or an undo is refused. That doesn't cover timing, the bench's list, or placing an order, whose number shows how many came before.
+
+## What's checked on every change, but isn't proved
+A change that breaks one of these is refused.
+- A bin never has more rings reserved than on its shelf.
+- Each line's "left" figure is the previous line's plus its own change. That depends on the store's ids sorting by age, which a proof doesn't know.
 
 ## What's only tested
-- Which of two equally good stacks is chosen, and the nearest total that's offered when none fits. Both are compared with a model that tries every stack.
-- That an assembler sees nobody else's orders. It's proved of the two functions that fetch orders for them. That each route uses those, for the right person, is tested.
-- That what's allowed does succeed, and that an order, a delivery or a recount is for the numbers that were typed.
-- Races, lost replies, crashes and restarts, in simulation. test/full_stock.py also gives the built server 200 thicknesses, the slowest search and a rush for the last rings.
-- Which thicknesses are running out, accounts, and all that the page shows.
+- Which of two equally good stacks is chosen. That's compared with a model that tries every stack.
+- That no route at all tells an assembler who has ordered, for which lens, or who returned or canceled a stack and why. Each test plays a scene twice, with one of those changed, and compares the replies.
+- That a check-in, a recount or a removal succeeds when it should, and the figures and queues that a keeper is sent. src/routes.tests compares the whole server with a plain model, on generated steps and restarts.
+- Races, lost replies, crashes and restarts, in simulation. The gate tries each race in only 8 to 16 orders of tasks, and `stet test src/bench.tests --for 1m`, or the same for src/parts_room.tests, tries far more. test/full_stock.py also gives the built server 200 thicknesses, the slowest search and a rush for the last rings.
+- Which five orders moved last, which thicknesses are running out, accounts and roles, that a visitor gets nothing, and all that the page shows.
 
 ## Reading the code
 - src/choosing.stet is the search for a stack, and its proof.
 - src/bins.stet and src/orders.stet have the saved types. src/state.stet holds them, and has four parts: rules.stet, access.stet (who sees and does what), ordering.stet and shelf.stet.
 - src/bench.stet, parts_room.stet, stock.stet, tickets.stet and order_list.stet export what the page calls.
+- src/privacy.stet is the proof that an assembler's replies don't depend on others' orders.
 - site/src/ is the page, which starts in app.stet. Both sides use share/.
 
 The page uses Stet's look, data tables, dialogs, toasts, icons and relative times. It leaves extra/data_table out of the order queues, which are cards with buttons in a fixed order, and out of a bin's history, which is a log that's paged by a cursor. It leaves widgets/tabs out of the parts room, so that a keeper sees both queues at once.

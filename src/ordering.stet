@@ -34,6 +34,8 @@ pub fn State.place_order(edit self, tx: saved_state.Tx, lens: Lens, target: Targ
   )
 
   number = @orders.size() + 1
+
+  // allow(slow-guard): It adds up four rings at most.
   request = Request { assembler_id: tx.user_id, lens, target, rings, at: tx.now }
   @orders.insert(number, Order { request })
   change_reserved(edit @bins, rings, 1)
@@ -95,6 +97,7 @@ pub fn State.check_in(
   @move_each(edit tx, sound, 1, :returned(number))
 }
 
+// Returns the rings that weren't scrapped.
 fn sound_rings(rings: [Thickness], scrapped: [Thickness]) -> List<Thickness> {
   claim succeeds == every ring in scrapped { scrapped.count_of(ring) <= rings.count_of(ring) }
   claim if succeeds {

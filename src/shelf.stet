@@ -99,6 +99,7 @@ spec fn is_same_change(tx: saved_state.Tx, was: saved_state.Tx) -> Bool {
   tx.user_id == was.user_id and tx.role == was.role and tx.now == was.now
 }
 
+// The names and the old lines are as they were, and each new line is signed and for this cause.
 spec fn State.only_adds_lines(
   self,
   before: State,
@@ -118,6 +119,7 @@ spec fn State.only_adds_lines(
   }
 }
 
+// Each count has moved by as much as its history.
 spec fn State.counts_follow_lines(self, before: State) -> Bool {
   every thickness: Thickness {
     (bin, was) = (@bins.row(thickness) else Bin {}, before.bins.row(thickness) else Bin {})
@@ -135,6 +137,8 @@ spec fn State.reserves_the_same(self, before: State) -> Bool {
   }
 }
 
+// For every order and every thickness, the new lines are just the rings that went out or came back.
+// This and `moved_since` are opaque, or the proofs of the other rules get lost in their sums.
 spec fn State.lines_follow_orders(self, before: State) -> Bool {
   opaque
 
