@@ -50,7 +50,7 @@ A change that breaks one of these is refused.
 - Which of two equally good stacks is chosen. That's compared with a model that tries every stack.
 - That no route at all tells an assembler who has ordered, for which lens, or who returned or canceled a stack and why. Each test plays a scene twice, with one of those changed, and compares the replies.
 - That a check-in, a recount or a removal succeeds when it should, and the figures and queues that a keeper is sent. src/routes.tests compares the whole server with a plain model, on generated steps and restarts.
-- Races, lost replies, crashes and restarts, in simulation. The gate tries each race in only 8 to 16 orders of tasks, and `stet test src/bench.tests --for 1m`, or the same for src/parts_room.tests, tries far more. test/full_stock.py also gives the built server 200 thicknesses, the slowest search and a rush for the last rings.
+- Races, lost replies, crashes and restarts, in simulation. The gate tries each race in only 8 to 12 orders of tasks, and `stet test src/bench.tests --for 1m`, or the same for src/parts_room.tests, tries far more. test/full_stock.py also gives the built server 200 thicknesses, the slowest search and a rush for the last rings.
 - Which five orders moved last, which thicknesses are running out, accounts and roles, that a visitor gets nothing, and all that the page shows.
 
 ## Reading the code
