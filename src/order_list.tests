@@ -93,3 +93,13 @@ test "the bench keeps an old order in sight while it's open, and when it has jus
     expect tab.texts(css(".ticket h3")) == ["L-8", "L-7", "L-6", "L-5", "L-2", "L-1"]
   })
 }
+
+// ## What a query may cost
+
+test "a search of 100,000 words is refused" {
+  play(() => {
+    search = List.filled_by(100_000, i => "w{i}").join(" ")
+    expect joined("Ann").send(Server.order_list.page(Query { search })) fails e
+      and e.message == "Keep the search to 200 characters."
+  })
+}
