@@ -1,9 +1,12 @@
+import tasks
 import test_tabs { BrowserTab, css }
+import server/backend { fake_user }
 import server/scenarios { wait }
 import ./account { joined }
 import ./bench { cards, exactly }
 import ./main { play }
 import ./parts_room { with_filled_order }
+import ./state { with_orders }
 import ./stock { stocked }
 
 with scenarios
@@ -102,4 +105,16 @@ test "a search of 100,000 words is refused" {
     expect joined("Ann").send(Server.order_list.page(Query { search })) fails e
       and e.message == "Keep the search to 200 characters."
   })
+}
+
+// A test counts CPU time in steps, so this doesn't depend on the machine.
+test "whatever text a query has, it's answered or refused within a tenth of a second" {
+  (db, ann) = (with_orders(500), fake_user("ann"))
+  (start, separator) = each(("", ""), ("", " "), ("", ","), ("status:", ","))
+  text = List.filled_by(each(100_000, 1_000, 50, 20, 1), i => "{start}{i}").join(separator)
+  query = each(Query { search: text }, Query { filter: text }, Query { sort: text })
+  limits = tasks.Limits { cpu: :total(100ms) }
+  is_answered =
+    tasks.isolated(limits: limits, () => (page(ann, db, query).query == query) catch _ { false })
+  expect is_answered == (text.size <= 200)
 }

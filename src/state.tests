@@ -34,6 +34,13 @@ fn set_status(edit db: State, number: Int, status: Status) {
   db.orders.put(number, Order { ..order_for("ann"), status })
 }
 
+// For tests of what a query costs. These orders are all Ann's, and have no rings behind them.
+pub fn with_orders(count: Int, status: Status = :waiting) -> State {
+  var db = State {}
+  for number in 1..=count { set_status(edit db, number, status) }
+  db
+}
+
 fn step(action: Action, person_id: Str, remarks: Remarks = Remarks {}) -> Step {
   Step { action, person_id, at: Moment.epoch(), remarks }
 }
