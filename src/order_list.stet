@@ -1,4 +1,5 @@
 // Every order that a person may see, to search and sort.
+import calls
 import fields
 import text_search
 import extra/data_table { Query, ServerPage }
@@ -37,7 +38,15 @@ fn OrderRow.has_word(self, word: Str) -> Bool {
   word == "{@number}" or text_search.contains(@lens, word) or text_search.contains(@assembler, word)
 }
 
+// This has room for the longest lens and name, and for a filter with every status.
+const max_query_chars = 200
+
 export query page(user: User, db: State, query: Query) -> ServerPage<OrderRow> {
+  // Reading a query takes time that grows with the square of its length.
+  if [query.search, query.filter, query.sort].any(text => text.char_count() > max_query_chars) {
+    fail calls.invalid("Keep the search to {max_query_chars} characters.")
+  }
+
   (words, statuses) = (query.search_words(), query.filter_values("status"))
   var rows = db.visible_orders(user).map(((number, order)) => OrderRow(db, number, order))
   rows.retain(row => statuses.is_empty() or statuses.has(row.status.name))

@@ -1,11 +1,13 @@
 import tasks
 import test_tabs { BrowserTab, css }
 import server/backend { fake_user }
-import server/scenarios { wait }
-import ./account { joined }
+import server/scenarios { anonymous, checkpoint, wait }
+import ./account { joined, mailed_code, signed_in }
 import ./bench { cards, exactly }
 import ./main { play }
 import ./parts_room { with_filled_order }
+import ./people
+import ./reset
 import ./state { with_orders }
 import ./stock { stocked }
 
@@ -104,6 +106,19 @@ test "a search of 100,000 words is refused" {
     search = List.filled_by(100_000, i => "w{i}").join(" ")
     expect joined("Ann").send(Server.order_list.page(Query { search })) fails e
       and e.message == "Keep the search to 200 characters."
+  })
+}
+
+test "the longest lens and name can be searched for together, with every status ticked" {
+  play(() => {
+    (kim, since) = (stocked([(50, 9)]), checkpoint())
+    (lens, name) = ("鏡".repeat(60), "é".repeat(100))
+    kim.send(Server.people.invite(name, "ann@example.com", :assembler))
+    anonymous().send(Server.reset.set_password(mailed_code("ann", since), "a-password"))
+    _ = signed_in("ann").send(exactly(50, lens))
+    filter = Status.all.map(status => "status:{status.name}").join(",")
+    query = Query { search: "{lens} {name} 1", filter, sort: "-target.spacing" }
+    expect kim.send(Server.order_list.page(query)).total == 1
   })
 }
 
