@@ -133,3 +133,11 @@ test "whatever text a query has, it's answered or refused within a tenth of a se
     tasks.isolated(limits: limits, () => (page(ann, db, query).query == query) catch _ { false })
   expect is_answered == (text.size <= 200)
 }
+
+// A request may use 256 MiB, so at 100 bytes each there's room for over two million orders.
+test "the list doesn't need every order in memory to show one page" {
+  (db, ann) = (with_orders(20_000), fake_user("ann"))
+  query = each(Query {}, Query { search: "l-1", filter: "status:waiting", sort: "target.spacing" })
+  limits = tasks.Limits { memory: 100 * 20_000 }
+  expect tasks.isolated(limits: limits, () => page(ann, db, query).total) == 20_000
+}
