@@ -1,0 +1,103 @@
+#!/usr/bin/env python3
+"""Gives the built server 600,000 orders, and asks for each of a keeper's screens.
+
+It takes about a minute. Run it from the project's top: stet build && slow/long_history.py
+"""
+import http.client
+import json
+import os
+import subprocess
+import tempfile
+import time
+from multiprocessing import Pool
+
+PROGRAM = os.environ.get("PROGRAM", "tmp/main")
+PORT = os.environ.get("PORT", "18080")
+ADMIN = {"email": "admin@example.com", "password": "a-long-password"}
+ORDERS, WORKERS = 600_000, 16
+LONGEST_LENS = "🔭" * 60
+
+
+class Client:
+    def __init__(self, cookie=""):
+        self.cookie = cookie
+        self.connection = http.client.HTTPConnection("127.0.0.1", int(PORT), timeout=60)
+
+    def post(self, export, **arguments):
+        headers = {"Content-Type": "application/json", "Origin": f"http://127.0.0.1:{PORT}"}
+        self.connection.request(
+            "POST", f"/_calls/{export}", json.dumps(arguments), headers | {"Cookie": self.cookie}
+        )
+        reply = self.connection.getresponse()
+        self.cookie = reply.getheader("set-cookie", self.cookie).split(";")[0]
+        return reply.status, json.loads(reply.read() or "null")
+
+    def call(self, export, **arguments):
+        status, body = self.post(export, **arguments)
+        assert status == 200, (export, status, body)
+        return body
+
+
+def sign_in():
+    for _ in range(300):
+        try:
+            client = Client()
+            client.call("account/sign_in", **ADMIN)
+            return client.cookie
+        except OSError:
+            time.sleep(0.1)
+    raise SystemExit("The server didn't start.")
+
+
+def place_orders(cookie):
+    client = Client(cookie)
+    for _ in range(ORDERS // WORKERS):
+        client.call("bench/order", lens=LONGEST_LENS, spacing=50, tolerance=0)
+
+
+def query(**fields):
+    return {"query": {"search": "", "filter": "", "sort": "", "page": 1, "page_size": 25} | fields}
+
+
+# Each export, its arguments, and where its reply has the number of orders.
+SCREENS = [
+    ("order_list/page", query(), lambda page: page["total"]),
+    ("order_list/page", query(search="🔭 admin"), lambda page: page["total"]),
+    ("order_list/page", query(filter="status:waiting", sort="target.spacing"), lambda page: page["total"]),
+    ("parts_room/to_fill", {}, lambda queue: queue["size"]),
+    ("parts_room/holding", {"thickness": 50}, lambda queue: queue["size"]),
+    ("parts_room/backlog", {}, lambda count: count),
+    ("stock/list", {}, lambda lines: lines[0]["reserved"]),
+    ("stock/running_out", {}, lambda lines: lines[0]["reserved"]),
+]
+
+
+def check_screens(keeper):
+    failures = []
+    for export, arguments, count_in in SCREENS:
+        started = time.monotonic()
+        status, body = keeper.post(export, **arguments)
+        print(f"{export} took {time.monotonic() - started:.2f} s.")
+        if status != 200 or count_in(body) != ORDERS:
+            failures.append(f"{export} gave {status}: {str(body)[:200]}")
+    assert not failures, "\n".join(failures)
+
+
+def main():
+    with tempfile.TemporaryDirectory() as data:
+        settings = {"ADMIN_EMAIL": ADMIN["email"], "ADMIN_PASSWORD": ADMIN["password"]}
+        settings |= {"DATA": data, "PORT": PORT}
+        server = subprocess.Popen([PROGRAM], env=os.environ | settings, stderr=subprocess.DEVNULL)
+        try:
+            cookie = sign_in()
+            Client(cookie).call("stock/add", thickness=50, rings=ORDERS, warn_at=0)
+            with Pool(WORKERS) as pool:
+                pool.map(place_orders, [cookie] * WORKERS)
+            check_screens(Client(cookie))
+        finally:
+            server.terminate()
+            server.wait()
+
+
+if __name__ == "__main__":
+    main()
