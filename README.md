@@ -11,6 +11,7 @@ Open http://127.0.0.1:8081 and sign in. List your thicknesses under Stock, and i
 
     stet test --scripts    # runs the tests, and then the scripts in test/ on the built server
     stet prove             # proves the claims
+    stet build && slow/long_history.py    # a keeper's lists on 600,000 orders, in about a minute
     stet accept            # records the saved types, after they change
 
 ## What's proved

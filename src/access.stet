@@ -19,26 +19,24 @@ pub fn State.order(self, user: User, number: Int) -> Order {
   fail calls.not_found("You have no order with that number.")
 }
 
-// Each is the order that's saved under its number, and they go from the oldest, with no repeats.
-spec fn State.lists_saved_orders(self, listed: [(Int, Order)]) -> Bool {
-  (every (number, order) in listed { identical(@orders.row(number), some(order)) })
-    and every i in 1..listed.size { listed[i - 1].0 < listed[i].0 }
+spec fn goes_from_oldest(numbers: [Int]) -> Bool {
+  every i in 1..numbers.size { numbers[i - 1] < numbers[i] }
 }
 
 spec fn has_number(listed: [(Int, Order)], number: Int) -> Bool {
   listed.map(row => row.0).has(number)
 }
 
-// Every order that the user may see, oldest first.
-pub fn State.visible_orders(self, user: User) -> List<(Int, Order)> {
-  claim every (_, order) in result { may_see(user, order) }
-  claim @lists_saved_orders(result)
+// The number of every order that the user may see. The orders themselves may be too many for one
+// request's memory, so fetch them one at a time.
+pub fn State.visible_numbers(self, user: User) -> List<Int> {
+  claim goes_from_oldest(result)
   claim every number: Int {
-    if @orders.row(number) is some(order) and may_see(user, order) { has_number(result, number) }
+    result.has(number) == (@orders.row(number) is some(order) and may_see(user, order))
   }
 
-  if is_keeper(user) { return @orders.all().to_list() }
-  @orders.all_with_key(it => it.assembler, user.id).to_list()
+  if is_keeper(user) { return @orders.all().keys() }
+  @orders.all_with_key(it => it.assembler, user.id).keys()
 }
 
 // The user's own orders that moved last, and any others that are still open. So an old order stays
@@ -70,15 +68,14 @@ pub fn State.recent_orders(self, user: User, latest: Size) -> List<(Int, Order)>
   recent
 }
 
-// Everyone's orders that have this status, oldest first.
-pub fn State.queue(self, _keeper: Staff, status: Status) -> List<(Int, Order)> {
-  claim every (_, order) in result { order.status == status }
-  claim @lists_saved_orders(result)
+// The numbers of everyone's orders that have this status.
+pub fn State.queue(self, _keeper: Staff, status: Status) -> List<Int> {
+  claim goes_from_oldest(result)
   claim every number: Int {
-    if @orders.row(number)?.status == status { has_number(result, number) }
+    result.has(number) == (@orders.row(number)?.status == status)
   }
 
-  @orders.all_with_key(it => it.status, status.name).to_list()
+  @orders.all_with_key(it => it.status, status.name).keys()
 }
 
 pub fn State.queue_size(self, _keeper: Staff, status: Status) -> Int {
@@ -126,24 +123,13 @@ spec fn State.own_order(self, user: User, number: Int) -> Order? {
   if order.request.assembler_id == user.id { order } else { none }
 }
 
-// Both lists are sorted, and have the same orders.
+// Both lists are sorted, and have the same numbers.
 pub proof fn State.sees_the_same(self, other: State, user: User) {
   claim if @differs_in_secrets(other, user) {
-    identical(@visible_orders(user), other.visible_orders(user))
+    identical(@visible_numbers(user), other.visible_numbers(user))
   }
 
   if @differs_in_secrets(other, user) {
-    (mine, theirs) = (@visible_orders(user), other.visible_orders(user))
-    prove every row in mine { has_number(theirs, row.0) }
-    prove every row in theirs { has_number(mine, row.0) }
-    prove every row in mine {
-      any twin in theirs { identical(twin, row) }
-    }
-
-    prove every row in theirs {
-      any twin in mine { identical(twin, row) }
-    }
-
-    same_members_sorted(mine, theirs, (a, b) => a.0 < b.0)
+    same_members_sorted(@visible_numbers(user), other.visible_numbers(user), (a, b) => a < b)
   }
 }

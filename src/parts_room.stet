@@ -1,7 +1,7 @@
 // What a keeper does with everyone's orders.
 import server/backend { Staff, Tx, User }
 import ../share/stacks { Thickness }
-import ./orders { Order, Remarks }
+import ./orders { Remarks }
 import ./state { State }
 import ./tickets { Ticket }
 
@@ -10,10 +10,11 @@ pub data Queue { oldest: List<Ticket>, size: Int }
 
 const longest_queue_shown = 30
 
-fn Queue.new(db: State, keeper: Staff, all: [(Int, Order)]) -> Queue {
-  shown = all[..min(all.size, longest_queue_shown)]
-  oldest = shown.map(((number, order)) => Ticket(db, User.of_staff(keeper), number, order))
-  Queue { oldest, size: all.size }
+fn Queue.new(db: State, keeper: Staff, numbers: [Int]) -> Queue {
+  user = User.of_staff(keeper)
+  shown = numbers[..min(numbers.size, longest_queue_shown)]
+  oldest = shown.map(number => Ticket(db, user, number, db.order(user, number)))
+  Queue { oldest, size: numbers.size }
 }
 
 export query to_fill(keeper: Staff, db: State) -> Queue {
@@ -26,8 +27,8 @@ export query to_check_in(keeper: Staff, db: State) -> Queue {
 
 // The waiting orders that have rings of one thickness reserved.
 export query holding(keeper: Staff, db: State, thickness: Thickness) -> Queue {
-  waiting = db.queue(keeper, :waiting).filter(((_, order)) => order.holds(thickness) > 0)
-  Queue(db, keeper, waiting)
+  (user, waiting) = (User.of_staff(keeper), db.queue(keeper, :waiting))
+  Queue(db, keeper, waiting.filter(number => db.order(user, number).holds(thickness) > 0))
 }
 
 // How many orders are waiting for a keeper to do something.

@@ -29,7 +29,7 @@ pub fn list_keeps_secrets(user: User, db: State, other: State, query: Query) -> 
     fails nothing {
   claim result
 
-  proof db.sees_the_same(other, user)
+  proof if db.differs_in_secrets(other, user) { order_list.lists_the_same(db, other, user, query) }
   first = outcome(() => order_list.page(user, db, query))
   second = outcome(() => order_list.page(user, other, query))
   proof_only(if db.differs_in_secrets(other, user) { identical(first, second) })
