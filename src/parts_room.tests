@@ -236,3 +236,22 @@ test "a return is either checked in or called off, if both come at once" {
     })
   })
 }
+
+test "a return can be called off ten times, and the stack can still be returned after that" {
+  play(() => {
+    (kim, ann) = with_filled_order()
+    for _ in 0..10 {
+      ann.send(Server.bench.send_back(1, :too_thin, ""))
+      ann.send(Server.bench.undo_return(1))
+    }
+
+    ann.send(Server.bench.send_back(1, :too_thin, ""))
+    for person in [copy ann, copy kim] {
+      expect person.send(Server.bench.undo_return(1)) fails e and e.message.contains("ten times")
+    }
+
+    expect ann.send(Server.tickets.one(1)).actions.is_empty()
+    kim.send(Server.parts_room.check_in(1, []))
+    expect counts(kim) == [(25, 9, 0), (100, 9, 0)]
+  })
+}
