@@ -45,6 +45,10 @@ pub State is saved_state.Stored {
     kept_steps = tx.keeps_rule("an order moves one step at a time", moves_in_order(before, after))
     proved require kept_steps
 
+    kept_short =
+      tx.keeps_rule("an order doesn't gain steps without end", nears_its_end(before, after))
+    proved require kept_short
+
     only_own = orders.all_old_rows(before.orders, order => order.request.assembler_id == tx.user_id)
     kept_owners =
       tx.keeps_rule("only a keeper can touch someone else's order", by_keeper or only_own)
@@ -197,6 +201,24 @@ table can_move(from: Status, to: Status) -> Bool {
   :filled    | :returning           => true
   :returning | :filled or :returned => true
   _          | _                    => false
+}
+
+// A move has to bring an order nearer to its end, unless the order has few steps. So one that
+// starts with none never has more than 23, and a longer one from an earlier release can still be
+// finished.
+fn nears_its_end(before: State, after: State) -> Bool {
+  after.orders.all_changes(before.orders, (_, old_order, new_order) => {
+    (some(earlier), some(order)) = (old_order, new_order) else return true
+    moves_left(order.status) < moves_left(earlier.status)
+      or order.steps.size + moves_left(order.status) <= 23
+  })
+}
+
+table moves_left(status: Status) -> Int {
+  :waiting               => 3
+  :filled                => 2
+  :returning             => 1
+  :returned or :canceled => 0
 }
 
 fn records_each_move(tx: saved_state.Tx, before: State, after: State) -> Bool {

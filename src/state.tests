@@ -228,6 +228,27 @@ test "an order moves one step at a time" {
   expect breaks("one step", "kim", db => set_status(edit db, 5, each(:canceled, :returned)))
 }
 
+test "an order doesn't gain steps without end, but a long one can be finished" {
+  (earlier_steps, may_undo) = each((20, true), (21, false), (500, false))
+  var before = sample_state(), tx = tx_for("kim")
+  _ = before.orders.update(3, order => {
+    order.steps = List.filled(earlier_steps, step(:fill, "kim"))
+  })
+
+  var undone = copy before, checked_in = copy before
+  check_in_with(edit checked_in, 2)
+  saved_state.run_rules(before, checked_in, edit tx)
+  expect tx.broken_rule is none
+
+  advance(edit undone, 3, step(:undo_return, "kim"))
+  saved_state.run_rules(before, undone, edit tx)
+  expect if tx.broken_rule is some(error) {
+    not may_undo and "{error.text()}".contains("without end")
+  } else {
+    may_undo
+  }
+}
+
 test "only a keeper can touch someone else's order" {
   canceler = each("ann", "kim")
   expect is_allowed(canceler, db => cancel_with(edit db, step(:cancel, canceler)))
