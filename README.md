@@ -29,13 +29,13 @@ The proofs take Stet's store and its sign-in on trust. Apart from the preview's,
 - Each count is the sum of its history, and that history is never rewritten. A new line has the keeper who made the change, and its time.
 - If a change adds one line to a bin's history, its "left" figure is the bin's new count. If it adds several, as for two like rings of one stack, each figure is between the old count and the new.
 - What was ordered is never changed or deleted. An order never goes back to waiting, and never moves on from canceled or returned.
-- An order starts with no steps. Each move adds one, which says what was done, by whom and when, and the earlier ones stay as they were. Only a check-in scraps rings, and only the order's own.
+- An order starts with no steps. Each move adds one, which says what was done, by whom and when, and the earlier ones stay as they were. Only a check-in scraps rings, and only the order's own. An order that's placed now never has more than 23 steps.
 - Only a keeper changes what's on the shelf, fills an order, checks one in, or touches someone else's order or name.
 
 Those are about this program's changes. On rows that were saved earlier, a new release checks just the reserved rings, the counts and the "left" figures.
 
 **Doing what was asked:**
-- Canceling, filling, sending back and undoing a return are refused exactly when the person may not do that, or the order isn't at that stage. Listing a thickness is refused only if it's listed or the list is full, and a delivery only if its bin is missing or would overflow.
+- Canceling, filling, sending back and undoing a return are refused exactly when the person may not do that, the order isn't at that stage, or it's an undo and the order has over 20 steps. Listing a thickness is refused only if it's listed or the list is full, and a delivery only if its bin is missing or would overflow.
 - An order is for the lens and the numbers that were sent. A step is saved on the order that was named, with the note, reason or scrapped rings that were sent. A new bin, a delivery or a recount leaves the count that it should, and changes no other bin.
 
 **Who sees what:**

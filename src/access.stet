@@ -88,7 +88,7 @@ spec fn may_do(user: User, order: Order, action: Action) -> Bool {
     :fill => order.status is :waiting and is_staff
     :cancel => order.status is :waiting
     :send_back => order.status is :filled
-    :undo_return => order.status is :returning
+    :undo_return => order.status is :returning and order.steps.size <= 20
     :check_in => order.status is :returning and is_staff
   }
 }
@@ -104,6 +104,12 @@ pub fn refusal(user: User, order: Order, action: Action) -> Str? {
 
   if action.needs_keeper and not is_keeper(user) { return "Only a keeper can do that." }
   if order.status != action.from { return order.status.explanation }
+
+  // The tenth return is an order's twentieth step.
+  if action is :undo_return and order.steps.size > 20 {
+    return "This stack's return has been called off ten times, so it has to be checked in."
+  }
+
   none
 }
 
