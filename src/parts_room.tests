@@ -255,3 +255,24 @@ test "a return can be called off ten times, and the stack can still be returned 
     expect counts(kim) == [(25, 9, 0), (100, 9, 0)]
   })
 }
+
+// ## Decisions that have gone stale
+
+test "a keeper who has read one return doesn't check in a later one unawares" with test_tabs {
+  play(() => {
+    (kim, ann) = with_filled_order()
+    ann.send(Server.bench.send_back(1, :not_needed, "Never fitted"))
+    room = kim.open_tab("/orders/1")
+    room.click("Check in order 1")
+    ann.send(Server.bench.undo_return(1))
+    ann.send(Server.bench.send_back(1, :damaged, "I bent all three"))
+    wait(5s)
+    room.click("Check in the stack")
+    expect counts(kim) == [(25, 7, 0), (100, 8, 0)]
+
+    // They've been told, and can now decide again.
+    room.click("Scrap ring 1, 100 µm")
+    room.click("Check in the stack")
+    expect counts(kim) == [(25, 9, 0), (100, 8, 0)]
+  })
+}
