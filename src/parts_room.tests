@@ -1,6 +1,6 @@
 import calls { Seen }
 import tasks
-import test_tabs { css }
+import test_tabs { BrowserTab, css }
 import server/scenarios { TestClient, becomes_true, wait }
 import ./account { joined, signed_in }
 import ./bench { cards, counts, exactly }
@@ -274,5 +274,61 @@ test "a keeper who has read one return doesn't check in a later one unawares" wi
     room.click("Scrap ring 1, 100 µm")
     room.click("Check in the stack")
     expect counts(kim) == [(25, 9, 0), (100, 8, 0)]
+  })
+}
+
+// Each decision whose record can change and then change back.
+type Decision = send_back | undo_return | check_in | recount | remove
+
+fn press(tab: BrowserTab, decision: Decision) {
+  match decision {
+    :send_back => {
+      tab.click("Return order 1")
+      tab.click("Too thick")
+      tab.click("Return the stack")
+    }
+    :undo_return => tab.click("Undo return order 1")
+    :check_in => {
+      tab.click("Check in order 1")
+      tab.click("Check in the stack")
+    }
+    :recount => {
+      tab.type("Rings in the bin, reserved or not", "5")
+      tab.click("Save the count")
+    }
+    :remove => {
+      tab.click("Remove from the list")
+      tab.click("Remove")
+    }
+  }
+}
+
+// Leaves order 1 with the same status, and the bin of 25 µm with the same count.
+fn change_and_change_back(keeper: TestClient) {
+  if keeper.send(Server.tickets.one(1)).status is :filled {
+    keeper.send(Server.bench.send_back(1, :damaged, ""))
+    keeper.send(Server.bench.undo_return(1))
+  } else {
+    keeper.send(Server.bench.undo_return(1))
+    keeper.send(Server.bench.send_back(1, :damaged, ""))
+  }
+
+  keeper.send(Server.stock.recount(25, Seen.of(7), 5))
+  keeper.send(Server.stock.receive(25, 2))
+}
+
+test "a late decision is saved only if nothing has happened since it was made" with test_tabs {
+  play(() => {
+    ((kim, ann), admin) = (with_filled_order(), signed_in("admin"))
+    (decision, is_overtaken) = (each(Decision.all), each(true, false))
+    if decision is :undo_return | :check_in { ann.send(Server.bench.send_back(1, :not_needed, "")) }
+    tab = kim.open_tab(if decision is :recount | :remove { "/stock/25" } else { "/orders/1" })
+    tab.set_network(:late_request(1s))
+    press(tab, decision)
+    if is_overtaken { change_and_change_back(admin) }
+
+    before = (counts(admin), admin.send(Server.tickets.one(1)))
+    wait(10s)
+    expect ((counts(admin), admin.send(Server.tickets.one(1))) == before) == is_overtaken
   })
 }
