@@ -37,6 +37,7 @@ The brief is silent on these. Each says what the app does today.
 - A lens's name is free text, and may be on several orders.
 - The list of orders is searched by lens, assembler or number. A search of over 200 characters is refused.
 - A stack is returned whole, with a reason, at any time after it's filled. Until it's checked in, the return can be undone, up to ten times for one order. A keeper can do either for an assembler.
+- A return, an undo, a check-in, a recount or a removal is refused if its order or its bin has moved since the person saw it, even if it has moved back. They can then press again.
 - A thickness is *out* with no free rings, *low* once its free rings are down to its warning, and *going fast* if fewer are free than were handed out in the last seven days. A ring that came back still counts as handed out.
 - A count can't go below what's reserved, and a thickness can't be removed while any is. The keeper cancels those orders first, and the thickness's page lists them.
 - Removing a thickness writes off its rings. If a sound ring of it is checked in later, it's listed again, with its warning at 0. If the list or a bin is too full for that, the whole check-in is refused until the keeper makes room.

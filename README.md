@@ -35,7 +35,7 @@ The proofs take Stet's store and its sign-in on trust. Apart from the preview's,
 Those are about this program's changes. On rows that were saved earlier, a new release checks just the reserved rings, the counts and the "left" figures.
 
 **Doing what was asked:**
-- Canceling, filling, sending back and undoing a return are refused exactly when the person may not do that, the order isn't at that stage, or it's an undo and the order has over 20 steps. Listing a thickness is refused only if it's listed or the list is full, and a delivery only if its bin is missing or would overflow.
+- Canceling, filling, sending back and undoing a return are refused exactly when the person may not do that, the order isn't at that stage or has moved since they saw it, or it's an undo and the order has over 20 steps. A check-in is never saved if the order has moved since the keeper saw it. Listing a thickness is refused only if it's listed or the list is full, and a delivery only if its bin is missing or would overflow.
 - An order is for the lens and the numbers that were sent. A step is saved on the order that was named, with the note, reason or scrapped rings that were sent. A new bin, a delivery or a recount leaves the count that it should, and changes no other bin.
 
 **Who sees what:**

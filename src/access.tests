@@ -65,7 +65,7 @@ test "an assembler can't tell who has ordered" with scenarios {
 
     // The test can't make up this call's arguments.
     for outsider in [bo, anonymous()] {
-      _ = outsider.post_call(Server.stock.remove(50, Seen.of(7)))
+      _ = outsider.post_call(Server.stock.remove(50, Seen.of(3)))
     }
   })
 }
@@ -77,8 +77,8 @@ test "an assembler can't tell why another has returned a stack, or what they wro
     _ = worlds.secretly_either(
       owner: ann,
       outsiders: [bo, anonymous()],
-      () => ann.post_call(Server.bench.send_back(1, :damaged, "I dropped it")),
-      () => ann.post_call(Server.bench.send_back(1, :too_thin, "Soft at infinity")),
+      () => ann.post_call(Server.bench.send_back(1, Seen.of(1), :damaged, "I dropped it")),
+      () => ann.post_call(Server.bench.send_back(1, Seen.of(1), :too_thin, "Soft at infinity")),
     )
   })
 }
@@ -90,7 +90,7 @@ test "an assembler can't tell that another has returned a stack" with scenarios 
     _ = worlds.secretly(
       owner: ann,
       outsiders: [bo, anonymous()],
-      () => ann.post_call(Server.bench.send_back(1, :damaged, "I dropped it")),
+      () => ann.post_call(Server.bench.send_back(1, Seen.of(1), :damaged, "I dropped it")),
     )
   })
 }
@@ -147,7 +147,7 @@ fn set_up_users(name: Str) -> Customer {
 fn place_orders(user: TestClient, keeper: TestClient, name: Str) {
   numbers = List.filled_by(3, _ => user.send(Server.bench.order("{name}'s lens", 150, 0)).number)
   for number in numbers[1..] { keeper.send(Server.parts_room.fill(number)) }
-  user.send(Server.bench.send_back(numbers[1], :damaged, "{name}'s note"))
-  user.send(Server.bench.undo_return(numbers[1]))
-  user.send(Server.bench.send_back(numbers[2], :damaged, "{name}'s note"))
+  user.send(Server.bench.send_back(numbers[1], Seen.of(1), :damaged, "{name}'s note"))
+  user.send(Server.bench.undo_return(numbers[1], Seen.of(2)))
+  user.send(Server.bench.send_back(numbers[2], Seen.of(1), :damaged, "{name}'s note"))
 }

@@ -1,4 +1,5 @@
 // What an assembler does at their bench: try a spacing, order it, and follow the order.
+import calls { Seen }
 import server/backend { Tx, User }
 import ../share/stacks { Spacing, Stack, Target, Tolerance, max_tolerance }
 import ./choosing { Supply, can_make }
@@ -58,8 +59,8 @@ export mutation order(
   Ticket(db, user, number, db.order(user, number))
 }
 
-// An order's request never changes, and a step is refused once the order has moved on. So its
-// number says all that the person saw.
+// An order doesn't change while it waits, and never waits again. So its number says all that the
+// person saw.
 export mutation cancel(user: User, edit db: State, edit tx: Tx, number: Int, note: Note) {
   claim succeeds == (old db).allows(user, number, :cancel)
   claim if succeeds { db.has_stepped(old db, number, :cancel, Remarks { note }) }
@@ -72,22 +73,31 @@ export mutation send_back(
   edit db: State,
   edit tx: Tx,
   number: Int,
+  steps: Seen<Int>,
   complaint: Complaint,
   note: Note,
 ) {
-  claim succeeds == (old db).allows(user, number, :send_back)
+  claim succeeds
+    == ((old db).allows(user, number, :send_back) and (old db).is_as_seen(number, steps))
   claim if succeeds {
     db.has_stepped(old db, number, :send_back, Remarks { note, complaint })
   }
 
-  db.send_back(user, tx, number, complaint, note)
+  db.send_back(user, tx, number, steps, complaint, note)
 }
 
-export mutation undo_return(user: User, edit db: State, edit tx: Tx, number: Int) {
-  claim succeeds == (old db).allows(user, number, :undo_return)
+export mutation undo_return(
+  user: User,
+  edit db: State,
+  edit tx: Tx,
+  number: Int,
+  steps: Seen<Int>,
+) {
+  claim succeeds
+    == ((old db).allows(user, number, :undo_return) and (old db).is_as_seen(number, steps))
   claim if succeeds { db.has_stepped(old db, number, :undo_return, Remarks {}) }
 
-  db.undo_return(user, tx, number)
+  db.undo_return(user, tx, number, steps)
 }
 
 export query recent(user: User, db: State) -> List<Ticket> {

@@ -4,7 +4,7 @@ import test_tabs { BrowserTab, css }
 import server/scenarios { TestClient, anonymous, becomes_true, kill, start, wait }
 import ./account { joined }
 import ./main { play }
-import ./stock { stocked }
+import ./stock { seen_bin, stocked }
 
 with scenarios
 
@@ -100,9 +100,9 @@ test "reserved rings can't be counted away or removed from the list" {
     (kim, ann) = (stocked([(50, 9)]), joined("Ann"))
     _ = ann.send(exactly(100))
     refusal = "Waiting orders hold 2 of these rings. Fill or cancel those orders first."
-    expect kim.send(Server.stock.recount(50, Seen.of(9), 1)) fails e and e.message == refusal
-    expect kim.send(Server.stock.remove(50, Seen.of(9))) fails e and e.message == refusal
-    kim.send(Server.stock.recount(50, Seen.of(9), 2))
+    expect kim.send(Server.stock.recount(50, seen_bin(kim, 50), 1)) fails e and e.message == refusal
+    expect kim.send(Server.stock.remove(50, seen_bin(kim, 50))) fails e and e.message == refusal
+    kim.send(Server.stock.recount(50, seen_bin(kim, 50), 2))
     expect counts(kim) == [(50, 2, 2)]
   })
 }

@@ -1,3 +1,4 @@
+import calls { Seen }
 import tasks
 import test_tabs { BrowserTab, css }
 import server/backend { fake_user }
@@ -47,8 +48,8 @@ test "an order's page has its stack and each of its steps" with test_tabs {
   play(() => {
     (kim, ann) = with_filled_order()
     wait(1h)
-    ann.send(Server.bench.send_back(1, :too_thin, "Soft at infinity"))
-    kim.send(Server.parts_room.check_in(1, [100, 25]))
+    ann.send(Server.bench.send_back(1, Seen.of(1), :too_thin, "Soft at infinity"))
+    kim.send(Server.parts_room.check_in(1, Seen.of(2), [100, 25]))
     tab = ann.open_tab("/")
     tab.click("L-1")
     expect tab.texts(css(".ring text")) == ["25 µm", "25 µm", "100 µm"]
@@ -70,7 +71,7 @@ test "a stack that didn't suit is ordered again from its own numbers" with test_
   play(() => {
     (kim, ann) = (stocked([(25, 9), (100, 9)]), joined("Ann"))
     kim.send(Server.parts_room.fill(ann.send(Server.bench.order("A&B #7", 151, 2)).number))
-    ann.send(Server.bench.send_back(1, :too_thick, ""))
+    ann.send(Server.bench.send_back(1, Seen.of(1), :too_thick, ""))
     tab = ann.open_tab("/")
     tab.click("Order again for A&B #7")
     expect ["Lens", "Spacing", "Tolerance"].map(field => tab.value(field)) == ["A&B #7", "151", "2"]
@@ -87,7 +88,7 @@ test "the bench keeps an old order in sight while it's open, and when it has jus
     (kim, ann) = (stocked([(50, 99)]), joined("Ann"))
     for number in 1..=8 { _ = ann.send(exactly(50, "L-{number}")) }
     kim.send(Server.parts_room.fill(2))
-    ann.send(Server.bench.send_back(2, :damaged, ""))
+    ann.send(Server.bench.send_back(2, Seen.of(1), :damaged, ""))
     for number in 3..=8 { kim.send(Server.parts_room.fill(number)) }
     _ = joined("Bo").send(exactly(50, "Bo's"))
     tab = ann.open_tab("/")

@@ -43,7 +43,7 @@ pub fn State.place_order(edit self, tx: saved_state.Tx, lens: Lens, target: Targ
 }
 
 pub fn State.cancel_order(edit self, user: User, tx: saved_state.Tx, number: Int, note: Note) {
-  rings = @take_step(user, tx, number, :cancel, Remarks { note })
+  rings = @take_step(user, tx, number, :cancel, none, Remarks { note })
   change_reserved(edit @bins, rings, -1)
 }
 
@@ -52,7 +52,7 @@ pub fn State.fill_order(edit self, keeper: User, edit tx: saved_state.Tx, number
     @counts_follow_lines(old self) and @lines_follow_orders(old self)
   }
 
-  rings = @take_step(keeper, tx, number, :fill, Remarks {})
+  rings = @take_step(keeper, tx, number, :fill, none, Remarks {})
   change_reserved(edit @bins, rings, -1)
   @move_each(edit tx, rings, -1, :filled(number))
 }
@@ -63,14 +63,15 @@ pub fn State.send_back(
   user: User,
   tx: saved_state.Tx,
   number: Int,
+  steps: Seen<Int>,
   complaint: Complaint,
   note: Note,
 ) {
-  _ = @take_step(user, tx, number, :send_back, Remarks { note, complaint })
+  _ = @take_step(user, tx, number, :send_back, steps, Remarks { note, complaint })
 }
 
-pub fn State.undo_return(edit self, user: User, tx: saved_state.Tx, number: Int) {
-  _ = @take_step(user, tx, number, :undo_return, Remarks {})
+pub fn State.undo_return(edit self, user: User, tx: saved_state.Tx, number: Int, steps: Seen<Int>) {
+  _ = @take_step(user, tx, number, :undo_return, steps, Remarks {})
 }
 
 // Puts a stack's rings back on the shelf, apart from those that the keeper has scrapped.
@@ -79,6 +80,7 @@ pub fn State.check_in(
   keeper: User,
   edit tx: saved_state.Tx,
   number: Int,
+  steps: Seen<Int>,
   scrapped: [Thickness],
 ) {
   claim if succeeds {
@@ -91,7 +93,7 @@ pub fn State.check_in(
     }
   }
 
-  rings = @take_step(keeper, tx, number, :check_in, Remarks { scrapped })
+  rings = @take_step(keeper, tx, number, :check_in, steps, Remarks { scrapped })
   sound = sound_rings(rings, scrapped)
   list_again(edit @bins, sound)
   @move_each(edit tx, sound, 1, :returned(number))
@@ -118,17 +120,23 @@ fn sound_rings(rings: [Thickness], scrapped: [Thickness]) -> List<Thickness> {
   sound
 }
 
-// Moves an order on, if the user may do that, and returns its rings.
+// Moves an order on, if the user may do that, and returns its rings. An order can be filled or
+// coming back more than once, so a move from there says how many `steps` the person saw. It waits
+// only once.
 fn State.take_step(
   edit self,
   user: User,
   tx: saved_state.Tx,
   number: Int,
   action: Action,
+  steps: Seen<Int>?,
   remarks: Remarks,
 ) -> Stack {
+  proved require action.from is :waiting or steps is not none
+
   var order = @order(user, number)
   if refusal(user, order, action) is some(reason) { fail calls.forbidden(reason) }
+  if steps is some(seen) { seen.check_unchanged(order.steps.size) }
   order.status = action.to
   order.steps.push(Step { action, person_id: tx.user_id, at: tx.now, remarks })
   @orders.put(number, order)
@@ -159,6 +167,11 @@ spec fn has_changed_by(before: Bins, after: Bins, thickness: Thickness, change: 
     (none, none) => change == 0
     else => false
   }
+}
+
+// The order has taken no step since the person saw it.
+pub spec fn State.is_as_seen(self, number: Int, steps: Seen<Int>) -> Bool {
+  @orders.row(number)?.steps.size == steps.value
 }
 
 // One order has taken this step, and no other has changed.

@@ -1,4 +1,5 @@
 // What a keeper does with everyone's orders.
+import calls { Seen }
 import server/backend { Staff, Tx, User }
 import ../share/stacks { Thickness }
 import ./orders { Remarks }
@@ -48,11 +49,13 @@ export mutation check_in(
   edit db: State,
   edit tx: Tx,
   number: Int,
+  steps: Seen<Int>,
   scrapped: List<Thickness>,
 ) {
   claim if succeeds {
-    db.has_stepped(old db, number, :check_in, Remarks { scrapped })
+    (old db).is_as_seen(number, steps)
+      and db.has_stepped(old db, number, :check_in, Remarks { scrapped })
   }
 
-  db.check_in(User.of_staff(keeper), edit tx, number, scrapped)
+  db.check_in(User.of_staff(keeper), edit tx, number, steps, scrapped)
 }

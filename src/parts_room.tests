@@ -5,7 +5,7 @@ import server/scenarios { TestClient, becomes_true, wait }
 import ./account { joined, signed_in }
 import ./bench { cards, counts, exactly }
 import ./main { play }
-import ./stock { history_of, stocked }
+import ./stock { history_of, seen_bin, stocked }
 
 with scenarios
 
@@ -104,6 +104,12 @@ pub fn with_filled_order() -> (TestClient, TestClient) {
   (kim, ann)
 }
 
+// How many steps order 1 has. Until a return is undone, that's 1 if it's filled and 2 if it's
+// coming back.
+fn seen_order(person: TestClient) -> Seen<Int> {
+  Seen.of(person.send(Server.tickets.one(1)).steps.size)
+}
+
 test "a returned stack goes back on the shelf once it's checked in, but not what's scrapped"
     with test_tabs {
   play(() => {
@@ -133,7 +139,7 @@ test "a returned stack goes back on the shelf once it's checked in, but not what
 test "a keeper can scrap no ring, or both rings of one thickness" with test_tabs {
   play(() => {
     (kim, ann) = with_filled_order()
-    ann.send(Server.bench.send_back(1, :damaged, ""))
+    ann.send(Server.bench.send_back(1, Seen.of(1), :damaged, ""))
     room = kim.open_tab("/")
     room.click("Check in order 1")
     scraps_both = each(true, false)
@@ -150,10 +156,10 @@ test "a keeper can scrap no ring, or both rings of one thickness" with test_tabs
 test "a return can be called off, and then can't be checked in" with test_tabs {
   play(() => {
     (kim, ann) = with_filled_order()
-    ann.send(Server.bench.send_back(1, :too_thin, ""))
+    ann.send(Server.bench.send_back(1, Seen.of(1), :too_thin, ""))
     expect kim.send(Server.parts_room.fill(1)) fails e and e.message.contains("on its way back")
     ann.open_tab("/").click("Undo return order 1")
-    expect kim.send(Server.parts_room.check_in(1, [])) fails e
+    expect kim.send(Server.parts_room.check_in(1, Seen.of(2), [])) fails e
       and e.message.contains("its assembler has the rings")
     expect counts(kim) == [(25, 7, 0), (100, 8, 0)]
   })
@@ -163,15 +169,16 @@ test "rings come back just once, and only those that went out" {
   play(() => {
     (kim, ann) = with_filled_order()
     _ = ann.send(exactly(100))
-    expect ann.send(Server.bench.send_back(2, :too_thin, "")) fails e
+    expect ann.send(Server.bench.send_back(2, Seen.of(1), :too_thin, "")) fails e
       and e.message == "This order hasn't been filled yet."
-    ann.send(Server.bench.send_back(1, :too_thin, ""))
-    expect kim.send(Server.parts_room.check_in(1, [100, 100])) fails e
+    ann.send(Server.bench.send_back(1, Seen.of(1), :too_thin, ""))
+    expect kim.send(Server.parts_room.check_in(1, Seen.of(2), [100, 100])) fails e
       and e.message == "That stack has no such ring."
-    kim.send(Server.parts_room.check_in(1, []))
-    expect kim.send(Server.parts_room.check_in(1, [])) fails e
+    kim.send(Server.parts_room.check_in(1, Seen.of(2), []))
+    expect kim.send(Server.parts_room.check_in(1, Seen.of(2), [])) fails e
       and e.message.contains("already been checked in")
-    expect ann.send(Server.bench.send_back(1, :too_thin, "")) fails e and e.kind is :forbidden
+    expect ann.send(Server.bench.send_back(1, Seen.of(1), :too_thin, "")) fails e
+      and e.kind is :forbidden
     expect counts(kim) == [(25, 9, 0), (100, 9, 1)]
   })
 }
@@ -179,10 +186,10 @@ test "rings come back just once, and only those that went out" {
 test "a sound ring puts its thickness back on the list" {
   play(() => {
     (kim, ann) = with_filled_order()
-    kim.send(Server.stock.remove(25, Seen.of(7)))
-    kim.send(Server.stock.remove(100, Seen.of(8)))
-    ann.send(Server.bench.send_back(1, :not_needed, ""))
-    kim.send(Server.parts_room.check_in(1, [100]))
+    kim.send(Server.stock.remove(25, seen_bin(kim, 25)))
+    kim.send(Server.stock.remove(100, seen_bin(kim, 100)))
+    ann.send(Server.bench.send_back(1, Seen.of(1), :not_needed, ""))
+    kim.send(Server.parts_room.check_in(1, Seen.of(2), [100]))
     expect counts(kim) == [(25, 2, 0)]
   })
 }
@@ -190,20 +197,20 @@ test "a sound ring puts its thickness back on the list" {
 test "a check-in that has no room is refused whole, and works once there's room" {
   play(() => {
     (kim, ann) = with_filled_order()
-    ann.send(Server.bench.send_back(1, :not_needed, ""))
-    kim.send(Server.stock.recount(25, Seen.of(7), 999_999))
-    expect kim.send(Server.parts_room.check_in(1, [])) fails e
+    ann.send(Server.bench.send_back(1, Seen.of(1), :not_needed, ""))
+    kim.send(Server.stock.recount(25, seen_bin(kim, 25), 999_999))
+    expect kim.send(Server.parts_room.check_in(1, Seen.of(2), [])) fails e
       and e.message.contains("can't hold over")
     expect counts(kim) == [(25, 999_999, 0), (100, 8, 0)]
 
-    kim.send(Server.stock.remove(25, Seen.of(999_999)))
+    kim.send(Server.stock.remove(25, seen_bin(kim, 25)))
     for thickness in 101..300 { kim.send(Server.stock.add(thickness, 0, 0)) }
-    expect kim.send(Server.parts_room.check_in(1, [])) fails e
+    expect kim.send(Server.parts_room.check_in(1, Seen.of(2), [])) fails e
       and e.message.contains("list is full")
     expect counts(kim)[0] == (100, 8, 0) and ann.send(Server.tickets.one(1)).status is :returning
 
-    kim.send(Server.stock.remove(299, Seen.of(0)))
-    kim.send(Server.parts_room.check_in(1, []))
+    kim.send(Server.stock.remove(299, seen_bin(kim, 299)))
+    kim.send(Server.parts_room.check_in(1, Seen.of(2), []))
     expect counts(kim)[..2] == [(25, 2, 0), (100, 9, 0)]
   })
 }
@@ -211,10 +218,11 @@ test "a check-in that has no room is refused whole, and works once there's room"
 test "an assembler can't return another's stack, or check in their own" {
   play(() => {
     ((_, ann), bo) = (with_filled_order(), joined("Bo"))
-    expect bo.send(Server.bench.send_back(1, :damaged, "")) fails e and e.kind is :not_found
-    ann.send(Server.bench.send_back(1, :damaged, ""))
-    expect bo.send(Server.bench.undo_return(1)) fails e and e.kind is :not_found
-    expect ann.send(Server.parts_room.check_in(1, [])) fails e and e.kind is :forbidden
+    expect bo.send(Server.bench.send_back(1, Seen.of(1), :damaged, "")) fails e
+      and e.kind is :not_found
+    ann.send(Server.bench.send_back(1, Seen.of(1), :damaged, ""))
+    expect bo.send(Server.bench.undo_return(1, Seen.of(2))) fails e and e.kind is :not_found
+    expect ann.send(Server.parts_room.check_in(1, Seen.of(2), [])) fails e and e.kind is :forbidden
     expect ann.send(Server.tickets.one(1)).actions == [:undo_return]
   })
 }
@@ -222,11 +230,11 @@ test "an assembler can't return another's stack, or check in their own" {
 test "a return is either checked in or called off, if both come at once" {
   play(() => {
     (kim, ann) = with_filled_order()
-    ann.send(Server.bench.send_back(1, :too_thin, ""))
+    ann.send(Server.bench.send_back(1, Seen.of(1), :too_thin, ""))
     simulate(only: [], () => {
       statuses = tasks.map_index(2, i => match i {
-        0 => kim.post_call(Server.parts_room.check_in(1, [])).status()
-        else => ann.post_call(Server.bench.undo_return(1)).status()
+        0 => kim.post_call(Server.parts_room.check_in(1, Seen.of(2), [])).status()
+        else => ann.post_call(Server.bench.undo_return(1, Seen.of(2))).status()
       })
 
       expect statuses.sorted() == [200, 403]
@@ -241,17 +249,18 @@ test "a return can be called off ten times, and the stack can still be returned 
   play(() => {
     (kim, ann) = with_filled_order()
     for _ in 0..10 {
-      ann.send(Server.bench.send_back(1, :too_thin, ""))
-      ann.send(Server.bench.undo_return(1))
+      ann.send(Server.bench.send_back(1, seen_order(ann), :too_thin, ""))
+      ann.send(Server.bench.undo_return(1, seen_order(ann)))
     }
 
-    ann.send(Server.bench.send_back(1, :too_thin, ""))
+    ann.send(Server.bench.send_back(1, seen_order(ann), :too_thin, ""))
     for person in [copy ann, copy kim] {
-      expect person.send(Server.bench.undo_return(1)) fails e and e.message.contains("ten times")
+      expect person.send(Server.bench.undo_return(1, seen_order(ann))) fails e
+        and e.message.contains("ten times")
     }
 
     expect ann.send(Server.tickets.one(1)).actions.is_empty()
-    kim.send(Server.parts_room.check_in(1, []))
+    kim.send(Server.parts_room.check_in(1, seen_order(kim), []))
     expect counts(kim) == [(25, 9, 0), (100, 9, 0)]
   })
 }
@@ -261,16 +270,17 @@ test "a return can be called off ten times, and the stack can still be returned 
 test "a keeper who has read one return doesn't check in a later one unawares" with test_tabs {
   play(() => {
     (kim, ann) = with_filled_order()
-    ann.send(Server.bench.send_back(1, :not_needed, "Never fitted"))
+    ann.send(Server.bench.send_back(1, seen_order(ann), :not_needed, "Never fitted"))
     room = kim.open_tab("/orders/1")
     room.click("Check in order 1")
-    ann.send(Server.bench.undo_return(1))
-    ann.send(Server.bench.send_back(1, :damaged, "I bent all three"))
+    ann.send(Server.bench.undo_return(1, seen_order(ann)))
+    ann.send(Server.bench.send_back(1, seen_order(ann), :damaged, "I bent all three"))
     wait(5s)
     room.click("Check in the stack")
     expect counts(kim) == [(25, 7, 0), (100, 8, 0)]
 
     // They've been told, and can now decide again.
+    expect room.has_text(css("dialog"), "Ann: Damaged. “I bent all three”")
     room.click("Scrap ring 1, 100 µm")
     room.click("Check in the stack")
     expect counts(kim) == [(25, 9, 0), (100, 8, 0)]
@@ -306,14 +316,14 @@ fn press(tab: BrowserTab, decision: Decision) {
 // Leaves order 1 with the same status, and the bin of 25 µm with the same count.
 fn change_and_change_back(keeper: TestClient) {
   if keeper.send(Server.tickets.one(1)).status is :filled {
-    keeper.send(Server.bench.send_back(1, :damaged, ""))
-    keeper.send(Server.bench.undo_return(1))
+    keeper.send(Server.bench.send_back(1, seen_order(keeper), :damaged, ""))
+    keeper.send(Server.bench.undo_return(1, seen_order(keeper)))
   } else {
-    keeper.send(Server.bench.undo_return(1))
-    keeper.send(Server.bench.send_back(1, :damaged, ""))
+    keeper.send(Server.bench.undo_return(1, seen_order(keeper)))
+    keeper.send(Server.bench.send_back(1, seen_order(keeper), :damaged, ""))
   }
 
-  keeper.send(Server.stock.recount(25, Seen.of(7), 5))
+  keeper.send(Server.stock.recount(25, seen_bin(keeper, 25), 5))
   keeper.send(Server.stock.receive(25, 2))
 }
 
@@ -321,7 +331,10 @@ test "a late decision is saved only if nothing has happened since it was made" w
   play(() => {
     ((kim, ann), admin) = (with_filled_order(), signed_in("admin"))
     (decision, is_overtaken) = (each(Decision.all), each(true, false))
-    if decision is :undo_return | :check_in { ann.send(Server.bench.send_back(1, :not_needed, "")) }
+    if decision is :undo_return | :check_in {
+      ann.send(Server.bench.send_back(1, Seen.of(1), :not_needed, ""))
+    }
+
     tab = kim.open_tab(if decision is :recount | :remove { "/stock/25" } else { "/orders/1" })
     tab.set_network(:late_request(1s))
     press(tab, decision)
@@ -330,5 +343,20 @@ test "a late decision is saved only if nothing has happened since it was made" w
     before = (counts(admin), admin.send(Server.tickets.one(1)))
     wait(10s)
     expect ((counts(admin), admin.send(Server.tickets.one(1))) == before) == is_overtaken
+  })
+}
+
+test "people who watch an order move don't have to press twice for its next step" with test_tabs {
+  play(() => {
+    (kim, ann) = (stocked([(50, 9)]), joined("Ann"))
+    _ = ann.send(exactly(50))
+    (room, bench) = (kim.open_tab(each("/parts-room", "/orders/1")), ann.open_tab("/"))
+    room.click("Fill order 1")
+    wait(5s)
+    press(bench, :send_back)
+    wait(5s)
+    expect ann.send(Server.tickets.one(1)).status is :returning
+    press(room, :check_in)
+    expect counts(kim) == [(50, 9, 0)]
   })
 }

@@ -1,5 +1,6 @@
 // Proves that what an assembler is told doesn't depend on anyone else's orders. Each function makes
 // one call on two States that differ only in those, and compares the outcomes. Nothing runs this.
+import calls { Seen }
 import extra/data_table { Query }
 import server/backend { Tx, User }
 import ../share/stacks { Target }
@@ -44,14 +45,15 @@ pub fn preview_keeps_secrets(user: User, db: State, other: State, target: Target
   proof_only(if db.differs_in_secrets(other, user) { identical(first, second) })
 }
 
-pub type BenchStep = cancel(Note) | send_back(Complaint, Note) | undo_return
+pub type BenchStep = cancel(Note) | send_back(Seen<Int>, Complaint, Note) | undo_return(Seen<Int>)
 
 fn try_step(user: User, take db: State, edit tx: Tx, number: Int, step: BenchStep) {
   // allow(lost-edit): Only the outcome is compared.
   match step {
     :cancel(note) => bench.cancel(user, edit db, edit tx, number, note)
-    :send_back(complaint, note) => bench.send_back(user, edit db, edit tx, number, complaint, note)
-    :undo_return => bench.undo_return(user, edit db, edit tx, number)
+    :send_back(steps, complaint, note) =>
+      bench.send_back(user, edit db, edit tx, number, steps, complaint, note)
+    :undo_return(steps) => bench.undo_return(user, edit db, edit tx, number, steps)
   }
 }
 

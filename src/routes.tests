@@ -8,7 +8,7 @@ import ./account { joined }
 import ./choosing { Supply, slowly_chosen }
 import ./main { play }
 import ./orders { Status }
-import ./stock { stocked }
+import ./stock { seen_bin, stocked }
 
 // With so few values, steps often meet at one order or one bin.
 type Person = kim | ann | bo
@@ -37,7 +37,7 @@ type Deed =
 type Turn = by_keeper(Deed) | by(Person, Deed) | restart
 type Turns = List<Turn> where it.size <= 20
 
-data ModelOrder { owner: Person, rings: List<Thickness>, status: Status = :waiting }
+data ModelOrder { owner: Person, rings: List<Thickness>, status: Status = :waiting, steps: Int = 0 }
 data Model { shelf: Map<Thickness, Int>, orders: List<ModelOrder> = [] }
 
 fn Model.rings_in(self, thickness: Thickness, statuses: [Status]) -> Int {
@@ -82,6 +82,7 @@ fn Model.move(edit self, person: Person, number: Number, from: Status, to: Statu
   order = @orders.get(number - 1) else return false
   if order.status != from or (person != :kim and person != order.owner) { return false }
   @orders[number - 1].status = to
+  @orders[number - 1].steps += 1
   true
 }
 
@@ -106,28 +107,39 @@ fn Model.count(edit self, ring: Ring, rings: Int) -> Bool {
 }
 
 // Returns the status of the server's reply.
-fn Model.send(self, client: TestClient, deed: Deed) -> Int {
+fn Model.send(self, client: TestClient, kim: TestClient, deed: Deed) -> Int {
   reply = match deed {
     :order(a, b, tolerance) =>
       client.post_call(Server.bench.order("L-1", spacing_of(a, b), tolerance))
     :cancel(number) => client.post_call(Server.bench.cancel(number, ""))
     :fill(number) => client.post_call(Server.parts_room.fill(number))
-    :send_back(number) => client.post_call(Server.bench.send_back(number, :damaged, ""))
-    :undo_return(number) => client.post_call(Server.bench.undo_return(number))
+    :send_back(number) =>
+      client.post_call(Server.bench.send_back(number, @seen_order(number), :damaged, ""))
+    :undo_return(number) => client.post_call(Server.bench.undo_return(number, @seen_order(number)))
     :check_in(number, scrapped) => client.post_call(
-      Server.parts_room.check_in(number, [scrapped].filter_map(ring => ring?.thickness))
+      Server.parts_room.check_in(
+        number,
+        @seen_order(number),
+        [scrapped].filter_map(ring => ring?.thickness),
+      )
     )
     :list(ring, rings) => client.post_call(Server.stock.add(ring.thickness, rings, 0))
     :receive(ring, rings) => client.post_call(Server.stock.receive(ring.thickness, rings + 1))
     :recount(ring, rings) =>
-      client.post_call(Server.stock.recount(ring.thickness, @seen(ring), rings))
-    :remove(ring) => client.post_call(Server.stock.remove(ring.thickness, @seen(ring)))
+      client.post_call(Server.stock.recount(ring.thickness, @seen_ring(kim, ring), rings))
+    :remove(ring) => client.post_call(Server.stock.remove(ring.thickness, @seen_ring(kim, ring)))
   }
 
   reply.status()
 }
 
-fn Model.seen(self, ring: Ring) -> Seen<Int> { Seen.of(@shelf.get(ring.thickness) else 0) }
+fn Model.seen_order(self, number: Number) -> Seen<Int> {
+  Seen.of(@orders.get(number - 1)?.steps else 0)
+}
+
+fn Model.seen_ring(self, kim: TestClient, ring: Ring) -> Seen<Int> {
+  if @shelf.has(ring.thickness) { seen_bin(kim, ring.thickness) } else { Seen.of(0) }
+}
 
 fn Model.numbers(self, is_wanted: fn(ModelOrder) -> Bool) -> List<Int> {
   List.filled_by(@orders.size, i => i + 1).filter(number => is_wanted(@orders[number - 1]))
@@ -198,7 +210,7 @@ test "the server agrees with a plain model" (turns: Turns) with scenarios {
         }
       }
 
-      status = model.send(clients[Int(person)], deed)
+      status = model.send(clients[Int(person)], clients[Int(Person.kim)], deed)
       expect if model.apply(person, deed) { status == 200 } else { 400 <= status < 500 }
       model.expect_same_stock(clients[Int(Person.kim)])
     }

@@ -5,7 +5,7 @@ part ordering
 part rules
 part shelf
 
-import calls
+import calls { Seen }
 import server/backend { Staff, User }
 import server/members
 import server/saved_state

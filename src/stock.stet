@@ -15,6 +15,7 @@ pub data StockLine {
   on_shelf: Int,
   warn_at: Count,
   used: Int,  // Rings handed out in the last week.
+  revision: Int,
 }
 
 pub StockLine is fields.Fields
@@ -34,7 +35,13 @@ fn StockLine.new(db: State, thickness: Thickness, now: Moment) -> StockLine {
     on_shelf,
     warn_at,
     used,
+    revision: revision_of(db, thickness),
   }
+}
+
+// This goes up whenever rings come or go, even if the count ends up where it was.
+fn revision_of(db: State, thickness: Thickness) -> Int {
+  db.movements.count_by(it => it.thickness, thickness)
 }
 
 fn all_lines(db: State, now: Moment) -> List<StockLine> {
@@ -122,7 +129,7 @@ export mutation recount(
   edit db: State,
   edit tx: Tx,
   thickness: Thickness,
-  on_shelf: Seen<Int>,
+  revision: Seen<Int>,
   counted: Count,
 ) {
   claim if succeeds {
@@ -130,7 +137,7 @@ export mutation recount(
   }
 
   bin = db.listed_bin(thickness)
-  on_shelf.check_unchanged(bin.on_shelf)
+  revision.check_unchanged(revision_of(db, thickness))
   db.move_rings(edit tx, thickness, counted - bin.on_shelf, :counted)
 }
 
@@ -152,10 +159,10 @@ export mutation remove(
   edit db: State,
   edit tx: Tx,
   thickness: Thickness,
-  on_shelf: Seen<Int>,
+  revision: Seen<Int>,
 ) {
   bin = db.listed_bin(thickness)
-  on_shelf.check_unchanged(bin.on_shelf)
+  revision.check_unchanged(revision_of(db, thickness))
   db.move_rings(edit tx, thickness, -bin.on_shelf, :unlisted)
   db.bins.remove(thickness)
 }

@@ -16,6 +16,11 @@ pub fn stocked(bins: [(Thickness, Count)]) -> TestClient {
   kim
 }
 
+// What a recount or a removal sends, from a screen that's up to date.
+pub fn seen_bin(keeper: TestClient, thickness: Thickness) -> Seen<Int> {
+  Seen.of(keeper.send(Server.stock.one(thickness)).revision)
+}
+
 fn add_by_form(tab: BrowserTab, thickness: Str, rings: Str) {
   tab.type("New thickness", thickness)
   tab.type("Rings on the shelf", rings)
@@ -65,9 +70,9 @@ test "an assembler can't see or change the stock" {
     expect ann.send(Server.stock.one(50)) fails e and e.kind is :forbidden
     expect ann.send(Server.stock.history(50, none)) fails e and e.kind is :forbidden
     expect ann.send(Server.stock.receive(50, 1)) fails e and e.kind is :forbidden
-    expect ann.send(Server.stock.recount(50, Seen.of(5), 1)) fails e and e.kind is :forbidden
+    expect ann.send(Server.stock.recount(50, Seen.of(1), 1)) fails e and e.kind is :forbidden
     expect ann.send(Server.stock.set_warning(50, Edit.of(0, 1))) fails e and e.kind is :forbidden
-    expect ann.send(Server.stock.remove(50, Seen.of(5))) fails e and e.kind is :forbidden
+    expect ann.send(Server.stock.remove(50, Seen.of(1))) fails e and e.kind is :forbidden
   })
 }
 
@@ -114,10 +119,10 @@ test "a delivery is added once, even if its reply is lost" with test_tabs {
 test "a recount or a removal doesn't undo a delivery that the keeper hadn't seen" {
   play(() => {
     kim = stocked([(50, 2)])
+    seen = seen_bin(kim, 50)
     signed_in("admin").send(Server.stock.receive(50, 40))
-    expect kim.send(Server.stock.recount(50, Seen.of(2), 3)) fails e
-      and e.code == "changed_elsewhere"
-    expect kim.send(Server.stock.remove(50, Seen.of(2))) fails e and e.code == "changed_elsewhere"
+    expect kim.send(Server.stock.recount(50, seen, 3)) fails e and e.code == "changed_elsewhere"
+    expect kim.send(Server.stock.remove(50, seen)) fails e and e.code == "changed_elsewhere"
     expect kim.send(Server.stock.one(50)).on_shelf == 42
   })
 }

@@ -60,12 +60,12 @@ view DeliveryForm(thickness: Thickness) {
 }
 
 view RecountForm(line: StockLine) {
-  live on_shelf = calls.deciding_on(line.on_shelf)
+  live revision = calls.deciding_on(line.revision)
 
   <form
     class="card"
     on.submit={
-      await Server.stock.recount(line.thickness, @on_shelf.seen, form)
+      await Server.stock.recount(line.thickness, @revision.seen, form)
       form.reset()
       toasts.show("The count is saved.", kind: :success)
     }
@@ -95,7 +95,7 @@ view WarningForm(line: StockLine) {
 }
 
 view RemoveButton(line: StockLine) {
-  live on_shelf = calls.deciding_on(line.on_shelf)
+  live revision = calls.deciding_on(line.revision)
 
   <button
     class="ghost"
@@ -103,7 +103,7 @@ view RemoveButton(line: StockLine) {
       question = "Stop stocking {microns(line.thickness)}?"
       detail = "This writes off the {line.on_shelf.with_noun("ring", "rings")} on the shelf."
       if await dialog.confirm(question, detail, accept: "Remove", is_destructive: true) {
-        await Server.stock.remove(line.thickness, @on_shelf.seen)
+        await Server.stock.remove(line.thickness, @revision.seen)
         router.push("/stock")
       }
     }

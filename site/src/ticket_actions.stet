@@ -1,4 +1,5 @@
 // The buttons that move an order on, and the questions that they ask first.
+import calls { Seen }
 import widgets/dialog
 import widgets/toasts
 import ../../share/stacks { microns }
@@ -7,6 +8,7 @@ import ../../src/orders { Action, Complaint }
 import ../../src/parts_room
 import ../../src/tickets { Ticket }
 import ./layout { Field }
+import ./ticket_views { LatestRemarks }
 
 pub view TicketActions(ticket: Ticket) {
   var asking: Action? = none
@@ -18,7 +20,7 @@ pub view TicketActions(ticket: Ticket) {
         await Server.parts_room.fill(ticket.number)
         toasts.show(done, kind: :success)
       }
-      :undo_return => await Server.bench.undo_return(ticket.number)
+      :undo_return => await Server.bench.undo_return(ticket.number, Seen.of(ticket.steps.size))
       :cancel | :send_back | :check_in => @asking = action
     }
   }
@@ -71,9 +73,11 @@ view CancelForm(ticket: Ticket, on.close) {
 }
 
 view ReturnForm(ticket: Ticket, on.close) {
+  live steps = calls.deciding_on(ticket.steps.size)
+
   <form
     on.submit={
-      await Server.bench.send_back(ticket.number, form)
+      await Server.bench.send_back(ticket.number, @steps.seen, form)
       on.close()
     }
   >
@@ -95,14 +99,18 @@ view ReturnForm(ticket: Ticket, on.close) {
   </form>
 }
 
+// This shows why the stack came back, so it has all that the keeper decides on.
 view CheckInForm(ticket: Ticket, on.close) {
+  live steps = calls.deciding_on(ticket.steps.size)
+
   <form
     on.submit={
-      await Server.parts_room.check_in(ticket.number, form)
+      await Server.parts_room.check_in(ticket.number, @steps.seen, form)
       on.close()
     }
   >
     <h2>"Check in the stack for {ticket.lens}"</h2>
+    <LatestRemarks ticket={ticket}/>
     <fieldset>
       <legend>
         "Tick any ring that's bent, scratched or missing. The rest go back on the shelf."

@@ -53,10 +53,14 @@ pub view TicketCard(ticket: Ticket) {
         <TicketActions ticket={ticket}/>
       </div>
     </div>
-    if ticket.steps.last() is some(step) and remarks_text(step.remarks) is some(remarks) {
-      <p class="note">"{step.person}: {remarks}"</p>
-    }
+    <LatestRemarks ticket={ticket}/>
   </li>
+}
+
+pub view LatestRemarks(ticket: Ticket) {
+  if ticket.steps.last() is some(step) and remarks_text(step.remarks) is some(remarks) {
+    <p class="note">"{step.person}: {remarks}"</p>
+  }
 }
 
 pub view ReorderLink(ticket: Ticket) {
