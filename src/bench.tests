@@ -193,6 +193,21 @@ test "if nothing fits, the form offers the nearest stack but doesn't order it" w
   })
 }
 
+test "a tolerance that was allowed for one lens isn't used for the next" with test_tabs {
+  play(() => {
+    _ = stocked([(50, 9), (155, 9)])
+    tab = joined("Ann").open_tab("/")
+    fill_in(tab, "L-1", "107", "2")
+    tab.click("Allow ± 7 µm")
+    tab.click("Reserve the stack")
+    wait(1s)
+    tab.type("Lens", "L-2")
+    tab.type("Spacing", "150")
+    tab.click("Reserve the stack")
+    expect cards(tab).first() == "L-2 | Waiting | 50 50 50 | 150 µm, exact"
+  })
+}
+
 test "a mistake in the form is explained, and what was typed stays" with test_tabs {
   play(() => {
     kim = stocked([(50, 9)])
