@@ -208,6 +208,33 @@ test "a tolerance that was allowed for one lens isn't used for the next" with te
   })
 }
 
+type FormEdit = allow | type_spacing | type_tolerance
+
+test "after any edits, the next lens starts with the tolerance that was last typed" with test_tabs {
+  play(() => {
+    _ = stocked([(50, 9)])
+    tab = joined("Ann").open_tab(each("/bench", "/bench?lens=L-1&spacing=107&tolerance=2"))
+    fill_in(tab, "L-1", "107", "2")
+    var spacing = 107, typed = 2
+    for edit_made in [each(FormEdit.all), each(FormEdit.all), :allow] {
+      match edit_made {
+        :allow => if tab.is_visible(css(".no-fit")) { tab.click(css(".no-fit button")) }
+        :type_spacing => {
+          spacing += 1
+          tab.type("Spacing", "{spacing}")
+        }
+        :type_tolerance => {
+          typed += 3
+          tab.type("Tolerance", "{typed}")
+        }
+      }
+    }
+
+    tab.click("Reserve the stack")
+    expect cards(tab).size == 1 and tab.value("Tolerance") == "{typed}"
+  })
+}
+
 test "a mistake in the form is explained, and what was typed stays" with test_tabs {
   play(() => {
     kim = stocked([(50, 9)])
