@@ -31,7 +31,7 @@ The brief is silent on these. Each says what the app does today.
 
 ## Other rules that a user would notice
 - A thickness is from 1 to 10,000 µm, a spacing from 1 to 40,000 and a tolerance from 0 to 10,000. The list takes 200 thicknesses, which keeps the search quick, and a bin takes 1,000,000 rings.
-- The tolerance applies both ways, and the form starts it at 5 µm. A spacing that's smaller than its tolerance still gets a ring.
+- The tolerance applies both ways, and the form starts it at 5 µm. After an order the form keeps the one that was typed, or that Order again filled in, but not a looser one from the Allow button. A spacing that's smaller than its tolerance still gets a ring.
 - The preview reserves nothing. If the stock changes first, the order gets the best stack of what's free then.
 - An order keeps its rings until it's filled or canceled. It doesn't expire, and isn't chosen again after a delivery.
 - A lens's name is free text, and may be on several orders.

@@ -12,14 +12,23 @@ pub view OrderForm(first_lens: Str, first_spacing: Spacing?, first_tolerance: To
   var lens = Text(first_lens)
   var spacing = first_spacing
   var tolerance: Tolerance? = first_tolerance
+  var before_loosening: Tolerance? = none
 
-  // The tolerance stays, since the next lens is usually of the same kind.
+  fn loosen(looser: Tolerance) {
+    if @before_loosening is none { @before_loosening = @tolerance }
+    @tolerance = looser
+  }
+
+  // The tolerance that was typed stays, since the next lens is usually of the same kind. A looser
+  // one was only allowed for this lens.
   fn place(lens: Lens, spacing: Spacing, tolerance: Tolerance) {
     ticket = await Server.bench.order(lens, spacing, tolerance)
     toasts.show("Order {ticket.number} has {rings_text(ticket.rings)} reserved.", kind: :success)
     @lens = ""
     @spacing = none
-    if first_spacing is not none { router.replace("/bench?tolerance={tolerance}") }
+    typed = @before_loosening else tolerance
+    (@tolerance, @before_loosening) = (typed, none)
+    if first_spacing is not none { router.replace("/bench?tolerance={typed}") }
     Window.focus("lens")
   }
 
@@ -36,11 +45,11 @@ pub view OrderForm(first_lens: Str, first_spacing: Spacing?, first_tolerance: To
     />
     <div class="pair">
       <NumberField label="Spacing" unit="µm" name="spacing" value={edit @spacing}/>
-      <NumberField label="Tolerance" unit="µm either way" name="tolerance" value={edit @tolerance}/>
+      <NumberField label="Tolerance" unit="µm either way" name="tolerance" value={edit @tolerance} on.input={@before_loosening = none}/>
     </div>
     <div class="preview" role="status">
       if @spacing is some(spacing) and @tolerance is some(tolerance) {
-        <Preview target={Target { spacing, tolerance }} on.loosen={@tolerance = value}/>
+        <Preview target={Target { spacing, tolerance }} on.loosen={loosen(value)}/>
       } else {
         <p class="hint">
           <Icon name={icons.ruler}/>"Enter a spacing and a tolerance to see the stack."
