@@ -1,3 +1,5 @@
+import tasks
+
 // Each pair is a thickness and how many of it are free.
 fn supply_of(bins: [(Thickness, Size)]) -> Supply { Map.of(bins, bin => bin) }
 
@@ -109,4 +111,13 @@ test "a full list of thicknesses is searched to the end" {
   supply = supply_of(List.filled_by(200, i => (Thickness(10_000 - 2 * i), Size(9))))
   expect best_stack(supply, Target { spacing: 39_201, tolerance: 0 }) is none
   expect least_tolerance(supply, 39_201) == 1
+}
+
+// Three rings are too thin and four too thick, but three and any of the empty bins' would fit.
+test "thicknesses that have run out don't slow the search" {
+  in_stock = List.filled_by(150, i => (Thickness(10_000 - i), Size(9)))
+  supply = supply_of(in_stock + List.filled_by(50, i => (Thickness(5_000 + i), Size(0))))
+  target = Target { spacing: 34_800, tolerance: 1_000 }
+  limits = tasks.Limits { cpu: :total(500ms) }
+  expect tasks.isolated(limits: limits, () => best_stack(supply, target)) is none
 }
