@@ -53,10 +53,11 @@ pub fn least_tolerance(supply: Supply, spacing: Spacing) -> Tolerance? {
 
 // ## The search
 
-// A search for a stack of exactly `size` rings. `thicknesses` lists the supply's, thinnest first.
+// A search for a stack of exactly `size` rings. `thicknesses` lists those that have a free ring,
+// thinnest first. So at most three are passed over for being used up.
 type Search { supply: Supply, thicknesses: List<Thickness>, target: Target, size: Int }
   claim 1 <= @size <= max_rings
-  claim every ring, _ in @supply { @thicknesses.has(ring) }
+  claim every ring: Thickness { @thicknesses.has(ring) == ((@supply.get(ring) else 0) > 0) }
   claim every i in 0..@thicknesses.size {
     every j in i..@thicknesses.size { @thicknesses[i] <= @thicknesses[j] }
   }
