@@ -356,7 +356,10 @@ test "people who watch an order move don't have to press twice for its next step
     press(bench, :send_back)
     wait(5s)
     expect ann.send(Server.tickets.one(1)).status is :returning
-    press(room, :check_in)
-    expect counts(kim) == [(50, 9, 0)]
+    decision = each(Decision.check_in, Decision.undo_return)
+    press(room, decision)
+    expect ann.send(Server.tickets.one(1)).status
+      == if decision is :check_in { :returned } else { :filled }
+    expect counts(kim) == [(50, if decision is :check_in { 9 } else { 8 }, 0)]
   })
 }

@@ -45,7 +45,13 @@ pub view OrderForm(first_lens: Str, first_spacing: Spacing?, first_tolerance: To
     />
     <div class="pair">
       <NumberField label="Spacing" unit="µm" name="spacing" value={edit @spacing}/>
-      <NumberField label="Tolerance" unit="µm either way" name="tolerance" value={edit @tolerance} on.input={@before_loosening = none}/>
+      <NumberField
+        label="Tolerance"
+        unit="µm either way"
+        name="tolerance"
+        value={edit @tolerance}
+        on.input={@before_loosening = none}
+      />
     </div>
     <div class="preview" role="status">
       if @spacing is some(spacing) and @tolerance is some(tolerance) {

@@ -1,5 +1,5 @@
 // The buttons that move an order on, and the questions that they ask first.
-import calls { Seen }
+import calls
 import widgets/dialog
 import widgets/toasts
 import ../../share/stacks { microns }
@@ -13,6 +13,10 @@ import ./ticket_views { LatestRemarks }
 pub view TicketActions(ticket: Ticket) {
   var asking: Action? = none
 
+  // This is for Undo. Each dialog has its own, or it would be stopped by the step that brought its
+  // button.
+  live steps = calls.deciding_on(ticket.steps.size)
+
   fn press(action: Action) {
     match action {
       :fill => {
@@ -20,7 +24,7 @@ pub view TicketActions(ticket: Ticket) {
         await Server.parts_room.fill(ticket.number)
         toasts.show(done, kind: :success)
       }
-      :undo_return => await Server.bench.undo_return(ticket.number, Seen.of(ticket.steps.size))
+      :undo_return => await Server.bench.undo_return(ticket.number, @steps.seen)
       :cancel | :send_back | :check_in => @asking = action
     }
   }
