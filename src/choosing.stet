@@ -64,8 +64,18 @@ type Search { supply: Supply, thicknesses: List<Thickness>, target: Target, size
 
 fn closest_of_size(supply: Supply, target: Target, size: Int) -> Stack? {
   require 1 <= size <= max_rings
+  claim if result is some(stack) {
+    stack.size == size and target.accepts(stack) and can_make(supply, stack)
+  }
 
-  search = Search { supply, thicknesses: supply.keys().sorted(), target, size }
+  claim every rival: Stack {
+    if rival.size == size and target.accepts(rival) and can_make(supply, rival) {
+      result is some(stack) and target.miss(stack) <= target.miss(rival)
+    }
+  }
+
+  thicknesses = supply.keys().filter(ring => supply.get(ring) != 0).sorted()
+  search = Search { supply, thicknesses, target, size }
   var chosen = List<Thickness>(), best: Stack? = none
   search.complete(edit chosen, edit best)
   best
