@@ -76,6 +76,12 @@ pub State is saved_state.Stored {
     )
     proved require kept_rings
 
+    kept_apart = tx.keeps_rule(
+      "a change to an order moves no other rings",
+      moves_no_other_rings(before, after),
+    )
+    proved require kept_apart
+
     kept_lines = tx.keeps_rule(
       "a line of history fits its cause and its bin's count",
       has_fitting_lines(before, after),
@@ -263,6 +269,16 @@ fn shelf_follows_orders(before: State, after: State) -> Bool {
           lines_follow_order(before, after, number, line.thickness)
         else => true
       }
+    })
+}
+
+// `shelf_follows_orders` adds up only the lines that name an order, so a recount or a delivery has
+// to be a change of its own.
+fn moves_no_other_rings(before: State, after: State) -> Bool {
+  after.orders.all_changes(before.orders, (_, _, _) => false)
+    or after.movements.all_changes(before.movements, (_, _, new_line) => {
+      line = new_line else return true
+      line.cause is :filled(_) | :returned(_)
     })
 }
 

@@ -314,6 +314,20 @@ test "an order takes just its rings, and gives back all but the scrapped" {
   expect breaks("just its rings", "kim", db => check_in_with(edit db, 2, scrapped: [50]))
 }
 
+test "an order's move doesn't change a count for any other reason" {
+  (change, cause) = each((-1, Cause.counted), (1, Cause.counted), (1, Cause.delivered))
+  action = each(Action.fill, Action.check_in, Action.cancel)
+  expect breaks("no other rings", "kim", db => {
+    match action {
+      :fill => fill_with(edit db, 2)
+      :check_in => check_in_with(edit db, 1, scrapped: [50])
+      else => cancel_with(edit db, step(:cancel, "kim"))
+    }
+
+    record(edit db, change, cause, thickness: if change > 0 { 75 } else { 50 })
+  })
+}
+
 test "no ring is handed out or returned for an order that hasn't moved, or doesn't exist" {
   number = each(1, 2, 3, 4, 5, 9)
   expect breaks("just its rings", "kim", db => record(edit db, -2, :filled(number)))
