@@ -6,9 +6,9 @@ import server/backend { Tx, User }
 import ../share/stacks { Target }
 import ./bench
 import ./order_list
-import ./orders { Complaint, Note }
+import ./orders { Complaint, Lens, Note }
 import ./state { State }
-import ./tickets
+import ./tickets { Ticket }
 
 type Outcome<T, E> = replied(T) | refused(E)
 
@@ -42,6 +42,28 @@ pub fn preview_keeps_secrets(user: User, db: State, other: State, target: Target
 
   first = outcome(() => bench.preview(user, db, target))
   second = outcome(() => bench.preview(user, other, target))
+  proof_only(if db.differs_in_secrets(other, user) { identical(first, second) })
+}
+
+// The number is left out, since it shows how many orders came before.
+fn try_order(user: User, take db: State, edit tx: Tx, lens: Lens, target: Target) -> Ticket {
+  // allow(lost-edit): Only the outcome is compared.
+  ticket = bench.order(user, edit db, edit tx, lens, target.spacing, target.tolerance)
+  Ticket { ..ticket, number: 0 }
+}
+
+pub fn order_keeps_secrets(
+  user: User,
+  db: State,
+  other: State,
+  edit tx: Tx,
+  lens: Lens,
+  target: Target,
+) -> ProofOnly<Bool> fails nothing {
+  claim result
+
+  first = outcome(() => try_order(user, copy db, edit tx, lens, target))
+  second = outcome(() => try_order(user, copy other, edit tx, lens, target))
   proof_only(if db.differs_in_secrets(other, user) { identical(first, second) })
 }
 
