@@ -51,8 +51,17 @@ export mutation order(
   spacing: Spacing,
   tolerance: Tolerance,
 ) -> Ticket {
+  spec target = Target { spacing, tolerance }
+
+  // The server always gives a call its own user's `tx`.
+  claim if fails and (old tx).user_id == user.id {
+    every stack: Stack { not (target.accepts(stack) and (old db).has_free(stack)) }
+  }
+
   claim if succeeds {
-    result.lens == lens and result.target == Target { spacing, tolerance }
+    result.lens == lens
+      and result.target == target
+      and choosing.best_stack((old db).supply(), target) == result.rings
   }
 
   number = db.place_order(tx, lens, Target { spacing, tolerance })

@@ -118,6 +118,14 @@ test "an assembler can't see or cancel another's order, and a visitor can't orde
   })
 }
 
+test "a keeper's bench has only their own orders" {
+  play(() => {
+    (kim, ann) = (stocked([(50, 9)]), joined("Ann"))
+    _ = (ann.send(exactly(50)), kim.send(exactly(50)))
+    expect kim.send(Server.bench.recent()).map(ticket => ticket.number) == [2]
+  })
+}
+
 test "the preview offers a tolerance up to the widest that can be ordered, and no wider" {
   var supply = Supply()
   supply[50] = 1

@@ -117,6 +117,7 @@ export mutation receive(
   claim succeeds == (was is some(bin) and bin.on_shelf + rings <= 1_000_000)
   claim if succeeds and was is some(bin) {
     db.bins.row(thickness)?.on_shelf == bin.on_shelf + rings
+      and db.bins.row(thickness)?.warn_at == bin.warn_at
       and db.bins.differs_only_at(old db.bins, thickness)
   }
 
@@ -132,8 +133,15 @@ export mutation recount(
   revision: Seen<Int>,
   counted: Count,
 ) {
+  spec was = (old db).bins.row(thickness)
+  claim succeeds
+    == (was is some(bin)
+      and counted >= bin.reserved
+      and revision.value == revision_of(old db, thickness))
   claim if succeeds {
-    db.bins.row(thickness)?.on_shelf == counted and db.bins.differs_only_at(old db.bins, thickness)
+    db.bins.row(thickness)?.on_shelf == counted
+      and db.bins.row(thickness)?.warn_at == was?.warn_at
+      and db.bins.differs_only_at(old db.bins, thickness)
   }
 
   bin = db.listed_bin(thickness)
@@ -161,6 +169,13 @@ export mutation remove(
   thickness: Thickness,
   revision: Seen<Int>,
 ) {
+  claim succeeds
+    == ((old db).bins.row(thickness)?.reserved == 0
+      and revision.value == revision_of(old db, thickness))
+  claim if succeeds {
+    db.bins.row(thickness) is none and db.bins.differs_only_at(old db.bins, thickness)
+  }
+
   bin = db.listed_bin(thickness)
   revision.check_unchanged(revision_of(db, thickness))
   db.move_rings(edit tx, thickness, -bin.on_shelf, :unlisted)

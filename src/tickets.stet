@@ -22,6 +22,12 @@ pub data Ticket {
 pub data TicketStep { action: Action, person: Text, at: Moment, remarks: Remarks }
 
 pub fn Ticket.new(db: State, user: User, number: Int, order: Order) -> Ticket {
+  // A keeper picks the rings by what this says.
+  claim result.number == number
+    and result.rings == order.request.rings
+    and result.status == order.status
+  claim result.lens == order.request.lens and result.target == order.request.target
+
   request = order.request
   Ticket {
     number,
