@@ -151,6 +151,19 @@ test "a removed thickness is written off, and has its history if it's listed aga
   })
 }
 
+// The rule that each line carries on from the one before rests on this.
+test "a bin's history stays in order if the clock jumps" {
+  play(() => {
+    kim = stocked([(50, 0)])
+    simulate(only: [:clock_jump], () => {
+      for rings in 1..=3 { kim.send(Server.stock.receive(50, rings)) }
+    })
+
+    lines = kim.send(Server.stock.history(50, none)).lines
+    expect lines.map(line => line.balance) == [6, 3, 1, 0]
+  })
+}
+
 test "a long history is in pages" with test_tabs {
   play(() => {
     kim = stocked([(50, 0)])
