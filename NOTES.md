@@ -7,6 +7,11 @@ The brief is silent on these. Each says what the app does today.
 - **Is a returned ring fit to use again?** Only a keeper can tell, so it isn't offered to anyone until a keeper has checked it in. They can scrap any ring of the stack.
 - **What if no stack fits?** The order is refused, and doesn't wait for a delivery. The assembler is shown the nearest total that the stock can make.
 - **Who may join?** Only people who are invited, since anyone with an account can reserve rings.
+- **May one assembler reserve any number of rings?** Yes, so one could hold the whole stock, until a keeper cancels their orders one by one. Disabling them frees nothing. The alternative is a limit on each person's waiting orders, which needs a number from the owner.
+- **What if a bin turns out to have fewer rings than are reserved?** The recount is refused until enough orders are canceled. But canceling frees the missing rings, so someone can reserve them again before the recount is saved. The alternative is a recount that cancels the newest orders itself.
+- **Should a returned ring put a removed thickness back on the list?** It does, and can be ordered at once, even if the thickness was removed as a bad batch. The check-in doesn't warn of that. The alternative is to scrap such rings unless the keeper lists the thickness first.
+- **Should Fill ask first?** It doesn't, to keep the parts room quick, and it can't be undone. After a wrong press, the stack has to be returned, checked in and ordered again.
+- **How often may a return be called off?** Ten times for one order, so that its history stays short.
 
 ## Rules that must always hold
 ### Stacks
@@ -21,7 +26,7 @@ The brief is silent on these. Each says what the app does today.
 
 ### Orders
 7. Once an order is placed, its owner, lens, spacing, tolerance and rings never change, and it's never deleted. Each move adds a step that says what was done, by whom and when, and no step is ever rewritten.
-8. An order is filled at most once, and its rings come back at most once. One that's canceled is never filled. It takes just its own rings and gives back all but the scrapped ones, and no other ring is recorded under its number.
+8. An order is filled at most once, and its rings come back at most once. One that's canceled is never filled. It takes just its own rings and gives back all but the scrapped ones, and no other ring moves with it or is recorded under its number.
 
 ### People
 9. An **assembler** orders stacks in their own name, cancels their own waiting orders and returns their own stacks. They see their own orders, and nobody else's.

@@ -7,7 +7,7 @@ It's written in Stet, and its tests and `stet run --watch` need Node 22.15 or la
 
     ADMIN_EMAIL=you@example.com ADMIN_PASSWORD=choose-a-password stet run --watch
 
-Open http://127.0.0.1:8081 and sign in. List your thicknesses under Stock, and invite assemblers and keepers under People. With no mail settings, each invitation's link is printed in the log. The server also starts with no settings at all, but nobody can sign in until it has had an admin. Any admin can demote or disable another.
+Open http://127.0.0.1:8081 and sign in. List your thicknesses under Stock, and invite assemblers and keepers under People. With no mail settings, `stet run` prints each invitation's link in the log. The built server does that only with SMTP=log. The server also starts with no settings at all, but nobody can sign in until it has had an admin. Any admin can demote or disable another.
 
     stet test --scripts    # runs the tests, and then the scripts in test/ on the built server
     stet prove             # proves the claims
@@ -20,12 +20,12 @@ The proofs take Stet's store and its sign-in on trust. Apart from the preview's,
 **Choosing a stack,** for every stock and every order:
 - An order's stack has one to four rings, is within tolerance, and is made of rings that were free.
 - No stack of free rings that fits has fewer rings, and none with as few is closer.
-- An order is told that no stack fits only if none does.
+- An order is refused only if no stack fits, and its reply has the stack that was chosen.
 - From the free rings, the preview works out the stack that an order would get. If none fits, it offers the least tolerance that has a stack, and offers nothing only if no stack comes within 10,000 µm. That never panics, short of running out of memory. That the route hands it the right rings and numbers is only tested.
 
 **Every change,** by any mutation. Each of these is also checked as the change is saved.
 - The reserved rings are exactly those of the waiting orders. So a stack is reserved whole or not at all.
-- Filling an order takes just its rings, and checking it in gives back all but the scrapped ones. No ring is recorded as handed out or returned in any other way, or under another order's number.
+- Filling an order takes just its rings, and checking it in gives back all but the scrapped ones. No ring is recorded as handed out or returned in any other way, or under another order's number, and a change to an order moves no other rings.
 - Each count is the sum of its history, and that history is never rewritten. A new line has the keeper who made the change, and its time.
 - If a change adds one line to a bin's history, its "left" figure is the bin's new count. If it adds several, as for two like rings of one stack, each figure is between the old count and the new.
 - What was ordered is never changed or deleted. An order never goes back to waiting, and never moves on from canceled or returned.
@@ -35,23 +35,25 @@ The proofs take Stet's store and its sign-in on trust. Apart from the preview's,
 Those are about this program's changes. On rows that were saved earlier, a new release checks just the reserved rings, the counts and the "left" figures.
 
 **Doing what was asked:**
-- Canceling, filling, sending back and undoing a return are refused exactly when the person may not do that, the order isn't at that stage or has moved since they saw it, or it's an undo and the order has over 20 steps. A check-in is never saved if the order has moved since the keeper saw it. Listing a thickness is refused only if it's listed or the list is full, and a delivery only if its bin is missing or would overflow.
-- An order is for the lens and the numbers that were sent. A step is saved on the order that was named, with the note, reason or scrapped rings that were sent. A new bin, a delivery or a recount leaves the count that it should, and changes no other bin.
+- Canceling, filling, sending back and undoing a return are refused exactly when the person may not do that, the order isn't at that stage or has moved since they saw it, or it's an undo and the order has over 20 steps. A check-in is never saved if the order has moved since the keeper saw it. Listing a thickness is refused only if it's listed or the list is full, and a delivery only if its bin is missing or would overflow. A recount or a removal is refused exactly when its bin is missing, it would take reserved rings, or the bin's revision isn't the one that was sent. That the revision goes up whenever rings move is only tested.
+- An order is for the lens and the numbers that were sent. A step is saved on the order that was named, with the note, reason or scrapped rings that were sent. A new bin, a delivery or a recount leaves the count and the warning that it should, and a removal takes its bin off the list. None of them changes another bin.
+- The ticket that's made from an order has that order's lens, spacing, tolerance, rings and status. That each route makes it from the right order is only tested.
 
 **Who sees what:**
 - Of the functions in src/access.stet that fetch orders: a lookup gives the order with that number, and is refused exactly when there's none or the person may not see it. A person's list has all that they may see and no others, a queue has just the orders with its status, and the bench's list has all their open orders and none that they may not see. That each route calls the right one, and how it searches, sorts and pages the result, is only tested.
-- Given the same stock and names, other people's orders make no difference to what an assembler gets from an order's page, the list of orders or the preview, or to whether and how a cancel, a return or an undo is refused. That doesn't cover timing, the bench's list, or placing an order, whose number shows how many came before.
+- Given the same stock and names, other people's orders make no difference to what an assembler gets from an order's page, the list of orders, the preview or placing an order, or to whether and how a cancel, a return or an undo is refused. That doesn't cover timing, the bench's list, or a new order's number, which shows how many came before.
 
 ## What's checked on every change, but isn't proved
 A change that breaks one of these is refused.
 - A bin never has more rings reserved than on its shelf.
-- Each line's "left" figure is the previous line's plus its own change. That depends on the store's ids sorting by age, which a proof doesn't know.
+- Each line's "left" figure is the previous line's plus its own change. That depends on the store's ids sorting by age, which a proof doesn't know. It's tested with a clock that jumps.
 
 ## What's only tested
 - Which of two equally good stacks is chosen. That's compared with a model that tries every stack.
 - That no route at all tells an assembler who has ordered, for which lens, or who returned or canceled a stack and why. Each test plays a scene twice, with one of those changed, and compares the replies.
-- That a check-in, a recount or a removal succeeds when it should, and the figures and queues that a keeper is sent. src/routes.tests compares the whole server with a plain model, on generated steps and restarts.
+- That a check-in succeeds when it should, and the figures and queues that a keeper is sent. src/routes.tests compares the whole server with a plain model, on generated steps and restarts.
 - Races, lost replies, crashes and restarts, in simulation. The gate tries each race in only 8 to 12 orders of tasks, and `stet test src/bench.tests --for 1m`, or the same for src/parts_room.tests, tries far more. test/full_stock.py also gives the built server 200 thicknesses, the slowest search and a rush for the last rings.
+- What a request costs: the time of a search for a stack or for orders, and the memory of a list. A search of the orders still reads them all, which takes about a second for 600,000.
 - Which five orders moved last, which thicknesses are running out, accounts and roles, that a visitor gets nothing, and all that the page shows.
 
 ## Reading the code

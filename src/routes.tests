@@ -1,5 +1,5 @@
 // Plays generated steps on the whole server and on a plain model, which is written from NOTES.md.
-// The proofs leave out that a check-in or a recount succeeds, and what the keeper's queries show.
+// The proofs leave out that a check-in succeeds, and what the keeper's queries show.
 import calls { Seen }
 import extra/data_table { Query }
 import server/scenarios { TestClient, kill, start }
