@@ -3,15 +3,8 @@
 ## Open questions
 The brief is silent on these. Each says what the app does today.
 
-- **Which stack wins when two have as few rings and are as close?** The one that leaves the most of its scarcest thickness, so that a low bin isn't emptied needlessly. After that, the one whose thickest rings are thicker. A total that's over counts the same as one that's under.
-- **Is a returned ring fit to use again?** Only a keeper can tell, so it isn't offered to anyone until a keeper has checked it in. They can scrap any ring of the stack.
-- **What if no stack fits?** The order is refused, and doesn't wait for a delivery. The assembler is shown the nearest total that the stock can make.
-- **Who may join?** Only people who are invited, since anyone with an account can reserve rings.
-- **May one assembler reserve any number of rings?** Yes, so one could hold the whole stock, until a keeper cancels their orders one by one. Disabling them frees nothing. The alternative is a limit on each person's waiting orders, which needs a number from the owner.
 - **What if a bin turns out to have fewer rings than are reserved?** The recount is refused until enough orders are canceled. But canceling frees the missing rings, so someone can reserve them again before the recount is saved. The alternative is a recount that cancels the newest orders itself.
 - **Should a returned ring put a removed thickness back on the list?** It does, and can be ordered at once, even if the thickness was removed as a bad batch. The check-in doesn't warn of that. The alternative is to scrap such rings unless the keeper lists the thickness first.
-- **Should Fill ask first?** It doesn't, to keep the parts room quick, and it can't be undone. After a wrong press, the stack has to be returned, checked in and ordered again.
-- **How often may a return be called off?** Ten times for one order, so that its history stays short.
 
 ## Rules that must always hold
 ### Stacks
@@ -37,11 +30,17 @@ The brief is silent on these. Each says what the app does today.
 ## Other rules that a user would notice
 - A thickness is from 1 to 10,000 µm, a spacing from 1 to 40,000 and a tolerance from 0 to 10,000. The list takes 200 thicknesses, which keeps the search quick, and a bin takes 1,000,000 rings.
 - The tolerance applies both ways, and the form starts it at 5 µm. After an order the form keeps the one that was typed, or that Order again filled in, but not a looser one from the Allow button. A spacing that's smaller than its tolerance still gets a ring.
+- Of two stacks that have as few rings and are as close, the one that leaves the most of its scarcest thickness wins, so that a low bin isn't emptied needlessly. After that, it's the one whose thickest rings are thicker. A total that's over counts the same as one that's under.
+- If no stack fits, the order is refused, and doesn't wait for a delivery. The assembler is shown the nearest total that the stock can make.
 - The preview reserves nothing. If the stock changes first, the order gets the best stack of what's free then.
 - An order keeps its rings until it's filled or canceled. It doesn't expire, and isn't chosen again after a delivery.
+- Only people who are invited may join, since anyone with an account can reserve rings. Two people may share a name, and a name is fixed once its owner has joined.
+- There's no limit on one person's waiting orders, since everyone is invited. Disabling someone leaves their orders, since those lenses still need rings.
+- Fill doesn't ask first, and can't be undone. After a wrong press, the stack has to be returned, checked in and ordered again.
 - A lens's name is free text, and may be on several orders.
 - The list of orders is searched by lens, assembler or number. A search of over 200 characters is refused.
 - A stack is returned whole, with a reason, at any time after it's filled. Until it's checked in, the return can be undone, up to ten times for one order. A keeper can do either for an assembler.
+- A returned ring isn't offered to anyone until a keeper has checked it in, and they can scrap any ring of the stack. A check-in that would overflow a bin is refused whole.
 - A return, an undo, a check-in, a recount or a removal is refused if its order or its bin has moved since the person saw it, even if it has moved back. They can then press again.
 - A thickness is *out* with no free rings, *low* once its free rings are down to its warning, and *going fast* if fewer are free than were handed out in the last seven days. A ring that came back still counts as handed out.
 - A count can't go below what's reserved, and a thickness can't be removed while any is. The keeper cancels those orders first, and the thickness's page lists them.
