@@ -1,7 +1,7 @@
 import test_tabs { BrowserTab, css }
 import server/scenarios { TestClient, wait }
 import ./account { joined, signed_in }
-import ./bench { cards, exactly }
+import ./bench { cards, counts, exactly }
 import ./main { play }
 import ./people { invited }
 import ./parts_room
@@ -220,5 +220,33 @@ test "a thickness shows its free, reserved and used rings, and who holds them" w
     tab.click("100 µm")
     expect figures(tab) == ["Free 7", "Reserved 3", "On the shelf 10", "Used in 7 days 1"]
     expect cards(tab) == ["L-2 | Waiting | 100 100 100 | 300 µm, exact"]
+  })
+}
+
+// ## A bin that's short
+
+// Every ring is reserved. Order 1 is Ann's [50], 2 is Bo's [50, 50], 3 is Ann's [50, 20] and 4 is
+// Bo's [20].
+fn with_all_reserved() -> (TestClient, TestClient, TestClient) {
+  (kim, ann, bo) = (stocked([(20, 2), (50, 4)]), joined("Ann"), joined("Bo"))
+  _ = (ann.send(exactly(50, "L-1")), bo.send(exactly(100, "L-2")))
+  _ = (ann.send(exactly(70, "L-3")), bo.send(exactly(20, "L-4")))
+  (kim, ann, bo)
+}
+
+fn count_by_form(tab: BrowserTab, rings: Int) {
+  tab.type("Rings in the bin, reserved or not", "{rings}")
+  tab.click("Save the count")
+}
+
+test "a keeper can record that a bin has fewer rings than are reserved" with test_tabs {
+  play(() => {
+    (kim, ann, _) = with_all_reserved()
+    tab = kim.open_tab("/stock/50")
+    count_by_form(tab, 3)
+    expect not tab.has_text(css("main"), "Fill or cancel those orders first.")
+    tab.click("Save and cancel 1 order")
+    expect counts(kim) == [(20, 2, 1), (50, 3, 3)]
+    expect ann.send(exactly(70)) fails e and e.message.contains("nothing was reserved")
   })
 }
