@@ -78,7 +78,7 @@ fn Model.order(edit self, owner: Person, spacing: Int, tolerance: Int) -> Bool {
   true
 }
 
-fn Model.move(edit self, person: Person, number: Number, from: Status, to: Status) -> Bool {
+fn Model.move(edit self, person: Person, number: Int, from: Status, to: Status) -> Bool {
   order = @orders.get(number - 1) else return false
   if order.status != from or (person != :kim and person != order.owner) { return false }
   @orders[number - 1].status = to
@@ -101,7 +101,12 @@ fn Model.check_in(edit self, number: Number, scrapped: Thickness?) -> Bool {
 }
 
 fn Model.count(edit self, ring: Ring, rings: Int) -> Bool {
-  if rings < @reserved(ring.thickness) { return false }
+  for number in reverse 1..=@orders.size {
+    if rings < @reserved(ring.thickness) and @orders[number - 1].rings.has(ring.thickness) {
+      _ = @move(:kim, number, :waiting, :canceled)
+    }
+  }
+
   @shelf[ring.thickness] = rings
   true
 }

@@ -134,10 +134,7 @@ export mutation recount(
   counted: Count,
 ) {
   spec was = (old db).bins.row(thickness)
-  claim succeeds
-    == (was is some(bin)
-      and counted >= bin.reserved
-      and revision.value == revision_of(old db, thickness))
+  claim succeeds == (was is not none and revision.value == revision_of(old db, thickness))
   claim if succeeds {
     db.bins.row(thickness)?.on_shelf == counted
       and db.bins.row(thickness)?.warn_at == was?.warn_at
