@@ -25,7 +25,7 @@ The proofs take Stet's store and its sign-in on trust. Apart from the preview's,
 
 **Every change,** by any mutation. Each of these is also checked as the change is saved.
 - The reserved rings are exactly those of the waiting orders. So a stack is reserved whole or not at all.
-- Filling an order takes just its rings, and checking it in gives back all but the scrapped ones. No ring is recorded as handed out or returned in any other way, or under another order's number, and a change to an order moves no other rings.
+- Filling an order takes just its rings, and checking it in gives back all but the scrapped ones. No ring is recorded as handed out or returned in any other way, or under another order's number, and a change to an order moves no other rings. The one exception is the single line of a count below what's reserved, which may cancel orders that hold that thickness.
 - Each count is the sum of its history, and that history is never rewritten. A new line has the keeper who made the change, and its time.
 - If a change adds one line to a bin's history, its "left" figure is the bin's new count. If it adds several, as for two like rings of one stack, each figure is between the old count and the new.
 - What was ordered is never changed or deleted. An order never goes back to waiting, and never moves on from canceled or returned.
@@ -35,9 +35,14 @@ The proofs take Stet's store and its sign-in on trust. Apart from the preview's,
 Those are about this program's changes. On rows that were saved earlier, a new release checks just the reserved rings, the counts and the "left" figures.
 
 **Doing what was asked:**
-- Canceling, filling, sending back and undoing a return are refused exactly when the person may not do that, the order isn't at that stage or has moved since they saw it, or it's an undo and the order has over 20 steps. A check-in is never saved if the order has moved since the keeper saw it. Listing a thickness is refused only if it's listed or the list is full, and a delivery only if its bin is missing or would overflow. A recount or a removal is refused exactly when its bin is missing, it would take reserved rings, or the bin's revision isn't the one that was sent. That the revision goes up whenever rings move is only tested.
-- An order is for the lens and the numbers that were sent. A step is saved on the order that was named, with the note, reason or scrapped rings that were sent. A new bin, a delivery or a recount leaves the count and the warning that it should, and a removal takes its bin off the list. None of them changes another bin.
+- Canceling, filling, sending back and undoing a return are refused exactly when the person may not do that, the order isn't at that stage or has moved since they saw it, or it's an undo and the order has over 20 steps. A check-in is never saved if the order has moved since the keeper saw it. Listing a thickness is refused only if it's listed or the list is full, and a delivery only if its bin is missing or would overflow. A removal is refused exactly when its bin is missing, it would take reserved rings, or the bin's revision isn't the one that was sent. That the revision goes up whenever rings move is only tested.
+- An order is for the lens and the numbers that were sent. A step is saved on the order that was named, with the note, reason or scrapped rings that were sent. A new bin, a delivery or a recount leaves the count and the warning that it should, and a removal takes its bin off the list. None of them changes another bin, except that a recount frees its canceled orders' rings.
 - The ticket that's made from an order has that order's lens, spacing, tolerance, rings and status. That each route makes it from the right order is only tested.
+
+**A recount:**
+- The orders that it would cancel are the newest of those that wait for its thickness. The rest then fit the count, and wouldn't if the oldest of them stayed.
+- It's refused exactly when its bin is missing, the bin's revision isn't the one that was sent, or those orders aren't the ones that were confirmed. So no count is too low to save.
+- It cancels just those orders, each with a signed step and the note, and changes no other order. The page is sent all their numbers. That it shows them, and asks before it sends them back, is only tested.
 
 **Who sees what:**
 - Of the functions in src/access.stet that fetch orders: a lookup gives the order with that number, and is refused exactly when there's none or the person may not see it. A person's list has all that they may see and no others, a queue has just the orders with its status, and the bench's list has all their open orders and none that they may not see. That each route calls the right one, and how it searches, sorts and pages the result, is only tested.
@@ -58,12 +63,12 @@ A change that breaks one of these is refused.
 
 ## Reading the code
 - src/choosing.stet is the search for a stack, and its proof.
-- src/bins.stet and src/orders.stet have the saved types. src/state.stet holds them, and has four parts: rules.stet, access.stet (who sees and does what), ordering.stet and shelf.stet.
+- src/bins.stet and src/orders.stet have the saved types. src/state.stet holds them, and has five parts: rules.stet, access.stet (who sees and does what), ordering.stet, shelf.stet and shortage.stet (what a recount cancels).
 - src/bench.stet, parts_room.stet, stock.stet, tickets.stet and order_list.stet export what the page calls.
 - src/privacy.stet is the proof that an assembler's replies don't depend on others' orders.
 - site/src/ is the page, which starts in app.stet. Both sides use share/.
 
-The page uses Stet's look, data tables, dialogs, toasts, icons and relative times. It leaves extra/data_table out of the order queues, which are cards with buttons in a fixed order, and out of a bin's history, which is a log that's paged by a cursor. It leaves widgets/tabs out of the parts room, so that a keeper sees both queues at once.
+The page uses Stet's look, data tables, dialogs, toasts, icons and relative times. It leaves extra/data_table out of the order queues, which are cards with buttons in a fixed order, out of a bin's history, which is a log that's paged by a cursor, and out of a recount's question, which is a short list in a fixed order. It leaves widgets/tabs out of the parts room, so that a keeper sees both queues at once.
 
 ## Putting it online
 Stet's pages are experimental, and `stet doc KNOWN.pages` lists their known bugs.

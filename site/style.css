@@ -44,6 +44,7 @@ fieldset[name=code] { display: contents }
 .meter .reserved { background: repeating-linear-gradient(135deg, currentColor 0 2px, transparent 2px 4px) }
 .meter .warn-at { position: absolute; inset-block: -3px; width: 2px; background: var(--muted-foreground) }
 .history .number { min-width: 5rem; text-align: end }
+.shortage { max-height: 45dvh; overflow-y: auto; overflow-wrap: anywhere }
 
 /* The bench */
 .bench { display: grid; grid-template-columns: minmax(0, 26rem) minmax(0, 1fr); gap: 2.5rem; align-items: start }

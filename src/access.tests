@@ -34,6 +34,11 @@ test "only a keeper can tell what someone's email address is" with scenarios {
       () => admin.post_call(Server.people.invite("Ann", "ann@example.com", :assembler)),
       () => admin.post_call(Server.people.invite("Ann", "amy@example.com", :assembler)),
     )
+
+    // The test can't make up this call's arguments.
+    for outsider in [bo, anonymous()] {
+      _ = outsider.post_call(Server.stock.recount(50, Seen.of(0), 0, []))
+    }
   })
 }
 
@@ -63,9 +68,10 @@ test "an assembler can't tell who has ordered" with scenarios {
       () => cy.post_call(exactly(100)),
     )
 
-    // The test can't make up this call's arguments.
+    // The test can't make up these calls' arguments.
     for outsider in [bo, anonymous()] {
       _ = outsider.post_call(Server.stock.remove(50, Seen.of(3)))
+      _ = outsider.post_call(Server.stock.recount(50, Seen.of(3), 0, [3]))
     }
   })
 }

@@ -54,7 +54,7 @@ test "the last ring is either ordered or counted away, if both come at once" {
     simulate(only: [], () => {
       statuses = tasks.map_index(2, i => match i {
         0 => ann.post_call(exactly(50)).status()
-        else => kim.post_call(Server.stock.recount(50, Seen.of(1), 0)).status()
+        else => kim.post_call(Server.stock.recount(50, Seen.of(1), 0, [])).status()
       })
 
       expect statuses.sorted() == [200, 400]
@@ -95,14 +95,15 @@ test "canceling frees an order's rings, once" {
   })
 }
 
-test "reserved rings can't be counted away or removed from the list" {
+test "reserved rings can't be counted away unasked, or removed from the list" {
   play(() => {
     (kim, ann) = (stocked([(50, 9)]), joined("Ann"))
     _ = ann.send(exactly(100))
     refusal = "Waiting orders hold 2 of these rings. Fill or cancel those orders first."
-    expect kim.send(Server.stock.recount(50, seen_bin(kim, 50), 1)) fails e and e.message == refusal
+    expect kim.send(Server.stock.recount(50, seen_bin(kim, 50), 1, [])) fails e
+      and e.message.contains("nothing was saved")
     expect kim.send(Server.stock.remove(50, seen_bin(kim, 50))) fails e and e.message == refusal
-    kim.send(Server.stock.recount(50, seen_bin(kim, 50), 2))
+    kim.send(Server.stock.recount(50, seen_bin(kim, 50), 2, []))
     expect counts(kim) == [(50, 2, 2)]
   })
 }

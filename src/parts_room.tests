@@ -198,7 +198,7 @@ test "a check-in that has no room is refused whole, and works once there's room"
   play(() => {
     (kim, ann) = with_filled_order()
     ann.send(Server.bench.send_back(1, Seen.of(1), :not_needed, ""))
-    kim.send(Server.stock.recount(25, seen_bin(kim, 25), 999_999))
+    kim.send(Server.stock.recount(25, seen_bin(kim, 25), 999_999, []))
     expect kim.send(Server.parts_room.check_in(1, Seen.of(2), [])) fails e
       and e.message.contains("can't hold over")
     expect counts(kim) == [(25, 999_999, 0), (100, 8, 0)]
@@ -323,7 +323,7 @@ fn change_and_change_back(keeper: TestClient) {
     keeper.send(Server.bench.send_back(1, seen_order(keeper), :damaged, ""))
   }
 
-  keeper.send(Server.stock.recount(25, seen_bin(keeper, 25), 5))
+  keeper.send(Server.stock.recount(25, seen_bin(keeper, 25), 5, []))
   keeper.send(Server.stock.receive(25, 2))
 }
 

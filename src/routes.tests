@@ -130,8 +130,14 @@ fn Model.send(self, client: TestClient, kim: TestClient, deed: Deed) -> Int {
     )
     :list(ring, rings) => client.post_call(Server.stock.add(ring.thickness, rings, 0))
     :receive(ring, rings) => client.post_call(Server.stock.receive(ring.thickness, rings + 1))
-    :recount(ring, rings) =>
-      client.post_call(Server.stock.recount(ring.thickness, @seen_ring(kim, ring), rings))
+    :recount(ring, rings) => client.post_call(
+      Server.stock.recount(
+        ring.thickness,
+        @seen_ring(kim, ring),
+        rings,
+        kim.send(Server.stock.shortage(ring.thickness, rings)).numbers,
+      )
+    )
     :remove(ring) => client.post_call(Server.stock.remove(ring.thickness, @seen_ring(kim, ring)))
   }
 

@@ -272,13 +272,28 @@ fn shelf_follows_orders(before: State, after: State) -> Bool {
     })
 }
 
-// `shelf_follows_orders` adds up only the lines that name an order, so a recount or a delivery has
-// to be a change of its own.
+// `shelf_follows_orders` adds up only the lines that name an order, so any other line has to be a
+// change of its own. The one exception is the single line of a recount that cancels orders.
 fn moves_no_other_rings(before: State, after: State) -> Bool {
   after.orders.all_changes(before.orders, (_, _, _) => false)
-    or after.movements.all_changes(before.movements, (_, _, new_line) => {
+    or after.movements.all_changes(before.movements, (id, _, new_line) => {
       line = new_line else return true
-      line.cause is :filled(_) | :returned(_)
+      match line.cause {
+        :filled(_) | :returned(_) => true
+        :counted => after.movements.all_changes(before.movements, (other, _, _) => other == id)
+          and only_cancels_for_shortage(before, after, line)
+        else => false
+      }
+    })
+}
+
+fn only_cancels_for_shortage(before: State, after: State, count: Movement) -> Bool {
+  before.bins.get(count.thickness) is some(bin)
+    and count.balance < bin.reserved
+    and after.orders.all_changes(before.orders, (_, old_order, new_order) => {
+      old_order is some(order)
+        and order.holds(count.thickness) > 0
+        and new_order?.status == :canceled
     })
 }
 
@@ -330,6 +345,8 @@ fn counts_add_up(before: State, after: State) -> Bool {
 // Tests each thickness whose bin has changed, and each other of which an order now holds more or
 // fewer. Each test adds up all the changed orders, and at a start that's every order.
 fn reservations_add_up(before: State, after: State) -> Bool {
+  claim if after.bins_follow_orders(before) { result }
+
   after.bins.all_changes(
     before.bins,
     (thickness, _, _) => reserved_follows_orders(before, after, thickness),
@@ -345,6 +362,8 @@ fn reservations_add_up(before: State, after: State) -> Bool {
 }
 
 fn reserved_follows_orders(before: State, after: State, thickness: Thickness) -> Bool {
+  claim if after.bins_follow_orders(before) { result }
+
   change =
     (after.bins.get(thickness)?.reserved else 0) - (before.bins.get(thickness)?.reserved else 0)
   after.orders.total_change(before.orders, order => order.holds(thickness)) == i128(change)

@@ -4,6 +4,7 @@ part access
 part ordering
 part rules
 part shelf
+part shortage
 
 import calls { Seen }
 import server/backend { Staff, User }

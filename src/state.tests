@@ -328,6 +328,26 @@ test "an order's move doesn't change a count for any other reason" {
   })
 }
 
+// Cancels order 1, and saves a count of the rings of 50 µm.
+fn cancel_and_count(edit db: State, counted: Count) {
+  cancel_with(edit db, step(:cancel, "kim"))
+  add_lines(edit db, counted, [("next", movement(counted - 9))])
+}
+
+test "a short count may cancel orders that hold its rings, and do nothing else" {
+  expect is_allowed("kim", db => cancel_and_count(edit db, 1))
+  expect breaks("no other rings", "kim", db => cancel_and_count(edit db, 2))
+  expect breaks("no other rings", "kim", db => {
+    cancel_and_count(edit db, 1)
+    record(edit db, 1, :counted, thickness: 75)
+  })
+
+  expect breaks("no other rings", "kim", db => {
+    cancel_and_count(edit db, 1)
+    advance(edit db, 3, step(:undo_return, "kim"))
+  })
+}
+
 test "no ring is handed out or returned for an order that hasn't moved, or doesn't exist" {
   number = each(1, 2, 3, 4, 5, 9)
   expect breaks("just its rings", "kim", db => record(edit db, -2, :filled(number)))

@@ -1,11 +1,14 @@
 // What a keeper sees of the stock, and does to it.
 import calls { Edit, Seen }
 import fields
-import server/backend { Now, Staff, Tx }
+import server/backend { Now, Staff, Tx, User }
 import ../share/stacks { Thickness, microns }
 import ./account
 import ./bins { Bin, Cause, Count, Delivery, Level, Movement, max_bins }
+import ./orders { Note }
+import ./roles { Role }
 import ./state { State, add_bin }
+import ./tickets { Ticket }
 
 pub data StockLine {
   key thickness: Thickness,
@@ -124,25 +127,72 @@ export mutation receive(
   db.move_rings(edit tx, thickness, rings, :delivered)
 }
 
+// All the orders that a count would cancel, newest first, with the tickets of the first few.
+pub data Shortage { numbers: List<Int>, newest: List<Ticket> }
+
+const longest_shortage_shown = 30
+
+export query shortage(keeper: Staff, db: State, thickness: Thickness, counted: Count) -> Shortage {
+  claim if succeeds {
+    result.numbers == db.orders_to_cancel(keeper, thickness, counted)
+  }
+
+  (user, numbers) = (User.of_staff(keeper), db.orders_to_cancel(keeper, thickness, counted))
+  shown = numbers[..min(numbers.size, longest_shortage_shown)]
+  newest = shown.map(number => Ticket(db, user, number, db.order(user, number)))
+  Shortage { numbers, newest }
+}
+
+fn shortage_note(thickness: Thickness) -> Note {
+  "Too few {microns(thickness)} rings at a recount."
+}
+
 // If rings have come or gone since the keeper began counting, their count may be out of date.
+// `confirmed` has the numbers of the orders that they agreed to cancel.
 export mutation recount(
-  _: Staff,
+  keeper: Staff,
   edit db: State,
   edit tx: Tx,
   thickness: Thickness,
   revision: Seen<Int>,
   counted: Count,
+  confirmed: List<Int>,
 ) {
   spec was = (old db).bins.row(thickness)
-  claim succeeds == (was is not none and revision.value == revision_of(old db, thickness))
+  spec is_as_seen = was is not none
+    and revision.value == revision_of(old db, thickness)
+    and confirmed == (old db).orders_to_cancel(keeper, thickness, counted)
+
+  // The server gives a Staff to nobody below that rank.
+  claim if keeper.role >= Role.keeper.rank() { succeeds == is_as_seen }
   claim if succeeds {
-    db.bins.row(thickness)?.on_shelf == counted
-      and db.bins.row(thickness)?.warn_at == was?.warn_at
-      and db.bins.differs_only_at(old db.bins, thickness)
+    db.has_canceled(old db, old tx, confirmed, shortage_note(thickness))
+  }
+
+  claim if succeeds {
+    every other: Thickness {
+      (bin, earlier) = (db.bins.row(other), (old db).bins.row(other))
+      bin?.warn_at == earlier?.warn_at
+        and bin?.on_shelf == if other == thickness { some(counted) } else { earlier?.on_shelf }
+    }
+  }
+
+  // Nobody loses an order over rings that are there, or that it doesn't need.
+  claim every number: Int {
+    if succeeds and confirmed.has(number) {
+      was is some(bin) and counted < bin.reserved and (old db).held_by(number, thickness) > 0
+    }
   }
 
   bin = db.listed_bin(thickness)
   revision.check_unchanged(revision_of(db, thickness))
+  if confirmed != db.orders_to_cancel(keeper, thickness, counted) {
+    fail calls.invalid(
+      "The orders that hold these rings have changed, so nothing was saved. Save the count again."
+    )
+  }
+
+  db.cancel_each(User.of_staff(keeper), tx, confirmed, shortage_note(thickness))
   db.move_rings(edit tx, thickness, counted - bin.on_shelf, :counted)
 }
 

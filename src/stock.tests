@@ -1,3 +1,4 @@
+import tasks
 import test_tabs { BrowserTab, css }
 import server/scenarios { TestClient, wait }
 import ./account { joined, signed_in }
@@ -70,7 +71,8 @@ test "an assembler can't see or change the stock" {
     expect ann.send(Server.stock.one(50)) fails e and e.kind is :forbidden
     expect ann.send(Server.stock.history(50, none)) fails e and e.kind is :forbidden
     expect ann.send(Server.stock.receive(50, 1)) fails e and e.kind is :forbidden
-    expect ann.send(Server.stock.recount(50, Seen.of(1), 1)) fails e and e.kind is :forbidden
+    expect ann.send(Server.stock.shortage(50, 1)) fails e and e.kind is :forbidden
+    expect ann.send(Server.stock.recount(50, Seen.of(1), 1, [])) fails e and e.kind is :forbidden
     expect ann.send(Server.stock.set_warning(50, Edit.of(0, 1))) fails e and e.kind is :forbidden
     expect ann.send(Server.stock.remove(50, Seen.of(1))) fails e and e.kind is :forbidden
   })
@@ -121,7 +123,7 @@ test "a recount or a removal doesn't undo a delivery that the keeper hadn't seen
     kim = stocked([(50, 2)])
     seen = seen_bin(kim, 50)
     signed_in("admin").send(Server.stock.receive(50, 40))
-    expect kim.send(Server.stock.recount(50, seen, 3)) fails e and e.code == "changed_elsewhere"
+    expect kim.send(Server.stock.recount(50, seen, 3, [])) fails e and e.code == "changed_elsewhere"
     expect kim.send(Server.stock.remove(50, seen)) fails e and e.code == "changed_elsewhere"
     expect kim.send(Server.stock.one(50)).on_shelf == 42
   })
@@ -248,5 +250,146 @@ test "a keeper can record that a bin has fewer rings than are reserved" with tes
     tab.click("Save and cancel 1 order")
     expect counts(kim) == [(20, 2, 1), (50, 3, 3)]
     expect ann.send(exactly(70)) fails e and e.message.contains("nothing was reserved")
+  })
+}
+
+// The orders that the keeper is asked about.
+fn asked_about(tab: BrowserTab) -> List<Text> { tab.texts(css(".shortage li")) }
+
+fn waiting(keeper: TestClient) -> List<Int> {
+  keeper.send(Server.parts_room.to_fill()).oldest.map(ticket => ticket.number)
+}
+
+test "a short count asks first, and then signs each order and adds one line" with test_tabs {
+  play(() => {
+    (kim, ann, _) = with_all_reserved()
+    tab = kim.open_tab("/stock/50")
+    count_by_form(tab, 3)
+    expect asked_about(tab) == ["L-3 Order 3 · Ann"]
+    tab.click("Don't save")
+    expect counts(kim) == [(20, 2, 2), (50, 4, 4)] and waiting(kim) == [1, 2, 3, 4]
+
+    tab.double_click("Save the count")
+    expect waiting(kim) == [1, 2, 3, 4]
+    tab.click("Save and cancel 1 order")
+    expect waiting(kim) == [1, 2, 4] and tab.value("Rings in the bin, reserved or not") == ""
+    expect figures(tab) == ["Free 0", "Reserved 3", "On the shelf 3", "Used in 7 days 0"]
+    expect history_of(tab) == ["Counted −1 3 left", "Listed +4 4 left"]
+    tab.visit("/stock/20")
+    expect history_of(tab) == ["Listed +2 2 left"]
+    expect ann.open_tab("/orders/3").texts(css(".timeline :is(strong, .note)"))
+      == ["Ordered by Ann", "Canceled by Kim", "“Too few 50 µm rings at a recount.”"]
+  })
+}
+
+test "a count cancels the newest orders, and only until the rest fit" with test_tabs {
+  play(() => {
+    (kim, _, _) = with_all_reserved()
+    tab = kim.open_tab("/stock/50")
+    cases: List<(Int, Int, List<Int>)> = [(2, 1, [1, 4]), (0, 0, [4]), (4, 4, [1, 2, 3, 4])]
+    (counted, reserved, left) = each(cases)
+    count_by_form(tab, counted)
+    if counted < 4 { tab.click("Save and cancel {4 - left.size} orders") }
+    expect tab.is_visible("The count is saved.")
+    expect counts(kim)[1] == (50, counted, reserved) and waiting(kim) == left
+  })
+}
+
+test "a count is refused if other orders would go by then, and can be tried again" with test_tabs {
+  play(() => {
+    (kim, _, bo) = with_all_reserved()
+    kim.send(Server.stock.receive(50, 1))
+    tab = kim.open_tab("/stock/50")
+    count_by_form(tab, 3)
+    _ = bo.send(exactly(50, "L-5"))
+    wait(each(0s, 5s))
+    expect asked_about(tab) == ["L-3 Order 3 · Ann"]
+    tab.click("Save and cancel 1 order")
+    expect tab.screen().contains("The orders that hold these rings have changed")
+    expect counts(kim)[1] == (50, 5, 5) and waiting(kim) == [1, 2, 3, 4, 5]
+
+    tab.click("Save the count")
+    expect asked_about(tab) == ["L-5 Order 5 · Bo", "L-3 Order 3 · Ann"]
+    tab.click("Save and cancel 2 orders")
+    expect counts(kim)[1] == (50, 3, 3) and waiting(kim) == [1, 2, 4]
+    expect not tab.screen().contains("nothing was saved")
+  })
+}
+
+test "a count is refused if its bin moves while the keeper is being asked" with test_tabs {
+  play(() => {
+    (kim, _, _) = with_all_reserved()
+    tab = kim.open_tab("/stock/50")
+    count_by_form(tab, 3)
+    signed_in("admin").send(Server.stock.receive(50, 1))
+    wait(each(0s, 5s))
+    tab.click("Save and cancel 1 order")
+    expect counts(kim)[1] == (50, 5, 4) and waiting(kim) == [1, 2, 3, 4]
+
+    tab.click("Save the count")
+    tab.click("Save and cancel 1 order")
+    expect counts(kim)[1] == (50, 3, 3)
+  })
+}
+
+test "an order that arrives just before a count isn't canceled unasked" with test_tabs {
+  play(() => {
+    (kim, _, bo) = with_all_reserved()
+    kim.send(Server.stock.receive(50, 1))
+    tab = kim.open_tab("/stock/50")
+    tab.set_network(:late_request(2s))
+    count_by_form(tab, 4)
+    _ = bo.send(exactly(50))
+    wait(10s)
+    expect counts(kim)[1] == (50, 5, 5) and waiting(kim) == [1, 2, 3, 4, 5]
+    expect tab.screen().contains("The orders that hold these rings have changed")
+  })
+}
+
+test "a keeper is shown the newest 30 orders, and confirms the others too" with test_tabs {
+  play(() => {
+    (kim, ann) = (stocked([(50, 33)]), joined("Ann"))
+    for _ in 1..=33 { _ = ann.send(exactly(50)) }
+    tab = kim.open_tab("/stock/50")
+    count_by_form(tab, 1)
+    expect asked_about(tab) == List.filled_by(30, i => "L-1 Order {33 - i} · Ann")
+    expect tab.is_visible("Cancel 32 orders?") and tab.is_visible("And 2 more before these.")
+    ann.send(Server.bench.cancel(1, ""))
+    tab.click("Save and cancel 32 orders")
+    expect counts(kim) == [(50, 33, 32)]
+
+    tab.click("Save the count")
+    tab.click("Save and cancel 31 orders")
+    expect counts(kim) == [(50, 1, 1)] and waiting(kim) == [2]
+  })
+}
+
+test "of a short count and a fill of the order that it would cancel, just one is saved" {
+  play(() => {
+    ((kim, _, _), admin) = (with_all_reserved(), signed_in("admin"))
+    simulate(only: [], () => {
+      statuses = tasks.map_index(2, i => match i {
+        0 => kim.post_call(Server.stock.recount(50, Seen.of(1), 3, [3])).status()
+        else => admin.post_call(Server.parts_room.fill(3)).status()
+      })
+
+      if statuses[0] == 200 {
+        expect statuses[1] == 403 and counts(kim) == [(20, 2, 1), (50, 3, 3)]
+      } else {
+        expect statuses == [400, 200] and counts(kim) == [(20, 1, 1), (50, 3, 3)]
+      }
+    })
+  })
+}
+
+test "a count and its cancellations are saved together, even if the server crashes" {
+  play(() => {
+    (kim, _, _) = with_all_reserved()
+    _ = simulate(() => kim.post_call(Server.stock.recount(50, Seen.of(1), 2, [3, 2])))
+    if waiting(kim) == [1, 4] {
+      expect counts(kim) == [(20, 2, 1), (50, 2, 1)]
+    } else {
+      expect waiting(kim) == [1, 2, 3, 4] and counts(kim) == [(20, 2, 2), (50, 4, 4)]
+    }
   })
 }

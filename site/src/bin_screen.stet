@@ -12,6 +12,7 @@ import ../../src/parts_room
 import ../../src/stock { History, StockLine }
 import ./layout { NumberField, Shell }
 import ./level_views { LevelBadge }
+import ./recount_form { RecountForm }
 import ./ticket_views { QueueList }
 
 view BinScreen(thickness: Thickness, before: Text? = none) at "/stock/{thickness}" in Shell {
@@ -56,23 +57,6 @@ view DeliveryForm(thickness: Thickness) {
     <h2>"Take a delivery"</h2>
     <NumberField label="Rings that arrived" unit="rings" name="rings"/>
     <button class="primary">"Add to the shelf"</button>
-  </form>
-}
-
-view RecountForm(line: StockLine) {
-  live revision = calls.deciding_on(line.revision)
-
-  <form
-    class="card"
-    on.submit={
-      await Server.stock.recount(line.thickness, @revision.seen, form)
-      form.reset()
-      toasts.show("The count is saved.", kind: :success)
-    }
-  >
-    <h2>"Correct the count"</h2>
-    <NumberField label="Rings in the bin, reserved or not" unit="rings" name="counted"/>
-    <button>"Save the count"</button>
   </form>
 }
 
