@@ -48,5 +48,5 @@ The brief is silent on these. Each says what the app does today.
 - An order that a recount cancels is canceled whole, which frees its other rings too, and no stack is chosen again. Its step is signed by that keeper, with a note such as "Too few 50 µm rings at a recount."
 - A thickness can't be removed while any of it is reserved. The keeper fills or cancels those orders first, and the thickness's page lists them.
 - Removing a thickness writes off its rings. If a sound ring of it is checked in later, it's listed again, with its warning at 0. If the list or a bin is too full for that, the whole check-in is refused until the keeper makes room.
-- The parts room shows the oldest 30 orders of each queue, which can be filled in any order. The bench shows a person's open orders, and their five that moved last.
+- The parts room shows the oldest 30 orders of each queue, which can be filled in any order. The bench shows a person's open orders, their five that moved last, and all that someone else has canceled in the last 24 hours, by a recount or by hand.
 - Orders are numbered in one sequence and share one stock, so an assembler can tell that others have ordered, though not who, or for which lens. Nor can they tell who returned or canceled another's order, or why.

@@ -45,7 +45,7 @@ Those are about this program's changes. On rows that were saved earlier, a new r
 - It cancels just those orders, each with a signed step and the note, and changes no other order. The page is sent all their numbers. That it shows them, and asks before it sends them back, is only tested.
 
 **Who sees what:**
-- Of the functions in src/access.stet that fetch orders: a lookup gives the order with that number, and is refused exactly when there's none or the person may not see it. A person's list has all that they may see and no others, a queue has just the orders with its status, and the bench's list has all their open orders and none that they may not see. That each route calls the right one, and how it searches, sorts and pages the result, is only tested.
+- Of the functions in src/access.stet that fetch orders: a lookup gives the order with that number, and is refused exactly when there's none or the person may not see it. A person's list has all that they may see and no others, a queue has just the orders with its status, and the bench's list has all their open orders, all that someone else has canceled since a given time, and none that they may not see. That each route calls the right one, and how it searches, sorts and pages the result, is only tested.
 - Given the same stock and names, other people's orders make no difference to what an assembler gets from an order's page, the list of orders, the preview or placing an order, or to whether and how a cancel, a return or an undo is refused. That doesn't cover timing, the bench's list, or a new order's number, which shows how many came before.
 
 ## What's checked on every change, but isn't proved
@@ -59,7 +59,7 @@ A change that breaks one of these is refused.
 - That a check-in succeeds when it should, and the figures and queues that a keeper is sent. src/routes.tests compares the whole server with a plain model, on generated steps and restarts.
 - Races, lost replies, crashes and restarts, in simulation. The gate tries each race in only 8 to 12 orders of tasks, and `stet test src/bench.tests --for 1m`, or the same for src/parts_room.tests, tries far more. test/full_stock.py also gives the built server 200 thicknesses, the slowest search and a rush for the last rings.
 - What a request costs: the time of a search for a stack or for orders, and the memory of a list. A search of the orders still reads them all, which takes about a second for 600,000.
-- Which five orders moved last, which thicknesses are running out, accounts and roles, that a visitor gets nothing, and all that the page shows.
+- Which five orders moved last, that the bench's time for canceled orders is 24 hours, which thicknesses are running out, accounts and roles, that a visitor gets nothing, and all that the page shows.
 
 ## Reading the code
 - src/choosing.stet is the search for a stack, and its proof.

@@ -39,9 +39,10 @@ pub fn State.visible_numbers(self, user: User) -> List<Int> {
   @orders.all_with_key(it => it.assembler, user.id).keys()
 }
 
-// The user's own orders that moved last, and any others that are still open. So an old order stays
-// in sight when a keeper fills or cancels it. The newest comes first.
-pub fn State.recent_orders(self, user: User, latest: Size) -> List<(Int, Order)> {
+// The user's own orders that moved last, any others that are still open, and any that someone else
+// has canceled `since` then. So an old order stays in sight when a keeper fills or cancels it. The
+// newest comes first.
+pub fn State.recent_orders(self, user: User, latest: Size, since: Moment) -> List<(Int, Order)> {
   claim if succeeds {
     every (number, order) in result {
       identical(@orders.row(number), some(order)) and may_see(user, order)
@@ -50,22 +51,41 @@ pub fn State.recent_orders(self, user: User, latest: Size) -> List<(Int, Order)>
 
   claim every number: Int {
     if succeeds and @orders.row(number) is some(order) and order.request.assembler_id == user.id {
-      if order.status is :waiting | :returning { has_number(result, number) }
+      if order.status is :waiting | :returning or was_taken_away(order, since) {
+        has_number(result, number)
+      }
     }
   }
 
   moved = @orders.all_by(it => it.last_moved).under(user.id).reversed().limit(latest).keys()
   open = @orders.all_with_key(it => it.open, user.id).keys()
-  numbers = Set.of(moved + open).keys().sorted().reversed()
+  numbers = Set.of(moved + open + @taken_away(user, since)).keys().sorted().reversed()
   prove every number: Int {
     if @orders.row(number) is some(order) and order.request.assembler_id == user.id {
-      if order.status is :waiting | :returning { numbers.has(number) }
+      if order.status is :waiting | :returning or was_taken_away(order, since) {
+        numbers.has(number)
+      }
     }
   }
 
   recent = numbers.map(number => (number, @order(user, number)))
   prove recent.map(row => row.0) == numbers
   recent
+}
+
+fn State.taken_away(self, user: User, since: Moment) -> List<Int> {
+  claim every number: Int {
+    if @orders.row(number) is some(order) and order.request.assembler_id == user.id {
+      if was_taken_away(order, since) { result.has(number) }
+    }
+  }
+
+  @orders.all_by(it => it.taken_away).from((copy user.id, since)).under(user.id).keys()
+}
+
+spec fn was_taken_away(order: Order, since: Moment) -> Bool {
+  step = order.steps.last() else return false
+  step.action is :cancel and step.person_id != order.request.assembler_id and step.at >= since
 }
 
 // The numbers of everyone's orders that have this status.

@@ -1,6 +1,6 @@
 // What an assembler does at their bench: try a spacing, order it, and follow the order.
 import calls { Seen }
-import server/backend { Tx, User }
+import server/backend { Now, Tx, User }
 import ../share/stacks { Spacing, Stack, Target, Tolerance, max_tolerance }
 import ./choosing { Supply, can_make }
 import ./orders { Complaint, Lens, Note, Remarks }
@@ -109,6 +109,6 @@ export mutation undo_return(
   db.undo_return(user, tx, number, steps)
 }
 
-export query recent(user: User, db: State) -> List<Ticket> {
-  db.recent_orders(user, 5).map(((number, saved)) => Ticket(db, user, number, saved))
+export query recent(user: User, db: State, now: Now) -> List<Ticket> {
+  db.recent_orders(user, 5, now - 24h).map(((number, saved)) => Ticket(db, user, number, saved))
 }

@@ -2,9 +2,10 @@ import calls { ExportCall, Seen }
 import tasks
 import test_tabs { BrowserTab, css }
 import server/scenarios { TestClient, anonymous, becomes_true, kill, start, wait }
-import ./account { joined }
+import ./account { joined, signed_in }
 import ./main { play }
 import ./stock { seen_bin, stocked }
+import ./parts_room
 
 with scenarios
 
@@ -283,5 +284,39 @@ test "a stack is reserved once, whatever the network does" with test_tabs {
     tab.click("Reserve the stack")
     wait(45s)
     expect counts(kim) == [(50, 9, 1)] and tab.value("Lens") == ""
+  })
+}
+
+// ## Orders that someone else canceled
+
+test "every order that a recount cancels stays on its bench for 24 hours" with test_tabs {
+  set_time_limit(2m)
+  play(() => {
+    (kim, ann, bo) = (stocked([(50, 8)]), joined("Ann"), joined("Bo"))
+    for _ in 1..=8 { _ = ann.send(exactly(50)) }
+    kim.send(Server.stock.recount(50, seen_bin(kim, 50), 0, [8, 7, 6, 5, 4, 3, 2, 1]))
+    expect bo.send(Server.bench.recent()).is_empty() and kim.send(Server.bench.recent()).is_empty()
+    for (pause, shown) in [(0h, 8), (23h, 8), (2h, 5)] {
+      wait(pause)
+      tab = signed_in("Ann").open_tab("/bench")
+      expect cards(tab) == List.filled(shown, Text("L-1 | Canceled | 50 | 50 µm, exact"))
+      expect tab.count(css(".note", text: "Kim: “Too few 50 µm rings at a recount.”")) == shown
+      tab.close()
+    }
+  })
+}
+
+test "an order that's canceled by hand stays on the bench too, unless its assembler did that" {
+  set_time_limit(2m)
+  play(() => {
+    (_, ann) = (stocked([(50, 8)]), joined("Ann"))
+    for _ in 1..=8 { _ = ann.send(exactly(50)) }
+    wait(25h)  // The time runs from the cancellation, and not from the order.
+    kim = signed_in("Kim")
+    kim.send(Server.bench.cancel(1, ""))
+    signed_in("Ann").send(Server.bench.cancel(2, ""))
+    for number in 3..=8 { kim.send(Server.parts_room.fill(number)) }
+    expect signed_in("Ann").send(Server.bench.recent()).map(ticket => ticket.number)
+      == [8, 7, 6, 5, 4, 1]
   })
 }

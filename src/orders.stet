@@ -52,11 +52,13 @@ pub fn Order.holds(self, thickness: Thickness) -> Int {
 }
 
 // `last_moved` has each person's orders by when they last moved, and `open` has those of theirs
-// that the parts room has yet to deal with.
+// that the parts room has yet to deal with. `taken_away` has those that someone else canceled, by
+// when that was.
 pub data OrderIndexes {
   assembler: store.Index<Text>,
   last_moved: store.Index<(Text, Moment)>,
   open: store.Index<Text>,
+  taken_away: store.Index<(Text, Moment)>,
   status: store.Index<Text>,
 }
 
@@ -66,5 +68,10 @@ pub OrderIndexes is store.Indexes<Int, Order> {
     @last_moved.add((copy order.request.assembler_id, order.steps.last()?.at else order.request.at))
     if order.status is :waiting | :returning { @open.add(order.request.assembler_id) }
     @status.add(order.status.name)
+    if order.steps.last() is some(step)
+        and step.action is :cancel
+        and step.person_id != order.request.assembler_id {
+      @taken_away.add((copy order.request.assembler_id, step.at))
+    }
   }
 }
