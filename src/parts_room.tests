@@ -265,6 +265,26 @@ test "a return can be called off ten times, and the stack can still be returned 
   })
 }
 
+// ## Thicknesses that were removed
+
+// Ann's order 1 is a stack of 300 + 7 that's coming back, and Kim has four more of each.
+fn with_returning_order() -> (TestClient, TestClient) {
+  (kim, ann) = (stocked([(7, 5), (300, 5)]), joined("Ann"))
+  kim.send(Server.parts_room.fill(ann.send(exactly(307)).number))
+  ann.send(Server.bench.send_back(1, Seen.of(1), :not_needed, ""))
+  (kim, ann)
+}
+
+test "a check-in doesn't put a removed thickness back into use" {
+  play(() => {
+    (kim, ann) = with_returning_order()
+    kim.send(Server.stock.remove(300, seen_bin(kim, 300)))
+    _ = kim.post_call(Server.parts_room.check_in(1, Seen.of(2), []))
+    expect ann.send(exactly(300)) fails e and e.message.contains("nothing was reserved")
+    expect counts(kim) == [(7, 4, 0)]
+  })
+}
+
 // ## Decisions that have gone stale
 
 test "a keeper who has read one return doesn't check in a later one unawares" with test_tabs {
