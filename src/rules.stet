@@ -87,6 +87,12 @@ pub State is saved_state.Stored {
       has_fitting_lines(before, after),
     )
     proved require kept_lines
+
+    kept_list = tx.keeps_rule(
+      "a thickness comes onto the list only when a keeper lists it",
+      new_bins_were_listed(before, after),
+    )
+    proved require kept_list
   }
 
   // A new release also tests these on the rows that it starts with.
@@ -116,6 +122,16 @@ pub State is saved_state.Stored {
 fn only_reserves(before: State, after: State) -> Bool {
   after.bins.all_changes(before.bins, (_, old_bin, new_bin) => {
     old_bin?.on_shelf == new_bin?.on_shelf and old_bin?.warn_at == new_bin?.warn_at
+  })
+}
+
+// A keeper signs that line, and a change to an order can't have one.
+fn new_bins_were_listed(before: State, after: State) -> Bool {
+  after.bins.all_changes(before.bins, (thickness, old_bin, _) => {
+    old_bin is not none
+      or after.movements.total_change(before.movements, line => {
+        if line.thickness == thickness and line.cause is :listed { 1 } else { 0 }
+      }) == 1
   })
 }
 

@@ -132,13 +132,28 @@ test "only a keeper can set someone else's name" {
 }
 
 test "only a keeper changes the stock" {
-  expect is_allowed("kim", db => db.bins.put(75, Bin {}))
+  expect is_allowed("kim", db => record(edit db, 1, :listed, thickness: 75))
   expect breaks("the stock", "ann", db => db.bins.put(75, Bin {}))
   expect breaks("the stock", "ann", db => db.bins.put(50, Bin {
     on_shelf: 9,
     reserved: 2,
     warn_at: 1,
   }))
+}
+
+test "a thickness comes onto the list only when a keeper lists it" {
+  expect breaks("onto the list", "kim", db => db.bins.put(75, Bin {}))
+  cause = each(Cause.delivered, Cause.counted)
+  expect breaks("onto the list", "kim", db => record(edit db, 1, cause, thickness: 75))
+  expect breaks("onto the list", "kim", db => {
+    record(edit db, 1, :listed, thickness: 75)
+    db.bins.put(80, Bin {})
+  })
+
+  expect breaks("no other rings", "kim", db => {
+    check_in_with(edit db, 2)
+    record(edit db, 1, :listed, thickness: 75)
+  })
 }
 
 test "a keeper signs each line of history, and it's never rewritten" {
