@@ -1,9 +1,7 @@
 # Notes
 
 ## Open questions
-The brief is silent on these. Each says what the app does today.
-
-- **Should a returned ring put a removed thickness back on the list?** It does, and can be ordered at once, even if the thickness was removed as a bad batch. The check-in doesn't warn of that. The alternative is to scrap such rings unless the keeper lists the thickness first.
+There are none.
 
 ## Rules that must always hold
 ### Stacks
@@ -17,16 +15,17 @@ The brief is silent on these. Each says what the app does today.
 6. No ring comes or goes unrecorded: each count is the sum of its history, and that history is never rewritten. Each line says who moved the rings, when and why, and how many that left.
 7. A recount and its cancellations are saved together or not at all.
 8. A recount cancels exactly the orders that the keeper confirmed. Those are the waiting orders that hold its thickness, newest first, and only until the rest fit. It changes no other bin's count.
+9. A thickness comes onto the list only when a keeper lists it.
 
 ### Orders
-9. Once an order is placed, its owner, lens, spacing, tolerance and rings never change, and it's never deleted. Each move adds a step that says what was done, by whom and when, and no step is ever rewritten.
-10. An order is filled at most once, and its rings come back at most once. One that's canceled is never filled. It takes just its own rings and gives back all but the scrapped ones, and no other ring moves with it or is recorded under its number. The only exception is the one line of a recount that cancels it.
+10. Once an order is placed, its owner, lens, spacing, tolerance and rings never change, and it's never deleted. Each move adds a step that says what was done, by whom and when, and no step is ever rewritten.
+11. An order is filled at most once, and its rings come back at most once. One that's canceled is never filled. It takes just its own rings and gives back all but the scrapped ones, and no other ring moves with it or is recorded under its number. The only exception is the one line of a recount that cancels it.
 
 ### People
-11. An **assembler** orders stacks in their own name, cancels their own waiting orders and returns their own stacks. They see their own orders, and nobody else's.
-12. A **keeper** can do that too. Only a keeper lists thicknesses, changes counts, fills orders, checks returns in and cancels someone else's order. They see every order and the stock, and can invite and disable assemblers.
-13. An **admin** is a keeper who also gives out roles.
-14. Someone who isn't signed in sees nothing and changes nothing.
+12. An **assembler** orders stacks in their own name, cancels their own waiting orders and returns their own stacks. They see their own orders, and nobody else's.
+13. A **keeper** can do that too. Only a keeper lists thicknesses, changes counts, fills orders, checks returns in and cancels someone else's order. They see every order and the stock, and can invite and disable assemblers.
+14. An **admin** is a keeper who also gives out roles.
+15. Someone who isn't signed in sees nothing and changes nothing.
 
 ## Other rules that a user would notice
 - A thickness is from 1 to 10,000 µm, a spacing from 1 to 40,000 and a tolerance from 0 to 10,000. The list takes 200 thicknesses, which keeps the search quick, and a bin takes 1,000,000 rings.
@@ -47,6 +46,7 @@ The brief is silent on these. Each says what the app does today.
 - Before a recount cancels any orders, the keeper sees how many, with the number, lens and assembler of the newest 30, and confirms or backs out. If by then it would cancel any more, fewer or others, it's refused, and they can save it again. A recount that cancels nothing asks nothing.
 - An order that a recount cancels is canceled whole, which frees its other rings too, and no stack is chosen again. Its step is signed by that keeper, with a note such as "Too few 50 µm rings at a recount."
 - A thickness can't be removed while any of it is reserved. The keeper fills or cancels those orders first, and the thickness's page lists them.
-- Removing a thickness writes off its rings. If a sound ring of it is checked in later, it's listed again, with its warning at 0. If the list or a bin is too full for that, the whole check-in is refused until the keeper makes room.
+- Removing a thickness writes off its rings. A check-in that would shelve a ring of it is refused whole, with a message that names the thickness and says to scrap the ring or list the thickness first.
+- The check-in dialog marks each such ring "not on the stock list", and starts with it ticked for scrap. If the list changes while the dialog is open, the marks follow it and the ticks stay.
 - The parts room shows the oldest 30 orders of each queue, which can be filled in any order. The bench shows a person's open orders, their five that moved last, and all that someone else has canceled in the last 24 hours, by a recount or by hand.
 - Orders are numbered in one sequence and share one stock, so an assembler can tell that others have ordered, though not who, or for which lens. Nor can they tell who returned or canceled another's order, or why.

@@ -14,6 +14,9 @@ Open http://127.0.0.1:8081 and sign in. List your thicknesses under Stock, and i
     stet build && slow/long_history.py    # a keeper's lists on 600,000 orders, in about a minute
     stet accept            # records the saved types, after they change
 
+## Limits
+- The app knows thicknesses, and not batches. Once a removed thickness is listed again, its rings check in like any others, even those of a bad batch.
+
 ## What's proved
 The proofs take Stet's store and its sign-in on trust. Apart from the preview's, they say nothing about a call that panics, which saves nothing.
 
@@ -27,6 +30,7 @@ The proofs take Stet's store and its sign-in on trust. Apart from the preview's,
 - The reserved rings are exactly those of the waiting orders. So a stack is reserved whole or not at all.
 - Filling an order takes just its rings, and checking it in gives back all but the scrapped ones. No ring is recorded as handed out or returned in any other way, or under another order's number, and a change to an order moves no other rings. The one exception is the single line of a count below what's reserved, which may cancel orders that hold that thickness.
 - Each count is the sum of its history, and that history is never rewritten. A new line has the keeper who made the change, and its time.
+- A thickness comes onto the list only with a keeper's "Listed" line, in a change that touches no order. So a check-in never lists one.
 - If a change adds one line to a bin's history, its "left" figure is the bin's new count. If it adds several, as for two like rings of one stack, each figure is between the old count and the new.
 - What was ordered is never changed or deleted. An order never goes back to waiting, and never moves on from canceled or returned.
 - An order starts with no steps. Each move adds one, which says what was done, by whom and when, and the earlier ones stay as they were. Only a check-in scraps rings, and only the order's own. An order that's placed now never has more than 23 steps.

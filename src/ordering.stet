@@ -95,7 +95,14 @@ pub fn State.check_in(
 
   rings = @take_step(keeper, tx, number, :check_in, steps, Remarks { scrapped })
   sound = sound_rings(rings, scrapped)
-  list_again(edit @bins, sound)
+
+  // A ring's thickness may have been taken off the list while it was out at a bench.
+  if sound.first_where(ring => not @bins.has(ring)) is some(ring) {
+    fail calls.invalid(
+      "{microns(ring)} isn't on the stock list. Scrap that ring, or list the thickness first."
+    )
+  }
+
   @move_each(edit tx, sound, 1, :returned(number))
 }
 

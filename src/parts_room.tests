@@ -183,18 +183,7 @@ test "rings come back just once, and only those that went out" {
   })
 }
 
-test "a sound ring puts its thickness back on the list" {
-  play(() => {
-    (kim, ann) = with_filled_order()
-    kim.send(Server.stock.remove(25, seen_bin(kim, 25)))
-    kim.send(Server.stock.remove(100, seen_bin(kim, 100)))
-    ann.send(Server.bench.send_back(1, Seen.of(1), :not_needed, ""))
-    kim.send(Server.parts_room.check_in(1, Seen.of(2), [100]))
-    expect counts(kim) == [(25, 2, 0)]
-  })
-}
-
-test "a check-in that has no room is refused whole, and works once there's room" {
+test "a check-in that would overflow a bin is refused whole, and works once there's room" {
   play(() => {
     (kim, ann) = with_filled_order()
     ann.send(Server.bench.send_back(1, Seen.of(1), :not_needed, ""))
@@ -202,16 +191,11 @@ test "a check-in that has no room is refused whole, and works once there's room"
     expect kim.send(Server.parts_room.check_in(1, Seen.of(2), [])) fails e
       and e.message.contains("can't hold over")
     expect counts(kim) == [(25, 999_999, 0), (100, 8, 0)]
+    expect ann.send(Server.tickets.one(1)).status is :returning
 
-    kim.send(Server.stock.remove(25, seen_bin(kim, 25)))
-    for thickness in 101..300 { kim.send(Server.stock.add(thickness, 0, 0)) }
-    expect kim.send(Server.parts_room.check_in(1, Seen.of(2), [])) fails e
-      and e.message.contains("list is full")
-    expect counts(kim)[0] == (100, 8, 0) and ann.send(Server.tickets.one(1)).status is :returning
-
-    kim.send(Server.stock.remove(299, seen_bin(kim, 299)))
+    kim.send(Server.stock.recount(25, seen_bin(kim, 25), 999_998, []))
     kim.send(Server.parts_room.check_in(1, Seen.of(2), []))
-    expect counts(kim)[..2] == [(25, 2, 0), (100, 9, 0)]
+    expect counts(kim) == [(25, 1_000_000, 0), (100, 9, 0)]
   })
 }
 
@@ -282,6 +266,69 @@ test "a check-in doesn't put a removed thickness back into use" {
     _ = kim.post_call(Server.parts_room.check_in(1, Seen.of(2), []))
     expect ann.send(exactly(300)) fails e and e.message.contains("nothing was reserved")
     expect counts(kim) == [(7, 4, 0)]
+  })
+}
+
+const unlisted_refusal =
+  "300 µm isn't on the stock list. Scrap that ring, or list the thickness first."
+
+// Whether the 300 and the 7 are ticked for scrap.
+fn ticks(tab: BrowserTab) -> List<Bool> {
+  [300, 7].map(ring => tab.is_checked(css("dialog input[value=\"{ring}\"]")))
+}
+
+test "a ring that isn't on the list is marked, starts ticked, and has to be scrapped"
+    with test_tabs {
+  play(() => {
+    (kim, ann) = with_returning_order()
+    kim.send(Server.stock.remove(300, seen_bin(kim, 300)))
+    expect ann.send(Server.tickets.one(1)).unlisted.is_empty()
+    room = kim.open_tab("/")
+    room.click("Check in order 1")
+    expect room.texts(css("dialog label"))
+      == ["Scrap ring 1, 300 µm not on the stock list", "Scrap ring 2, 7 µm"]
+    expect ticks(room) == [true, false]
+
+    room.click("Scrap ring 1, 300 µm not on the stock list")
+    room.click("Check in the stack")
+    expect room.is_visible(unlisted_refusal) and counts(kim) == [(7, 4, 0)]
+    expect ann.send(Server.tickets.one(1)).status is :returning
+
+    room.click("Not yet")
+    room.click("Check in order 1")
+    room.click("Check in the stack")
+    expect counts(kim) == [(7, 5, 0)]
+    expect ann.send(exactly(300)) fails e and e.message.contains("nothing was reserved")
+  })
+}
+
+test "a thickness that's removed during a check-in can be listed again, and then takes its ring"
+    with test_tabs {
+  play(() => {
+    (kim, _) = with_returning_order()
+    room = kim.open_tab("/")
+    room.click("Check in order 1")
+    kim.send(Server.stock.remove(300, seen_bin(kim, 300)))
+    wait(5s)
+    expect room.is_visible("not on the stock list") and ticks(room) == [false, false]
+    room.click("Check in the stack")
+    expect room.is_visible(unlisted_refusal) and counts(kim) == [(7, 4, 0)]
+
+    kim.send(Server.stock.add(300, 0, 2))
+    room.click("Check in the stack")
+    expect counts(kim) == [(7, 5, 0), (300, 1, 0)] and kim.send(Server.stock.one(300)).warn_at == 2
+  })
+}
+
+test "both rings of a removed thickness have to be scrapped" {
+  play(() => {
+    (kim, ann) = with_filled_order()
+    kim.send(Server.stock.remove(25, seen_bin(kim, 25)))
+    ann.send(Server.bench.send_back(1, Seen.of(1), :not_needed, ""))
+    expect kim.send(Server.parts_room.check_in(1, Seen.of(2), [25])) fails e
+      and e.message.starts_with("25 µm isn't on the stock list. Scrap")
+    kim.send(Server.parts_room.check_in(1, Seen.of(2), [25, 25]))
+    expect counts(kim) == [(100, 9, 0)]
   })
 }
 

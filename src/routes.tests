@@ -95,6 +95,7 @@ fn Model.fill(edit self, number: Number) -> Bool {
 fn Model.check_in(edit self, number: Number, scrapped: Thickness?) -> Bool {
   var sound = copy (@orders.get(number - 1) else return false).rings
   if scrapped is some(ring) { _ = sound.remove(sound.find(ring) else return false) }
+  if sound.any(ring => not @shelf.has(ring)) { return false }
   if not @move(:kim, number, :returning, :returned) { return false }
   for ring in sound { @shelf.get_or_insert(ring, 0) += 1 }
   true

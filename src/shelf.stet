@@ -16,22 +16,6 @@ pub fn add_bin(edit bins: Bins, thickness: Thickness, warn_at: Count) {
   bins.insert(thickness, Bin { warn_at })
 }
 
-// A ring's thickness may have been taken off the list while it was out at a bench.
-fn list_again(edit bins: Bins, rings: [Thickness]) {
-  claim has_same_rings(bins, old bins)
-
-  for ring in rings {
-    if not bins.has(ring) { add_bin(edit bins, ring, 0) }
-  }
-}
-
-spec fn has_same_rings(bins: Bins, before: Bins) -> Bool {
-  every thickness: Thickness {
-    (bin, was) = (bins.row(thickness) else Bin {}, before.row(thickness) else Bin {})
-    bin.on_shelf == was.on_shelf and bin.reserved == was.reserved
-  }
-}
-
 // Every change to a count is made here, so that each has its line in the history.
 pub fn State.move_rings(
   edit self,

@@ -1,11 +1,12 @@
 // An order as the page shows it.
 import server/backend { User }
-import ../share/stacks { Stack, Target }
+import ../share/stacks { Stack, Target, Thickness }
 import ./account
 import ./orders { Action, Order, Remarks, Status }
 import ./state { State, refusal }
 
-// `actions` has what this user may do to the order now.
+// `actions` has what this user may do to the order now. If they may check it in, `unlisted` has its
+// rings that aren't on the stock list.
 pub data Ticket {
   key number: Int,
   lens: Text,
@@ -17,6 +18,7 @@ pub data Ticket {
   status: Status,
   steps: List<TicketStep>,
   actions: List<Action>,
+  unlisted: List<Thickness>,
 }
 
 pub data TicketStep { action: Action, person: Text, at: Moment, remarks: Remarks }
@@ -29,6 +31,7 @@ pub fn Ticket.new(db: State, user: User, number: Int, order: Order) -> Ticket {
   claim result.lens == order.request.lens and result.target == order.request.target
 
   request = order.request
+  actions = Action.all.filter(action => refusal(user, order, action) is none)
   Ticket {
     number,
     lens: request.lens,
@@ -44,7 +47,8 @@ pub fn Ticket.new(db: State, user: User, number: Int, order: Order) -> Ticket {
       at: step.at,
       remarks: step.remarks,
     }),
-    actions: Action.all.filter(action => refusal(user, order, action) is none),
+    unlisted: request.rings.filter(ring => actions.has(:check_in) and not db.bins.has(ring)),
+    actions,
   }
 }
 

@@ -43,7 +43,7 @@ pub view TicketActions(ticket: Ticket) {
       <dialog.Dialog aria-label="{verb(action)} order {ticket.number}?" on.close={@asking = none}>
         match action {
           :send_back => <ReturnForm ticket={ticket} on.close={@asking = none}/>
-          :check_in => <CheckInForm ticket={ticket} on.close={@asking = none}/>
+          :check_in => <CheckInForm key={ticket.number} ticket={ticket} on.close={@asking = none}/>
           else => <CancelForm ticket={ticket} on.close={@asking = none}/>
         }
       </dialog.Dialog>
@@ -105,6 +105,8 @@ view ReturnForm(ticket: Ticket, on.close) {
 
 // This shows why the stack came back, so it has all that the keeper decides on.
 view CheckInForm(ticket: Ticket, on.close) {
+  // The marks follow the stock list, but only the keeper changes a tick once this is open.
+  var first_ticked = ticket.unlisted
   live steps = calls.deciding_on(ticket.steps.size)
 
   <form
@@ -121,8 +123,11 @@ view CheckInForm(ticket: Ticket, on.close) {
       </legend>
       for i, ring in ticket.rings key i {
         <label>
-          <input type="checkbox" name="scrapped" value="{ring}"/>
-          "Scrap ring {i + 1}, {microns(ring)}"
+          <input type="checkbox" name="scrapped" value="{ring}" checked={@first_ticked.has(ring)}/>
+          <span>
+            "Scrap ring {i + 1}, {microns(ring)} "
+            if ticket.unlisted.has(ring) { <span class="badge warning">"not on the stock list"</span> }
+          </span>
         </label>
       }
     </fieldset>
