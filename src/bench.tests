@@ -1,4 +1,5 @@
 import calls { ExportCall, Seen }
+import json
 import tasks
 import test_tabs { BrowserTab, css }
 import server/scenarios { TestClient, anonymous, becomes_true, kill, start, wait }
@@ -319,4 +320,37 @@ test "an order that's canceled by hand stays on the bench too, unless its assemb
     expect signed_in("Ann").send(Server.bench.recent()).map(ticket => ticket.number)
       == [8, 7, 6, 5, 4, 1]
   })
+}
+
+// ## The lens's name
+
+test "a lens whose name can't be read is refused at its field" with test_tabs {
+  play(() => {
+    kim = stocked([(50, 9)])
+    tab = joined("Ann").open_tab("/")
+    fill_in(tab, each("\u{200e}", "\u{0}", "---"), "50", "0")
+    tab.click("Reserve the stack")
+    expect counts(kim) == [(50, 9, 0)]
+    expect tab.is_visible("Use at least one letter or digit, and no control characters.")
+    expect tab.attribute("Lens", "aria-invalid") == "true"
+  })
+}
+
+test "the server takes a lens's name only with a letter or digit, and no control character" {
+  play(() => {
+    (kim, ann) = (stocked([(50, 9)]), joined("Ann"))
+    refused: [Str] = ["\u{200e}", "\u{0}", "---", "a\nb", "a\u{7f}", "a\u{85}", "\u{301}", "🔭"]
+    for lens in refused { expect post_order(ann, lens) == 400 }
+    expect counts(kim) == [(50, 9, 0)]
+
+    // README.md owns up to the last two.
+    accepted: [Str] = ["L-17", "7", "鏡筒", "٧", "🔭 2", "\u{202e}71-L", "\u{3164}"]
+    for lens in accepted { expect post_order(ann, lens) == 200 }
+  })
+}
+
+// Sends a name that the page wouldn't, and returns the reply's status.
+fn post_order(assembler: TestClient, lens: Text) -> Int {
+  body = "\{\"lens\": {json.encode(lens)}, \"spacing\": 50, \"tolerance\": 0}"
+  assembler.post("/_calls/bench/order", body).status()
 }
