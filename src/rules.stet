@@ -34,6 +34,10 @@ pub State is saved_state.Stored {
       tx.keeps_rule("an order starts out waiting, in the name of whoever placed it", begins_well)
     proved require kept_beginning
 
+    kept_lenses =
+      tx.keeps_rule("a new order's lens can be read", has_readable_lenses(before, after))
+    proved require kept_lenses
+
     is_best = has_best_stacks(before, after)
     kept_best = tx.keeps_rule("an order gets the best stack of the rings that were free", is_best)
     proved require kept_best
@@ -186,6 +190,14 @@ fn begins_waiting(tx: saved_state.Tx, before: State, after: State) -> Bool {
     (none, some(order)) = (old_order, new_order) else return true
     is_signed = order.request.assembler_id == tx.user_id and order.request.at == tx.now
     is_signed and order.status is :waiting and order.steps.is_empty()
+  })
+}
+
+// An order from an earlier release may have any name, and can still move.
+fn has_readable_lenses(before: State, after: State) -> Bool {
+  after.orders.all_changes(before.orders, (_, old_order, new_order) => {
+    (none, some(order)) = (old_order, new_order) else return true
+    lenses.is_readable(order.request.lens)
   })
 }
 

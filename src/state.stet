@@ -11,6 +11,7 @@ import server/backend { Staff, User }
 import server/members
 import server/saved_state
 import server/store
+import ../share/lenses
 import ../share/stacks { Stack, Target, Thickness, microns }
 import ./bins { Bin, Cause, Count, Movement, MovementIndexes, max_bins }
 import ./choosing { Supply }

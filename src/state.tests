@@ -226,6 +226,12 @@ test "an order starts out waiting, in the name of whoever placed it" {
   expect breaks("starts out", "bo", db => force(edit db, 9, postdated, 1))
 }
 
+test "a new order's lens can be read" {
+  var order = order_for("bo", [50])
+  order.request.lens = each("\u{200e}", "a\nb")
+  expect breaks("can be read", "bo", db => force(edit db, 9, order, 1))
+}
+
 test "an order gets the best stack of the rings that were free" {
   expect breaks("best stack", "bo", db => force(edit db, 9, order_for("bo", [50, 50]), 2))
   expect breaks("best stack", "bo", db => force(edit db, 9, order_for("bo", [100]), 0))

@@ -126,7 +126,9 @@ view CheckInForm(ticket: Ticket, on.close) {
           <input type="checkbox" name="scrapped" value="{ring}" checked={@first_ticked.has(ring)}/>
           <span>
             "Scrap ring {i + 1}, {microns(ring)} "
-            if ticket.unlisted.has(ring) { <span class="badge warning">"not on the stock list"</span> }
+            if ticket.unlisted.has(ring) {
+              <span class="badge warning">"not on the stock list"</span>
+            }
           </span>
         </label>
       }
