@@ -1,7 +1,7 @@
 # Notes
 
 ## Open questions
-There are none.
+- **Should a person's name need a letter or digit too, as a lens's does?** It doesn't today, so a keeper can invite someone under a name that shows as nothing, which is then fixed once they've joined.
 
 ## Rules that must always hold
 ### Stacks
@@ -37,7 +37,7 @@ There are none.
 - Only people who are invited may join, since anyone with an account can reserve rings. Two people may share a name, and a name is fixed once its owner has joined.
 - There's no limit on one person's waiting orders, since everyone is invited. Disabling someone leaves their orders, since those lenses still need rings.
 - Fill doesn't ask first, and can't be undone. After a wrong press, the stack has to be returned, checked in and ordered again.
-- A lens's name is free text, and may be on several orders.
+- A new order's lens needs at least one letter or digit, in any script, and no control character. The form says so at that field. An order that was saved with any other name still opens, and can be finished. A name may be on several orders.
 - The list of orders is searched by lens, assembler or number. A search of over 200 characters is refused.
 - A stack is returned whole, with a reason, at any time after it's filled. Until it's checked in, the return can be undone, up to ten times for one order. A keeper can do either for an assembler.
 - A returned ring isn't offered to anyone until a keeper has checked it in, and they can scrap any ring of the stack. A check-in that would overflow a bin is refused whole.

@@ -16,6 +16,7 @@ Open http://127.0.0.1:8081 and sign in. List your thicknesses under Stock, and i
 
 ## Limits
 - The app knows thicknesses, and not batches. Once a removed thickness is listed again, its rings check in like any others, even those of a bad batch.
+- A lens's name needs a letter or a digit and no control character, by Unicode's categories L, Nd and Cc. That still lets through the Hangul fillers, such as U+3164, which are letters that show as nothing, and letters that look alike or that a device has no font for. Beside a letter or digit, it also lets through invisible characters, line separators, heaps of accents, and marks such as U+202E that reverse the text.
 
 ## What's proved
 The proofs take Stet's store and its sign-in on trust. Apart from the preview's, they say nothing about a call that panics, which saves nothing.
@@ -32,6 +33,7 @@ The proofs take Stet's store and its sign-in on trust. Apart from the preview's,
 - Each count is the sum of its history, and that history is never rewritten. A new line has the keeper who made the change, and its time.
 - A thickness comes onto the list only with a keeper's "Listed" line, in a change that touches no order. So a check-in never lists one.
 - If a change adds one line to a bin's history, its "left" figure is the bin's new count. If it adds several, as for two like rings of one stack, each figure is between the old count and the new.
+- A new order's lens has passed the test of its name. Which names pass is only tested.
 - What was ordered is never changed or deleted. An order never goes back to waiting, and never moves on from canceled or returned.
 - An order starts with no steps. Each move adds one, which says what was done, by whom and when, and the earlier ones stay as they were. Only a check-in scraps rings, and only the order's own. An order that's placed now never has more than 23 steps.
 - Only a keeper changes what's on the shelf, fills an order, checks one in, or touches someone else's order or name.

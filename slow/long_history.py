@@ -15,7 +15,7 @@ PROGRAM = os.environ.get("PROGRAM", "tmp/main")
 PORT = os.environ.get("PORT", "18080")
 ADMIN = {"email": "admin@example.com", "password": "a-long-password"}
 ORDERS, WORKERS = 600_000, 16
-LONGEST_LENS = "🔭" * 60
+LONGEST_LENS = "𠮷" * 60
 
 
 class Client:
@@ -62,7 +62,7 @@ def query(**fields):
 # Each export, its arguments, and where its reply has the number of orders.
 SCREENS = [
     ("order_list/page", query(), lambda page: page["total"]),
-    ("order_list/page", query(search="🔭 admin"), lambda page: page["total"]),
+    ("order_list/page", query(search="𠮷 admin"), lambda page: page["total"]),
     ("order_list/page", query(filter="status:waiting", sort="target.spacing"), lambda page: page["total"]),
     ("parts_room/to_fill", {}, lambda queue: queue["size"]),
     ("parts_room/holding", {"thickness": 50}, lambda queue: queue["size"]),

@@ -3,7 +3,7 @@ import calls { Seen }
 import server/backend { Now, Tx, User }
 import ../share/stacks { Spacing, Stack, Target, Tolerance, max_tolerance }
 import ./choosing { Supply, can_make }
-import ./orders { Complaint, Lens, Note, Remarks }
+import ./orders { Complaint, NewLens, Note, Remarks }
 import ./state { State }
 import ./tickets { Ticket }
 
@@ -47,7 +47,7 @@ export mutation order(
   user: User,
   edit db: State,
   edit tx: Tx,
-  lens: Lens,
+  lens: NewLens,
   spacing: Spacing,
   tolerance: Tolerance,
 ) -> Ticket {

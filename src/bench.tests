@@ -10,7 +10,7 @@ import ./parts_room
 
 with scenarios
 
-pub fn exactly(spacing: Spacing, lens: Lens = "L-1") -> ExportCall<Ticket> {
+pub fn exactly(spacing: Spacing, lens: NewLens = "L-1") -> ExportCall<Ticket> {
   Server.bench.order(lens, spacing, 0)
 }
 

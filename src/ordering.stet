@@ -17,7 +17,7 @@ pub fn State.supply(self) -> Supply {
 
 // Chooses the stack and reserves it in one change, so nobody can take a ring in between. Returns
 // the order's number.
-pub fn State.place_order(edit self, tx: saved_state.Tx, lens: Lens, target: Target) -> Int {
+pub fn State.place_order(edit self, tx: saved_state.Tx, lens: NewLens, target: Target) -> Int {
   claim if fails {
     every stack: Stack { not (target.accepts(stack) and (old self).has_free(stack)) }
   }

@@ -1,9 +1,14 @@
 // An order for one lens's stack, and the steps that it goes through.
 import server/store
+import ../share/lenses { is_readable }
 import ../share/stacks { Stack, Target, Thickness }
 
 pub type Lens = Text
   where not it.is_blank() and it.char_count() <= 60, "Name the lens, in up to 60 characters."
+
+// Saved orders have a plain Lens, since an earlier release took names that can't be read.
+pub type NewLens = Lens
+  where is_readable(it), "Use at least one letter or digit, and no control characters."
 
 pub type Note = Text where it.char_count() <= 300, "Keep the note to 300 characters."
 

@@ -6,7 +6,7 @@ import server/backend { Tx, User }
 import ../share/stacks { Target }
 import ./bench
 import ./order_list
-import ./orders { Complaint, Lens, Note }
+import ./orders { Complaint, NewLens, Note }
 import ./state { State }
 import ./tickets { Ticket }
 
@@ -46,7 +46,7 @@ pub fn preview_keeps_secrets(user: User, db: State, other: State, target: Target
 }
 
 // The number is left out, since it shows how many orders came before.
-fn try_order(user: User, take db: State, edit tx: Tx, lens: Lens, target: Target) -> Ticket {
+fn try_order(user: User, take db: State, edit tx: Tx, lens: NewLens, target: Target) -> Ticket {
   // allow(lost-edit): Only the outcome is compared.
   ticket = bench.order(user, edit db, edit tx, lens, target.spacing, target.tolerance)
   Ticket { ..ticket, number: 0 }
@@ -57,7 +57,7 @@ pub fn order_keeps_secrets(
   db: State,
   other: State,
   edit tx: Tx,
-  lens: Lens,
+  lens: NewLens,
   target: Target,
 ) -> ProofOnly<Bool> fails nothing {
   claim result

@@ -16,7 +16,7 @@ import ../share/stacks { Stack, Target, Thickness, microns }
 import ./bins { Bin, Cause, Count, Movement, MovementIndexes, max_bins }
 import ./choosing { Supply }
 import ./orders {
-  Action, Complaint, Lens, Note, Order, OrderIndexes, Remarks, Request, Status, Step,
+  Action, Complaint, NewLens, Note, Order, OrderIndexes, Remarks, Request, Status, Step,
 }
 import ./roles { Role }
 

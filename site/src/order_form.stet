@@ -4,7 +4,7 @@ import router
 import widgets/toasts
 import ../../share/stacks { Spacing, Target, Tolerance, microns }
 import ../../src/bench
-import ../../src/orders { Lens }
+import ../../src/orders { NewLens }
 import ./layout { Field, NumberField }
 import ./stack_views { StackFigure, miss_text, rings_text, target_text }
 
@@ -21,7 +21,7 @@ pub view OrderForm(first_lens: Str, first_spacing: Spacing?, first_tolerance: To
 
   // The tolerance that was typed stays, since the next lens is usually of the same kind. A looser
   // one was only allowed for this lens.
-  fn place(lens: Lens, spacing: Spacing, tolerance: Tolerance) {
+  fn place(lens: NewLens, spacing: Spacing, tolerance: Tolerance) {
     ticket = await Server.bench.order(lens, spacing, tolerance)
     toasts.show("Order {ticket.number} has {rings_text(ticket.rings)} reserved.", kind: :success)
     @lens = ""
