@@ -11,12 +11,13 @@ Open http://127.0.0.1:8081 and sign in. List your thicknesses under Stock, and i
 
     stet test --scripts    # runs the tests, and then the scripts in test/ on the built server
     stet prove             # proves the claims
-    stet build && slow/long_history.py    # a keeper's lists on 600,000 orders, in about a minute
+    stet build && slow/long_history.py    # a keeper's lists and a recount on 600,000 orders, in about a minute
     stet accept            # records the saved types, after they change
 
 ## Limits
 - The app knows thicknesses, and not batches. Once a removed thickness is listed again, its rings check in like any others, even those of a bad batch.
 - A lens's name needs a letter or a digit and no control character, by Unicode's categories L, Nd and Cc. That still lets through the Hangul fillers, such as U+3164, which are letters that show as nothing, and letters that look alike or that a device has no font for. Beside a letter or digit, it also lets through invisible characters, line separators, heaps of accents, and marks such as U+202E that reverse the text.
+- A recount is one change, so it has to fit in a request's memory. Canceling 100,000 orders takes about 2 s. One that would cancel 200,000 is refused whole, and the keeper has to count down in stages.
 
 ## What's proved
 The proofs take Stet's store and its sign-in on trust. Apart from the preview's, they say nothing about a call that panics, which saves nothing.
@@ -48,7 +49,7 @@ Those are about this program's changes. On rows that were saved earlier, a new r
 **A recount:**
 - The orders that it would cancel are the newest of those that wait for its thickness. The rest then fit the count, and wouldn't if the oldest of them stayed.
 - It's refused exactly when its bin is missing, the bin's revision isn't the one that was sent, or those orders aren't the ones that were confirmed. So no count is too low to save.
-- It cancels just those orders, each with a signed step and the note, and changes no other order. The page is sent all their numbers. That it shows them, and asks before it sends them back, is only tested.
+- It cancels just those orders, each with a signed step and the note, and changes no other order. The page is sent all their numbers. The note's words, and that the page asks before it sends those numbers back, are only tested.
 
 **Who sees what:**
 - Of the functions in src/access.stet that fetch orders: a lookup gives the order with that number, and is refused exactly when there's none or the person may not see it. A person's list has all that they may see and no others, a queue has just the orders with its status, and the bench's list has all their open orders, all that someone else has canceled since a given time, and none that they may not see. That each route calls the right one, and how it searches, sorts and pages the result, is only tested.
@@ -63,7 +64,7 @@ A change that breaks one of these is refused.
 - Which of two equally good stacks is chosen. That's compared with a model that tries every stack.
 - That no route at all tells an assembler who has ordered, for which lens, or who returned or canceled a stack and why. Each test plays a scene twice, with one of those changed, and compares the replies.
 - That a check-in succeeds when it should, and the figures and queues that a keeper is sent. src/routes.tests compares the whole server with a plain model, on generated steps and restarts.
-- Races, lost replies, crashes and restarts, in simulation. The gate tries each race in only 8 to 12 orders of tasks, and `stet test src/bench.tests --for 1m`, or the same for src/parts_room.tests, tries far more. test/full_stock.py also gives the built server 200 thicknesses, the slowest search and a rush for the last rings.
+- Races, lost replies, crashes and restarts, in simulation. The gate tries each race in only 8 to 12 orders of tasks, and `stet test src/bench.tests --for 1m`, or the same for src/parts_room.tests or src/stock.tests, tries far more. test/full_stock.py also gives the built server 200 thicknesses, the slowest search and a rush for the last rings.
 - That data from an earlier release opens, and that its order with an unreadable lens can be finished, in test/old_data.py.
 - What a request costs: the time of a search for a stack or for orders, and the memory of a list. A search of the orders still reads them all, which takes about a second for 600,000.
 - Which five orders moved last, that the bench's time for canceled orders is 24 hours, which thicknesses are running out, accounts and roles, that a visitor gets nothing, and all that the page shows.

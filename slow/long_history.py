@@ -1,5 +1,5 @@
 #!/usr/bin/env python3
-"""Gives the built server 600,000 orders, and asks for each of a keeper's screens.
+"""Gives the built server 600,000 orders, asks for each of a keeper's screens, and counts a bin short.
 
 It takes about a minute. Run it from the project's top: stet build && slow/long_history.py
 """
@@ -14,7 +14,7 @@ from multiprocessing import Pool
 PROGRAM = os.environ.get("PROGRAM", "tmp/main")
 PORT = os.environ.get("PORT", "18080")
 ADMIN = {"email": "admin@example.com", "password": "a-long-password"}
-ORDERS, WORKERS = 600_000, 16
+ORDERS, CANCELED, WORKERS = 600_000, 50_000, 16
 LONGEST_LENS = "𠮷" * 60
 
 
@@ -67,6 +67,7 @@ SCREENS = [
     ("parts_room/to_fill", {}, lambda queue: queue["size"]),
     ("parts_room/holding", {"thickness": 50}, lambda queue: queue["size"]),
     ("parts_room/backlog", {}, lambda count: count),
+    ("stock/shortage", {"thickness": 50, "counted": 0}, lambda shortage: len(shortage["numbers"])),
     ("stock/list", {}, lambda lines: lines[0]["reserved"]),
     ("stock/running_out", {}, lambda lines: lines[0]["reserved"]),
 ]
@@ -83,6 +84,14 @@ def check_screens(keeper):
     assert not failures, "\n".join(failures)
 
 
+def check_short_count(keeper):
+    started, counted = time.monotonic(), ORDERS - CANCELED
+    numbers = keeper.call("stock/shortage", thickness=50, counted=counted)["numbers"]
+    keeper.call("stock/recount", thickness=50, revision=1, counted=counted, confirmed=numbers)
+    print(f"A recount that canceled {len(numbers):,} orders took {time.monotonic() - started:.2f} s.")
+    assert keeper.call("parts_room/backlog") == counted
+
+
 def main():
     with tempfile.TemporaryDirectory() as data:
         settings = {"ADMIN_EMAIL": ADMIN["email"], "ADMIN_PASSWORD": ADMIN["password"]}
@@ -94,6 +103,7 @@ def main():
             with Pool(WORKERS) as pool:
                 pool.map(place_orders, [cookie] * WORKERS)
             check_screens(Client(cookie))
+            check_short_count(Client(cookie))
         finally:
             server.terminate()
             server.wait()
