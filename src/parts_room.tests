@@ -20,7 +20,8 @@ test "a keeper fills the oldest order, which takes its rings off the shelf" with
 
     room.double_click("Fill order 1")
     expect room.is_visible("Order 1 is filled, for Ann.")
-    expect cards(room) == ["L-2 | Waiting | 25 | 25 µm, exact"] and room.is_visible("To fill 1")
+    expect cards(room) == ["L-2 | Waiting | 25 | 25 µm, exact"]
+      and room.has_text(css("#to-fill h2"), "To fill 1")
     expect counts(kim) == [(25, 7, 1), (100, 8, 0)]
     expect becomes_true(
       15s,
@@ -68,7 +69,25 @@ test "a long queue shows its oldest orders, and says how many more there are" wi
     for _ in 0..32 { _ = ann.send(exactly(50)) }
     room = kim.open_tab("/")
     expect room.is_visible("Fill order 30") and not room.is_visible("Fill order 31")
-    expect room.is_visible("To fill 32") and room.is_visible("And 2 more after these.")
+    expect room.has_text(css("#to-fill h2"), "To fill 32")
+      and room.is_visible("And 2 more after these.")
+  })
+}
+
+test "the parts room begins with a link to each section, which has its whole count" with test_tabs {
+  play(() => {
+    (kim, ann) = (stocked([(10, 0), (20, 1), (50, 99)]), joined("Ann"))
+    for _ in 0..33 { _ = ann.send(exactly(50)) }
+    kim.send(Server.parts_room.fill(1))
+    ann.send(Server.bench.send_back(1, Seen.of(1), :too_thin, ""))
+    room = kim.open_tab("/")
+    titles: List<Text> = ["To fill 32", "To check in 1", "Running out 2"]
+    expect room.texts(css(".sections a")) == titles
+    for title in titles {
+      room.click(css(".sections a", text: title))
+      (path, some(id)) = room.address().cut('#') else panic("the link has a fragment")
+      expect path == "/parts-room" and room.texts(css("#{id} h2")) == [title]
+    }
   })
 }
 

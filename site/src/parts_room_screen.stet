@@ -13,17 +13,26 @@ view PartsRoomScreen() at "/parts-room" in Shell {
 
   <title>"Parts room"</title>
   <h1>"Parts room"</h1>
+  <nav class="row sections" aria-label="Sections">
+    <a class="button" href="#to-fill">"To fill " <span class="muted">{@to_fill.size}</span></a>
+    <a class="button" href="#to-check-in">
+      "To check in " <span class="muted">{@to_check_in.size}</span>
+    </a>
+    <a class="button" href="#running-out">
+      "Running out " <span class="muted">{@running_out.size}</span>
+    </a>
+  </nav>
   <div class="with-aside">
     <div class="stack queues">
-      <QueueList title="To fill" queue={@to_fill} empty="No orders are waiting."/>
-      <QueueList title="To check in" queue={@to_check_in} empty="No stacks are coming back."/>
+      <QueueList id="to-fill" title="To fill" queue={@to_fill} empty="No orders are waiting."/>
+      <QueueList id="to-check-in" title="To check in" queue={@to_check_in} empty="No stacks are coming back."/>
     </div>
     <RunningOut lines={@running_out}/>
   </div>
 }
 
 view RunningOut(lines: List<StockLine>) {
-  <aside class="stack running-out">
+  <aside id="running-out" class="stack running-out">
     <h2>"Running out " <span class="muted">{lines.size}</span></h2>
     <div class="card stack">
       if lines.is_empty() { <p class="muted">"No thickness is running out."</p> }

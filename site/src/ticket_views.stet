@@ -16,10 +16,10 @@ table tone(status: Status) -> Literal {
   :returned or :canceled => "muted"
 }
 
-pub view QueueList(title: Str, queue: Queue, empty: Str = "") {
+pub view QueueList(title: Str, queue: Queue, empty: Str = "", ...div) {
   live unshown = queue.size - queue.oldest.size
 
-  <div class="stack queue">
+  <div class="stack queue" ...>
     <h2>"{title} " <span class="muted">{queue.size}</span></h2>
     if queue.size == 0 { <p class="empty">{empty}</p> }
     <ul class="tickets" aria-label={title} tabindex="-1">
