@@ -25,6 +25,22 @@ pub fn is_thickest_first(rings: [Thickness]) -> Bool {
   true
 }
 
+// Takes out one ring for each of `others`, where there is one.
+pub fn without(rings: [Thickness], others: [Thickness]) -> List<Thickness> {
+  claim every ring: Thickness {
+    result.count_of(ring) == max(0, rings.count_of(ring) - others.count_of(ring))
+  }
+
+  var left: List<Thickness> = rings
+  for ring in others {
+    if left.find(ring) is some(at) { _ = left.remove(at) }
+  }
+
+  left
+}
+
+expect without([50, 50, 20], [10, 50]) == [50, 20]
+
 // What an assembler asks for.
 pub data Target { spacing: Spacing, tolerance: Tolerance }
 

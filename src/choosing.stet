@@ -2,6 +2,7 @@
 // to skip a better one than it returns.
 import ../share/stacks {
   Spacing, Stack, Target, Thickness, Tolerance, is_thickest_first, max_rings, max_tolerance,
+  without,
 }
 
 // How many rings of each thickness are free.
@@ -12,7 +13,8 @@ pub spec fn can_make(supply: Supply, rings: [Thickness]) -> Bool {
 }
 
 // Returns the stack with the fewest rings, and of those the closest. It's none if no stack fits.
-pub fn best_stack(supply: Supply, target: Target) -> Stack? {
+// For a rework, `own` has the rings that the assembler could keep, which `supply` counts too.
+pub fn best_stack(supply: Supply, target: Target, own: [Thickness] = []) -> Stack? {
   claim if result is some(stack) { target.accepts(stack) and can_make(supply, stack) }
   claim every rival: Stack {
     if target.accepts(rival) and can_make(supply, rival) {
@@ -23,7 +25,7 @@ pub fn best_stack(supply: Supply, target: Target) -> Stack? {
   }
 
   for size in 1..=max_rings {
-    if closest_of_size(supply, target, size) is some(stack) { return stack }
+    if closest_of_size(supply, target, size, own) is some(stack) { return stack }
   }
 
   none
@@ -45,7 +47,7 @@ pub fn least_tolerance(supply: Supply, spacing: Spacing) -> Tolerance? {
   var least: Tolerance? = none
   for size in 1..=max_rings {
     target = Target { spacing, tolerance: least else max_tolerance }
-    if closest_of_size(supply, target, size) is some(stack) { least = target.miss(stack) }
+    if closest_of_size(supply, target, size, []) is some(stack) { least = target.miss(stack) }
   }
 
   least
@@ -55,14 +57,20 @@ pub fn least_tolerance(supply: Supply, spacing: Spacing) -> Tolerance? {
 
 // A search for a stack of exactly `size` rings. `thicknesses` lists those that have a free ring,
 // thinnest first. So at most three are passed over for being used up.
-type Search { supply: Supply, thicknesses: List<Thickness>, target: Target, size: Int }
+type Search {
+  supply: Supply,
+  thicknesses: List<Thickness>,
+  target: Target,
+  size: Int,
+  own: List<Thickness>,
+}
   claim 1 <= @size <= max_rings
   claim every ring: Thickness { @thicknesses.has(ring) == ((@supply.get(ring) else 0) > 0) }
   claim every i in 0..@thicknesses.size {
     every j in i..@thicknesses.size { @thicknesses[i] <= @thicknesses[j] }
   }
 
-fn closest_of_size(supply: Supply, target: Target, size: Int) -> Stack? {
+fn closest_of_size(supply: Supply, target: Target, size: Int, own: [Thickness]) -> Stack? {
   require 1 <= size <= max_rings
   claim if result is some(stack) {
     stack.size == size and target.accepts(stack) and can_make(supply, stack)
@@ -75,7 +83,7 @@ fn closest_of_size(supply: Supply, target: Target, size: Int) -> Stack? {
   }
 
   thicknesses = supply.keys().filter(ring => supply.get(ring) != 0).sorted()
-  search = Search { supply, thicknesses, target, size }
+  search = Search { supply, thicknesses, target, size, own }
   var chosen = List<Thickness>(), best: Stack? = none
   search.complete(edit chosen, edit best)
   best
@@ -123,7 +131,7 @@ fn Search.complete(self, edit chosen: List<Thickness>, edit best: Stack?) {
 fn Search.consider(self, stack: Stack, edit best: Stack?) {
   miss = @target.miss(stack)
   if miss > @slack(best) { return }
-  if best is some(earlier) and miss == @slack(best) and @spare(stack) <= @spare(earlier) { return }
+  if best is some(earlier) and miss == @slack(best) and @ease(stack) <= @ease(earlier) { return }
   best = stack
 }
 
@@ -137,9 +145,13 @@ fn Search.left_after(self, taken: [Thickness], thickness: Thickness) -> Int {
   (@supply.get(thickness) else 0) - taken.count(ring => ring == thickness)
 }
 
-// How many rings the stack would leave of its scarcest thickness.
-fn Search.spare(self, stack: Stack) -> Int {
-  stack.map(ring => @left_after(stack, ring)).min() else panic("a stack has a ring")
+// How many rings the stack would keep, and then how many it would leave of the scarcest thickness
+// that it takes from the shelf, if it takes any.
+fn Search.ease(self, stack: Stack) -> (Int, Int) {
+  collected = without(stack, @own)
+  var spare = Int.max_value()
+  for ring in collected { spare = min(spare, @left_after(stack, ring)) }
+  (stack.size - collected.size, spare)
 }
 
 // ## What the proof says

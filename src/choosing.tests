@@ -41,6 +41,32 @@ test "a tie spares the scarcest thickness, and then goes to the thicker rings" {
   expect chosen([(99, 9), (101, 9)], 100, 1) == [101]
 }
 
+// The stack for a rework, where `bins` has just the free rings.
+fn rechosen(
+  bins: [(Thickness, Size)],
+  own: [Thickness],
+  spacing: Spacing,
+  tolerance: Tolerance,
+) -> List<Thickness> {
+  best_stack(with_own(supply_of(bins), own), Target { spacing, tolerance }, own) else []
+}
+
+test "keeping rings counts for less than having fewer or being closer" {
+  expect rechosen([(100, 1)], [50, 50], 100, 0) == [100]
+  expect rechosen([(100, 1)], [101], 100, 5) == [100]
+}
+
+test "keeping rings counts for more than sparing a bin, or than thicker rings" {
+  expect rechosen([(10, 9), (20, 1), (40, 9)], [30], 50, 0) == [30, 20]
+  expect rechosen([(101, 9)], [99], 100, 1) == [99]
+}
+
+test "a rework spares the scarcest of the thicknesses that it collects, and not that it keeps" {
+  expect rechosen([(10, 5), (20, 9), (40, 9)], [40, 30], 50, 0) == [30, 20]
+  expect rechosen([(10, 9), (40, 9)], [30, 20, 40, 10], 50, 0) == [40, 10]
+  expect rechosen([(10, 1), (20, 9)], [30, 20, 40, 10], 50, 0) == [40, 10]
+}
+
 test "the least tolerance may take more rings than a loose one would" {
   expect least_tolerance(supply_of([(33, 9), (110, 9)]), 100) == 1
   expect least_tolerance(supply_of([]), 100) is none
@@ -71,18 +97,42 @@ fn all_stacks(supply: Supply) -> List<List<Int>> {
   stacks
 }
 
-fn scarcest_left(supply: Supply, stack: [Int]) -> Int {
-  used = supply.keys().filter(ring => stack.has(ring))
-  used.map(ring => (supply.get(ring) else 0) - stack.count(it => it == ring)).min() else never
+fn with_own(take supply: Supply, own: [Thickness]) -> Supply {
+  for ring in own { supply.get_or_insert(ring, 0) += 1 }
+  supply
 }
 
-pub fn slowly_chosen(supply: Supply, spacing: Int, tolerance: Int) -> List<Int>? {
-  fitting = all_stacks(supply).filter(stack => (stack.sum() - spacing).abs() <= tolerance)
+// The rings of a stack that come from the shelf, since the assembler has too few like them.
+pub fn slowly_collected(stack: [Int], own: [Thickness]) -> List<Int> {
+  var collected = List<Int>()
+  for i, ring in stack {
+    if stack[..i].count(it => it == ring) >= own.count(it => it == ring) { collected.push(ring) }
+  }
+
+  collected
+}
+
+// Two stacks that collect nothing are as easy on the stock.
+fn scarcest_left(supply: Supply, collected: [Int]) -> Int {
+  used = supply.keys().filter(ring => collected.has(ring))
+  used.map(ring => (supply.get(ring) else 0) - collected.count(it => it == ring)).min() else 0
+}
+
+// `supply` has just the free rings.
+pub fn slowly_chosen(
+  supply: Supply,
+  spacing: Int,
+  tolerance: Int,
+  own: [Thickness] = [],
+) -> List<Int>? {
+  fitting =
+    all_stacks(with_own(supply, own)).filter(stack => (stack.sum() - spacing).abs() <= tolerance)
   fitting.min_by(
     stack => (
       stack.size,
       (stack.sum() - spacing).abs(),
-      -scarcest_left(supply, stack),
+      slowly_collected(stack, own).size,
+      -scarcest_left(supply, slowly_collected(stack, own)),
       stack.map(ring => -ring),
     )
   )
@@ -103,6 +153,23 @@ test "the search agrees with trying every stack" (
 
   least = all_stacks(supply).map(stack => (stack.sum() - spacing).abs()).min()
   expect least_tolerance(supply, spacing).map(it => Int(it)) == least
+}
+
+type OwnRings = List<Thin> where it.size <= 4
+
+test "the search for a rework agrees with trying every stack" (
+  shelf: SmallShelf,
+  rings: OwnRings,
+  shift: Thin,
+  tolerance: Few,
+) {
+  var supply = Supply()
+  for (ring, free) in shelf { supply[ring] = free }
+  own = rings.map(ring => Thickness(ring))
+  spacing = max(1, own.sum() + shift - 10)
+  found = best_stack(with_own(supply, own), Target { spacing, tolerance }, own)
+  expect found.map(stack => stack.map(ring => Int(ring)))
+    == slowly_chosen(supply, spacing, tolerance, own)
 }
 
 // These are the slowest searches: every stack of four is near the spacing, and none is on it.

@@ -1,0 +1,35 @@
+// What has to change hands to turn one stack into another.
+import ./stacks { Thickness, without }
+
+// The old stack's rings are in `keep`, `spare` or `damaged`, and the new one's in `keep` or
+// `collect`.
+pub data Exchange {
+  keep: List<Thickness>,
+  spare: List<Thickness>,
+  damaged: List<Thickness>,
+  collect: List<Thickness>,
+}
+
+// `damaged` has to be among the rings that the assembler `has`. A sound one of those is used before
+// one from the shelf.
+pub fn Exchange.new(has: [Thickness], damaged: [Thickness], wanted: [Thickness]) -> Exchange {
+  sound = without(has, damaged)
+  collect = without(wanted, sound)
+  Exchange { keep: without(wanted, collect), spare: without(sound, wanted), damaged, collect }
+}
+
+pub fn Exchange.hand_back(self) -> List<Thickness> { (@spare + @damaged).sorted().reversed() }
+
+pub fn Exchange.is_empty(self) -> Bool {
+  @spare.is_empty() and @damaged.is_empty() and @collect.is_empty()
+}
+
+expect Exchange([300, 50, 20], [], [300, 50, 10])
+  == Exchange { keep: [300, 50], spare: [20], damaged: [], collect: [10] }
+
+expect Exchange([50, 50, 50, 20], [50], [50, 50, 50])
+  == Exchange { keep: [50, 50], spare: [20], damaged: [50], collect: [50] }
+
+expect Exchange([50, 50, 20], [50], [10]).hand_back() == [50, 50, 20]
+expect Exchange([50, 20], [], [50, 20]).is_empty()
+expect not Exchange([50, 20], [20], [50]).is_empty()
