@@ -18,6 +18,11 @@ pub fn Exchange.new(has: [Thickness], damaged: [Thickness], wanted: [Thickness])
   Exchange { keep: without(wanted, collect), spare: without(sound, wanted), damaged, collect }
 }
 
+// Whether this is the exchange between these two stacks.
+pub fn Exchange.turns(self, has: [Thickness], wanted: [Thickness]) -> Bool {
+  without(@damaged, has).is_empty() and self == Exchange(has, @damaged, wanted)
+}
+
 pub fn Exchange.hand_back(self) -> List<Thickness> { (@spare + @damaged).sorted().reversed() }
 
 pub fn Exchange.is_empty(self) -> Bool {

@@ -102,32 +102,68 @@ pub fn State.queue_size(self, _keeper: Staff, status: Status) -> Int {
   @orders.count_by(it => it.status, status.name)
 }
 
-spec fn may_do(user: User, order: Order, action: Action) -> Bool {
+// The number of this order's rework, unless it has none or that was canceled. It's the same
+// assembler's, so whoever may see the order may see it too.
+pub fn State.rework_of(self, number: Int, order: Order) -> Int? {
+  if order.status is not :filled { return none }
+  (rework, _) = try @orders.find(it => it.reworks, (copy order.request.assembler_id, number))
+  rework
+}
+
+spec fn may_do(user: User, order: Order, has_rework: Bool, action: Action) -> Bool {
   is_staff = user.role >= Role.keeper.rank()
   match action {
-    :fill => order.status is :waiting and is_staff
+    :fill => order.status is :waiting and is_staff and order.request.rework is none
     :cancel => order.status is :waiting
-    :send_back => order.status is :filled
+    :send_back => order.status is :filled and not has_rework
     :undo_return => order.status is :returning and order.steps.size <= 20
     :check_in => order.status is :returning and is_staff
   }
 }
 
 pub spec fn State.allows(self, user: User, number: Int, action: Action) -> Bool {
-  @orders.row(number) is some(order) and may_see(user, order) and may_do(user, order, action)
+  @orders.row(number) is some(order)
+    and may_see(user, order)
+    and may_do(user, order, @rework_of(number, order) is not none, action)
 }
+
+const being_reworked = "This stack has a rework waiting, which has to be swapped or canceled first."
 
 // Returns why the user may not do this to an order that they can see, or none if they may. The page
 // is sent these answers too, so it offers only what the server would allow.
-pub fn refusal(user: User, order: Order, action: Action) -> Str? {
-  claim (result is none) == may_do(user, order, action)
+pub fn refusal(user: User, order: Order, has_rework: Bool, action: Action) -> Str? {
+  claim (result is none) == may_do(user, order, has_rework, action)
 
   if action.needs_keeper and not is_keeper(user) { return "Only a keeper can do that." }
   if order.status != action.from { return order.status.explanation }
+  if action is :send_back and has_rework { return being_reworked }
+  if action is :fill and order.request.rework is not none { return "A rework has to be swapped." }
 
   // The tenth return is an order's twentieth step.
   if action is :undo_return and order.steps.size > 20 {
     return "This stack's return has been called off ten times, so it has to be checked in."
+  }
+
+  none
+}
+
+// Returns the order, if the user may ask for a rework of it now.
+pub fn State.order_to_rework(self, user: User, number: Int) -> Order {
+  order = @order(user, number)
+  if @rework_refusal(user, number, order) is some(reason) { fail calls.forbidden(reason) }
+  order
+}
+
+pub fn State.may_rework(self, user: User, number: Int) -> Bool {
+  @orders.get(number) is some(order) and @rework_refusal(user, number, order) is none
+}
+
+fn State.rework_refusal(self, user: User, number: Int, order: Order) -> Str? {
+  if order.request.assembler_id != user.id { return "Only its assembler can rework an order." }
+  if order.status is not :filled { return order.status.explanation }
+  if @rework_of(number, order) is not none { return being_reworked }
+  if not lenses.is_readable(order.request.lens) {
+    return "This lens's name is no longer allowed, so return the stack and order another."
   }
 
   none

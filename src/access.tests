@@ -2,12 +2,15 @@ import calls { Seen }
 import server/access_test { Customer }
 import server/scenarios { TestClient, anonymous }
 import server/two_worlds
+import ../share/stacks { Target }
 import ./account { joined, signed_in }
 import ./main { play }
 import ./people { invited }
 import ./stock { stocked }
 import ./bench { exactly }
 import ./parts_room
+import ./reworks
+import ./tickets
 
 // This fails if a user can see or change what's another's, or use what's only for staff. It finds
 // each export by itself, so keep it when you replace the example. If the app is meant to share
@@ -53,6 +56,8 @@ test "an assembler can't tell which lens another has ordered for" with scenarios
       () => ann.post_call(Server.bench.order("Prototype 7", 100, 0)),
       () => ann.post_call(Server.bench.order("Prototype 8", 101, 1)),
     )
+
+    try_reworks(bo)
   })
 }
 
@@ -73,6 +78,8 @@ test "an assembler can't tell who has ordered" with scenarios {
       _ = outsider.post_call(Server.stock.remove(50, Seen.of(3)))
       _ = outsider.post_call(Server.stock.recount(50, Seen.of(3), 0, [3]))
     }
+
+    try_reworks(bo)
   })
 }
 
@@ -112,7 +119,35 @@ test "an assembler can't tell who has canceled another's order, or why" with sce
       () => ann.post_call(Server.bench.cancel(number, "Wrong lens")),
       () => kim.post_call(Server.bench.cancel(number, "That batch is warped")),
     )
+
+    try_reworks(bo)
   })
+}
+
+// This rework collects nothing, so the free rings don't show it.
+test "an assembler can't tell which of another's rings were damaged" with scenarios {
+  set_time_limit(5m)
+  two_worlds.run(play, worlds => {
+    (kim, ann, bo) = with_two_filled_orders()
+    kim.send(Server.parts_room.fill(ann.send(exactly(100)).number))
+    _ = worlds.secretly_either(
+      owner: ann,
+      outsiders: [bo, anonymous()],
+      () => ann.post_call(Server.reworks.order(3, Seen.of(1), 50, 0, [])),
+      () => ann.post_call(Server.reworks.order(3, Seen.of(1), 50, 0, [50])),
+    )
+
+    try_reworks(bo)
+  })
+}
+
+// The test can't make up these calls' arguments.
+fn try_reworks(assembler: TestClient) {
+  for outsider in [copy assembler, anonymous()] {
+    for number in 1..=4 {
+      _ = outsider.post_call(Server.reworks.order(number, Seen.of(1), 100, 0, []))
+    }
+  }
 }
 
 // Kim has filled order 1 for Ann, and 2 for Bo, so that his own screens have something on them.
@@ -149,11 +184,17 @@ fn set_up_users(name: Str) -> Customer {
   }
 }
 
-// Leaves the user with an order that's waiting, one that's filled and one that's coming back.
+// Leaves the user with an order that's waiting, one that's filled, one that's coming back, one
+// that's being reworked and one that's returned.
 fn place_orders(user: TestClient, keeper: TestClient, name: Str) {
-  numbers = List.filled_by(3, _ => user.send(Server.bench.order("{name}'s lens", 150, 0)).number)
+  numbers = List.filled_by(5, _ => user.send(Server.bench.order("{name}'s lens", 150, 0)).number)
   for number in numbers[1..] { keeper.send(Server.parts_room.fill(number)) }
   user.send(Server.bench.send_back(numbers[1], Seen.of(1), :damaged, "{name}'s note"))
   user.send(Server.bench.undo_return(numbers[1], Seen.of(2)))
   user.send(Server.bench.send_back(numbers[2], Seen.of(1), :damaged, "{name}'s note"))
+  two_rings = user.send(Server.tickets.one(numbers[1])).rings[..2]
+  _ = user.send(Server.reworks.preview(numbers[1], Target { spacing: 50, tolerance: 0 }, two_rings))
+  _ = user.send(Server.reworks.order(numbers[3], Seen.of(1), 50, 0, two_rings))
+  user.send(Server.bench.send_back(numbers[4], Seen.of(1), :damaged, "{name}'s note"))
+  keeper.send(Server.parts_room.check_in(numbers[4], Seen.of(2), two_rings))
 }

@@ -1,7 +1,7 @@
 // What an assembler does at their bench: try a spacing, order it, and follow the order.
 import calls { Seen }
 import server/backend { Now, Tx, User }
-import ../share/stacks { Spacing, Stack, Target, Tolerance, max_tolerance }
+import ../share/stacks { Spacing, Stack, Target, Thickness, Tolerance, max_tolerance }
 import ./choosing { Supply, can_make }
 import ./orders { Complaint, NewLens, Note, Remarks }
 import ./state { State }
@@ -14,14 +14,14 @@ pub type Preview = fits(Stack) | nearest(target: Target, rings: Stack) | nothing
 // This reserves nothing, so the order may get another stack if the stock changes first.
 export query preview(_: User, db: State, target: Target) -> Preview { Preview(db.supply(), target) }
 
-fn Preview.new(supply: Supply, target: Target) -> Preview {
+pub fn Preview.new(supply: Supply, target: Target, own: [Thickness] = []) -> Preview {
   claim never panics except ["deep recursion"]  // The search goes at most five calls deep.
 
   // The stack that's shown is the one that an order would get.
   claim match result {
-    :fits(rings) => choosing.best_stack(supply, target) == rings
+    :fits(rings) => choosing.best_stack(supply, target, own) == rings
     :nearest(looser, rings) =>
-      looser.spacing == target.spacing and choosing.best_stack(supply, looser) == rings
+      looser.spacing == target.spacing and choosing.best_stack(supply, looser, own) == rings
     :nothing => true
   }
 
@@ -36,11 +36,14 @@ fn Preview.new(supply: Supply, target: Target) -> Preview {
     }
   }
 
-  if choosing.best_stack(supply, target) is some(rings) { return :fits(rings) }
+  if choosing.best_stack(supply, target, own) is some(rings) { return :fits(rings) }
 
   tolerance = choosing.least_tolerance(supply, target.spacing) else return :nothing
   looser = Target { ..target, tolerance }
-  :nearest(looser, choosing.best_stack(supply, looser) else panic("that tolerance has a stack"))
+  :nearest(
+    looser,
+    choosing.best_stack(supply, looser, own) else panic("that tolerance has a stack"),
+  )
 }
 
 export mutation order(

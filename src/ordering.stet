@@ -9,10 +9,16 @@ pub spec fn State.has_free(self, rings: [Thickness]) -> Bool {
   every ring in rings { rings.count_of(ring) <= @free(ring) }
 }
 
-pub fn State.supply(self) -> Supply {
-  claim every thickness: Thickness { (result.get(thickness) else 0) == @free(thickness) }
+// The free rings, and for a rework, those of its `own` whose thicknesses are listed.
+pub fn State.supply(self, own: [Thickness] = []) -> Supply {
+  claim every thickness: Thickness {
+    usable = if @bins.row(thickness) is none { 0 } else { own.count_of(thickness) }
+    (result.get(thickness) else 0) == @free(thickness) + usable
+  }
 
-  Map.of(@bins.all().to_list(), ((thickness, bin)) => (thickness, Size(bin.free())))
+  Map.of(@bins.all().to_list(), ((thickness, bin)) => {
+    (thickness, Size(bin.free() + own.count(ring => ring == thickness)))
+  })
 }
 
 // Chooses the stack and reserves it in one change, so nobody can take a ring in between. Returns
@@ -33,18 +39,20 @@ pub fn State.place_order(edit self, tx: saved_state.Tx, lens: NewLens, target: T
     "The free rings can't make a stack within that tolerance, so nothing was reserved."
   )
 
-  number = @orders.size() + 1
-
   // allow(slow-guard): It adds up four rings at most.
-  request = Request { assembler_id: tx.user_id, lens, target, rings, at: tx.now }
+  @add_order(Request { assembler_id: tx.user_id, lens, target, rings, at: tx.now })
+}
+
+fn State.add_order(edit self, request: Request) -> Int {
+  number = @orders.size() + 1
   @orders.insert(number, Order { request })
-  change_reserved(edit @bins, rings, 1)
+  change_reserved(edit @bins, request.to_collect(), 1)
   number
 }
 
 pub fn State.cancel_order(edit self, user: User, tx: saved_state.Tx, number: Int, note: Note) {
-  rings = @take_step(user, tx, number, :cancel, none, Remarks { note })
-  change_reserved(edit @bins, rings, -1)
+  request = @take_step(user, tx, number, :cancel, none, Remarks { note })
+  change_reserved(edit @bins, request.to_collect(), -1)
 }
 
 pub fn State.fill_order(edit self, keeper: User, edit tx: saved_state.Tx, number: Int) {
@@ -52,7 +60,7 @@ pub fn State.fill_order(edit self, keeper: User, edit tx: saved_state.Tx, number
     @counts_follow_lines(old self) and @lines_follow_orders(old self)
   }
 
-  rings = @take_step(keeper, tx, number, :fill, none, Remarks {})
+  rings = @take_step(keeper, tx, number, :fill, none, Remarks {}).rings
   change_reserved(edit @bins, rings, -1)
   @move_each(edit tx, rings, -1, :filled(number))
 }
@@ -93,8 +101,9 @@ pub fn State.check_in(
     }
   }
 
-  rings = @take_step(keeper, tx, number, :check_in, steps, Remarks { scrapped })
-  sound = sound_rings(rings, scrapped)
+  rings = @take_step(keeper, tx, number, :check_in, steps, Remarks { scrapped }).rings
+  check_has(rings, scrapped)
+  sound = without(rings, scrapped)
 
   // A ring's thickness may have been taken off the list while it was out at a bench.
   if sound.first_where(ring => not @bins.has(ring)) is some(ring) {
@@ -106,28 +115,14 @@ pub fn State.check_in(
   @move_each(edit tx, sound, 1, :returned(number))
 }
 
-// Returns the rings that weren't scrapped.
-fn sound_rings(rings: [Thickness], scrapped: [Thickness]) -> List<Thickness> {
-  claim succeeds == every ring in scrapped { scrapped.count_of(ring) <= rings.count_of(ring) }
-  claim if succeeds {
-    every ring: Thickness {
-      result.count_of(ring) == rings.count_of(ring) - scrapped.count_of(ring)
-    }
-  }
+// Refuses ticks for rings that aren't there.
+fn check_has(rings: [Thickness], ticked: [Thickness]) {
+  claim succeeds == every ring in ticked { ticked.count_of(ring) <= rings.count_of(ring) }
 
-  var sound: List<Thickness> = rings
-  for done, ring in scrapped {
-    invariant every it: Thickness {
-      sound.count_of(it) == rings.count_of(it) - scrapped[..done].count_of(it)
-    }
-
-    _ = sound.remove(sound.find(ring) else fail calls.invalid("That stack has no such ring."))
-  }
-
-  sound
+  if not without(ticked, rings).is_empty() { fail calls.invalid("That stack has no such ring.") }
 }
 
-// Moves an order on, if the user may do that, and returns its rings. An order can be filled or
+// Moves an order on, if the user may do that, and returns its request. An order can be filled or
 // coming back more than once, so a move from there says how many `steps` the person saw. It waits
 // only once.
 fn State.take_step(
@@ -138,16 +133,17 @@ fn State.take_step(
   action: Action,
   steps: Seen<Int>?,
   remarks: Remarks,
-) -> Stack {
+) -> Request {
   proved require action.from is :waiting or steps is not none
 
   var order = @order(user, number)
-  if refusal(user, order, action) is some(reason) { fail calls.forbidden(reason) }
+  has_rework = @rework_of(number, order) is not none
+  if refusal(user, order, has_rework, action) is some(reason) { fail calls.forbidden(reason) }
   if steps is some(seen) { seen.check_unchanged(order.steps.size) }
   order.status = action.to
   order.steps.push(Step { action, person_id: tx.user_id, at: tx.now, remarks })
   @orders.put(number, order)
-  order.request.rings
+  order.request
 }
 
 // Adds `change` to the number that's reserved, once for each ring.

@@ -1,5 +1,6 @@
 // An order for one lens's stack, and the steps that it goes through.
 import server/store
+import ../share/exchanges { Exchange }
 import ../share/lenses { is_readable }
 import ../share/stacks { Stack, Target, Thickness }
 
@@ -42,29 +43,44 @@ pub data Remarks { note: Note = "", complaint: Complaint? = none, scrapped: List
 
 pub data Step { action: Action, person_id: Text, at: Moment, remarks: Remarks }
 
-// What was ordered, which never changes.
-pub data Request { assembler_id: Text, lens: Lens, target: Target, rings: Stack, at: Moment }
-  where target.accepts(rings)
+// `original` is the number of the filled order that's being reworked.
+pub data Rework { original: Int, exchange: Exchange }
+
+// What was ordered, which never changes. A rework's `rings` include those that it keeps.
+pub data Request {
+  assembler_id: Text,
+  lens: Lens,
+  target: Target,
+  rings: Stack,
+  at: Moment,
+  rework: Rework? = none,
+} where target.accepts(rings)
+
+// The rings that have to come from the shelf.
+pub fn Request.to_collect(self) -> [Thickness] {
+  if @rework is some(rework) { rework.exchange.collect } else { @rings }
+}
 
 pub data Order { request: Request, status: Status = :waiting, steps: List<Step> = [] }
 
 // How many rings of this thickness are reserved for the order.
 pub fn Order.holds(self, thickness: Thickness) -> Int {
-  claim result == if @status is :waiting { @request.rings.count_of(thickness) } else { 0 }
+  claim result == if @status is :waiting { @request.to_collect().count_of(thickness) } else { 0 }
 
   if @status is not :waiting { return 0 }
-  @request.rings.count(ring => ring == thickness)
+  @request.to_collect().count(ring => ring == thickness)
 }
 
 // `last_moved` has each person's orders by when they last moved, and `open` has those of theirs
 // that the parts room has yet to deal with. `taken_away` has those that someone else canceled, by
-// when that was.
+// when that was. `reworks` has each rework that isn't canceled, by its assembler and its original.
 pub data OrderIndexes {
   assembler: store.Index<Text>,
   last_moved: store.Index<(Text, Moment)>,
   open: store.Index<Text>,
   taken_away: store.Index<(Text, Moment)>,
   status: store.Index<Text>,
+  reworks: store.Index<(Text, Int)>,
 }
 
 pub OrderIndexes is store.Indexes<Int, Order> {
@@ -77,6 +93,10 @@ pub OrderIndexes is store.Indexes<Int, Order> {
         and step.action is :cancel
         and step.person_id != order.request.assembler_id {
       @taken_away.add((copy order.request.assembler_id, step.at))
+    }
+
+    if order.request.rework is some(rework) and order.status is not :canceled {
+      @reworks.add_unique((copy order.request.assembler_id, rework.original))
     }
   }
 }

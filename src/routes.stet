@@ -8,6 +8,7 @@ import ./order_list
 import ./parts_room
 import ./people
 import ./reset
+import ./reworks
 import ./state { database }
 import ./stock
 import ./tickets
@@ -27,6 +28,7 @@ pub fn add(edit router: backend.Router) {
   parts_room.add_routes(edit router)
   people.add_routes(edit router)
   reset.add_routes(edit router)
+  reworks.add_routes(edit router)
   stock.add_routes(edit router)
   tickets.add_routes(edit router)
   backend.add_sign_out(edit router, database)

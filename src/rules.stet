@@ -38,6 +38,18 @@ pub State is saved_state.Stored {
       tx.keeps_rule("a new order's lens can be read", has_readable_lenses(before, after))
     proved require kept_lenses
 
+    kept_origins = tx.keeps_rule(
+      "a rework starts from its assembler's filled order, and exchanges just the rings that differ",
+      has_fitting_reworks(before, after),
+    )
+    proved require kept_origins
+
+    kept_waiting = tx.keeps_rule(
+      "an order stays filled while its rework waits",
+      waits_for_reworks(before, after),
+    )
+    proved require kept_waiting
+
     is_best = has_best_stacks(before, after)
     kept_best = tx.keeps_rule("an order gets the best stack of the rings that were free", is_best)
     proved require kept_best
@@ -204,8 +216,15 @@ fn has_readable_lenses(before: State, after: State) -> Bool {
 fn has_best_stacks(before: State, after: State) -> Bool {
   after.orders.all_changes(before.orders, (_, old_order, new_order) => {
     (none, some(order)) = (old_order, new_order) else return true
-    choosing.best_stack(before.supply(), order.request.target) == order.request.rings
+    own = before.own_rings(order.request)
+    choosing.best_stack(before.supply(own), order.request.target, own) == order.request.rings
   })
+}
+
+fn State.own_rings(self, request: Request) -> List<Thickness> {
+  rework = request.rework else return []
+  original = @orders.get(rework.original) else return []
+  without(original.request.rings, rework.exchange.damaged)
 }
 
 fn keeps_requests(before: State, after: State) -> Bool {
@@ -276,6 +295,30 @@ fn has_fitting_remarks(before: State, after: State) -> Bool {
     (step.remarks.complaint is not none) == (step.action is :send_back)
       and (scrapped.is_empty() or step.action is :check_in)
       and scrapped.all(ring => scrapped.count(it => it == ring) <= rings.count(it => it == ring))
+  })
+}
+
+// ## Reworks
+
+fn has_fitting_reworks(before: State, after: State) -> Bool {
+  after.orders.all_changes(before.orders, (_, old_order, new_order) => {
+    (none, some(order)) = (old_order, new_order) else return true
+    rework = order.request.rework else return true
+    original = before.orders.get(rework.original) else return false
+    original.status is :filled
+      and after.orders.get(rework.original)?.status == :filled
+      and before.rework_of(rework.original, original) is none
+      and original.request.assembler_id == order.request.assembler_id
+      and original.request.lens == order.request.lens
+      and rework.exchange.turns(original.request.rings, order.request.rings)
+      and not rework.exchange.is_empty()
+  })
+}
+
+fn waits_for_reworks(before: State, after: State) -> Bool {
+  after.orders.all_changes(before.orders, (number, old_order, _) => {
+    earlier = old_order else return true
+    before.rework_of(number, earlier) is none
   })
 }
 
@@ -381,7 +424,7 @@ fn reservations_add_up(before: State, after: State) -> Bool {
   )
     and after.orders.all_changes(before.orders, (_, old_order, new_order) => {
       order = new_order else (old_order else return true)
-      order.request.rings.all(ring => {
+      order.request.to_collect().all(ring => {
         (old_order?.holds(ring) else 0) == (new_order?.holds(ring) else 0)
           or after.bins.get(ring) != before.bins.get(ring)
           or reserved_follows_orders(before, after, ring)

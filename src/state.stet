@@ -2,6 +2,7 @@
 // the reply is sent.
 part access
 part ordering
+part reworking
 part rules
 part shelf
 part shortage
@@ -11,12 +12,13 @@ import server/backend { Staff, User }
 import server/members
 import server/saved_state
 import server/store
+import ../share/exchanges { Exchange }
 import ../share/lenses
-import ../share/stacks { Stack, Target, Thickness, microns }
+import ../share/stacks { Stack, Target, Thickness, microns, without }
 import ./bins { Bin, Cause, Count, Movement, MovementIndexes, max_bins }
 import ./choosing { Supply }
 import ./orders {
-  Action, Complaint, NewLens, Note, Order, OrderIndexes, Remarks, Request, Status, Step,
+  Action, Complaint, NewLens, Note, Order, OrderIndexes, Remarks, Request, Rework, Status, Step,
 }
 import ./roles { Role }
 

@@ -111,7 +111,10 @@ fn sample_state() -> State {
 
 // Returns the rule that stops `user_id` from making this edit, if one does.
 fn broken_rule(user_id: Str, make_edit: fn(edit State)) -> Text? {
-  before = sample_state()
+  broken_from(sample_state(), user_id, make_edit)
+}
+
+fn broken_from(before: State, user_id: Str, make_edit: fn(edit State)) -> Text? {
   var after = copy before, tx = tx_for(user_id)
   make_edit(edit after)
   saved_state.run_rules(before, after, edit tx)
@@ -395,6 +398,78 @@ test "the reserved rings are those of the waiting orders" {
   )
   expect breaks("reserved rings", "bo", db => force(edit db, 9, order_for("bo", [50]), each(0, 2)))
   expect breaks("reserved rings", "ann", db => force(edit db, 1, order_for("ann"), each(-1, 1)))
+}
+
+// ## Reworks
+
+// A rework of one of Ann's stacks of two rings, which keeps one and hands the other back.
+fn rework_for(assembler_id: Str, original: Int = 5, damaged: [Thickness] = []) -> Order {
+  var order = order_for(assembler_id, [50])
+  order.request.target = Target { spacing: 50, tolerance: 0 }
+  order.request.rework = Rework { original, exchange: Exchange([50, 50], damaged, [50]) }
+  order
+}
+
+fn with_exchange(take order: Order, exchange: Exchange) -> Order {
+  order.request.rework = Rework { original: 5, exchange }
+  order
+}
+
+// Returns the rule that stops this edit while Ann's order 6 waits to rework her order 5.
+fn broken_in_rework(user_id: Str, damaged: [Thickness], make_edit: fn(edit State)) -> Text? {
+  var before = sample_state()
+  force(edit before, 6, rework_for("ann", 5, damaged), 0)
+  broken_from(before, user_id, make_edit)
+}
+
+fn breaks_in_rework(rule: Str, user_id: Str, make_edit: fn(edit State)) -> Bool {
+  broken_in_rework(user_id, [], make_edit) is some(name) and name.contains(rule)
+}
+
+test "a rework starts from its assembler's filled order for that lens, which has no other" {
+  expect is_allowed("ann", db => force(edit db, 9, rework_for("ann"), 0))
+  original = each(1, 2, 3, 4, 8)
+  expect breaks("starts from", "ann", db => force(edit db, 9, rework_for("ann", original), 0))
+  expect breaks("starts from", "kim", db => force(edit db, 9, rework_for("kim"), 0))
+  var renamed = rework_for("ann")
+  renamed.request.lens = "L-2"
+  expect breaks("starts from", "ann", db => force(edit db, 9, renamed, 0))
+  expect breaks("starts from", "ann", db => {
+    force(edit db, 9, rework_for("ann"), 0)
+    advance(edit db, 5, step(:send_back, "ann", as_damaged))
+  })
+
+  expect breaks_in_rework("starts from", "ann", db => force(edit db, 9, rework_for("ann"), 0))
+}
+
+test "a rework exchanges just the rings that differ, and some do" {
+  for wrong in [
+    Exchange { keep: [], spare: [50, 50], damaged: [], collect: [50] },
+    Exchange { keep: [50], spare: [], damaged: [], collect: [] },
+    Exchange { keep: [50], spare: [50], damaged: [75], collect: [] },
+    Exchange { keep: [50], spare: [], damaged: [50, 50], collect: [] },
+  ] {
+    order = with_exchange(rework_for("ann"), wrong)
+    expect breaks("that differ", "ann", db => force(edit db, 9, order, wrong.collect.size))
+  }
+
+  same = with_exchange(order_for("ann"), Exchange([50, 50], [], [50, 50]))
+  expect breaks("that differ", "ann", db => force(edit db, 9, same, 0))
+}
+
+test "a rework gets the best stack, and reserves only what it collects" {
+  longer = with_exchange(order_for("ann", [50, 50, 50]), Exchange([50, 50], [], [50, 50, 50]))
+  expect breaks("best stack", "ann", db => force(edit db, 9, longer, 1))
+  expect breaks("reserved rings", "ann", db => force(edit db, 9, rework_for("ann"), 1))
+  renewed = rework_for("ann", damaged: [50, 50])
+  expect is_allowed("ann", db => force(edit db, 9, renewed, 1))
+  expect breaks("reserved rings", "ann", db => force(edit db, 9, renewed, 0))
+}
+
+test "an order stays filled while its rework waits" {
+  sent = step(:send_back, "ann", as_damaged)
+  expect breaks_in_rework("stays filled", "ann", db => advance(edit db, 5, sent))
+  expect broken_in_rework("ann", [], db => advance(edit db, 6, step(:cancel, "ann"))) is none
 }
 
 // A new release tests every row as if it were new, and serves nobody meanwhile.

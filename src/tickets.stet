@@ -2,7 +2,7 @@
 import server/backend { User }
 import ../share/stacks { Stack, Target, Thickness }
 import ./account
-import ./orders { Action, Order, Remarks, Status }
+import ./orders { Action, Order, Remarks, Rework, Status }
 import ./state { State, refusal }
 
 // `actions` has what this user may do to the order now. If they may check it in, `unlisted` has its
@@ -19,6 +19,9 @@ pub data Ticket {
   steps: List<TicketStep>,
   actions: List<Action>,
   unlisted: List<Thickness>,
+  rework: Rework?,    // What this order reworks, if it's a rework.
+  reworked_as: Int?,  // The rework of this order, if it has one that isn't canceled.
+  to_rework: Int?,    // The order that this ticket offers to rework.
 }
 
 pub data TicketStep { action: Action, person: Text, at: Moment, remarks: Remarks }
@@ -31,7 +34,9 @@ pub fn Ticket.new(db: State, user: User, number: Int, order: Order) -> Ticket {
   claim result.lens == order.request.lens and result.target == order.request.target
 
   request = order.request
-  actions = Action.all.filter(action => refusal(user, order, action) is none)
+  reworked_as = db.rework_of(number, order)
+  actions =
+    Action.all.filter(action => refusal(user, order, reworked_as is not none, action) is none)
   Ticket {
     number,
     lens: request.lens,
@@ -49,7 +54,21 @@ pub fn Ticket.new(db: State, user: User, number: Int, order: Order) -> Ticket {
     }),
     unlisted: request.rings.filter(ring => actions.has(:check_in) and not db.bins.has(ring)),
     actions,
+    rework: request.rework,
+    reworked_as,
+    to_rework: to_rework(db, user, number, order),
   }
+}
+
+// A canceled rework offers another try at its original.
+fn to_rework(db: State, user: User, number: Int, order: Order) -> Int? {
+  original = match order.status {
+    :filled => number
+    :canceled => try order.request.rework?.original
+    else => return none
+  }
+
+  if db.may_rework(user, original) { original } else { none }
 }
 
 export query one(user: User, db: State, number: Int) -> Ticket {

@@ -25,7 +25,12 @@ view PartsRoomScreen() at "/parts-room" in Shell {
   <div class="with-aside">
     <div class="stack queues">
       <QueueList id="to-fill" title="To fill" queue={@to_fill} empty="No orders are waiting."/>
-      <QueueList id="to-check-in" title="To check in" queue={@to_check_in} empty="No stacks are coming back."/>
+      <QueueList
+        id="to-check-in"
+        title="To check in"
+        queue={@to_check_in}
+        empty="No stacks are coming back."
+      />
     </div>
     <RunningOut lines={@running_out}/>
   </div>
