@@ -1,5 +1,5 @@
 // What has to change hands to turn one stack into another.
-import ./stacks { Thickness, without }
+import ./stacks { Thickness, is_among, without }
 
 // The old stack's rings are in `keep`, `spare` or `damaged`, and the new one's in `keep` or
 // `collect`.
@@ -20,7 +20,7 @@ pub fn Exchange.new(has: [Thickness], damaged: [Thickness], wanted: [Thickness])
 
 // Whether this is the exchange between these two stacks.
 pub fn Exchange.turns(self, has: [Thickness], wanted: [Thickness]) -> Bool {
-  without(@damaged, has).is_empty() and self == Exchange(has, @damaged, wanted)
+  is_among(@damaged, has) and self == Exchange(has, @damaged, wanted)
 }
 
 pub fn Exchange.hand_back(self) -> List<Thickness> { (@spare + @damaged).sorted().reversed() }

@@ -41,6 +41,13 @@ pub fn without(rings: [Thickness], others: [Thickness]) -> List<Thickness> {
 
 expect without([50, 50, 20], [10, 50]) == [50, 20]
 
+// Whether `rings` has a ring for each of `some_rings`.
+pub fn is_among(some_rings: [Thickness], rings: [Thickness]) -> Bool {
+  claim result == every ring: Thickness { some_rings.count_of(ring) <= rings.count_of(ring) }
+
+  without(some_rings, rings).is_empty()
+}
+
 // What an assembler asks for.
 pub data Target { spacing: Spacing, tolerance: Tolerance }
 

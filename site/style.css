@@ -102,6 +102,9 @@ hgroup h1 { overflow-wrap: anywhere }
   display: grid; place-items: center; min-width: 2.875rem; height: 2.875rem; padding-inline: .25rem;
   border: 4px double var(--steel-wall); border-radius: 2rem; font-weight: 650; font-variant-numeric: tabular-nums;
 }
+.exchange { display: flex; flex-wrap: wrap; gap: .5rem 1.75rem; margin: 0 }
+.exchange dt { font-size: .85rem; color: var(--muted-foreground) }
+.exchange dd { display: flex; align-items: center; min-height: 2.875rem; margin: .125rem 0 0 }
 .stack-figure { display: grid; justify-items: center; gap: .5rem; width: 100%; margin: 0 }
 .stack-figure figcaption { display: flex; align-items: baseline; gap: .5rem; font-size: 1rem; color: var(--muted-foreground) }
 .stack-figure strong { font-size: 1.5rem; color: var(--foreground) }

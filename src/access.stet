@@ -105,7 +105,7 @@ pub fn State.queue_size(self, _keeper: Staff, status: Status) -> Int {
 // The number of this order's rework, unless it has none or that was canceled. It's the same
 // assembler's, so whoever may see the order may see it too.
 pub fn State.rework_of(self, number: Int, order: Order) -> Int? {
-  if order.status is not :filled { return none }
+  if order.status is not :filled | :reworked { return none }
   (rework, _) = try @orders.find(it => it.reworks, (copy order.request.assembler_id, number))
   rework
 }
@@ -118,6 +118,8 @@ spec fn may_do(user: User, order: Order, has_rework: Bool, action: Action) -> Bo
     :send_back => order.status is :filled and not has_rework
     :undo_return => order.status is :returning and order.steps.size <= 20
     :check_in => order.status is :returning and is_staff
+    :swap => order.status is :waiting and is_staff and order.request.rework is not none
+    :replace => false
   }
 }
 
@@ -138,6 +140,8 @@ pub fn refusal(user: User, order: Order, has_rework: Bool, action: Action) -> St
   if order.status != action.from { return order.status.explanation }
   if action is :send_back and has_rework { return being_reworked }
   if action is :fill and order.request.rework is not none { return "A rework has to be swapped." }
+  if action is :swap and order.request.rework is none { return "Only a rework can be swapped." }
+  if action is :replace { return "An order is replaced by swapping its rework." }
 
   // The tenth return is an order's twentieth step.
   if action is :undo_return and order.steps.size > 20 {

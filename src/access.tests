@@ -185,7 +185,7 @@ fn set_up_users(name: Str) -> Customer {
 }
 
 // Leaves the user with an order that's waiting, one that's filled, one that's coming back, one
-// that's being reworked and one that's returned.
+// that's being reworked and one whose rework was swapped and then returned.
 fn place_orders(user: TestClient, keeper: TestClient, name: Str) {
   numbers = List.filled_by(5, _ => user.send(Server.bench.order("{name}'s lens", 150, 0)).number)
   for number in numbers[1..] { keeper.send(Server.parts_room.fill(number)) }
@@ -195,6 +195,8 @@ fn place_orders(user: TestClient, keeper: TestClient, name: Str) {
   two_rings = user.send(Server.tickets.one(numbers[1])).rings[..2]
   _ = user.send(Server.reworks.preview(numbers[1], Target { spacing: 50, tolerance: 0 }, two_rings))
   _ = user.send(Server.reworks.order(numbers[3], Seen.of(1), 50, 0, two_rings))
-  user.send(Server.bench.send_back(numbers[4], Seen.of(1), :damaged, "{name}'s note"))
-  keeper.send(Server.parts_room.check_in(numbers[4], Seen.of(2), two_rings))
+  swapped = user.send(Server.reworks.order(numbers[4], Seen.of(1), 50, 0, [])).number
+  keeper.send(Server.parts_room.swap(swapped, two_rings))
+  user.send(Server.bench.send_back(swapped, Seen.of(1), :damaged, "{name}'s note"))
+  keeper.send(Server.parts_room.check_in(swapped, Seen.of(2), [50]))
 }

@@ -103,8 +103,11 @@ pub fn State.check_in(
 
   rings = @take_step(keeper, tx, number, :check_in, steps, Remarks { scrapped }).rings
   check_has(rings, scrapped)
-  sound = without(rings, scrapped)
+  @shelve(edit tx, without(rings, scrapped), number)
+}
 
+// Puts rings that have come back from this order on the shelf.
+fn State.shelve(edit self, edit tx: saved_state.Tx, sound: [Thickness], number: Int) {
   // A ring's thickness may have been taken off the list while it was out at a bench.
   if sound.first_where(ring => not @bins.has(ring)) is some(ring) {
     fail calls.invalid(
@@ -117,9 +120,7 @@ pub fn State.check_in(
 
 // Refuses ticks for rings that aren't there.
 fn check_has(rings: [Thickness], ticked: [Thickness]) {
-  claim succeeds == every ring in ticked { ticked.count_of(ring) <= rings.count_of(ring) }
-
-  if not without(ticked, rings).is_empty() { fail calls.invalid("That stack has no such ring.") }
+  if not is_among(ticked, rings) { fail calls.invalid("That stack has no such ring.") }
 }
 
 // Moves an order on, if the user may do that, and returns its request. An order can be filled or
@@ -136,13 +137,11 @@ fn State.take_step(
 ) -> Request {
   proved require action.from is :waiting or steps is not none
 
-  var order = @order(user, number)
+  order = @order(user, number)
   has_rework = @rework_of(number, order) is not none
   if refusal(user, order, has_rework, action) is some(reason) { fail calls.forbidden(reason) }
   if steps is some(seen) { seen.check_unchanged(order.steps.size) }
-  order.status = action.to
-  order.steps.push(Step { action, person_id: tx.user_id, at: tx.now, remarks })
-  @orders.put(number, order)
+  @orders.put(number, order.after(Step { action, person_id: tx.user_id, at: tx.now, remarks }))
   order.request
 }
 

@@ -20,14 +20,18 @@ pub table Status | label: Str    | explanation: Str {
   returning      | "Coming back" | "This stack is already on its way back."
   returned       | "Returned"    | "This stack has already been checked in."
   canceled       | "Canceled"    | "This order is already canceled."
+  reworked       | "Reworked"    | "This stack has been reworked into a newer order."
 }
 
+// A swap is two steps: `swap` on the rework, and `replace` on its original.
 pub table Action | from: Status | to: Status | needs_keeper: Bool | label: Str {
   fill           | :waiting     | :filled    | true               | "Filled"
   cancel         | :waiting     | :canceled  | false              | "Canceled"
   send_back      | :filled      | :returning | false              | "Sent back"
   undo_return    | :returning   | :filled    | false              | "Return called off"
   check_in       | :returning   | :returned  | true               | "Checked in"
+  swap           | :waiting     | :filled    | true               | "Swapped"
+  replace        | :filled      | :reworked  | true               | "Reworked"
 }
 
 // Why a stack didn't suit.
@@ -38,8 +42,14 @@ pub table Complaint | label: Str {
   not_needed        | "Not needed"
 }
 
-// Only sending a stack back has a `complaint`, and only checking it in has `scrapped` rings.
-pub data Remarks { note: Note = "", complaint: Complaint? = none, scrapped: List<Thickness> = [] }
+// Only sending a stack back has a `complaint`, and only checking it in or replacing it has
+// `scrapped` rings. `kept` has the rings that went on to the order that replaced it.
+pub data Remarks {
+  note: Note = "",
+  complaint: Complaint? = none,
+  scrapped: List<Thickness> = [],
+  kept: List<Thickness> = [],
+}
 
 pub data Step { action: Action, person_id: Text, at: Moment, remarks: Remarks }
 
@@ -62,6 +72,12 @@ pub fn Request.to_collect(self) -> [Thickness] {
 }
 
 pub data Order { request: Request, status: Status = :waiting, steps: List<Step> = [] }
+
+pub fn Order.after(take self, step: Step) -> Order {
+  @status = step.action.to
+  @steps.push(step)
+  self
+}
 
 // How many rings of this thickness are reserved for the order.
 pub fn Order.holds(self, thickness: Thickness) -> Int {

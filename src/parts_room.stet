@@ -59,3 +59,14 @@ export mutation check_in(
 
   db.check_in(User.of_staff(keeper), edit tx, number, steps, scrapped)
 }
+
+// Neither order can change while the rework waits, so its number says all that the keeper saw.
+export mutation swap(
+  keeper: Staff,
+  edit db: State,
+  edit tx: Tx,
+  number: Int,
+  scrapped: List<Thickness>,
+) {
+  db.swap(User.of_staff(keeper), edit tx, number, scrapped)
+}

@@ -35,3 +35,30 @@ pub fn State.place_rework(
   // allow(slow-guard): It adds up four rings at most.
   @add_order(Request { ..order.request, target, rings, at: tx.now, rework })
 }
+
+// Fills a rework and closes its original. `scrapped` has those of the spare rings that the keeper
+// scraps, since the damaged ones always are.
+pub fn State.swap(
+  edit self,
+  keeper: User,
+  edit tx: saved_state.Tx,
+  number: Int,
+  scrapped: [Thickness],
+) {
+  request = @take_step(keeper, tx, number, :swap, none, Remarks {})
+  Rework { original, exchange } = request.rework else panic("only a rework can be swapped")
+  order = @orders.get(original) else panic("an order is never deleted")
+  if original >= number
+      or order.status is not :filled
+      or not exchange.turns(order.request.rings, request.rings) {
+    panic("an order stays as it was while its rework waits")
+  }
+
+  check_has(exchange.spare, scrapped)
+  remarks = Remarks { scrapped: exchange.damaged + scrapped, kept: exchange.keep }
+  step = Step { action: :replace, person_id: tx.user_id, at: tx.now, remarks }
+  @orders.put(original, order.after(step))
+  change_reserved(edit @bins, exchange.collect, -1)
+  @move_each(edit tx, exchange.collect, -1, :filled(number))
+  @shelve(edit tx, without(exchange.spare, scrapped), original)
+}

@@ -1,10 +1,12 @@
 import calls { ExportCall }
 import tasks
+import test_tabs { BrowserTab, css }
 import server/scenarios { TestClient }
 import ./account { joined }
 import ./bench { counts, exactly }
-import ./bins { Count }
+import ./bins { Cause, Count }
 import ./main { play }
+import ./orders { Status }
 import ./parts_room
 import ./stock { seen_bin, stocked }
 
@@ -199,7 +201,202 @@ test "a canceled rework leaves the old order as it was, with all ten of its undo
   })
 }
 
+// ## Swapping
+
+fn swap(number: Int, scrapped: [Thickness] = []) -> ExportCall<()> {
+  Server.parts_room.swap(number, scrapped)
+}
+
+fn on_shelf(kim: TestClient) -> List<Int> { counts(kim).map(bin => bin.1) }
+
+fn statuses_of(kim: TestClient, last: Int) -> List<Status> {
+  List.filled_by(last, i => kim.send(Server.tickets.one(i + 1)).status)
+}
+
+// The newest comes first.
+fn causes(kim: TestClient, thickness: Thickness) -> List<Cause> {
+  kim.send(Server.stock.history(thickness, none)).lines.map(line => line.cause)
+}
+
+test "a swap moves just the rings that differ, and the whole new stack can be returned" {
+  play(() => {
+    (kim, ann) = with_370()
+    _ = ann.send(rework_to(360))
+    expect ann.send(swap(2)) fails e and e.kind is :forbidden
+    kim.send(swap(2))
+    expect statuses_of(kim, 2) == [:reworked, :filled]
+    expect counts(kim) == [(10, 4, 0), (20, 5, 0), (50, 4, 0), (100, 5, 0), (300, 4, 0)]
+    expect causes(kim, 10) == [:filled(2), :listed]
+    expect causes(kim, 20) == [:returned(1), :filled(1), :listed]
+    expect causes(kim, 50) == [:filled(1), :listed] and causes(kim, 300) == [:filled(1), :listed]
+    expect kim.send(Server.stock.list()).map(line => line.used) == [1, 1, 1, 0, 1]
+    expect ann.send(Server.tickets.one(1)).reworked_as == 2
+    expect kim.send(swap(2)) fails e and e.message.contains("has been filled")
+
+    ann.send(returning(2))
+    kim.send(Server.parts_room.check_in(2, Seen.of(2), []))
+    expect on_shelf(kim) == [5, 5, 5, 5, 5]
+  })
+}
+
+test "an ordinary order can't be swapped, and a kept ring can't be scrapped at a swap" {
+  play(() => {
+    (kim, ann) = with_370()
+    _ = (ann.send(rework_to(360)), ann.send(exactly(50)))
+    expect kim.send(swap(3)) fails e and e.message == "Only a rework can be swapped."
+    for scrapped in [swap(2, [300]), swap(2, [10]), swap(2, [20, 20])] {
+      expect kim.send(scrapped) fails e and e.message == "That stack has no such ring."
+    }
+  })
+}
+
+test "a lens can be reworked again, and each kept ring comes back once" {
+  play(() => {
+    (kim, ann) = with_370()
+    kim.send(swap(ann.send(rework_to(360)).number))
+    expect groups(ann.send(rework_to(460, number: 2))) == [[300, 50, 10], [], [100]]
+    kim.send(swap(3))
+    for number in [1, 2] {
+      expect ann.send(returning(number, 2)) fails e and e.message.contains("has been reworked")
+      expect ann.send(Server.reworks.order(number, Seen.of(2), 350, 0, [])) fails e
+        and e.message.contains("has been reworked")
+    }
+
+    ann.send(returning(3))
+    kim.send(Server.parts_room.check_in(3, Seen.of(2), [300]))
+    expect on_shelf(kim) == [5, 5, 5, 5, 4]
+  })
+}
+
+test "a canceled rework can be asked for again, and removing what it keeps doesn't stop it" {
+  play(() => {
+    (kim, ann) = with_370()
+    _ = ann.send(rework_to(360))
+    count(kim, 50, 0)
+    count(kim, 10, 0, confirmed: [2])
+    expect groups(ann.send(rework_to(360))) == [[300, 20], [50], [20, 20]]
+    remove(kim, 300)
+    expect kim.send(Server.stock.remove(20, seen_bin(kim, 20))) fails e
+      and e.message.contains("hold 2")
+    kim.send(swap(3))
+    expect counts(kim) == [(10, 0, 0), (20, 2, 0), (50, 1, 0), (100, 5, 0)]
+  })
+}
+
+test "a swap that would overflow a bin is refused whole" {
+  play(() => {
+    (kim, ann) = with_370()
+    _ = ann.send(rework_to(400))
+    count(kim, 20, 1_000_000)
+    earlier = counts(kim)
+    expect kim.send(swap(2)) fails e and e.message.contains("can't hold over")
+    expect counts(kim) == earlier and statuses_of(kim, 2) == [:filled, :waiting]
+    kim.send(swap(2, [20]))
+    expect on_shelf(kim) == [5, 1_000_000, 5, 4, 4]
+  })
+}
+
+test "a swap is saved whole or not at all, even if the server crashes or its disk fails" {
+  play(() => {
+    (kim, ann) = with_370()
+    _ = ann.send(rework_to(360))
+    _ = simulate(() => kim.post_call(swap(2)))
+    expect match statuses_of(kim, 2) {
+      [:reworked, :filled] => counts(kim)[..2] == [(10, 4, 0), (20, 5, 0)]
+      [:filled, :waiting] => counts(kim)[..2] == [(10, 5, 1), (20, 4, 0)]
+      else => false
+    }
+  })
+}
+
+// Each group's title and rings.
+fn groups_in(tab: BrowserTab, within: Str) -> List<Text> {
+  tab.texts(css("{within} .exchange :is(dt, dd)")).chunks(2).map(group => group.join(": "))
+}
+
+test "the swap's dialog shows what changes hands, and a damaged ring can't be shelved"
+    with test_tabs {
+  play(() => {
+    (kim, ann) = with_370()
+    _ = ann.send(rework_to(370, damaged: [50]))
+    room = kim.open_tab("/")
+    expect not room.is_visible("Fill order 2")
+    room.click("Swap order 2")
+    expect groups_in(room, "dialog") == ["Hand out: 50", "Take back: 50"]
+    box = "Scrap ring 1, 50 µm damaged"
+    expect room.is_checked(box) and room.is_disabled(box)
+    room.click("Swap the rings")
+    expect room.is_visible("Order 2 is swapped, for Ann.") and on_shelf(kim) == [5, 4, 3, 5, 4]
+    room.visit("/orders/1")
+    expect room.texts(css(".timeline :is(strong, .note)"))
+      == ["Ordered by Ann", "Filled by Kim", "Reworked by Kim", "Scrapped 50 µm."]
+    room.visit("/orders/2")
+    expect room.texts(css(".timeline :is(strong, .note)")) == ["Ordered by Ann", "Swapped by Kim"]
+  })
+}
+
+test "a ring that isn't on the list is marked and ticked, and the swap is refused without that"
+    with test_tabs {
+  play(() => {
+    (kim, ann) = with_370()
+    remove(kim, 300)
+    _ = ann.send(rework_to(360, 10))
+    (room, earlier) = (kim.open_tab("/"), counts(kim))
+    room.click("Swap order 2")
+    expect groups_in(room, "dialog") == ["Hand out: 100 100 100", "Take back: 300 20"]
+    box = "Scrap ring 1, 300 µm not on the stock list"
+    expect room.is_checked(box) and not room.is_checked("Scrap ring 2, 20 µm")
+    room.click(box)
+    room.click("Swap the rings")
+    expect room.has_text(css("dialog"), "300 µm isn't on the stock list.")
+    expect counts(kim) == earlier and statuses_of(kim, 2) == [:filled, :waiting]
+
+    room.click(box)
+    room.click("Swap the rings")
+    expect counts(kim) == [(10, 5, 0), (20, 5, 0), (50, 4, 0), (100, 2, 0)]
+  })
+}
+
+test "a rework that only hands back, or only collects, can be swapped" with test_tabs {
+  play(() => {
+    (kim, ann) = with_370()
+    is_thinner = each(true, false)
+    _ = ann.send(rework_to(if is_thinner { 350 } else { 380 }))
+    room = kim.open_tab("/")
+    room.click("Swap order 2")
+    expect groups_in(room, "dialog")
+      == if is_thinner {
+        ["Hand out: nothing", "Take back: 20"]
+      } else {
+        ["Hand out: 10", "Take back: nothing"]
+      }
+
+    room.click("Swap the rings")
+    expect on_shelf(kim) == if is_thinner { [5, 5, 4, 5, 4] } else { [4, 4, 4, 5, 4] }
+  })
+}
+
 // ## At the same time
+
+test "of a swap and a cancel at once, just one is saved" {
+  play(() => {
+    (kim, ann) = with_370()
+    _ = ann.send(rework_to(360))
+    simulate(only: [], () => {
+      statuses = tasks.map_index(2, i => match i {
+        0 => kim.post_call(swap(2)).status()
+        else => ann.post_call(Server.bench.cancel(2, "")).status()
+      })
+
+      expect statuses.sorted() == [200, 403]
+      expect if statuses[0] == 200 {
+        statuses_of(kim, 2) == [:reworked, :filled] and on_shelf(kim) == [4, 5, 4, 5, 4]
+      } else {
+        statuses_of(kim, 2) == [:filled, :canceled] and counts(kim) == first_counts
+      }
+    })
+  })
+}
 
 test "the last ring goes to a rework or to an order, and not to both" {
   play(() => {

@@ -81,13 +81,19 @@ pub State is saved_state.Stored {
     proved require kept_record
 
     kept_remarks = tx.keeps_rule(
-      "only a return has a reason, and only a check-in scraps rings, which are the order's own",
+      "only a return has a reason, and only a check-in or a swap scraps rings, which are the order's own",
       has_fitting_remarks(before, after),
     )
     proved require kept_remarks
 
+    kept_swaps = tx.keeps_rule(
+      "a swap moves both orders, passes on the kept rings and scraps the damaged",
+      swaps_are_whole(before, after),
+    )
+    proved require kept_swaps
+
     kept_rings = tx.keeps_rule(
-      "an order takes just its rings, and gives back all but the scrapped",
+      "an order takes just its rings, and gives back all but the scrapped and the kept",
       shelf_follows_orders(before, after),
     )
     proved require kept_rings
@@ -236,7 +242,7 @@ fn keeps_requests(before: State, after: State) -> Bool {
 fn is_bench_work(before: State, after: State) -> Bool {
   after.orders.all_changes(before.orders, (_, old_order, new_order) => {
     is_filled = old_order?.status == :waiting and new_order?.status == :filled
-    not is_filled and new_order?.status != :returned
+    not is_filled and new_order?.status != :returned and new_order?.status != :reworked
   })
 }
 
@@ -247,13 +253,13 @@ fn moves_in_order(before: State, after: State) -> Bool {
   })
 }
 
-// Nothing leads back to waiting, or on from canceled or returned. So rings leave the shelf at most
-// once for an order, and come back at most once.
+// Nothing leads back to waiting, or on from canceled, returned or reworked. So rings leave the
+// shelf at most once for an order, and come back at most once.
 table can_move(from: Status, to: Status) -> Bool {
-  :waiting   | :filled or :canceled => true
-  :filled    | :returning           => true
-  :returning | :filled or :returned => true
-  _          | _                    => false
+  :waiting   | :filled or :canceled    => true
+  :filled    | :returning or :reworked => true
+  :returning | :filled or :returned    => true
+  _          | _                       => false
 }
 
 // A move has to bring an order nearer to its end, unless the order has few steps. So one that
@@ -268,10 +274,10 @@ fn nears_its_end(before: State, after: State) -> Bool {
 }
 
 table moves_left(status: Status) -> Int {
-  :waiting               => 3
-  :filled                => 2
-  :returning             => 1
-  :returned or :canceled => 0
+  :waiting                            => 3
+  :filled                             => 2
+  :returning                          => 1
+  :returned or :canceled or :reworked => 0
 }
 
 fn records_each_move(tx: saved_state.Tx, before: State, after: State) -> Bool {
@@ -291,10 +297,11 @@ fn has_fitting_remarks(before: State, after: State) -> Bool {
   after.orders.all_changes(before.orders, (_, _, new_order) => {
     order = new_order else return true
     step = order.steps.last() else return true
-    (rings, scrapped) = (order.request.rings, step.remarks.scrapped)
+    Remarks { scrapped, kept, .. } = step.remarks
     (step.remarks.complaint is not none) == (step.action is :send_back)
-      and (scrapped.is_empty() or step.action is :check_in)
-      and scrapped.all(ring => scrapped.count(it => it == ring) <= rings.count(it => it == ring))
+      and (scrapped.is_empty() or step.action is :check_in | :replace)
+      and (kept.is_empty() or step.action is :replace)
+      and is_among(scrapped + kept, order.request.rings)
   })
 }
 
@@ -316,10 +323,38 @@ fn has_fitting_reworks(before: State, after: State) -> Bool {
 }
 
 fn waits_for_reworks(before: State, after: State) -> Bool {
-  after.orders.all_changes(before.orders, (number, old_order, _) => {
+  after.orders.all_changes(before.orders, (number, old_order, new_order) => {
     earlier = old_order else return true
-    before.rework_of(number, earlier) is none
+    before.rework_of(number, earlier) is none or new_order?.status == :reworked
   })
+}
+
+fn swaps_are_whole(before: State, after: State) -> Bool {
+  after.orders.all_changes(before.orders, (number, _, new_order) => {
+    order = new_order else return true
+    step = order.steps.last() else return true
+    match step.action {
+      :fill => order.request.rework is none
+      :swap => order.request.rework is some(rework) and is_replaced(before, after, rework)
+      :replace => after.orders.total_change(before.orders, it => swaps_for(it, number)) == 1
+      else => true
+    }
+  })
+}
+
+fn is_replaced(before: State, after: State, rework: Rework) -> Bool {
+  order = after.orders.get(rework.original) else return false
+  step = order.steps.last() else return false
+  before.orders.get(rework.original)?.status == :filled
+    and order.status is :reworked
+    and step.remarks.kept == rework.exchange.keep
+    and is_among(rework.exchange.damaged, step.remarks.scrapped)
+}
+
+// This is 1 if the order has taken over from that original, and otherwise 0.
+fn swaps_for(order: Order, original: Int) -> Int {
+  is_swapped = order.status is not :waiting | :canceled
+  if is_swapped and order.request.rework?.original == original { 1 } else { 0 }
 }
 
 // ## How the tables agree
@@ -389,15 +424,18 @@ fn recorded(before: State, after: State, thickness: Thickness, cause: Cause) -> 
 fn handed_out(saved: Order?, thickness: Thickness) -> Int {
   order = saved else return 0
   if order.status is :waiting | :canceled { return 0 }
-  order.request.rings.count(ring => ring == thickness)
+  order.request.to_collect().count(ring => ring == thickness)
 }
 
-// How many of those are back on it. A returned order's last step is its check-in.
+// How many have come back to it from an order's stack. The last step of a returned order is its
+// check-in, and that of a reworked one is its replacement.
 fn given_back(saved: Order?, thickness: Thickness) -> Int {
   order = saved else return 0
-  if order.status is not :returned { return 0 }
+  if order.status is not :returned | :reworked { return 0 }
   step = order.steps.last() else return 0
-  handed_out(saved, thickness) - step.remarks.scrapped.count(ring => ring == thickness)
+  order.request.rings.count(ring => ring == thickness)
+    - step.remarks.scrapped.count(ring => ring == thickness)
+    - step.remarks.kept.count(ring => ring == thickness)
 }
 
 fn counts_add_up(before: State, after: State) -> Bool {

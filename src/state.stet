@@ -14,7 +14,7 @@ import server/saved_state
 import server/store
 import ../share/exchanges { Exchange }
 import ../share/lenses
-import ../share/stacks { Stack, Target, Thickness, microns, without }
+import ../share/stacks { Stack, Target, Thickness, is_among, microns, without }
 import ./bins { Bin, Cause, Count, Movement, MovementIndexes, max_bins }
 import ./choosing { Supply }
 import ./orders {

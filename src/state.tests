@@ -472,6 +472,52 @@ test "an order stays filled while its rework waits" {
   expect broken_in_rework("ann", [], db => advance(edit db, 6, step(:cancel, "ann"))) is none
 }
 
+// Swaps order 6 for order 5 with these remarks, and puts this many rings on the shelf.
+fn swap_with(edit db: State, shelved: Int, remarks: Remarks = Remarks { kept: [50] }) {
+  advance(edit db, 6, step(:swap, "kim"))
+  advance(edit db, 5, step(:replace, "kim", remarks))
+  record(edit db, shelved, :returned(5))
+}
+
+test "a swap moves both orders, and only a keeper's does" {
+  expect broken_in_rework("kim", [], db => swap_with(edit db, 1)) is none
+  lone = step(each(Action.swap, Action.fill), "kim")
+  expect breaks_in_rework("both orders", "kim", db => advance(edit db, 6, lone))
+  replaced = step(:replace, "kim", Remarks { kept: [50, 50] })
+  expect breaks_in_rework("both orders", "kim", db => advance(edit db, 5, replaced))
+  expect breaks("both orders", "kim", db => advance(edit db, 1, step(:swap, "kim")))
+  expect breaks("only a keeper", "ann", db => advance(edit db, 5, step(:replace, "ann")))
+}
+
+test "a swap passes on the kept rings, and scraps the damaged" {
+  expect breaks_in_rework("kept rings", "kim", db => swap_with(edit db, 2, Remarks {}))
+  scrapping = Remarks { scrapped: [50], kept: [50] }
+  expect broken_in_rework("kim", [50], db => swap_with(edit db, 0, scrapping)) is none
+  expect broken_in_rework("kim", [50], db => swap_with(edit db, 1))?.contains("damaged") == true
+}
+
+test "a kept ring isn't shelved, scrapped or handed out, and only a swap keeps one" {
+  expect breaks_in_rework("just its rings", "kim", db => swap_with(edit db, each(0, 2)))
+  too_many = Remarks { scrapped: [50, 50], kept: [50] }
+  expect breaks_in_rework("order's own", "kim", db => swap_with(edit db, 0, too_many))
+  expect breaks_in_rework("just its rings", "kim", db => {
+    swap_with(edit db, 1, Remarks { kept: [50] })
+    record(edit db, -1, :filled(6))
+  })
+
+  keeping = step(:check_in, "kim", Remarks { kept: [50, 50] })
+  expect breaks("only a check-in or a swap", "kim", db => advance(edit db, 3, keeping))
+}
+
+test "a reworked order never moves again" {
+  var before = sample_state()
+  advance(edit before, 5, step(:replace, "kim"))
+  status = each(Status.all)
+  expect broken_from(before, "kim", db => move_to(edit db, 5, status, step(:fill, "kim")))
+      is some(rule)
+    and rule.contains("one step")
+}
+
 // A new release tests every row as if it were new, and serves nobody meanwhile.
 test "a start doesn't add up all the orders again for each one whose thickness was removed" {
   before = State {}

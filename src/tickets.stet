@@ -5,8 +5,8 @@ import ./account
 import ./orders { Action, Order, Remarks, Rework, Status }
 import ./state { State, refusal }
 
-// `actions` has what this user may do to the order now. If they may check it in, `unlisted` has its
-// rings that aren't on the stock list.
+// `actions` has what this user may do to the order now. If they may check it in or swap it,
+// `unlisted` has the rings to take back that aren't on the stock list, apart from damaged ones.
 pub data Ticket {
   key number: Int,
   lens: Text,
@@ -37,6 +37,14 @@ pub fn Ticket.new(db: State, user: User, number: Int, order: Order) -> Ticket {
   reworked_as = db.rework_of(number, order)
   actions =
     Action.all.filter(action => refusal(user, order, reworked_as is not none, action) is none)
+  coming_back: [Thickness] = if actions.has(:check_in) {
+    request.rings
+  } else if actions.has(:swap) and request.rework is some(rework) {
+    rework.exchange.spare
+  } else {
+    []
+  }
+
   Ticket {
     number,
     lens: request.lens,
@@ -52,7 +60,7 @@ pub fn Ticket.new(db: State, user: User, number: Int, order: Order) -> Ticket {
       at: step.at,
       remarks: step.remarks,
     }),
-    unlisted: request.rings.filter(ring => actions.has(:check_in) and not db.bins.has(ring)),
+    unlisted: coming_back.filter(ring => not db.bins.has(ring)),
     actions,
     rework: request.rework,
     reworked_as,

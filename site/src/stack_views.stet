@@ -15,10 +15,24 @@ pub fn miss_text(target: Target, rings: Stack) -> Text {
   if rings.sum() < target.spacing { "{miss} under" } else { "exact" }
 }
 
-pub view RingChips(rings: Stack) {
+pub view RingChips(rings: List<Thickness>) {
   <span class="chips" role="img" aria-label={rings_text(rings)}>
     for i, ring in rings key i { <span class="ring-chip">{ring.with_commas()}</span> }
   </span>
+}
+
+// One entry in a <dl class="exchange">.
+pub view RingGroup(title: Str, rings: List<Thickness>) {
+  <div>
+    <dt>{title}</dt>
+    <dd>
+      if rings.is_empty() {
+        <span class="muted">"nothing"</span>
+      } else {
+        <RingChips rings={rings}/>
+      }
+    </dd>
+  </div>
 }
 
 // The rings under their lens, their total, and where that falls in the tolerance.

@@ -2,12 +2,14 @@
 import calls
 import widgets/dialog
 import widgets/toasts
-import ../../share/stacks { microns }
+import ../../share/exchanges { Exchange }
+import ../../share/stacks { Thickness, microns }
 import ../../src/bench
 import ../../src/orders { Action, Complaint }
 import ../../src/parts_room
 import ../../src/tickets { Ticket }
 import ./layout { Field }
+import ./stack_views { RingGroup }
 import ./ticket_views { LatestRemarks }
 
 pub view TicketActions(ticket: Ticket) {
@@ -25,7 +27,8 @@ pub view TicketActions(ticket: Ticket) {
         toasts.show(done, kind: :success)
       }
       :undo_return => await Server.bench.undo_return(ticket.number, @steps.seen)
-      :cancel | :send_back | :check_in => @asking = action
+      :cancel | :send_back | :check_in | :swap => @asking = action
+      :replace => panic("no ticket offers that")
     }
   }
 
@@ -44,6 +47,9 @@ pub view TicketActions(ticket: Ticket) {
         match action {
           :send_back => <ReturnForm ticket={ticket} on.close={@asking = none}/>
           :check_in => <CheckInForm key={ticket.number} ticket={ticket} on.close={@asking = none}/>
+          :swap => if ticket.rework is some(rework) {
+            <SwapForm ticket={ticket} exchange={rework.exchange} on.close={@asking = none}/>
+          }
           else => <CancelForm ticket={ticket} on.close={@asking = none}/>
         }
       </dialog.Dialog>
@@ -52,11 +58,12 @@ pub view TicketActions(ticket: Ticket) {
 }
 
 table verb(action: Action) -> Str {
-  :fill        => "Fill"
-  :cancel      => "Cancel"
-  :send_back   => "Return"
-  :undo_return => "Undo return"
-  :check_in    => "Check in"
+  :fill             => "Fill"
+  :cancel           => "Cancel"
+  :send_back        => "Return"
+  :undo_return      => "Undo return"
+  :check_in         => "Check in"
+  :swap or :replace => "Swap"
 }
 
 view CancelForm(ticket: Ticket, on.close) {
@@ -105,8 +112,6 @@ view ReturnForm(ticket: Ticket, on.close) {
 
 // This shows why the stack came back, so it has all that the keeper decides on.
 view CheckInForm(ticket: Ticket, on.close) {
-  // The marks follow the stock list, but only the keeper changes a tick once this is open.
-  var first_ticked = ticket.unlisted
   live steps = calls.deciding_on(ticket.steps.size)
 
   <form
@@ -121,21 +126,62 @@ view CheckInForm(ticket: Ticket, on.close) {
       <legend>
         "Tick any ring that's bent, scratched or missing. The rest go back on the shelf."
       </legend>
-      for i, ring in ticket.rings key i {
-        <label>
-          <input type="checkbox" name="scrapped" value="{ring}" checked={@first_ticked.has(ring)}/>
-          <span>
-            "Scrap ring {i + 1}, {microns(ring)} "
-            if ticket.unlisted.has(ring) {
-              <span class="badge warning">"not on the stock list"</span>
-            }
-          </span>
-        </label>
-      }
+      <ScrapBoxes rings={ticket.rings} unlisted={ticket.unlisted}/>
     </fieldset>
     <footer>
       <button type="button" on.click={on.close()}>"Not yet"</button>
       <button class="primary">"Check in the stack"</button>
     </footer>
   </form>
+}
+
+view SwapForm(ticket: Ticket, exchange: Exchange, on.close) {
+  <form
+    on.submit={
+      done = "Order {ticket.number} is swapped, for {ticket.assembler}."
+      await Server.parts_room.swap(ticket.number, form)
+      toasts.show(done, kind: :success)
+      on.close()
+    }
+  >
+    <h2>"Swap rings for {ticket.lens}"</h2>
+    <dl class="exchange">
+      <RingGroup title="Hand out" rings={exchange.collect}/>
+      <RingGroup title="Take back" rings={exchange.hand_back()}/>
+    </dl>
+    <fieldset hidden={exchange.hand_back().is_empty()}>
+      <legend>
+        "Tick any ring that's bent, scratched or missing. The rest go back on the shelf."
+      </legend>
+      <ScrapBoxes rings={exchange.spare} unlisted={ticket.unlisted}/>
+      for i, ring in exchange.damaged key i {
+        <label>
+          <input type="checkbox" checked disabled/>
+          <span>
+            "Scrap ring {exchange.spare.size + i + 1}, {microns(ring)} "
+            <span class="badge danger">"damaged"</span>
+          </span>
+        </label>
+      }
+    </fieldset>
+    <footer>
+      <button type="button" on.click={on.close()}>"Not yet"</button>
+      <button class="primary">"Swap the rings"</button>
+    </footer>
+  </form>
+}
+
+view ScrapBoxes(rings: List<Thickness>, unlisted: List<Thickness>) {
+  // The marks follow the stock list, but only the keeper changes a tick once this is open.
+  var first_ticked = unlisted
+
+  for i, ring in rings key i {
+    <label>
+      <input type="checkbox" name="scrapped" value="{ring}" checked={@first_ticked.has(ring)}/>
+      <span>
+        "Scrap ring {i + 1}, {microns(ring)} "
+        if unlisted.has(ring) { <span class="badge warning">"not on the stock list"</span> }
+      </span>
+    </label>
+  }
 }

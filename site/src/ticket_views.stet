@@ -10,10 +10,10 @@ import ./ticket_actions { TicketActions }
 pub view StatusBadge(status: Status) { <span class="badge {tone(status)}">{status.label}</span> }
 
 table tone(status: Status) -> Literal {
-  :waiting               => "warning"
-  :filled                => "success"
-  :returning             => "primary"
-  :returned or :canceled => "muted"
+  :waiting                            => "warning"
+  :filled                             => "success"
+  :returning                          => "primary"
+  :returned or :canceled or :reworked => "muted"
 }
 
 pub view QueueList(title: Str, queue: Queue, empty: Str = "", ...div) {
@@ -47,7 +47,7 @@ pub view TicketCard(ticket: Ticket) {
         <small class="muted">"for {target_text(ticket.target)}"</small>
       </p>
       <div class="row end">
-        if ticket.is_mine and ticket.status is not :waiting | :filled {
+        if ticket.is_mine and ticket.status is not :waiting | :filled | :reworked {
           <ReorderLink ticket={ticket}/>
         }
         <TicketActions ticket={ticket}/>
