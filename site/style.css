@@ -62,6 +62,11 @@ fieldset[name=code] { display: contents }
   .preview { min-height: 8rem }
 }
 
+/* A rework */
+.rework-form { max-width: 30rem }
+.rework-form > button { width: 100%; min-height: 2.75rem }
+.rework-form .preview { gap: 1rem; align-content: center }
+
 /* The parts room */
 .queues { gap: 2rem }
 .queue .empty { padding-block: 1.5rem }
@@ -76,7 +81,7 @@ fieldset[name=code] { display: contents }
 .ticket h3 a { color: inherit; font-size: 1rem; text-decoration: none }
 .ticket h3 a:hover { text-decoration: underline }
 .ticket .byline { margin-top: -.5rem; font-size: .85rem }
-.ticket .chips { min-width: 13rem }
+.ticket > .row > .chips { min-width: 13rem }
 .ticket .fit { display: grid; line-height: 1.25 }
 .choices { display: grid; grid-template-columns: 1fr 1fr }
 .ticket .row:empty { display: none }

@@ -1,9 +1,9 @@
 import calls { ExportCall }
 import tasks
 import test_tabs { BrowserTab, css }
-import server/scenarios { TestClient }
+import server/scenarios { TestClient, wait }
 import ./account { joined }
-import ./bench { counts, exactly }
+import ./bench { cards, counts, exactly }
 import ./bins { Cause, Count }
 import ./main { play }
 import ./orders { Status }
@@ -373,6 +373,110 @@ test "a rework that only hands back, or only collects, can be swapped" with test
 
     room.click("Swap the rings")
     expect on_shelf(kim) == if is_thinner { [5, 5, 4, 5, 4] } else { [4, 4, 4, 5, 4] }
+  })
+}
+
+// ## Through the page
+
+test "an assembler reworks a filled order from the bench, and both orders link to each other"
+    with test_tabs {
+  play(() => {
+    (kim, ann) = with_370()
+    expect not kim.open_tab("/orders/1").is_visible("Rework order 1")
+    tab = ann.open_tab("/")
+    tab.click("Rework order 1")
+    expect ["Spacing", "Tolerance"].map(field => tab.value(field)) == ["370", "0"]
+    expect tab.is_visible("That's the stack that you have, so there's nothing to swap.")
+    tab.click("Ask for the swap")
+    expect tab.is_visible("The best stack is the one that you have, so there's nothing to swap.")
+
+    tab.type("Spacing", "360")
+    shown: List<Text> = ["Keep: 300 50", "Hand back: 20", "Collect: 10"]
+    expect groups_in(tab, ".preview") == shown and counts(kim) == first_counts
+    tab.click("Ask for the swap")
+    expect tab.address() == "/orders/2" and groups_in(tab, "main") == shown
+    expect tab.texts(css(".toast")).size == 1 and groups_in(kim.open_tab("/"), "#to-fill") == shown
+
+    tab.click("Rework of order 1")
+    expect tab.address() == "/orders/1"
+    expect not tab.is_visible("Rework order 1") and not tab.is_visible("Return order 1")
+    tab.click("Being reworked as order 2")
+    expect tab.address() == "/orders/2"
+
+    kim.send(swap(2))
+    tab.visit("/bench")
+    expect cards(tab)
+      == ["L-1 | Filled | 300 50 10 | 360 µm, exact", "L-1 | Reworked | 300 50 20 | 370 µm, exact"]
+    expect tab.is_visible("Reworked as order 2") and tab.is_visible("Rework of order 1")
+    expect tab.texts(css(".ticket :is(button, .button)")) == ["Rework", "Return"]
+  })
+}
+
+test "the preview follows the ticks, and offers the nearest if nothing fits" with test_tabs {
+  play(() => {
+    (kim, ann) = with_370()
+    count(kim, 300, 0)
+    tab = ann.open_tab("/orders/1/rework")
+    tab.click("Ring 2, 50 µm")
+    expect groups_in(tab, ".preview") == ["Keep: 300 20", "Hand back: 50", "Collect: 50"]
+    tab.click("Ring 2, 50 µm")
+    tab.click("Ring 1, 300 µm")
+    expect tab.is_visible("The nearest is 350 µm, which is 20 µm under.")
+    tab.click("Ask for the swap")
+    expect tab.has_text(css("form"), "nothing was reserved")
+    tab.click("Allow ± 20 µm")
+    tab.click("Ask for the swap")
+    expect groups_in(tab, "main") == ["Keep: 50", "Hand back: 300 20", "Collect: 100 100 100"]
+    expect tab.is_visible("Damaged, to be scrapped: 300 µm.")
+  })
+}
+
+test "a canceled rework offers Rework while that's allowed, and never Order again" with test_tabs {
+  play(() => {
+    (kim, ann) = with_370()
+    _ = ann.send(rework_to(361, 1, damaged: [50]))
+    tab = ann.open_tab("/orders/2")
+    tab.click("Cancel order 2")
+    expect tab.has_text(css("dialog"), "Order 1 will stay as it is.")
+    tab.click("Cancel the order")
+    expect not tab.is_visible("Order again for L-1")
+    expect not kim.open_tab("/orders/2").is_visible("Rework order 1")
+    tab.click("Rework order 1")
+    expect ["Spacing", "Tolerance"].map(field => tab.value(field)) == ["361", "1"]
+    expect groups_in(tab, ".preview") == ["Keep: 300", "Hand back: 50 20", "Collect: 50 10"]
+    tab.click("Ask for the swap")
+    tab.visit("/bench")
+    expect tab.texts(css(".ticket :is(button, .button)")) == ["Cancel"]
+
+    // What was damaged in the old stack isn't ticked in the new one.
+    kim.send(swap(3))
+    tab.visit("/orders/3/rework")
+    expect not tab.is_checked("Ring 2, 50 µm")
+  })
+}
+
+test "a rework form closes if its stack is returned or reworked meanwhile" with test_tabs {
+  play(() => {
+    (kim, ann) = with_370()
+    tab = ann.open_tab("/orders/1/rework")
+    tab.type("Spacing", "360")
+    is_returned = each(true, false)
+    if is_returned { kim.send(returning(1)) } else { _ = ann.send(rework_to(400)) }
+    wait(5s)
+    expect tab.texts(css(".empty, .toast, form"))
+      == [if is_returned { "You can't rework this order now." } else { "Its rework is order 2." }]
+  })
+}
+
+test "a rework is placed once and its page opens, whatever the network does" with test_tabs {
+  play(() => {
+    (kim, ann) = with_370()
+    tab = ann.open_tab("/orders/1/rework")
+    tab.type("Spacing", "360")
+    tab.set_network(each(:lost_request(1), :lost_reply(1), :repeat(5s)))
+    tab.click("Ask for the swap")
+    wait(45s)
+    expect counts(kim)[0] == (10, 5, 1) and tab.address() == "/orders/2"
   })
 }
 

@@ -13,6 +13,7 @@ import ./orders_screen
 import ./parts_room_screen
 import ./people_screen
 import ./reset_screens
+import ./rework_screen
 import ./sign_in { SignInForm }
 import ./stack_views { ExplodedStack }
 import ./stock_screen

@@ -3,7 +3,7 @@ import icons { Icon }
 import router
 import widgets/toasts
 import ../../share/stacks { Spacing, Target, Tolerance, microns }
-import ../../src/bench
+import ../../src/bench { Preview }
 import ../../src/orders { NewLens }
 import ./layout { Field, NumberField }
 import ./stack_views { StackFigure, miss_text, rings_text, target_text }
@@ -55,26 +55,38 @@ pub view OrderForm(first_lens: Str, first_spacing: Spacing?, first_tolerance: To
     </div>
     <div class="preview" role="status">
       if @spacing is some(spacing) and @tolerance is some(tolerance) {
-        <Preview target={Target { spacing, tolerance }} on.loosen={loosen(value)}/>
+        <OrderPreview target={Target { spacing, tolerance }} on.loosen={loosen(value)}/>
       } else {
-        <p class="hint">
-          <Icon name={icons.ruler}/>"Enter a spacing and a tolerance to see the stack."
-        </p>
+        <TargetHint/>
       }
     </div>
     <button class="primary">"Reserve the stack"</button>
   </form>
 }
 
-view Preview(target: Target, on.loosen: Tolerance) {
+pub view TargetHint() {
+  <p class="hint"><Icon name={icons.ruler}/>"Enter a spacing and a tolerance to see the stack."</p>
+}
+
+view OrderPreview(target: Target, on.loosen: Tolerance) {
   live preview = Server.bench.preview(target)
 
-  match @preview {
+  <StackPreview
+    preview={@preview}
+    target={target}
+    source="free rings"
+    on.loosen={on.loosen(value)}
+  />
+}
+
+// `source` says which rings the stack is chosen from.
+pub view StackPreview(preview: Preview?, target: Target, source: Str, on.loosen: Tolerance) {
+  match preview {
     none => <span class="spinner" aria-label="Looking for a stack"></span>
     some(:fits(rings)) => <StackFigure target={target} rings={rings}/>
     some(:nearest(looser, rings)) => {
       <div class="no-fit">
-        <strong>"No stack of free rings makes {target_text(target)}."</strong>
+        <strong>"No stack of {source} makes {target_text(target)}."</strong>
         <p>"The nearest is {microns(rings.sum())}, which is {miss_text(target, rings)}."</p>
         <button type="button" on.click={on.loosen(looser.tolerance)}>
           "Allow ± {microns(looser.tolerance)}"

@@ -2,9 +2,9 @@
 import locale
 import ../../src/tickets { Ticket }
 import ./layout { Shell }
-import ./stack_views { StackFigure, target_text }
+import ./stack_views { ExchangeGroups, StackFigure, target_text }
 import ./ticket_actions { TicketActions }
-import ./ticket_views { ReorderLink, StatusBadge, remarks_text }
+import ./ticket_views { ReorderLink, ReworkLinks, StatusBadge, remarks_text }
 
 view OrderScreen(number: Int) at "/orders/{number}" in Shell {
   live ticket = await Server.tickets.one(number)
@@ -15,6 +15,7 @@ view OrderScreen(number: Int) at "/orders/{number}" in Shell {
       <h1>{@ticket.lens}</h1>
       <p>
         "Order {number}, for {target_text(@ticket.target)} " <StatusBadge status={@ticket.status}/>
+        <ReworkLinks ticket={@ticket}/>
       </p>
     </hgroup>
     <TicketActions ticket={@ticket}/>
@@ -22,6 +23,9 @@ view OrderScreen(number: Int) at "/orders/{number}" in Shell {
   <div class="bench">
     <div class="card"><StackFigure target={@ticket.target} rings={@ticket.rings}/></div>
     <div class="stack">
+      if @ticket.status is :waiting and @ticket.rework is some(rework) {
+        <ExchangeGroups exchange={rework.exchange}/>
+      }
       <Timeline ticket={@ticket}/>
       <div class="row"><ReorderLink ticket={@ticket}/></div>
     </div>

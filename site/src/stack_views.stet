@@ -1,4 +1,5 @@
 // The ways that a stack is drawn.
+import ../../share/exchanges { Exchange }
 import ../../share/stacks { Stack, Target, Thickness, microns, signed }
 
 pub fn target_text(target: Target) -> Text {
@@ -19,6 +20,17 @@ pub view RingChips(rings: List<Thickness>) {
   <span class="chips" role="img" aria-label={rings_text(rings)}>
     for i, ring in rings key i { <span class="ring-chip">{ring.with_commas()}</span> }
   </span>
+}
+
+pub view ExchangeGroups(exchange: Exchange) {
+  <dl class="exchange">
+    <RingGroup title="Keep" rings={exchange.keep}/>
+    <RingGroup title="Hand back" rings={exchange.hand_back()}/>
+    <RingGroup title="Collect" rings={exchange.collect}/>
+  </dl>
+  if not exchange.damaged.is_empty() {
+    <p class="note">"Damaged, to be scrapped: {rings_text(exchange.damaged)}."</p>
+  }
 }
 
 // One entry in a <dl class="exchange">.

@@ -33,6 +33,21 @@ pub view TicketActions(ticket: Ticket) {
   }
 
   <div class="row">
+    if ticket.to_rework is some(number) {
+      <a
+        class="button"
+        aria-label="Rework order {number}"
+        href={
+          if number == ticket.number {
+            "/orders/{number}/rework"
+          } else {
+            "/orders/{number}/rework?retry={ticket.number}"
+          }
+        }
+      >
+        "Rework"
+      </a>
+    }
     for action in ticket.actions.sorted_by(it => it.needs_keeper) key action {
       <button
         class={if action.needs_keeper { "primary" } else { "ghost" }}
@@ -74,7 +89,13 @@ view CancelForm(ticket: Ticket, on.close) {
     }
   >
     <h2>"Cancel the order for {ticket.lens}?"</h2>
-    <p>"Its rings will be free for anyone to order."</p>
+    if ticket.rework is some(rework) {
+      <p>
+        "Order {rework.original} will stay as it is. Any rings to collect will be free for anyone to order."
+      </p>
+    } else {
+      <p>"Its rings will be free for anyone to order."</p>
+    }
     <Field label="Reason (optional)" name="note" autocomplete="off"/>
     <footer>
       <button type="button" on.click={on.close()}>"Keep the order"</button>
@@ -147,7 +168,7 @@ view SwapForm(ticket: Ticket, exchange: Exchange, on.close) {
     <h2>"Swap rings for {ticket.lens}"</h2>
     <dl class="exchange">
       <RingGroup title="Hand out" rings={exchange.collect}/>
-      <RingGroup title="Take back" rings={exchange.hand_back()}/>
+      <RingGroup title="Take back" rings={exchange.spare + exchange.damaged}/>
     </dl>
     <fieldset hidden={exchange.hand_back().is_empty()}>
       <legend>

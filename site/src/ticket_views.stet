@@ -4,7 +4,7 @@ import ../../share/stacks { microns }
 import ../../src/orders { Remarks, Status }
 import ../../src/parts_room { Queue }
 import ../../src/tickets { Ticket }
-import ./stack_views { RingChips, miss_text, rings_text, target_text }
+import ./stack_views { ExchangeGroups, RingChips, miss_text, rings_text, target_text }
 import ./ticket_actions { TicketActions }
 
 pub view StatusBadge(status: Status) { <span class="badge {tone(status)}">{status.label}</span> }
@@ -39,9 +39,16 @@ pub view TicketCard(ticket: Ticket) {
       "Order {ticket.number} · "
       if not ticket.is_mine { "{ticket.assembler} · " }
       <RelativeTime at={ticket.placed_at} is_past={true}/>
+      <ReworkLinks ticket={ticket}/>
     </p>
+    if ticket.status is :waiting and ticket.rework is some(rework) {
+      <ExchangeGroups exchange={rework.exchange}/>
+    }
     <div class="row">
-      <RingChips rings={ticket.rings}/>
+      // A keeper picks rings by these, so a rework shows its whole stack only once it's swapped.
+      if ticket.status is not :waiting or ticket.rework is none {
+        <RingChips rings={ticket.rings}/>
+      }
       <p class="fit">
         <strong>"{microns(ticket.rings.sum())}, {miss_text(ticket.target, ticket.rings)}"</strong>
         <small class="muted">"for {target_text(ticket.target)}"</small>
@@ -63,9 +70,29 @@ pub view LatestRemarks(ticket: Ticket) {
   }
 }
 
+// A rework and its original link to each other. One in the middle of a chain has both links.
+pub view ReworkLinks(ticket: Ticket) {
+  if ticket.rework is some(rework) {
+    " · " <a href="/orders/{rework.original}">"Rework of order {rework.original}"</a>
+  }
+
+  if ticket.reworked_as is some(number) {
+    " · "
+    <a href="/orders/{number}">
+      if ticket.status is :reworked {
+        "Reworked as order {number}"
+      } else {
+        "Being reworked as order {number}"
+      }
+    </a>
+  }
+}
+
+// A canceled rework has Rework in place of this, since its lens may still have a stack.
 pub view ReorderLink(ticket: Ticket) {
   live target = ticket.target
 
+  if ticket.status is :canceled and ticket.rework is not none { return }
   <a
     class="button"
     aria-label="Order again for {ticket.lens}"
