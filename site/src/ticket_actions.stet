@@ -157,6 +157,7 @@ view CheckInForm(ticket: Ticket, on.close) {
 }
 
 view SwapForm(ticket: Ticket, exchange: Exchange, on.close) {
+  // allow(unchecked-edit): The ticks replace nothing that's saved, and a rework is swapped only once.
   <form
     on.submit={
       done = "Order {ticket.number} is swapped, for {ticket.assembler}."
