@@ -63,7 +63,7 @@ pub data Request {
   target: Target,
   rings: Stack,
   at: Moment,
-  rework: Rework? = none,
+  rework: Frozen<Rework>? = none,  // A pointer, since a recount holds many orders in memory.
 } where target.accepts(rings)
 
 // The rings that have to come from the shelf.

@@ -30,7 +30,7 @@ pub fn State.place_rework(
     fail calls.invalid("The best stack is the one that you have, so there's nothing to swap.")
   }
 
-  rework = Rework { original, exchange }
+  rework = Frozen.of(Rework { original, exchange })
 
   // allow(slow-guard): It adds up four rings at most.
   @add_order(Request { ..order.request, target, rings, at: tx.now, rework })

@@ -406,12 +406,12 @@ test "the reserved rings are those of the waiting orders" {
 fn rework_for(assembler_id: Str, original: Int = 5, damaged: [Thickness] = []) -> Order {
   var order = order_for(assembler_id, [50])
   order.request.target = Target { spacing: 50, tolerance: 0 }
-  order.request.rework = Rework { original, exchange: Exchange([50, 50], damaged, [50]) }
+  order.request.rework = Frozen.of(Rework { original, exchange: Exchange([50, 50], damaged, [50]) })
   order
 }
 
 fn with_exchange(take order: Order, exchange: Exchange) -> Order {
-  order.request.rework = Rework { original: 5, exchange }
+  order.request.rework = Frozen.of(Rework { original: 5, exchange })
   order
 }
 

@@ -62,7 +62,7 @@ pub fn Ticket.new(db: State, user: User, number: Int, order: Order) -> Ticket {
     }),
     unlisted: coming_back.filter(ring => not db.bins.has(ring)),
     actions,
-    rework: request.rework,
+    rework: request.rework?.value,
     reworked_as,
     to_rework: to_rework(db, user, number, order),
   }
