@@ -13,6 +13,15 @@ pub data Exchange {
 // `damaged` has to be among the rings that the assembler `has`. A sound one of those is used before
 // one from the shelf.
 pub fn Exchange.new(has: [Thickness], damaged: [Thickness], wanted: [Thickness]) -> Exchange {
+  // Every ring is in just one group, and no thickness is both handed back sound and collected.
+  claim result.damaged == damaged
+  claim every ring: Thickness {
+    (keep, spare) = (result.keep.count_of(ring), result.spare.count_of(ring))
+    keep + result.collect.count_of(ring) == wanted.count_of(ring)
+      and keep + spare == max(0, has.count_of(ring) - damaged.count_of(ring))
+      and (spare == 0 or result.collect.count_of(ring) == 0)
+  }
+
   sound = without(has, damaged)
   collect = without(wanted, sound)
   Exchange { keep: without(wanted, collect), spare: without(sound, wanted), damaged, collect }
@@ -20,6 +29,13 @@ pub fn Exchange.new(has: [Thickness], damaged: [Thickness], wanted: [Thickness])
 
 // Whether this is the exchange between these two stacks.
 pub fn Exchange.turns(self, has: [Thickness], wanted: [Thickness]) -> Bool {
+  claim if result {
+    every ring: Thickness {
+      @keep.count_of(ring) + @spare.count_of(ring) + @damaged.count_of(ring) == has.count_of(ring)
+        and @keep.count_of(ring) + @collect.count_of(ring) == wanted.count_of(ring)
+    }
+  }
+
   is_among(@damaged, has) and self == Exchange(has, @damaged, wanted)
 }
 

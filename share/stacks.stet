@@ -45,7 +45,7 @@ expect without([50, 50, 20], [10, 50]) == [50, 20]
 pub fn is_among(some_rings: [Thickness], rings: [Thickness]) -> Bool {
   claim result == every ring: Thickness { some_rings.count_of(ring) <= rings.count_of(ring) }
 
-  without(some_rings, rings).is_empty()
+  some_rings.all(ring => some_rings.count(it => it == ring) <= rings.count(it => it == ring))
 }
 
 // What an assembler asks for.

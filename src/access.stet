@@ -105,9 +105,24 @@ pub fn State.queue_size(self, _keeper: Staff, status: Status) -> Int {
 // The number of this order's rework, unless it has none or that was canceled. It's the same
 // assembler's, so whoever may see the order may see it too.
 pub fn State.rework_of(self, number: Int, order: Order) -> Int? {
+  claim every other: Int {
+    (result == other) == (order.status is :filled | :reworked and @is_rework(other, number, order))
+  }
+
   if order.status is not :filled | :reworked { return none }
   (rework, _) = try @orders.find(it => it.reworks, (copy order.request.assembler_id, number))
   rework
+}
+
+pub spec fn State.original_of(self, number: Int) -> Int? {
+  @orders.row(number)?.request.rework?.original
+}
+
+spec fn State.is_rework(self, other: Int, number: Int, order: Order) -> Bool {
+  rework = @orders.row(other) else return false
+  rework.request.rework?.original == number
+    and rework.request.assembler_id == order.request.assembler_id
+    and rework.status is not :canceled
 }
 
 spec fn may_do(user: User, order: Order, has_rework: Bool, action: Action) -> Bool {
@@ -187,6 +202,17 @@ pub spec fn State.differs_in_secrets(self, other: State, user: User) -> Bool {
 spec fn State.own_order(self, user: User, number: Int) -> Order? {
   order = try @orders.row(number)
   if order.request.assembler_id == user.id { order } else { none }
+}
+
+// An order's rework is its own assembler's.
+pub proof fn State.links_the_same(self, other: State, user: User, number: Int) {
+  claim if @differs_in_secrets(other, user) and @own_order(user, number) is some(order) {
+    @rework_of(number, order) == other.rework_of(number, order)
+  }
+
+  claim if @differs_in_secrets(other, user) {
+    @may_rework(user, number) == other.may_rework(user, number)
+  }
 }
 
 // Both lists are sorted, and have the same numbers.

@@ -45,6 +45,8 @@ pub fn State.swap(
   number: Int,
   scrapped: [Thickness],
 ) {
+  claim if succeeds { @lines_follow_orders(old self) }
+
   request = @take_step(keeper, tx, number, :swap, none, Remarks {})
   Rework { original, exchange } = request.rework else panic("only a rework can be swapped")
   order = @orders.get(original) else panic("an order is never deleted")
@@ -55,10 +57,70 @@ pub fn State.swap(
   }
 
   check_has(exchange.spare, scrapped)
-  remarks = Remarks { scrapped: exchange.damaged + scrapped, kept: exchange.keep }
-  step = Step { action: :replace, person_id: tx.user_id, at: tx.now, remarks }
-  @orders.put(original, order.after(step))
+  shelved = without(exchange.spare, scrapped)
+  replaced = replace_order(order, tx, exchange, scrapped)
+  prove every thickness: Thickness {
+    given_back(replaced, thickness) == shelved.count_of(thickness)
+  }
+
+  @orders.put(original, replaced)
   change_reserved(edit @bins, exchange.collect, -1)
-  @move_each(edit tx, exchange.collect, -1, :filled(number))
-  @shelve(edit tx, without(exchange.spare, scrapped), original)
+  prove every other: Int {
+    every thickness: Thickness {
+      handed_out(@orders.row(other), thickness)
+          - handed_out((old self).orders.row(other), thickness)
+        == if other == number { exchange.collect.count_of(thickness) } else { 0 }
+    }
+  }
+
+  prove every other: Int {
+    every thickness: Thickness {
+      given_back(@orders.row(other), thickness)
+          - given_back((old self).orders.row(other), thickness)
+        == if other == original { shelved.count_of(thickness) } else { 0 }
+    }
+  }
+
+  @trade(edit tx, exchange.collect, number, shelved, original)
+}
+
+fn replace_order(
+  order: Order,
+  tx: saved_state.Tx,
+  exchange: Exchange,
+  scrapped: [Thickness],
+) -> Order {
+  claim every thickness: Thickness {
+    given_back(result, thickness)
+      == order.request.rings.count_of(thickness)
+        - exchange.keep.count_of(thickness)
+        - exchange.damaged.count_of(thickness)
+        - scrapped.count_of(thickness)
+  }
+
+  remarks = Remarks { scrapped: exchange.damaged + scrapped, kept: exchange.keep }
+  order.after(Step { action: :replace, person_id: tx.user_id, at: tx.now, remarks })
+}
+
+// Hands rings out under the new number, and shelves others under the old.
+fn State.trade(
+  edit self,
+  edit tx: saved_state.Tx,
+  collected: [Thickness],
+  number: Int,
+  shelved: [Thickness],
+  original: Int,
+) {
+  claim if succeeds {
+    every thickness: Thickness {
+      every cause: Cause {
+        went_out = if cause == :filled(number) { collected.count_of(thickness) } else { 0 }
+        came_back = if cause == :returned(original) { shelved.count_of(thickness) } else { 0 }
+        @moved_since(old self, thickness, cause) == came_back - went_out
+      }
+    }
+  }
+
+  @move_each(edit tx, collected, -1, :filled(number))
+  @shelve(edit tx, shelved, original)
 }

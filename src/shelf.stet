@@ -61,13 +61,10 @@ fn State.move_each(
   }
 
   claim if succeeds { @has_lines_for(old self, rings, change, cause) }
+  claim if succeeds { @has_moved(old self, rings, change) }
 
   for done, ring in rings {
-    invariant every thickness: Thickness {
-      @on_shelf(thickness)
-        == (old self).on_shelf(thickness) + change * rings[..done].count_of(thickness)
-    }
-
+    invariant @has_moved(old self, rings[..done], change)
     invariant @only_adds_lines(old self, tx, change, cause)
     invariant @counts_follow_lines(old self) and @reserves_the_same(old self)
     invariant @has_lines_for(old self, rings[..done], change, cause)
@@ -100,6 +97,14 @@ spec fn State.only_adds_lines(
         and is_on_the_way(line, before.on_shelf(line.thickness), @on_shelf(line.thickness))
       (was, line) => identical(line, was)
     }
+  }
+}
+
+// The same thicknesses are listed, and each count has moved by `change` for each of these rings.
+spec fn State.has_moved(self, before: State, rings: [Thickness], change: Int) -> Bool {
+  every thickness: Thickness {
+    (@bins.row(thickness) is none) == (before.bins.row(thickness) is none)
+      and @on_shelf(thickness) == before.on_shelf(thickness) + change * rings.count_of(thickness)
   }
 }
 
