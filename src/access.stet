@@ -166,14 +166,26 @@ pub fn refusal(user: User, order: Order, has_rework: Bool, action: Action) -> St
   none
 }
 
+pub spec fn State.allows_rework(self, user: User, number: Int) -> Bool {
+  order = @orders.row(number) else return false
+  order.request.assembler_id == user.id
+    and order.status is :filled
+    and lenses.is_readable(order.request.lens)
+    and every other: Int { not @is_rework(other, number, order) }
+}
+
 // Returns the order, if the user may ask for a rework of it now.
 pub fn State.order_to_rework(self, user: User, number: Int) -> Order {
+  claim succeeds == @allows_rework(user, number)
+
   order = @order(user, number)
   if @rework_refusal(user, number, order) is some(reason) { fail calls.forbidden(reason) }
   order
 }
 
 pub fn State.may_rework(self, user: User, number: Int) -> Bool {
+  claim result == @allows_rework(user, number)
+
   @orders.get(number) is some(order) and @rework_refusal(user, number, order) is none
 }
 

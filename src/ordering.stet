@@ -9,12 +9,21 @@ pub spec fn State.has_free(self, rings: [Thickness]) -> Bool {
   every ring in rings { rings.count_of(ring) <= @free(ring) }
 }
 
+// Whether these rings are all listed, and there are enough of them among the free and the `own`.
+pub spec fn State.has_usable(self, own: [Thickness], rings: [Thickness]) -> Bool {
+  every ring in rings {
+    @bins.row(ring) is not none and rings.count_of(ring) <= @free(ring) + own.count_of(ring)
+  }
+}
+
 // The free rings, and for a rework, those of its `own` whose thicknesses are listed.
 pub fn State.supply(self, own: [Thickness] = []) -> Supply {
   claim every thickness: Thickness {
     usable = if @bins.row(thickness) is none { 0 } else { own.count_of(thickness) }
     (result.get(thickness) else 0) == @free(thickness) + usable
   }
+
+  claim every stack: Stack { choosing.can_make(result, stack) == @has_usable(own, stack) }
 
   Map.of(@bins.all().to_list(), ((thickness, bin)) => {
     (thickness, Size(bin.free() + own.count(ring => ring == thickness)))

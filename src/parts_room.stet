@@ -68,5 +68,12 @@ export mutation swap(
   number: Int,
   scrapped: List<Thickness>,
 ) {
+  claim if succeeds {
+    (old db).allows(User.of_staff(keeper), number, :swap)
+      and db.has_swapped(old db, number, scrapped)
+  }
+
+  claim if succeeds { db.accounts_for_rings(old db, number, scrapped) }
+
   db.swap(User.of_staff(keeper), edit tx, number, scrapped)
 }

@@ -3,10 +3,11 @@
 import calls { Seen }
 import extra/data_table { Query }
 import server/backend { Tx, User }
-import ../share/stacks { Target }
+import ../share/stacks { Target, Thickness }
 import ./bench
 import ./order_list
 import ./orders { Complaint, NewLens, Note }
+import ./reworks
 import ./state { State }
 import ./tickets { Ticket }
 
@@ -93,5 +94,47 @@ pub fn step_keeps_secrets(
 
   first = outcome(() => try_step(user, copy db, edit tx, number, step))
   second = outcome(() => try_step(user, copy other, edit tx, number, step))
+  proof_only(if db.differs_in_secrets(other, user) { identical(first, second) })
+}
+
+pub fn rework_preview_keeps_secrets(
+  user: User,
+  db: State,
+  other: State,
+  number: Int,
+  target: Target,
+  damaged: List<Thickness>,
+) -> ProofOnly<Bool> fails nothing {
+  claim result
+
+  proof db.links_the_same(other, user, number)
+  first = outcome(() => reworks.preview(user, db, number, target, damaged))
+  second = outcome(() => reworks.preview(user, other, number, target, damaged))
+  proof_only(if db.differs_in_secrets(other, user) { identical(first, second) })
+}
+
+pub data Asking { number: Int, steps: Seen<Int>, target: Target, damaged: List<Thickness> }
+
+fn try_rework(user: User, take db: State, edit tx: Tx, asking: Asking) -> Ticket {
+  Asking { number, steps, target, damaged } = asking
+
+  // allow(lost-edit): Only the outcome is compared.
+  ticket =
+    reworks.order(user, edit db, edit tx, number, steps, target.spacing, target.tolerance, damaged)
+  Ticket { ..ticket, number: 0 }
+}
+
+pub fn rework_keeps_secrets(
+  user: User,
+  db: State,
+  other: State,
+  edit tx: Tx,
+  asking: Asking,
+) -> ProofOnly<Bool> fails nothing {
+  claim result
+
+  proof db.links_the_same(other, user, asking.number)
+  first = outcome(() => try_rework(user, copy db, edit tx, asking))
+  second = outcome(() => try_rework(user, copy other, edit tx, asking))
   proof_only(if db.differs_in_secrets(other, user) { identical(first, second) })
 }

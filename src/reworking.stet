@@ -124,3 +124,43 @@ fn State.trade(
   @move_each(edit tx, collected, -1, :filled(number))
   @shelve(edit tx, shelved, original)
 }
+
+// ## What the proofs say
+
+pub spec fn State.rings_of(self, number: Int) -> [Thickness] {
+  order = @orders.row(number) else return []
+  order.request.rings
+}
+
+// The rework is filled, its original is reworked, and no other order has changed.
+pub spec fn State.has_swapped(self, before: State, number: Int, scrapped: [Thickness]) -> Bool {
+  order = @orders.row(number) else return false
+  rework = order.request.rework else return false
+  original = @orders.row(rework.original) else return false
+  order.status is :filled
+    and original.status is :reworked
+    and original.steps.last()?.remarks.scrapped == rework.exchange.damaged + scrapped
+    and every other: Int {
+      other == number
+        or other == rework.original
+        or identical(@orders.row(other), before.orders.row(other))
+    }
+}
+
+// Each ring that was on the shelf or in the old stack is now in just one place: on the shelf, in
+// the new stack, or scrapped.
+pub spec fn State.accounts_for_rings(
+  self,
+  before: State,
+  number: Int,
+  scrapped: [Thickness],
+) -> Bool {
+  rework = before.orders.row(number)?.request.rework else return false
+  every ring: Thickness {
+    before.on_shelf(ring) + before.rings_of(rework.original).count_of(ring)
+      == @on_shelf(ring)
+        + @rings_of(number).count_of(ring)
+        + rework.exchange.damaged.count_of(ring)
+        + scrapped.count_of(ring)
+  }
+}

@@ -1,8 +1,10 @@
 // What an assembler does when a stack that's in the lens is a little off.
 import calls { Seen }
 import server/backend { Tx, User }
-import ../share/stacks { Spacing, Target, Thickness, Tolerance }
+import ../share/exchanges { Exchange }
+import ../share/stacks { Spacing, Stack, Target, Thickness, Tolerance, is_among, without }
 import ./bench { Preview }
+import ./choosing
 import ./state { State, undamaged }
 import ./tickets { Ticket }
 
@@ -29,6 +31,37 @@ export mutation order(
   tolerance: Tolerance,
   damaged: List<Thickness>,
 ) -> Ticket {
+  spec target = Target { spacing, tolerance }
+  spec had = (old db).rings_of(number)
+  spec own = without(had, damaged)
+  spec may_ask = (old db).allows_rework(user, number)
+    and (old db).is_as_seen(number, steps)
+    and is_among(damaged, had)
+
+  claim if succeeds {
+    may_ask
+      and result.target == target
+      and result.rework?.original == number
+      and result.rework?.exchange == Exchange(had, damaged, result.rings)
+      and target.accepts(result.rings)
+      and (old db).has_usable(own, result.rings)
+  }
+
+  claim every rival: Stack {
+    if succeeds and target.accepts(rival) and (old db).has_usable(own, rival) {
+      result.rings.size < rival.size
+        or (result.rings.size == rival.size and target.miss(result.rings) <= target.miss(rival))
+    }
+  }
+
+  // If a stack fits, the only other reason to refuse is that the best one changes nothing.
+  claim every stack: Stack {
+    if fails and may_ask and target.accepts(stack) and (old db).has_usable(own, stack) {
+      choosing.best_stack((old db).supply(own), target, own) is some(best)
+        and Exchange(had, damaged, best).is_empty()
+    }
+  }
+
   placed = db.place_rework(user, tx, number, steps, Target { spacing, tolerance }, damaged)
   Ticket(db, user, placed, db.order(user, placed))
 }

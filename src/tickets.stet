@@ -32,6 +32,7 @@ pub fn Ticket.new(db: State, user: User, number: Int, order: Order) -> Ticket {
     and result.rings == order.request.rings
     and result.status == order.status
   claim result.lens == order.request.lens and result.target == order.request.target
+  claim result.rework == order.request.rework?.value
 
   request = order.request
   reworked_as = db.rework_of(number, order)
