@@ -24,6 +24,13 @@ pub fn best_stack(supply: Supply, target: Target, own: [Thickness] = []) -> Stac
     }
   }
 
+  // Of those that are as short and as close, it takes the fewest from the shelf, so keeps the most.
+  claim every rival: Stack {
+    if result is some(stack) and rival.size == stack.size and can_make(supply, rival) {
+      takes_no_more(target, own, stack, rival)
+    }
+  }
+
   for size in 1..=max_rings {
     if closest_of_size(supply, target, size, own) is some(stack) { return stack }
   }
@@ -78,7 +85,9 @@ fn closest_of_size(supply: Supply, target: Target, size: Int, own: [Thickness]) 
 
   claim every rival: Stack {
     if rival.size == size and target.accepts(rival) and can_make(supply, rival) {
-      result is some(stack) and target.miss(stack) <= target.miss(rival)
+      result is some(stack)
+        and target.miss(stack) <= target.miss(rival)
+        and takes_no_more(target, own, stack, rival)
     }
   }
 
@@ -148,6 +157,8 @@ fn Search.left_after(self, taken: [Thickness], thickness: Thickness) -> Int {
 // How many rings the stack would keep, and then how many it would leave of the scarcest thickness
 // that it takes from the shelf, if it takes any.
 fn Search.ease(self, stack: Stack) -> (Int, Int) {
+  claim result.0 == stack.size - without(stack, @own).size
+
   collected = without(stack, @own)
   var spare = Int.max_value()
   for ring in collected { spare = min(spare, @left_after(stack, ring)) }
@@ -156,13 +167,21 @@ fn Search.ease(self, stack: Stack) -> (Int, Int) {
 
 // ## What the proof says
 
+spec fn takes_no_more(target: Target, own: [Thickness], stack: Stack, rival: Stack) -> Bool {
+  if target.miss(stack) == target.miss(rival) {
+    without(stack, own).size <= without(rival, own).size
+  }
+}
+
 spec fn Search.allows(self, stack: Stack) -> Bool {
   stack.size == @size and @target.accepts(stack) and can_make(@supply, stack)
 }
 
 spec fn Search.rules_out(self, best: Stack?, rival: Stack) -> Bool {
   if @allows(rival) {
-    best is some(stack) and @target.miss(stack) <= @target.miss(rival)
+    best is some(stack)
+      and @target.miss(stack) <= @target.miss(rival)
+      and takes_no_more(@target, @own, stack, rival)
   }
 }
 
