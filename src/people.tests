@@ -59,3 +59,11 @@ test "an admin can disable another, even the first, but not themselves" with sce
     expect ann.send(Server.people.set_disabled(ann_id, true)) fails e and e.kind is :forbidden
   })
 }
+
+test "a person's name needs no letter or digit" with scenarios {
+  play(() => {
+    admin = signed_in("admin")
+    admin.send(Server.people.invite("---", "ann@example.com", :assembler))
+    expect admin.send(Server.people.list()).any(person => person.name == "---")
+  })
+}
