@@ -1,5 +1,5 @@
 #!/usr/bin/env python3
-"""Gives the built server 600,000 orders, asks for each of a keeper's screens, and counts a bin short.
+"""Gives the built server 600,000 orders, asks for each of a keeper's screens, counts a bin short and reworks an order.
 
 It takes about a minute. Run it from the project's top: stet build && slow/long_history.py
 """
@@ -92,6 +92,16 @@ def check_short_count(keeper):
     assert keeper.call("parts_room/backlog") == counted
 
 
+def check_rework(keeper):
+    keeper.call("parts_room/fill", number=1)
+    keeper.call("stock/add", thickness=10, rings=1, warn_at=0)
+    started = time.monotonic()
+    rework = keeper.call("reworks/order", number=1, steps=1, spacing=60, tolerance=0, damaged=[])
+    keeper.call("parts_room/swap", number=rework["number"], scrapped=[])
+    assert keeper.call("tickets/one", number=1)["reworked_as"] == ORDERS + 1
+    print(f"A rework and its swap took {time.monotonic() - started:.2f} s.")
+
+
 def main():
     with tempfile.TemporaryDirectory() as data:
         settings = {"ADMIN_EMAIL": ADMIN["email"], "ADMIN_PASSWORD": ADMIN["password"]}
@@ -104,6 +114,7 @@ def main():
                 pool.map(place_orders, [cookie] * WORKERS)
             check_screens(Client(cookie))
             check_short_count(Client(cookie))
+            check_rework(Client(cookie))
         finally:
             server.terminate()
             server.wait()

@@ -51,6 +51,19 @@ def check_slowest_search():
     print(f"The slowest preview and two orders took {time.monotonic() - started:.2f} s.")
 
 
+def check_slowest_rework():
+    ticket = call("bench/order", lens="L-2", spacing=39_200, tolerance=0)
+    call("parts_room/fill", number=ticket["number"])
+    started = time.monotonic()
+    asked = {"number": ticket["number"], "damaged": ticket["rings"][:1]}
+    preview = call("reworks/preview", target={"spacing": 39_203, "tolerance": 0}, **asked)
+    assert preview["nearest"][0]["tolerance"] == 1, preview
+    rework = call("reworks/order", steps=1, spacing=39_203, tolerance=1, **asked)
+    assert rework["rings"] == preview["nearest"][1], rework
+    call("parts_room/swap", number=rework["number"], scrapped=[])
+    print(f"The slowest rework's preview, order and swap took {time.monotonic() - started:.2f} s.")
+
+
 def check_rush():
     # Only four of the thinnest rings make this spacing, and there are enough for ten such stacks.
     with ThreadPoolExecutor(8) as pool:
@@ -68,6 +81,7 @@ try:
         call("stock/add", thickness=thickness, rings=43, warn_at=5)
     check_rush()
     check_slowest_search()
+    check_slowest_rework()
 finally:
     server.terminate()
     server.wait()
