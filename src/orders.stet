@@ -68,6 +68,8 @@ pub data Request {
 
 // The rings that have to come from the shelf.
 pub fn Request.to_collect(self) -> [Thickness] {
+  claim if @rework is none { result == @rings }
+
   if @rework is some(rework) { rework.exchange.collect } else { @rings }
 }
 

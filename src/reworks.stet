@@ -54,6 +54,14 @@ export mutation order(
     }
   }
 
+  // It reserves just what the new stack needs beyond its own rings, and frees none of those.
+  claim every ring: Thickness {
+    if succeeds {
+      (old db).free(ring) - db.free(ring)
+        == max(0, result.rings.count_of(ring) - own.count_of(ring))
+    }
+  }
+
   // If a stack fits, the only other reason to refuse is that the best one changes nothing.
   claim every stack: Stack {
     if fails and may_ask and target.accepts(stack) and (old db).has_usable(own, stack) {
