@@ -69,6 +69,7 @@ fieldset[name=code] { display: contents }
 
 /* The parts room */
 .queues { gap: 2rem }
+.queue, .running-out { scroll-margin-top: 4.5rem }
 .queue .empty { padding-block: 1.5rem }
 .running-out ul { display: grid; gap: 1.125rem; margin: 0; padding: 0; list-style: none }
 .running-out li { display: grid; gap: .375rem }
