@@ -1,6 +1,6 @@
 # Shim Stacks
 
-A web app for a lens factory's parts room. An assembler orders a spacing and a tolerance for one lens, and the app reserves the stack of up to four shim rings that fits with the fewest rings. A keeper fills the orders, checks returned stacks in, and sees which thicknesses are running out. [NOTES.md](NOTES.md) has the rules and the open questions.
+A web app for a lens factory's parts room. An assembler orders a spacing and a tolerance for one lens, and the app reserves the stack of up to four shim rings that fits with the fewest rings. If the focus is still off, the assembler asks for a rework, which swaps only the rings that differ. A keeper fills the orders, swaps the reworks, checks returned stacks in, and sees which thicknesses are running out. [NOTES.md](NOTES.md) has the rules and the open questions.
 
 ## Starting it
 It's written in Stet, and its tests and `stet run --watch` need Node 22.15 or later.
@@ -11,40 +11,47 @@ Open http://127.0.0.1:8081 and sign in. List your thicknesses under Stock, and i
 
     stet test --scripts    # runs the tests, and then the scripts in test/ on the built server
     stet prove             # proves the claims
-    stet build && slow/long_history.py    # a keeper's lists and a recount on 600,000 orders, in about a minute
+    stet build && slow/long_history.py    # a keeper's lists, a recount and a rework on 600,000 orders, in about a minute
     stet accept            # records the saved types, after they change
 
 ## Limits
 - The app knows thicknesses, and not batches. Once a removed thickness is listed again, its rings check in like any others, even those of a bad batch.
 - A lens's name needs a letter or a digit and no control character, by Unicode's categories L, Nd and Cc. That still lets through the Hangul fillers, such as U+3164, which are letters that show as nothing, and letters that look alike or that a device has no font for. Beside a letter or digit, it also lets through invisible characters, line separators, heaps of accents, and marks such as U+202E that reverse the text.
+- An earlier release may not open data that this one has written to, so back it up before you upgrade.
 - A recount is one change, so it has to fit in a request's memory. Canceling 100,000 orders takes about 2 s. One that would cancel 200,000 is refused whole, and the keeper has to count down in stages.
 
 ## What's proved
 The proofs take Stet's store and its sign-in on trust. Apart from the preview's, they say nothing about a call that panics, which saves nothing.
 
-**Choosing a stack,** for every stock and every order:
+**Choosing a stack,** for every stock and every order. For a rework, the old stack's rings count as free, unless they're damaged or their thickness isn't listed.
 - An order's stack has one to four rings, is within tolerance, and is made of rings that were free.
 - No stack of free rings that fits has fewer rings, and none with as few is closer.
-- An order is refused only if no stack fits, and its reply has the stack that was chosen.
-- From the free rings, the preview works out the stack that an order would get. If none fits, it offers the least tolerance that has a stack, and offers nothing only if no stack comes within 10,000 µm. That never panics, short of running out of memory. That the route hands it the right rings and numbers is only tested.
+- Of stacks that are as short and as close, a rework gets one that takes the fewest rings from the shelf.
+- An ordinary order is refused only if no stack fits, and its reply has the stack that was chosen.
+- A rework is saved only for the assembler's own filled order, if that has no rework, hasn't moved since they saw it, has a lens that passes the test of its name, and has the rings that were ticked. It's then refused only if no stack fits, or if the best one would swap nothing.
+- From the free rings, the preview works out the stack that an order would get. If none fits, it offers the least tolerance that has a stack, and offers nothing only if no stack comes within 10,000 µm. That never panics, short of running out of memory. That each route hands it the right rings and numbers is only tested.
 
 **Every change,** by any mutation. Each of these is also checked as the change is saved.
-- The reserved rings are exactly those of the waiting orders. So a stack is reserved whole or not at all.
-- Filling an order takes just its rings, and checking it in gives back all but the scrapped ones. No ring is recorded as handed out or returned in any other way, or under another order's number, and a change to an order moves no other rings. The one exception is the single line of a count below what's reserved, which may cancel orders that hold that thickness.
+- The reserved rings are exactly those that the waiting orders have to collect, which for an ordinary order is its whole stack. So they're reserved together or not at all.
+- Filling an order takes just its rings, and checking it in gives back all but the scrapped ones. A swap takes just the rings to collect, under the new number, and gives back all but the kept and the scrapped, under the old. No ring is recorded as handed out or returned in any other way, or under another order's number, and a change to an order moves no other rings. The one exception is the single line of a count below what's reserved, which may cancel orders that hold that thickness.
 - Each count is the sum of its history, and that history is never rewritten. A new line has the keeper who made the change, and its time.
-- A thickness comes onto the list only with a keeper's "Listed" line, in a change that touches no order. So a check-in never lists one.
+- A thickness comes onto the list only with a keeper's "Listed" line, in a change that touches no order. So a check-in or a swap never lists one.
 - If a change adds one line to a bin's history, its "left" figure is the bin's new count. If it adds several, as for two like rings of one stack, each figure is between the old count and the new.
 - A new order's lens has passed the test of its name. Which names pass is only tested.
-- What was ordered is never changed or deleted. An order never goes back to waiting, and never moves on from canceled or returned.
-- An order starts with no steps. Each move adds one, which says what was done, by whom and when, and the earlier ones stay as they were. Only a check-in scraps rings, and only the order's own. An order that's placed now never has more than 23 steps.
-- Only a keeper changes what's on the shelf, fills an order, checks one in, or touches someone else's order or name.
+- A rework is for the same assembler and lens as a filled order that has no other. That order can't change while the rework waits, except by its swap.
+- A swap fills the rework and makes the old order Reworked in one change, and neither happens without the other. The old order's step passes on just the rings that the rework keeps, and scraps all the damaged ones.
+- What was ordered is never changed or deleted. An order never goes back to waiting, and never moves on from canceled, returned or reworked.
+- An order starts with no steps. Each move adds one, which says what was done, by whom and when, and the earlier ones stay as they were. Only a check-in or a swap scraps rings, and only the order's own. An order that's placed now never has more than 23 steps.
+- Only a keeper changes what's on the shelf, fills or swaps an order, checks one in, or touches someone else's order or name.
 
 Those are about this program's changes. On rows that were saved earlier, a new release checks just the reserved rings, the counts and the "left" figures.
 
 **Doing what was asked:**
-- Canceling, filling, sending back and undoing a return are refused exactly when the person may not do that, the order isn't at that stage or has moved since they saw it, or it's an undo and the order has over 20 steps. A check-in is never saved if the order has moved since the keeper saw it. Listing a thickness is refused only if it's listed or the list is full, and a delivery only if its bin is missing or would overflow. A removal is refused exactly when its bin is missing, it would take reserved rings, or the bin's revision isn't the one that was sent. That the revision goes up whenever rings move is only tested.
+- Canceling, filling, sending back and undoing a return are refused exactly when the person may not do that, the order isn't at that stage or has moved since they saw it, it's a fill of a rework, it's a return of an order whose rework is waiting, or it's an undo and the order has over 20 steps. A check-in is never saved if the order has moved since the keeper saw it. Listing a thickness is refused only if it's listed or the list is full, and a delivery only if its bin is missing or would overflow. A removal is refused exactly when its bin is missing, it would take reserved rings, or the bin's revision isn't the one that was sent. That the revision goes up whenever rings move is only tested.
 - An order is for the lens and the numbers that were sent. A step is saved on the order that was named, with the note, reason or scrapped rings that were sent. A new bin, a delivery or a recount leaves the count and the warning that it should, and a removal takes its bin off the list. None of them changes another bin, except that a recount frees its canceled orders' rings.
-- The ticket that's made from an order has that order's lens, spacing, tolerance, rings and status. That each route makes it from the right order is only tested.
+- Asking for a rework reserves just what the new stack needs beyond the old one's undamaged rings, and frees nothing.
+- After a swap, each ring that was on the shelf or in the old stack is in just one place: on the shelf, in the new stack or scrapped. No third order changes. So a kept ring can only come back with the new order, and never with the old.
+- The ticket that's made from an order has that order's lens, spacing, tolerance, rings and status, and a rework's groups of rings. That each route makes it from the right order is only tested.
 
 **A recount:**
 - The orders that it would cancel are the newest of those that wait for its thickness. The rest then fit the count, and wouldn't if the oldest of them stayed.
@@ -53,30 +60,32 @@ Those are about this program's changes. On rows that were saved earlier, a new r
 
 **Who sees what:**
 - Of the functions in src/access.stet that fetch orders: a lookup gives the order with that number, and is refused exactly when there's none or the person may not see it. A person's list has all that they may see and no others, a queue has just the orders with its status, and the bench's list has all their open orders, all that someone else has canceled since a given time, and none that they may not see. That each route calls the right one, and how it searches, sorts and pages the result, is only tested.
-- Given the same stock and names, other people's orders make no difference to what an assembler gets from an order's page, the list of orders, the preview or placing an order, or to whether and how a cancel, a return or an undo is refused. That doesn't cover timing, the bench's list, or a new order's number, which shows how many came before.
+- Given the same stock and names, other people's orders make no difference to what an assembler gets from an order's page, the list of orders, the preview or placing an order or a rework, or to whether and how a cancel, a return or an undo is refused. That doesn't cover timing, the bench's list, or a new order's number, which shows how many came before.
 
 ## What's checked on every change, but isn't proved
 A change that breaks one of these is refused.
 - A bin never has more rings reserved than on its shelf.
+- At a swap, the old order is still filled, and has the rings that the rework was worked out from. The rules above keep that so, but the swap's own proof rests on this check.
 - Each line's "left" figure is the previous line's plus its own change. That depends on the store's ids sorting by age, which a proof doesn't know. It's tested with a clock that jumps.
 
 ## What's only tested
-- Which of two equally good stacks is chosen. That's compared with a model that tries every stack.
+- Which of two equally good stacks that keep as many rings is chosen. That's compared with a model that tries every stack.
 - That no route at all tells an assembler who has ordered, for which lens, or who returned or canceled a stack and why. Each test plays a scene twice, with one of those changed, and compares the replies.
-- That a check-in succeeds when it should, and the figures and queues that a keeper is sent. src/routes.tests compares the whole server with a plain model, on generated steps and restarts.
-- Races, lost replies, crashes and restarts, in simulation. The gate tries each race in only 8 to 12 orders of tasks, and `stet test src/bench.tests --for 1m`, or the same for src/parts_room.tests or src/stock.tests, tries far more. test/full_stock.py also gives the built server 200 thicknesses, the slowest search and a rush for the last rings.
-- That data from an earlier release opens, and that its order with an unreadable lens can be finished, in test/old_data.py.
+- That a check-in or a swap succeeds when it should, and the figures and queues that a keeper is sent. src/routes.tests compares the whole server with a plain model, on generated steps and restarts.
+- Races, lost replies, crashes and restarts, in simulation. The gate tries each race in only 8 to 12 orders of tasks, and `stet test src/bench.tests --for 1m`, or the same for src/parts_room.tests, src/reworks.tests or src/stock.tests, tries far more. test/full_stock.py also gives the built server 200 thicknesses, the slowest search for an order and for a rework, and a rush for the last rings.
+- That data from earlier releases opens, that a filled order in it can be reworked, and that one with an unreadable lens can be finished but not reworked, in test/old_data.py.
 - What a request costs: the time of a search for a stack or for orders, and the memory of a list. A search of the orders still reads them all, which takes about a second for 600,000.
 - Which five orders moved last, that the bench's time for canceled orders is 24 hours, which thicknesses are running out, accounts and roles, that a visitor gets nothing, and all that the page shows.
 
 ## Reading the code
 - src/choosing.stet is the search for a stack, and its proof.
-- src/bins.stet and src/orders.stet have the saved types. src/state.stet holds them, and has five parts: rules.stet, access.stet (who sees and does what), ordering.stet, shelf.stet and shortage.stet (what a recount cancels).
-- src/bench.stet, parts_room.stet, stock.stet, tickets.stet and order_list.stet export what the page calls.
+- src/bins.stet and src/orders.stet have the saved types. src/state.stet holds them, and has six parts: rules.stet, access.stet (who sees and does what), ordering.stet, reworking.stet, shelf.stet and shortage.stet (what a recount cancels).
+- share/exchanges.stet splits a rework's rings into those to keep, hand back and collect.
+- src/bench.stet, reworks.stet, parts_room.stet, stock.stet, tickets.stet and order_list.stet export what the page calls.
 - src/privacy.stet is the proof that an assembler's replies don't depend on others' orders.
 - site/src/ is the page, which starts in app.stet. Both sides use share/.
 
-The page uses Stet's look, data tables, dialogs, toasts, icons and relative times. It leaves extra/data_table out of the order queues, which are cards with buttons in a fixed order, out of a bin's history, which is a log that's paged by a cursor, and out of a recount's question, which is a short list in a fixed order. It leaves widgets/tabs out of the parts room, so that a keeper sees both queues at once.
+The page uses Stet's look, data tables, dialogs, toasts, icons and relative times. It leaves extra/data_table out of the order queues, which are cards with buttons in a fixed order, out of a bin's history, which is a log that's paged by a cursor, and out of a recount's question, which is a short list in a fixed order. It leaves widgets/tabs out of the parts room, so that a keeper sees both queues at once, and has plain links to its sections instead.
 
 ## Putting it online
 Stet's pages are experimental, and `stet doc KNOWN.pages` lists their known bugs.
