@@ -72,7 +72,7 @@ A change that breaks one of these is refused.
 - Which of two equally good stacks that keep as many rings is chosen. That's compared with a model that tries every stack.
 - That no route at all tells an assembler who has ordered, for which lens, or who returned or canceled a stack and why. Each test plays a scene twice, with one of those changed, and compares the replies.
 - That a check-in or a swap succeeds when it should, and the figures and queues that a keeper is sent. src/routes.tests compares the whole server with a plain model, on generated steps and restarts.
-- Races, lost replies, crashes and restarts, in simulation. The gate tries each race in only 8 to 12 orders of tasks, and `stet test src/bench.tests --for 1m`, or the same for src/parts_room.tests, src/reworks.tests or src/stock.tests, tries far more. test/full_stock.py also gives the built server 200 thicknesses, the slowest search for an order and for a rework, and a rush for the last rings.
+- Races, lost replies, crashes and restarts, in simulation. The gate tries each race in only 8 to 22 orders of tasks, and `stet test src/bench.tests --for 1m`, or the same for src/parts_room.tests, src/reworks.tests or src/stock.tests, tries far more. test/full_stock.py also gives the built server 200 thicknesses, the slowest search for an order and for a rework, and a rush for the last rings.
 - That data from earlier releases opens, that a filled order in it can be reworked, and that one with an unreadable lens can be finished but not reworked, in test/old_data.py.
 - What a request costs: the time of a search for a stack or for orders, and the memory of a list. A search of the orders still reads them all, which takes about a second for 600,000.
 - Which five orders moved last, that the bench's time for canceled orders is 24 hours, which thicknesses are running out, accounts and roles, that a visitor gets nothing, and all that the page shows.
