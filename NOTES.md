@@ -1,8 +1,7 @@
 # Notes
 
 ## Open questions
-- **Should a canceled rework offer Order again once Rework is no longer allowed?** Today it then offers neither, since its lens may still have a stack. The old order's page always has Order again.
-- **Should a ring that was reported damaged stay marked after its rework is canceled?** Today the old order is just as it was. Rework on the canceled order starts with that ring ticked, but Rework on the old order doesn't, and nor does a check-in.
+- **Should an assembler be told that someone else has a stack for their lens?** The ticket for the lens notice speaks of any waiting or filled order, but rule 15 lets an assembler see nobody else's. The rule wins, so an assembler's notice lists and counts only their own orders, and a keeper's has everyone's. A lens that moves to another assembler's bench therefore gets no warning there. Even a bare "This lens already has a stack." would let an assembler find out which lenses others work on.
 
 ## Rules that must always hold
 ### Stacks
@@ -33,6 +32,10 @@
 17. An **admin** is a keeper who also gives out roles.
 18. Someone who isn't signed in sees nothing and changes nothing.
 
+### The lens notice
+19. The notice that a lens already has a stack is only advice. It never stops an order, reserves a ring or changes which stack is chosen.
+20. Every order in it is for that lens, and is waiting or filled. It lists and counts only orders that the person may see.
+
 ## Other rules that a user would notice
 - A thickness is from 1 to 10,000 µm, a spacing from 1 to 40,000 and a tolerance from 0 to 10,000. The list takes 200 thicknesses, which keeps the search quick, and a bin takes 1,000,000 rings.
 - The tolerance applies both ways, and the form starts it at 5 µm. After an order the form keeps the one that was typed, or that Order again filled in, but not a looser one from the Allow button. A spacing that's smaller than its tolerance still gets a ring.
@@ -44,6 +47,9 @@
 - There's no limit on one person's waiting orders, since everyone is invited. Disabling someone leaves their orders, since those lenses still need rings.
 - Fill doesn't ask first, and can't be undone. After a wrong press, the stack has to be returned, checked in and ordered again.
 - A new order's lens needs at least one letter or digit, in any script, and no control character. The form says so at that field. An order that was saved with any other name still opens, and can be finished, but not reworked. A name may be on several orders.
+- The order form shows "This lens already has a stack." under the Lens field, once the name there is that of a waiting or filled order, which may be a rework. It follows the field and the orders. A name that isn't allowed gets no notice, and no error until it's sent.
+- For the notice, names match whole, ignoring the case of A to Z alone, and spaces at either end. Any kind of space counts, such as a no-break one that came with a paste. Names are still saved as they're typed.
+- The notice lists the three highest numbers, and then says how many more there are. Each links to its order, and has its status, whole stack and assembler, and Rework if its card has that. Tab still goes from Lens to Spacing, and reaches the notice's links after the form's button.
 - The list of orders is searched by lens, assembler or number. A search of over 200 characters is refused.
 - A stack is returned whole, with a reason, at any time after it's filled, unless it's being reworked or has been. A filled rework's stack includes its kept rings. Until it's checked in, the return can be undone, up to ten times for one order. A keeper can do either for an assembler.
 - A returned ring isn't offered to anyone until a keeper has checked it in, and they can scrap any ring of the stack. A check-in that would overflow a bin is refused whole.
@@ -57,7 +63,8 @@
 - The Rework form starts with the order's spacing and tolerance, and its preview shows the rings to keep, hand back and collect. A rework is refused if there's nothing to hand back or collect. If nothing fits, it's refused and the nearest is offered, as for an order.
 - A rework uses an own ring before a free one of its thickness. Of two stacks that have as few rings and are as close, the one that keeps more rings wins. Then come an order's tie rules, with scarcity judged on the rings to collect alone.
 - A rework waits in "To fill" and shows its three groups of rings. It links to the old order, which links back unless the rework was canceled. Removing a thickness that it only keeps doesn't stop its swap.
-- A canceled rework offers Rework, while the old order allows that, in place of Order again. The form then starts with the canceled rework's numbers and damaged rings. A Reworked order's card has no Order again, since its lens has a stack.
+- A canceled rework offers Rework while the old order allows that, and never offers Order again. The form then starts with the canceled rework's numbers and damaged rings. A Reworked order's card has no Order again, since its lens has a stack.
+- A canceled rework's damaged ticks aren't carried to the old order's Rework form or its check-in. A tick may have been the mistake, and a keeper inspects each ring at check-in.
 - A keeper presses Swap in place of Fill, and a dialog shows what to hand out and what to take back. The undamaged rings that come back follow a check-in's rules on scrapping, unlisted thicknesses and full bins, and if one is refused, so is the swap. Each order gets a signed step, and the old order's says what was scrapped.
 - In a bin's history, a swap's collected rings are handed out under the new number, and its shelved ones are returned under the old. A kept ring gets no line, and doesn't count as handed out again.
 - The parts room begins with links to its three sections, each with its count. It shows the oldest 30 orders of each queue, which can be filled in any order. The bench shows a person's open orders, their five that moved last, and all that someone else has canceled in the last 24 hours, by a recount or by hand.
