@@ -14,7 +14,7 @@ from multiprocessing import Pool
 PROGRAM = os.environ.get("PROGRAM", "tmp/main")
 PORT = os.environ.get("PORT", "18080")
 ADMIN = {"email": "admin@example.com", "password": "a-long-password"}
-ORDERS, CANCELED, WORKERS = 600_000, 50_000, 16
+ORDERS, CANCELED, WORKERS = 600_000, 145_000, 16
 LONGEST_LENS = "𠮷" * 60
 
 

@@ -88,6 +88,20 @@ spec fn was_taken_away(order: Order, since: Moment) -> Bool {
   step.action is :cancel and step.person_id != order.request.assembler_id and step.at >= since
 }
 
+// Of the waiting and filled orders for this lens that the user may see, the highest few numbers,
+// and how many there are in all. It doesn't visit the rest, so its time tells nothing of them.
+pub fn State.stacks_for(self, user: User, lens: Str, most: Size) -> (List<Int>, Int) {
+  key = lenses.key_of(lens)
+  if is_keeper(user) {
+    newest = @orders.all_with_key(it => it.lens, key).reversed().limit(most).keys()
+    return (newest, @orders.count_by(it => it.lens, key))
+  }
+
+  own = (copy user.id, key)
+  newest = @orders.all_with_key(it => it.own_lens, own).reversed().limit(most).keys()
+  (newest, @orders.count_by(it => it.own_lens, own))
+}
+
 // The numbers of everyone's orders that have this status.
 pub fn State.queue(self, _keeper: Staff, status: Status) -> List<Int> {
   claim goes_from_oldest(result)

@@ -11,6 +11,7 @@ import ./bench { exactly }
 import ./parts_room
 import ./reworks
 import ./tickets
+import ./lens_notice
 
 // This fails if a user can see or change what's another's, or use what's only for staff. It finds
 // each export by itself, so keep it when you replace the example. If the app is meant to share
@@ -57,6 +58,24 @@ test "an assembler can't tell which lens another has ordered for" with scenarios
       () => ann.post_call(Server.bench.order("Prototype 8", 101, 1)),
     )
 
+    try_reworks(bo)
+  })
+}
+
+// Bo has four orders for L-1, so that his notice counts one more.
+test "an assembler can't tell that another has ordered for the same lens" with scenarios {
+  set_time_limit(5m)
+  two_worlds.run(play, worlds => {
+    (_, ann, bo) = (stocked([(50, 9)]), joined("ann"), joined("bo"))
+    for _ in 1..=4 { _ = bo.send(exactly(50, "L-1")) }
+    _ = worlds.secretly_either(
+      owner: ann,
+      outsiders: [bo, anonymous()],
+      () => ann.post_call(exactly(50, "L-1")),
+      () => ann.post_call(exactly(50, "L-2")),
+    )
+
+    _ = (bo.send(Server.lens_notice.stacks("L-1")), bo.send(Server.lens_notice.stacks("L-2")))
     try_reworks(bo)
   })
 }

@@ -1,7 +1,7 @@
 // An order for one lens's stack, and the steps that it goes through.
 import server/store
 import ../share/exchanges { Exchange }
-import ../share/lenses { is_readable }
+import ../share/lenses { is_readable, key_of }
 import ../share/stacks { Stack, Target, Thickness }
 
 pub type Lens = Text
@@ -92,6 +92,7 @@ pub fn Order.holds(self, thickness: Thickness) -> Int {
 // `last_moved` has each person's orders by when they last moved, and `open` has those of theirs
 // that the parts room has yet to deal with. `taken_away` has those that someone else canceled, by
 // when that was. `reworks` has each rework that isn't canceled, by its assembler and its original.
+// `lens` has the waiting and filled orders by their lens, and `own_lens` by their assembler too.
 pub data OrderIndexes {
   assembler: store.Index<Text>,
   last_moved: store.Index<(Text, Moment)>,
@@ -99,6 +100,8 @@ pub data OrderIndexes {
   taken_away: store.Index<(Text, Moment)>,
   status: store.Index<Text>,
   reworks: store.Index<(Text, Int)>,
+  lens: store.Index<Text>,
+  own_lens: store.Index<(Text, Text)>,
 }
 
 pub OrderIndexes is store.Indexes<Int, Order> {
@@ -115,6 +118,12 @@ pub OrderIndexes is store.Indexes<Int, Order> {
 
     if order.request.rework is some(rework) and order.status is not :canceled {
       @reworks.add_unique((copy order.request.assembler_id, rework.original))
+    }
+
+    if order.status is :waiting | :filled {
+      lens = key_of(order.request.lens)
+      @lens.add(lens)
+      @own_lens.add((copy order.request.assembler_id, lens))
     }
   }
 }

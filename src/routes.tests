@@ -6,8 +6,9 @@ import server/scenarios { TestClient, kill, start }
 import ../share/stacks { Thickness }
 import ./account { joined }
 import ./choosing { Supply, slowly_chosen, slowly_collected }
+import ./lens_notice { noticed }
 import ./main { play }
-import ./orders { Status }
+import ./orders { NewLens, Status }
 import ./stock { seen_bin, stocked }
 
 // With so few values, steps often meet at one order or one bin.
@@ -19,11 +20,18 @@ table Ring | thickness: Thickness {
   thick    | 50
 }
 
+// The first two are ways to write one lens's name.
+table Name | text: NewLens | lens: Int {
+  plain    | "L-1"         | 1
+  sloppy   | " l-1 "       | 1
+  longer   | "L-10"        | 2
+}
+
 type Number = Int where 1 <= it <= 10
 type Few = Int where 0 <= it <= 4
 
 type Deed =
-  | order(Ring, Ring, tolerance: Few)
+  | order(Name, Ring, Ring, tolerance: Few)
   | cancel(Number)
   | fill(Number)
   | send_back(Number)
@@ -42,6 +50,7 @@ type Turns = List<Turn> where it.size <= 20
 // Only a rework has an `original`, and `spare` rings, which it hands back undamaged.
 data ModelOrder {
   owner: Person,
+  lens: Int,
   rings: List<Thickness>,
   collected: List<Thickness>,
   original: Int? = none,
@@ -64,7 +73,7 @@ fn Model.reserved(self, thickness: Thickness) -> Int { @rings_in(thickness, [:wa
 fn Model.apply(edit self, person: Person, deed: Deed) -> Bool {
   is_keeper = person is :kim
   match deed {
-    :order(a, b, tolerance) => @order(person, spacing_of(a, b), tolerance)
+    :order(name, a, b, tolerance) => @order(person, name.lens, spacing_of(a, b), tolerance)
     :cancel(number) => @move(person, number, :waiting, :canceled)
     :send_back(number) =>
       not @is_being_reworked(number) and @move(person, number, :filled, :returning)
@@ -89,6 +98,7 @@ fn spacing_of(a: Ring, b: Ring) -> Int { a.thickness + b.thickness + 1 }
 fn Model.choose(
   self,
   owner: Person,
+  lens: Int,
   spacing: Int,
   tolerance: Int,
   own: [Thickness],
@@ -97,11 +107,11 @@ fn Model.choose(
   for thickness, rings in @shelf { free[thickness] = rings - @reserved(thickness) }
   rings = try slowly_chosen(free, spacing, tolerance, own)
   collected = slowly_collected(rings, own).map(ring => Thickness(ring))
-  ModelOrder { owner, rings: rings.map(ring => Thickness(ring)), collected }
+  ModelOrder { owner, lens, rings: rings.map(ring => Thickness(ring)), collected }
 }
 
-fn Model.order(edit self, owner: Person, spacing: Int, tolerance: Int) -> Bool {
-  @orders.push(@choose(owner, spacing, tolerance, []) else return false)
+fn Model.order(edit self, owner: Person, lens: Int, spacing: Int, tolerance: Int) -> Bool {
+  @orders.push(@choose(owner, lens, spacing, tolerance, []) else return false)
   true
 }
 
@@ -123,8 +133,8 @@ fn Model.rework(
   }
 
   sound = apart_from(original.rings, damaged) else return false
-  order =
-    @choose(person, spacing, tolerance, sound.filter(ring => @shelf.has(ring))) else return false
+  usable = sound.filter(ring => @shelf.has(ring))
+  order = @choose(person, original.lens, spacing, tolerance, usable) else return false
   if order.collected.is_empty() and order.rings == original.rings { return false }
   spare = slowly_collected(sound.map(ring => Int(ring)), order.rings).map(ring => Thickness(ring))
   @orders.push(ModelOrder { ..order, original: number, spare })
@@ -184,8 +194,8 @@ fn Model.count(edit self, ring: Ring, rings: Int) -> Bool {
 // Returns the status of the server's reply.
 fn Model.send(self, client: TestClient, kim: TestClient, deed: Deed) -> Int {
   reply = match deed {
-    :order(a, b, tolerance) =>
-      client.post_call(Server.bench.order("L-1", spacing_of(a, b), tolerance))
+    :order(name, a, b, tolerance) =>
+      client.post_call(Server.bench.order(name.text, spacing_of(a, b), tolerance))
     :cancel(number) => client.post_call(Server.bench.cancel(number, ""))
     :fill(number) => client.post_call(Server.parts_room.fill(number))
     :send_back(number) =>
@@ -245,6 +255,17 @@ fn Model.expect_same_screens(self, clients: [TestClient]) {
       expect row.rings == @orders[row.number - 1].rings
         and row.status == @orders[row.number - 1].status
     }
+
+    for name in Name.all {
+      stacks = @numbers(order => {
+        order.lens == name.lens
+          and order.status is :waiting | :filled
+          and (person is :kim or order.owner == person)
+      })
+
+      expect noticed(clients[Int(person)], name.text)
+        == (stacks.reversed()[..min(3, stacks.size)], max(0, stacks.size - 3))
+    }
   }
 
   kim = clients[Int(Person.kim)]
@@ -264,16 +285,16 @@ fn Model.expect_same_screens(self, clients: [TestClient]) {
 // This leaves orders 1 and 2 coming back, 3 filled, 4 waiting, and 6 waiting to rework 5, so
 // that any deed may succeed.
 const opening: List<Turn> = [
-  :by(:ann, :order(:thin, :thin, 1)),
-  :by(:bo, :order(:thin, :thick, 1)),
-  :by(:ann, :order(:thin, :thin, 1)),
-  :by(:bo, :order(:thick, :thick, 1)),
+  :by(:ann, :order(:plain, :thin, :thin, 1)),
+  :by(:bo, :order(:longer, :thin, :thick, 1)),
+  :by(:ann, :order(:sloppy, :thin, :thin, 1)),
+  :by(:bo, :order(:plain, :thick, :thick, 1)),
   :by_keeper(:fill(1)),
   :by_keeper(:fill(2)),
   :by_keeper(:fill(3)),
   :by(:ann, :send_back(1)),
   :by(:bo, :send_back(2)),
-  :by(:ann, :order(:thin, :thick, 1)),
+  :by(:ann, :order(:plain, :thin, :thick, 1)),
   :by_keeper(:fill(5)),
   :by(:ann, :rework(5, :thin, :thin, 1, none)),
 ]
