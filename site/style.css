@@ -51,6 +51,13 @@ fieldset[name=code] { display: contents }
 .bench > div > :is(h1, h2) { font-size: 1.4rem; line-height: 2rem }
 .pair { display: grid; grid-template-columns: 1fr 1fr; gap: 1rem }
 .order-form > button { width: 100%; min-height: 2.75rem }
+.order-form > .advice { display: contents }
+.order-form > :first-child, .lens-notice { order: -1 }
+.lens-notice { display: grid; gap: .5rem; padding: .625rem .75rem; border-inline-start: 3px solid var(--warning); border-radius: var(--radius); background: color-mix(in srgb, var(--warning) 10%, transparent); font-size: .875rem; overflow-wrap: anywhere }
+.lens-notice ul { display: grid; gap: .625rem; margin: 0; padding: 0; list-style: none }
+.lens-notice li { display: flex; justify-content: space-between; align-items: center; gap: .75rem }
+.lens-notice .row { gap: .125rem .5rem }
+.lens-notice .button { flex: none }
 .preview { display: grid; place-items: center; min-height: 22.5rem; padding: 1rem; border-radius: var(--radius); background: var(--muted) }
 .hint, .no-fit { display: grid; justify-items: center; gap: .75rem; max-width: 18rem; text-align: center }
 .no-fit button { border: 1px solid var(--input); background: var(--card) }

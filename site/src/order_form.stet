@@ -6,6 +6,7 @@ import ../../share/stacks { Spacing, Target, Tolerance, microns }
 import ../../src/bench { Preview }
 import ../../src/orders { NewLens }
 import ./layout { Field, NumberField }
+import ./lens_notice_view { LensNotice }
 import ./stack_views { StackFigure, miss_text, rings_text, target_text }
 
 pub view OrderForm(first_lens: Str, first_spacing: Spacing?, first_tolerance: Tolerance) {
@@ -61,6 +62,11 @@ pub view OrderForm(first_lens: Str, first_spacing: Spacing?, first_tolerance: To
       }
     </div>
     <button class="primary">"Reserve the stack"</button>
+    // The style sheet draws this under the Lens field. Written there, its links would come between
+    // Lens and Spacing for someone who moves by Tab.
+    <div class="advice" role="status">
+      if NewLens.of(@lens) is some(name) { <LensNotice lens={name}/> }
+    </div>
   </form>
 }
 

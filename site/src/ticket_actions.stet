@@ -33,21 +33,7 @@ pub view TicketActions(ticket: Ticket) {
   }
 
   <div class="row">
-    if ticket.to_rework is some(number) {
-      <a
-        class="button"
-        aria-label="Rework order {number}"
-        href={
-          if number == ticket.number {
-            "/orders/{number}/rework"
-          } else {
-            "/orders/{number}/rework?retry={ticket.number}"
-          }
-        }
-      >
-        "Rework"
-      </a>
-    }
+    <ReworkButton ticket={ticket}/>
     for action in ticket.actions.sorted_by(it => it.needs_keeper) key action {
       <button
         class={if action.needs_keeper { "primary" } else { "ghost" }}
@@ -70,6 +56,24 @@ pub view TicketActions(ticket: Ticket) {
       </dialog.Dialog>
     }
   </div>
+}
+
+pub view ReworkButton(ticket: Ticket) {
+  if ticket.to_rework is some(number) {
+    <a
+      class="button"
+      aria-label="Rework order {number}"
+      href={
+        if number == ticket.number {
+          "/orders/{number}/rework"
+        } else {
+          "/orders/{number}/rework?retry={ticket.number}"
+        }
+      }
+    >
+      "Rework"
+    </a>
+  }
 }
 
 table verb(action: Action) -> Str {
