@@ -455,6 +455,21 @@ test "a canceled rework offers Rework while that's allowed, and never Order agai
   })
 }
 
+test "a canceled rework's damaged tick isn't carried to the old order" with test_tabs {
+  play(() => {
+    (kim, ann) = with_370()
+    _ = ann.send(rework_to(360, damaged: [50]))
+    ann.send(Server.bench.cancel(2, ""))
+    expect not ann.open_tab("/orders/1/rework").is_checked("Ring 2, 50 µm")
+    ann.send(returning(1))
+    room = kim.open_tab("/")
+    room.click("Check in order 1")
+    expect not room.is_checked("Scrap ring 2, 50 µm")
+    room.click("Check in the stack")
+    expect on_shelf(kim) == [5, 5, 5, 5, 5]
+  })
+}
+
 test "a rework form closes if its stack is returned or reworked meanwhile" with test_tabs {
   play(() => {
     (kim, ann) = with_370()
