@@ -1,5 +1,6 @@
 #!/usr/bin/env python3
-"""Gives the built server 600,000 orders, asks for each of a keeper's screens, counts a bin short and reworks an order.
+"""Gives the built server 600,000 orders, asks for each of a keeper's screens, counts a bin short,
+reworks an order and asks for the lens notice.
 
 It takes about a minute. Run it from the project's top: stet build && slow/long_history.py
 """
@@ -67,6 +68,7 @@ SCREENS = [
     ("parts_room/to_fill", {}, lambda queue: queue["size"]),
     ("parts_room/holding", {"thickness": 50}, lambda queue: queue["size"]),
     ("parts_room/backlog", {}, lambda count: count),
+    ("lens_notice/stacks", {"lens": LONGEST_LENS}, lambda notice: len(notice["newest"]) + notice["more"]),
     ("stock/shortage", {"thickness": 50, "counted": 0}, lambda shortage: len(shortage["numbers"])),
     ("stock/list", {}, lambda lines: lines[0]["reserved"]),
     ("stock/running_out", {}, lambda lines: lines[0]["reserved"]),
@@ -102,6 +104,19 @@ def check_rework(keeper):
     print(f"A rework and its swap took {time.monotonic() - started:.2f} s.")
 
 
+def check_notice(keeper):
+    keeper.call("stock/add", thickness=100, rings=2, warn_at=0)
+    pair = [keeper.call("bench/order", lens="L-4471", spacing=100, tolerance=0)["number"] for _ in range(2)]
+    last_kept = ORDERS - CANCELED
+    cases = [("l-4471", pair[::-1]), ("L-447", []), (LONGEST_LENS, [ORDERS + 1, last_kept, last_kept - 1])]
+    for lens, numbers in cases:
+        started = time.monotonic()
+        notice = keeper.call("lens_notice/stacks", lens=lens)
+        seconds = time.monotonic() - started
+        print(f"The notice for {len(numbers) + notice['more']:,} orders took {seconds:.4f} s.")
+        assert [ticket["number"] for ticket in notice["newest"]] == numbers and seconds < 0.1
+
+
 def main():
     with tempfile.TemporaryDirectory() as data:
         settings = {"ADMIN_EMAIL": ADMIN["email"], "ADMIN_PASSWORD": ADMIN["password"]}
@@ -115,6 +130,7 @@ def main():
             check_screens(Client(cookie))
             check_short_count(Client(cookie))
             check_rework(Client(cookie))
+            check_notice(Client(cookie))
         finally:
             server.terminate()
             server.wait()

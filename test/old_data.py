@@ -6,6 +6,9 @@ order 2 is waiting for a ring of 7 µm, with U+200E as its lens.
 
 The build at commit bad1c1f went on from there to write samples/before_reworks.zip. Order 2 is filled,
 and so is order 3, with 300 + 50 + 20 µm.
+
+The build at commit bf72019 went on to write samples/before_notice.zip. Orders 4 to 7 are for lens
+L-4471, and are reworked, filled, waiting and canceled. Order 6 has it as " l-4471 ".
 """
 import http.cookiejar
 import json
@@ -70,7 +73,22 @@ def check_before_reworks():
     call("bench/send_back", number=2, steps=1, complaint="not_needed", note="")
 
 
-for sample, check in [("old_data", check_old_data), ("before_reworks", check_before_reworks)]:
+def noticed(lens):
+    return [(ticket["number"], ticket["status"]) for ticket in call("lens_notice/stacks", lens=lens)["newest"]]
+
+
+def check_before_notice():
+    assert noticed("L-4471") == [(6, "waiting"), (5, "filled")], noticed("L-4471")
+    assert (noticed("l-3"), noticed("L-1")) == ([(3, "filled")], [])
+
+
+SAMPLES = [
+    ("old_data", check_old_data),
+    ("before_reworks", check_before_reworks),
+    ("before_notice", check_before_notice),
+]
+
+for sample, check in SAMPLES:
     zipfile.ZipFile(pathlib.Path(__file__).parent / f"samples/{sample}.zip").extractall(sample)
     server = subprocess.Popen([os.environ["PROGRAM"]], env=os.environ | {"DATA": sample})
     try:
