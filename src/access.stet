@@ -89,8 +89,19 @@ spec fn was_taken_away(order: Order, since: Moment) -> Bool {
 }
 
 // Of the waiting and filled orders for this lens that the user may see, the highest few numbers,
-// and how many there are in all. It doesn't visit the rest, so its time tells nothing of them.
+// and how many there are in all. It doesn't visit the rest, so it keeps up with typing.
 pub fn State.stacks_for(self, user: User, lens: Str, most: Size) -> (List<Int>, Int) {
+  spec numbers = result.0
+  claim numbers.size <= most and goes_from_newest(numbers)
+  claim every number in numbers { @is_stack_for(user, lens, number) }
+
+  // An order is left out only for higher numbers.
+  claim every number: Int {
+    if @is_stack_for(user, lens, number) and not numbers.has(number) {
+      numbers.size == most and every listed in numbers { listed > number }
+    }
+  }
+
   key = lenses.key_of(lens)
   if is_keeper(user) {
     newest = @orders.all_with_key(it => it.lens, key).reversed().limit(most).keys()
@@ -100,6 +111,15 @@ pub fn State.stacks_for(self, user: User, lens: Str, most: Size) -> (List<Int>, 
   own = (copy user.id, key)
   newest = @orders.all_with_key(it => it.own_lens, own).reversed().limit(most).keys()
   (newest, @orders.count_by(it => it.own_lens, own))
+}
+
+pub spec fn State.saved_order(self, number: Int) -> Order? { @orders.row(number) }
+
+pub spec fn State.is_stack_for(self, user: User, lens: Str, number: Int) -> Bool {
+  order = @orders.row(number) else return false
+  order.status is :waiting | :filled
+    and lenses.key_of(order.request.lens) == lenses.key_of(lens)
+    and may_see(user, order)
 }
 
 // The numbers of everyone's orders that have this status.
@@ -249,5 +269,42 @@ pub proof fn State.sees_the_same(self, other: State, user: User) {
 
   if @differs_in_secrets(other, user) {
     same_members_sorted(@visible_numbers(user), other.visible_numbers(user), (a, b) => a < b)
+  }
+}
+
+// An assembler's index has just their own orders, so it has the same rows in both.
+pub proof fn State.finds_the_same(self, other: State, user: User, lens: Str, most: Size) {
+  require @differs_in_secrets(other, user)
+  claim identical(@stacks_for(user, lens, most), other.stacks_for(user, lens, most))
+
+  own = (copy user.id, lenses.key_of(lens))
+  rows = @orders.rows_with(it => it.own_lens, own)
+  other_rows = other.orders.rows_with(it => it.own_lens, own)
+  prove every number: Int { identical(rows.get(number), other_rows.get(number)) }
+  prove rows.size() == other_rows.size()
+  (found, other_found) = (@stacks_for(user, lens, most), other.stacks_for(user, lens, most))
+  prove found.1 == other_found.1
+  prove every number: Int {
+    @is_stack_for(user, lens, number) == other.is_stack_for(user, lens, number)
+  }
+
+  same_highest(found.0, other_found.0, most)
+}
+
+// Whether `a` leaves out a number of `b` only because it's full of higher ones.
+spec fn misses_only_lower(a: [Int], b: [Int], most: Int) -> Bool {
+  every number in b {
+    a.has(number) or (a.size == most and every listed in a { listed > number })
+  }
+}
+
+proof fn same_highest(a: [Int], b: [Int], most: Int) {
+  require goes_from_newest(a), goes_from_newest(b), a.size <= most, b.size <= most
+  require misses_only_lower(a, b, most), misses_only_lower(b, a, most)
+  claim a == b
+
+  if a.size > 0 and b.size > 0 {
+    prove a[0] == b[0]
+    same_highest(a[1..], b[1..], most - 1)
   }
 }

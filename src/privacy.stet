@@ -5,6 +5,7 @@ import extra/data_table { Query }
 import server/backend { Tx, User }
 import ../share/stacks { Target, Thickness }
 import ./bench
+import ./lens_notice
 import ./order_list
 import ./orders { Complaint, NewLens, Note }
 import ./reworks
@@ -45,6 +46,26 @@ pub fn preview_keeps_secrets(user: User, db: State, other: State, target: Target
 
   first = outcome(() => bench.preview(user, db, target))
   second = outcome(() => bench.preview(user, other, target))
+  proof_only(if db.differs_in_secrets(other, user) { identical(first, second) })
+}
+
+pub fn notice_keeps_secrets(user: User, db: State, other: State, lens: NewLens) -> ProofOnly<Bool>
+    fails nothing {
+  claim result
+
+  proof if db.differs_in_secrets(other, user) { db.finds_the_same(other, user, lens, 3) }
+  first = outcome(() => lens_notice.stacks(user, db, lens))
+  second = outcome(() => lens_notice.stacks(user, other, lens))
+  proof if db.differs_in_secrets(other, user) and first is :replied(a) and second is :replied(b) {
+    prove a.more == b.more and a.newest.size == b.newest.size
+    prove every i in 0..a.newest.size { identical(a.newest[i], b.newest[i]) } by {
+      prove a.newest[i].number == b.newest[i].number
+      db.links_the_same(other, user, a.newest[i].number)
+    }
+
+    prove identical(a.newest, b.newest)
+  }
+
   proof_only(if db.differs_in_secrets(other, user) { identical(first, second) })
 }
 
