@@ -1,9 +1,9 @@
 # Shim Stacks
 
-A web app for a lens factory's parts room. An assembler orders a spacing and a tolerance for one lens, and the app reserves the stack of up to four shim rings that fits with the fewest rings. If the focus is still off, the assembler asks for a rework, which swaps only the rings that differ. A keeper fills the orders, swaps the reworks, checks returned stacks in, and sees which thicknesses are running out. [NOTES.md](NOTES.md) has the rules and the open questions.
+A web app for a lens factory's parts room. An assembler orders a spacing and a tolerance for one lens, and the app reserves the stack of up to four shim rings that fits with the fewest rings. If the focus is still off, the assembler asks for a rework, which swaps only the rings that differ. The order form says when a lens already has a stack. A keeper fills the orders, swaps the reworks, checks returned stacks in, and sees which thicknesses are running out. [NOTES.md](NOTES.md) has the rules and the open questions.
 
 ## Starting it
-It's written in Stet, and its tests and `stet run --watch` need Node 22.15 or later.
+It's written in Stet, and its tests and `stet run --watch` need Node 22.15 or later. One test needs Chromium.
 
     ADMIN_EMAIL=you@example.com ADMIN_PASSWORD=choose-a-password stet run --watch
 
@@ -11,14 +11,15 @@ Open http://127.0.0.1:8081 and sign in. List your thicknesses under Stock, and i
 
     stet test --scripts    # runs the tests, and then the scripts in test/ on the built server
     stet prove             # proves the claims
-    stet build && slow/long_history.py    # a keeper's lists, a recount and a rework on 600,000 orders, in about a minute
+    stet build && slow/long_history.py    # a keeper's lists, a recount, a rework and the lens notice on 600,000 orders, in about a minute
     stet accept            # records the saved types, after they change
 
 ## Limits
 - The app knows thicknesses, and not batches. Once a removed thickness is listed again, its rings check in like any others, even those of a bad batch.
 - A lens's name needs a letter or a digit and no control character, by Unicode's categories L, Nd and Cc. That still lets through the Hangul fillers, such as U+3164, which are letters that show as nothing, and letters that look alike or that a device has no font for. Beside a letter or digit, it also lets through invisible characters, line separators, heaps of accents, and marks such as U+202E that reverse the text.
+- An assembler's lens notice has only their own orders, so it won't warn them of a stack that someone else ordered.
 - An earlier release may not open data that this one has written to, so back it up before you upgrade.
-- A recount is one change, so it has to fit in a request's memory. Canceling 100,000 orders takes about 2 s. One that would cancel 200,000 is refused whole, and the keeper has to count down in stages.
+- A recount is one change, so it has to fit in a request's memory. With the longest lens names, canceling 145,000 orders takes about 4 s. One that would cancel 200,000 is refused whole, and the keeper has to count down in stages.
 
 ## What's proved
 The proofs take Stet's store and its sign-in on trust. Apart from the preview's, they say nothing about a call that panics, which saves nothing.
@@ -58,9 +59,14 @@ Those are about this program's changes. On rows that were saved earlier, a new r
 - It's refused exactly when its bin is missing, the bin's revision isn't the one that was sent, or those orders aren't the ones that were confirmed. So no count is too low to save.
 - It cancels just those orders, each with a signed step and the note, and changes no other order. The page is sent all their numbers. The note's words, and that the page asks before it sends those numbers back, are only tested.
 
+**The lens notice,** as the server sends it:
+- Every order in it is waiting or filled, is one that the person may see, and has a name that matches the one that was sent. Which names match is only tested.
+- It has the three highest numbers of those orders, highest first, or all of them if there are fewer. The count of the rest is only tested.
+- Each comes with the ticket that its own page has, so it offers Rework just if that does. It's a query, so it can't change anything.
+
 **Who sees what:**
 - Of the functions in src/access.stet that fetch orders: a lookup gives the order with that number, and is refused exactly when there's none or the person may not see it. A person's list has all that they may see and no others, a queue has just the orders with its status, and the bench's list has all their open orders, all that someone else has canceled since a given time, and none that they may not see. That each route calls the right one, and how it searches, sorts and pages the result, is only tested.
-- Given the same stock and names, other people's orders make no difference to what an assembler gets from an order's page, the list of orders, the preview or placing an order or a rework, or to whether and how a cancel, a return or an undo is refused. That doesn't cover timing, the bench's list, or a new order's number, which shows how many came before.
+- Given the same stock and names, other people's orders make no difference to what an assembler gets from an order's page, the list of orders, the lens notice and its count, the preview or placing an order or a rework, or to whether and how a cancel, a return or an undo is refused. That doesn't cover timing, the bench's list, or a new order's number, which shows how many came before.
 
 ## What's checked on every change, but isn't proved
 A change that breaks one of these is refused.
@@ -71,21 +77,22 @@ A change that breaks one of these is refused.
 ## What's only tested
 - Which of two equally good stacks that keep as many rings is chosen. That's compared with a model that tries every stack.
 - That no route at all tells an assembler who has ordered, for which lens, or who returned or canceled a stack and why. Each test plays a scene twice, with one of those changed, and compares the replies.
-- That a check-in or a swap succeeds when it should, and the figures and queues that a keeper is sent. src/routes.tests compares the whole server with a plain model, on generated steps and restarts.
+- That a check-in or a swap succeeds when it should, the figures and queues that a keeper is sent, and the lens notice's count. src/routes.tests compares the whole server with a plain model, on generated steps and restarts.
 - Races, lost replies, crashes and restarts, in simulation. The gate tries each race in only 8 to 22 orders of tasks, and `stet test src/bench.tests --for 1m`, or the same for src/parts_room.tests, src/reworks.tests or src/stock.tests, tries far more. test/full_stock.py also gives the built server 200 thicknesses, the slowest search for an order and for a rework, and a rush for the last rings.
-- That data from earlier releases opens, that a filled order in it can be reworked, and that one with an unreadable lens can be finished but not reworked, in test/old_data.py.
-- What a request costs: the time of a search for a stack or for orders, and the memory of a list. A search of the orders still reads them all, which takes about a second for 600,000.
+- That data from earlier releases opens, that the lens notice finds its orders, that a filled order in it can be reworked, and that one with an unreadable lens can be finished but not reworked, in test/old_data.py.
+- What a request costs: the time of a search for a stack, for orders or for the lens notice, and the memory of a list. A search of the orders still reads them all, which takes about a second for 600,000. The notice uses an index, and takes under a millisecond.
+- That the lens notice follows the field and the orders, fits a phone, and never stops an order or adds a press, even if its reply is late or lost.
 - Which five orders moved last, that the bench's time for canceled orders is 24 hours, which thicknesses are running out, accounts and roles, that a visitor gets nothing, and all that the page shows.
 
 ## Reading the code
 - src/choosing.stet is the search for a stack, and its proof.
 - src/bins.stet and src/orders.stet have the saved types. src/state.stet holds them, and has six parts: rules.stet, access.stet (who sees and does what), ordering.stet, reworking.stet, shelf.stet and shortage.stet (what a recount cancels).
 - share/exchanges.stet splits a rework's rings into those to keep, hand back and collect.
-- src/bench.stet, reworks.stet, parts_room.stet, stock.stet, tickets.stet and order_list.stet export what the page calls.
+- src/bench.stet, lens_notice.stet, reworks.stet, parts_room.stet, stock.stet, tickets.stet and order_list.stet export what the page calls.
 - src/privacy.stet is the proof that an assembler's replies don't depend on others' orders.
 - site/src/ is the page, which starts in app.stet. Both sides use share/.
 
-The page uses Stet's look, data tables, dialogs, toasts, icons and relative times. It leaves extra/data_table out of the order queues, which are cards with buttons in a fixed order, out of a bin's history, which is a log that's paged by a cursor, and out of a recount's question, which is a short list in a fixed order. It leaves widgets/tabs out of the parts room, so that a keeper sees both queues at once, and has plain links to its sections instead.
+The page uses Stet's look, data tables, dialogs, toasts, icons and relative times. It leaves extra/data_table out of the order queues, which are cards with buttons in a fixed order, out of a bin's history, which is a log that's paged by a cursor, and out of a recount's question and the lens notice, which are short lists in a fixed order. It leaves widgets/tabs out of the parts room, so that a keeper sees both queues at once, and has plain links to its sections instead.
 
 ## Putting it online
 Stet's pages are experimental, and `stet doc KNOWN.pages` lists their known bugs.
