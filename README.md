@@ -22,24 +22,29 @@ Open http://127.0.0.1:8081 and sign in. List your thicknesses under Stock, and i
 - A recount is one change, so it has to fit in a request's memory. With the longest lens names, canceling 145,000 orders takes about 4 s. One that would cancel 200,000 is refused whole, and the keeper has to count down in stages.
 
 ## What's proved
-The proofs take Stet's store and its sign-in on trust. Apart from the preview's, they say nothing about a call that panics, which saves nothing.
+The proofs are about the server, and take Stet's store and its sign-in on trust. They have these gaps in common:
+- They begin with a well-formed call, from someone who's signed in with a role that may make it. A number that's out of range or a lens name that isn't allowed is refused before that. Which names are allowed is only tested.
+- Apart from the preview's, they say nothing about a call that panics. Nor do they cover one that runs out of memory. Neither saves anything.
+- "Since they saw it" goes by a number that the page sends: how many steps the order had, or the bin's revision. That the page sends the right one, and that a revision goes up whenever rings move, are only tested.
 
 **Choosing a stack,** for every stock and every order. For a rework, the old stack's rings count as free, unless they're damaged or their thickness isn't listed.
 - An order's stack has one to four rings, is within tolerance, and is made of rings that were free.
 - No stack of free rings that fits has fewer rings, and none with as few is closer.
 - Of stacks that are as short and as close, a rework gets one that takes the fewest rings from the shelf.
 - An ordinary order is refused only if no stack fits, and its reply has the stack that was chosen.
-- A rework is saved only for the assembler's own filled order, if that has no rework, hasn't moved since they saw it, has a lens that passes the test of its name, and has the rings that were ticked. It's then refused only if no stack fits, or if the best one would swap nothing.
-- From the free rings, the preview works out the stack that an order would get. If none fits, it offers the least tolerance that has a stack, and offers nothing only if no stack comes within 10,000 µm. That never panics, short of running out of memory. That each route hands it the right rings and numbers is only tested.
+- A rework is saved only for the assembler's own filled order, and only if that has no rework waiting and hasn't moved since they saw it. Its lens's name has to be allowed, and the rings ticked as damaged have to be its own.
+- Such a rework is refused only if no stack fits, or if the best one would swap nothing. What counts as swapping nothing is only tested, so the proof doesn't rule out refusing a rework that's needed.
+- From the free rings, the preview works out the stack that an order would get. If none fits, it offers the least tolerance that has a stack, and offers nothing only if no stack comes within 10,000 µm. That never panics. That each route hands it the right rings and numbers is only tested.
 
-**Every change,** by any mutation. Each of these is also checked as the change is saved.
+**Every change** that's saved, whatever made it. Each of these is also checked as the change is saved.
 - The reserved rings are exactly those that the waiting orders have to collect, which for an ordinary order is its whole stack. So they're reserved together or not at all.
-- Filling an order takes just its rings, and checking it in gives back all but the scrapped ones. A swap takes just the rings to collect, under the new number, and gives back all but the kept and the scrapped, under the old. No ring is recorded as handed out or returned in any other way, or under another order's number, and a change to an order moves no other rings. The one exception is the single line of a count below what's reserved, which may cancel orders that hold that thickness.
+- Filling an order takes just its rings, and checking it in gives back all but the scrapped ones. A swap takes just the rings to collect, under the new number, and gives back all but the kept and the scrapped, under the old.
+- No ring is recorded as handed out or returned in any other way, or under another order's number. A change to an order moves no other rings, unless it's a recount that finds fewer rings than are reserved. That adds one line of history, and may cancel orders that hold its thickness.
 - Each count is the sum of its history, and that history is never rewritten. A new line has the keeper who made the change, and its time.
 - A thickness comes onto the list only with a keeper's "Listed" line, in a change that touches no order. So a check-in or a swap never lists one.
 - If a change adds one line to a bin's history, its "left" figure is the bin's new count. If it adds several, as for two like rings of one stack, each figure is between the old count and the new.
-- A new order's lens has passed the test of its name. Which names pass is only tested.
-- A rework is for the same assembler and lens as a filled order that has no other. That order can't change while the rework waits, except by its swap.
+- A new order's lens has a name that's allowed.
+- A rework is for the same assembler and lens as a filled order that has no other rework waiting. That order can't change while the rework waits, except by its swap.
 - A swap fills the rework and makes the old order Reworked in one change, and neither happens without the other. The old order's step passes on just the rings that the rework keeps, and scraps all the damaged ones.
 - What was ordered is never changed or deleted. An order never goes back to waiting, and never moves on from canceled, returned or reworked.
 - An order starts with no steps. Each move adds one, which says what was done, by whom and when, and the earlier ones stay as they were. Only a check-in or a swap scraps rings, and only the order's own. An order that's placed now never has more than 23 steps.
@@ -48,25 +53,30 @@ The proofs take Stet's store and its sign-in on trust. Apart from the preview's,
 Those are about this program's changes. On rows that were saved earlier, a new release checks just the reserved rings, the counts and the "left" figures.
 
 **Doing what was asked:**
-- Canceling, filling, sending back and undoing a return are refused exactly when the person may not do that, the order isn't at that stage or has moved since they saw it, it's a fill of a rework, it's a return of an order whose rework is waiting, or it's an undo and the order has over 20 steps. A check-in is never saved if the order has moved since the keeper saw it. Listing a thickness is refused only if it's listed or the list is full, and a delivery only if its bin is missing or would overflow. A removal is refused exactly when its bin is missing, it would take reserved rings, or the bin's revision isn't the one that was sent. That the revision goes up whenever rings move is only tested.
+- A cancel, a fill, a return or its undo is refused if the person may not do it, or the order isn't at that stage or has moved since they saw it. So are a fill of a rework, a return while a rework waits, and an eleventh undo. Nothing else refuses them.
+- A check-in is never saved if the order has moved since the keeper saw it.
+- Listing a thickness is refused only if it's listed or the list is full, and a delivery only if its bin is missing or would overflow. A removal is refused exactly when its bin is missing, has reserved rings, or has moved since the keeper saw it.
 - An order is for the lens and the numbers that were sent. A step is saved on the order that was named, with the note, reason or scrapped rings that were sent. A new bin, a delivery or a recount leaves the count and the warning that it should, and a removal takes its bin off the list. None of them changes another bin, except that a recount frees its canceled orders' rings.
 - Asking for a rework reserves just what the new stack needs beyond the old one's undamaged rings, and frees nothing.
 - After a swap, each ring that was on the shelf or in the old stack is in just one place: on the shelf, in the new stack or scrapped. No third order changes. So a kept ring can only come back with the new order, and never with the old.
-- The ticket that's made from an order has that order's lens, spacing, tolerance, rings and status, and a rework's groups of rings. That each route makes it from the right order is only tested.
+- The details that the page is sent for an order have that order's lens, spacing, tolerance, rings and status, and a rework's groups of rings. The names of people, the steps and the buttons that are offered are only tested, and so is that each route picks the right order.
 
 **A recount:**
 - The orders that it would cancel are the newest of those that wait for its thickness. The rest then fit the count, and wouldn't if the oldest of them stayed.
-- It's refused exactly when its bin is missing, the bin's revision isn't the one that was sent, or those orders aren't the ones that were confirmed. So no count is too low to save.
+- It's refused exactly when its bin is missing or has moved since the keeper saw it, or those orders aren't the ones that were confirmed. So no count is too low to save, within the memory limit above.
 - It cancels just those orders, each with a signed step and the note, and changes no other order. The page is sent all their numbers. The note's words, and that the page asks before it sends those numbers back, are only tested.
 
 **The lens notice,** as the server sends it:
 - Every order in it is waiting or filled, is one that the person may see, and has a name that matches the one that was sent. Which names match is only tested.
 - It has the three highest numbers of those orders, highest first, or all of them if there are fewer. The count of the rest is only tested.
-- Each comes with the ticket that its own page has, so it offers Rework just if that does. It's a query, so it can't change anything.
+- Each comes with its own order's stack and status. Its assembler's name, and that it offers Rework just when the order's page does, are only tested.
+- Asking for the notice changes nothing.
 
 **Who sees what:**
-- Of the functions in src/access.stet that fetch orders: a lookup gives the order with that number, and is refused exactly when there's none or the person may not see it. A person's list has all that they may see and no others, a queue has just the orders with its status, and the bench's list has all their open orders, all that someone else has canceled since a given time, and none that they may not see. That each route calls the right one, and how it searches, sorts and pages the result, is only tested.
-- Given the same stock and names, other people's orders make no difference to what an assembler gets from an order's page, the list of orders, the lens notice and its count, the preview or placing an order or a rework, or to whether and how a cancel, a return or an undo is refused. That doesn't cover timing, the bench's list, or a new order's number, which shows how many came before.
+- Looking up an order gives the one with that number, and is refused exactly when there's none or the person may not see it.
+- A person's list has all the orders that they may see and no others, and a keeper's queue has just those with its status. The bench has all of theirs that are waiting or coming back, all that someone else has canceled since a given time, and none that they may not see.
+- Those two points are about the functions in src/access.stet that fetch orders. That each route calls the right one, and how it searches, sorts and pages the result, is only tested.
+- Other people's orders affect an assembler only through the stock. That holds for an order's page, the list of orders, the lens notice and its count, the previews, placing an order or a rework, and whether and how a cancel, a return or an undo is refused. It doesn't cover timing, the bench's list, or a new order's number, which shows how many came before.
 
 ## What's checked on every change, but isn't proved
 A change that breaks one of these is refused.
