@@ -139,7 +139,7 @@ test "the preview offers a tolerance up to the widest that can be ordered, and n
 
 // ## Through the page
 
-fn fill_in(tab: BrowserTab, lens: Str, spacing: Str, tolerance: Str) {
+pub fn fill_in(tab: BrowserTab, lens: Str, spacing: Str, tolerance: Str) {
   tab.type("Lens", lens)
   tab.type("Spacing", spacing)
   tab.type("Tolerance", tolerance)

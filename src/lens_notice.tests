@@ -8,7 +8,7 @@ import ./bench { cards, counts, exactly }
 import ./main { play }
 import ./parts_room
 import ./state { with_orders }
-import ./stock { stocked }
+import ./stock { nine_of_each, stocked }
 import ./reworks
 import ./people
 import ./reset
@@ -17,7 +17,7 @@ with scenarios
 
 // Kim listed nine rings each of five thicknesses, and has filled Ann's order 1 for lens L-4471.
 fn with_4471() -> (TestClient, TestClient) {
-  (kim, ann) = (stocked([(10, 9), (20, 9), (50, 9), (100, 9), (300, 9)]), joined("Ann"))
+  (kim, ann) = (nine_of_each(), joined("Ann"))
   expect ann.send(exactly(370, "L-4471")).rings == [300, 50, 20]
   kim.send(Server.parts_room.fill(1))
   (kim, ann)

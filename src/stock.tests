@@ -17,6 +17,8 @@ pub fn stocked(bins: [(Thickness, Count)]) -> TestClient {
   kim
 }
 
+pub fn nine_of_each() -> TestClient { stocked([(10, 9), (20, 9), (50, 9), (100, 9), (300, 9)]) }
+
 // What a recount or a removal sends, from a screen that's up to date.
 pub fn seen_bin(keeper: TestClient, thickness: Thickness) -> Seen<Int> {
   Seen.of(keeper.send(Server.stock.one(thickness)).revision)
