@@ -1,12 +1,13 @@
 // What the order form and the Rework form hold, as they're filled in and left.
 import test_tabs { BrowserTab, css }
 import server/scenarios { TestClient, wait }
-import ../share/stacks { Thickness }
+import ../share/stacks { Target, Thickness }
 import ./account { joined }
 import ./bench { exactly, fill_in }
 import ./main { play }
 import ./parts_room
-import ./stock { nine_of_each }
+import ./stock { nine_of_each, seen_bin }
+import ./tickets
 
 with scenarios, test_tabs
 
@@ -74,5 +75,73 @@ test "correcting a rework's spacing takes back the tolerance that was allowed fo
     expect tab.value("Tolerance") == "0"
     tab.click("Ask for the swap")
     expect newest_stack(ann) == [300, 50, 10]
+  })
+}
+
+type Form = order | rework
+type TypedSpacing = Int where [53, 104, 360, 3_600].has(it)
+type TypedTolerance = Int where 0 <= it <= 3
+
+// `correct_the_rest` changes Lens, or a damaged tick. `lose_rings` can bring a second Allow.
+type Entry =
+  | spacing(TypedSpacing)
+  | tolerance(TypedTolerance)
+  | empty_spacing
+  | allow
+  | correct_the_rest
+  | lose_rings
+
+type Entries = List<Entry> where it.size <= 10
+
+// Presses Allow if it's there, and returns the tolerance that it offered.
+fn allow_if_offered(tab: BrowserTab) -> Int? {
+  label = copy try tab.texts(css(".no-fit button")).first()
+  tab.click(label)
+  label.replace(",", "").words().list()[2].to_int() else panic("Allow names its tolerance")
+}
+
+test "an order has the tolerance that was typed, unless another was allowed for its spacing" (
+  entries: Entries,
+) {
+  play(() => {
+    (kim, ann, form) = (nine_of_each(), joined("Ann"), each(Form.all))
+    kim.send(Server.parts_room.fill(ann.send(exactly(370)).number))
+    tab = ann.open_tab(if form is :order { "/bench" } else { "/orders/1/rework" })
+    if form is :order { fill_in(tab, "A", "370", "0") }
+
+    var typed = 0, allowed: Int? = none, rings_left = 3
+    (first, last): (Entries, Entries) = ([:spacing(3_600), :allow], [:spacing(104)])
+    for entry in first + entries + last {
+      match entry {
+        :spacing(microns) => {
+          tab.type("Spacing", "{microns}")
+          allowed = none
+        }
+        :tolerance(microns) => {
+          tab.type("Tolerance", "{microns}")
+          (typed, allowed) = (microns, none)
+        }
+        :empty_spacing => {
+          tab.type("Spacing", "")
+          allowed = none
+        }
+        :allow => if allow_if_offered(tab) is some(microns) { allowed = microns }
+        :correct_the_rest => match form {
+          :order => tab.type("Lens", "{tab.value("Lens")}B")
+          :rework => tab.click("Ring 1, 300 µm")
+        }
+        :lose_rings => {
+          rings_left = max(0, rings_left - 1)
+          kim.send(Server.stock.recount(300, seen_bin(kim, 300), rings_left, []))
+          wait(5s)
+        }
+      }
+
+      expect tab.value("Tolerance") == "{allowed else typed}"
+    }
+
+    expect allow_if_offered(tab) == 4
+    tab.click(if form is :order { "Reserve the stack" } else { "Ask for the swap" })
+    expect ann.send(Server.tickets.one(2)).target == Target { spacing: 104, tolerance: 4 }
   })
 }
