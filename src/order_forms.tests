@@ -15,6 +15,10 @@ fn newest_stack(assembler: TestClient) -> List<Thickness> {
   assembler.send(Server.bench.recent())[0].rings
 }
 
+fn fields_of(tab: BrowserTab) -> List<Text> {
+  ["Lens", "Spacing", "Tolerance"].map(field => tab.value(field))
+}
+
 // ## A tolerance from Allow
 
 test "correcting the spacing takes back the tolerance that was allowed for it" {
@@ -75,6 +79,23 @@ test "correcting a rework's spacing takes back the tolerance that was allowed fo
     expect tab.value("Tolerance") == "0"
     tab.click("Ask for the swap")
     expect newest_stack(ann) == [300, 50, 10]
+  })
+}
+
+test "unsent typing comes back after Back or a reload, but a tolerance from Allow doesn't" {
+  play(() => {
+    _ = nine_of_each()
+    (tab, is_allowed) = (joined("Ann").open_tab("/bench"), each(false, true))
+    fill_in(tab, "A", "104", "0")
+    if is_allowed { tab.click("Allow ± 4 µm") }
+    if each(false, true) {
+      tab.reload()
+    } else {
+      tab.click("Orders")
+      tab.back()
+    }
+
+    expect fields_of(tab) == if is_allowed { ["", "", "5"] } else { ["A", "104", "0"] }
   })
 }
 

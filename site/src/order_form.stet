@@ -5,20 +5,16 @@ import widgets/toasts
 import ../../share/stacks { Spacing, Target, Tolerance, microns }
 import ../../src/bench { Preview }
 import ../../src/orders { NewLens }
-import ./layout { Field, NumberField }
+import ./layout { Field }
 import ./lens_notice_view { LensNotice }
 import ./stack_views { StackFigure, miss_text, rings_text, target_text }
+import ./target_fields { TargetFields }
 
 pub view OrderForm(first_lens: Str, first_spacing: Spacing?, first_tolerance: Tolerance) {
   var lens = Text(first_lens)
   var spacing = first_spacing
   var tolerance: Tolerance? = first_tolerance
-  var before_loosening: Tolerance? = none
-
-  fn loosen(looser: Tolerance) {
-    if @before_loosening is none { @before_loosening = @tolerance }
-    @tolerance = looser
-  }
+  var typed: Tolerance? = first_tolerance
 
   // The tolerance that was typed stays, since the next lens is usually of the same kind. A looser
   // one was only allowed for this lens.
@@ -27,9 +23,8 @@ pub view OrderForm(first_lens: Str, first_spacing: Spacing?, first_tolerance: To
     toasts.show("Order {ticket.number} has {rings_text(ticket.rings)} reserved.", kind: :success)
     @lens = ""
     @spacing = none
-    typed = @before_loosening else tolerance
-    (@tolerance, @before_loosening) = (typed, none)
-    if first_spacing is not none { router.replace("/bench?tolerance={typed}") }
+    @tolerance = @typed
+    if first_spacing is not none { router.replace("/bench?tolerance={@typed else tolerance}") }
     Window.focus("lens")
   }
 
@@ -44,19 +39,10 @@ pub view OrderForm(first_lens: Str, first_spacing: Spacing?, first_tolerance: To
       autocomplete="off"
       required
     />
-    <div class="pair">
-      <NumberField label="Spacing" unit="µm" name="spacing" value={edit @spacing}/>
-      <NumberField
-        label="Tolerance"
-        unit="µm either way"
-        name="tolerance"
-        value={edit @tolerance}
-        on.input={@before_loosening = none}
-      />
-    </div>
+    <TargetFields spacing={edit @spacing} tolerance={edit @tolerance} typed={edit @typed}/>
     <div class="preview" role="status">
       if @spacing is some(spacing) and @tolerance is some(tolerance) {
-        <OrderPreview target={Target { spacing, tolerance }} on.loosen={loosen(value)}/>
+        <OrderPreview target={Target { spacing, tolerance }} on.loosen={@tolerance = value}/>
       } else {
         <TargetHint/>
       }

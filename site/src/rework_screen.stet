@@ -6,9 +6,10 @@ import ../../share/exchanges { Exchange }
 import ../../share/stacks { Spacing, Target, Thickness, Tolerance, microns }
 import ../../src/reworks
 import ../../src/tickets { Ticket }
-import ./layout { NumberField, Shell }
+import ./layout { Shell }
 import ./order_form { StackPreview, TargetHint }
 import ./stack_views { ExchangeGroups, rings_text, target_text }
+import ./target_fields { TargetFields }
 
 // `retry` is a canceled rework of this order, for the form to start from.
 view ReworkScreen(number: Int, retry: Int? = none) at "/orders/{number}/rework" in Shell {
@@ -45,6 +46,7 @@ fn damaged_in(ticket: Ticket, original: Int) -> List<Thickness> {
 view ReworkForm(ticket: Ticket, first_target: Target, first_damaged: List<Thickness>) {
   var spacing: Spacing? = first_target.spacing
   var tolerance: Tolerance? = first_target.tolerance
+  var typed: Tolerance? = first_target.tolerance
   var ticks = marks(ticket.rings, first_damaged)
   live damaged = ticked_rings(ticket.rings, @ticks)
   live steps = calls.deciding_on(ticket.steps.size)
@@ -58,15 +60,7 @@ view ReworkForm(ticket: Ticket, first_target: Target, first_damaged: List<Thickn
   // allow(unchecked-edit): The form adds an order, and is sent with the steps that were seen.
   <form class="card rework-form" aria-label="Rework a stack" on.submit={await place(form)}>
     <div class="stack">
-      <div class="pair">
-        <NumberField label="Spacing" unit="µm" name="spacing" value={edit @spacing}/>
-        <NumberField
-          label="Tolerance"
-          unit="µm either way"
-          name="tolerance"
-          value={edit @tolerance}
-        />
-      </div>
+      <TargetFields spacing={edit @spacing} tolerance={edit @tolerance} typed={edit @typed}/>
       <fieldset>
         <legend>"Tick any ring that's damaged. It will be scrapped."</legend>
         for i, ring in ticket.rings key i {
