@@ -1,10 +1,10 @@
 // Whether a count that's been typed is saved, as rings come and go around it.
 import test_tabs { BrowserTab, css }
 import server/scenarios { wait }
-import ./account { joined }
+import ./account { joined, signed_in }
 import ./bench { counts, exactly }
 import ./main { play }
-import ./stock { history_of, nine_of_each }
+import ./stock { history_of, nine_of_each, stocked }
 
 with scenarios, test_tabs
 
@@ -67,5 +67,73 @@ test "a warning or a new order moves no ring, so it doesn't stop a count" {
     _ = joined("Bo").send(exactly(20))
     wait(each(0s, 5s))
     expect not is_refused(tab) and counts(kim)[1] == (20, 8, 2)
+  })
+}
+
+type Event =
+  | type_count
+  | save
+  | own_delivery
+  | own_fill
+  | own_fill_in_parts_room
+  | others_delivery
+  | new_order
+  | reload
+
+type Events = List<Event> where it.size <= 12
+
+test "a count is refused once if rings have moved since it was typed, whoever moved them" (
+  events: Events,
+) {
+  play(() => {
+    (kim, admin, ann) = (stocked([(10, 50)]), signed_in("admin"), joined("Ann"))
+    tab = kim.open_tab("/stock/10")
+
+    // Another keeper's move also stops a count that's typed after it, since she may not have
+    // noticed it while she counted.
+    var has_moved = false, is_unnoticed = false
+    (first, last): (Events, Events) = ([:type_count], [:save, :save])
+    for event in first + events + last {
+      match event {
+        :type_count => {
+          tab.type(count_field, "40")
+          has_moved = false
+        }
+        :save => if tab.value(count_field) != "" {
+          lines = kim.send(Server.stock.one(10)).revision
+          is_stale = has_moved or is_unnoticed
+          expect is_refused(tab) == is_stale
+          expect kim.send(Server.stock.one(10)).revision == if is_stale { lines } else { lines + 1 }
+          (has_moved, is_unnoticed) = (false, false)
+        }
+        :own_delivery => {
+          deliver(tab, 1)
+          has_moved = true
+        }
+        :own_fill | :own_fill_in_parts_room => {
+          number = ann.send(exactly(10)).number
+          wait(5s)
+          if event is :own_fill_in_parts_room { tab.click(css("nav a", showing: "Parts room")) }
+          tab.click("Fill order {number}")
+          if event is :own_fill_in_parts_room {
+            tab.back()
+            is_unnoticed = false
+          }
+
+          has_moved = true
+        }
+        :others_delivery => {
+          admin.send(Server.stock.receive(10, 1))
+          (has_moved, is_unnoticed) = (true, true)
+        }
+        :new_order => _ = ann.send(exactly(10))
+        :reload => {
+          tab.reload()
+          is_unnoticed = false
+        }
+      }
+
+      wait(5s)
+    }
   })
 }
