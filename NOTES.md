@@ -38,6 +38,7 @@
 
 ### The forms
 21. A tolerance from Allow is used only for the spacing that it was offered for.
+22. A count that was typed before rings moved in or out of its bin is never saved at its first press, whoever moved them.
 
 ## Other rules that a user would notice
 - A thickness is from 1 to 10,000 µm, a spacing from 1 to 40,000 and a tolerance from 0 to 10,000. The list takes 200 thicknesses, which keeps the search quick, and a bin takes 1,000,000 rings.
@@ -58,6 +59,8 @@
 - A stack is returned whole, with a reason, at any time after it's filled, unless it's being reworked or has been. A filled rework's stack includes its kept rings. Until it's checked in, the return can be undone, up to ten times for one order. A keeper can do either for an assembler.
 - A returned ring isn't offered to anyone until a keeper has checked it in, and they can scrap any ring of the stack. A check-in that would overflow a bin is refused whole.
 - A return, an undo, a rework, a check-in, a recount or a removal is refused if its order or its bin has moved since the person saw it, even if it has moved back. They can then press again. Asking for a rework, or canceling it, doesn't move the old order.
+- A count is as old as its last keystroke, so one that's typed after the keeper's own delivery or fill saves with one press. A move by someone else while the page is open stops the next count once, even if that's typed later. A new order or warning stops none.
+- A count that's refused stays in its field, and the next press saves it unless rings move again. Backing out of its question isn't a refusal. After Back or a reload, an unsaved count is put back only if its bin hasn't moved.
 - A thickness is *out* with no free rings, *low* once its free rings are down to its warning, and *going fast* if fewer are free than were handed out in the last seven days. A ring that came back still counts as handed out.
 - Before a recount cancels any orders, the keeper sees how many, with the number, lens and assembler of the newest 30, and confirms or backs out. If by then it would cancel any more, fewer or others, it's refused, and they can save it again. A recount that cancels nothing asks nothing.
 - An order that a recount cancels is canceled whole, which frees its other rings too, and no stack is chosen again. Its step is signed by that keeper, with a note such as "Too few 50 µm rings at a recount."

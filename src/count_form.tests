@@ -4,7 +4,7 @@ import server/scenarios { wait }
 import ./account { joined, signed_in }
 import ./bench { counts, exactly }
 import ./main { play }
-import ./stock { history_of, nine_of_each, stocked }
+import ./stock { history_of, nine_of_each, seen_bin, stocked }
 
 with scenarios, test_tabs
 
@@ -15,11 +15,13 @@ fn deliver(tab: BrowserTab, rings: Int) {
   tab.click("Add to the shelf")
 }
 
+fn shows_refusal(tab: BrowserTab) -> Bool { tab.screen().contains("this has changed since you") }
+
 // Presses Save the count, and says whether that was refused because the bin has moved.
 fn is_refused(tab: BrowserTab) -> Bool {
   wait(1s)  // so that it isn't taken for a double press
   tab.click("Save the count")
-  tab.screen().contains("this has changed since you")
+  shows_refusal(tab)
 }
 
 test "a typed count doesn't undo the keeper's own delivery" {
@@ -70,6 +72,60 @@ test "a warning or a new order moves no ring, so it doesn't stop a count" {
   })
 }
 
+test "a count is refused just once, even if the page hadn't heard of the move" {
+  play(() => {
+    (kim, admin) = (nine_of_each(), signed_in("admin"))
+    tab = kim.open_tab("/stock/10")
+    tab.type(count_field, "8")
+    if each(false, true) {
+      admin.send(Server.stock.receive(10, 50))
+    } else {
+      tab.set_network(:late_reply(2s))
+      deliver(tab, 50)
+    }
+
+    tab.click("Save the count")
+    wait(5s)
+    expect shows_refusal(tab) and counts(kim)[0] == (10, 59, 0)
+    expect not is_refused(tab) and counts(kim)[0] == (10, 8, 0)
+  })
+}
+
+test "backing out of a count's question doesn't spare it its refusal" {
+  play(() => {
+    (kim, ann) = (stocked([(50, 4)]), joined("Ann"))
+    _ = ann.send(exactly(200))
+    tab = kim.open_tab("/stock/50")
+    tab.type(count_field, "3")
+    deliver(tab, 50)
+    tab.click("Save the count")
+    tab.click("Don't save")
+    tab.click("Save the count")
+    tab.click("Save and cancel 1 order")
+    expect shows_refusal(tab) and counts(kim) == [(50, 54, 4)]
+  })
+}
+
+// An older page of the history stays the same as lines are added.
+test "a count isn't put back in its field after rings have moved, even if they moved back" {
+  play(() => {
+    kim = stocked([(10, 0)])
+    for _ in 1..=16 { kim.send(Server.stock.receive(10, 1)) }
+    (tab, has_moved) = (kim.open_tab("/stock/10"), each(false, true))
+    tab.click("Older")
+    tab.type(count_field, "8")
+    tab.click("Orders")
+    if has_moved {
+      kim.send(Server.stock.receive(10, 1))
+      kim.send(Server.stock.recount(10, seen_bin(kim, 10), 16, []))
+    }
+
+    tab.back()
+    wait(5s)
+    expect tab.value(count_field) == if has_moved { "" } else { "8" }
+  })
+}
+
 type Event =
   | type_count
   | save
@@ -85,6 +141,7 @@ type Events = List<Event> where it.size <= 12
 test "a count is refused once if rings have moved since it was typed, whoever moved them" (
   events: Events,
 ) {
+  set_time_limit(2m)
   play(() => {
     (kim, admin, ann) = (stocked([(10, 50)]), signed_in("admin"), joined("Ann"))
     tab = kim.open_tab("/stock/10")

@@ -12,7 +12,12 @@ data Recount { thickness: Thickness, counted: Count, seen: Seen<Int>, shortage: 
 
 pub view RecountForm(line: StockLine) {
   var asking: Recount? = none
-  live revision = calls.deciding_on(line.revision)
+  var typed_at: Int? = none  // The bin's revision when the count was typed, or last refused.
+
+  // `deciding_on` lets the keeper's own moves pass, so a stale count is sent with a revision that
+  // no bin has. If that were a check of its own, another keeper's move would stop a count twice.
+  live is_stale = @typed_at is some(at) and at < line.revision
+  live revision = calls.deciding_on(if @is_stale { -line.revision } else { line.revision })
 
   // Returns none if the keeper has to be asked first.
   fn ready_to_save(counted: Count, is_confirmed: Bool = false) -> Recount? {
@@ -26,20 +31,38 @@ pub view RecountForm(line: StockLine) {
     none
   }
 
+  fn save(recount: Recount) {
+    Recount { thickness, counted, seen, shortage } = recount
+    await Server.stock.recount(thickness, seen, counted, shortage.numbers) catch error {
+      // `line` may not yet have the move that the keeper is being told of.
+      if error.code == "changed_elsewhere" {
+        @typed_at = (await Server.stock.one(thickness)).revision
+      }
+
+      fail error
+    }
+  }
+
   // The dialog's button sends this form too, so a refusal is shown beside the count.
   // allow(unchecked-edit): The count starts blank, and is sent with the revision that was seen.
   <form
     class="card"
     on.submit={
-      Recount { thickness, counted, seen, shortage } = await ready_to_save(form) else return
-      await Server.stock.recount(thickness, seen, counted, shortage.numbers)
+      await save(await ready_to_save(form) else return)
       form.reset()
       toasts.show("The count is saved.", kind: :success)
     }
   >
     <h2>"Correct the count"</h2>
-    <NumberField label="Rings in the bin, reserved or not" unit="rings" name="counted"/>
+    <NumberField
+      label="Rings in the bin, reserved or not"
+      unit="rings"
+      name="counted"
+      on.input={@typed_at = line.revision}
+    />
     <button>"Save the count"</button>
+    // Stet only types a count in again, after Back or a reload, if the page reads as it did.
+    <span hidden>{line.revision}</span>
     if @asking is some(recount) {
       <ShortageDialog recount={recount} on.close={@asking = none}/>
     }
