@@ -2,7 +2,7 @@
 import test_tabs { BrowserTab, css }
 import server/scenarios { TestClient, wait }
 import ../share/stacks { Target, Thickness }
-import ./account { joined }
+import ./account { joined, sign_in_by_form }
 import ./bench { exactly, fill_in }
 import ./main { play }
 import ./parts_room
@@ -164,5 +164,78 @@ test "an order has the tolerance that was typed, unless another was allowed for 
     expect allow_if_offered(tab) == 4
     tab.click(if form is :order { "Reserve the stack" } else { "Ask for the swap" })
     expect ann.send(Server.tickets.one(2)).target == Target { spacing: 104, tolerance: 4 }
+  })
+}
+
+// ## Coming back to the bench
+
+fn reserve(tab: BrowserTab) {
+  wait(1s)  // so that it isn't taken for a double press
+  tab.click("Reserve the stack")
+}
+
+type Return = back | reload | link
+
+// Leaves the bench, and comes back to it. Back comes from the newest order's page.
+fn return_by(tab: BrowserTab, way: Return) {
+  match way {
+    :back => {
+      tab.click(css(".ticket:first-of-type h3 a"))
+      tab.back()
+    }
+    :reload => tab.reload()
+    :link => {
+      tab.click("Orders")
+      tab.click("Bench")
+    }
+  }
+}
+
+test "the form comes back with the tolerance that it kept after the last order" {
+  play(() => {
+    (_, ann) = (nine_of_each(), joined("Ann"))
+    tab = ann.open_tab("/bench")
+    fill_in(tab, "A", "100", "0")
+    reserve(tab)
+    return_by(tab, each(Return.all))
+    expect fields_of(tab) == ["", "", "0"]
+    tab.type("Lens", "B")
+    tab.type("Spacing", "104")
+    reserve(tab)
+    expect tab.has_text(css("form"), "nothing was reserved")
+
+    tab.click("Allow ± 4 µm")
+    reserve(tab)
+    tab.reload()
+    expect ann.send(Server.bench.recent()).size == 2 and fields_of(tab) == ["", "", "0"]
+  })
+}
+
+test "another tab starts at 5, and so does the next person to sign in at this one" {
+  play(() => {
+    (_, ann, _) = (nine_of_each(), joined("Ann"), joined("Bo"))
+    tab = ann.open_tab("/bench")
+    fill_in(tab, "A", "100", "0")
+    reserve(tab)
+    expect ann.open_tab("/bench").value("Tolerance") == "5"
+    tab.click("Sign out")
+    sign_in_by_form(tab, "Bo", "a-password")
+    tab.click("Bench")
+    expect tab.value("Tolerance") == "5"
+  })
+}
+
+test "an address that Order again left doesn't bring back an older tolerance" {
+  play(() => {
+    (_, ann) = (nine_of_each(), joined("Ann"))
+    ann.send(Server.bench.cancel(ann.send(Server.bench.order("A-2", 100, 2)).number, ""))
+    tab = ann.open_tab("/bench")
+    tab.click("Order again for A-2")
+    reserve(tab)
+    expect fields_of(tab) == ["", "", "2"]
+    fill_in(tab, "A-3", "50", "0")
+    reserve(tab)
+    return_by(tab, each(Return.all))
+    expect fields_of(tab) == ["", "", "0"]
   })
 }
