@@ -6,7 +6,7 @@ import ./account { joined, sign_in_by_form }
 import ./bench { exactly, fill_in }
 import ./main { play }
 import ./parts_room
-import ./stock { nine_of_each, seen_bin }
+import ./stock { nine_of_each, seen_bin, stocked }
 import ./tickets
 
 with scenarios, test_tabs
@@ -237,5 +237,60 @@ test "an address that Order again left doesn't bring back an older tolerance" {
     reserve(tab)
     return_by(tab, each(Return.all))
     expect fields_of(tab) == ["", "", "0"]
+  })
+}
+
+// Kim has canceled Ann's order of 100 ± 2 for A-2, so its card stays on the bench.
+fn with_a_2_canceled() -> TestClient {
+  (kim, ann) = (stocked([(100, 99)]), joined("Ann"))
+  kim.send(Server.bench.cancel(ann.send(Server.bench.order("A-2", 100, 2)).number, ""))
+  ann
+}
+
+// An order leaves Tolerance alone if it's given none. `drop_order_again` goes on by the Bench link.
+type Visit =
+  | order(TypedSpacing, TypedTolerance?)
+  | order_again
+  | drop_order_again
+  | come_back(Return)
+
+type Visits = List<Visit> where it.size <= 8
+
+test "whatever came before, the bench starts with the last order's typed tolerance" (
+  visits: Visits,
+) {
+  set_time_limit(2m)
+  play(() => {
+    tab = with_a_2_canceled().open_tab("/bench")
+    var kept = 5
+    last: Visits = [:come_back(each(Return.all))]
+    for visit in visits + last {
+      match visit {
+        :order(spacing, tolerance) => {
+          tab.type("Lens", "B")
+          if tolerance is some(typed) {
+            tab.type("Tolerance", "{typed}")
+            kept = typed
+          }
+
+          tab.type("Spacing", "{spacing}")
+          _ = allow_if_offered(tab)
+          reserve(tab)
+        }
+        :order_again => {
+          tab.click("Order again for A-2")
+          reserve(tab)
+          kept = 2
+        }
+        :drop_order_again => {
+          tab.click("Order again for A-2")
+          tab.click("Bench")
+        }
+        :come_back(way) => return_by(tab, way)
+      }
+
+      expect fields_of(tab) == ["", "", "{kept}"]
+      wait(1s)
+    }
   })
 }
