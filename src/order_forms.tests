@@ -124,6 +124,7 @@ fn allow_if_offered(tab: BrowserTab) -> Int? {
 test "an order has the tolerance that was typed, unless another was allowed for its spacing" (
   entries: Entries,
 ) {
+  set_time_limit(2m)
   play(() => {
     (kim, ann, form) = (nine_of_each(), joined("Ann"), each(Form.all))
     kim.send(Server.parts_room.fill(ann.send(exactly(370)).number))

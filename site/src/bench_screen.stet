@@ -9,7 +9,7 @@ import ../../src/bench
 view BenchScreen(
   lens: Text = "",
   spacing: Spacing? = none,
-  tolerance: Tolerance = 5,
+  tolerance: Tolerance? = none,
 ) at "/bench" in Shell {
   live tickets = await Server.bench.recent()
 
@@ -18,7 +18,7 @@ view BenchScreen(
     <div class="stack">
       <h1>"Order a stack"</h1>
       <OrderForm
-        key="{lens} {spacing else 0} {tolerance}"
+        key="{lens} {spacing else 0} {tolerance else -1}"
         first_lens={lens}
         first_spacing={spacing}
         first_tolerance={tolerance}

@@ -1,6 +1,7 @@
 // The form that orders a stack, which shows the rings that it would get as the numbers are typed.
 import icons { Icon }
 import router
+import storage
 import widgets/toasts
 import ../../share/stacks { Spacing, Target, Tolerance, microns }
 import ../../src/bench { Preview }
@@ -10,11 +11,14 @@ import ./lens_notice_view { LensNotice }
 import ./stack_views { StackFigure, miss_text, rings_text, target_text }
 import ./target_fields { TargetFields }
 
-pub view OrderForm(first_lens: Str, first_spacing: Spacing?, first_tolerance: Tolerance) {
+// The tolerance that was typed for this tab's last order. Signing out erases it.
+live kept = storage.slot<Tolerance>("tolerance", 5, area: :session)
+
+pub view OrderForm(first_lens: Str, first_spacing: Spacing?, first_tolerance: Tolerance?) {
   var lens = Text(first_lens)
   var spacing = first_spacing
-  var tolerance: Tolerance? = first_tolerance
-  var typed: Tolerance? = first_tolerance
+  var tolerance: Tolerance? = first_tolerance else @kept.value
+  var typed: Tolerance? = first_tolerance else @kept.value
 
   // The tolerance that was typed stays, since the next lens is usually of the same kind. A looser
   // one was only allowed for this lens.
@@ -24,7 +28,8 @@ pub view OrderForm(first_lens: Str, first_spacing: Spacing?, first_tolerance: To
     @lens = ""
     @spacing = none
     @tolerance = @typed
-    if first_spacing is not none { router.replace("/bench?tolerance={@typed else tolerance}") }
+    if @typed is some(typed) { @kept.set(typed) }
+    if first_spacing is not none or first_tolerance is not none { router.replace("/bench") }
     Window.focus("lens")
   }
 
