@@ -295,3 +295,31 @@ test "whatever came before, the bench starts with the last order's typed toleran
     }
   })
 }
+
+// ## Order again
+
+test "every press of Order again fills in its order" {
+  play(() => {
+    (_, ann) = (nine_of_each(), joined("Ann"))
+    ann.send(Server.bench.cancel(ann.send(Server.bench.order("A-2", 100, 2)).number, ""))
+    tab = ann.open_tab("/bench")
+    tab.click("Order again for A-2")
+    tab.type("Spacing", "300")
+    tab.click("Order again for A-2")
+    expect fields_of(tab) == ["A-2", "100", "2"]
+    fill_in(tab, "", "", "")
+    tab.click("Order again for A-2")
+    expect fields_of(tab) == ["A-2", "100", "2"]
+    tab.type("Spacing", "104")
+    tab.click("Allow ± 4 µm")
+    tab.click("Order again for A-2")
+    expect fields_of(tab) == ["A-2", "100", "2"]
+    reserve(tab)
+    expect newest_stack(ann) == [100]
+
+    fill_in(tab, "A-3", "50", "0")
+    reserve(tab)
+    return_by(tab, :back)
+    expect fields_of(tab) == ["", "", "0"]
+  })
+}
