@@ -242,10 +242,10 @@ test "an address that Order again left doesn't bring back an older tolerance" {
 }
 
 // Kim has canceled Ann's order of 100 ± 2 for A-2, so its card stays on the bench.
-fn with_a_2_canceled() -> TestClient {
+fn with_a_2_canceled() -> (TestClient, TestClient) {
   (kim, ann) = (stocked([(100, 99)]), joined("Ann"))
   kim.send(Server.bench.cancel(ann.send(Server.bench.order("A-2", 100, 2)).number, ""))
-  ann
+  (kim, ann)
 }
 
 // An order leaves Tolerance alone if it's given none. `drop_order_again` goes on by the Bench link.
@@ -262,7 +262,7 @@ test "whatever came before, the bench starts with the last order's typed toleran
 ) {
   set_time_limit(2m)
   play(() => {
-    tab = with_a_2_canceled().open_tab("/bench")
+    tab = with_a_2_canceled().1.open_tab("/bench")
     var kept = 5
     last: Visits = [:come_back(each(Return.all))]
     for visit in visits + last {
@@ -321,5 +321,57 @@ test "every press of Order again fills in its order" {
     reserve(tab)
     return_by(tab, :back)
     expect fields_of(tab) == ["", "", "0"]
+  })
+}
+
+type Detour =
+  | order_again
+  | order_the_other_again
+  | type_lens
+  | type_spacing(TypedSpacing)
+  | type_tolerance(TypedTolerance)
+  | type_nonsense
+  | empty_all
+  | allow
+  | reserve
+  | reserve_slowly
+  | come_back(Return)
+
+type Detours = List<Detour> where it.size <= 6
+
+test "whatever came before, Order again fills in its order, whose tolerance counts as typed" (
+  detours: Detours,
+) {
+  set_time_limit(2m)
+  play(() => {
+    (kim, ann) = with_a_2_canceled()
+    kim.send(Server.bench.cancel(ann.send(exactly(200, "B")).number, ""))
+    tab = ann.open_tab("/bench")
+    tab.click("Order again for A-2")
+    for detour in detours {
+      match detour {
+        :order_again => tab.click("Order again for A-2")
+        :order_the_other_again => tab.click("Order again for B")
+        :type_lens => tab.type("Lens", "C")
+        :type_spacing(microns) => tab.type("Spacing", "{microns}")
+        :type_tolerance(microns) => tab.type("Tolerance", "{microns}")
+        :type_nonsense => fill_in(tab, "-", "x", "y")
+        :empty_all => fill_in(tab, "", "", "")
+        :allow => _ = allow_if_offered(tab)
+        :reserve => reserve(tab)
+        :reserve_slowly => {
+          tab.set_network(:late_reply(3s), optional: true)
+          reserve(tab)
+        }
+        :come_back(way) => return_by(tab, way)
+      }
+    }
+
+    if each(false, true) { tab.click(css("h3 a[href='/orders/1']")) }
+    tab.click("Order again for A-2")
+    wait(10s)
+    expect fields_of(tab) == ["A-2", "100", "2"]
+    tab.type("Spacing", "300")
+    expect tab.value("Tolerance") == "2"
   })
 }
