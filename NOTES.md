@@ -44,6 +44,7 @@
 - A thickness is from 1 to 10,000 µm, a spacing from 1 to 40,000 and a tolerance from 0 to 10,000. The list takes 200 thicknesses, which keeps the search quick, and a bin takes 1,000,000 rings.
 - The tolerance applies both ways, and the form starts it at 5 µm. After an order the form keeps the one that was typed, or that Order again filled in, but not a looser one from the Allow button. A spacing that's smaller than its tolerance still gets a ring.
 - The bench starts with that kept tolerance whenever the person returns in that tab, by Back, a link or a reload. A new tab starts at 5, and so does anyone after a sign-out. Typing that wasn't sent may be put back over it, and an address from Order again fills in its own. If the browser won't store it, the page says so, and it lasts until a reload.
+- Every press of Order again fills in its order's lens, spacing and tolerance, whatever was typed, emptied or allowed.
 - On the order form and the Rework form, any edit of Spacing puts back the tolerance from before Allow, however often that was pressed. One that was typed since stays. A tolerance that a form copies from an earlier order counts as typed, even if that order got it from Allow.
 - Of two stacks that have as few rings and are as close, the one that leaves the most of its scarcest thickness wins, so that a low bin isn't emptied needlessly. After that, it's the one whose thickest rings are thicker. A total that's over counts the same as one that's under.
 - If no stack fits, the order is refused, and doesn't wait for a delivery. The assembler is shown the nearest total that the stock can make.

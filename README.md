@@ -19,6 +19,7 @@ Open http://127.0.0.1:8081 and sign in. List your thicknesses under Stock, and i
 - A lens's name needs a letter or a digit and no control character, by Unicode's categories L, Nd and Cc. That still lets through the Hangul fillers, such as U+3164, which are letters that show as nothing, and letters that look alike or that a device has no font for. Beside a letter or digit, it also lets through invisible characters, line separators, heaps of accents, and marks such as U+202E that reverse the text.
 - Changing only Lens or a damaged tick keeps a tolerance from Allow, since that may just be a correction. So another lens that's typed over the first, with the same spacing, gets it too.
 - An assembler's lens notice has only their own orders, so it won't warn them of a stack that someone else ordered.
+- A browser's history keeps Order again's lens and numbers after signing out, since they're in the address.
 - An earlier release may not open data that this one has written to, so back it up before you upgrade.
 - A recount is one change, so it has to fit in a request's memory. With the longest lens names, canceling 145,000 orders takes about 4 s. One that would cancel 200,000 is refused whole, and the keeper has to count down in stages.
 

@@ -5,6 +5,7 @@ import ../share/stacks { Target, Thickness }
 import ./account { joined, sign_in_by_form }
 import ./bench { exactly, fill_in }
 import ./main { play }
+import ./orders { NewLens }
 import ./parts_room
 import ./stock { nine_of_each, seen_bin, stocked }
 import ./tickets
@@ -122,11 +123,12 @@ fn allow_if_offered(tab: BrowserTab) -> Int? {
 }
 
 test "an order has the tolerance that was typed, unless another was allowed for its spacing" (
+  form: Form,
   entries: Entries,
 ) {
   set_time_limit(2m)
   play(() => {
-    (kim, ann, form) = (nine_of_each(), joined("Ann"), each(Form.all))
+    (kim, ann) = (nine_of_each(), joined("Ann"))
     kim.send(Server.parts_room.fill(ann.send(exactly(370)).number))
     tab = ann.open_tab(if form is :order { "/bench" } else { "/orders/1/rework" })
     if form is :order { fill_in(tab, "A", "370", "0") }
@@ -259,12 +261,13 @@ type Visits = List<Visit> where it.size <= 8
 
 test "whatever came before, the bench starts with the last order's typed tolerance" (
   visits: Visits,
+  last_way: Return,
 ) {
   set_time_limit(2m)
   play(() => {
     tab = with_a_2_canceled().1.open_tab("/bench")
     var kept = 5
-    last: Visits = [:come_back(each(Return.all))]
+    last: Visits = [:come_back(last_way)]
     for visit in visits + last {
       match visit {
         :order(spacing, tolerance) => {
@@ -324,6 +327,50 @@ test "every press of Order again fills in its order" {
   })
 }
 
+test "Order again works twice for any lens's name" {
+  play(() => {
+    (_, ann) = (nine_of_each(), joined("Ann"))
+    lens: NewLens = each("A&B #7", "1+1 %20 'é'", "鏡筒")
+    ann.send(Server.bench.cancel(ann.send(exactly(100, lens)).number, ""))
+    tab = ann.open_tab("/bench")
+    tab.click("Order again for {lens}")
+    tab.type("Spacing", "300")
+    tab.click("Order again for {lens}")
+    expect fields_of(tab) == [lens, "100", "0"]
+  })
+}
+
+test "what's typed before Order again comes back by Back, and what's typed after it by a reload" {
+  play(() => {
+    tab = with_a_2_canceled().1.open_tab("/bench")
+    fill_in(tab, "B", "50", "1")
+    tab.click("Order again for A-2")
+    if each(false, true) {
+      tab.back()
+      expect fields_of(tab) == ["B", "50", "1"]
+    } else {
+      tab.type("Spacing", "300")
+      tab.reload()
+      expect fields_of(tab) == ["A-2", "300", "2"]
+    }
+  })
+}
+
+test "an order that's still on its way doesn't empty what Order again has filled in since" {
+  play(() => {
+    (kim, ann) = with_a_2_canceled()
+    kim.send(Server.bench.cancel(ann.send(exactly(200, "B")).number, ""))
+    tab = ann.open_tab("/bench")
+    tab.click("Order again for {each("A-2", "B")}")
+    tab.set_network(:late_reply(3s))
+    reserve(tab)
+    if each(false, true) { tab.click(css("h3 a[href='/orders/1']")) }
+    tab.click("Order again for A-2")
+    wait(10s)
+    expect fields_of(tab) == ["A-2", "100", "2"] and ann.send(Server.bench.recent()).size == 3
+  })
+}
+
 type Detour =
   | order_again
   | order_the_other_again
@@ -341,6 +388,7 @@ type Detours = List<Detour> where it.size <= 6
 
 test "whatever came before, Order again fills in its order, whose tolerance counts as typed" (
   detours: Detours,
+  is_from_its_page: Bool,
 ) {
   set_time_limit(2m)
   play(() => {
@@ -367,7 +415,7 @@ test "whatever came before, Order again fills in its order, whose tolerance coun
       }
     }
 
-    if each(false, true) { tab.click(css("h3 a[href='/orders/1']")) }
+    if is_from_its_page { tab.click(css("h3 a[href='/orders/1']")) }
     tab.click("Order again for A-2")
     wait(10s)
     expect fields_of(tab) == ["A-2", "100", "2"]

@@ -1,4 +1,5 @@
 // An assembler's bench: the order form, beside the orders that they've placed.
+import router
 import ../../share/stacks { Spacing, Tolerance }
 import ./layout { Shell }
 import ./order_form { OrderForm }
@@ -18,10 +19,11 @@ view BenchScreen(
     <div class="stack">
       <h1>"Order a stack"</h1>
       <OrderForm
-        key="{lens} {spacing else 0} {tolerance else -1}"
+        key="{ticket_views.repeated_presses} {lens} {spacing else 0} {tolerance else -1}"
         first_lens={lens}
         first_spacing={spacing}
         first_tolerance={tolerance}
+        on.order={if spacing is not none or tolerance is not none { router.replace("/bench") }}
       />
     </div>
     <div class="stack">

@@ -1,6 +1,5 @@
 // The form that orders a stack, which shows the rings that it would get as the numbers are typed.
 import icons { Icon }
-import router
 import storage
 import widgets/toasts
 import ../../share/stacks { Spacing, Target, Tolerance, microns }
@@ -14,7 +13,8 @@ import ./target_fields { TargetFields }
 // The tolerance that was typed for this tab's last order. Signing out erases it.
 live kept = storage.slot<Tolerance>("tolerance", 5, area: :session)
 
-pub view OrderForm(first_lens: Str, first_spacing: Spacing?, first_tolerance: Tolerance?) {
+// `on.order` isn't called if the form has been replaced by then, as it is by Order again.
+pub view OrderForm(first_lens: Str, first_spacing: Spacing?, first_tolerance: Tolerance?, on.order) {
   var lens = Text(first_lens)
   var spacing = first_spacing
   var tolerance: Tolerance? = first_tolerance else @kept.value
@@ -29,7 +29,7 @@ pub view OrderForm(first_lens: Str, first_spacing: Spacing?, first_tolerance: To
     @spacing = none
     @tolerance = @typed
     if @typed is some(typed) { @kept.set(typed) }
-    if first_spacing is not none or first_tolerance is not none { router.replace("/bench") }
+    on.order()
     Window.focus("lens")
   }
 

@@ -1,4 +1,6 @@
 // Orders as cards in a list.
+import router
+import web
 import widgets/relative_time { RelativeTime }
 import ../../share/stacks { microns }
 import ../../src/orders { Remarks, Status }
@@ -88,6 +90,10 @@ pub view ReworkLinks(ticket: Ticket) {
   }
 }
 
+// A link to the address that's already open changes nothing. So such presses of Order again are
+// counted, and the order form starts over at each.
+pub var repeated_presses = 0
+
 // A canceled rework has Rework in place of this, since its lens may still have a stack.
 pub view ReorderLink(ticket: Ticket) {
   live target = ticket.target
@@ -97,6 +103,11 @@ pub view ReorderLink(ticket: Ticket) {
     class="button"
     aria-label="Order again for {ticket.lens}"
     href="/bench?lens={ticket.lens}&spacing={@target.spacing}&tolerance={@target.tolerance}"
+    on.click={
+      is_for_new_tab = event.ctrl or event.meta or event.shift
+      is_open = web.query_pairs(router.shown_url()).has(("lens", ticket.lens))
+      if is_open and not is_for_new_tab { @repeated_presses += 1 }
+    }
   >
     "Order again"
   </a>
