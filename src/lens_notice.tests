@@ -245,3 +245,22 @@ test "on a phone, the widest notice fits between the Lens and Spacing fields" wi
     expect notice.y + notice.height <= tab.bounding_box(css(".pair")).y
   })
 }
+
+// ## Nothing moves under the pointer
+
+test "a press of Reserve orders, even if the notice comes during it" with test_tabs {
+  set_time_limit(2m)
+  play(() => {
+    (_, ann) = with_4471()
+    tab = ann.open_tab("/bench")
+    tab.type("Spacing", "100")
+    tab.set_network(:late_reply(1s), only: "lens_notice")
+    tab.paste("Lens", "L-4471")
+    button = tab.bounding_box("Reserve the stack")  // Asking for this moves the test to Chromium.
+    tab.point_at("Reserve the stack", button.width / 2.0, button.height / 2.0)
+    tab.pointer_down()
+    expect not tab.is_visible(heading) and becomes_true(5s, () => tab.is_visible(heading))
+    tab.pointer_up()
+    expect becomes_true(5s, () => noticed(ann, "L-4471") == ([2, 1], 0))
+  })
+}
