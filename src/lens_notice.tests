@@ -1,6 +1,6 @@
 import calls { Seen }
 import tasks
-import test_tabs { BrowserTab, css }
+import test_tabs { BoundingBox, BrowserTab, css }
 import server/backend { fake_user }
 import server/scenarios { TestClient, anonymous, becomes_true, checkpoint, wait }
 import ./account { joined, mailed_code, signed_in }
@@ -262,5 +262,48 @@ test "a press of Reserve orders, even if the notice comes during it" with test_t
     expect not tab.is_visible(heading) and becomes_true(5s, () => tab.is_visible(heading))
     tab.pointer_up()
     expect becomes_true(5s, () => noticed(ann, "L-4471") == ([2, 1], 0))
+  })
+}
+
+const controls = ".order-form input, .order-form button.primary"
+
+test "no notice or preview moves or covers the fields or Reserve, and no notice moves Allow"
+    with test_tabs {
+  set_time_limit(2m)
+  play(() => {
+    (kim, ann) = with_4471()
+    for _ in 1..=5 {
+      kim.send(Server.parts_room.fill(ann.send(exactly(60, "L-5")).number))
+    }
+
+    tab = ann.open_tab("/bench?tolerance=0")
+    tab.resize(each(1280, 390, 320), 844)
+
+    // If the form's height changed, so could the page's, and how far it's scrolled.
+    (places, form) = (tab.bounding_boxes(css(controls)), tab.bounding_box(css(".order-form")))
+    for spacing in ["", "100", "104", "1200", "11200", "40000"] {
+      tab.type("Spacing", spacing)
+      var allow: BoundingBox? = none
+      for lens in ["L-9", "L-4471", "L-5"] {
+        tab.type("Lens", lens)
+        expect tab.is_visible(heading) == (lens != "L-9")
+        expect tab.is_visible("and 2 more") == (lens == "L-5")
+        expect tab.bounding_boxes(css(controls)) == places
+        expect tab.bounding_box(css(".order-form")) == form
+        expect not tab.overflows_horizontally(css("html, .order-form, .preview, .lens-notice"))
+        for box in tab.bounding_boxes(css(".preview, .lens-notice, .order-form strong")) {
+          expect places.all(place => not place.overlaps(box))
+        }
+
+        if spacing is "104" | "11200" {
+          button = tab.bounding_box(css(".no-fit button"))
+          expect button == (allow else button)
+          allow = button
+
+          // It fails if that's covered.
+          tab.point_at(css(".no-fit button"), 10.0, button.height - 1.0)
+        }
+      }
+    }
   })
 }
