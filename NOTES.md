@@ -33,12 +33,13 @@
 18. Someone who isn't signed in sees nothing and changes nothing.
 
 ### The lens notice
-19. The notice that a lens already has a stack is only advice. It never stops an order, reserves a ring or changes which stack is chosen.
+19. The notice that a lens already has a stack is only advice. It never stops an order, adds a press, reserves a ring or changes which stack is chosen.
 20. Every order in it is for that lens, and is waiting or filled. It lists and counts only orders that the person may see.
 
 ### The forms
 21. A tolerance from Allow is used only for the spacing that it was offered for.
 22. A count that was typed before rings moved in or out of its bin is never saved at its first press, whoever moved them.
+23. Neither the notice nor the preview moves or covers the order form's three fields or Reserve, as it comes, changes or goes. Nor does the notice move Allow.
 
 ## Other rules that a user would notice
 - A thickness is from 1 to 10,000 µm, a spacing from 1 to 40,000 and a tolerance from 0 to 10,000. The list takes 200 thicknesses, which keeps the search quick, and a bin takes 1,000,000 rings.
@@ -56,6 +57,7 @@
 - A new order's lens needs at least one letter or digit, in any script, and no control character. The form says so at that field. An order that was saved with any other name still opens, and can be finished, but not reworked. A name may be on several orders.
 - The order form shows "This lens already has a stack." under the Lens field, once the name there is that of a waiting or filled order, which may be a rework. It follows the field and the orders. A name that isn't allowed gets no notice, and no error until it's sent.
 - For the notice, names match whole, ignoring the case of A to Z alone, and spaces at either end. Any kind of space counts, such as a no-break one that came with a paste. Names are still saved as they're typed.
+- The rest of the notice is between the preview and Reserve. It takes its room from the preview, whose drawing shrinks, and loses its gauge if little is left. A list that's still too long scrolls.
 - The notice lists the three highest numbers, and then says how many more there are. Each links to its order, and has its status, whole stack and assembler, and Rework if its card has that. Tab still goes from Lens to Spacing, and reaches the notice's links after the form's button.
 - The list of orders is searched by lens, assembler or number. A search of over 200 characters is refused.
 - A stack is returned whole, with a reason, at any time after it's filled, unless it's being reworked or has been. A filled rework's stack includes its kept rings. Until it's checked in, the return can be undone, up to ten times for one order. A keeper can do either for an assembler.

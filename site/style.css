@@ -50,11 +50,10 @@ fieldset[name=code] { display: contents }
 .bench { display: grid; grid-template-columns: minmax(0, 26rem) minmax(0, 1fr); gap: 2.5rem; align-items: start }
 .bench > div > :is(h1, h2) { font-size: 1.4rem; line-height: 2rem }
 .pair { display: grid; grid-template-columns: 1fr 1fr; gap: 1rem }
-.order-form > button { width: 100%; min-height: 2.75rem }
-.order-form > .advice { display: contents }
-.order-form > :first-child, .lens-notice { order: -1 }
-.lens-notice { display: grid; gap: .5rem; padding: .625rem .75rem; border-inline-start: 3px solid var(--warning); border-radius: var(--radius); background: color-mix(in srgb, var(--warning) 10%, transparent); font-size: .875rem; overflow-wrap: anywhere }
-.lens-notice ul { display: grid; gap: .625rem; margin: 0; padding: 0; list-style: none }
+.lens-warning strong, .lens-notice { border-inline-start: 3px solid var(--warning); border-radius: var(--radius); background: color-mix(in srgb, var(--warning) 10%, transparent); font-size: .875rem }
+.lens-warning strong { display: block; padding-inline: .75rem; line-height: 1.5rem; overflow: hidden; white-space: nowrap; text-overflow: ellipsis }
+.lens-notice { display: grid; gap: .25rem; max-height: 12rem; margin-top: .5rem; padding: .5rem .75rem; overflow: auto; overflow-wrap: anywhere }
+.lens-notice ul { display: grid; gap: .375rem; margin: 0; padding: 0; list-style: none }
 .lens-notice li { display: flex; justify-content: space-between; align-items: center; gap: .75rem }
 .lens-notice .row { gap: .125rem .5rem }
 .lens-notice .button { flex: none }
@@ -67,6 +66,24 @@ fieldset[name=code] { display: contents }
 @media (width < 56rem) {
   .bench { grid-template-columns: minmax(0, 1fr) }
   .preview { min-height: 8rem }
+}
+
+/* The order form's height is fixed, so that a late reply moves nothing from under the pointer. The
+   notice's orders take their room from the foot of the preview, and Allow stays at its top. */
+.lens-warning { height: 1.5rem; margin-block: -.875rem }
+.outcome { display: flex; flex-direction: column; height: 28rem }
+.outcome > button { order: 1; flex: none; min-height: 2.75rem; margin-top: 1.25rem }
+.outcome .preview { flex: 1; grid-template: minmax(0, 1fr) / minmax(0, 1fr); min-height: 0; overflow: auto; overflow-anchor: none; container-type: size }
+.outcome .no-fit { align-self: start }
+.outcome .stack-figure { grid-template-rows: minmax(0, 1fr); height: min(100%, 20.5rem) }
+.outcome .exploded { height: 100% }
+
+@container (height < 16rem) {
+  .outcome .stack-figure { grid-template: minmax(0, 1fr) / minmax(0, 1fr) auto; align-items: center }
+  .outcome .stack-figure figcaption { flex-direction: column; gap: 0; font-size: .875rem }
+  .outcome .stack-figure strong { font-size: 1.25rem }
+  .outcome .exploded text { font-size: 21px }
+  .outcome .gauge { display: none }
 }
 
 /* A rework */

@@ -85,6 +85,7 @@ test "the notice costs little, even if every order is for that lens" {
 // ## Through the page
 
 const heading = "This lens already has a stack."
+const controls = ".order-form input, .order-form button.primary"
 const first_filled = "Order 1 Filled 300 + 50 + 20 µm Ann"
 
 // The notice's lines, after its heading. This is none if there's no notice.
@@ -225,7 +226,8 @@ test "Order again opens with the notice, which a keeper gets too but another ass
   })
 }
 
-test "on a phone, the widest notice fits between the Lens and Spacing fields" with test_tabs {
+test "on a phone, the widest notice fits, with its first sentence under the Lens field"
+    with test_tabs {
   set_time_limit(2m)
   play(() => {
     (kim, since) = (stocked([(10_000, 16)]), checkpoint())
@@ -236,13 +238,18 @@ test "on a phone, the widest notice fits between the Lens and Spacing fields" wi
       kim.send(Server.parts_room.fill(ann.send(exactly(40_000, "L-4471")).number))
     }
 
-    tab = typing_4471(ann)
+    tab = ann.open_tab("/bench")
     tab.resize(390, 844)
+    places = tab.bounding_boxes(css(controls))
+    tab.type("Lens", "L-4471")
     expect becomes_true(5s, () => tab.is_visible("and 1 more"))
     expect not tab.overflows_horizontally(css("html, .order-form, .lens-notice"))
-    (lens, notice) = (tab.bounding_box(css("#lens")), tab.bounding_box(css(".lens-notice")))
-    expect lens.y + lens.height <= notice.y
-    expect notice.y + notice.height <= tab.bounding_box(css(".pair")).y
+    expect tab.bounding_boxes(css(controls)) == places
+    (lens, sentence) = (places[0], tab.bounding_box(css("strong", text: heading)))
+    expect lens.y + lens.height <= sentence.y
+    expect sentence.y + sentence.height <= tab.bounding_box(css(".pair")).y
+    orders = tab.bounding_box(css(".lens-notice"))
+    expect orders.y + orders.height <= tab.bounding_box("Reserve the stack").y
   })
 }
 
@@ -259,13 +266,12 @@ test "a press of Reserve orders, even if the notice comes during it" with test_t
     button = tab.bounding_box("Reserve the stack")  // Asking for this moves the test to Chromium.
     tab.point_at("Reserve the stack", button.width / 2.0, button.height / 2.0)
     tab.pointer_down()
-    expect not tab.is_visible(heading) and becomes_true(5s, () => tab.is_visible(heading))
+    expect not tab.is_visible(heading) and not tab.is_visible(css(".lens-notice"))
+    expect becomes_true(5s, () => tab.is_visible(heading))
     tab.pointer_up()
     expect becomes_true(5s, () => noticed(ann, "L-4471") == ([2, 1], 0))
   })
 }
-
-const controls = ".order-form input, .order-form button.primary"
 
 test "no notice or preview moves or covers the fields or Reserve, and no notice moves Allow"
     with test_tabs {
@@ -293,6 +299,11 @@ test "no notice or preview moves or covers the fields or Reserve, and no notice 
         expect not tab.overflows_horizontally(css("html, .order-form, .preview, .lens-notice"))
         for box in tab.bounding_boxes(css(".preview, .lens-notice, .order-form strong")) {
           expect places.all(place => not place.overlaps(box))
+        }
+
+        if spacing is "100" | "1200" {
+          (drawing, frame) = (tab.bounding_box(css("figure")), tab.bounding_box(css(".preview")))
+          expect frame.y <= drawing.y and drawing.y + drawing.height <= frame.y + frame.height
         }
 
         if spacing is "104" | "11200" {

@@ -6,7 +6,7 @@ import ../../share/stacks { Spacing, Target, Tolerance, microns }
 import ../../src/bench { Preview }
 import ../../src/orders { NewLens }
 import ./layout { Field }
-import ./lens_notice_view { LensNotice }
+import ./lens_notice_view { LensOrders, LensWarning }
 import ./stack_views { StackFigure, miss_text, rings_text, target_text }
 import ./target_fields { TargetFields }
 
@@ -14,7 +14,12 @@ import ./target_fields { TargetFields }
 live kept = storage.slot<Tolerance>("tolerance", 5, area: :session)
 
 // `on.order` isn't called if the form has been replaced by then, as it is by Order again.
-pub view OrderForm(first_lens: Str, first_spacing: Spacing?, first_tolerance: Tolerance?, on.order) {
+pub view OrderForm(
+  first_lens: Str,
+  first_spacing: Spacing?,
+  first_tolerance: Tolerance?,
+  on.order,
+) {
   var lens = Text(first_lens)
   var spacing = first_spacing
   var tolerance: Tolerance? = first_tolerance else @kept.value
@@ -44,19 +49,24 @@ pub view OrderForm(first_lens: Str, first_spacing: Spacing?, first_tolerance: To
       autocomplete="off"
       required
     />
-    <TargetFields spacing={edit @spacing} tolerance={edit @tolerance} typed={edit @typed}/>
-    <div class="preview" role="status">
-      if @spacing is some(spacing) and @tolerance is some(tolerance) {
-        <OrderPreview target={Target { spacing, tolerance }} on.loosen={@tolerance = value}/>
-      } else {
-        <TargetHint/>
-      }
+    <div class="lens-warning">
+      <div role="status">if NewLens.of(@lens) is some(name) { <LensWarning lens={name}/> }</div>
     </div>
-    <button class="primary">"Reserve the stack"</button>
-    // The style sheet draws this under the Lens field. Written there, its links would come between
-    // Lens and Spacing for someone who moves by Tab.
-    <div class="advice" role="status">
-      if NewLens.of(@lens) is some(name) { <LensNotice lens={name}/> }
+    <TargetFields spacing={edit @spacing} tolerance={edit @tolerance} typed={edit @typed}/>
+    <div class="outcome">
+      <div class="preview" role="status">
+        if @spacing is some(spacing) and @tolerance is some(tolerance) {
+          <OrderPreview target={Target { spacing, tolerance }} on.loosen={@tolerance = value}/>
+        } else {
+          <TargetHint/>
+        }
+      </div>
+      <button class="primary">"Reserve the stack"</button>
+      // The style sheet draws this above the button. Written there, its links would be extra
+      // presses for someone who moves by Tab.
+      <div role="status">
+        if NewLens.of(@lens) is some(name) { <LensOrders lens={name}/> }
+      </div>
     </div>
   </form>
 }
