@@ -423,3 +423,30 @@ test "whatever came before, Order again fills in its order, whose tolerance coun
     expect tab.value("Tolerance") == "2"
   })
 }
+
+// ## The Rework form's layout
+
+test "no preview moves the Rework form's fields or its button" {
+  set_time_limit(2m)
+  play(() => {
+    (kim, ann) = (nine_of_each(), joined("Ann"))
+    kim.send(Server.parts_room.fill(ann.send(exactly(470)).number))
+    tab = ann.open_tab("/orders/1/rework")
+    tab.resize(each(1280, 390, 320), 1200)
+    controls = css(".rework-form :is(input, button.primary)")
+    places = tab.bounding_boxes(controls)
+    for _ in 1..=2 {
+      for spacing in ["", "470", "420", "104", "1200", "3600", "40000"] {
+        tab.type("Spacing", spacing)
+        expect tab.bounding_boxes(controls) == places
+        expect not tab.overflows_horizontally(css("html, .rework-form, .preview"))
+        frame = tab.bounding_box(css(".preview"))
+        for box in tab.bounding_boxes(css(".preview > *")) {
+          expect frame.y <= box.y and box.y + box.height <= frame.y + frame.height
+        }
+      }
+
+      tab.click("Ring 4, 20 µm")
+    }
+  })
+}
