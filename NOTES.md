@@ -39,7 +39,7 @@
 ### The forms
 21. A tolerance from Allow is used only for the spacing that it was offered for.
 22. A count that was typed before rings moved in or out of its bin is never saved at its first press, whoever moved them.
-23. Neither the notice nor the preview moves or covers the order form's three fields or Reserve, as it comes, changes or goes. Nor does the notice move Allow.
+23. Neither the notice nor the preview moves or covers the order form's three fields or Reserve, as it comes, changes or goes. Nor does the notice move Allow, or the Rework form's preview move its button.
 
 ## Other rules that a user would notice
 - A thickness is from 1 to 10,000 µm, a spacing from 1 to 40,000 and a tolerance from 0 to 10,000. The list takes 200 thicknesses, which keeps the search quick, and a bin takes 1,000,000 rings.

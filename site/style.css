@@ -57,7 +57,6 @@ fieldset[name=code] { display: contents }
 .lens-notice li { display: flex; justify-content: space-between; align-items: center; gap: .75rem }
 .lens-notice .row { gap: .125rem .5rem }
 .lens-notice .button { flex: none }
-.preview { display: grid; place-items: center; min-height: 22.5rem; padding: 1rem; border-radius: var(--radius); background: var(--muted) }
 .hint, .no-fit { display: grid; justify-items: center; gap: .75rem; max-width: 18rem; text-align: center }
 .no-fit button { border: 1px solid var(--input); background: var(--card) }
 .hint { color: var(--muted-foreground) }
@@ -65,31 +64,31 @@ fieldset[name=code] { display: contents }
 
 @media (width < 56rem) {
   .bench { grid-template-columns: minmax(0, 1fr) }
-  .preview { min-height: 8rem }
 }
 
-/* The order form's height is fixed, so that a late reply moves nothing from under the pointer. The
-   notice's orders take their room from the foot of the preview, and Allow stays at its top. */
+/* The order and Rework forms have fixed heights, so that a late reply moves nothing from under the
+   pointer. The notice's orders take their room from the preview's foot, and Allow is at its top. */
 .lens-warning { height: 1.5rem; margin-block: -.875rem }
 .outcome { display: flex; flex-direction: column; height: 28rem }
 .outcome > button { order: 1; flex: none; min-height: 2.75rem; margin-top: 1.25rem }
-.outcome .preview { flex: 1; grid-template: minmax(0, 1fr) / minmax(0, 1fr); min-height: 0; overflow: auto; overflow-anchor: none; container-type: size }
-.outcome .no-fit { align-self: start }
-.outcome .stack-figure { grid-template-rows: minmax(0, 1fr); height: min(100%, 20.5rem) }
-.outcome .exploded { height: 100% }
+.outcome .preview { flex: 1 }
+.outcome .no-fit { margin-bottom: auto }
+.rework-form .preview { height: 30rem }
+.preview { display: flex; flex-direction: column; justify-content: safe center; align-items: center; gap: 1rem; padding: 1rem; border-radius: var(--radius); background: var(--muted); overflow: auto; overflow-anchor: none; container-type: size }
+.preview .stack-figure { flex: 0 1 20.5rem; min-height: 0; grid-template-rows: minmax(0, 1fr) }
+.preview .exploded { height: 100% }
 
 @container (height < 16rem) {
-  .outcome .stack-figure { grid-template: minmax(0, 1fr) / minmax(0, 1fr) auto; align-items: center }
-  .outcome .stack-figure figcaption { flex-direction: column; gap: 0; font-size: .875rem }
-  .outcome .stack-figure strong { font-size: 1.25rem }
-  .outcome .exploded text { font-size: 21px }
-  .outcome .gauge { display: none }
+  .preview .stack-figure { grid-template-columns: minmax(0, 1fr) auto; align-items: center }
+  .preview .stack-figure figcaption { flex-direction: column; gap: 0; font-size: .875rem }
+  .preview .stack-figure strong { font-size: 1.25rem }
+  .preview .exploded text { font-size: 21px }
+  .preview .gauge { display: none }
 }
 
 /* A rework */
 .rework-form { max-width: 30rem }
 .rework-form > button { width: 100%; min-height: 2.75rem }
-.rework-form .preview { gap: 1rem; align-content: center }
 
 /* The parts room */
 .queues { gap: 2rem }
