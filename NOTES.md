@@ -1,7 +1,7 @@
 # Notes
 
 ## Open questions
-- **Should an assembler be told that someone else has a stack for their lens?** The ticket for the lens notice speaks of any waiting or filled order, but rule 15 lets an assembler see nobody else's. The rule wins, so an assembler's notice lists and counts only their own orders, and a keeper's has everyone's. A lens that moves to another assembler's bench therefore gets no warning there. Even a bare "This lens already has a stack." would let an assembler find out which lenses others work on.
+None.
 
 ## Rules that must always hold
 ### Stacks
@@ -34,7 +34,7 @@
 
 ### The lens notice
 19. The notice that a lens already has a stack is only advice. It never stops an order, adds a press, reserves a ring or changes which stack is chosen.
-20. Every order in it is for that lens, and is waiting or filled. It lists and counts only orders that the person may see.
+20. Every order in it is for that lens, and is waiting or filled. An assembler's notice lists and counts only their own orders, and a keeper's has everyone's. An assembler isn't even told that someone else has a stack for the lens.
 
 ### The forms
 21. A tolerance from Allow is used only for the spacing that it was offered for.

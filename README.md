@@ -1,9 +1,9 @@
 # Shim Stacks
 
-A web app for a lens factory's parts room. An assembler orders a spacing and a tolerance for one lens, and the app reserves the stack of up to four shim rings that fits with the fewest rings. If the focus is still off, the assembler asks for a rework, which swaps only the rings that differ. The order form says when a lens already has a stack. A keeper fills the orders, swaps the reworks, checks returned stacks in, and sees which thicknesses are running out. [NOTES.md](NOTES.md) has the rules and the open questions.
+A web app for a lens factory's parts room. An assembler orders a spacing and a tolerance for one lens, and the app reserves the stack of up to four shim rings that fits with the fewest rings. If the focus is still off, the assembler asks for a rework, which swaps only the rings that differ. The order form says when a lens already has a stack. A keeper fills the orders, swaps the reworks, checks returned stacks in, and sees which thicknesses are running out. [NOTES.md](NOTES.md) has the rules.
 
 ## Starting it
-It's written in Stet, and its tests and `stet run --watch` need Node 22.15 or later. One test needs Chromium.
+It's written in Stet, and its tests and `stet run --watch` need Node 22.15 or later. The tests of layout need Chromium.
 
     ADMIN_EMAIL=you@example.com ADMIN_PASSWORD=choose-a-password stet run --watch
 
@@ -20,6 +20,8 @@ Open http://127.0.0.1:8081 and sign in. List your thicknesses under Stock, and i
 - Changing only Lens or a damaged tick keeps a tolerance from Allow, since that may just be a correction. So another lens that's typed over the first, with the same spacing, gets it too.
 - An assembler's lens notice has only their own orders, so it won't warn them of a stack that someone else ordered.
 - A browser's history keeps Order again's lens and numbers after signing out, since they're in the address.
+- An invitation whose mail is refused still shows as invited, and inviting again sets the role anew.
+- A removed thickness's history can't be read until it's listed again.
 - An earlier release may not open data that this one has written to, so back it up before you upgrade.
 - A recount is one change, so it has to fit in a request's memory. With the longest lens names, canceling 145,000 orders takes about 4 s. One that would cancel 200,000 is refused whole, and the keeper has to count down in stages.
 
@@ -93,7 +95,9 @@ A change that breaks one of these is refused.
 - Races, lost replies, crashes and restarts, in simulation. The gate tries each race in only 8 to 22 orders of tasks, and `stet test src/bench.tests --for 1m`, or the same for src/parts_room.tests, src/reworks.tests or src/stock.tests, tries far more. test/full_stock.py also gives the built server 200 thicknesses, the slowest search for an order and for a rework, and a rush for the last rings.
 - That data from earlier releases opens, that the lens notice finds its orders, that a filled order in it can be reworked, and that one with an unreadable lens can be finished but not reworked, in test/old_data.py.
 - What a request costs: the time of a search for a stack, for orders or for the lens notice, and the memory of a list. A search of the orders still reads them all, which takes about a second for 600,000. The notice uses an index, and takes under a millisecond.
-- That the lens notice follows the field and the orders, fits a phone, and never stops an order or adds a press, even if its reply is late or lost.
+- That the lens notice follows the field and the orders, fits a phone, and never stops an order or adds a press, even if its reply is late or lost. That no notice or preview moves a form's fields or its button is measured in Chromium, at widths of 1,280, 390 and 320 pixels.
+- That a tolerance from Allow is used only for its spacing, that the bench comes back with the last order's tolerance, and that Order again always fills in its order. src/order_forms.tests checks each on generated steps.
+- That a count which was typed before rings moved is refused at its first press, and saved at the next. src/count_form.tests checks that on generated steps.
 - Which five orders moved last, that the bench's time for canceled orders is 24 hours, which thicknesses are running out, accounts and roles, that a visitor gets nothing, and all that the page shows.
 
 ## Reading the code
