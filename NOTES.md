@@ -57,7 +57,7 @@ None.
 - A new order's lens needs at least one letter or digit, in any script, and no control character. The form says so at that field. An order that was saved with any other name still opens, and can be finished, but not reworked. A name may be on several orders.
 - The order form shows "This lens already has a stack." under the Lens field, once the name there is that of a waiting or filled order, which may be a rework. It follows the field and the orders. A name that isn't allowed gets no notice, and no error until it's sent.
 - For the notice, names match whole, ignoring the case of A to Z alone, and spaces at either end. Any kind of space counts, such as a no-break one that came with a paste. Names are still saved as they're typed.
-- The rest of the notice is between the preview and Reserve. It takes its room from the preview, whose drawing shrinks, and loses its gauge if little is left. A list that's still too long scrolls.
+- The rest of the notice is between the preview and Reserve. It takes its room from the preview, whose drawing shrinks, and loses its gauge under two or more orders. A list that's still too long scrolls.
 - The notice lists the three highest numbers, and then says how many more there are. Each links to its order, and has its status, whole stack and assembler, and Rework if its card has that. Tab still goes from Lens to Spacing, and reaches the notice's links after the form's button.
 - The list of orders is searched by lens, assembler or number. A search of over 200 characters is refused.
 - A stack is returned whole, with a reason, at any time after it's filled, unless it's being reworked or has been. A filled rework's stack includes its kept rings. Until it's checked in, the return can be undone, up to ten times for one order. A keeper can do either for an assembler.

@@ -71,20 +71,19 @@ fieldset[name=code] { display: contents }
 .lens-warning { height: 1.5rem; margin-block: -.875rem }
 .outcome { display: flex; flex-direction: column; height: 28rem }
 .outcome > button { order: 1; flex: none; min-height: 2.75rem; margin-top: 1.25rem }
-.outcome .preview { flex: 1 }
+.outcome .preview { flex: 1; min-height: 0 }
 .outcome .no-fit { margin-bottom: auto }
 .rework-form .preview { height: 30rem }
-.preview { display: flex; flex-direction: column; justify-content: safe center; align-items: center; gap: 1rem; padding: 1rem; border-radius: var(--radius); background: var(--muted); overflow: auto; overflow-anchor: none; container-type: size }
+.preview { display: flex; flex-direction: column; justify-content: safe center; align-items: center; gap: 1rem; padding: 1rem; border-radius: var(--radius); background: var(--muted); overflow: auto; overflow-anchor: none }
 .preview .stack-figure { flex: 0 1 20.5rem; min-height: 0; grid-template-rows: minmax(0, 1fr) }
 .preview .exploded { height: 100% }
 
-@container (height < 16rem) {
-  .preview .stack-figure { grid-template-columns: minmax(0, 1fr) auto; align-items: center }
-  .preview .stack-figure figcaption { flex-direction: column; gap: 0; font-size: .875rem }
-  .preview .stack-figure strong { font-size: 1.25rem }
-  .preview .exploded text { font-size: 21px }
-  .preview .gauge { display: none }
-}
+/* With several orders under it, the drawing needs all of the preview's height. */
+.outcome:has(li + li) .stack-figure { grid-template-columns: minmax(0, 1fr) auto; column-gap: 1.25rem; align-items: center }
+.outcome:has(li + li) figcaption { flex-direction: column; gap: 0; font-size: .875rem }
+.outcome:has(li + li) figcaption strong { font-size: 1.25rem }
+.outcome:has(li + li) .exploded text { font-size: 21px }
+.outcome:has(li + li) .gauge { display: none }
 
 /* A rework */
 .rework-form { max-width: 30rem }

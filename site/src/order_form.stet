@@ -50,7 +50,9 @@ pub view OrderForm(
       required
     />
     <div class="lens-warning">
-      <div role="status">if NewLens.of(@lens) is some(name) { <LensWarning lens={name}/> }</div>
+      <div role="status">
+        if NewLens.of(@lens) is some(name) { <LensWarning lens={name}/> }
+      </div>
     </div>
     <TargetFields spacing={edit @spacing} tolerance={edit @tolerance} typed={edit @typed}/>
     <div class="outcome">
