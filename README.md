@@ -15,6 +15,8 @@ Open http://127.0.0.1:8081 and sign in. List your thicknesses under Stock, and i
     stet accept            # records the saved types, after they change
 
 ## Limits
+- Fill doesn't ask first, and can't be undone. If the queue moves just before a press, Fill can land on the next order. That stack then has to be returned, checked in and ordered again.
+- Only people who are invited can join, since anyone with an account can reserve any number of rings. Two of them may share a name.
 - The app knows thicknesses, and not batches. Once a removed thickness is listed again, its rings check in like any others, even those of a bad batch.
 - A lens's name needs a letter or a digit and no control character, by Unicode's categories L, Nd and Cc. That still lets through the Hangul fillers, such as U+3164, which are letters that show as nothing, and letters that look alike or that a device has no font for. Beside a letter or digit, it also lets through invisible characters, line separators, heaps of accents, and marks such as U+202E that reverse the text.
 - Changing only Lens or a damaged tick keeps a tolerance from Allow, since that may just be a correction. So another lens that's typed over the first, with the same spacing, gets it too.
