@@ -34,7 +34,6 @@
 .sign-in-again[open] { display: grid; gap: 1rem }
 .sign-in-again > .row { order: -1 }
 .sign-in-again::backdrop { background: var(--background) }
-fieldset[name=code] { display: contents }
 
 /* The stock */
 .meter { position: relative; display: flex; width: 100%; min-width: 8rem; height: .5rem; border-radius: .25rem; background: var(--muted); color: var(--success) }

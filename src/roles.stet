@@ -4,7 +4,7 @@ import calls
 
 pub type Role = assembler | keeper | admin
 
-// The gap is for roles that you add later, since a saved rank can't change its meaning.
+// The gap leaves room for later roles, since a saved rank can't change its meaning.
 pub table Role.rank(self) -> Int {
   :assembler => 0
   :keeper    => 1

@@ -14,7 +14,6 @@ import ./state { database }
 import ./stock
 import ./tickets
 
-// To keep one user from filling the server, add `calls_per_tenant` (`stet doc OVERLOAD`).
 pub fn config() -> http.Config {
   http.Config {
     logged_params: ["id"],  // The log shows each mutation's id, so it mustn't be a secret.
@@ -37,7 +36,6 @@ pub fn add(edit router: backend.Router) {
   router.with(http.Options { memory: 384 << 20 }, group => stock.add_routes(edit group))
   tickets.add_routes(edit router)
   backend.add_sign_out(edit router, database)
-  router.background(() => account_mail.send_codes(database))
   router.background(() => account_mail.send_links(database))
 }
 

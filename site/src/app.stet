@@ -18,7 +18,7 @@ import ./sign_in { SignInForm }
 import ./stack_views { ExplodedStack }
 import ./stock_screen
 
-// The page's settings, which an ordinary app leaves as they are.
+// The page has Stet's default settings.
 const config = site.Config {}
 
 // Each person starts where they work.
