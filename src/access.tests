@@ -3,15 +3,15 @@ import server/access_test { Customer }
 import server/scenarios { TestClient, anonymous }
 import server/two_worlds
 import ../share/stacks { Target }
-import ./account { joined, signed_in }
-import ./main { play }
-import ./people { invited }
-import ./stock { stocked }
-import ./bench { exactly }
-import ./parts_room
-import ./reworks
-import ./tickets
+import ./bench
+import ./helpers { exactly, invited, joined, signed_in, stocked }
 import ./lens_notice
+import ./main { play }
+import ./parts_room
+import ./people
+import ./reworks
+import ./stock
+import ./tickets
 
 // This fails if a user can see or change what's another's, or use what's only for staff. It finds
 // each export by itself, and leaves out only what's listed as `:shared`.

@@ -3,21 +3,13 @@ import json
 import tasks
 import test_tabs { BrowserTab, css }
 import server/scenarios { TestClient, anonymous, becomes_true, kill, start, wait }
-import ./account { joined, signed_in }
+import ./helpers { counts, exactly, joined, seen_bin, signed_in, stocked }
 import ./main { play }
-import ./stock { seen_bin, stocked }
+import ./page_helpers { cards, fill_in }
 import ./parts_room
+import ./stock
 
 with scenarios
-
-pub fn exactly(spacing: Spacing, lens: NewLens = "L-1") -> ExportCall<Ticket> {
-  Server.bench.order(lens, spacing, 0)
-}
-
-// Each thickness, with how many of its rings are on the shelf and how many of those are reserved.
-pub fn counts(keeper: TestClient) -> List<(Int, Int, Int)> {
-  keeper.send(Server.stock.list()).map(line => (Int(line.thickness), line.on_shelf, line.reserved))
-}
 
 test "an order reserves its rings, and the next is made from what's left" {
   play(() => {
@@ -138,18 +130,6 @@ test "the preview offers a tolerance up to the widest that can be ordered, and n
 }
 
 // ## Through the page
-
-pub fn fill_in(tab: BrowserTab, lens: Str, spacing: Str, tolerance: Str) {
-  tab.type("Lens", lens)
-  tab.type("Spacing", spacing)
-  tab.type("Tolerance", tolerance)
-}
-
-// Each card's lens, status, rings and total.
-pub fn cards(tab: BrowserTab) -> List<Text> {
-  parts = tab.texts(css(".ticket :is(h3, .badge, .chips, .fit strong)"))
-  parts.chunks(4).map(card => card.join(" | "))
-}
 
 test "the preview draws the stack, its total and its place in the tolerance" with test_tabs {
   play(() => {

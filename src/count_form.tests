@@ -1,10 +1,10 @@
 // Whether a count that's been typed is saved, as rings come and go around it.
 import test_tabs { BrowserTab, css }
 import server/scenarios { wait }
-import ./account { joined, signed_in }
-import ./bench { counts, exactly }
+import ./helpers { counts, exactly, joined, nine_of_each, seen_bin, signed_in, stocked }
 import ./main { play }
-import ./stock { history_of, nine_of_each, seen_bin, stocked }
+import ./page_helpers { history_of }
+import ./stock
 
 with scenarios, test_tabs
 

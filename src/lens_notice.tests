@@ -3,15 +3,15 @@ import tasks
 import test_tabs { BoundingBox, BrowserTab, css }
 import server/backend { fake_user }
 import server/scenarios { TestClient, anonymous, becomes_true, checkpoint, wait }
-import ./account { joined, mailed_code, signed_in }
-import ./bench { cards, counts, exactly }
+import ./bench
+import ./helpers { counts, exactly, joined, mailed_code, nine_of_each, noticed, signed_in, stocked }
 import ./main { play }
+import ./page_helpers { cards }
 import ./parts_room
-import ./state { with_orders }
-import ./stock { nine_of_each, stocked }
-import ./reworks
 import ./people
 import ./reset
+import ./reworks
+import ./state { with_orders }
 
 with scenarios
 
@@ -21,12 +21,6 @@ fn with_4471() -> (TestClient, TestClient) {
   expect ann.send(exactly(370, "L-4471")).rings == [300, 50, 20]
   kim.send(Server.parts_room.fill(1))
   (kim, ann)
-}
-
-// The numbers that the person's notice lists, and how many more it counts.
-pub fn noticed(person: TestClient, lens: NewLens) -> (List<Int>, Int) {
-  notice = person.send(Server.lens_notice.stacks(lens))
-  (notice.newest.map(ticket => ticket.number), notice.more)
 }
 
 test "names match whole, apart from spaces at either end and the case of A to Z" {

@@ -2,22 +2,19 @@
 import test_tabs { BrowserTab, css }
 import server/scenarios { TestClient, wait }
 import ../share/stacks { Target, Thickness }
-import ./account { joined, sign_in_by_form }
-import ./bench { exactly, fill_in }
+import ./bench
+import ./helpers { exactly, joined, nine_of_each, seen_bin, stocked }
 import ./main { play }
 import ./orders { NewLens }
+import ./page_helpers { fields_of, fill_in, sign_in_by_form }
 import ./parts_room
-import ./stock { nine_of_each, seen_bin, stocked }
+import ./stock
 import ./tickets
 
 with scenarios, test_tabs
 
 fn newest_stack(assembler: TestClient) -> List<Thickness> {
   assembler.send(Server.bench.recent())[0].rings
-}
-
-fn fields_of(tab: BrowserTab) -> List<Text> {
-  ["Lens", "Spacing", "Tolerance"].map(field => tab.value(field))
 }
 
 // ## A tolerance from Allow

@@ -3,14 +3,14 @@ import tasks
 import test_tabs { BrowserTab, css }
 import server/backend { fake_user }
 import server/scenarios { anonymous, checkpoint, wait }
-import ./account { joined, mailed_code, signed_in }
-import ./bench { cards, exactly }
+import ./bench
+import ./helpers { exactly, joined, mailed_code, signed_in, stocked, with_filled_order }
 import ./main { play }
-import ./parts_room { with_filled_order }
+import ./page_helpers { cards }
+import ./parts_room
 import ./people
 import ./reset
 import ./state { with_orders }
-import ./stock { stocked }
 
 with scenarios
 

@@ -2,10 +2,11 @@ import calls { Seen }
 import tasks
 import test_tabs { BrowserTab, css }
 import server/scenarios { TestClient, becomes_true, wait }
-import ./account { joined, signed_in }
-import ./bench { cards, counts, exactly }
+import ./bench
+import ./helpers { counts, exactly, joined, seen_bin, signed_in, stocked, with_filled_order }
 import ./main { play }
-import ./stock { history_of, seen_bin, stocked }
+import ./page_helpers { cards, history_of }
+import ./stock
 
 with scenarios
 
@@ -114,14 +115,6 @@ test "an assembler can't see the queue, or fill even their own order" {
 }
 
 // ## Returns
-
-// Ann has a stack of 100 + 25 + 25 as her order 1, which leaves 8 and 7 on Kim's shelf.
-pub fn with_filled_order() -> (TestClient, TestClient) {
-  (kim, ann) = (stocked([(25, 9), (100, 9)]), joined("Ann"))
-  _ = ann.send(exactly(150))
-  kim.send(Server.parts_room.fill(1))
-  (kim, ann)
-}
 
 // How many steps order 1 has. Until a return is undone, that's 1 if it's filled and 2 if it's
 // coming back.

@@ -2,13 +2,13 @@ import calls { ExportCall }
 import tasks
 import test_tabs { BrowserTab, css }
 import server/scenarios { TestClient, wait }
-import ./account { joined }
-import ./bench { cards, counts, exactly }
 import ./bins { Cause, Count }
+import ./helpers { counts, exactly, joined, seen_bin, stocked }
 import ./main { play }
 import ./orders { Status }
+import ./page_helpers { cards }
 import ./parts_room
-import ./stock { seen_bin, stocked }
+import ./stock
 
 with scenarios
 

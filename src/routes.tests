@@ -4,12 +4,11 @@ import calls { Seen }
 import extra/data_table { Query }
 import server/scenarios { TestClient, kill, start }
 import ../share/stacks { Thickness }
-import ./account { joined }
-import ./choosing { Supply, slowly_chosen, slowly_collected }
-import ./lens_notice { noticed }
+import ./choosing { Supply }
+import ./choosing_model { slowly_chosen, slowly_collected }
+import ./helpers { joined, noticed, seen_bin, stocked }
 import ./main { play }
 import ./orders { NewLens, Status }
-import ./stock { seen_bin, stocked }
 
 // With so few values, steps often meet at one order or one bin.
 type Person = kim | ann | bo

@@ -1,28 +1,13 @@
 import tasks
 import test_tabs { BrowserTab, css }
 import server/scenarios { TestClient, wait }
-import ./account { joined, signed_in }
-import ./bench { cards, counts, exactly }
+import ./bench
+import ./helpers { counts, exactly, joined, seen_bin, signed_in, stocked }
 import ./main { play }
-import ./people { invited }
+import ./page_helpers { cards, history_of }
 import ./parts_room
 
 with scenarios
-
-// Returns a keeper called Kim, who has listed these thicknesses with this many rings of each. They
-// run low at 2.
-pub fn stocked(bins: [(Thickness, Count)]) -> TestClient {
-  (kim, _) = invited("Kim", :keeper)
-  for (thickness, rings) in bins { kim.send(Server.stock.add(thickness, rings, 2)) }
-  kim
-}
-
-pub fn nine_of_each() -> TestClient { stocked([(10, 9), (20, 9), (50, 9), (100, 9), (300, 9)]) }
-
-// What a recount or a removal sends, from a screen that's up to date.
-pub fn seen_bin(keeper: TestClient, thickness: Thickness) -> Seen<Int> {
-  Seen.of(keeper.send(Server.stock.one(thickness)).revision)
-}
 
 fn add_by_form(tab: BrowserTab, thickness: Str, rings: Str) {
   tab.type("New thickness", thickness)
@@ -82,12 +67,7 @@ test "an assembler can't see or change the stock" {
 
 // ## One thickness
 
-pub fn figures(tab: BrowserTab) -> List<Text> { tab.texts(css(".stats > div")) }
-
-// Each line's cause, its change and what it left.
-pub fn history_of(tab: BrowserTab) -> List<Text> {
-  tab.texts(css(".history li > div > span, .history .number")).chunks(3).map(line => line.join(" "))
-}
+fn figures(tab: BrowserTab) -> List<Text> { tab.texts(css(".stats > div")) }
 
 test "a delivery and a recount each change the count, and go in the history" with test_tabs {
   play(() => {

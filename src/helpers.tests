@@ -1,0 +1,96 @@
+// What the scenes share for setting up and reading the server. page_helpers.tests has the same for
+// the page.
+//
+// `Server.FILE.NAME(…)` makes the call that the page would. A client's `send` sends it and returns
+// the result, or fails as it would on the page. `post_call` returns the whole reply.
+import calls { ExportCall, Seen }
+import server/scenarios {
+  Checkpoint, TestClient, anonymous, as_user, becomes_true, checkpoint, last_as_reply,
+}
+import ../share/stacks { Spacing, Thickness }
+import ./account
+import ./bench
+import ./bins { Count }
+import ./lens_notice
+import ./orders { NewLens }
+import ./parts_room
+import ./people
+import ./reset
+import ./roles { Role }
+import ./stock
+import ./tickets { Ticket }
+
+// ## People
+
+// The settings in `play` add an admin, who is `signed_in("admin")`.
+pub fn signed_in(name: Str) -> TestClient {
+  signing_in = Server.account.sign_in("{name.lower_ascii()}@example.com", "a-password")
+  as_user(name).with_login(anonymous().post_call(signing_in))
+}
+
+// Returns someone whom the admin has invited, and their account's id.
+pub fn invited(name: Str, role: Role = :assembler) -> (TestClient, Text) {
+  (admin, since) = (signed_in("admin"), checkpoint())
+  admin.send(Server.people.invite(name, "{name.lower_ascii()}@example.com", role))
+  anonymous().send(Server.reset.set_password(mailed_code(name, since), "a-password"))
+  (signed_in(name), id_of(admin, name))
+}
+
+// Returns an assembler who has accepted their invitation.
+pub fn joined(name: Str) -> TestClient { invited(name).0 }
+
+pub fn id_of(staff: TestClient, name: Str) -> Text {
+  everyone = staff.send(Server.people.list())
+  copy (everyone.first_where(it => it.email == "{name.lower_ascii()}@example.com")
+    else panic("not listed")).id
+}
+
+// Returns the code at the end of the link in the newest mail to them.
+pub fn mailed_code(name: Str, since: Checkpoint) -> Text {
+  to_them: Text = "MAIL {name.lower_ascii()}@example.com"
+  expect becomes_true(20s, () => not since.outgoing_calls(to_them).is_empty())
+  line = copy last_as_reply(since.outgoing_calls(to_them)).body.lines()[0]
+  Text(line.cut('#').1 else panic("the mail starts with its link"))
+}
+
+// ## The stock
+
+// Returns a keeper called Kim, who has listed these thicknesses with this many rings of each. They
+// run low at 2.
+pub fn stocked(bins: [(Thickness, Count)]) -> TestClient {
+  (kim, _) = invited("Kim", :keeper)
+  for (thickness, rings) in bins { kim.send(Server.stock.add(thickness, rings, 2)) }
+  kim
+}
+
+pub fn nine_of_each() -> TestClient { stocked([(10, 9), (20, 9), (50, 9), (100, 9), (300, 9)]) }
+
+// Each thickness, with how many of its rings are on the shelf and how many of those are reserved.
+pub fn counts(keeper: TestClient) -> List<(Int, Int, Int)> {
+  keeper.send(Server.stock.list()).map(line => (Int(line.thickness), line.on_shelf, line.reserved))
+}
+
+// What a recount or a removal sends, from a screen that's up to date.
+pub fn seen_bin(keeper: TestClient, thickness: Thickness) -> Seen<Int> {
+  Seen.of(keeper.send(Server.stock.one(thickness)).revision)
+}
+
+// ## Orders
+
+pub fn exactly(spacing: Spacing, lens: NewLens = "L-1") -> ExportCall<Ticket> {
+  Server.bench.order(lens, spacing, 0)
+}
+
+// Ann has a stack of 100 + 25 + 25 as her order 1, which leaves 8 and 7 on Kim's shelf.
+pub fn with_filled_order() -> (TestClient, TestClient) {
+  (kim, ann) = (stocked([(25, 9), (100, 9)]), joined("Ann"))
+  _ = ann.send(exactly(150))
+  kim.send(Server.parts_room.fill(1))
+  (kim, ann)
+}
+
+// The numbers that the person's notice lists, and how many more it counts.
+pub fn noticed(person: TestClient, lens: NewLens) -> (List<Int>, Int) {
+  notice = person.send(Server.lens_notice.stacks(lens))
+  (notice.newest.map(ticket => ticket.number), notice.more)
+}
