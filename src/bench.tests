@@ -3,9 +3,9 @@ import json
 import tasks
 import test_tabs { BrowserTab, css }
 import server/scenarios { TestClient, anonymous, becomes_true, kill, start, wait }
-import ./helpers { counts, exactly, joined, seen_bin, signed_in, stocked }
+import ./helpers { counts, exactly, joined, save_count, seen_bin, signed_in, stocked }
 import ./main { play }
-import ./page_helpers { cards, fill_in }
+import ./page_helpers { cards, fields_of, fill_in }
 import ./parts_room
 import ./stock
 
@@ -97,7 +97,7 @@ test "reserved rings can't be counted away unasked, or removed from the list" {
     expect kim.send(Server.stock.recount(50, seen_bin(kim, 50), 1, [])) fails e
       and e.message.contains("nothing was saved")
     expect kim.send(Server.stock.remove(50, seen_bin(kim, 50))) fails e and e.message == refusal
-    kim.send(Server.stock.recount(50, seen_bin(kim, 50), 2, []))
+    save_count(kim, 50, 2)
     expect counts(kim) == [(50, 2, 2)]
   })
 }
@@ -156,7 +156,7 @@ test "an assembler orders two stacks, and cancels one" with test_tabs {
     fill_in(tab, "L-1", "122", "3")
     tab.click("Reserve the stack")
     expect tab.is_visible("Order 1 has 100 + 25 µm reserved.") and tab.is_visible("for 122 ± 3 µm")
-    expect ["Lens", "Spacing", "Tolerance"].map(field => tab.value(field)) == ["", "", "3"]
+    expect fields_of(tab) == ["", "", "3"]
     fill_in(tab, "L-2", "50", "0")
     tab.click("Reserve the stack")
     tab.click("Cancel order 1")
@@ -275,7 +275,7 @@ test "every order that a recount cancels stays on its bench for 24 hours" with t
   play(() => {
     (kim, ann, bo) = (stocked([(50, 8)]), joined("Ann"), joined("Bo"))
     for _ in 1..=8 { _ = ann.send(exactly(50)) }
-    kim.send(Server.stock.recount(50, seen_bin(kim, 50), 0, [8, 7, 6, 5, 4, 3, 2, 1]))
+    save_count(kim, 50, 0, confirmed: [8, 7, 6, 5, 4, 3, 2, 1])
     expect bo.send(Server.bench.recent()).is_empty() and kim.send(Server.bench.recent()).is_empty()
     for (pause, shown) in [(0h, 8), (23h, 8), (2h, 5)] {
       wait(pause)

@@ -1,14 +1,12 @@
 // Whether a count that's been typed is saved, as rings come and go around it.
 import test_tabs { BrowserTab, css }
 import server/scenarios { wait }
-import ./helpers { counts, exactly, joined, nine_of_each, seen_bin, signed_in, stocked }
+import ./helpers { counts, exactly, joined, nine_of_each, save_count, signed_in, stocked }
 import ./main { play }
-import ./page_helpers { history_of }
+import ./page_helpers { count_field, history_of }
 import ./stock
 
 with scenarios, test_tabs
-
-const count_field = "Rings in the bin, reserved or not"
 
 fn deliver(tab: BrowserTab, rings: Int) {
   tab.type("Rings that arrived", "{rings}")
@@ -117,7 +115,7 @@ test "a count isn't put back in its field after rings have moved, even if they m
     tab.click("Orders")
     if has_moved {
       kim.send(Server.stock.receive(10, 1))
-      kim.send(Server.stock.recount(10, seen_bin(kim, 10), 16, []))
+      save_count(kim, 10, 16)
     }
 
     tab.back()

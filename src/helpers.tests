@@ -7,7 +7,7 @@ import calls { ExportCall, Seen }
 import server/scenarios {
   Checkpoint, TestClient, anonymous, as_user, becomes_true, checkpoint, last_as_reply,
 }
-import ../share/stacks { Spacing, Thickness }
+import ../share/stacks { Spacing, Stack, Thickness }
 import ./account
 import ./bench
 import ./bins { Count }
@@ -75,18 +75,30 @@ pub fn seen_bin(keeper: TestClient, thickness: Thickness) -> Seen<Int> {
   Seen.of(keeper.send(Server.stock.one(thickness)).revision)
 }
 
+pub fn save_count(keeper: TestClient, thickness: Thickness, rings: Count, confirmed: [Int] = []) {
+  keeper.send(Server.stock.recount(thickness, seen_bin(keeper, thickness), rings, confirmed))
+}
+
+pub fn unlist(keeper: TestClient, thickness: Thickness) {
+  keeper.send(Server.stock.remove(thickness, seen_bin(keeper, thickness)))
+}
+
 // ## Orders
 
 pub fn exactly(spacing: Spacing, lens: NewLens = "L-1") -> ExportCall<Ticket> {
   Server.bench.order(lens, spacing, 0)
 }
 
-// Ann has a stack of 100 + 25 + 25 as her order 1, which leaves 8 and 7 on Kim's shelf.
-pub fn with_filled_order() -> (TestClient, TestClient) {
-  (kim, ann) = (stocked([(25, 9), (100, 9)]), joined("Ann"))
-  _ = ann.send(exactly(150))
-  kim.send(Server.parts_room.fill(1))
-  (kim, ann)
+// Ann joins and orders this stack, and the keeper fills it as order 1. Returns the keeper and Ann.
+pub fn with_filled_order(
+  keeper: TestClient,
+  rings: Stack,
+  lens: NewLens = "L-1",
+) -> (TestClient, TestClient) {
+  ann = joined("Ann")
+  expect ann.send(exactly(rings.sum(), lens)).rings == rings
+  keeper.send(Server.parts_room.fill(1))
+  (keeper, ann)
 }
 
 // The numbers that the person's notice lists, and how many more it counts.

@@ -4,7 +4,10 @@ import test_tabs { BoundingBox, BrowserTab, css }
 import server/backend { fake_user }
 import server/scenarios { TestClient, anonymous, becomes_true, checkpoint, wait }
 import ./bench
-import ./helpers { counts, exactly, joined, mailed_code, nine_of_each, noticed, signed_in, stocked }
+import ./helpers {
+  counts, exactly, joined, mailed_code, nine_of_each, noticed, signed_in, stocked,
+  with_filled_order,
+}
 import ./main { play }
 import ./page_helpers { cards }
 import ./parts_room
@@ -15,12 +18,8 @@ import ./state { with_orders }
 
 with scenarios
 
-// Kim listed nine rings each of five thicknesses, and has filled Ann's order 1 for lens L-4471.
 fn with_4471() -> (TestClient, TestClient) {
-  (kim, ann) = (nine_of_each(), joined("Ann"))
-  expect ann.send(exactly(370, "L-4471")).rings == [300, 50, 20]
-  kim.send(Server.parts_room.fill(1))
-  (kim, ann)
+  with_filled_order(nine_of_each(), [300, 50, 20], "L-4471")
 }
 
 test "names match whole, apart from spaces at either end and the case of A to Z" {

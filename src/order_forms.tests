@@ -3,12 +3,10 @@ import test_tabs { BrowserTab, css }
 import server/scenarios { TestClient, wait }
 import ../share/stacks { Target, Thickness }
 import ./bench
-import ./helpers { exactly, joined, nine_of_each, seen_bin, stocked }
+import ./helpers { exactly, joined, nine_of_each, save_count, stocked, with_filled_order }
 import ./main { play }
 import ./orders { NewLens }
 import ./page_helpers { fields_of, fill_in, sign_in_by_form }
-import ./parts_room
-import ./stock
 import ./tickets
 
 with scenarios, test_tabs
@@ -68,8 +66,7 @@ test "naming the lens keeps what was allowed, and a new spacing keeps what was t
 
 test "correcting a rework's spacing takes back the tolerance that was allowed for it" {
   play(() => {
-    (kim, ann) = (nine_of_each(), joined("Ann"))
-    kim.send(Server.parts_room.fill(ann.send(exactly(370)).number))
+    (_, ann) = with_filled_order(nine_of_each(), [300, 50, 20])
     tab = ann.open_tab("/orders/1/rework")
     tab.type("Spacing", "3600")
     tab.click("Allow ± 2,400 µm")
@@ -125,8 +122,7 @@ test "an order has the tolerance that was typed, unless another was allowed for 
 ) {
   set_time_limit(2m)
   play(() => {
-    (kim, ann) = (nine_of_each(), joined("Ann"))
-    kim.send(Server.parts_room.fill(ann.send(exactly(370)).number))
+    (kim, ann) = with_filled_order(nine_of_each(), [300, 50, 20])
     tab = ann.open_tab(if form is :order { "/bench" } else { "/orders/1/rework" })
     if form is :order { fill_in(tab, "A", "370", "0") }
 
@@ -153,7 +149,7 @@ test "an order has the tolerance that was typed, unless another was allowed for 
         }
         :lose_rings => {
           rings_left = max(0, rings_left - 1)
-          kim.send(Server.stock.recount(300, seen_bin(kim, 300), rings_left, []))
+          save_count(kim, 300, rings_left)
           wait(5s)
         }
       }
@@ -426,8 +422,7 @@ test "whatever came before, Order again fills in its order, whose tolerance coun
 test "no preview moves the Rework form's fields or its button" {
   set_time_limit(2m)
   play(() => {
-    (kim, ann) = (nine_of_each(), joined("Ann"))
-    kim.send(Server.parts_room.fill(ann.send(exactly(470)).number))
+    (_, ann) = with_filled_order(nine_of_each(), [300, 100, 50, 20])
     tab = ann.open_tab("/orders/1/rework")
     tab.resize(each(1280, 390, 320), 1200)
     controls = css(".rework-form :is(input, button.primary)")

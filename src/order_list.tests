@@ -6,7 +6,7 @@ import server/scenarios { anonymous, checkpoint, wait }
 import ./bench
 import ./helpers { exactly, joined, mailed_code, signed_in, stocked, with_filled_order }
 import ./main { play }
-import ./page_helpers { cards }
+import ./page_helpers { cards, fields_of, steps_of }
 import ./parts_room
 import ./people
 import ./reset
@@ -46,14 +46,14 @@ test "a keeper finds anyone's orders, and an assembler only their own" with test
 
 test "an order's page has its stack and each of its steps" with test_tabs {
   play(() => {
-    (kim, ann) = with_filled_order()
+    (kim, ann) = with_filled_order(stocked([(25, 9), (100, 9)]), [100, 25, 25])
     wait(1h)
     ann.send(Server.bench.send_back(1, Seen.of(1), :too_thin, "Soft at infinity"))
     kim.send(Server.parts_room.check_in(1, Seen.of(2), [100, 25]))
     tab = ann.open_tab("/")
     tab.click("L-1")
     expect tab.texts(css(".ring text")) == ["25 µm", "25 µm", "100 µm"]
-    expect tab.texts(css(".timeline :is(strong, .note)")) == [
+    expect steps_of(tab) == [
       "Ordered by Ann",
       "Filled by Kim",
       "Sent back by Ann",
@@ -74,11 +74,11 @@ test "a stack that didn't suit is ordered again from its own numbers" with test_
     ann.send(Server.bench.send_back(1, Seen.of(1), :too_thick, ""))
     tab = ann.open_tab("/")
     tab.click("Order again for A&B #7")
-    expect ["Lens", "Spacing", "Tolerance"].map(field => tab.value(field)) == ["A&B #7", "151", "2"]
+    expect fields_of(tab) == ["A&B #7", "151", "2"]
     tab.type("Spacing", "125")
     tab.click("Reserve the stack")
     expect cards(tab).first() == "A&B #7 | Waiting | 100 25 | 125 µm, exact"
-    expect ["Lens", "Spacing", "Tolerance"].map(field => tab.value(field)) == ["", "", "2"]
+    expect fields_of(tab) == ["", "", "2"]
   })
 }
 

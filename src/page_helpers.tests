@@ -7,7 +7,7 @@ pub fn sign_in_by_form(tab: BrowserTab, name: Str, password: Str) {
   tab.click("Sign in")
 }
 
-// ## The bench
+// ## Orders
 
 pub fn fill_in(tab: BrowserTab, lens: Str, spacing: Str, tolerance: Str) {
   tab.type("Lens", lens)
@@ -15,8 +15,12 @@ pub fn fill_in(tab: BrowserTab, lens: Str, spacing: Str, tolerance: Str) {
   tab.type("Tolerance", tolerance)
 }
 
-pub fn fields_of(tab: BrowserTab) -> List<Text> {
-  ["Lens", "Spacing", "Tolerance"].map(field => tab.value(field))
+// What the order form's Lens, Spacing and Tolerance hold.
+pub fn fields_of(tab: BrowserTab) -> List<Text> { [tab.value("Lens")] + target_fields_of(tab) }
+
+// The Rework form has just these two.
+pub fn target_fields_of(tab: BrowserTab) -> List<Text> {
+  ["Spacing", "Tolerance"].map(field => tab.value(field))
 }
 
 // Each card's lens, status, rings and total.
@@ -25,7 +29,17 @@ pub fn cards(tab: BrowserTab) -> List<Text> {
   parts.chunks(4).map(card => card.join(" | "))
 }
 
+// Each step on an order's page, followed by its remarks if it has any.
+pub fn steps_of(tab: BrowserTab) -> List<Text> { tab.texts(css(".timeline :is(strong, .note)")) }
+
 // ## A thickness's page
+
+pub const count_field = "Rings in the bin, reserved or not"
+
+pub fn count_by_form(tab: BrowserTab, rings: Int) {
+  tab.type(count_field, "{rings}")
+  tab.click("Save the count")
+}
 
 // Each line's cause, its change and what it left.
 pub fn history_of(tab: BrowserTab) -> List<Text> {

@@ -3,9 +3,11 @@ import tasks
 import test_tabs { BrowserTab, css }
 import server/scenarios { TestClient, becomes_true, wait }
 import ./bench
-import ./helpers { counts, exactly, joined, seen_bin, signed_in, stocked, with_filled_order }
+import ./helpers {
+  counts, exactly, joined, save_count, signed_in, stocked, unlist, with_filled_order,
+}
 import ./main { play }
-import ./page_helpers { cards, history_of }
+import ./page_helpers { cards, count_by_form, history_of }
 import ./stock
 
 with scenarios
@@ -116,6 +118,11 @@ test "an assembler can't see the queue, or fill even their own order" {
 
 // ## Returns
 
+// This leaves seven rings of 25 µm and eight of 100 on the shelf.
+fn with_150() -> (TestClient, TestClient) {
+  with_filled_order(stocked([(25, 9), (100, 9)]), [100, 25, 25])
+}
+
 // How many steps order 1 has. Until a return is undone, that's 1 if it's filled and 2 if it's
 // coming back.
 fn seen_order(person: TestClient) -> Seen<Int> {
@@ -125,7 +132,7 @@ fn seen_order(person: TestClient) -> Seen<Int> {
 test "a returned stack goes back on the shelf once it's checked in, but not what's scrapped"
     with test_tabs {
   play(() => {
-    (kim, ann) = with_filled_order()
+    (kim, ann) = with_150()
     bench = ann.open_tab("/")
     bench.click("Return order 1")
     bench.click("Too thick")
@@ -150,7 +157,7 @@ test "a returned stack goes back on the shelf once it's checked in, but not what
 
 test "a keeper can scrap no ring, or both rings of one thickness" with test_tabs {
   play(() => {
-    (kim, ann) = with_filled_order()
+    (kim, ann) = with_150()
     ann.send(Server.bench.send_back(1, Seen.of(1), :damaged, ""))
     room = kim.open_tab("/")
     room.click("Check in order 1")
@@ -167,7 +174,7 @@ test "a keeper can scrap no ring, or both rings of one thickness" with test_tabs
 
 test "a return can be called off, and then can't be checked in" with test_tabs {
   play(() => {
-    (kim, ann) = with_filled_order()
+    (kim, ann) = with_150()
     ann.send(Server.bench.send_back(1, Seen.of(1), :too_thin, ""))
     expect kim.send(Server.parts_room.fill(1)) fails e and e.message.contains("on its way back")
     ann.open_tab("/").click("Undo return order 1")
@@ -179,7 +186,7 @@ test "a return can be called off, and then can't be checked in" with test_tabs {
 
 test "rings come back just once, and only those that went out" {
   play(() => {
-    (kim, ann) = with_filled_order()
+    (kim, ann) = with_150()
     _ = ann.send(exactly(100))
     expect ann.send(Server.bench.send_back(2, Seen.of(1), :too_thin, "")) fails e
       and e.message == "This order hasn't been filled yet."
@@ -197,15 +204,15 @@ test "rings come back just once, and only those that went out" {
 
 test "a check-in that would overflow a bin is refused whole, and works once there's room" {
   play(() => {
-    (kim, ann) = with_filled_order()
+    (kim, ann) = with_150()
     ann.send(Server.bench.send_back(1, Seen.of(1), :not_needed, ""))
-    kim.send(Server.stock.recount(25, seen_bin(kim, 25), 999_999, []))
+    save_count(kim, 25, 999_999)
     expect kim.send(Server.parts_room.check_in(1, Seen.of(2), [])) fails e
       and e.message.contains("can't hold over")
     expect counts(kim) == [(25, 999_999, 0), (100, 8, 0)]
     expect ann.send(Server.tickets.one(1)).status is :returning
 
-    kim.send(Server.stock.recount(25, seen_bin(kim, 25), 999_998, []))
+    save_count(kim, 25, 999_998)
     kim.send(Server.parts_room.check_in(1, Seen.of(2), []))
     expect counts(kim) == [(25, 1_000_000, 0), (100, 9, 0)]
   })
@@ -213,7 +220,7 @@ test "a check-in that would overflow a bin is refused whole, and works once ther
 
 test "an assembler can't return another's stack, or check in their own" {
   play(() => {
-    ((_, ann), bo) = (with_filled_order(), joined("Bo"))
+    ((_, ann), bo) = (with_150(), joined("Bo"))
     expect bo.send(Server.bench.send_back(1, Seen.of(1), :damaged, "")) fails e
       and e.kind is :not_found
     ann.send(Server.bench.send_back(1, Seen.of(1), :damaged, ""))
@@ -225,7 +232,7 @@ test "an assembler can't return another's stack, or check in their own" {
 
 test "a return is either checked in or called off, if both come at once" {
   play(() => {
-    (kim, ann) = with_filled_order()
+    (kim, ann) = with_150()
     ann.send(Server.bench.send_back(1, Seen.of(1), :too_thin, ""))
     simulate(only: [], () => {
       statuses = tasks.map_index(2, i => match i {
@@ -243,7 +250,7 @@ test "a return is either checked in or called off, if both come at once" {
 
 test "a return can be called off ten times, and the stack can still be returned after that" {
   play(() => {
-    (kim, ann) = with_filled_order()
+    (kim, ann) = with_150()
     for _ in 0..10 {
       ann.send(Server.bench.send_back(1, seen_order(ann), :too_thin, ""))
       ann.send(Server.bench.undo_return(1, seen_order(ann)))
@@ -265,8 +272,7 @@ test "a return can be called off ten times, and the stack can still be returned 
 
 // Ann's order 1 is a stack of 300 + 7 that's coming back, and Kim has four more of each.
 fn with_returning_order() -> (TestClient, TestClient) {
-  (kim, ann) = (stocked([(7, 5), (300, 5)]), joined("Ann"))
-  kim.send(Server.parts_room.fill(ann.send(exactly(307)).number))
+  (kim, ann) = with_filled_order(stocked([(7, 5), (300, 5)]), [300, 7])
   ann.send(Server.bench.send_back(1, Seen.of(1), :not_needed, ""))
   (kim, ann)
 }
@@ -274,7 +280,7 @@ fn with_returning_order() -> (TestClient, TestClient) {
 test "a check-in doesn't put a removed thickness back into use" {
   play(() => {
     (kim, ann) = with_returning_order()
-    kim.send(Server.stock.remove(300, seen_bin(kim, 300)))
+    unlist(kim, 300)
     _ = kim.post_call(Server.parts_room.check_in(1, Seen.of(2), []))
     expect ann.send(exactly(300)) fails e and e.message.contains("nothing was reserved")
     expect counts(kim) == [(7, 4, 0)]
@@ -293,7 +299,7 @@ test "a ring that isn't on the list is marked, starts ticked, and has to be scra
     with test_tabs {
   play(() => {
     (kim, ann) = with_returning_order()
-    kim.send(Server.stock.remove(300, seen_bin(kim, 300)))
+    unlist(kim, 300)
     expect ann.send(Server.tickets.one(1)).unlisted.is_empty()
     room = kim.open_tab("/")
     room.click("Check in order 1")
@@ -320,7 +326,7 @@ test "a thickness that's removed during a check-in can be listed again, and then
     (kim, _) = with_returning_order()
     room = kim.open_tab("/")
     room.click("Check in order 1")
-    kim.send(Server.stock.remove(300, seen_bin(kim, 300)))
+    unlist(kim, 300)
     wait(5s)
     expect room.is_visible("not on the stock list") and ticks(room) == [false, false]
     room.click("Check in the stack")
@@ -334,8 +340,8 @@ test "a thickness that's removed during a check-in can be listed again, and then
 
 test "both rings of a removed thickness have to be scrapped" {
   play(() => {
-    (kim, ann) = with_filled_order()
-    kim.send(Server.stock.remove(25, seen_bin(kim, 25)))
+    (kim, ann) = with_150()
+    unlist(kim, 25)
     ann.send(Server.bench.send_back(1, Seen.of(1), :not_needed, ""))
     expect kim.send(Server.parts_room.check_in(1, Seen.of(2), [25])) fails e
       and e.message.starts_with("25 µm isn't on the stock list. Scrap")
@@ -348,7 +354,7 @@ test "both rings of a removed thickness have to be scrapped" {
 
 test "a keeper who has read one return doesn't check in a later one unawares" with test_tabs {
   play(() => {
-    (kim, ann) = with_filled_order()
+    (kim, ann) = with_150()
     ann.send(Server.bench.send_back(1, seen_order(ann), :not_needed, "Never fitted"))
     room = kim.open_tab("/orders/1")
     room.click("Check in order 1")
@@ -381,10 +387,7 @@ fn press(tab: BrowserTab, decision: Decision) {
       tab.click("Check in order 1")
       tab.click("Check in the stack")
     }
-    :recount => {
-      tab.type("Rings in the bin, reserved or not", "5")
-      tab.click("Save the count")
-    }
+    :recount => count_by_form(tab, 5)
     :remove => {
       tab.click("Remove from the list")
       tab.click("Remove")
@@ -402,13 +405,13 @@ fn change_and_change_back(keeper: TestClient) {
     keeper.send(Server.bench.send_back(1, seen_order(keeper), :damaged, ""))
   }
 
-  keeper.send(Server.stock.recount(25, seen_bin(keeper, 25), 5, []))
+  save_count(keeper, 25, 5)
   keeper.send(Server.stock.receive(25, 2))
 }
 
 test "a late decision is saved only if nothing has happened since it was made" with test_tabs {
   play(() => {
-    ((kim, ann), admin) = (with_filled_order(), signed_in("admin"))
+    ((kim, ann), admin) = (with_150(), signed_in("admin"))
     (decision, is_overtaken) = (each(Decision.all), each(true, false))
     if decision is :undo_return | :check_in {
       ann.send(Server.bench.send_back(1, Seen.of(1), :not_needed, ""))

@@ -3,23 +3,22 @@ import tasks
 import test_tabs { BrowserTab, css }
 import server/scenarios { TestClient, wait }
 import ./bins { Cause, Count }
-import ./helpers { counts, exactly, joined, seen_bin, stocked }
+import ./helpers {
+  counts, exactly, joined, save_count, seen_bin, stocked, unlist, with_filled_order,
+}
 import ./main { play }
 import ./orders { Status }
-import ./page_helpers { cards }
+import ./page_helpers { cards, steps_of, target_fields_of }
 import ./parts_room
 import ./stock
 
 with scenarios
 
-// Kim listed five rings each of five thicknesses, and has filled Ann's order 1 for 370 µm.
 fn with_370() -> (TestClient, TestClient) {
-  (kim, ann) = (stocked([(10, 5), (20, 5), (50, 5), (100, 5), (300, 5)]), joined("Ann"))
-  expect ann.send(exactly(370)).rings == [300, 50, 20]
-  kim.send(Server.parts_room.fill(1))
-  (kim, ann)
+  with_filled_order(stocked([(10, 5), (20, 5), (50, 5), (100, 5), (300, 5)]), [300, 50, 20])
 }
 
+// What that leaves of each thickness.
 const first_counts: List<(Int, Int, Int)> = [
   (10, 5, 0), (20, 4, 0), (50, 4, 0), (100, 5, 0), (300, 4, 0),
 ]
@@ -46,14 +45,6 @@ fn returning(number: Int, steps: Int = 1) -> ExportCall<()> {
 fn groups(ticket: Ticket) -> List<List<Thickness>> {
   exchange = ticket.rework?.exchange else panic("it's a rework")
   [exchange.keep, exchange.hand_back(), exchange.collect]
-}
-
-fn count(kim: TestClient, thickness: Thickness, rings: Count, confirmed: [Int] = []) {
-  kim.send(Server.stock.recount(thickness, seen_bin(kim, thickness), rings, confirmed))
-}
-
-fn remove(kim: TestClient, thickness: Thickness) {
-  kim.send(Server.stock.remove(thickness, seen_bin(kim, thickness)))
 }
 
 // ## Asking
@@ -127,7 +118,7 @@ test "a rework keeps as many rings as it can, and then spares the scarcest bin" 
 test "a rework can keep a ring that has run out, which nobody else is offered" {
   play(() => {
     (kim, ann) = with_370()
-    count(kim, 300, 0)
+    save_count(kim, 300, 0)
     expect ann.send(exactly(360)) fails e and e.message.contains("nothing was reserved")
     expect ann.send(rework_to(360)).rings == [300, 50, 10]
     expect joined("Bo").send(exactly(360)) fails e and e.message.contains("nothing was reserved")
@@ -137,7 +128,7 @@ test "a rework can keep a ring that has run out, which nobody else is offered" {
 test "a rework can't keep a ring that isn't listed, and offers the nearest without it" {
   play(() => {
     (kim, ann) = with_370()
-    remove(kim, 300)
+    unlist(kim, 300)
     expect ann.send(rework_to(360)) fails e and e.message.contains("nothing was reserved")
     expect ann.send(preview_of(360))
       == :nearest(Target { spacing: 360, tolerance: 10 }, [100, 100, 100, 50])
@@ -185,9 +176,9 @@ test "a canceled rework leaves the old order as it was, with all ten of its undo
       expect counts(kim) == first_counts
     } else {
       expect kim.send(Server.stock.shortage(50, 0)).numbers.is_empty()
-      count(kim, 50, 0)
+      save_count(kim, 50, 0)
       expect kim.send(Server.stock.shortage(10, 0)).numbers == [2]
-      count(kim, 10, 0, confirmed: [2])
+      save_count(kim, 10, 0, confirmed: [2])
     }
 
     canceled = ann.send(Server.tickets.one(2))
@@ -272,10 +263,10 @@ test "a canceled rework can be asked for again, and removing what it keeps doesn
   play(() => {
     (kim, ann) = with_370()
     _ = ann.send(rework_to(360))
-    count(kim, 50, 0)
-    count(kim, 10, 0, confirmed: [2])
+    save_count(kim, 50, 0)
+    save_count(kim, 10, 0, confirmed: [2])
     expect groups(ann.send(rework_to(360))) == [[300, 20], [50], [20, 20]]
-    remove(kim, 300)
+    unlist(kim, 300)
     expect kim.send(Server.stock.remove(20, seen_bin(kim, 20))) fails e
       and e.message.contains("hold 2")
     kim.send(swap(3))
@@ -287,7 +278,7 @@ test "a swap that would overflow a bin is refused whole" {
   play(() => {
     (kim, ann) = with_370()
     _ = ann.send(rework_to(400))
-    count(kim, 20, 1_000_000)
+    save_count(kim, 20, 1_000_000)
     earlier = counts(kim)
     expect kim.send(swap(2)) fails e and e.message.contains("can't hold over")
     expect counts(kim) == earlier and statuses_of(kim, 2) == [:filled, :waiting]
@@ -328,10 +319,10 @@ test "the swap's dialog shows what changes hands, and a damaged ring can't be sh
     room.click("Swap the rings")
     expect room.is_visible("Order 2 is swapped, for Ann.") and on_shelf(kim) == [5, 4, 3, 5, 4]
     room.visit("/orders/1")
-    expect room.texts(css(".timeline :is(strong, .note)"))
+    expect steps_of(room)
       == ["Ordered by Ann", "Filled by Kim", "Reworked by Kim", "Scrapped 50 µm."]
     room.visit("/orders/2")
-    expect room.texts(css(".timeline :is(strong, .note)")) == ["Ordered by Ann", "Swapped by Kim"]
+    expect steps_of(room) == ["Ordered by Ann", "Swapped by Kim"]
   })
 }
 
@@ -339,7 +330,7 @@ test "a ring that isn't on the list is marked and ticked, and the swap is refuse
     with test_tabs {
   play(() => {
     (kim, ann) = with_370()
-    remove(kim, 300)
+    unlist(kim, 300)
     _ = ann.send(rework_to(360, 10))
     (room, earlier) = (kim.open_tab("/"), counts(kim))
     room.click("Swap order 2")
@@ -385,7 +376,7 @@ test "an assembler reworks a filled order from the bench, and both orders link t
     expect not kim.open_tab("/orders/1").is_visible("Rework order 1")
     tab = ann.open_tab("/")
     tab.click("Rework order 1")
-    expect ["Spacing", "Tolerance"].map(field => tab.value(field)) == ["370", "0"]
+    expect target_fields_of(tab) == ["370", "0"]
     expect tab.is_visible("That's the stack that you have, so there's nothing to swap.")
     tab.click("Ask for the swap")
     expect tab.is_visible("The best stack is the one that you have, so there's nothing to swap.")
@@ -415,7 +406,7 @@ test "an assembler reworks a filled order from the bench, and both orders link t
 test "the preview follows the ticks, and offers the nearest if nothing fits" with test_tabs {
   play(() => {
     (kim, ann) = with_370()
-    count(kim, 300, 0)
+    save_count(kim, 300, 0)
     tab = ann.open_tab("/orders/1/rework")
     tab.click("Ring 2, 50 µm")
     expect groups_in(tab, ".preview") == ["Keep: 300 20", "Hand back: 50", "Collect: 50"]
@@ -442,7 +433,7 @@ test "a canceled rework offers Rework while that's allowed, and never Order agai
     expect not tab.is_visible("Order again for L-1")
     expect not kim.open_tab("/orders/2").is_visible("Rework order 1")
     tab.click("Rework order 1")
-    expect ["Spacing", "Tolerance"].map(field => tab.value(field)) == ["361", "1"]
+    expect target_fields_of(tab) == ["361", "1"]
     expect groups_in(tab, ".preview") == ["Keep: 300", "Hand back: 50 20", "Collect: 50 10"]
     tab.click("Ask for the swap")
     tab.visit("/bench")
@@ -520,7 +511,7 @@ test "of a swap and a cancel at once, just one is saved" {
 test "the last ring goes to a rework or to an order, and not to both" {
   play(() => {
     ((kim, ann), bo) = (with_370(), joined("Bo"))
-    count(kim, 10, 1)
+    save_count(kim, 10, 1)
     simulate(only: [], () => {
       statuses = tasks.map_index(2, i => match i {
         0 => ann.post_call(rework_to(360)).status()

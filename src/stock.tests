@@ -4,7 +4,7 @@ import server/scenarios { TestClient, wait }
 import ./bench
 import ./helpers { counts, exactly, joined, seen_bin, signed_in, stocked }
 import ./main { play }
-import ./page_helpers { cards, history_of }
+import ./page_helpers { cards, count_by_form, count_field, history_of, steps_of }
 import ./parts_room
 
 with scenarios
@@ -76,7 +76,7 @@ test "a delivery and a recount each change the count, and go in the history" wit
     expect tab.is_visible("Low")
     tab.type("Rings that arrived", "40")
     tab.click("Add to the shelf")
-    tab.type("Rings in the bin, reserved or not", "39")
+    tab.type(count_field, "39")
     tab.click("Save the count")
     expect figures(tab) == ["Free 39", "Reserved 0", "On the shelf 39", "Used in 7 days 0"]
     expect history_of(tab) == ["Counted −3 39 left", "Delivered +40 42 left", "Listed +2 2 left"]
@@ -218,11 +218,6 @@ fn with_all_reserved() -> (TestClient, TestClient, TestClient) {
   (kim, ann, bo)
 }
 
-fn count_by_form(tab: BrowserTab, rings: Int) {
-  tab.type("Rings in the bin, reserved or not", "{rings}")
-  tab.click("Save the count")
-}
-
 test "a keeper can record that a bin has fewer rings than are reserved" with test_tabs {
   play(() => {
     (kim, ann, _) = with_all_reserved()
@@ -254,12 +249,12 @@ test "a short count asks first, and then signs each order and adds one line" wit
     tab.double_click("Save the count")
     expect waiting(kim) == [1, 2, 3, 4]
     tab.click("Save and cancel 1 order")
-    expect waiting(kim) == [1, 2, 4] and tab.value("Rings in the bin, reserved or not") == ""
+    expect waiting(kim) == [1, 2, 4] and tab.value(count_field) == ""
     expect figures(tab) == ["Free 0", "Reserved 3", "On the shelf 3", "Used in 7 days 0"]
     expect history_of(tab) == ["Counted −1 3 left", "Listed +4 4 left"]
     tab.visit("/stock/20")
     expect history_of(tab) == ["Listed +2 2 left"]
-    expect ann.open_tab("/orders/3").texts(css(".timeline :is(strong, .note)"))
+    expect steps_of(ann.open_tab("/orders/3"))
       == ["Ordered by Ann", "Canceled by Kim", "“Too few 50 µm rings at a recount.”"]
   })
 }
