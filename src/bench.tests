@@ -3,7 +3,7 @@ import json
 import tasks
 import test_tabs { BrowserTab, css }
 import server/scenarios { TestClient, anonymous, becomes_true, kill, start, wait }
-import ./helpers { counts, exactly, joined, save_count, seen_bin, signed_in, stocked }
+import ./helpers { counts, exactly, joined, save_count, signed_in, stocked }
 import ./main { play }
 import ./page_helpers { cards, fields_of, fill_in }
 import ./parts_room
@@ -89,19 +89,6 @@ test "canceling frees an order's rings, once" {
   })
 }
 
-test "reserved rings can't be counted away unasked, or removed from the list" {
-  play(() => {
-    (kim, ann) = (stocked([(50, 9)]), joined("Ann"))
-    _ = ann.send(exactly(100))
-    refusal = "Waiting orders hold 2 of these rings. Fill or cancel those orders first."
-    expect kim.send(Server.stock.recount(50, seen_bin(kim, 50), 1, [])) fails e
-      and e.message.contains("nothing was saved")
-    expect kim.send(Server.stock.remove(50, seen_bin(kim, 50))) fails e and e.message == refusal
-    save_count(kim, 50, 2)
-    expect counts(kim) == [(50, 2, 2)]
-  })
-}
-
 test "an assembler can't see or cancel another's order, and a visitor can't order" {
   play(() => {
     (_, ann, bo) = (stocked([(50, 9)]), joined("Ann"), joined("Bo"))
@@ -110,14 +97,6 @@ test "an assembler can't see or cancel another's order, and a visitor can't orde
     expect bo.send(Server.bench.cancel(number, "")) fails e and e.kind is :not_found
     expect bo.send(Server.bench.recent()).is_empty()
     expect anonymous().send(exactly(50)) fails e and e.kind is :signed_out
-  })
-}
-
-test "a keeper's bench has only their own orders" {
-  play(() => {
-    (kim, ann) = (stocked([(50, 9)]), joined("Ann"))
-    _ = (ann.send(exactly(50)), kim.send(exactly(50)))
-    expect kim.send(Server.bench.recent()).map(ticket => ticket.number) == [2]
   })
 }
 
@@ -167,65 +146,6 @@ test "an assembler orders two stacks, and cancels one" with test_tabs {
   })
 }
 
-test "if nothing fits, the form offers the nearest stack but doesn't order it" with test_tabs {
-  play(() => {
-    kim = stocked([])
-    tab = joined("Ann").open_tab("/")
-    fill_in(tab, "L-1", "107", "2")
-    expect tab.is_visible("No free rings come near that spacing.")
-    kim.send(Server.stock.add(50, 9, 2))
-    expect becomes_true(15s, () => tab.is_visible("The nearest is 100 µm, which is 7 µm under."))
-    tab.click("Reserve the stack")
-    expect tab.has_text(css("form"), "nothing was reserved")
-    tab.click("Allow ± 7 µm")
-    expect tab.value("Tolerance") == "7" and counts(kim) == [(50, 9, 0)]
-    tab.click("Reserve the stack")
-    expect cards(tab) == ["L-1 | Waiting | 50 50 | 100 µm, 7 µm under"]
-  })
-}
-
-test "a tolerance that was allowed for one lens isn't used for the next" with test_tabs {
-  play(() => {
-    _ = stocked([(50, 9), (155, 9)])
-    tab = joined("Ann").open_tab("/")
-    fill_in(tab, "L-1", "107", "2")
-    tab.click("Allow ± 7 µm")
-    tab.click("Reserve the stack")
-    wait(1s)
-    tab.type("Lens", "L-2")
-    tab.type("Spacing", "150")
-    tab.click("Reserve the stack")
-    expect cards(tab).first() == "L-2 | Waiting | 50 50 50 | 150 µm, exact"
-  })
-}
-
-type FormEdit = allow | type_spacing | type_tolerance
-
-test "after any edits, the next lens starts with the tolerance that was last typed" with test_tabs {
-  play(() => {
-    _ = stocked([(50, 9)])
-    tab = joined("Ann").open_tab(each("/bench", "/bench?lens=L-1&spacing=107&tolerance=2"))
-    fill_in(tab, "L-1", "107", "2")
-    var spacing = 107, typed = 2
-    for edit_made in [each(FormEdit.all), each(FormEdit.all), :allow] {
-      match edit_made {
-        :allow => if tab.is_visible(css(".no-fit")) { tab.click(css(".no-fit button")) }
-        :type_spacing => {
-          spacing += 1
-          tab.type("Spacing", "{spacing}")
-        }
-        :type_tolerance => {
-          typed += 3
-          tab.type("Tolerance", "{typed}")
-        }
-      }
-    }
-
-    tab.click("Reserve the stack")
-    expect cards(tab).size == 1 and tab.value("Tolerance") == "{typed}"
-  })
-}
-
 test "a mistake in the form is explained, and what was typed stays" with test_tabs {
   play(() => {
     kim = stocked([(50, 9)])
@@ -268,7 +188,33 @@ test "a stack is reserved once, whatever the network does" with test_tabs {
   })
 }
 
-// ## Orders that someone else canceled
+// ## Which orders the bench shows
+
+test "the bench keeps an old order in sight while it's open, and when it has just moved"
+    with test_tabs {
+  play(() => {
+    (kim, ann) = (stocked([(50, 99)]), joined("Ann"))
+    for number in 1..=8 { _ = ann.send(exactly(50, "L-{number}")) }
+    kim.send(Server.parts_room.fill(2))
+    ann.send(Server.bench.send_back(2, Seen.of(1), :damaged, ""))
+    for number in 3..=8 { kim.send(Server.parts_room.fill(number)) }
+    _ = joined("Bo").send(exactly(50, "Bo's"))
+    tab = ann.open_tab("/")
+    expect tab.texts(css(".ticket h3")) == ["L-8", "L-7", "L-6", "L-5", "L-4", "L-2", "L-1"]
+
+    kim.send(Server.bench.cancel(1, ""))
+    tab.reload()
+    expect tab.texts(css(".ticket h3")) == ["L-8", "L-7", "L-6", "L-5", "L-2", "L-1"]
+  })
+}
+
+test "a keeper's bench has only their own orders" {
+  play(() => {
+    (kim, ann) = (stocked([(50, 9)]), joined("Ann"))
+    _ = (ann.send(exactly(50)), kim.send(exactly(50)))
+    expect kim.send(Server.bench.recent()).map(ticket => ticket.number) == [2]
+  })
+}
 
 test "every order that a recount cancels stays on its bench for 24 hours" with test_tabs {
   set_time_limit(2m)

@@ -101,6 +101,17 @@ pub fn with_filled_order(
   (keeper, ann)
 }
 
+// Kim has canceled Ann's order of 100 ± 2 for A-2, so its card stays on the bench.
+pub fn with_a_2_canceled() -> (TestClient, TestClient) {
+  (kim, ann) = (stocked([(100, 99)]), joined("Ann"))
+  kim.send(Server.bench.cancel(ann.send(Server.bench.order("A-2", 100, 2)).number, ""))
+  (kim, ann)
+}
+
+pub fn newest_stack(assembler: TestClient) -> List<Thickness> {
+  assembler.send(Server.bench.recent())[0].rings
+}
+
 // The numbers that the person's notice lists, and how many more it counts.
 pub fn noticed(person: TestClient, lens: NewLens) -> (List<Int>, Int) {
   notice = person.send(Server.lens_notice.stacks(lens))

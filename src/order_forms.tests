@@ -1,21 +1,55 @@
 // What the order form and the Rework form hold, as they're filled in and left.
 import test_tabs { BrowserTab, css }
-import server/scenarios { TestClient, wait }
+import server/scenarios { TestClient, becomes_true, wait }
 import ../share/stacks { Target, Thickness }
 import ./bench
-import ./helpers { exactly, joined, nine_of_each, save_count, stocked, with_filled_order }
+import ./helpers {
+  counts, joined, newest_stack, nine_of_each, save_count, stocked, with_a_2_canceled,
+  with_filled_order,
+}
 import ./main { play }
-import ./orders { NewLens }
-import ./page_helpers { fields_of, fill_in, sign_in_by_form }
+import ./page_helpers {
+  Return, TypedSpacing, TypedTolerance, allow_if_offered, cards, fields_of, fill_in, reserve,
+  return_by, sign_in_by_form,
+}
+import ./stock
 import ./tickets
 
 with scenarios, test_tabs
 
-fn newest_stack(assembler: TestClient) -> List<Thickness> {
-  assembler.send(Server.bench.recent())[0].rings
+// ## A tolerance from Allow
+
+test "if nothing fits, the form offers the nearest stack but doesn't order it" {
+  play(() => {
+    kim = stocked([])
+    tab = joined("Ann").open_tab("/")
+    fill_in(tab, "L-1", "107", "2")
+    expect tab.is_visible("No free rings come near that spacing.")
+    kim.send(Server.stock.add(50, 9, 2))
+    expect becomes_true(15s, () => tab.is_visible("The nearest is 100 µm, which is 7 µm under."))
+    tab.click("Reserve the stack")
+    expect tab.has_text(css("form"), "nothing was reserved")
+    tab.click("Allow ± 7 µm")
+    expect tab.value("Tolerance") == "7" and counts(kim) == [(50, 9, 0)]
+    tab.click("Reserve the stack")
+    expect cards(tab) == ["L-1 | Waiting | 50 50 | 100 µm, 7 µm under"]
+  })
 }
 
-// ## A tolerance from Allow
+test "a tolerance that was allowed for one lens isn't used for the next" {
+  play(() => {
+    _ = stocked([(50, 9), (155, 9)])
+    tab = joined("Ann").open_tab("/")
+    fill_in(tab, "L-1", "107", "2")
+    tab.click("Allow ± 7 µm")
+    tab.click("Reserve the stack")
+    wait(1s)
+    tab.type("Lens", "L-2")
+    tab.type("Spacing", "150")
+    tab.click("Reserve the stack")
+    expect cards(tab).first() == "L-2 | Waiting | 50 50 50 | 150 µm, exact"
+  })
+}
 
 test "correcting the spacing takes back the tolerance that was allowed for it" {
   play(() => {
@@ -94,9 +128,34 @@ test "unsent typing comes back after Back or a reload, but a tolerance from Allo
   })
 }
 
+type FormEdit = allow | type_spacing | type_tolerance
+
+test "after any edits, the next lens starts with the tolerance that was last typed" {
+  play(() => {
+    _ = stocked([(50, 9)])
+    tab = joined("Ann").open_tab(each("/bench", "/bench?lens=L-1&spacing=107&tolerance=2"))
+    fill_in(tab, "L-1", "107", "2")
+    var spacing = 107, typed = 2
+    for edit_made in [each(FormEdit.all), each(FormEdit.all), :allow] {
+      match edit_made {
+        :allow => if tab.is_visible(css(".no-fit")) { tab.click(css(".no-fit button")) }
+        :type_spacing => {
+          spacing += 1
+          tab.type("Spacing", "{spacing}")
+        }
+        :type_tolerance => {
+          typed += 3
+          tab.type("Tolerance", "{typed}")
+        }
+      }
+    }
+
+    tab.click("Reserve the stack")
+    expect cards(tab).size == 1 and tab.value("Tolerance") == "{typed}"
+  })
+}
+
 type Form = order | rework
-type TypedSpacing = Int where [53, 104, 360, 3_600].has(it)
-type TypedTolerance = Int where 0 <= it <= 3
 
 // `correct_the_rest` changes Lens, or a damaged tick. `lose_rings` can bring a second Allow.
 type Entry =
@@ -108,13 +167,6 @@ type Entry =
   | lose_rings
 
 type Entries = List<Entry> where it.size <= 10
-
-// Presses Allow if it's there, and returns the tolerance that it offered.
-fn allow_if_offered(tab: BrowserTab) -> Int? {
-  label = copy try tab.texts(css(".no-fit button")).first()
-  tab.click(label)
-  label.replace(",", "").words().list()[2].to_int() else panic("Allow names its tolerance")
-}
 
 test "an order has the tolerance that was typed, unless another was allowed for its spacing" (
   form: Form,
@@ -165,28 +217,6 @@ test "an order has the tolerance that was typed, unless another was allowed for 
 
 // ## Coming back to the bench
 
-fn reserve(tab: BrowserTab) {
-  wait(1s)  // so that it isn't taken for a double press
-  tab.click("Reserve the stack")
-}
-
-type Return = back | reload | link
-
-// Leaves the bench, and comes back to it. Back comes from the newest order's page.
-fn return_by(tab: BrowserTab, way: Return) {
-  match way {
-    :back => {
-      tab.click(css(".ticket:first-of-type h3 a"))
-      tab.back()
-    }
-    :reload => tab.reload()
-    :link => {
-      tab.click("Orders")
-      tab.click("Bench")
-    }
-  }
-}
-
 test "the form comes back with the tolerance that it kept after the last order" {
   play(() => {
     (_, ann) = (nine_of_each(), joined("Ann"))
@@ -236,13 +266,6 @@ test "an address that Order again left doesn't bring back an older tolerance" {
   })
 }
 
-// Kim has canceled Ann's order of 100 ± 2 for A-2, so its card stays on the bench.
-fn with_a_2_canceled() -> (TestClient, TestClient) {
-  (kim, ann) = (stocked([(100, 99)]), joined("Ann"))
-  kim.send(Server.bench.cancel(ann.send(Server.bench.order("A-2", 100, 2)).number, ""))
-  (kim, ann)
-}
-
 // An order leaves Tolerance alone if it's given none. `drop_order_again` goes on by the Bench link.
 type Visit =
   | order(TypedSpacing, TypedTolerance?)
@@ -289,131 +312,6 @@ test "whatever came before, the bench starts with the last order's typed toleran
       expect fields_of(tab) == ["", "", "{kept}"]
       wait(1s)
     }
-  })
-}
-
-// ## Order again
-
-test "every press of Order again fills in its order" {
-  play(() => {
-    (_, ann) = (nine_of_each(), joined("Ann"))
-    ann.send(Server.bench.cancel(ann.send(Server.bench.order("A-2", 100, 2)).number, ""))
-    tab = ann.open_tab("/bench")
-    tab.click("Order again for A-2")
-    tab.type("Spacing", "300")
-    tab.click("Order again for A-2")
-    expect fields_of(tab) == ["A-2", "100", "2"]
-    fill_in(tab, "", "", "")
-    tab.click("Order again for A-2")
-    expect fields_of(tab) == ["A-2", "100", "2"]
-    tab.type("Spacing", "104")
-    tab.click("Allow ± 4 µm")
-    tab.click("Order again for A-2")
-    expect fields_of(tab) == ["A-2", "100", "2"]
-    reserve(tab)
-    expect newest_stack(ann) == [100]
-
-    fill_in(tab, "A-3", "50", "0")
-    reserve(tab)
-    return_by(tab, :back)
-    expect fields_of(tab) == ["", "", "0"]
-  })
-}
-
-test "Order again works twice for any lens's name" {
-  play(() => {
-    (_, ann) = (nine_of_each(), joined("Ann"))
-    lens: NewLens = each("A&B #7", "1+1 %20 'é'", "鏡筒")
-    ann.send(Server.bench.cancel(ann.send(exactly(100, lens)).number, ""))
-    tab = ann.open_tab("/bench")
-    tab.click("Order again for {lens}")
-    tab.type("Spacing", "300")
-    tab.click("Order again for {lens}")
-    expect fields_of(tab) == [lens, "100", "0"]
-  })
-}
-
-test "what's typed before Order again comes back by Back, and what's typed after it by a reload" {
-  play(() => {
-    tab = with_a_2_canceled().1.open_tab("/bench")
-    fill_in(tab, "B", "50", "1")
-    tab.click("Order again for A-2")
-    if each(false, true) {
-      tab.back()
-      expect fields_of(tab) == ["B", "50", "1"]
-    } else {
-      tab.type("Spacing", "300")
-      tab.reload()
-      expect fields_of(tab) == ["A-2", "300", "2"]
-    }
-  })
-}
-
-test "an order that's still on its way doesn't empty what Order again has filled in since" {
-  play(() => {
-    (kim, ann) = with_a_2_canceled()
-    kim.send(Server.bench.cancel(ann.send(exactly(200, "B")).number, ""))
-    tab = ann.open_tab("/bench")
-    tab.click("Order again for {each("A-2", "B")}")
-    tab.set_network(:late_reply(3s))
-    reserve(tab)
-    if each(false, true) { tab.click(css("h3 a[href='/orders/1']")) }
-    tab.click("Order again for A-2")
-    wait(10s)
-    expect fields_of(tab) == ["A-2", "100", "2"] and ann.send(Server.bench.recent()).size == 3
-  })
-}
-
-type Detour =
-  | order_again
-  | order_the_other_again
-  | type_lens
-  | type_spacing(TypedSpacing)
-  | type_tolerance(TypedTolerance)
-  | type_nonsense
-  | empty_all
-  | allow
-  | reserve
-  | reserve_slowly
-  | come_back(Return)
-
-type Detours = List<Detour> where it.size <= 6
-
-test "whatever came before, Order again fills in its order, whose tolerance counts as typed" (
-  detours: Detours,
-  is_from_its_page: Bool,
-) {
-  set_time_limit(2m)
-  play(() => {
-    (kim, ann) = with_a_2_canceled()
-    kim.send(Server.bench.cancel(ann.send(exactly(200, "B")).number, ""))
-    tab = ann.open_tab("/bench")
-    tab.click("Order again for A-2")
-    for detour in detours {
-      match detour {
-        :order_again => tab.click("Order again for A-2")
-        :order_the_other_again => tab.click("Order again for B")
-        :type_lens => tab.type("Lens", "C")
-        :type_spacing(microns) => tab.type("Spacing", "{microns}")
-        :type_tolerance(microns) => tab.type("Tolerance", "{microns}")
-        :type_nonsense => fill_in(tab, "-", "x", "y")
-        :empty_all => fill_in(tab, "", "", "")
-        :allow => _ = allow_if_offered(tab)
-        :reserve => reserve(tab)
-        :reserve_slowly => {
-          tab.set_network(:late_reply(3s), optional: true)
-          reserve(tab)
-        }
-        :come_back(way) => return_by(tab, way)
-      }
-    }
-
-    if is_from_its_page { tab.click(css("h3 a[href='/orders/1']")) }
-    tab.click("Order again for A-2")
-    wait(10s)
-    expect fields_of(tab) == ["A-2", "100", "2"]
-    tab.type("Spacing", "300")
-    expect tab.value("Tolerance") == "2"
   })
 }
 

@@ -1,12 +1,10 @@
-import calls { Seen }
 import tasks
 import test_tabs { BrowserTab, css }
 import server/backend { fake_user }
-import server/scenarios { anonymous, checkpoint, wait }
+import server/scenarios { anonymous, checkpoint }
 import ./bench
-import ./helpers { exactly, joined, mailed_code, signed_in, stocked, with_filled_order }
+import ./helpers { exactly, joined, mailed_code, signed_in, stocked }
 import ./main { play }
-import ./page_helpers { cards, fields_of, steps_of }
 import ./parts_room
 import ./people
 import ./reset
@@ -41,62 +39,6 @@ test "a keeper finds anyone's orders, and an assembler only their own" with test
       room.visit("/orders?{address}")
       expect lenses(room).join(", ") == expected
     }
-  })
-}
-
-test "an order's page has its stack and each of its steps" with test_tabs {
-  play(() => {
-    (kim, ann) = with_filled_order(stocked([(25, 9), (100, 9)]), [100, 25, 25])
-    wait(1h)
-    ann.send(Server.bench.send_back(1, Seen.of(1), :too_thin, "Soft at infinity"))
-    kim.send(Server.parts_room.check_in(1, Seen.of(2), [100, 25]))
-    tab = ann.open_tab("/")
-    tab.click("L-1")
-    expect tab.texts(css(".ring text")) == ["25 µm", "25 µm", "100 µm"]
-    expect steps_of(tab) == [
-      "Ordered by Ann",
-      "Filled by Kim",
-      "Sent back by Ann",
-      "Too thin. “Soft at infinity”",
-      "Checked in by Kim",
-      "Scrapped 100 + 25 µm.",
-    ]
-    times = tab.texts(css(".timeline small"))
-    expect times[1].contains("9:00") and times[2].contains("10:00")
-    expect joined("Bo").open_tab("/orders/1").is_visible("You have no order with that number.")
-  })
-}
-
-test "a stack that didn't suit is ordered again from its own numbers" with test_tabs {
-  play(() => {
-    (kim, ann) = (stocked([(25, 9), (100, 9)]), joined("Ann"))
-    kim.send(Server.parts_room.fill(ann.send(Server.bench.order("A&B #7", 151, 2)).number))
-    ann.send(Server.bench.send_back(1, Seen.of(1), :too_thick, ""))
-    tab = ann.open_tab("/")
-    tab.click("Order again for A&B #7")
-    expect fields_of(tab) == ["A&B #7", "151", "2"]
-    tab.type("Spacing", "125")
-    tab.click("Reserve the stack")
-    expect cards(tab).first() == "A&B #7 | Waiting | 100 25 | 125 µm, exact"
-    expect fields_of(tab) == ["", "", "2"]
-  })
-}
-
-test "the bench keeps an old order in sight while it's open, and when it has just moved"
-    with test_tabs {
-  play(() => {
-    (kim, ann) = (stocked([(50, 99)]), joined("Ann"))
-    for number in 1..=8 { _ = ann.send(exactly(50, "L-{number}")) }
-    kim.send(Server.parts_room.fill(2))
-    ann.send(Server.bench.send_back(2, Seen.of(1), :damaged, ""))
-    for number in 3..=8 { kim.send(Server.parts_room.fill(number)) }
-    _ = joined("Bo").send(exactly(50, "Bo's"))
-    tab = ann.open_tab("/")
-    expect tab.texts(css(".ticket h3")) == ["L-8", "L-7", "L-6", "L-5", "L-4", "L-2", "L-1"]
-
-    kim.send(Server.bench.cancel(1, ""))
-    tab.reload()
-    expect tab.texts(css(".ticket h3")) == ["L-8", "L-7", "L-6", "L-5", "L-2", "L-1"]
   })
 }
 

@@ -1,5 +1,6 @@
 // What the scenes share for filling in the page's forms and reading its screens.
 import test_tabs { BrowserTab, css }
+import server/scenarios { wait }
 
 pub fn sign_in_by_form(tab: BrowserTab, name: Str, password: Str) {
   tab.type("Email", "{name}@example.com")
@@ -13,6 +14,39 @@ pub fn fill_in(tab: BrowserTab, lens: Str, spacing: Str, tolerance: Str) {
   tab.type("Lens", lens)
   tab.type("Spacing", spacing)
   tab.type("Tolerance", tolerance)
+}
+
+// What a generated step may type in the forms.
+pub type TypedSpacing = Int where [53, 104, 360, 3_600].has(it)
+pub type TypedTolerance = Int where 0 <= it <= 3
+
+// Presses Allow if it's there, and returns the tolerance that it offered.
+pub fn allow_if_offered(tab: BrowserTab) -> Int? {
+  label = copy try tab.texts(css(".no-fit button")).first()
+  tab.click(label)
+  label.replace(",", "").words().list()[2].to_int() else panic("Allow names its tolerance")
+}
+
+pub fn reserve(tab: BrowserTab) {
+  wait(1s)  // so that it isn't taken for a double press
+  tab.click("Reserve the stack")
+}
+
+pub type Return = back | reload | link
+
+// Leaves the bench, and comes back to it. Back comes from the newest order's page.
+pub fn return_by(tab: BrowserTab, way: Return) {
+  match way {
+    :back => {
+      tab.click(css(".ticket:first-of-type h3 a"))
+      tab.back()
+    }
+    :reload => tab.reload()
+    :link => {
+      tab.click("Orders")
+      tab.click("Bench")
+    }
+  }
 }
 
 // What the order form's Lens, Spacing and Tolerance hold.

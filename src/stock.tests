@@ -2,7 +2,7 @@ import tasks
 import test_tabs { BrowserTab, css }
 import server/scenarios { TestClient, wait }
 import ./bench
-import ./helpers { counts, exactly, joined, seen_bin, signed_in, stocked }
+import ./helpers { counts, exactly, joined, save_count, seen_bin, signed_in, stocked }
 import ./main { play }
 import ./page_helpers { cards, count_by_form, count_field, history_of, steps_of }
 import ./parts_room
@@ -216,6 +216,19 @@ fn with_all_reserved() -> (TestClient, TestClient, TestClient) {
   _ = (ann.send(exactly(50, "L-1")), bo.send(exactly(100, "L-2")))
   _ = (ann.send(exactly(70, "L-3")), bo.send(exactly(20, "L-4")))
   (kim, ann, bo)
+}
+
+test "reserved rings can't be counted away unasked, or removed from the list" {
+  play(() => {
+    (kim, ann) = (stocked([(50, 9)]), joined("Ann"))
+    _ = ann.send(exactly(100))
+    refusal = "Waiting orders hold 2 of these rings. Fill or cancel those orders first."
+    expect kim.send(Server.stock.recount(50, seen_bin(kim, 50), 1, [])) fails e
+      and e.message.contains("nothing was saved")
+    expect kim.send(Server.stock.remove(50, seen_bin(kim, 50))) fails e and e.message == refusal
+    save_count(kim, 50, 2)
+    expect counts(kim) == [(50, 2, 2)]
+  })
 }
 
 test "a keeper can record that a bin has fewer rings than are reserved" with test_tabs {

@@ -1,0 +1,153 @@
+// What Order again puts in the order form.
+import calls { Seen }
+import test_tabs { css }
+import server/scenarios { wait }
+import ./bench
+import ./helpers { exactly, joined, newest_stack, nine_of_each, stocked, with_a_2_canceled }
+import ./main { play }
+import ./orders { NewLens }
+import ./page_helpers {
+  Return, TypedSpacing, TypedTolerance, allow_if_offered, cards, fields_of, fill_in, reserve,
+  return_by,
+}
+import ./parts_room
+
+with scenarios, test_tabs
+
+test "a stack that didn't suit is ordered again from its own numbers" {
+  play(() => {
+    (kim, ann) = (stocked([(25, 9), (100, 9)]), joined("Ann"))
+    kim.send(Server.parts_room.fill(ann.send(Server.bench.order("A&B #7", 151, 2)).number))
+    ann.send(Server.bench.send_back(1, Seen.of(1), :too_thick, ""))
+    tab = ann.open_tab("/")
+    tab.click("Order again for A&B #7")
+    expect fields_of(tab) == ["A&B #7", "151", "2"]
+    tab.type("Spacing", "125")
+    tab.click("Reserve the stack")
+    expect cards(tab).first() == "A&B #7 | Waiting | 100 25 | 125 µm, exact"
+    expect fields_of(tab) == ["", "", "2"]
+  })
+}
+
+test "every press of Order again fills in its order" {
+  play(() => {
+    (_, ann) = (nine_of_each(), joined("Ann"))
+    ann.send(Server.bench.cancel(ann.send(Server.bench.order("A-2", 100, 2)).number, ""))
+    tab = ann.open_tab("/bench")
+    tab.click("Order again for A-2")
+    tab.type("Spacing", "300")
+    tab.click("Order again for A-2")
+    expect fields_of(tab) == ["A-2", "100", "2"]
+    fill_in(tab, "", "", "")
+    tab.click("Order again for A-2")
+    expect fields_of(tab) == ["A-2", "100", "2"]
+    tab.type("Spacing", "104")
+    tab.click("Allow ± 4 µm")
+    tab.click("Order again for A-2")
+    expect fields_of(tab) == ["A-2", "100", "2"]
+    reserve(tab)
+    expect newest_stack(ann) == [100]
+
+    fill_in(tab, "A-3", "50", "0")
+    reserve(tab)
+    return_by(tab, :back)
+    expect fields_of(tab) == ["", "", "0"]
+  })
+}
+
+test "Order again works twice for any lens's name" {
+  play(() => {
+    (_, ann) = (nine_of_each(), joined("Ann"))
+    lens: NewLens = each("A&B #7", "1+1 %20 'é'", "鏡筒")
+    ann.send(Server.bench.cancel(ann.send(exactly(100, lens)).number, ""))
+    tab = ann.open_tab("/bench")
+    tab.click("Order again for {lens}")
+    tab.type("Spacing", "300")
+    tab.click("Order again for {lens}")
+    expect fields_of(tab) == [lens, "100", "0"]
+  })
+}
+
+test "what's typed before Order again comes back by Back, and what's typed after it by a reload" {
+  play(() => {
+    tab = with_a_2_canceled().1.open_tab("/bench")
+    fill_in(tab, "B", "50", "1")
+    tab.click("Order again for A-2")
+    if each(false, true) {
+      tab.back()
+      expect fields_of(tab) == ["B", "50", "1"]
+    } else {
+      tab.type("Spacing", "300")
+      tab.reload()
+      expect fields_of(tab) == ["A-2", "300", "2"]
+    }
+  })
+}
+
+test "an order that's still on its way doesn't empty what Order again has filled in since" {
+  play(() => {
+    (kim, ann) = with_a_2_canceled()
+    kim.send(Server.bench.cancel(ann.send(exactly(200, "B")).number, ""))
+    tab = ann.open_tab("/bench")
+    tab.click("Order again for {each("A-2", "B")}")
+    tab.set_network(:late_reply(3s))
+    reserve(tab)
+    if each(false, true) { tab.click(css("h3 a[href='/orders/1']")) }
+    tab.click("Order again for A-2")
+    wait(10s)
+    expect fields_of(tab) == ["A-2", "100", "2"] and ann.send(Server.bench.recent()).size == 3
+  })
+}
+
+type Detour =
+  | order_again
+  | order_the_other_again
+  | type_lens
+  | type_spacing(TypedSpacing)
+  | type_tolerance(TypedTolerance)
+  | type_nonsense
+  | empty_all
+  | allow
+  | reserve
+  | reserve_slowly
+  | come_back(Return)
+
+type Detours = List<Detour> where it.size <= 6
+
+test "whatever came before, Order again fills in its order, whose tolerance counts as typed" (
+  detours: Detours,
+  is_from_its_page: Bool,
+) {
+  set_time_limit(2m)
+  play(() => {
+    (kim, ann) = with_a_2_canceled()
+    kim.send(Server.bench.cancel(ann.send(exactly(200, "B")).number, ""))
+    tab = ann.open_tab("/bench")
+    tab.click("Order again for A-2")
+    for detour in detours {
+      match detour {
+        :order_again => tab.click("Order again for A-2")
+        :order_the_other_again => tab.click("Order again for B")
+        :type_lens => tab.type("Lens", "C")
+        :type_spacing(microns) => tab.type("Spacing", "{microns}")
+        :type_tolerance(microns) => tab.type("Tolerance", "{microns}")
+        :type_nonsense => fill_in(tab, "-", "x", "y")
+        :empty_all => fill_in(tab, "", "", "")
+        :allow => _ = allow_if_offered(tab)
+        :reserve => reserve(tab)
+        :reserve_slowly => {
+          tab.set_network(:late_reply(3s), optional: true)
+          reserve(tab)
+        }
+        :come_back(way) => return_by(tab, way)
+      }
+    }
+
+    if is_from_its_page { tab.click(css("h3 a[href='/orders/1']")) }
+    tab.click("Order again for A-2")
+    wait(10s)
+    expect fields_of(tab) == ["A-2", "100", "2"]
+    tab.type("Spacing", "300")
+    expect tab.value("Tolerance") == "2"
+  })
+}
