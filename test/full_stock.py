@@ -1,35 +1,11 @@
 #!/usr/bin/env python3
 """Gives the built server the longest stock list, the slowest search, and a rush for the last rings."""
-import http.cookiejar
-import json
-import os
 import subprocess
 import time
 import urllib.error
-import urllib.request
 from concurrent.futures import ThreadPoolExecutor
 
-URL = os.environ["URL"]
-ADMIN = {"email": "admin@example.com", "password": "a-long-password"}
-browser = urllib.request.build_opener(
-    urllib.request.ProxyHandler({}), urllib.request.HTTPCookieProcessor(http.cookiejar.CookieJar())
-)
-
-
-def call(export, **arguments):
-    headers = {"Content-Type": "application/json", "Origin": URL}
-    request = urllib.request.Request(f"{URL}/_calls/{export}", json.dumps(arguments).encode(), headers)
-    with browser.open(request, timeout=30) as reply:
-        return json.loads(reply.read() or "null")
-
-
-def wait_until_serving():
-    for _ in range(300):
-        try:
-            return browser.open(f"{URL}/healthz").close()
-        except OSError:
-            time.sleep(0.1)
-    raise SystemExit("The server didn't start.")
+from built_server import ADMIN, call, serving
 
 
 def order(spacing, tolerance):
@@ -73,15 +49,9 @@ def check_rush():
 
 
 settings = {"ADMIN_EMAIL": ADMIN["email"], "ADMIN_PASSWORD": ADMIN["password"]}
-server = subprocess.Popen([os.environ["PROGRAM"]], env=os.environ | settings, stderr=subprocess.DEVNULL)
-try:
-    wait_until_serving()
-    call("account/sign_in", **ADMIN)
+with serving(settings, log=subprocess.DEVNULL):
     for thickness in range(9_602, 10_001, 2):
         call("stock/add", thickness=thickness, rings=43, warn_at=5)
     check_rush()
     check_slowest_search()
     check_slowest_rework()
-finally:
-    server.terminate()
-    server.wait()

@@ -10,36 +10,11 @@ and so is order 3, with 300 + 50 + 20 µm.
 The build at commit bf72019 went on to write samples/before_notice.zip. Orders 4 to 7 are for lens
 L-4471, and are reworked, filled, waiting and canceled. Order 6 has it as " l-4471 ".
 """
-import http.cookiejar
-import json
-import os
 import pathlib
-import subprocess
-import time
 import urllib.error
-import urllib.request
 import zipfile
 
-URL = os.environ["URL"]
-browser = urllib.request.build_opener(
-    urllib.request.ProxyHandler({}), urllib.request.HTTPCookieProcessor(http.cookiejar.CookieJar())
-)
-
-
-def call(export, **arguments):
-    headers = {"Content-Type": "application/json", "Origin": URL}
-    request = urllib.request.Request(f"{URL}/_calls/{export}", json.dumps(arguments).encode(), headers)
-    with browser.open(request, timeout=30) as reply:
-        return json.loads(reply.read() or "null")
-
-
-def wait_until_serving():
-    for _ in range(300):
-        try:
-            return browser.open(f"{URL}/healthz").close()
-        except OSError:
-            time.sleep(0.1)
-    raise SystemExit("The server didn't start.")
+from built_server import call, serving
 
 
 def counts():
@@ -90,11 +65,5 @@ SAMPLES = [
 
 for sample, check in SAMPLES:
     zipfile.ZipFile(pathlib.Path(__file__).parent / f"samples/{sample}.zip").extractall(sample)
-    server = subprocess.Popen([os.environ["PROGRAM"]], env=os.environ | {"DATA": sample})
-    try:
-        wait_until_serving()
-        call("account/sign_in", email="admin@example.com", password="a-long-password")
+    with serving({"DATA": sample}):
         check()
-    finally:
-        server.terminate()
-        server.wait()
