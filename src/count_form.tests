@@ -34,6 +34,19 @@ test "a typed count doesn't undo the keeper's own delivery" {
   })
 }
 
+test "a refused count is refused again if rings move again, and saved once they haven't" {
+  play(() => {
+    kim = nine_of_each()
+    tab = kim.open_tab("/stock/10")
+    tab.type(count_field, "8")
+    deliver(tab, 50)
+    expect is_refused(tab) and counts(kim)[0] == (10, 59, 0)
+    deliver(tab, 1)
+    expect is_refused(tab) and counts(kim)[0] == (10, 60, 0) and tab.value(count_field) == "8"
+    expect not is_refused(tab) and history_of(tab).first() == "Counted −52 8 left"
+  })
+}
+
 test "a count that's typed after the keeper's own change saves with one press" {
   play(() => {
     tab = nine_of_each().open_tab("/stock/10")

@@ -55,6 +55,30 @@ test "every press of Order again fills in its order" {
   })
 }
 
+test "each card's Order again fills in its own order, but not when it's pressed for a new tab" {
+  play(() => {
+    (_, ann) = (nine_of_each(), joined("Ann"))
+    _ = (ann.send(Server.bench.order("A", 100, 2)), ann.send(exactly(350, "A")))
+    for number in [1, 2] { ann.send(Server.bench.cancel(number, "")) }
+    tab = ann.open_tab("/bench")
+    tab.click(order_again_on(1))
+    expect fields_of(tab) == ["A", "100", "2"]
+    tab.type("Lens", "B")
+    tab.click(order_again_on(2))
+    expect fields_of(tab) == ["A", "350", "0"]
+
+    tab.type("Spacing", "60")
+    tab.key_down("ctrl")
+    tab.click(order_again_on(2))
+    tab.key_up("ctrl")
+    expect fields_of(tab) == ["A", "60", "0"]
+  })
+}
+
+fn order_again_on(card: Int) -> Text {
+  css(".ticket:has(h3 a[href='/orders/{card}']) a", text: "Order again")
+}
+
 test "Order again works twice for any lens's name" {
   play(() => {
     (_, ann) = (nine_of_each(), joined("Ann"))

@@ -10,8 +10,9 @@ import ./helpers {
 import ./main { play }
 import ./page_helpers {
   Return, TypedSpacing, TypedTolerance, allow_if_offered, cards, fields_of, fill_in, reserve,
-  return_by, sign_in_by_form,
+  return_by, sign_in_by_form, target_fields_of,
 }
+import ./parts_room
 import ./stock
 import ./tickets
 
@@ -234,6 +235,40 @@ test "the form comes back with the tolerance that it kept after the last order" 
     reserve(tab)
     tab.reload()
     expect ann.send(Server.bench.recent()).size == 2 and fields_of(tab) == ["", "", "0"]
+  })
+}
+
+test "an order that's refused stays in the form, and its tolerance isn't kept" {
+  play(() => {
+    _ = nine_of_each()
+    tab = joined("Ann").open_tab("/bench")
+    fill_in(tab, "A", "100", "2")
+    reserve(tab)
+    fill_in(tab, "B", "104", "0")
+    reserve(tab)
+    expect tab.has_text(css("form"), "nothing was reserved") and fields_of(tab) == ["B", "104", "0"]
+    return_by(tab, :link)
+    expect fields_of(tab) == ["", "", "2"]
+  })
+}
+
+test "a rework starts with the tolerance that its order was allowed, and the bench doesn't keep it" {
+  play(() => {
+    (kim, ann) = (nine_of_each(), joined("Ann"))
+    tab = ann.open_tab("/bench")
+    fill_in(tab, "A", "104", "0")
+    tab.click("Allow ± 4 µm")
+    reserve(tab)
+    kim.send(Server.parts_room.fill(1))
+    wait(5s)
+    tab.click("Rework order 1")
+    expect target_fields_of(tab) == ["104", "4"]
+    tab.type("Spacing", "123")
+    tab.click("Ask for the swap")
+    rework = ann.send(Server.tickets.one(2))
+    expect rework.rings == [100, 20] and rework.target == Target { spacing: 123, tolerance: 4 }
+    tab.click("Bench")
+    expect tab.value("Tolerance") == "0"
   })
 }
 

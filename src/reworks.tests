@@ -4,7 +4,7 @@ import test_tabs { BrowserTab, css }
 import server/scenarios { TestClient, wait }
 import ./bins { Cause, Count }
 import ./helpers {
-  counts, exactly, joined, save_count, seen_bin, stocked, unlist, with_filled_order,
+  counts, exactly, joined, nine_of_each, save_count, seen_bin, stocked, unlist, with_filled_order,
 }
 import ./main { play }
 import ./orders { Status }
@@ -323,6 +323,25 @@ test "the swap's dialog shows what changes hands, and a damaged ring can't be sh
       == ["Ordered by Ann", "Filled by Kim", "Reworked by Kim", "Scrapped 50 µm."]
     room.visit("/orders/2")
     expect steps_of(room) == ["Ordered by Ann", "Swapped by Kim"]
+  })
+}
+
+test "a swap scraps a damaged ring and a ticked one, and keeps the like of each" with test_tabs {
+  play(() => {
+    (kim, ann) = with_filled_order(nine_of_each(), [300, 300, 20, 20])
+    tab = ann.open_tab("/orders/1/rework")
+    tab.click("Ring 2, 300 µm")
+    tab.type("Spacing", "620")
+    tab.click("Ask for the swap")
+    expect groups_in(tab, "main") == ["Keep: 300 20", "Hand back: 300 20", "Collect: 300"]
+
+    room = kim.open_tab("/")
+    room.click("Swap order 2")
+    room.click("Scrap ring 1, 20 µm")
+    room.click("Swap the rings")
+    expect counts(kim) == [(10, 9, 0), (20, 7, 0), (50, 9, 0), (100, 9, 0), (300, 6, 0)]
+    room.visit("/orders/1")
+    expect steps_of(room).last() == "Scrapped 300 + 20 µm."
   })
 }
 
