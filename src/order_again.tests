@@ -3,7 +3,9 @@ import calls { Seen }
 import test_tabs { css }
 import server/scenarios { wait }
 import ./bench
-import ./helpers { exactly, joined, newest_stack, nine_of_each, stocked, with_a_2_canceled }
+import ./helpers {
+  exactly, joined, newest_stack, nine_of_each, stocked, with_a_2_canceled, with_filled_order,
+}
 import ./main { play }
 import ./orders { NewLens }
 import ./page_helpers {
@@ -11,6 +13,7 @@ import ./page_helpers {
   return_by,
 }
 import ./parts_room
+import ./reworks
 
 with scenarios, test_tabs
 
@@ -27,6 +30,44 @@ test "a stack that didn't suit is ordered again from its own numbers" {
     expect cards(tab).first() == "A&B #7 | Waiting | 100 25 | 125 µm, exact"
     expect fields_of(tab) == ["", "", "2"]
   })
+}
+
+test "a card offers Order again once its stack is gone, and an order's page at any stage" {
+  play(() => {
+    (kim, ann) = with_filled_order(nine_of_each(), [100])
+    for _ in 2..=6 { _ = ann.send(exactly(50)) }
+    for number in [3, 4, 5] { kim.send(Server.parts_room.fill(number)) }
+    for number in [3, 4] {
+      ann.send(Server.bench.send_back(number, Seen.of(1), :too_thin, ""))
+    }
+
+    kim.send(Server.parts_room.check_in(4, Seen.of(2), []))
+    kim.send(Server.bench.cancel(6, ""))
+    _ = ann.send(Server.reworks.order(5, Seen.of(1), 60, 0, []))
+    kim.send(Server.parts_room.swap(7, []))
+    _ = ann.send(Server.reworks.order(1, Seen.of(1), 110, 0, []))
+    kim.send(Server.bench.cancel(8, ""))
+
+    // Orders 2 to 7 are waiting, coming back, returned, reworked, canceled and filled, and 8 is a
+    // canceled rework.
+    (bench, room) = (ann.open_tab("/bench"), kim.open_tab("/parts-room"))
+    expect bench.count(css(".ticket")) == 7 and room.count(css(".ticket")) == 2
+    for number in 2..=8 {
+      expect bench.is_visible(order_again_on(number)) == (number is 3 | 4 | 6)
+      expect not room.is_visible(order_again_on(number))
+    }
+
+    for tab in [bench, room] {
+      for number in 2..=8 {
+        tab.visit("/orders/{number}")
+        expect tab.is_visible("Order again for L-1") == (number != 8)
+      }
+    }
+  })
+}
+
+fn order_again_on(card: Int) -> Text {
+  css(".ticket:has(h3 a[href='/orders/{card}']) a", text: "Order again")
 }
 
 test "every press of Order again fills in its order" {
@@ -75,10 +116,6 @@ test "each card's Order again fills in its own order, but not when it's pressed 
   })
 }
 
-fn order_again_on(card: Int) -> Text {
-  css(".ticket:has(h3 a[href='/orders/{card}']) a", text: "Order again")
-}
-
 test "Order again works twice for any lens's name" {
   play(() => {
     (_, ann) = (nine_of_each(), joined("Ann"))
@@ -105,6 +142,19 @@ test "what's typed before Order again comes back by Back, and what's typed after
       tab.reload()
       expect fields_of(tab) == ["A-2", "300", "2"]
     }
+  })
+}
+
+test "what's typed after a second press of Order again comes back by Back" {
+  play(() => {
+    tab = with_a_2_canceled().1.open_tab("/bench")
+    for _ in 1..=2 {
+      tab.click("Order again for A-2")
+      tab.type("Spacing", "300")
+    }
+
+    return_by(tab, :back)
+    expect fields_of(tab) == ["A-2", "300", "2"]
   })
 }
 
