@@ -4,7 +4,10 @@ import test_tabs { BoundingBox, BrowserTab, css }
 import server/backend { fake_user }
 import server/scenarios { TestClient, anonymous, becomes_true, checkpoint, wait }
 import ./bench
-import ./helpers { counts, exactly, joined, mailed_code, nine_of_each, noticed, signed_in, stocked, with_filled_order }
+import ./helpers {
+  counts, exactly, joined, mailed_code, nine_of_each, noticed, signed_in, stocked,
+  with_filled_order,
+}
 import ./main { play }
 import ./page_helpers { cards }
 import ./parts_room

@@ -3,9 +3,15 @@ import test_tabs { BrowserTab, css }
 import server/scenarios { TestClient, becomes_true, wait }
 import ../share/stacks { Target, Thickness }
 import ./bench
-import ./helpers { counts, joined, newest_stack, nine_of_each, save_count, stocked, with_a_2_canceled, with_filled_order }
+import ./helpers {
+  counts, joined, newest_stack, nine_of_each, save_count, stocked, with_a_2_canceled,
+  with_filled_order,
+}
 import ./main { play }
-import ./page_helpers { Return, TypedSpacing, TypedTolerance, allow_if_offered, cards, fields_of, fill_in, reserve, return_by, sign_in_by_form, target_fields_of }
+import ./page_helpers {
+  Return, TypedSpacing, TypedTolerance, allow_if_offered, cards, fields_of, fill_in, reserve,
+  return_by, sign_in_by_form, target_fields_of,
+}
 import ./parts_room
 import ./stock
 import ./tickets

@@ -3,7 +3,9 @@ import tasks
 import test_tabs { BrowserTab, css }
 import server/scenarios { TestClient, becomes_true, wait }
 import ./bench
-import ./helpers { counts, exactly, joined, save_count, signed_in, stocked, unlist, with_filled_order }
+import ./helpers {
+  counts, exactly, joined, save_count, signed_in, stocked, unlist, with_filled_order,
+}
 import ./main { play }
 import ./page_helpers { cards, count_by_form, history_of }
 import ./stock

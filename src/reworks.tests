@@ -3,7 +3,9 @@ import tasks
 import test_tabs { BrowserTab, css }
 import server/scenarios { TestClient, wait }
 import ./bins { Cause, Count }
-import ./helpers { counts, exactly, joined, nine_of_each, save_count, seen_bin, stocked, unlist, with_filled_order }
+import ./helpers {
+  counts, exactly, joined, nine_of_each, save_count, seen_bin, stocked, unlist, with_filled_order,
+}
 import ./main { play }
 import ./orders { Status }
 import ./page_helpers { cards, steps_of, target_fields_of }

@@ -2,14 +2,13 @@
 import calls
 import router
 import widgets/toasts
-import ../../share/exchanges { Exchange }
 import ../../share/stacks { Spacing, Target, Thickness, Tolerance, microns }
 import ../../src/reworks
 import ../../src/tickets { Ticket }
 import ./layout { Shell }
-import ./order_form { StackPreview, TargetHint }
-import ./stack_views { ExchangeGroups, rings_text, target_text }
-import ./target_fields { TargetFields }
+import ./previews { OldStack, TargetPreview }
+import ./stack_views { rings_text, target_text }
+import ./target_entry { TargetFields, target_entry }
 
 // `retry` is a canceled rework of this order, for the form to start from.
 view ReworkScreen(number: Int, retry: Int? = none) at "/orders/{number}/rework" in Shell {
@@ -44,9 +43,7 @@ fn damaged_in(ticket: Ticket, original: Int) -> List<Thickness> {
 }
 
 view ReworkForm(ticket: Ticket, first_target: Target, first_damaged: List<Thickness>) {
-  var spacing: Spacing? = first_target.spacing
-  var tolerance: Tolerance? = first_target.tolerance
-  var typed: Tolerance? = first_target.tolerance
+  live entry = target_entry(first_target.spacing, first_target.tolerance)
   var ticks = marks(ticket.rings, first_damaged)
   live damaged = ticked_rings(ticket.rings, @ticks)
   live steps = calls.deciding_on(ticket.steps.size)
@@ -60,7 +57,7 @@ view ReworkForm(ticket: Ticket, first_target: Target, first_damaged: List<Thickn
   // allow(unchecked-edit): The form adds an order, and is sent with the steps that were seen.
   <form class="card rework-form" aria-label="Rework a stack" on.submit={await place(form)}>
     <div class="stack">
-      <TargetFields spacing={edit @spacing} tolerance={edit @tolerance} typed={edit @typed}/>
+      <TargetFields entry={@entry}/>
       <fieldset>
         <legend>"Tick any ring that's damaged. It will be scrapped."</legend>
         for i, ring in ticket.rings key i {
@@ -70,18 +67,7 @@ view ReworkForm(ticket: Ticket, first_target: Target, first_damaged: List<Thickn
         }
       </fieldset>
     </div>
-    <div class="preview" role="status">
-      if @spacing is some(spacing) and @tolerance is some(tolerance) {
-        <ReworkPreview
-          ticket={ticket}
-          target={Target { spacing, tolerance }}
-          damaged={@damaged}
-          on.loosen={@tolerance = value}
-        />
-      } else {
-        <TargetHint/>
-      }
-    </div>
+    <TargetPreview entry={@entry} reworking={OldStack { ticket, damaged: @damaged }}/>
     <button class="primary">"Ask for the swap"</button>
   </form>
 }
@@ -101,26 +87,4 @@ fn marks(rings: [Thickness], ticked: [Thickness]) -> List<Bool> {
     rings.size,
     i => rings[..i].count(it => it == rings[i]) < ticked.count(it => it == rings[i]),
   )
-}
-
-view ReworkPreview(ticket: Ticket, target: Target, damaged: List<Thickness>, on.loosen: Tolerance) {
-  live preview = Server.reworks.preview(ticket.number, target, damaged)
-
-  <StackPreview
-    preview={@preview}
-    target={target}
-    source="your rings and free ones"
-    on.loosen={on.loosen(value)}
-  />
-  match @preview {
-    some(:fits(rings)) | some(:nearest(_, rings)) => {
-      exchange = Exchange(ticket.rings, damaged, rings)
-      if exchange.is_empty() {
-        <p class="hint">"That's the stack that you have, so there's nothing to swap."</p>
-      } else {
-        <ExchangeGroups exchange={exchange}/>
-      }
-    }
-    else => {}
-  }
 }
