@@ -2,6 +2,7 @@
 import router
 import ../../share/stacks { Spacing, Tolerance }
 import ./layout { Shell }
+import ./order_again { Prefill, form_key }
 import ./order_form { OrderForm }
 import ./ticket_views { TicketCard }
 import ../../src/bench
@@ -13,16 +14,15 @@ view BenchScreen(
   tolerance: Tolerance? = none,
 ) at "/bench" in Shell {
   live tickets = await Server.bench.recent()
+  live prefill = Prefill { lens, spacing, tolerance }
 
   <title>"Bench"</title>
   <div class="bench">
     <div class="stack">
       <h1>"Order a stack"</h1>
       <OrderForm
-        key="{ticket_views.repeated_presses} {lens} {spacing else 0} {tolerance else -1}"
-        first_lens={lens}
-        first_spacing={spacing}
-        first_tolerance={tolerance}
+        key={form_key(@prefill)}
+        prefill={@prefill}
         on.order={if spacing is not none or tolerance is not none { router.replace("/bench") }}
       />
     </div>

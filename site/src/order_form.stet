@@ -6,6 +6,7 @@ import ../../src/bench
 import ../../src/orders { NewLens }
 import ./layout { Field }
 import ./lens_notice_view { LensOrders, LensWarning }
+import ./order_again { Prefill }
 import ./previews { TargetPreview }
 import ./stack_views { rings_text }
 import ./target_entry { TargetFields, target_entry }
@@ -14,14 +15,9 @@ import ./target_entry { TargetFields, target_entry }
 live kept = storage.slot<Tolerance>("tolerance", 5, area: :session)
 
 // `on.order` isn't called if the form has been replaced by then, as it is by Order again.
-pub view OrderForm(
-  first_lens: Str,
-  first_spacing: Spacing?,
-  first_tolerance: Tolerance?,
-  on.order,
-) {
-  var lens = Text(first_lens)
-  live entry = target_entry(first_spacing, first_tolerance else @kept.value)
+pub view OrderForm(prefill: Prefill, on.order) {
+  var lens = prefill.lens
+  live entry = target_entry(prefill.spacing, prefill.tolerance else @kept.value)
 
   // The tolerance that was typed stays, since the next lens is usually of the same kind. A looser
   // one was only allowed for this lens.

@@ -2,9 +2,10 @@
 import locale
 import ../../src/tickets { Ticket }
 import ./layout { Shell }
+import ./order_again { OrderAgainLink }
 import ./stack_views { ExchangeGroups, StackFigure, target_text }
 import ./ticket_actions { TicketActions }
-import ./ticket_views { ReorderLink, ReworkLinks, StatusBadge, remarks_text }
+import ./ticket_views { ReworkLinks, StatusBadge, remarks_text }
 
 view OrderScreen(number: Int) at "/orders/{number}" in Shell {
   live ticket = await Server.tickets.one(number)
@@ -27,7 +28,7 @@ view OrderScreen(number: Int) at "/orders/{number}" in Shell {
         <ExchangeGroups exchange={rework.exchange}/>
       }
       <Timeline ticket={@ticket}/>
-      <div class="row"><ReorderLink ticket={@ticket}/></div>
+      <div class="row"><OrderAgainLink ticket={@ticket} place={:order_page}/></div>
     </div>
   </div>
 }

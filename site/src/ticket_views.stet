@@ -1,11 +1,10 @@
 // Orders as cards in a list.
-import router
-import web
 import widgets/relative_time { RelativeTime }
 import ../../share/stacks { microns }
 import ../../src/orders { Remarks, Status }
 import ../../src/parts_room { Queue }
 import ../../src/tickets { Ticket }
+import ./order_again { OrderAgainLink }
 import ./stack_views { ExchangeGroups, RingChips, miss_text, rings_text, target_text }
 import ./ticket_actions { TicketActions }
 
@@ -56,9 +55,7 @@ pub view TicketCard(ticket: Ticket) {
         <small class="muted">"for {target_text(ticket.target)}"</small>
       </p>
       <div class="row end">
-        if ticket.is_mine and ticket.status is not :waiting | :filled | :reworked {
-          <ReorderLink ticket={ticket}/>
-        }
+        <OrderAgainLink ticket={ticket} place={:card}/>
         <TicketActions ticket={ticket}/>
       </div>
     </div>
@@ -88,29 +85,6 @@ pub view ReworkLinks(ticket: Ticket) {
       }
     </a>
   }
-}
-
-// A link to the address that's already open changes nothing. So such presses of Order again are
-// counted, and the order form starts over at each.
-pub var repeated_presses = 0
-
-// A canceled rework has Rework in place of this, since its lens may still have a stack.
-pub view ReorderLink(ticket: Ticket) {
-  live target = ticket.target
-
-  if ticket.status is :canceled and ticket.rework is not none { return }
-  <a
-    class="button"
-    aria-label="Order again for {ticket.lens}"
-    href="/bench?lens={ticket.lens}&spacing={@target.spacing}&tolerance={@target.tolerance}"
-    on.click={
-      is_for_new_tab = event.ctrl or event.meta or event.shift
-      is_open = web.query_pairs(router.shown_url()).has(("lens", ticket.lens))
-      if is_open and not is_for_new_tab { @repeated_presses += 1 }
-    }
-  >
-    "Order again"
-  </a>
 }
 
 pub fn remarks_text(remarks: Remarks) -> Text? {
