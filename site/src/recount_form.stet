@@ -6,24 +6,20 @@ import ../../share/stacks { Thickness, microns }
 import ../../src/bins { Count }
 import ../../src/stock { Shortage, StockLine }
 import ./layout { NumberField }
+import ./stale_count { StaleTypingGuard }
 
 // `seen` is the bin's revision when the count was entered, and not when it's confirmed.
 data Recount { thickness: Thickness, counted: Count, seen: Seen<Int>, shortage: Shortage }
 
 pub view RecountForm(line: StockLine) {
   var asking: Recount? = none
-  var typed_at: Int? = none  // The bin's revision when the count was typed, or last refused.
-
-  // `deciding_on` lets the keeper's own moves pass, so a stale count is sent with a revision that
-  // no bin has. If that were a check of its own, another keeper's move would stop a count twice.
-  live is_stale = @typed_at is some(at) and at < line.revision
-  live revision = calls.deciding_on(if @is_stale { -line.revision } else { line.revision })
+  live staleness = stale_count.staleness(line)
 
   // Returns none if the keeper has to be asked first.
   fn ready_to_save(counted: Count, is_confirmed: Bool = false) -> Recount? {
     if is_confirmed { return @asking.take() }
 
-    seen = @revision.seen
+    seen = @staleness.seen
     shortage = await Server.stock.shortage(line.thickness, counted)
     recount = Recount { thickness: line.thickness, counted, seen, shortage }
     if shortage.numbers.is_empty() { return recount }
@@ -34,11 +30,7 @@ pub view RecountForm(line: StockLine) {
   fn save(recount: Recount) {
     Recount { thickness, counted, seen, shortage } = recount
     await Server.stock.recount(thickness, seen, counted, shortage.numbers) catch error {
-      // `line` may not yet have the move that the keeper is being told of.
-      if error.code == "changed_elsewhere" {
-        @typed_at = (await Server.stock.one(thickness)).revision
-      }
-
+      await @staleness.note_refusal(error)
       fail error
     }
   }
@@ -58,11 +50,10 @@ pub view RecountForm(line: StockLine) {
       label="Rings in the bin, reserved or not"
       unit="rings"
       name="counted"
-      on.input={@typed_at = line.revision}
+      on.input={@staleness.note_typing()}
     />
     <button>"Save the count"</button>
-    // Stet only types a count in again, after Back or a reload, if the page reads as it did.
-    <span hidden>{line.revision}</span>
+    <StaleTypingGuard line={line}/>
     if @asking is some(recount) {
       <ShortageDialog recount={recount} on.close={@asking = none}/>
     }
