@@ -5,7 +5,7 @@ import ./layout { Shell }
 import ./order_again { OrderAgainLink }
 import ./stack_views { ExchangeGroups, StackFigure, target_text }
 import ./ticket_actions { TicketActions }
-import ./ticket_views { ReworkLinks, StatusBadge, remarks_text }
+import ./ticket_views { ReworkLinks, StatusBadge, pending_exchange, remarks_text }
 
 view OrderScreen(number: Int) at "/orders/{number}" in Shell {
   live ticket = await Server.tickets.one(number)
@@ -24,9 +24,7 @@ view OrderScreen(number: Int) at "/orders/{number}" in Shell {
   <div class="bench">
     <div class="card"><StackFigure target={@ticket.target} rings={@ticket.rings}/></div>
     <div class="stack">
-      if @ticket.status is :waiting and @ticket.rework is some(rework) {
-        <ExchangeGroups exchange={rework.exchange}/>
-      }
+      if pending_exchange(@ticket) is some(exchange) { <ExchangeGroups exchange={exchange}/> }
       <Timeline ticket={@ticket}/>
       <div class="row"><OrderAgainLink ticket={@ticket} place={:order_page}/></div>
     </div>

@@ -147,12 +147,7 @@ view CheckInForm(ticket: Ticket, on.close) {
   >
     <h2>"Check in the stack for {ticket.lens}"</h2>
     <LatestRemarks ticket={ticket}/>
-    <fieldset>
-      <legend>
-        "Tick any ring that's bent, scratched or missing. The rest go back on the shelf."
-      </legend>
-      <ScrapBoxes rings={ticket.rings} unlisted={ticket.unlisted}/>
-    </fieldset>
+    <ScrapQuestion rings={ticket.rings} unlisted={ticket.unlisted}/>
     <footer>
       <button type="button" on.click={on.close()}>"Not yet"</button>
       <button class="primary">"Check in the stack"</button>
@@ -175,21 +170,7 @@ view SwapForm(ticket: Ticket, exchange: Exchange, on.close) {
       <RingGroup title="Hand out" rings={exchange.collect}/>
       <RingGroup title="Take back" rings={exchange.spare + exchange.damaged}/>
     </dl>
-    <fieldset hidden={exchange.hand_back().is_empty()}>
-      <legend>
-        "Tick any ring that's bent, scratched or missing. The rest go back on the shelf."
-      </legend>
-      <ScrapBoxes rings={exchange.spare} unlisted={ticket.unlisted}/>
-      for i, ring in exchange.damaged key i {
-        <label>
-          <input type="checkbox" checked disabled/>
-          <span>
-            "Scrap ring {exchange.spare.size + i + 1}, {microns(ring)} "
-            <span class="badge danger">"damaged"</span>
-          </span>
-        </label>
-      }
-    </fieldset>
+    <ScrapQuestion rings={exchange.spare} unlisted={ticket.unlisted} damaged={exchange.damaged}/>
     <footer>
       <button type="button" on.click={on.close()}>"Not yet"</button>
       <button class="primary">"Swap the rings"</button>
@@ -197,17 +178,36 @@ view SwapForm(ticket: Ticket, exchange: Exchange, on.close) {
   </form>
 }
 
-view ScrapBoxes(rings: List<Thickness>, unlisted: List<Thickness>) {
+// Asks which of `rings` to scrap. The `damaged` ones come after those, and are always scrapped.
+view ScrapQuestion(
+  rings: List<Thickness>,
+  unlisted: List<Thickness>,
+  damaged: List<Thickness> = [],
+) {
   // The marks follow the stock list, but only the keeper changes a tick once this is open.
   var first_ticked = unlisted
 
-  for i, ring in rings key i {
-    <label>
-      <input type="checkbox" name="scrapped" value="{ring}" checked={@first_ticked.has(ring)}/>
-      <span>
-        "Scrap ring {i + 1}, {microns(ring)} "
-        if unlisted.has(ring) { <span class="badge warning">"not on the stock list"</span> }
-      </span>
-    </label>
-  }
+  <fieldset hidden={rings.is_empty() and damaged.is_empty()}>
+    <legend>
+      "Tick any ring that's bent, scratched or missing. The rest go back on the shelf."
+    </legend>
+    for i, ring in rings key i {
+      <label>
+        <input type="checkbox" name="scrapped" value="{ring}" checked={@first_ticked.has(ring)}/>
+        <span>
+          "Scrap ring {i + 1}, {microns(ring)} "
+          if unlisted.has(ring) { <span class="badge warning">"not on the stock list"</span> }
+        </span>
+      </label>
+    }
+    for i, ring in damaged key i {
+      <label>
+        <input type="checkbox" checked disabled/>
+        <span>
+          "Scrap ring {rings.size + i + 1}, {microns(ring)} "
+          <span class="badge danger">"damaged"</span>
+        </span>
+      </label>
+    }
+  </fieldset>
 }

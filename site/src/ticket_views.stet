@@ -1,5 +1,6 @@
 // Orders as cards in a list.
 import widgets/relative_time { RelativeTime }
+import ../../share/exchanges { Exchange }
 import ../../share/stacks { microns }
 import ../../src/orders { Remarks, Status }
 import ../../src/parts_room { Queue }
@@ -30,7 +31,14 @@ pub view QueueList(title: Str, queue: Queue, empty: Str = "", ...div) {
   </div>
 }
 
+// What has yet to change hands, if the ticket is a waiting rework.
+pub fn pending_exchange(ticket: Ticket) -> Exchange? {
+  if ticket.status is :waiting { ticket.rework?.exchange } else { none }
+}
+
 pub view TicketCard(ticket: Ticket) {
+  live pending = pending_exchange(ticket)
+
   <li class="card ticket" tabindex="-1">
     <div class="row">
       <h3><a href="/orders/{ticket.number}">{ticket.lens}</a></h3>
@@ -42,14 +50,10 @@ pub view TicketCard(ticket: Ticket) {
       <RelativeTime at={ticket.placed_at} is_past={true}/>
       <ReworkLinks ticket={ticket}/>
     </p>
-    if ticket.status is :waiting and ticket.rework is some(rework) {
-      <ExchangeGroups exchange={rework.exchange}/>
-    }
+    if @pending is some(exchange) { <ExchangeGroups exchange={exchange}/> }
     <div class="row">
       // A keeper picks rings by these, so a rework shows its whole stack only once it's swapped.
-      if ticket.status is not :waiting or ticket.rework is none {
-        <RingChips rings={ticket.rings}/>
-      }
+      if @pending is none { <RingChips rings={ticket.rings}/> }
       <p class="fit">
         <strong>"{microns(ticket.rings.sum())}, {miss_text(ticket.target, ticket.rings)}"</strong>
         <small class="muted">"for {target_text(ticket.target)}"</small>
