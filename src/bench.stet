@@ -68,7 +68,7 @@ export mutation order(
   }
 
   number = db.place_order(tx, lens, Target { spacing, tolerance })
-  Ticket(db, user, number, db.order(user, number))
+  Ticket.look_up(db, user, number)
 }
 
 // An order doesn't change while it waits, and never waits again. So its number says all that the

@@ -1,11 +1,11 @@
-// Choosing a stack from the rings that are free. The search skips most stacks, and is proved never
-// to skip a better one than it returns.
+// Choosing a stack from the rings that can be used. The search skips most stacks, and is proved
+// never to skip a better one than it returns.
 import ../share/stacks {
   Spacing, Stack, Target, Thickness, Tolerance, is_thickest_first, max_rings, max_tolerance,
   without,
 }
 
-// How many rings of each thickness are free.
+// How many rings of each thickness a stack may use: the free ones, and for a rework, its own too.
 pub type Supply = Map<Thickness, Size>
 
 pub spec fn can_make(supply: Supply, rings: [Thickness]) -> Bool {
@@ -62,8 +62,8 @@ pub fn least_tolerance(supply: Supply, spacing: Spacing) -> Tolerance? {
 
 // ## The search
 
-// A search for a stack of exactly `size` rings. `thicknesses` lists those that have a free ring,
-// thinnest first. So at most three are passed over for being used up.
+// A search for a stack of exactly `size` rings. `thicknesses` lists those that `supply` has a ring
+// of, thinnest first. So at most three are passed over for being used up.
 type Search {
   supply: Supply,
   thicknesses: List<Thickness>,
@@ -149,7 +149,7 @@ fn Search.slack(self, best: Stack?) -> Int {
   if best is some(stack) { @target.miss(stack) } else { @target.tolerance }
 }
 
-// How many rings of one thickness would still be free once `taken` were reserved.
+// How many rings of one thickness the supply would have left without `taken`.
 fn Search.left_after(self, taken: [Thickness], thickness: Thickness) -> Int {
   (@supply.get(thickness) else 0) - taken.count(ring => ring == thickness)
 }
@@ -160,9 +160,9 @@ fn Search.ease(self, stack: Stack) -> (Int, Int) {
   claim result.0 == stack.size - without(stack, @own).size
 
   collected = without(stack, @own)
-  var spare = Int.max_value()
-  for ring in collected { spare = min(spare, @left_after(stack, ring)) }
-  (stack.size - collected.size, spare)
+  var fewest_left = Int.max_value()
+  for ring in collected { fewest_left = min(fewest_left, @left_after(stack, ring)) }
+  (stack.size - collected.size, fewest_left)
 }
 
 // ## What the proof says

@@ -31,6 +31,6 @@ export query stacks(user: User, db: State, lens: NewLens) -> Notice {
   }
 
   (numbers, total) = db.stacks_for(user, lens, most_shown)
-  newest = numbers.map(number => Ticket(db, user, number, db.order(user, number)))
+  newest = numbers.map(number => Ticket.look_up(db, user, number))
   Notice { newest, more: total - newest.size }
 }

@@ -4,18 +4,13 @@ import server/backend { Staff, Tx, User }
 import ../share/stacks { Thickness }
 import ./orders { Remarks }
 import ./state { State }
-import ./tickets { Ticket }
+import ./tickets { Ticket, first_tickets }
 
 // The oldest orders in a queue, and how many it has in all.
 pub data Queue { oldest: List<Ticket>, size: Int }
 
-const longest_queue_shown = 30
-
 fn Queue.new(db: State, keeper: Staff, numbers: [Int]) -> Queue {
-  user = User.of_staff(keeper)
-  shown = numbers[..min(numbers.size, longest_queue_shown)]
-  oldest = shown.map(number => Ticket(db, user, number, db.order(user, number)))
-  Queue { oldest, size: numbers.size }
+  Queue { oldest: first_tickets(db, keeper, numbers), size: numbers.size }
 }
 
 export query to_fill(keeper: Staff, db: State) -> Queue {

@@ -71,5 +71,5 @@ export mutation order(
   }
 
   placed = db.place_rework(user, tx, number, steps, Target { spacing, tolerance }, damaged)
-  Ticket(db, user, placed, db.order(user, placed))
+  Ticket.look_up(db, user, placed)
 }

@@ -8,7 +8,7 @@ import ./bins { Bin, Cause, Count, Delivery, Level, Movement, max_bins }
 import ./orders { Note }
 import ./roles { Role }
 import ./state { State, add_bin }
-import ./tickets { Ticket }
+import ./tickets { Ticket, first_tickets }
 
 pub data StockLine {
   key thickness: Thickness,
@@ -130,16 +130,13 @@ export mutation receive(
 // All the orders that a count would cancel, newest first, with the tickets of the first few.
 pub data Shortage { numbers: List<Int>, newest: List<Ticket> }
 
-const longest_shortage_shown = 30
-
 export query shortage(keeper: Staff, db: State, thickness: Thickness, counted: Count) -> Shortage {
   claim if succeeds {
     result.numbers == db.orders_to_cancel(keeper, thickness, counted)
   }
 
-  (user, numbers) = (User.of_staff(keeper), db.orders_to_cancel(keeper, thickness, counted))
-  shown = numbers[..min(numbers.size, longest_shortage_shown)]
-  newest = shown.map(number => Ticket(db, user, number, db.order(user, number)))
+  numbers = db.orders_to_cancel(keeper, thickness, counted)
+  newest = first_tickets(db, keeper, numbers)
   Shortage { numbers, newest }
 }
 

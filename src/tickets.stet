@@ -1,5 +1,5 @@
 // An order as the page shows it.
-import server/backend { User }
+import server/backend { Staff, User }
 import ../share/stacks { Stack, Target, Thickness }
 import ./account
 import ./orders { Action, Order, Remarks, Rework, Status }
@@ -80,6 +80,17 @@ fn to_rework(db: State, user: User, number: Int, order: Order) -> Int? {
   if db.may_rework(user, original) { original } else { none }
 }
 
-export query one(user: User, db: State, number: Int) -> Ticket {
+// Fails if there's no such order, or the user may not see it.
+pub fn Ticket.look_up(db: State, user: User, number: Int) -> Ticket {
   Ticket(db, user, number, db.order(user, number))
 }
+
+const longest_list_shown = 30
+
+// A keeper's list may have every order, so only its first few are sent as tickets.
+pub fn first_tickets(db: State, keeper: Staff, numbers: [Int]) -> List<Ticket> {
+  user = User.of_staff(keeper)
+  numbers[..min(numbers.size, longest_list_shown)].map(number => Ticket.look_up(db, user, number))
+}
+
+export query one(user: User, db: State, number: Int) -> Ticket { Ticket.look_up(db, user, number) }
