@@ -81,7 +81,7 @@ Those are about this program's changes. On rows that were saved earlier, a new r
 **Who sees what:**
 - Looking up an order gives the one with that number, and is refused exactly when there's none or the person may not see it.
 - A person's list has all the orders that they may see and no others, and a keeper's queue has just those with its status. The bench has all of theirs that are waiting or coming back, all that someone else has canceled since a given time, and none that they may not see.
-- Those two points are about the functions in src/access.stet that fetch orders. That each route calls the right one, and how it searches, sorts and pages the result, is only tested.
+- Those two points are about the functions in src/access.stet and src/lookups.stet that fetch orders. That each route calls the right one, and how it searches, sorts and pages the result, is only tested.
 - Other people's orders affect an assembler only through the stock. That holds for an order's page, the list of orders, the lens notice and its count, the previews, placing an order or a rework, and whether and how a cancel, a return or an undo is refused. It doesn't cover timing, the bench's list, or a new order's number, which shows how many came before.
 
 ## What's checked on every change, but isn't proved

@@ -170,21 +170,6 @@ fn change_reserved(edit bins: Bins, rings: [Thickness], change: Int) {
   }
 }
 
-spec fn has_changed_by(before: Bins, after: Bins, thickness: Thickness, change: Int) -> Bool {
-  match (before.row(thickness), after.row(thickness)) {
-    (some(was), some(bin)) => bin.reserved == was.reserved + change
-      and bin.on_shelf == was.on_shelf
-      and bin.warn_at == was.warn_at
-    (none, none) => change == 0
-    else => false
-  }
-}
-
-// The order has taken no step since the person saw it.
-pub spec fn State.is_as_seen(self, number: Int, steps: Seen<Int>) -> Bool {
-  @orders.row(number)?.steps.size == steps.value
-}
-
 // One order has taken this step, and no other has changed.
 pub spec fn State.has_stepped(
   self,

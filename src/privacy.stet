@@ -24,7 +24,10 @@ pub fn ticket_keeps_secrets(user: User, db: State, other: State, number: Int) ->
   claim result
 
   proof db.links_the_same(other, user, number)
-  proof if db.original_of(number) is some(original) { db.links_the_same(other, user, original) }
+  proof if db.saved_order(number)?.request.rework?.original is some(original) {
+    db.links_the_same(other, user, original)
+  }
+
   first = outcome(() => tickets.one(user, db, number))
   second = outcome(() => tickets.one(user, other, number))
   proof_only(if db.differs_in_secrets(other, user) { identical(first, second) })

@@ -1,6 +1,18 @@
 // How a filled order is reworked into a new one that keeps some of its rings.
 part of state
 
+// The number of this order's rework, unless it has none or that was canceled. It's the same
+// assembler's, so whoever may see the order may see it too.
+pub fn State.rework_of(self, number: Int, order: Order) -> Int? {
+  claim every other: Int {
+    (result == other) == (order.status is :filled | :reworked and @is_rework(other, number, order))
+  }
+
+  if order.status is not :filled | :reworked { return none }
+  (rework, _) = try @orders.find(it => it.reworks, (copy order.request.assembler_id, number))
+  rework
+}
+
 // The rings of a stack that its rework could keep, if their thicknesses are listed.
 pub fn undamaged(order: Order, damaged: [Thickness]) -> List<Thickness> {
   check_has(order.request.rings, damaged)
@@ -127,9 +139,11 @@ fn State.trade(
 
 // ## What the proofs say
 
-pub spec fn State.rings_of(self, number: Int) -> [Thickness] {
-  order = @orders.row(number) else return []
-  order.request.rings
+spec fn State.is_rework(self, other: Int, number: Int, order: Order) -> Bool {
+  rework = @orders.row(other) else return false
+  rework.request.rework?.original == number
+    and rework.request.assembler_id == order.request.assembler_id
+    and rework.status is not :canceled
 }
 
 // The rework is filled, its original is reworked, and no other order has changed.
@@ -156,10 +170,12 @@ pub spec fn State.accounts_for_rings(
   scrapped: [Thickness],
 ) -> Bool {
   rework = before.orders.row(number)?.request.rework else return false
+  old_stack = before.orders.row(rework.original)?.request.rings else return false
+  new_stack = @orders.row(number)?.request.rings else return false
   every ring: Thickness {
-    before.on_shelf(ring) + before.rings_of(rework.original).count_of(ring)
+    before.on_shelf(ring) + old_stack.count_of(ring)
       == @on_shelf(ring)
-        + @rings_of(number).count_of(ring)
+        + new_stack.count_of(ring)
         + rework.exchange.damaged.count_of(ring)
         + scrapped.count_of(ring)
   }

@@ -32,7 +32,7 @@ export mutation order(
   damaged: List<Thickness>,
 ) -> Ticket {
   spec target = Target { spacing, tolerance }
-  spec had = (old db).rings_of(number)
+  spec had = (old db).saved_order(number)?.request.rings else []
   spec own = without(had, damaged)
   spec may_ask = (old db).allows_rework(user, number)
     and (old db).is_as_seen(number, steps)

@@ -108,37 +108,9 @@ spec fn State.has_moved(self, before: State, rings: [Thickness], change: Int) ->
   }
 }
 
-// Each count has moved by as much as its history.
-spec fn State.counts_follow_lines(self, before: State) -> Bool {
-  every thickness: Thickness {
-    (bin, was) = (@bins.row(thickness) else Bin {}, before.bins.row(thickness) else Bin {})
-    change = @movements.sum_change(before.movements, line => {
-      if line.thickness == thickness { line.change } else { 0 }
-    })
-
-    change == bin.on_shelf - was.on_shelf
-  }
-}
-
 spec fn State.reserves_the_same(self, before: State) -> Bool {
   every thickness: Thickness {
     (@bins.row(thickness)?.reserved else 0) == (before.bins.row(thickness)?.reserved else 0)
-  }
-}
-
-// For every order and every thickness, the new lines are just the rings that went out or came back.
-// This and `moved_since` are opaque, or the proofs of the other rules get lost in their sums.
-spec fn State.lines_follow_orders(self, before: State) -> Bool {
-  opaque
-
-  every number: Int {
-    every thickness: Thickness {
-      (was, order) = (before.orders.row(number), @orders.row(number))
-      @moved_since(before, thickness, :filled(number))
-          == handed_out(was, thickness) - handed_out(order, thickness)
-        and @moved_since(before, thickness, :returned(number))
-          == given_back(order, thickness) - given_back(was, thickness)
-    }
   }
 }
 
@@ -156,12 +128,4 @@ spec fn State.has_lines_for(
         == if other == cause { change * rings.count_of(thickness) } else { 0 }
     }
   }
-}
-
-spec fn State.moved_since(self, before: State, thickness: Thickness, cause: Cause) -> Int? {
-  opaque
-
-  @movements.sum_change(before.movements, line => {
-    if line.thickness == thickness and line.cause == cause { line.change } else { 0 }
-  })
 }

@@ -10,10 +10,6 @@ spec fn State.reserved_without(self, numbers: [Int], thickness: Thickness) -> In
   (@bins.row(thickness)?.reserved else 0) - numbers.sum(number => @held_by(number, thickness))
 }
 
-spec fn goes_from_newest(numbers: [Int]) -> Bool {
-  every i in 1..numbers.size { numbers[i - 1] > numbers[i] }
-}
-
 // The numbers of the orders that this count would cancel.
 pub fn State.orders_to_cancel(
   self,
@@ -105,14 +101,5 @@ spec fn State.has_freed(self, before: State, numbers: [Int]) -> Bool {
   @bins_follow_orders(before) and every thickness: Thickness {
     freed = numbers.sum(number => before.held_by(number, thickness))
     has_changed_by(before.bins, @bins, thickness, -freed)
-  }
-}
-
-// What each bin has reserved has moved by as much as what the orders hold.
-spec fn State.bins_follow_orders(self, before: State) -> Bool {
-  every thickness: Thickness {
-    (bin, was) = (@bins.row(thickness) else Bin {}, before.bins.row(thickness) else Bin {})
-    @orders.sum_change(before.orders, order => order.holds(thickness))
-      == bin.reserved - was.reserved
   }
 }

@@ -1,7 +1,10 @@
 // What the server saves. Rows are held in memory, and each change is synced to a log on disk before
 // the reply is sent.
 part access
+part lookups
 part ordering
+part privacy_lemmas
+part proof_terms
 part reworking
 part rules
 part shelf
