@@ -66,7 +66,7 @@ pub fn State.cancel_order(edit self, user: User, tx: saved_state.Tx, number: Int
 
 pub fn State.fill_order(edit self, keeper: User, edit tx: saved_state.Tx, number: Int) {
   claim if succeeds {
-    @counts_follow_lines(old self) and @lines_follow_orders(old self)
+    @counts_follow_lines(old self) and @history_fits_every_order(old self)
   }
 
   rings = @take_step(keeper, tx, number, :fill, none, Remarks {}).rings
@@ -101,7 +101,7 @@ pub fn State.check_in(
   scrapped: [Thickness],
 ) {
   claim if succeeds {
-    @counts_follow_lines(old self) and @lines_follow_orders(old self)
+    @counts_follow_lines(old self) and @history_fits_every_order(old self)
   }
 
   claim if succeeds {

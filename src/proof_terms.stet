@@ -34,7 +34,7 @@ spec fn has_changed_by(before: Bins, after: Bins, thickness: Thickness, change: 
 }
 
 // What each bin has reserved has moved by as much as what the orders hold.
-spec fn State.bins_follow_orders(self, before: State) -> Bool {
+spec fn State.reserved_fits_every_bin(self, before: State) -> Bool {
   every thickness: Thickness {
     (bin, was) = (@bins.row(thickness) else Bin {}, before.bins.row(thickness) else Bin {})
     @orders.sum_change(before.orders, order => order.holds(thickness))
@@ -56,7 +56,7 @@ spec fn State.counts_follow_lines(self, before: State) -> Bool {
 
 // For every order and every thickness, the new lines are just the rings that went out or came back.
 // This and `moved_since` are opaque, or the proofs of the other rules get lost in their sums.
-spec fn State.lines_follow_orders(self, before: State) -> Bool {
+spec fn State.history_fits_every_order(self, before: State) -> Bool {
   opaque
 
   every number: Int {

@@ -57,7 +57,7 @@ pub fn State.swap(
   number: Int,
   scrapped: [Thickness],
 ) {
-  claim if succeeds { @lines_follow_orders(old self) }
+  claim if succeeds { @history_fits_every_order(old self) }
 
   request = @take_step(keeper, tx, number, :swap, none, Remarks {})
   Rework { original, exchange } = request.rework else panic("only a rework can be swapped")

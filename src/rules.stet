@@ -1,5 +1,6 @@
 // The rules that every change has to follow, whichever mutation makes it. If one is broken, nothing
 // is saved. `stet prove` shows that no mutation can break one that has a `proved require`.
+// Each of those proofs builds on the rules before it, so their order matters.
 part of state
 
 pub State is saved_state.Stored {
@@ -8,120 +9,52 @@ pub State is saved_state.Stored {
   staff_role = Role.keeper.rank()  // The lowest rank for an export that takes `Staff`.
 
   fn rules(before: State, after: State, edit tx: saved_state.Tx) {
-    State { names, bins: _, movements, orders } = after
+    // A new table won't compile until it's listed here, as a reminder to give it rules.
+    State { names: _, bins: _, movements: _, orders: _ } = after
+
+    // Who may make a change. These stay in here, since `rules` only passes the other groups' proofs
+    // on to the mutations if it has some of its own.
     by_keeper = tx.role >= Role.keeper.rank()
 
-    only_own_name = names.all_changes(before.names, (member_id, _, _) => member_id == tx.user_id)
-    kept_names =
-      tx.keeps_rule("only a keeper can set someone else's name", only_own_name or by_keeper)
-    proved require kept_names
+    may_set_names = tx.keeps_rule(
+      "only a keeper can set someone else's name",
+      by_keeper or names_only_self(tx, before, after),
+    )
+    proved require may_set_names
 
-    kept_stock =
+    may_change_stock =
       tx.keeps_rule("only a keeper changes the stock", by_keeper or only_reserves(before, after))
-    proved require kept_stock
+    proved require may_change_stock
 
-    only_added_to = movements.all_changes(before.movements, (_, old_line, new_line) => {
-      (none, some(line)) = (old_line, new_line) else return false
-      line.keeper_id == tx.user_id and line.at == tx.now and by_keeper
-    })
-
-    kept_history =
-      tx.keeps_rule("a keeper signs each line of history, and it's never rewritten", only_added_to)
-    proved require kept_history
-
-    begins_well = begins_waiting(tx, before, after)
-    kept_beginning =
-      tx.keeps_rule("an order starts out waiting, in the name of whoever placed it", begins_well)
-    proved require kept_beginning
-
-    kept_lenses =
-      tx.keeps_rule("a new order's lens can be read", has_readable_lenses(before, after))
-    proved require kept_lenses
-
-    kept_origins = tx.keeps_rule(
-      "a rework starts from its assembler's filled order, and exchanges just the rings that differ",
-      has_fitting_reworks(before, after),
+    may_write_history = tx.keeps_rule(
+      "a keeper signs each line of history, and it's never rewritten",
+      only_adds_signed_lines(tx, before, after),
     )
-    proved require kept_origins
+    proved require may_write_history
 
-    kept_waiting = tx.keeps_rule(
-      "an order stays filled while its rework waits",
-      waits_for_reworks(before, after),
+    may_touch_orders = tx.keeps_rule(
+      "only a keeper can touch someone else's order",
+      by_keeper or touches_only_own(tx, before, after),
     )
-    proved require kept_waiting
+    proved require may_touch_orders
 
-    is_best = has_best_stacks(before, after)
-    kept_best = tx.keeps_rule("an order gets the best stack of the rings that were free", is_best)
-    proved require kept_best
-
-    kept_fixed =
-      tx.keeps_rule("what was ordered is never changed or deleted", keeps_requests(before, after))
-    proved require kept_fixed
-
-    kept_steps = tx.keeps_rule("an order moves one step at a time", moves_in_order(before, after))
-    proved require kept_steps
-
-    kept_short =
-      tx.keeps_rule("an order doesn't gain steps without end", nears_its_end(before, after))
-    proved require kept_short
-
-    only_own = orders.all_old_rows(before.orders, order => order.request.assembler_id == tx.user_id)
-    kept_owners =
-      tx.keeps_rule("only a keeper can touch someone else's order", by_keeper or only_own)
-    proved require kept_owners
-
-    may_do_it = by_keeper or is_bench_work(before, after)
-    kept_filling = tx.keeps_rule("only a keeper fills an order or checks it in", may_do_it)
-    proved require kept_filling
-
-    kept_record = tx.keeps_rule(
-      "each move adds a step that says what was done, by whom and when, and keeps the earlier steps",
-      records_each_move(tx, before, after),
+    may_take_steps = tx.keeps_rule(
+      "only a keeper fills or swaps an order, or checks it in",
+      by_keeper or is_bench_work(before, after),
     )
-    proved require kept_record
+    proved require may_take_steps
 
-    kept_remarks = tx.keeps_rule(
-      "only a return has a reason, and only a check-in or a swap scraps rings, which are the order's own",
-      has_fitting_remarks(before, after),
-    )
-    proved require kept_remarks
-
-    kept_swaps = tx.keeps_rule(
-      "a swap moves both orders, passes on the kept rings and scraps the damaged",
-      swaps_are_whole(before, after),
-    )
-    proved require kept_swaps
-
-    kept_rings = tx.keeps_rule(
-      "an order takes just its rings, and gives back all but the scrapped and the kept",
-      shelf_follows_orders(before, after),
-    )
-    proved require kept_rings
-
-    kept_apart = tx.keeps_rule(
-      "a change to an order moves no other rings",
-      moves_no_other_rings(before, after),
-    )
-    proved require kept_apart
-
-    kept_lines = tx.keeps_rule(
-      "a line of history fits its cause and its bin's count",
-      has_fitting_lines(before, after),
-    )
-    proved require kept_lines
-
-    kept_list = tx.keeps_rule(
-      "a thickness comes onto the list only when a keeper lists it",
-      new_bins_were_listed(before, after),
-    )
-    proved require kept_list
+    check_orders(before, after, edit tx)
+    check_reworks(before, after, edit tx)
+    check_orders_rings(before, after, edit tx)
+    check_stock(before, after, edit tx)
   }
 
   // A new release also tests these on the rows that it starts with.
   fn invariants(before: State, after: State, edit checks: saved_state.Checks) {
-    kept_counts =
+    counts_are_sums =
       checks.keeps_rule("each count is the sum of its history", counts_add_up(before, after))
-    proved require kept_counts
+    proved require counts_are_sums
 
     // This puts the lines of one change in order. It rests on the store's ids sorting by age, which
     // a proof doesn't know.
@@ -131,15 +64,19 @@ pub State is saved_state.Stored {
     )
 
     // A bin never has more reserved than it has on the shelf, so no ring is promised twice.
-    kept_reserved = checks.keeps_rule(
+    reserved_are_held = checks.keeps_rule(
       "the reserved rings are those of the waiting orders",
       reservations_add_up(before, after),
     )
-    proved require kept_reserved
+    proved require reserved_are_held
   }
 }
 
-// ## The stock and its history
+// ## Who may make a change
+
+fn names_only_self(tx: saved_state.Tx, before: State, after: State) -> Bool {
+  after.names.all_changes(before.names, (member_id, _, _) => member_id == tx.user_id)
+}
 
 fn only_reserves(before: State, after: State) -> Bool {
   after.bins.all_changes(before.bins, (_, old_bin, new_bin) => {
@@ -147,61 +84,66 @@ fn only_reserves(before: State, after: State) -> Bool {
   })
 }
 
-// A keeper signs that line, and a change to an order can't have one.
-fn new_bins_were_listed(before: State, after: State) -> Bool {
-  after.bins.all_changes(before.bins, (thickness, old_bin, _) => {
-    old_bin is not none
-      or after.movements.total_change(before.movements, line => {
-        if line.thickness == thickness and line.cause is :listed { 1 } else { 0 }
-      }) == 1
+fn only_adds_signed_lines(tx: saved_state.Tx, before: State, after: State) -> Bool {
+  after.movements.all_changes(before.movements, (_, old_line, new_line) => {
+    (none, some(line)) = (old_line, new_line) else return false
+    line.keeper_id == tx.user_id and line.at == tx.now and tx.role >= Role.keeper.rank()
   })
 }
 
-fn has_fitting_lines(before: State, after: State) -> Bool {
-  after.movements.all_changes(before.movements, (_, _, new_line) => {
-    line = new_line else return true
-    fits_its_cause(line)
-      and is_on_the_way(line, before.on_shelf(line.thickness), after.on_shelf(line.thickness))
-  })
+fn touches_only_own(tx: saved_state.Tx, before: State, after: State) -> Bool {
+  after.orders.all_old_rows(before.orders, order => order.request.assembler_id == tx.user_id)
 }
 
-// The stock list counts the lines for filled orders, so each has to be for one ring.
-fn fits_its_cause(line: Movement) -> Bool {
-  match line.cause {
-    :listed => line.change == line.balance
-    :delivered => line.change > 0
-    :counted => true
-    :unlisted => line.balance == 0
-    :filled(_) => line.change == -1
-    :returned(_) => line.change == 1
-  }
-}
-
-// Whether a line lies between its bin's counts at the start and the end of a change. If it's the
-// bin's only new line, it then leaves just what's on the shelf.
-fn is_on_the_way(line: Movement, start: Int, end: Int) -> Bool {
-  found = line.balance - line.change
-  start <= found <= line.balance <= end or start >= found >= line.balance >= end
-}
-
-// This tests the following line too, in case a new one was slipped in among the old.
-fn lines_carry_on(before: State, after: State) -> Bool {
-  after.movements.all_changes(before.movements, (id, _, new_line) => {
-    line = new_line else return true
-    earlier = after.movements
-      .all_with_key(it => it.thickness, line.thickness)
-      .before(id)
-      .reversed()
-      .limit(1)
-      .values()
-    later =
-      after.movements.all_with_key(it => it.thickness, line.thickness).after(id).limit(1).values()
-    line.balance == (earlier.first()?.balance else 0) + line.change
-      and later.all(next => next.balance == line.balance + next.change)
+fn is_bench_work(before: State, after: State) -> Bool {
+  after.orders.all_changes(before.orders, (_, old_order, new_order) => {
+    is_filled = old_order?.status == :waiting and new_order?.status == :filled
+    not is_filled and new_order?.status != :returned and new_order?.status != :reworked
   })
 }
 
 // ## Orders
+
+fn check_orders(before: State, after: State, edit tx: saved_state.Tx) {
+  starts_waiting = tx.keeps_rule(
+    "an order starts out waiting, in the name of whoever placed it",
+    begins_waiting(tx, before, after),
+  )
+  proved require starts_waiting
+
+  lens_is_readable =
+    tx.keeps_rule("a new order's lens can be read", has_readable_lenses(before, after))
+  proved require lens_is_readable
+
+  stack_is_best = tx.keeps_rule(
+    "an order gets the best stack of the rings that were free",
+    has_best_stacks(before, after),
+  )
+  proved require stack_is_best
+
+  request_is_fixed =
+    tx.keeps_rule("what was ordered is never changed or deleted", keeps_requests(before, after))
+  proved require request_is_fixed
+
+  status_is_next = tx.keeps_rule("an order moves one step at a time", moves_in_order(before, after))
+  proved require status_is_next
+
+  steps_are_limited =
+    tx.keeps_rule("an order doesn't gain steps without end", nears_its_end(before, after))
+  proved require steps_are_limited
+
+  move_is_recorded = tx.keeps_rule(
+    "each move adds a step that says what was done, by whom and when, and keeps the earlier steps",
+    records_each_move(tx, before, after),
+  )
+  proved require move_is_recorded
+
+  remarks_fit = tx.keeps_rule(
+    "only a return has a reason, and only a check-in or a swap scraps rings, which are the order's own",
+    has_fitting_remarks(before, after),
+  )
+  proved require remarks_fit
+}
 
 fn begins_waiting(tx: saved_state.Tx, before: State, after: State) -> Bool {
   after.orders.all_changes(before.orders, (_, old_order, new_order) => {
@@ -236,13 +178,6 @@ fn State.own_rings(self, request: Request) -> List<Thickness> {
 fn keeps_requests(before: State, after: State) -> Bool {
   after.orders.all_changes(before.orders, (_, old_order, new_order) => {
     old_order is none or new_order?.request == old_order?.request
-  })
-}
-
-fn is_bench_work(before: State, after: State) -> Bool {
-  after.orders.all_changes(before.orders, (_, old_order, new_order) => {
-    is_filled = old_order?.status == :waiting and new_order?.status == :filled
-    not is_filled and new_order?.status != :returned and new_order?.status != :reworked
   })
 }
 
@@ -307,6 +242,24 @@ fn has_fitting_remarks(before: State, after: State) -> Bool {
 
 // ## Reworks
 
+fn check_reworks(before: State, after: State, edit tx: saved_state.Tx) {
+  rework_fits_original = tx.keeps_rule(
+    "a rework starts from its assembler's filled order, and exchanges just the rings that differ",
+    has_fitting_reworks(before, after),
+  )
+  proved require rework_fits_original
+
+  original_stays_filled =
+    tx.keeps_rule("an order stays filled while its rework waits", waits_for_reworks(before, after))
+  proved require original_stays_filled
+
+  swap_is_whole = tx.keeps_rule(
+    "a swap moves both orders, passes on the kept rings and scraps the damaged",
+    swaps_are_whole(before, after),
+  )
+  proved require swap_is_whole
+}
+
 fn has_fitting_reworks(before: State, after: State) -> Bool {
   after.orders.all_changes(before.orders, (_, old_order, new_order) => {
     (none, some(order)) = (old_order, new_order) else return true
@@ -357,28 +310,40 @@ fn swaps_for(order: Order, original: Int) -> Int {
   if is_swapped and order.request.rework?.original == original { 1 } else { 0 }
 }
 
-// ## How the tables agree
+// ## The rings that an order moves
+
+fn check_orders_rings(before: State, after: State, edit tx: saved_state.Tx) {
+  its_rings_move = tx.keeps_rule(
+    "an order takes just its rings, and gives back all but the scrapped and the kept",
+    moves_just_its_rings(before, after),
+  )
+  proved require its_rings_move
+
+  other_rings_stay =
+    tx.keeps_rule("a change to an order moves no other rings", moves_no_other_rings(before, after))
+  proved require other_rings_stay
+}
 
 // Tests the rings of each order that has changed, and the order that each new line of history
 // names.
-fn shelf_follows_orders(before: State, after: State) -> Bool {
-  claim if after.lines_follow_orders(before) { result }
+fn moves_just_its_rings(before: State, after: State) -> Bool {
+  claim if after.history_fits_every_order(before) { result }
 
   after.orders.all_changes(before.orders, (number, _, new_order) => {
     order = new_order else return true
-    order.request.rings.all(ring => lines_follow_order(before, after, number, ring))
+    order.request.rings.all(ring => history_fits_one_order(before, after, number, ring))
   })
     and after.movements.all_changes(before.movements, (_, _, new_line) => {
       line = new_line else return true
       match line.cause {
         :filled(number) | :returned(number) =>
-          lines_follow_order(before, after, number, line.thickness)
+          history_fits_one_order(before, after, number, line.thickness)
         else => true
       }
     })
 }
 
-// `shelf_follows_orders` adds up only the lines that name an order, so any other line has to be a
+// `moves_just_its_rings` adds up only the lines that name an order, so any other line has to be a
 // change of its own. The one exception is the single line of a recount that cancels orders.
 fn moves_no_other_rings(before: State, after: State) -> Bool {
   after.orders.all_changes(before.orders, (_, _, _) => false)
@@ -404,7 +369,7 @@ fn only_cancels_for_shortage(before: State, after: State, count: Movement) -> Bo
 }
 
 // What goes out and what comes back are added up apart, so that one can't hide the other.
-fn lines_follow_order(before: State, after: State, number: Int, thickness: Thickness) -> Bool {
+fn history_fits_one_order(before: State, after: State, number: Int, thickness: Thickness) -> Bool {
   (was, order) = (before.orders.get(number), after.orders.get(number))
   went_out = handed_out(order, thickness) - handed_out(was, thickness)
   came_back = given_back(order, thickness) - given_back(was, thickness)
@@ -438,6 +403,61 @@ fn given_back(saved: Order?, thickness: Thickness) -> Int {
     - step.remarks.kept.count(ring => ring == thickness)
 }
 
+// ## The stock and its history
+
+fn check_stock(before: State, after: State, edit tx: saved_state.Tx) {
+  lines_fit = tx.keeps_rule(
+    "a line of history fits its cause and its bin's count",
+    has_fitting_lines(before, after),
+  )
+  proved require lines_fit
+
+  new_bin_is_listed = tx.keeps_rule(
+    "a thickness comes onto the list only when a keeper lists it",
+    new_bins_were_listed(before, after),
+  )
+  proved require new_bin_is_listed
+}
+
+fn has_fitting_lines(before: State, after: State) -> Bool {
+  after.movements.all_changes(before.movements, (_, _, new_line) => {
+    line = new_line else return true
+    fits_its_cause(line)
+      and is_on_the_way(line, before.on_shelf(line.thickness), after.on_shelf(line.thickness))
+  })
+}
+
+// The stock list counts the lines for filled orders, so each has to be for one ring.
+fn fits_its_cause(line: Movement) -> Bool {
+  match line.cause {
+    :listed => line.change == line.balance
+    :delivered => line.change > 0
+    :counted => true
+    :unlisted => line.balance == 0
+    :filled(_) => line.change == -1
+    :returned(_) => line.change == 1
+  }
+}
+
+// Whether a line lies between its bin's counts at the start and the end of a change. If it's the
+// bin's only new line, it then leaves just what's on the shelf.
+fn is_on_the_way(line: Movement, start: Int, end: Int) -> Bool {
+  found = line.balance - line.change
+  start <= found <= line.balance <= end or start >= found >= line.balance >= end
+}
+
+// A keeper signs that line, and a change to an order can't have one.
+fn new_bins_were_listed(before: State, after: State) -> Bool {
+  after.bins.all_changes(before.bins, (thickness, old_bin, _) => {
+    old_bin is not none
+      or after.movements.total_change(before.movements, line => {
+        if line.thickness == thickness and line.cause is :listed { 1 } else { 0 }
+      }) == 1
+  })
+}
+
+// ## The invariants
+
 fn counts_add_up(before: State, after: State) -> Bool {
   claim if after.counts_follow_lines(before) { result }
 
@@ -451,27 +471,44 @@ fn counts_add_up(before: State, after: State) -> Bool {
   )
 }
 
+// This tests the following line too, in case a new one was slipped in among the old.
+fn lines_carry_on(before: State, after: State) -> Bool {
+  after.movements.all_changes(before.movements, (id, _, new_line) => {
+    line = new_line else return true
+    earlier = after.movements
+      .all_with_key(it => it.thickness, line.thickness)
+      .before(id)
+      .reversed()
+      .limit(1)
+      .values()
+    later =
+      after.movements.all_with_key(it => it.thickness, line.thickness).after(id).limit(1).values()
+    line.balance == (earlier.first()?.balance else 0) + line.change
+      and later.all(next => next.balance == line.balance + next.change)
+  })
+}
+
 // Tests each thickness whose bin has changed, and each other of which an order now holds more or
 // fewer. Each test adds up all the changed orders, and at a start that's every order.
 fn reservations_add_up(before: State, after: State) -> Bool {
-  claim if after.bins_follow_orders(before) { result }
+  claim if after.reserved_fits_every_bin(before) { result }
 
   after.bins.all_changes(
     before.bins,
-    (thickness, _, _) => reserved_follows_orders(before, after, thickness),
+    (thickness, _, _) => reserved_fits_one_bin(before, after, thickness),
   )
     and after.orders.all_changes(before.orders, (_, old_order, new_order) => {
       order = new_order else (old_order else return true)
       order.request.to_collect().all(ring => {
         (old_order?.holds(ring) else 0) == (new_order?.holds(ring) else 0)
           or after.bins.get(ring) != before.bins.get(ring)
-          or reserved_follows_orders(before, after, ring)
+          or reserved_fits_one_bin(before, after, ring)
       })
     })
 }
 
-fn reserved_follows_orders(before: State, after: State, thickness: Thickness) -> Bool {
-  claim if after.bins_follow_orders(before) { result }
+fn reserved_fits_one_bin(before: State, after: State, thickness: Thickness) -> Bool {
+  claim if after.reserved_fits_every_bin(before) { result }
 
   change =
     (after.bins.get(thickness)?.reserved else 0) - (before.bins.get(thickness)?.reserved else 0)

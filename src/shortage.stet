@@ -98,7 +98,7 @@ spec fn State.are_waiting(self, numbers: [Int]) -> Bool {
 
 // Just these orders' rings are no longer reserved.
 spec fn State.has_freed(self, before: State, numbers: [Int]) -> Bool {
-  @bins_follow_orders(before) and every thickness: Thickness {
+  @reserved_fits_every_bin(before) and every thickness: Thickness {
     freed = numbers.sum(number => before.held_by(number, thickness))
     has_changed_by(before.bins, @bins, thickness, -freed)
   }

@@ -279,9 +279,10 @@ test "only a keeper can touch someone else's order" {
   expect breaks("someone else's order", "bo", db => cancel_with(edit db, step(:cancel, "bo")))
 }
 
-test "only a keeper fills an order or checks it in" {
+test "only a keeper fills or swaps an order, or checks it in" {
   filled = Order { ..order_for("ann"), status: :filled }
   expect breaks("fills", "ann", db => force(edit db, 1, filled, -2))
+  expect breaks_in_rework("swaps an order", "ann", db => advance(edit db, 6, step(:swap, "ann")))
   expect breaks("checks it in", "ann", db => set_status(edit db, 3, :returned))
   expect is_allowed("kim", db => check_in_with(edit db, 2))
   expect is_allowed("ann", db => advance(edit db, 3, step(:undo_return, "ann")))
@@ -453,7 +454,8 @@ test "a rework exchanges just the rings that differ, and some do" {
     expect breaks("that differ", "ann", db => force(edit db, 9, order, wrong.collect.size))
   }
 
-  same = with_exchange(order_for("ann"), Exchange([50, 50], [], [50, 50]))
+  var same = with_exchange(order_for("ann"), Exchange([50, 50], [], [50, 50]))
+  same.request.target.tolerance = 0  // so that its stack is the best, and it breaks no other rule
   expect breaks("that differ", "ann", db => force(edit db, 9, same, 0))
 }
 
