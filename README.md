@@ -1,22 +1,25 @@
 # Shim Stacks
 
-A web app for a lens factory's parts room. An assembler orders a spacing and a tolerance for one lens, and the app reserves the stack of up to four shim rings that fits with the fewest rings. If the focus is still off, the assembler asks for a rework, which swaps only the rings that differ. The order form says when a lens already has a stack. A keeper fills the orders, swaps the reworks, checks returned stacks in, and sees which thicknesses are running out. [NOTES.md](NOTES.md) has the rules.
+Shim Stacks is a web app for the parts room of a camera lens factory. A *shim* is a thin metal ring that goes behind a lens's glass to correct its focus. A *stack* is one to four of those rings, whose thicknesses add up to the spacing that the lens needs.
 
-## Starting it
-It's written in Stet, and its tests and `stet run --watch` need Node 22.15 or later. The tests of layout need Chromium.
+A *keeper* lists the thicknesses in stock, in whole microns (µm). An *assembler* orders a spacing and a tolerance for one lens, and the app reserves the stack that fits with the fewest rings. The keeper fills the order, and sees which thicknesses are running out. If the focus is still off, the assembler can return the stack, or ask for a *rework*, which swaps only the rings that differ. [NOTES.md](NOTES.md) has the detailed rules.
 
-    ADMIN_EMAIL=you@example.com ADMIN_PASSWORD=choose-a-password stet run --watch
+## Your first order
+The app is written in Stet. Start it from this folder, with an address and a password for its first admin, who can do all that a keeper and an assembler can.
 
-Open http://127.0.0.1:8081 and sign in. List your thicknesses under Stock, and invite assemblers and keepers under People. With no mail settings, `stet run` prints each invitation's link in the log. The built server does that only with SMTP=log. The server also starts with no settings at all, but nobody can sign in until it has had an admin. Any admin can demote or disable another.
+    ADMIN_EMAIL=you@example.com ADMIN_PASSWORD=choose-a-password stet run
 
-    stet test --scripts    # runs the tests, and then the scripts in test/ on the built server
-    stet prove             # proves the claims
-    stet build && slow/long_history.py    # a keeper's lists, a recount, a rework and the lens notice on 600,000 orders, in about a minute
-    stet accept            # records the saved types, after they change
+1. Open http://127.0.0.1:8080, and sign in with that address and password.
+2. Open **Stock**. Type 300 under New thickness and 20 under Rings on the shelf, and press **Add to stock**. Do the same for the thicknesses 50 and 20.
+3. Open **Bench**. Type L-4471 under Lens and 372 under Spacing, and leave Tolerance at 5. The form draws rings of 300, 50 and 20 µm, and says "370 µm" and "3 rings, 2 µm under".
+4. Press **Reserve the stack**. The page says "Order 1 has 300 + 50 + 20 µm reserved."
+5. Open **Parts room**, and press **Fill** on that order. The page says "Order 1 is filled, for Admin." Stock now has 19 rings of each thickness.
+
+The app saves everything in the folder data/. To bring in assemblers and keepers, invite them under **People**. With no mail settings, `stet run` prints each invitation's link in its log.
 
 ## Limits
 - Fill doesn't ask first, and can't be undone. If the queue moves just before a press, Fill can land on the next order. That stack then has to be returned, checked in and ordered again.
-- Only people who are invited can join, since anyone with an account can reserve any number of rings. Two of them may share a name.
+- Only people who are invited can join, since anyone with an account can reserve any number of rings. Two of them may share a name. Any admin can demote or disable another.
 - The app knows thicknesses, and not batches. Once a removed thickness is listed again, its rings check in like any others, even those of a bad batch.
 - A lens's name needs a letter or a digit and no control character, by Unicode's categories L, Nd and Cc. That still lets through the Hangul fillers, such as U+3164, which are letters that show as nothing, and letters that look alike or that a device has no font for. Beside a letter or digit, it also lets through invisible characters, line separators, heaps of accents, and marks such as U+202E that reverse the text.
 - Changing only Lens or a damaged tick keeps a tolerance from Allow, since that may just be a correction. So another lens that's typed over the first, with the same spacing, gets it too.
@@ -28,87 +31,53 @@ Open http://127.0.0.1:8081 and sign in. List your thicknesses under Stock, and i
 - A recount is one change, so it has to fit in a request's memory. With the longest lens names, canceling 145,000 orders takes about 4 s. One that would cancel 200,000 is refused whole, and the keeper has to count down in stages.
 
 ## What's proved
-The proofs are about the server, and take Stet's store and its sign-in on trust. They have these gaps in common:
-- They begin with a well-formed call, from someone who's signed in with a role that may make it. A number that's out of range or a lens name that isn't allowed is refused before that. Which names are allowed is only tested.
-- Apart from the preview's, they say nothing about a call that panics. Nor do they cover one that runs out of memory. Neither saves anything.
-- "Since they saw it" goes by a number that the page sends: how many steps the order had, or the bin's revision. That the page sends the right one, and that a revision goes up whenever rings move, are only tested.
+These hold on the server for every stock and every call. The brief's own promises come first.
+- **A stack is always within tolerance.** It has one to four rings, all of which were free. For a rework, the old stack's rings count as free too, unless they're damaged or their thickness isn't listed.
+- **It has the fewest rings that the stock allows, and the closest total breaks ties.** An ordinary order is refused only if no stack fits.
+- **A stack is reserved whole or not at all.** The reserved rings are exactly those that the waiting orders have to collect. Stet's store makes one change at a time, so two assemblers never get the same last ring.
+- **Filling an order takes just its rings off the shelf,** and only a keeper can do that. Checking in a returned stack puts back all but the scrapped ones.
 
-**Choosing a stack,** for every stock and every order. For a rework, the old stack's rings count as free, unless they're damaged or their thickness isn't listed.
-- An order's stack has one to four rings, is within tolerance, and is made of rings that were free.
-- No stack of free rings that fits has fewer rings, and none with as few is closer.
-- Of stacks that are as short and as close, a rework gets one that takes the fewest rings from the shelf.
-- An ordinary order is refused only if no stack fits, and its reply has the stack that was chosen.
-- A rework is saved only for the assembler's own filled order, and only if that has no rework waiting and hasn't moved since they saw it. Its lens's name has to be allowed, and the rings ticked as damaged have to be its own.
-- Such a rework is refused only if no stack fits, or if the best one would swap nothing. What counts as swapping nothing is only tested, so the proof doesn't rule out refusing a rework that's needed.
-- From the free rings, the preview works out the stack that an order would get. If none fits, it offers the least tolerance that has a stack, and offers nothing only if no stack comes within 10,000 µm. That never panics. That each route hands it the right rings and numbers is only tested.
+These are proved too.
+- **The preview** works out the stack that an order would get from the same rings. If none fits, it offers the least tolerance that has a stack, up to 10,000 µm. That it's given the right rings and numbers is only tested.
+- **Each count is the sum of its history,** which is never rewritten. Only a keeper changes a count or lists a thickness, and each new line has that keeper and the time. Listing, a delivery and a recount each leave the count that was asked for.
+- **What was ordered is never changed or deleted.** The details that the page is sent have the order's own lens, numbers, rings and status. Each move adds a signed step. An order never waits again, and never moves on once it's canceled, returned or reworked.
+- **A cancel, a fill, a return or its undo is saved exactly when it's allowed.** A return, an undo, a rework, a check-in, a recount or a removal is refused if its order or its bin has moved since the person saw it. That goes by a number that the page sends. That it sends the right one, and that a bin's goes up with each move, are only tested.
+- **A rework** is for its assembler's own filled order, and reserves only the rings that it lacks. Of equally good stacks, it gets one that takes the fewest from the shelf. Its swap moves both orders together, and leaves each ring in one place: on the shelf, in the new stack or scrapped.
+- **A recount** cancels only the orders that were confirmed. They're the newest that hold its thickness, and it stops as soon as the rest fit.
+- **The notice that a lens already has a stack** lists the three newest waiting or filled orders whose name matches, of those that the person may see.
+- **An assembler can open or change only their own orders.** Other people's orders affect what they're told only through the stock. That covers an order's page, the list of orders, the notice, the previews, ordering, reworking, and whether a cancel, a return or an undo is refused. It leaves out timing, the bench's list, and a new order's number.
 
-**Every change** that's saved, whatever made it. Each of these is also checked as the change is saved.
-- The reserved rings are exactly those that the waiting orders have to collect, which for an ordinary order is its whole stack. So they're reserved together or not at all.
-- Filling an order takes just its rings, and checking it in gives back all but the scrapped ones. A swap takes just the rings to collect, under the new number, and gives back all but the kept and the scrapped, under the old.
-- No ring is recorded as handed out or returned in any other way, or under another order's number. A change to an order moves no other rings, unless it's a recount that finds fewer rings than are reserved. That adds one line of history, and may cancel orders that hold its thickness.
-- Each count is the sum of its history, and that history is never rewritten. A new line has the keeper who made the change, and its time.
-- A thickness comes onto the list only with a keeper's "Listed" line, in a change that touches no order. So a check-in or a swap never lists one.
-- If a change adds one line to a bin's history, its "left" figure is the bin's new count. If it adds several, as for two like rings of one stack, each figure is between the old count and the new.
-- A new order's lens has a name that's allowed.
-- A rework is for the same assembler and lens as a filled order that has no other rework waiting. That order can't change while the rework waits, except by its swap.
-- A swap fills the rework and makes the old order Reworked in one change, and neither happens without the other. The old order's step passes on just the rings that the rework keeps, and scraps all the damaged ones.
-- What was ordered is never changed or deleted. An order never goes back to waiting, and never moves on from canceled, returned or reworked.
-- An order starts with no steps. Each move adds one, which says what was done, by whom and when, and the earlier ones stay as they were. Only a check-in or a swap scraps rings, and only the order's own. An order that's placed now never has more than 23 steps.
-- Only a keeper changes what's on the shelf, fills or swaps an order, checks one in, or touches someone else's order or name.
+The proofs take Stet's store and its sign-in on trust, and begin with a well-formed call from someone whose role may make it. They don't cover a call that panics or runs out of memory, which saves nothing. They're about this program's changes, so in data that was saved earlier, a new release only checks that the counts, the history and the reserved rings add up.
 
-Those are about this program's changes. On rows that were saved earlier, a new release checks just the reserved rings, the counts and the "left" figures.
-
-**Doing what was asked:**
-- A cancel, a fill, a return or its undo is refused if the person may not do it, or the order isn't at that stage or has moved since they saw it. So are a fill of a rework, a return while a rework waits, and an eleventh undo. Nothing else refuses them.
-- A check-in is never saved if the order has moved since the keeper saw it.
-- Listing a thickness is refused only if it's listed or the list is full, and a delivery only if its bin is missing or would overflow. A removal is refused exactly when its bin is missing, has reserved rings, or has moved since the keeper saw it.
-- An order is for the lens and the numbers that were sent. A step is saved on the order that was named, with the note, reason or scrapped rings that were sent. A new bin, a delivery or a recount leaves the count and the warning that it should, and a removal takes its bin off the list. None of them changes another bin, except that a recount frees its canceled orders' rings.
-- Asking for a rework reserves just what the new stack needs beyond the old one's undamaged rings, and frees nothing.
-- After a swap, each ring that was on the shelf or in the old stack is in just one place: on the shelf, in the new stack or scrapped. No third order changes. So a kept ring can only come back with the new order, and never with the old.
-- The details that the page is sent for an order have that order's lens, spacing, tolerance, rings and status, and a rework's groups of rings. The names of people, the steps and the buttons that are offered are only tested, and so is that each route picks the right order.
-
-**A recount:**
-- The orders that it would cancel are the newest of those that wait for its thickness. The rest then fit the count, and wouldn't if the oldest of them stayed.
-- It's refused exactly when its bin is missing or has moved since the keeper saw it, or those orders aren't the ones that were confirmed. So no count is too low to save, within the memory limit above.
-- It cancels just those orders, each with a signed step and the note, and changes no other order. The page is sent all their numbers. The note's words, and that the page asks before it sends those numbers back, are only tested.
-
-**The lens notice,** as the server sends it:
-- Every order in it is waiting or filled, is one that the person may see, and has a name that matches the one that was sent. Which names match is only tested.
-- It has the three highest numbers of those orders, highest first, or all of them if there are fewer. The count of the rest is only tested.
-- Each comes with its own order's stack and status. Its assembler's name, and that it offers Rework just when the order's page does, are only tested.
-- Asking for the notice changes nothing.
-
-**Who sees what:**
-- Looking up an order gives the one with that number, and is refused exactly when there's none or the person may not see it.
-- A person's list has all the orders that they may see and no others, and a keeper's queue has just those with its status. The bench has all of theirs that are waiting or coming back, all that someone else has canceled since a given time, and none that they may not see.
-- Those two points are about the functions in src/access.stet and src/lookups.stet that fetch orders. That each route calls the right one, and how it searches, sorts and pages the result, is only tested.
-- Other people's orders affect an assembler only through the stock. That holds for an order's page, the list of orders, the lens notice and its count, the previews, placing an order or a rework, and whether and how a cancel, a return or an undo is refused. It doesn't cover timing, the bench's list, or a new order's number, which shows how many came before.
-
-## What's checked on every change, but isn't proved
-A change that breaks one of these is refused.
-- A bin never has more rings reserved than on its shelf.
-- At a swap, the old order is still filled, and has the rings that the rework was worked out from. The rules above keep that so, but the swap's own proof rests on this check.
-- Each line's "left" figure is the previous line's plus its own change. That depends on the store's ids sorting by age, which a proof doesn't know. It's tested with a clock that jumps.
+Three more rules aren't proved, but a change that breaks one is refused.
+- A bin never has more rings reserved than it has on the shelf.
+- At a swap, the old order is still filled, and has the rings that the rework was worked out from.
+- Each line of a bin's history carries on from the count that the line before it left.
 
 ## What's only tested
-- Which of two equally good stacks that keep as many rings is chosen. That's compared with a model that tries every stack.
-- That no route at all tells an assembler who has ordered, for which lens, or who returned or canceled a stack and why. Each test plays a scene twice, with one of those changed, and compares the replies.
-- That a check-in or a swap succeeds when it should, the figures and queues that a keeper is sent, and the lens notice's count. src/routes.tests compares the whole server with a plain model, on generated steps and restarts.
-- Races, lost replies, crashes and restarts, in simulation. The gate tries each race in only 8 to 22 orders of tasks, and `stet test src/bench.tests --for 1m`, or the same for src/parts_room.tests, src/reworks.tests or src/stock.tests, tries far more. test/full_stock.py also gives the built server 200 thicknesses, the slowest search for an order and for a rework, and a rush for the last rings.
-- That data from earlier releases opens, that the lens notice finds its orders, that a filled order in it can be reworked, and that one with an unreadable lens can be finished but not reworked, in test/old_data.py.
-- What a request costs: the time of a search for a stack, for orders or for the lens notice, and the memory of a list. A search of the orders still reads them all, which takes about a second for 600,000. The notice uses an index, and takes under a millisecond.
-- That the lens notice follows the field and the orders, fits a phone, and never stops an order or adds a press, even if its reply is late or lost. That no notice or preview moves a form's fields or its button is measured in Chromium, at widths of 1,280, 390 and 320 pixels.
-- That a tolerance from Allow is used only for its spacing, that the bench comes back with the last order's tolerance, and that Order again always fills in its order. src/order_forms.tests checks each on generated steps.
-- That a count which was typed before rings moved is refused at its first press, and saved at the next. src/count_form.tests checks that on generated steps.
-- Which five orders moved last, that the bench's time for canceled orders is 24 hours, which thicknesses are running out, accounts and roles, that a visitor gets nothing, and all that the page shows.
+- Which thicknesses are running out is only tested, and so is all that the page shows and does. That includes what its forms hold, and that a late reply moves none of their controls.
+- The remaining ties between stacks are compared with a model that tries every stack.
+- The whole server is compared with a plain model, on generated steps and restarts. That's what checks that a check-in, a swap or a needed rework goes through, and the figures, queues and counts that people are sent.
+- Races, lost replies and crashes are simulated. The gate tries each race in only 8 to 22 orders of tasks, and a command such as `stet test src/bench.tests --for 1m` tries far more.
+- Accounts and roles are only tested, as is that a visitor gets nothing, and that no route at all tells an assembler about another's order.
+- So are which lens names are allowed and which match, how the lists are searched and sorted, and which orders the bench shows.
+- Scripts run the built server on data from earlier releases, on 200 thicknesses and on 600,000 orders. Searching that many orders takes about a second.
 
-## Reading the code
-- src/choosing.stet is the search for a stack, and its proof.
-- src/bins.stet and src/orders.stet have the saved types. src/state.stet holds them, and has six parts: rules.stet, access.stet (who sees and does what), ordering.stet, reworking.stet, shelf.stet and shortage.stet (what a recount cancels).
-- share/exchanges.stet splits a rework's rings into those to keep, hand back and collect.
-- src/bench.stet, lens_notice.stet, reworks.stet, parts_room.stet, stock.stet, tickets.stet and order_list.stet export what the page calls.
-- src/privacy.stet is the proof that an assembler's replies don't depend on others' orders.
-- site/src/ is the page, which starts in app.stet. Both sides use share/.
+## Working on it
+The tests and `stet run --watch` need Node 22.15 or later, and some tests need Chromium.
+
+    stet run --watch       # serves the app at http://127.0.0.1:8081, and rebuilds it as you edit
+    stet test --scripts    # runs the tests, and then the scripts in test/ on the built server
+    stet prove             # proves the claims
+    stet build && slow/long_history.py    # tries 600,000 orders, in about a minute
+    stet accept            # records the saved types, after they change
+
+The server is in src/ and the page is in site/src/, where it starts in app.stet. Both use share/.
+- src/choosing.stet has the search for a stack, and its proof.
+- src/bins.stet and src/orders.stet have the saved types, and src/state.stet holds their tables. Its parts say what every change has to follow (rules.stet), who may see and do what (access.stet), and which orders a screen lists (lookups.stet). The changes are made in ordering.stet, reworking.stet, shelf.stet and shortage.stet.
+- src/routes.stet lists the files that export what the page calls.
+- src/privacy.stet proves that an assembler's replies don't depend on others' orders, with the help of privacy_lemmas.stet. proof_terms.stet has the spec functions that several proofs share.
+- Each subject's tests are in a .tests file in src/, and they share helpers.tests and page_helpers.tests.
 
 The page uses Stet's look, data tables, dialogs, toasts, icons and relative times. It leaves extra/data_table out of the order queues, which are cards with buttons in a fixed order, out of a bin's history, which is a log that's paged by a cursor, and out of a recount's question and the lens notice, which are short lists in a fixed order. It leaves widgets/tabs out of the parts room, so that a keeper sees both queues at once, and has plain links to its sections instead.
 
@@ -119,5 +88,5 @@ For a hosting service, run `stet release --verify --target x86_64-linux-gnu` and
 - HOST=0.0.0.0 serves other machines, and PORT is 8080 by default. HOSTS lists the names that people call it by, separated by commas, such as notes.example.com or a router's nas.lan or nas.fritz.box. The server refuses any other, apart from an address or a local name such as localhost.
 - STET_BEHIND_PROXY=https says that a proxy in front of it handles TLS. With no proxy, as on a local network, set it to `none`. Passwords and cookies then travel unencrypted.
 - DATA is the folder that it saves in, which has to be on a disk that lasts. After the first start, set DATA_THERE=1, so that it won't start empty if that disk is missing. Back it up with `out/backup --from FOLDER --to NEW_FOLDER`, and never with cp.
-- ADMIN_EMAIL and ADMIN_PASSWORD add an admin. Use an address that's yours, since its mail can reset the password. If no admin can sign in, a new address adds another.
-- SMTP is the mail relay's HOST:PORT, and SMTP_LOGIN is user:password@HOST if it needs a login. MAIL_FROM is the sender's address, and SITE_URL is where a mail's links lead.
+- ADMIN_EMAIL and ADMIN_PASSWORD add an admin, and nobody can sign in until there has been one. Use an address that's yours, since its mail can reset the password. If no admin can sign in, a new address adds another.
+- SMTP is the mail relay's HOST:PORT, and SMTP_LOGIN is user:password@HOST if it needs a login. MAIL_FROM is the sender's address, and SITE_URL is where a mail's links lead. To have the built server print each link in its log instead, set SMTP=log.

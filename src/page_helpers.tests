@@ -66,7 +66,13 @@ pub fn cards(tab: BrowserTab) -> List<Text> {
 // Each step on an order's page, followed by its remarks if it has any.
 pub fn steps_of(tab: BrowserTab) -> List<Text> { tab.texts(css(".timeline :is(strong, .note)")) }
 
-// ## A thickness's page
+// ## The stock
+
+pub fn add_by_form(tab: BrowserTab, thickness: Str, rings: Str) {
+  tab.type("New thickness", thickness)
+  tab.type("Rings on the shelf", rings)
+  tab.click("Add to stock")
+}
 
 pub const count_field = "Rings in the bin, reserved or not"
 

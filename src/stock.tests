@@ -4,16 +4,10 @@ import server/scenarios { TestClient, wait }
 import ./bench
 import ./helpers { counts, exactly, joined, save_count, seen_bin, signed_in, stocked }
 import ./main { play }
-import ./page_helpers { cards, count_by_form, count_field, history_of, steps_of }
+import ./page_helpers { add_by_form, cards, count_by_form, count_field, history_of, steps_of }
 import ./parts_room
 
 with scenarios
-
-fn add_by_form(tab: BrowserTab, thickness: Str, rings: Str) {
-  tab.type("New thickness", thickness)
-  tab.type("Rings on the shelf", rings)
-  tab.click("Add to stock")
-}
 
 test "a keeper lists thicknesses, and sees them thinnest first" with test_tabs {
   play(() => {
