@@ -1,7 +1,5 @@
-import test_tabs { BrowserTab, css, open_tab }
-import server/scenarios {
-  Checkpoint, TestClient, anonymous, as_user, becomes_true, checkpoint, last_as_reply,
-}
+import test_tabs { css, open_tab }
+import server/scenarios { anonymous, becomes_true, checkpoint }
 import ./helpers { joined }
 import ./main { play }
 import ./page_helpers { sign_in_by_form }

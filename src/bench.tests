@@ -1,7 +1,7 @@
-import calls { ExportCall, Seen }
+import calls { Seen }
 import json
 import tasks
-import test_tabs { BrowserTab, css }
+import test_tabs { css }
 import server/scenarios { TestClient, anonymous, becomes_true, kill, start, wait }
 import ./helpers { counts, exactly, joined, save_count, signed_in, stocked }
 import ./main { play }

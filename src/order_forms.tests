@@ -1,7 +1,7 @@
 // What the order form and the Rework form hold, as they're filled in and left.
-import test_tabs { BrowserTab, css }
-import server/scenarios { TestClient, becomes_true, wait }
-import ../share/stacks { Target, Thickness }
+import test_tabs { css }
+import server/scenarios { becomes_true, wait }
+import ../share/stacks { Target }
 import ./bench
 import ./helpers {
   counts, joined, newest_stack, nine_of_each, save_count, stocked, with_a_2_canceled,

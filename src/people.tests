@@ -1,5 +1,5 @@
 import test_tabs { css, open_tab }
-import server/scenarios { TestClient, anonymous, checkpoint }
+import server/scenarios { anonymous, checkpoint }
 import ./bench
 import ./helpers { counts, exactly, id_of, invited, joined, mailed_code, nine_of_each, signed_in }
 import ./main { play }

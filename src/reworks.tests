@@ -2,7 +2,7 @@ import calls { ExportCall }
 import tasks
 import test_tabs { BrowserTab, css }
 import server/scenarios { TestClient, wait }
-import ./bins { Cause, Count }
+import ./bins { Cause }
 import ./helpers {
   counts, exactly, joined, nine_of_each, save_count, seen_bin, stocked, unlist, with_filled_order,
 }

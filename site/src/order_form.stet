@@ -19,8 +19,8 @@ pub view OrderForm(prefill: Prefill, on.order) {
   var lens = prefill.lens
   live entry = target_entry(prefill.spacing, prefill.tolerance else @kept.value)
 
-  // The tolerance that was typed stays, since the next lens is usually of the same kind. A looser
-  // one was only allowed for this lens.
+  // The tolerance that was typed stays, since the next lens is usually of the same kind. Emptying
+  // the spacing takes back a looser one from Allow.
   fn place(lens: NewLens, spacing: Spacing, tolerance: Tolerance) {
     ticket = await Server.bench.order(lens, spacing, tolerance)
     toasts.show("Order {ticket.number} has {rings_text(ticket.rings)} reserved.", kind: :success)
